@@ -1,6 +1,7 @@
 // An exposure on disk. It's read a piece at a time, so a whole frame is never in memory.
 import io
 import ./fits
+import ./survey { Survey, tile_side }
 
 pub type FrameFile { file: io.File, pixels_at: Int, pub readonly header: fits.Header }
 
@@ -18,4 +19,23 @@ pub fn open(path: Path) -> FrameFile {
   if (file.size() - at) / 2 < header.width * header.height { fail fits.Problem.cut_short }
 
   FrameFile { file, pixels_at: at, header }
+}
+
+// A band of rows is small enough to still be in the cache when it's surveyed.
+pub fn FrameFile.survey(self, saturation: fits.Level) -> Survey {
+  row_size = 2 * @header.width
+  var survey = Survey(@header.width, saturation)
+  var band = List.filled(min(tile_side, @header.height) * row_size, u8(0))
+  for top in 0..@header.height by tile_side {
+    size = min(tile_side, @header.height - top) * row_size
+    @read_pixels(0, top, edit band[..size])
+    survey.add_band(band[..size])
+  }
+
+  survey
+}
+
+fn FrameFile.read_pixels(self, x: Int, y: Int, edit into: [u8]) {
+  size = @file.read_at(@pixels_at + 2 * (y * @header.width + x), edit into)
+  if size < into.size { fail fits.Problem.cut_short }
 }

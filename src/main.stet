@@ -15,14 +15,14 @@ Options is cli.Cli { frames as "FRAME" }
 fn main() -> u8 {
   options = cli.read<Options>("skycull") catch e { return cli.report(e) }
   for file in options.frames {
-    frame = frame_file.open(file.path()) catch e {
+    survey = frame_file.open(file.path()).survey(65000) catch e {
       return match e {
         fits.Problem(problem) => io.report(1, "skycull: {file}: {problem.message()}")
         io.Error(error) => io.report(1, "skycull: {error}")
       }
     }
 
-    Console.print("{file} {frame.header.start} {frame.header.exposure}")
+    Console.print("{file} {survey.totals.sum} {survey.totals.saturated}")
   }
 
   0

@@ -9,7 +9,7 @@ test "lists a frame, and refuses one that's cut short" with scenarios {
     file = synthetic.flat(32, 32, 100).file()
     write_file("a.fits", file)
     write_file("b.fits", file[..file.size - 1])
-    expect run_command("a.fits").stdout == "a.fits 2027-01-06T21:00:00.000Z 120s\n"
+    expect run_command("a.fits").stdout == "a.fits 102400 0\n"
     expect run_command("b.fits").stderr.contains("cut short")
   })
 }

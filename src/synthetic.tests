@@ -32,3 +32,8 @@ pub fn Picture.file(self, cards: [Text] = []) -> List<u8> {
   size: List<Text> = ["NAXIS1  = {@width}", "NAXIS2  = {@height}"]
   header_bytes(usual_cards + size + cards) + @pixel_bytes()
 }
+
+pub fn Picture.at(self, x: Int, y: Int) -> Int { @pixels[y * @width + x] }
+
+// What a sensor records for this much light.
+pub fn exposed(light: F64) -> u16 { u16(light.round().to_int_clamped(0, 65535)) }
