@@ -1,4 +1,6 @@
-// Makes FITS files for the tests.
+// Makes pictures of stars, and FITS files of them, for the tests.
+import math { tau }
+import random
 
 pub const usual_cards: List<Text> = [
   "BITPIX  =                   16 / bits per pixel",
@@ -37,3 +39,31 @@ pub fn Picture.at(self, x: Int, y: Int) -> Int { @pixels[y * @width + x] }
 
 // What a sensor records for this much light.
 pub fn exposed(light: F64) -> u16 { u16(light.round().to_int_clamped(0, 65535)) }
+
+// A Gaussian star. `width` and `length` are FWHMs, and `angle` is that of the long axis.
+pub data Spot { x: F64, y: F64, flux: F64, width: F64, length: F64, angle: F64 = 0.0 }
+
+pub fn Picture.add_star(edit self, spot: Spot) {
+  (across, along) = (spot.width / 2.3548, spot.length / 2.3548)
+  peak = spot.flux / (tau * across * along)
+  for y in near(spot.y, 4.0 * along, @height) {
+    for x in near(spot.x, 4.0 * along, @width) {
+      (dx, dy) = (F64(x) - spot.x, F64(y) - spot.y)
+      u = (dx * spot.angle.cos() + dy * spot.angle.sin()) / along
+      v = (dy * spot.angle.cos() - dx * spot.angle.sin()) / across
+      edit pixel = @pixels[y * @width + x]
+      pixel = exposed(F64(pixel) + peak * (-(u * u + v * v) / 2.0).exp())
+    }
+  }
+}
+
+fn near(center: F64, reach: F64, size: Int) -> List<Int> {
+  first = (center - reach).to_int_clamped(0, size)
+  List.filled_by((center + reach + 2.0).to_int_clamped(0, size) - first, i => first + i)
+}
+
+pub fn sky(width: Int, height: Int, noise: F64, seed: Int = 0) -> Picture {
+  var rng = random.new(seed)
+  pixels = List.filled_by(width * height, _ => exposed(1000.0 + noise * rng.normal()))
+  Picture { width, height, pixels }
+}

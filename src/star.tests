@@ -1,0 +1,97 @@
+import random
+import ./synthetic { Picture, Spot }
+
+const noise = 10.0
+
+fn spot(width: F64, length: F64, flux: F64 = 100_000.0) -> Spot {
+  Spot { x: 20.0, y: 20.0, flux, width, length }
+}
+
+fn picture_of(spots: [Spot]) -> Picture {
+  var picture = synthetic.sky(41, 41, noise)
+  for one in spots { picture.add_star(one) }
+  picture
+}
+
+fn star_in(picture: Picture, saturation: Level = 65_000) -> Star {
+  measure(Patch { radius: 16, pixels: picture.pixels }, noise, saturation)
+}
+
+fn shape_of(picture: Picture) -> Shape {
+  :measured(shape) = star_in(picture) else panic("the star wasn't measured")
+  shape
+}
+
+fn is_near(value: F64, expected: F64, share: F64) -> Bool {
+  (value - expected).abs() <= share * expected
+}
+
+// So few pixels cover a star under 3 pixels wide that it reads up to 0.15 wide, even with no noise.
+fn is_near_fwhm(value: F64, expected: F64) -> Bool {
+  if expected < 3.0 { (value - expected).abs() <= 0.15 } else { is_near(value, expected, 0.03) }
+}
+
+test "finds a star's place, width, length and flux, at any angle and any place in a pixel" {
+  (width, length) = each((2.0, 2.0), (3.0, 3.0), (3.0, 3.9), (2.5, 8.0), (8.0, 8.0))
+  (x, y) = each((0.0, 0.0), (0.5, 0.5), (-2.3, 1.5))
+  drawn = Spot { ..spot(width, length), x: 20.0 + x, y: 20.0 + y, angle: each(0.0, 0.8, 2.0) }
+  shape = shape_of(picture_of([drawn]))
+  expect (shape.x - x).abs() < 0.05 and (shape.y - y).abs() < 0.05
+  expect is_near_fwhm(shape.width, width)
+  expect is_near_fwhm(shape.length, length)
+  expect is_near(shape.elongation(), length / width, 0.05)
+  expect is_near(shape.flux, 100_000.0, 0.02)
+}
+
+test "a dim star is as wide as a bright one" {
+  shape = shape_of(picture_of([spot(3.0, 3.0, flux: each(4000.0, 400_000.0))]))
+  expect is_near(shape.width, 3.0, 0.05) and is_near(shape.length, 3.0, 0.05)
+}
+
+test "a star that jumped in the wind is elongated" {
+  first = Spot { ..spot(3.0, 3.0), x: 16.0 }
+  expect shape_of(picture_of([first, Spot { ..first, x: 24.0 }])).elongation() > 3.0
+}
+
+test "a hot pixel changes nothing, and isn't a star" {
+  var picture = picture_of([spot(3.0, 3.0, flux: 20_000.0)]), empty = picture_of([])
+  expected = shape_of(picture)
+  picture.pixels[8 * 41 + 30] = 50_000
+  empty.pixels[20 * 41 + 20] = 50_000
+  expect shape_of(picture) == expected
+  expect star_in(empty) is :missing
+}
+
+test "a color sensor's pattern doesn't change a star's shape" {
+  var picture = picture_of([Spot { ..spot(3.5, 3.5), x: 20.3 }])
+  gains = each([1.0, 0.7, 0.7, 0.3], [1.0, 0.02, 0.02, 0.02])
+  for i, edit pixel in picture.pixels {
+    pixel = synthetic.exposed(F64(pixel) * gains[i / 41 % 2 * 2 + i % 41 % 2])
+  }
+
+  shape = shape_of(picture)
+  expect is_near(shape.width, 3.5, 0.06) and is_near(shape.length, 3.5, 0.06)
+}
+
+test "one pixel at the saturation level is enough" {
+  picture = picture_of([spot(3.0, 3.0)])
+  peak = picture.pixels.max() else panic("it has pixels")
+  expect star_in(picture, peak) is :saturated(_)
+  expect star_in(picture, peak + 1) is :measured(_)
+}
+
+test "a star that's lost in the noise is missing" {
+  expect star_in(picture_of([spot(3.0, 3.0, flux: each(0.0, 800.0))])) is :missing
+}
+
+type SmallRadius = Int where 4 <= it <= 12
+
+test "any pixels give a sane shape or none" (radius: SmallRadius, levels: [Level; 3], seed: u32) {
+  var rng = random.new(seed)
+  (side, rarity) = (patch.side_for(radius), 3 + rng.below(100))
+  pixels = List.filled_by(side * side, _ => levels[min(rng.below(rarity), 2)])
+  if measure(Patch { radius, pixels }, 0.3, 65_535) is :measured(shape) {
+    expect 0.0 < shape.width <= shape.length and shape.flux > 0.0
+    expect max(shape.x.abs(), shape.y.abs()) <= F64(radius)
+  }
+}
