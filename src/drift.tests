@@ -1,0 +1,79 @@
+import ./synthetic { Picture, Spot }
+
+const marked = [
+  Point { x: 20, y: 22 },
+  Point { x: 71, y: 15 },
+  Point { x: 48, y: 47 },
+  Point { x: 25, y: 60 },
+]
+
+fn picture_of(places: [Point]) -> Picture {
+  var picture = synthetic.sky(100, 80, 10.0)
+  for place in places { picture.add_star(star_at(place, 20_000.0)) }
+  picture
+}
+
+fn star_at(place: Point, flux: F64) -> Spot {
+  Spot { x: F64(place.x), y: F64(place.y), flux, width: 3.0, length: 3.0 }
+}
+
+fn follow_in(picture: Picture, marks: [Point] = marked, search: Search = 26) -> List<Point>? {
+  frame = Rect { left: 0, top: 0, width: picture.width, height: picture.height }
+  follow(marks, frame, search, 10.0, part => {
+    expect part.overlap(frame) == part
+    List.filled_by(part.width * part.height, i => {
+      u16(picture.at(part.left + i % part.width, part.top + i / part.width))
+    })
+  })
+}
+
+fn expect_found(picture: Picture, places: [Point], error: Int = 1) {
+  found = follow_in(picture) else panic("the stars weren't found")
+  for i, place in places {
+    expect (found[i].x - place.x).abs() <= error and (found[i].y - place.y).abs() <= error
+  }
+}
+
+fn moved(x: Int, y: Int) -> List<Point> {
+  marked.map(mark => Point { x: mark.x + x, y: mark.y + y })
+}
+
+test "follows a drift, even one that takes a star out of the frame" {
+  places = moved(each(0, 9, -18), each(0, 13, -20))
+  expect_found(picture_of(places), places)
+}
+
+// Only the shifts that reach that star's rim get every vote, and they reach the others' rims too.
+test "a star whose rim is just in the frame still leads to the others" {
+  places = moved(each(0, 9, -18), -18)
+  expect_found(picture_of(places), places, error: 3)
+}
+
+test "follows a meridian flip" {
+  places = moved(5, -3).map(place => Point { x: 99 - place.x, y: 79 - place.y })
+  expect_found(picture_of(places), places)
+}
+
+test "isn't drawn to a brighter neighbor or a hot pixel" {
+  places = moved(8, 8)
+  var picture = picture_of(places)
+  picture.add_star(star_at(marked[0], 500_000.0))
+  picture.pixels[marked[1].y * 100 + marked[1].x] = 65_535
+  expect_found(picture, places)
+}
+
+test "needs three stars, or all of fewer" {
+  expect follow_in(picture_of(marked[..each(0, 1, 2)])) is none
+  expect_found(picture_of(marked[..3]), marked)
+  expect follow_in(picture_of(marked[..1]), marked[..1]) is not none
+}
+
+test "doesn't look further than it's told to" {
+  expect follow_in(picture_of(moved(10, 0)), search: each(0, 3)) is none
+}
+
+test "marks anywhere read only the frame" (places: List<(u8, u8)>, search: u8) {
+  marks = places.map(((x, y)) => Point { x, y })
+  found = follow_in(synthetic.flat(40, 33, 5), marks, search % 50)
+  expect if marks.is_empty() { found == [] } else { found is none }
+}
