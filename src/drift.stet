@@ -26,6 +26,8 @@ pub fn Rect.overlap(self, other: Rect) -> Rect? {
   if width > 0 and height > 0 { Rect { left, top, width, height } } else { none }
 }
 
+pub fn Rect.contains(self, part: Rect) -> Bool { @overlap(part) == part }
+
 // How many pixels the stars may have moved along each axis. The work grows with its square.
 pub type Search = Int where 0 <= it <= 2000, "has to be from 0 to 2000"
 

@@ -20,7 +20,7 @@ fn star_at(place: Point, flux: F64) -> Spot {
 fn follow_in(picture: Picture, marks: [Point] = marked, search: Search = 26) -> List<Point>? {
   frame = Rect { left: 0, top: 0, width: picture.width, height: picture.height }
   follow(marks, frame, search, 10.0, part => {
-    expect part.overlap(frame) == part
+    expect frame.contains(part)
     List.filled_by(part.width * part.height, i => {
       u16(picture.at(part.left + i % part.width, part.top + i / part.width))
     })

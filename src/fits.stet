@@ -28,13 +28,14 @@ pub data Header {
   filter: Text,
 }
 
-pub type Problem = not_fits | cut_short | unsupported | missing(Text) | invalid(Text)
+pub type Problem = not_fits | cut_short | unsupported | too_small | missing(Text) | invalid(Text)
 
 pub fn Problem.message(self) -> Text {
   match self {
     :not_fits => "it isn't a FITS file"
     :cut_short => "the file is cut short"
     :unsupported => "it isn't one plane of unscaled 16-bit pixels"
+    :too_small => "it's too small to show the sky's noise"
     :missing(keyword) => "its header has no {keyword}"
     :invalid(keyword) => "its header has an invalid {keyword}"
   }

@@ -14,25 +14,30 @@ pub data Moments { total: Int = 0, x: Int = 0, y: Int = 0, xx: Int = 0, xy: Int 
 pub simd fn above(light: [Light], side: Int, reach: Reach, floor: Light) -> Moments {
   require side % 2 == 1, 2 * reach < side, light.size == side * side, floor >= 0
 
-  var moments = Moments {}
+  // Each lane sums one column, so nothing is added across lanes until the end.
+  span = 2 * reach + 1
+  var totals = List.filled(span, 0), by_y = List.filled(span, 0), by_yy = List.filled(span, 0)
   for y in -reach..=reach {
-    start = (side / 2 + y) * side + side / 2 - reach
-    row = light[start..start + 2 * reach + 1]
-    var total = 0, by_x = 0, by_xx = 0
-    for i in 0..2 * reach + 1 {
-      weight = Int(max(row[i], floor) - floor)
-      x = i32(i - reach)
-      total += weight
-      by_x += weight * Int(x)
-      by_xx += weight * Int(x * x)
+    row = light[(side / 2 + y) * side + side / 2 - reach..][..span]
+    (y32, yy32) = (i32(y), i32(y * y))
+    for i in 0..span {
+      // A weight is under 2^31 and a column has under 2^9, so these never wrap.
+      weight = Int(max(row[i], floor) -% floor)
+      totals[i] = totals[i] +% weight
+      by_y[i] = by_y[i] +% weight * Int(y32)
+      by_yy[i] = by_yy[i] +% weight * Int(yy32)
     }
+  }
 
-    moments.total += total
-    moments.x += by_x
-    moments.y += total * y
-    moments.xx += by_xx
-    moments.xy += by_x * y
-    moments.yy += total * y * y
+  var moments = Moments {}
+  for i in 0..span {
+    x = i - reach
+    moments.total += totals[i]
+    moments.x += totals[i] * x
+    moments.y += by_y[i]
+    moments.xx += totals[i] * x * x
+    moments.xy += by_y[i] * x
+    moments.yy += by_yy[i]
   }
 
   moments

@@ -67,3 +67,29 @@ pub fn sky(width: Int, height: Int, noise: F64, seed: Int = 0) -> Picture {
   pixels = List.filled_by(width * height, _ => exposed(1000.0 + noise * rng.normal()))
   Picture { width, height, pixels }
 }
+
+// A small field of four stars, as the file of marks lists them and as a frame shows them.
+pub const marks_text = "19 21\n75 18\n51 48\n22 62\n"
+
+pub data View {
+  width: F64 = 3.0,
+  length: F64 = 3.0,
+  flux: F64 = 50_000.0,
+  noise: F64 = 10.0,
+  shift: F64 = 0.0,
+}
+
+pub fn field(view: View = View {}) -> Picture {
+  var picture = sky(100, 80, view.noise)
+  for (x, y) in [(18.0, 20.0), (74.2, 17.1), (50.0, 47.4), (21.3, 61.0)] {
+    picture.add_star(Spot {
+      x: x + view.shift,
+      y,
+      flux: view.flux,
+      width: view.width,
+      length: view.length,
+    })
+  }
+
+  picture
+}

@@ -1,0 +1,83 @@
+import system { FakeDisk }
+import ./synthetic { Picture, Spot, View, field }
+
+with Fs, Disk, FileInfo, FileControl = FakeDisk.new()
+
+fn measure_file(file: [u8], saturation: u16? = none) -> Exposure {
+  Fs.files["a.fits"] = file
+  stars = marks.parse(synthetic.marks_text)
+  measure("a.fits", Settings { marks: stars, radius: 10, search: 15, saturation })
+}
+
+fn kinds(exposure: Exposure) -> Text {
+  letters = exposure.stars.map(one => match one {
+    :measured(_) => "m"
+    :saturated(_) => "s"
+    :missing => "-"
+  })
+
+  letters.join("")
+}
+
+// The field, with its third star bright enough to clip at `ceiling`.
+fn clipped_field(ceiling: u16) -> Picture {
+  var picture = field(View { flux: 15_000.0 })
+  picture.add_star(Spot { x: 50.0, y: 47.4, flux: 2e6, width: 3.0, length: 3.0 })
+  for edit pixel in picture.pixels { pixel = min(pixel, ceiling) }
+  picture
+}
+
+test "measures the sky and the stars of a frame that has drifted" {
+  picture = field(View { shift: 7.0 })
+  exposure = measure_file(picture.file())
+  expect exposure.pixel_sum == picture.pixels.sum(pixel => Int(pixel))
+  expect (exposure.noise - 10.0).abs() < 1.0
+  expect kinds(exposure) == "mmmm"
+  expect exposure.stars.all(one => one is :measured(shape) and (shape.width - 3.0).abs() < 0.1)
+}
+
+test "a star at the frame's edge is missing, and so is every star under cloud" {
+  expect kinds(measure_file(field(View { shift: -6.0 }).file())) == "-mmm"
+  expect kinds(measure_file(field(View { flux: 0.0 }).file())) == "----"
+}
+
+test "a star that's off its mark is measured whole" {
+  var picture = field(View { flux: 0.0 })
+  for (x, y) in [(18.0, 20.0), (74.0, 17.0), (57.0, 47.0), (21.0, 61.0)] {
+    picture.add_star(Spot { x, y, flux: 100_000.0, width: 3.0, length: 6.0 })
+  }
+
+  expect measure_file(picture.file()).stars[2] is :measured(shape)
+    and (shape.length - 6.0).abs() < 0.1
+}
+
+test "finds where a camera clips" {
+  ceiling: u16 = each(4095, 16_383, 65_520, 65_535)
+  picture = clipped_field(ceiling)
+  exposure = measure_file(picture.file())
+  expect kinds(exposure) == "mmsm"
+  expect exposure.saturated_pixels == picture.pixels.count(pixel => pixel >= min(ceiling, 65_000))
+}
+
+test "the user's saturation level comes before the header's" {
+  file = clipped_field(30_000).file(["SATURATE= 30000"])
+  expect kinds(measure_file(file)) == "mmsm"
+  expect kinds(measure_file(file, 30_001)) == "mmmm"
+  expect kinds(measure_file(file, 1500)) == "ssss"
+}
+
+test "signed pixels are counted in their own ADU" {
+  picture = clipped_field(32_767)
+  signed = Picture { ..picture, pixels: picture.pixels.map(pixel => pixel + 32_768) }
+  exposure = measure_file(signed.file(["BZERO   = 0"]), each(none, some(u16(60_000))))
+  expect exposure.pixel_sum == picture.pixels.sum(pixel => Int(pixel))
+  expect kinds(exposure) == "mmsm"
+}
+
+test "a frame that's cut short or tiny isn't measured" {
+  file = field().file()
+  expect measure_file(file[..each(100, 2880, file.size - 1)]) fails fits.Problem.cut_short
+  expect measure_file(field()
+    .file(["NAXIS1  = 2000000000", "NAXIS2  = 2000000000"])) fails fits.Problem.cut_short
+  expect measure_file(synthetic.flat(40, 2, 0).file()) fails fits.Problem.too_small
+}
