@@ -1,0 +1,38 @@
+// Makes measured exposures for the tests, without any pixels.
+import ./exposure { Exposure }
+import ./star { Shape, Star }
+
+// `flux` is that of each star in a second, and `noise` is that of a 100-second exposure.
+pub data Sky {
+  width: F64 = 2.0,
+  elongation: F64 = 1.0,
+  flux: F64 = 1000.0,
+  noise: F64 = 10.0,
+  seconds: Int = 100,
+  filter: Text = "",
+}
+
+pub fn exposure_under(sky: Sky = Sky {}) -> Exposure {
+  shape = Shape {
+    x: 0.0,
+    y: 0.0,
+    width: sky.width,
+    length: sky.width * sky.elongation,
+    flux: sky.flux * F64(sky.seconds),
+  }
+
+  Exposure {
+    start: Moment.epoch(),
+    duration: Duration.from_seconds(sky.seconds),
+    filter: sky.filter,
+    pixel_sum: 0,
+    noise: sky.noise * (F64(sky.seconds) / 100.0).sqrt(),
+    pixels: 100,
+    saturated_pixels: 0,
+    stars: List.filled(4, if sky.flux > 0.0 { Star.measured(shape) } else { Star.missing }),
+  }
+}
+
+pub fn exposures_under(count: Int, sky: Sky = Sky {}) -> List<Exposure> {
+  List.filled(count, exposure_under(sky))
+}

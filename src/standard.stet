@@ -1,0 +1,77 @@
+// What the night could do at its best, through one filter. Each frame is compared with that.
+import sorted
+import ./exposure { Exposure }
+import ./sharpness
+
+// "At its best" is the edge of the best tenth, so that one freak frame doesn't set the standard.
+const best_share = 0.1
+
+// Under a dark sky, cloud lowers the noise, so only frames this clear show what's normal.
+const clear_transparency = 0.8
+
+pub type Standard {
+  // This is none if no frame had enough stars.
+  pub readonly width: F64?,
+  // Each marked star's flux in a second, if it was ever seen.
+  flux_rates: List<F64?>,
+  noise_rate: F64,
+}
+
+pub fn Standard.new(exposures: [Exposure]) -> Standard {
+  require exposures.size > 0
+
+  widths = exposures.filter_map(exposure => sharpness.of(exposure.stars)?.width)
+  flux_rates = List.filled_by(exposures[0].stars.size, mark => {
+    quantile(exposures.filter_map(exposure => flux_rate(exposure, mark)), 1.0 - best_share)
+  })
+
+  clear = exposures.filter(exposure => {
+    transparency_by(flux_rates, exposure) is some(share) and share >= clear_transparency
+  })
+
+  noise_rate = quantile(clear.map(exposure => noise_rate_of(exposure)), best_share)
+    else quantile(exposures.map(exposure => noise_rate_of(exposure)), best_share)
+    else panic("there's an exposure")
+
+  Standard { width: quantile(widths, best_share), flux_rates, noise_rate }
+}
+
+// The share of their best light that the frame's measured stars have, or none if it has none.
+pub fn Standard.transparency(self, exposure: Exposure) -> F64? {
+  transparency_by(@flux_rates, exposure)
+}
+
+// How many times as noisy as a clear, dark sky the frame is, for its length of exposure.
+pub fn Standard.noise_ratio(self, exposure: Exposure) -> F64 {
+  noise_rate_of(exposure) / @noise_rate
+}
+
+fn transparency_by(flux_rates: [F64?], exposure: Exposure) -> F64? {
+  var shares = List<F64>()
+  for mark, star in exposure.stars {
+    if star is :measured(shape) and flux_rates[mark] is some(best) {
+      shares.push(shape.flux / exposure.duration.float_seconds() / best)
+    }
+  }
+
+  quantile(shares, 0.5)
+}
+
+// A saturated star's flux counts here, though it's too low. Otherwise a star that saturates in
+// clear air would only be known from hazy frames, and would show them as clear.
+fn flux_rate(exposure: Exposure, mark: Int) -> F64? {
+  flux = match exposure.stars[mark] {
+    :measured(shape) => shape.flux
+    :saturated(at_least) => at_least
+    :missing => return none
+  }
+
+  flux / exposure.duration.float_seconds()
+}
+
+// The sky's noise grows with the square root of the time.
+fn noise_rate_of(exposure: Exposure) -> F64 {
+  exposure.noise / exposure.duration.float_seconds().sqrt()
+}
+
+fn quantile(values: [F64], share: F64) -> F64? { (try sorted.quantiles(values, [share]))[0] }
