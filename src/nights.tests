@@ -1,5 +1,6 @@
 // Makes measured exposures for the tests, without any pixels.
 import ./exposure { Exposure }
+import ./faults { Limits }
 import ./star { Shape, Star }
 
 // `flux` is that of each star in a second, and `noise` is that of a 100-second exposure.
@@ -35,4 +36,13 @@ pub fn exposure_under(sky: Sky = Sky {}) -> Exposure {
 
 pub fn exposures_under(count: Int, sky: Sky = Sky {}) -> List<Exposure> {
   List.filled(count, exposure_under(sky))
+}
+
+pub const usual_limits = Limits {
+  max_elongation: 1.3,
+  max_blur: 1.5,
+  max_width: none,
+  min_transparency: 0.7,
+  max_noise: 1.5,
+  radius: 16,
 }

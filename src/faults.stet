@@ -1,0 +1,149 @@
+// Decides what's wrong with a frame. A frame with no fault is kept.
+import ./patch { Radius }
+import ./sharpness { Sharpness }
+
+pub type Ratio = F64 where it >= 1.0, "has to be 1 or more"
+pub type Share = F64 where 0.0 <= it <= 1.0, "has to be from 0 to 1"
+pub type Width = F64 where it > 0.0, "has to be more than 0"
+
+// `max_blur` and `max_noise` are multiples of the night's standard, and `max_width` is in pixels.
+pub data Limits {
+  max_elongation: Ratio,
+  max_blur: Ratio,
+  max_width: Width?,
+  min_transparency: Share,
+  max_noise: Ratio,
+  radius: Radius,
+}
+
+// What a frame's stars show, and the width that the night's best frames have.
+pub data Stars { sharpness: Sharpness, transparency: F64, standard_width: F64 }
+
+// `measured` and `saturated` count stars, and `stars` is none if too few were measured.
+pub data Scores {
+  stars: Stars?,
+  marked: Int,
+  measured: Int,
+  saturated: Int,
+  noise_ratio: F64,
+  is_overexposed: Bool,
+}
+
+pub type Fault =
+  | overexposed
+  | few_stars(found: Int, marked: Int)
+  | saturated_stars(saturated: Int, marked: Int)
+  | poor_focus(width: F64, limit: F64)
+  | trailing(elongation: F64, limit: F64)
+  | large_stars(length: F64, radius: Int)
+  | haze(transparency: F64, limit: F64)
+  | bright_sky(noise_ratio: F64, limit: F64)
+
+// Returns every fault of a frame, with the likeliest cause of the others first.
+pub fn find(scores: Scores, limits: Limits) -> List<Fault> {
+  claim result.is_empty() == is_within(scores, limits)
+
+  if scores.is_overexposed { return [:overexposed] }
+
+  var faults: List<Fault> = match scores.stars {
+    some(stars) => star_faults(stars, limits)
+    none => [lack_of_stars(scores)]
+  }
+
+  if not (scores.noise_ratio <= limits.max_noise) {
+    faults.push(:bright_sky(scores.noise_ratio, limits.max_noise))
+  }
+
+  faults
+}
+
+pub spec fn is_within(scores: Scores, limits: Limits) -> Bool {
+  scores.stars is some(stars)
+    and stars.sharpness.elongation <= limits.max_elongation
+    and stars.sharpness.width <= stars.standard_width * limits.max_blur
+    and (if limits.max_width is some(most) { stars.sharpness.width <= most } else { true })
+    and stars.sharpness.length() <= F64(limits.radius)
+    and stars.transparency >= limits.min_transparency
+    and scores.noise_ratio <= limits.max_noise
+    and not scores.is_overexposed
+}
+
+// Trailing stretches a star along one axis, poor focus widens even its short axis, and haze dims it
+// and leaves its shape alone. Each test is written so that a NaN would fail it.
+fn star_faults(stars: Stars, limits: Limits) -> List<Fault> {
+  var faults = List<Fault>()
+  (width, elongation) = (stars.sharpness.width, stars.sharpness.elongation)
+  blur_limit = stars.standard_width * limits.max_blur
+  if limits.max_width is some(most) and not (width <= most) {
+    faults.push(:poor_focus(width, most))
+  } else if not (width <= blur_limit) {
+    faults.push(:poor_focus(width, blur_limit))
+  }
+
+  if not (elongation <= limits.max_elongation) {
+    faults.push(:trailing(elongation, limits.max_elongation))
+  }
+
+  // A star that spills out of its patch looks rounder and dimmer than it is. So it can't show that
+  // a frame is within the elongation limit, or that it's hazy.
+  if not (stars.sharpness.length() <= F64(limits.radius)) {
+    if faults.is_empty() {
+      faults.push(:large_stars(stars.sharpness.length(), limits.radius))
+    }
+  } else if not (stars.transparency >= limits.min_transparency) {
+    faults.push(:haze(stars.transparency, limits.min_transparency))
+  }
+
+  faults
+}
+
+fn lack_of_stars(scores: Scores) -> Fault {
+  found = scores.measured + scores.saturated
+  if found >= sharpness.stars_needed(scores.marked) {
+    :saturated_stars(scores.saturated, scores.marked)
+  } else {
+    :few_stars(found, scores.marked)
+  }
+}
+
+pub table Condition | label: Str {
+  usable            | "usable"
+  few_stars         | "cloud or lost stars"
+  saturated_stars   | "saturated stars"
+  poor_focus        | "poor focus"
+  trailing          | "trailing"
+  large_stars       | "large stars"
+  haze              | "haze"
+  bright_sky        | "bright sky"
+}
+
+pub fn Fault.condition(self) -> Condition {
+  claim result != :usable
+
+  match self {
+    :overexposed | :bright_sky(_, _) => :bright_sky
+    :few_stars(_, _) => :few_stars
+    :saturated_stars(_, _) => :saturated_stars
+    :poor_focus(_, _) => :poor_focus
+    :trailing(_, _) => :trailing
+    :large_stars(_, _) => :large_stars
+    :haze(_, _) => :haze
+  }
+}
+
+pub fn Fault.reason(self) -> Text {
+  claim not result.is_empty()
+
+  evidence = match self {
+    :overexposed => "most pixels are saturated"
+    :few_stars(found, marked) => "found {found} of {marked}"
+    :saturated_stars(count, marked) => "{count} of {marked}, so mark fainter ones"
+    :poor_focus(width, limit) => "width {width.to_fixed(2)} > {limit.to_fixed(2)}"
+    :trailing(elongation, limit) => "elongation {elongation.to_fixed(2)} > {limit}"
+    :large_stars(length, radius) => "length {length.to_fixed(1)} > --radius {radius}"
+    :haze(share, limit) => "transparency {share.to_fixed(2)} < {limit}"
+    :bright_sky(ratio, limit) => "noise {ratio.to_fixed(2)} times the best > {limit}"
+  }
+
+  "{@condition().label} ({evidence})"
+}
