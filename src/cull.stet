@@ -1,0 +1,93 @@
+// Chooses which of a night's frames to stack, and how much each should count.
+import ./exposure { Exposure }
+import ./faults { Fault, Limits, Scores, Stars }
+import ./sharpness
+import ./standard { Standard }
+
+pub type Faults = List<Fault> where it.size > 0
+
+// A kept frame has its weight, which is 1 for the best frame through its filter.
+pub type Verdict = kept(F64) | rejected(Faults)
+
+pub data Judged { exposure: Exposure, scores: Scores, verdict: Verdict }
+
+pub fn judge_night(exposures: [Exposure], limits: Limits) -> List<Judged> {
+  // Every frame gets a verdict.
+  claim result.size == exposures.size
+  claim every i in 0..result.size { identical(result[i].exposure, exposures[i]) }
+
+  // A frame is kept exactly when its scores are within the limits.
+  claim every frame in result {
+    (frame.verdict is :kept(_)) == faults.is_within(frame.scores, limits)
+  }
+
+  // Whatever the scores and the other frames are, a kept frame's own stars aren't too elongated.
+  claim every frame in result {
+    if frame.verdict is :kept(_) {
+      sharpness.of(frame.exposure.stars) is some(shape)
+        and shape.elongation <= limits.max_elongation
+    }
+  }
+
+  // Filters pass different amounts of light, so frames are only compared within one.
+  var groups = Map<Text, Group>()
+  for filter, members in exposures.group_by(exposure => exposure.filter) {
+    groups[filter] = Group(members, limits)
+  }
+
+  exposures.map(exposure => {
+    group = groups.get(exposure.filter) else panic("every filter has a group")
+    group.judge(exposure, limits)
+  })
+}
+
+// `best_worth` is that of the best kept frame, or 0 if none is kept.
+type Group { standard: Standard, best_worth: F64 }
+
+fn Group.new(exposures: [Exposure], limits: Limits) -> Group {
+  standard = Standard(exposures)
+  var best_worth = 0.0
+  for exposure in exposures {
+    scores = score(exposure, standard)
+    if faults.find(scores, limits).is_empty() {
+      best_worth = max(best_worth, worth(exposure, scores))
+    }
+  }
+
+  Group { standard, best_worth }
+}
+
+fn Group.judge(self, exposure: Exposure, limits: Limits) -> Judged {
+  scores = score(exposure, @standard)
+  found = faults.find(scores, limits)
+  verdict: Verdict = if found.is_empty() {
+    :kept(worth(exposure, scores) / @best_worth)
+  } else {
+    :rejected(found)
+  }
+
+  Judged { exposure, scores, verdict }
+}
+
+fn score(exposure: Exposure, standard: Standard) -> Scores {
+  Scores {
+    stars: sharpness.of(exposure.stars).map(shape => Stars {
+      sharpness: shape,
+      transparency: standard.transparency(exposure) else panic("a measured star has a flux"),
+      standard_width: standard.width else panic("this frame has a width"),
+    }),
+    marked: exposure.stars.size,
+    measured: exposure.stars.count(star => star is :measured(_)),
+    saturated: exposure.stars.count(star => star is :saturated(_)),
+    noise_ratio: standard.noise_ratio(exposure),
+    is_overexposed: exposure.saturated_pixels > exposure.pixels / 2,
+  }
+}
+
+// The square of a faint star's signal-to-noise ratio, up to a constant. Weighing frames by that
+// gives the deepest stack, once they've been scaled to the same brightness.
+fn worth(exposure: Exposure, scores: Scores) -> F64 {
+  stars = scores.stars else panic("a kept frame has stars")
+  signal_to_noise = stars.transparency * exposure.duration.float_seconds() / exposure.noise
+  signal_to_noise * signal_to_noise * stars.sharpness.score()
+}

@@ -1,0 +1,64 @@
+import ./nights { Sky, exposure_under, exposures_under, usual_limits }
+import ./star { Star }
+
+// Judges these frames along with ten good ones, and returns each one's weight or first fault.
+fn outcomes(skies: [Sky]) -> List<Text> {
+  night = judge_night(skies.map(sky => exposure_under(sky)) + exposures_under(10), usual_limits)
+  night[..skies.size].map(frame => match frame.verdict {
+    :kept(weight) => weight.to_fixed(2)
+    :rejected(found) => "{found[0].condition().label}"
+  })
+}
+
+test "a weight falls with the square of dimming, noise and width" {
+  expect outcomes([Sky {}, Sky { flux: 800.0 }, Sky { noise: 12.5 }, Sky { width: 2.5 }])
+    == ["1.00", "0.64", "0.64", "0.64"]
+  expect outcomes([Sky { elongation: 1.25 }, Sky { seconds: 50 }]) == ["0.80", "0.50"]
+}
+
+test "a rejected frame doesn't lower the others' weights" {
+  expect outcomes([Sky { width: 1.0, elongation: 1.5 }, Sky {}]) == ["trailing", "1.00"]
+}
+
+test "each filter has its own standard and its own best frame" {
+  narrow = Sky { filter: "Ha", flux: 20.0, noise: 2.0 }
+  expect outcomes([narrow, Sky {}, narrow, Sky { ..narrow, flux: 10.0 }])
+    == ["1.00", "1.00", "1.00", "haze"]
+}
+
+test "a night of nothing but trails keeps nothing" {
+  night = judge_night(exposures_under(each(0, 1, 5), Sky { elongation: 1.301 }), usual_limits)
+  expect night.all(frame => frame.verdict is :rejected(_))
+}
+
+test "a frame that's mostly saturated is overexposed" {
+  washed_out = Exposure { ..exposure_under(), saturated_pixels: 51 }
+  expect judge_night([washed_out], usual_limits)[0].verdict == :rejected([:overexposed])
+}
+
+type Step = Int where 0 <= it <= 3
+data Draw { width: Step, elongation: Step, flux: Step, noise: Step, saturated: Step, is_red: Bool }
+
+fn exposure_from(draw: Draw) -> Exposure {
+  var exposure = exposure_under(Sky {
+    width: 2.0 + 0.4 * F64(draw.width),
+    elongation: 1.0 + 0.125 * F64(draw.elongation),
+    flux: [1000.0, 900.0, 500.0, 0.0][draw.flux],
+    noise: 10.0 + 2.0 * F64(draw.noise),
+    filter: if draw.is_red { "R" } else { "" },
+  })
+
+  for mark in 0..draw.saturated { exposure.stars[mark] = Star.saturated(100_000.0) }
+  exposure
+}
+
+test "weights are above 0 and reach 1, and the frames' order changes nothing" (draws: List<Draw>) {
+  exposures = draws.map(draw => exposure_from(draw))
+  night = judge_night(exposures, usual_limits)
+  expect judge_night(exposures.reversed(), usual_limits) == night.reversed()
+  for _, frames in night.group_by(frame => frame.exposure.filter) {
+    weights = frames.filter_map(frame => if frame.verdict is :kept(w) { w } else { none })
+    expect weights.all(weight => 0.0 < weight <= 1.0)
+    expect weights.is_empty() or weights.any(weight => weight == 1.0)
+  }
+}
