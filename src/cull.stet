@@ -9,6 +9,20 @@ pub type Faults = List<Fault> where it.size > 0
 // A kept frame has its weight, which is 1 for the best frame through its filter.
 pub type Verdict = kept(F64) | rejected(Faults)
 
+pub fn Verdict.weight(self) -> F64? {
+  if self is :kept(weight) { weight } else { none }
+}
+
+// Says why a frame was rejected, or returns none if it was kept.
+pub fn Verdict.reason(self) -> Text? {
+  claim (self is :rejected(_)) == (result is some(text) and not text.is_empty())
+
+  :rejected(found) = self else return none
+  var text = found[0].reason()
+  for fault in found[1..] { text.add("; {fault.reason()}") }
+  text
+}
+
 pub data Judged { exposure: Exposure, scores: Scores, verdict: Verdict }
 
 pub fn judge_night(exposures: [Exposure], limits: Limits) -> List<Judged> {

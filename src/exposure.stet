@@ -11,6 +11,7 @@ import ./survey { Survey }
 pub data Settings { marks: List<Point>, radius: Radius, search: drift.Search, saturation: u16? }
 
 pub data Exposure {
+  name: Text,
   start: Moment,
   duration: Duration,
   filter: Text,
@@ -23,7 +24,7 @@ pub data Exposure {
   stars: List<Star>,
 }
 
-pub fn measure(path: Path, settings: Settings) -> Exposure {
+pub fn measure(path: Path, name: Str, settings: Settings) -> Exposure {
   frame = frame_file.open(path)
   header = frame.header
   found = survey_frame(frame, settings.saturation else header.saturation)
@@ -41,6 +42,7 @@ pub fn measure(path: Path, settings: Settings) -> Exposure {
 
   pixels = header.width * header.height
   Exposure {
+    name,
     start: header.start,
     duration: header.exposure,
     filter: header.filter,

@@ -6,7 +6,7 @@ with Fs, Disk, FileInfo, FileControl = FakeDisk.new()
 fn measure_file(file: [u8], saturation: u16? = none) -> Exposure {
   Fs.files["a.fits"] = file
   stars = marks.parse(synthetic.marks_text)
-  measure("a.fits", Settings { marks: stars, radius: 10, search: 15, saturation })
+  measure("a.fits", "a", Settings { marks: stars, radius: 10, search: 15, saturation })
 }
 
 fn kinds(exposure: Exposure) -> Text {

@@ -1,60 +1,95 @@
+// skycull --stars FILE FRAME...
 import cli
 import io
+import system
+import ./cull
 import ./drift
 import ./exposure
-import ./fits
+import ./faults
 import ./marks
+import ./night
 import ./patch
+import ./report
 
 type Frames = List<cli.File> where it.size > 0
+type Adu = u16 where it > 0, "has to be from 1 to 65535"
 
 // Measures telescope exposures, and chooses which are worth stacking.
 data Options {
-  frames: Frames,              // 16-bit FITS files
-  stars: cli.File,             // the marked stars, with an x and a y on each line
-  radius: patch.Radius = 16,   // how far around a star to measure
-  search: drift.Search = 100,  // how far the stars may have moved from their marks
-  saturation: u16?,            // the level where pixels clip, if the frames don't show it
+  frames: Frames,                        // 16-bit FITS files
+  stars: cli.File,                       // the marked stars, with an x and a y on each line
+  max_elongation: faults.Ratio = 1.3,    // a star's length over its width
+  max_blur: faults.Ratio = 1.4,          // star width, over that of the night's best frames
+  max_width: faults.Width?,              // star width (FWHM), whatever the night was like
+  min_transparency: faults.Share = 0.7,  // starlight, over that of the night's best frames
+  max_noise: faults.Ratio = 1.5,         // sky noise, over that of the night's best frames
+  radius: patch.Radius = 16,             // how far around a star to measure
+  search: drift.Search = 100,            // how far the stars may have moved from their marks
+  saturation: Adu?,                      // the level where pixels clip, if the frames don't show it
 }
 
 Options is cli.Cli {
   frames as "FRAME",
   stars as "-s --stars FILE",
+  max_elongation as "-e --max-elongation RATIO",
+  max_blur as "--max-blur RATIO",
+  max_width as "--max-width PIXELS",
+  min_transparency as "--min-transparency RATIO",
+  max_noise as "--max-noise RATIO",
   radius as "--radius PIXELS",
   search as "--search PIXELS",
   saturation as "--saturation ADU"
 }
 
+fn Options.limits(self) -> faults.Limits {
+  faults.Limits {
+    max_elongation: @max_elongation,
+    max_blur: @max_blur,
+    max_width: @max_width,
+    min_transparency: @min_transparency,
+    max_noise: @max_noise,
+    radius: @radius,
+  }
+}
+
+data BadMarks { message: Text }
+
+fn read_marks(file: cli.File) -> List<marks.Point> {
+  points = marks.parse(io.read_text(file.path())) catch e {
+    message = match e {
+      marks.InvalidLine(line) => "line {line.line_number} isn't an x and a y, counted from 1"
+      io.Error(error) => "{error.reason}"
+    }
+
+    fail BadMarks { message }
+  }
+
+  if points.is_empty() { fail BadMarks { message: "no star is marked" } }
+  points
+}
+
+// Exits with 1 if a frame was unreadable, with 2 for a mistake in the options or the marks, and
+// with 3 if the output was lost.
 fn main() -> u8 {
   options = cli.read<Options>("skycull") catch e { return cli.report(e) }
-  stars = marks.parse(io.read_text(options.stars.path())) catch e {
-    return match e {
-      marks.InvalidLine(line) => io.report(
-        2,
-        "skycull: {options.stars}: line {line.line_number} isn't an x and a y, counted from 1",
-      )
-      io.Error(error) => io.report(2, "skycull: {error}")
-    }
+  points = read_marks(options.stars) catch e {
+    return io.report(2, "skycull: {options.stars}: {system.unquoted_line(e.message)}")
   }
 
   settings = exposure.Settings {
-    marks: stars,
+    marks: points,
     radius: options.radius,
     search: options.search,
     saturation: options.saturation,
   }
 
-  for file in options.frames {
-    measured = exposure.measure(file.path(), settings) catch e {
-      return match e {
-        fits.Problem(problem) => io.report(1, "skycull: {file}: {problem.message()}")
-        io.Error(error) => io.report(1, "skycull: {error}")
-      }
-    }
-
-    found = measured.stars.count(star => star is :measured(_))
-    Console.print("{file}: noise {measured.noise.to_fixed(1)}, {found} stars")
+  measured = night.measure(night.without_repeats(options.frames), settings)
+  frames = cull.judge_night(measured.exposures, options.limits())
+  output = report.frames_table(frames, measured.unreadable)
+  io.with_stdout(add => add(output)) catch e {
+    return io.report(3, "skycull: the output is incomplete: {e}")
   }
 
-  0
+  if measured.unreadable.is_empty() { return 0 }
+  io.report(1, "skycull: {measured.unreadable.size} of the files couldn't be read")
 }

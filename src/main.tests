@@ -1,27 +1,127 @@
 // These tests run the real main on a simulated machine.
 import server/scenarios { CommandResult, run_command, write_file }
-import ./synthetic { field }
+import ./synthetic { Spot, View, field }
 
 fn with_tool(scene: fn()) {
   scenarios.run(main, autostart: false, files: [("stars", synthetic.marks_text)], scene)
 }
 
-test "measures a frame" with scenarios {
+// Each frame is a two-minute exposure that starts this many minutes after 21:00.
+fn write_frame(name: Str, minute: Int, view: View = View {}) {
+  write_file(name, field(view).file(["DATE-OBS= '2027-01-06T21:{minute.zero_pad(2)}:00'"]))
+}
+
+// The test frames are small, so they need a small radius.
+fn skycull(arguments: Str) -> CommandResult {
+  run_command("--stars stars --radius 10 --search 8 {arguments}")
+}
+
+// Returns the report's line for a frame.
+fn line_for(name: Str, result: CommandResult) -> Text {
+  result.stdout.lines().first_where(line => line.starts_with("{name} ")) else panic("no such line")
+}
+
+test "reports a night in the order that it was taken" with scenarios {
   with_tool(() => {
-    write_file("a.fits", field().file())
-    expect run_command("-s stars --radius 10 a.fits").stdout.ends_with("4 stars\n")
+    write_frame("good", 0)
+    write_frame("drifted", 2, View { shift: 5.0, flux: 45_000.0 })
+    write_frame("wind", 4, View { length: 5.0 })
+    write_frame("soft", 6, View { width: 5.0, length: 5.0 })
+    write_frame("haze", 8, View { flux: 25_000.0 })
+    write_frame("cloud", 10, View { flux: 0.0 })
+    write_frame("dawn", 12, View { noise: 25.0 })
+    expect skycull("cloud dawn drifted good haze soft wind") == CommandResult {
+      stdout: """
+        Frame       Start  Stars  Width  Elong  Sharp  Transp  Noise  Weight  Verdict
+        good     21:00:00    4/4   2.99   1.03   10.9    1.00   10.1    1.00  keep
+        drifted  21:02:00    4/4   2.99   1.03   10.8    0.90    9.9    0.84  keep
+        wind     21:04:00    4/4   3.01   1.68    6.6    1.00   10.0       -  trailing (elongation 1.68 > 1.3)
+        soft     21:06:00    4/4   5.02   1.01    3.9    1.00   10.0       -  poor focus (width 5.02 > 4.18)
+        haze     21:08:00    4/4   2.99   1.03   10.9    0.50   10.0       -  haze (transparency 0.50 < 0.7)
+        cloud    21:10:00    0/4      -      -      -       -    9.9       -  cloud or lost stars (found 0 of 4)
+        dawn     21:12:00    4/4   2.99   1.03   10.9    1.00   25.0       -  bright sky (noise 2.52 times the best > 1.5)
+
+        """,
+    }
   })
 }
 
-test "a mistake in the marks stops the run" with scenarios {
+test "each limit is the user's to set" with scenarios {
+  (view, option) = each(
+    (View { length: 4.2 }, "-e 1.5"),
+    (View { width: 5.0, length: 5.0 }, "--max-blur 2"),
+    (View { flux: 25_000.0 }, "--min-transparency 0.4"),
+    (View { noise: 25.0 }, "--max-noise 3"),
+  )
+
+  with_tool(() => {
+    write_frame("a", 0)
+    write_frame("b", 2, view)
+    expect not line_for("b", skycull("a b")).ends_with("keep")
+    expect line_for("b", skycull("{option} a b")).ends_with("keep")
+  })
+}
+
+test "a lone frame can fail a width or a saturation level" with scenarios {
+  with_tool(() => {
+    write_frame("a", 0)
+    expect line_for("a", skycull("a")).ends_with("1.00  keep")
+    expect line_for("a", skycull("--max-width 2.5 a")).contains("poor focus")
+    expect line_for("a", skycull("--saturation 3000 a")).contains("saturated stars (4 of 4")
+  })
+}
+
+test "round saturated stars don't hide that the others trailed" with scenarios {
+  var picture = field(View { length: 5.0 })
+  for x in [48.0, 80.0] {
+    for y in [17.0, 65.0] {
+      picture.add_star(Spot { x, y, flux: 3e6, width: 3.0, length: 3.0 })
+    }
+  }
+
+  with_tool(() => {
+    write_file("a", picture.file())
+    write_file("stars", "19 21\n51 48\n22 62\n49 18\n81 18\n49 66\n81 66\n")
+    line = line_for("a", skycull("a"))
+    expect line.contains(" 3/7 ") and line.contains("trailing (elongation 1.6")
+  })
+}
+
+test "an unreadable file is rejected, and the others are still judged" with scenarios {
+  with_tool(() => {
+    write_frame("a", 0)
+    write_file("short", field().file()[..9000])
+    result = skycull("gone a short stars")
+    expect result.exit_code == 1 and result.stderr == "skycull: 3 of the files couldn't be read\n"
+    expect line_for("a", result).ends_with("keep")
+    expect line_for("gone", result).ends_with("unreadable (no such file or folder)")
+    expect line_for("short", result).ends_with("unreadable (the file is cut short)")
+    expect line_for("stars", result).ends_with("unreadable (it isn't a FITS file)")
+  })
+}
+
+test "a file that's named twice counts once" with scenarios {
+  with_tool(() => {
+    write_frame("a", 0)
+    expect skycull("a ./a a") == skycull("a")
+  })
+}
+
+test "a mistake in the marks or the options stops the run" with scenarios {
   with_tool(() => {
     write_file("bad", "1 2\n3\n")
-    expect run_command("-s bad a.fits") == CommandResult {
+    write_file("empty", "# none yet\n")
+    expect run_command("-s bad a") == CommandResult {
       exit_code: 2,
       stderr: "skycull: bad: line 2 isn't an x and a y, counted from 1\n",
     }
 
-    expect run_command("-s gone a.fits")
-      == CommandResult { exit_code: 2, stderr: "skycull: \"gone\": no such file or folder\n" }
+    expect run_command("-s empty a")
+      == CommandResult { exit_code: 2, stderr: "skycull: empty: no star is marked\n" }
+    expect run_command("-s gone a")
+      == CommandResult { exit_code: 2, stderr: "skycull: gone: no such file or folder\n" }
+    for option in ["-e 0.6", "-e nan", "--radius 3", "--min-transparency 70", "--saturation 0"] {
+      expect run_command("-s stars {option} a").exit_code == 2
+    }
   })
 }

@@ -23,6 +23,7 @@ pub fn exposure_under(sky: Sky = Sky {}) -> Exposure {
   }
 
   Exposure {
+    name: "frame",
     start: Moment.epoch(),
     duration: Duration.from_seconds(sky.seconds),
     filter: sky.filter,
