@@ -132,9 +132,10 @@ fn Cards.start(self) -> Moment {
   time.parse(stamp) else time.parse("{stamp}Z") else fail Problem.invalid("DATE-OBS")
 }
 
+// No night lasts longer than a day.
 fn Cards.exposure(self) -> Duration {
   seconds = @number("EXPTIME") else @number("EXPOSURE") else fail Problem.missing("EXPTIME")
   exposure = Duration.from_float_seconds(seconds) else fail Problem.invalid("EXPTIME")
-  if exposure <= 0s { fail Problem.invalid("EXPTIME") }
+  if not (0s < exposure <= 24h) { fail Problem.invalid("EXPTIME") }
   exposure
 }

@@ -51,7 +51,7 @@ test "a header that can't be used says why" {
   )
   expect header_with(["EXPTIME ="]) fails :missing("EXPTIME")
   expect header_with([
-    each("EXPTIME = 0", "EXPTIME = -1", "EXPTIME = 1e300", "EXPTIME = NaN"),
+    each("EXPTIME = 0", "EXPTIME = -1", "EXPTIME = 86401", "EXPTIME = 1e300", "EXPTIME = NaN"),
   ]) fails :invalid("EXPTIME")
   expect header_with(["DATE-OBS= '2027-02-30T00:00:00'"]) fails :invalid("DATE-OBS")
 }

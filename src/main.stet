@@ -85,7 +85,7 @@ fn main() -> u8 {
 
   measured = night.measure(night.without_repeats(options.frames), settings)
   frames = cull.judge_night(measured.exposures, options.limits())
-  output = report.frames_table(frames, measured.unreadable)
+  output = report.text(frames, measured.unreadable)
   io.with_stdout(add => add(output)) catch e {
     return io.report(3, "skycull: the output is incomplete: {e}")
   }

@@ -41,6 +41,21 @@ test "reports a night in the order that it was taken" with scenarios {
         cloud    21:10:00    0/4      -      -      -       -    9.9       -  cloud or lost stars (found 0 of 4)
         dawn     21:12:00    4/4   2.99   1.03   10.9    1.00   25.0       -  bright sky (noise 2.52 times the best > 1.5)
 
+        Date (UTC)  From      To        Frames  Usable so far  Condition
+        2027-01-06  21:00:00  21:04:00       2         4m 00s  usable               ##############################
+                    21:04:00  21:06:00       1         4m 00s  trailing             ...............
+                    21:06:00  21:08:00       1         4m 00s  poor focus           ...............
+                    21:08:00  21:10:00       1         4m 00s  haze                 ...............
+                    21:10:00  21:12:00       1         4m 00s  cloud or lost stars  ...............
+                    21:12:00  21:14:00       1         4m 00s  bright sky           ...............
+
+        Kept 2 of 7 frames. 4m 00s of 14m 00s is usable (28%).
+        Lost 2m 00s (1 frame) to cloud or lost stars.
+        Lost 2m 00s (1 frame) to poor focus.
+        Lost 2m 00s (1 frame) to trailing.
+        Lost 2m 00s (1 frame) to haze.
+        Lost 2m 00s (1 frame) to bright sky.
+
         """,
     }
   })
@@ -94,6 +109,10 @@ test "an unreadable file is rejected, and the others are still judged" with scen
     result = skycull("gone a short stars")
     expect result.exit_code == 1 and result.stderr == "skycull: 3 of the files couldn't be read\n"
     expect line_for("a", result).ends_with("keep")
+    expect result.stdout.ends_with(
+      "Kept 1 of 4 frames. 2m 00s of 2m 00s is usable (100%).\nCouldn't read 3 files.\n"
+    )
+    expect skycull("gone").exit_code == 1
     expect line_for("gone", result).ends_with("unreadable (no such file or folder)")
     expect line_for("short", result).ends_with("unreadable (the file is cut short)")
     expect line_for("stars", result).ends_with("unreadable (it isn't a FITS file)")

@@ -2,13 +2,23 @@
 import time
 import unicode { Align }
 import ./cull { Judged }
+import ./faults { Condition }
 import ./night { Unreadable }
+import ./timeline { Spell }
+
+pub fn text(frames: [Judged], unreadable: [Unreadable]) -> Text {
+  listing = frames_table(frames, unreadable)
+  if frames.is_empty() { return listing }
+
+  spells = timeline.spells_of(frames)
+  "{listing}\n{timeline_table(spells)}\n{summary(spells, unreadable.size)}"
+}
 
 const headings: List<Text> = [
   "Frame", "Start", "Stars", "Width", "Elong", "Sharp", "Transp", "Noise", "Weight", "Verdict",
 ]
 
-pub fn frames_table(frames: [Judged], unreadable: [Unreadable]) -> Text {
+fn frames_table(frames: [Judged], unreadable: [Unreadable]) -> Text {
   var rows = [headings] + frames.map(frame => frame_row(frame))
   for file in unreadable {
     rows.push([file.name, "-", "-", "-", "-", "-", "-", "-", "-", file.reason()])
@@ -33,6 +43,65 @@ fn frame_row(frame: Judged) -> List<Text> {
     frame.verdict.reason() else "keep",
   ]
 }
+
+// The longest spell's bar has this many marks.
+const bar_size = 30
+
+fn timeline_table(spells: [Spell]) -> Text {
+  longest = spells.map(spell => spell.exposed).max() else panic("there's a frame")
+  var rows: List<List<Text>> = [
+    ["Date (UTC)", "From", "To", "Frames", "Usable so far", "Condition"],
+  ]
+  for i, spell in spells {
+    date = time.date(spell.start)
+    mark = if spell.condition == :usable { "#" } else { "." }
+    rows.push([
+      if i > 0 and date == time.date(spells[i - 1].start) { "" } else { "{date}" },
+      clock(spell.start),
+      clock(spell.end),
+      "{spell.frames}",
+      span(timeline.usable_time(spells[..i + 1])),
+      spell.condition.label,
+      mark.repeat((bar_size * spell.exposed).ceil_div(longest)),
+    ])
+  }
+
+  unicode.format_table(rows, [:left, :left, :left, :right, :right])
+}
+
+fn summary(spells: [Spell], unreadable: Int) -> Text {
+  (usable, exposed) = (timeline.usable_time(spells), timeline.exposed_time(spells))
+  kept = count_frames(spells.filter(spell => spell.condition == :usable))
+  var lines = "Kept {kept} of {(count_frames(spells) + unreadable).with_noun("frame", "frames")}. "
+  lines.add("{span(usable)} of {span(exposed)} is usable ({100 * usable / exposed}%).\n")
+
+  for condition in Condition.all {
+    lost = spells.filter(spell => spell.condition == condition)
+    if condition == :usable or lost.is_empty() { continue }
+    frames = count_frames(lost).with_noun("frame", "frames")
+    lines.add("Lost {span(timeline.exposed_time(lost))} ({frames}) to {condition.label}.\n")
+  }
+
+  if unreadable > 0 {
+    lines.add("Couldn't read {unreadable.with_noun("file", "files")}.\n")
+  }
+
+  lines
+}
+
+fn count_frames(spells: [Spell]) -> Int { spells.sum(spell => spell.frames) }
+
+// Rounds down, to a second if the time is a minute or more.
+fn span(micros: Int) -> Text {
+  seconds = micros / 1_000_000
+  if seconds < 60 { return "{F64(micros) / 1e6}s" }
+  rest = "{(seconds % 60).zero_pad(2)}s"
+  if seconds < 3600 { return "{seconds / 60}m {rest}" }
+  "{seconds / 3600}h {(seconds / 60 % 60).zero_pad(2)}m {rest}"
+}
+
+expect [0, 1500, 59_500_000, 60_900_000, 3_599_000_000, 93_605_000_000].map(n => span(n))
+  == ["0s", "0.0015s", "59.5s", "1m 00s", "59m 59s", "26h 00m 05s"]
 
 fn figure(value: F64?, places: Int) -> Text {
   value.map(number => number.to_fixed(places)) else "-"
