@@ -4,6 +4,7 @@ import io
 import system
 import ./cull
 import ./drift
+import ./export
 import ./exposure
 import ./faults
 import ./marks
@@ -16,16 +17,17 @@ type Adu = u16 where it > 0, "has to be from 1 to 65535"
 
 // Measures telescope exposures, and chooses which are worth stacking.
 data Options {
-  frames: Frames,                        // 16-bit FITS files
-  stars: cli.File,                       // the marked stars, with an x and a y on each line
-  max_elongation: faults.Ratio = 1.3,    // a star's length over its width
-  max_blur: faults.Ratio = 1.4,          // star width, over that of the night's best frames
-  max_width: faults.Width?,              // star width (FWHM), whatever the night was like
+  frames: Frames,  // 16-bit FITS files
+  stars: cli.File,  // the marked stars, with an x and a y on each line
+  max_elongation: faults.Ratio = 1.3,  // a star's length over its width
+  max_blur: faults.Ratio = 1.4,  // star width, over that of the night's best frames
+  max_width: faults.Width?,  // star width (FWHM), whatever the night was like
   min_transparency: faults.Share = 0.7,  // starlight, over that of the night's best frames
-  max_noise: faults.Ratio = 1.5,         // sky noise, over that of the night's best frames
-  radius: patch.Radius = 16,             // how far around a star to measure
-  search: drift.Search = 100,            // how far the stars may have moved from their marks
-  saturation: Adu?,                      // the level where pixels clip, if the frames don't show it
+  max_noise: faults.Ratio = 1.5,  // sky noise, over that of the night's best frames
+  radius: patch.Radius = 16,  // how far around a star to measure
+  search: drift.Search = 100,  // how far the stars may have moved from their marks
+  saturation: Adu?,  // the level where pixels clip, if the frames don't show it
+  csv: Bool,  // print a row for each frame as CSV, in place of the report
 }
 
 Options is cli.Cli {
@@ -85,7 +87,13 @@ fn main() -> u8 {
 
   measured = night.measure(night.without_repeats(options.frames), settings)
   frames = cull.judge_night(measured.exposures, options.limits())
-  output = report.text(frames, measured.unreadable)
+  output = if options.csv {
+    // A script has to get each file's own name, even one that isn't UTF-8.
+    system.raw_name_bytes(export.csv_text(frames, measured.unreadable))
+  } else {
+    report.text(frames, measured.unreadable).into_bytes()
+  }
+
   io.with_stdout(add => add(output)) catch e {
     return io.report(3, "skycull: the output is incomplete: {e}")
   }

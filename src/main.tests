@@ -1,4 +1,5 @@
 // These tests run the real main on a simulated machine.
+import csv
 import server/scenarios { CommandResult, run_command, write_file }
 import ./synthetic { Spot, View, field }
 
@@ -116,6 +117,21 @@ test "an unreadable file is rejected, and the others are still judged" with scen
     expect line_for("gone", result).ends_with("unreadable (no such file or folder)")
     expect line_for("short", result).ends_with("unreadable (the file is cut short)")
     expect line_for("stars", result).ends_with("unreadable (it isn't a FITS file)")
+  })
+}
+
+test "the CSV has a row for every file" with scenarios {
+  with_tool(() => {
+    write_frame("m31, 1", 0)
+    write_frame("bad", 2, View { length: 5.0, flux: 25_000.0 })
+    [names, good, bad, gone] =
+      csv.rows(skycull("--csv gone bad 'm31, 1'").stdout, ',') else panic("expected four rows")
+    expect names.size == 16 and [good.size, bad.size, gone.size] == [16, 16, 16]
+    expect good[..7].join("|") == "m31, 1|yes|1.000000||2027-01-06T21:00:00.000Z|120|"
+    expect good[12..].join("|") == "4|0|{field().pixels.sum(pixel => Int(pixel))}|0"
+    expect bad[..3].join("|") == "bad|no|" and bad[3].starts_with("trailing (")
+    expect bad[3].contains("); haze (")
+    expect gone.join("|") == "gone|no||unreadable (no such file or folder)||||||||||||"
   })
 }
 

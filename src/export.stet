@@ -1,0 +1,47 @@
+// Writes every frame's verdict and measurements as CSV, for a stacking script.
+import csv
+import time
+import ./cull { Judged }
+import ./night { Unreadable }
+
+const headings: List<Text> = [
+  "file", "kept", "weight", "reason", "start", "seconds", "filter", "width", "elongation",
+  "sharpness", "transparency", "noise", "stars", "saturated_stars", "pixel_sum", "saturated_pixels",
+]
+
+pub fn csv_text(frames: [Judged], unreadable: [Unreadable]) -> Text {
+  var writer = csv.Writer.for_programs(',', line_ending: :lf)
+  writer.write_row(headings)
+  for frame in frames { writer.write_row(frame_row(frame)) }
+  for file in unreadable {
+    var row: List<Text> = [file.name, "no", "", file.reason()]
+    row.grow_to(headings.size, "")
+    writer.write_row(row)
+  }
+
+  writer.take_text()
+}
+
+fn frame_row(frame: Judged) -> List<Text> {
+  (exposure, stars) = (frame.exposure, frame.scores.stars)
+  [
+    exposure.name,
+    if frame.verdict is :kept(_) { "yes" } else { "no" },
+    cell(frame.verdict.weight(), 6),
+    frame.verdict.reason() else "",
+    time.format(exposure.start),
+    "{exposure.duration.float_seconds()}",
+    exposure.filter,
+    cell(stars?.sharpness.width, 3),
+    cell(stars?.sharpness.elongation, 2),
+    cell(stars.map(found => found.sharpness.score()), 3),
+    cell(stars?.transparency, 3),
+    exposure.noise.to_fixed(3),
+    "{frame.scores.measured}",
+    "{frame.scores.saturated}",
+    "{exposure.pixel_sum}",
+    "{exposure.saturated_pixels}",
+  ]
+}
+
+fn cell(value: F64?, places: Int) -> Text { value.map(number => number.to_fixed(places)) else "" }
