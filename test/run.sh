@@ -8,3 +8,17 @@ grep -q usage out
 code=0
 "$PROGRAM" 2> err || code=$?
 test "$code" = 2
+
+echo "5 5" > stars
+mkdir folder
+odd=$(printf 'caf\351.fits')
+echo "not a frame" > "$odd"
+code=0
+"$PROGRAM" --csv --stars stars folder "$odd" > out 2> err || code=$?
+test "$code" = 1
+grep -q '^folder,no,,unreadable' out
+LC_ALL=C grep -q "^$odd,no,,unreadable" out
+
+code=0
+"$PROGRAM" --stars stars folder > /dev/full 2> err || code=$?
+test "$code" = 3

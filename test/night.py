@@ -1,0 +1,31 @@
+#!/usr/bin/env python3
+"""Checks the built program against what a simulated night really had in it."""
+import pathlib
+
+import sky
+
+for folder, is_color in [("mono", False), ("color", True)]:
+    weathers = sky.night()
+    frames = dict(sky.write_night(folder, sky.Camera(801, 603, is_color), weathers))
+    before = [pathlib.Path(path).read_bytes() for path in frames]
+    rows = sky.cull(folder, frames)
+    sky.check_verdicts(rows, weathers)
+
+    for row, weather, pixels in zip(rows, weathers, frames.values()):
+        assert sky.plain_totals(pixels).items() <= row.items(), row
+        assert abs(float(row["noise"]) / (sky.SKY_NOISE * weather.noise) - 1) < 0.05, row
+        if weather.expected in ("", "haze"):
+            assert abs(float(row["transparency"]) - weather.transparency) < 0.04, row
+            # Wings make a real star's moments larger than those of a Gaussian with its FWHM.
+            assert 1.05 < float(row["width"]) / weather.fwhm < 1.2, row
+
+    assert before == [pathlib.Path(path).read_bytes() for path in frames]
+
+# As trails grow, to far past the radius, frames stop being kept and never start again.
+weathers = [sky.Weather(trail=trail) for trail in (0, 1, 2, 3, 4, 6, 9, 14, 20, 30, 45)]
+paths = [path for path, _ in sky.write_night("trails", sky.Camera(801, 603), weathers)]
+for limit, expected in [(1.05, 2), (1.3, 4), (2, 6), (3, 7), (50, 8)]:
+    rows = sky.cull("trails", paths, "--max-elongation", str(limit))
+    kept = [row for row in rows if row["kept"] == "yes"]
+    assert kept == rows[:expected], (limit, [(row["elongation"], row["reason"]) for row in rows])
+    assert all(float(row["elongation"]) <= limit for row in kept)
