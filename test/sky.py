@@ -38,7 +38,7 @@ def night():
         *clear[5:8],
         Weather(transparency=0.85),
         Weather("haze", transparency=0.55),
-        Weather("cloud", transparency=0.002),
+        Weather("cloud", transparency=0),
         Weather("haze", transparency=0.4),
         Weather(is_flipped=True),
         Weather(is_flipped=True, fwhm=3.5),
