@@ -20,3 +20,28 @@
 5. Pixel sums and saturation counts are exactly what a plain loop gives.
 6. The usable time is the exposure time of the kept frames, no more and no less.
 7. My files are never changed.
+
+## Other rules that a user would notice
+
+- A pixel is saturated at `--saturation`, or else at the header's `SATURATE`. Failing those, it's
+  the frame's brightest value if that's 255, 1,023, 4,095 or 16,383, and otherwise 65,000 (32,232
+  for signed pixels). A camera that clips anywhere else needs `--saturation`.
+- One saturated pixel within the radius plus 4, even a hot one, makes a star saturated.
+- A saturated star's flux still counts toward that star's best brightness, as a lower bound.
+- A star isn't found if its peak is under about 12 times the noise, or if it's within the radius
+  plus 4 of the frame's edge.
+- Up to 12 marks, spread through the list, locate the field. Half of them have to be seen, and at
+  least 3, or no star is found. With only one or two marks, all of them have to be seen and measured.
+- A frame whose stars are longer than `--radius` is rejected, since their elongation can't be trusted.
+- A frame with more than half of its pixels saturated is rejected for a bright sky.
+- A frame that's exactly at a limit is kept. Elongation is rounded up to a hundredth first, and of
+  two middle stars the worse is the median.
+- Starlight is compared per second of exposure, and noise per square root of a second.
+- A frame with no start time, or with no exposure time between 0 and 24 hours, is unreadable. An
+  unreadable file is listed last, and has no part in the timeline or the total time.
+- A file that's named twice, by any path, is judged once.
+- A frame with several faults lists them all, and the timeline files it under the first. The order
+  is too few stars, focus, trailing, haze, bright sky.
+- A pause of over 15 minutes starts a new line of the timeline. Times are in UTC.
+- `--radius` is from 4 to 255, so that moments stay exact, and `--search` is at most 2,000, since
+  its time and memory grow with its square.
