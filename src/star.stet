@@ -38,6 +38,7 @@ const flux_reach = 1.5
 pub fn measure(patch: Patch, noise: F64, saturation: Level) -> Star {
   claim if patch.pixels.any(pixel => pixel >= saturation) { result is not :measured(_) }
   claim if result is :saturated(_) { patch.pixels.any(pixel => pixel >= saturation) }
+  claim (result is :missing) == (shape_in(patch, noise) is none)
 
   shape = shape_in(patch, noise) else return :missing
   if patch.count_saturated(saturation) > 0 { :saturated(shape.flux) } else { :measured(shape) }
