@@ -1,4 +1,5 @@
 import system { FakeDisk }
+import ./plain
 import ./synthetic { Picture, Spot, View, field }
 
 with Fs, Disk, FileInfo, FileControl = FakeDisk.new()
@@ -80,4 +81,37 @@ test "a frame that's cut short or tiny isn't measured" {
   expect measure_file(field()
     .file(["NAXIS1  = 2000000000", "NAXIS2  = 2000000000"])) fails fits.Problem.cut_short
   expect measure_file(synthetic.flat(40, 2, 0).file()) fails fits.Problem.too_small
+}
+
+fn expect_plain_answers(seed: Int) {
+  scene = synthetic.any_scene(seed)
+  (picture, is_signed) = (scene.picture, seed % 3 == 0)
+  saturation: u16? = if seed % 5 == 0 { 3000 } else { none }
+  Fs.files["a.fits"] = picture.file(if is_signed { ["BZERO   = 0"] } else { ["BZERO   = 32768"] })
+  settings = Settings { marks: scene.marks, radius: scene.radius, search: scene.search, saturation }
+  noise = plain.noise_of(picture) else {
+    expect measure("a.fits", "a", settings) fails fits.Problem.too_small
+    return
+  }
+
+  zero: u16 = if is_signed { 32_768 } else { 0 }
+  level = plain.saturation_of(picture, zero, saturation)
+  exposure = measure("a.fits", "a", settings)
+  expect exposure.noise == noise
+  expect exposure.pixel_sum == picture.pixels.sum(pixel => Int(pixel) - zero)
+  expect exposure.saturated_pixels == picture.pixels.count(pixel => pixel >= level)
+  expect exposure.stars == match plain.follow(picture, scene.marks, scene.search, noise) {
+    some(places) => places.map(place => plain.star_at(picture, place, scene.radius, noise, level))
+    none => scene.marks.map(_ => Star.missing)
+  }
+}
+
+test "a generated frame measures exactly as in the plain version" (seed: u32) {
+  set_time_limit(120s)
+  expect_plain_answers(seed)
+}
+
+test "so does each of a fixed set of frames" {
+  set_time_limit(120s)
+  expect_plain_answers(each(0..150))
 }

@@ -1,6 +1,7 @@
 // Makes pictures of stars, and FITS files of them, for the tests.
 import math { tau }
 import random
+import ./marks { Point }
 
 pub const usual_cards: List<Text> = [
   "BITPIX  =                   16 / bits per pixel",
@@ -92,4 +93,57 @@ pub fn field(view: View = View {}) -> Picture {
   }
 
   picture
+}
+
+// A picture with its marks, and options to measure it with.
+pub data Scene { picture: Picture, marks: List<Point>, radius: Int, search: Int }
+
+fn one_of<T: Copy>(edit rng: random.Rng, choices: [T]) -> T { choices[rng.below(choices.size)] }
+
+// Draws any kind of frame: clear or cloudy, upright or flipped, mono or color, with stars that are
+// trailed, saturated, unmarked, absent or off the edge.
+pub fn any_scene(seed: Int) -> Scene {
+  var rng = random.new(seed)
+  (width, height) = (1 + rng.below(110), 1 + rng.below(110))
+  (noise, level) = (one_of(edit rng, [0.0, 0.6, 4.0, 20.0]), one_of(edit rng, [90.0, 33_000.0]))
+  (slope, tint) = (one_of(edit rng, [0.0, 0.0, 1.5]), one_of(edit rng, [0.0, 60.0]))
+  var picture = flat(width, height, 0)
+  for i, edit pixel in picture.pixels {
+    (x, y) = (i % width, i / width)
+    sky_level = level + slope * F64(x + y) + tint * F64(x % 2 + y % 2)
+    pixel = exposed(sky_level + noise * 2.0 * (rng.float() + rng.float() - 1.0))
+  }
+
+  search = one_of(edit rng, [0, 3, 8, 12, 21])
+  (dx, dy) = (rng.below(2 * search + 3) - search - 1, rng.below(2 * search + 3) - search - 1)
+  (is_flipped, share_seen) = (rng.chance(0.5), one_of(edit rng, [1.0, 1.0, 0.8, 0.5, 0.0]))
+  (length, angle) = (one_of(edit rng, [2.5, 2.5, 4.0, 9.0]), 3.0 * rng.float())
+  marked = one_of(edit rng, [1, 2, 3, 5, 14])
+  var marks = List<Point>()
+  for i in 0..marked + rng.below(6) {
+    mark = Point { x: rng.below(width + 3), y: rng.below(height + 3) }
+    if i < marked { marks.push(mark) }
+    if not rng.chance(share_seen) { continue }
+
+    (x, y) = if is_flipped { (width - 1 - mark.x, height - 1 - mark.y) } else { (mark.x, mark.y) }
+    picture.add_star(Spot {
+      x: F64(x + dx) + 2.0 * rng.float() - 1.0,
+      y: F64(y + dy) + 2.0 * rng.float() - 1.0,
+      flux: one_of(edit rng, [900.0, 20_000.0, 60_000.0, 2e6]),
+      width: 2.5,
+      length,
+      angle,
+    })
+  }
+
+  for _ in 0..rng.below(8) {
+    picture.pixels[rng.below(width * height)] = u16.wrap(rng.next())
+  }
+
+  ceiling = one_of(edit rng, [65_535, 65_535, 65_535, 32_768 + 4095, 4095])
+  if F64(ceiling) > level {
+    for edit pixel in picture.pixels { pixel = min(pixel, u16(ceiling)) }
+  }
+
+  Scene { picture, marks, radius: one_of(edit rng, [4, 5, 8, 11]), search }
 }

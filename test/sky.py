@@ -51,19 +51,21 @@ def night():
 
 
 class Camera:
-    """A sensor with hot pixels, pointed at twenty marked stars and many fainter ones."""
+    """A sensor with hot pixels, pointed at a grid of marked stars and many fainter ones."""
 
-    def __init__(self, width, height, is_color=False, seed=1):
+    def __init__(self, width, height, is_color=False, seed=1, grid=(5, 4), others=150, dither=25):
         self.width, self.height, self.is_color = width, height, is_color
         self.rng = rng = random.Random(seed)
+        self.dither = dither
+        columns, rows = grid
         self.marked = [
-            (width * (column + 1 + rng.uniform(-0.2, 0.2)) / 6,
-             height * (row + 1 + rng.uniform(-0.2, 0.2)) / 5,
-             5e6 if column == row else rng.uniform(6e4, 4e5))  # four of them saturate
-            for column in range(5) for row in range(4)
+            (width * (column + 1 + rng.uniform(-0.2, 0.2)) / (columns + 1),
+             height * (row + 1 + rng.uniform(-0.2, 0.2)) / (rows + 1),
+             5e6 if column == row else rng.uniform(6e4, 4e5))  # a few of them saturate
+            for column in range(columns) for row in range(rows)
         ]
         self.others = [(rng.uniform(0, width), rng.uniform(0, height), 2e3 / rng.uniform(0.02, 1))
-                       for _ in range(150)]
+                       for _ in range(others)]
         self.hot = [(rng.randrange(width * height), rng.randrange(3000, 40000))
                     for _ in range(width * height // 2000)]
         self.noise_pools = {}
@@ -90,7 +92,7 @@ class Camera:
             pixels += self.sky_row(y, weather.noise)
 
         stamp = star_stamp(weather, self.rng)
-        dither_x, dither_y = self.rng.uniform(-25, 25), self.rng.uniform(-25, 25)
+        dither_x, dither_y = (self.rng.uniform(-self.dither, self.dither) for _ in range(2))
         for x, y, flux in self.marked + self.others:
             if weather.is_flipped:
                 x, y = self.width - 1 - x, self.height - 1 - y

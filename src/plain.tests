@@ -1,0 +1,199 @@
+// Measures a picture in the plain way, with all of it in memory and one pixel at a time. The
+// program has to give exactly these answers, so this must never call the code that it checks.
+import math { pi }
+import ./marks { Point }
+import ./moments { Moments }
+import ./star { Shape, Star }
+import ./synthetic { Picture }
+
+// `zero` is the level of 0 ADU, and `given` is the saturation that the user or the header gave.
+pub fn saturation_of(picture: Picture, zero: u16, given: u16?) -> u16 {
+  if given is some(adu) { return adu.saturating_add(zero) }
+  brightest = picture.pixels.max() else panic("it has pixels")
+  if [255, 1023, 4095, 16_383].has(Int(brightest) - Int(zero)) { brightest } else { 65_000 }
+}
+
+pub fn noise_of(picture: Picture) -> F64? {
+  var gaps = List<Int>(), limit = 65_535
+  for y in 0..picture.height - 2 by 32 {
+    for x in 0..picture.width { gaps.push((picture.at(x, y) - picture.at(x, y + 2)).abs()) }
+  }
+
+  if gaps.is_empty() { return none }
+  loop {
+    kept = gaps.filter(gap => gap <= limit)
+    mean = F64(kept.sum()) / F64(kept.size)
+    next = whole((3.76 * mean).ceil())
+    if next >= limit {
+      return max(mean / 0.9916 * pi.sqrt() / 2.0, (1.0 / 12.0).sqrt())
+    }
+
+    limit = next
+  }
+}
+
+pub fn follow(picture: Picture, marks: [Point], search: Int, noise: F64) -> List<Point>? {
+  turned =
+    marks.map(mark => Point { x: picture.width - 1 - mark.x, y: picture.height - 1 - mark.y })
+
+  upright = best_match(picture, marks, search, noise)
+  flipped = best_match(picture, turned, search, noise)
+  best = if flipped.votes > upright.votes { flipped } else { upright }
+  guides = min(marks.size, 12)
+  if best.votes >= max(guides.ceil_div(2), min(guides, 3)) { best.places } else { none }
+}
+
+data Match { places: List<Point>, votes: Int }
+
+fn best_match(picture: Picture, marks: [Point], search: Int, noise: F64) -> Match {
+  (side, guides) = (2 * search + 1, min(marks.size, 12))
+  var votes = List.filled(side * side, 0)
+  for i in 0..guides {
+    mark = marks[i * marks.size / guides]
+    (left, right) = (max(mark.x - search, 0), min(mark.x + search + 1, picture.width - 1))
+    (top, bottom) = (max(mark.y - search, 0), min(mark.y + search + 1, picture.height - 1))
+    if left >= right or top >= bottom { continue }
+
+    var samples = List<Int>()
+    for y in top..bottom by 8 {
+      for x in left..right by 8 { samples.push(cell(picture, x, y)) }
+    }
+
+    threshold = samples.sorted()[samples.size / 2] + whole((8.0 * noise).ceil())
+    for y in top..bottom {
+      for x in left..right {
+        if cell(picture, x, y) > threshold {
+          votes[(y - mark.y + search) * side + x - mark.x + search] += 1
+        }
+      }
+    }
+  }
+
+  most = votes.max() else panic("there's always the shift of 0")
+  var tied = List<Point>()
+  for at, count in votes {
+    if count == most {
+      tied.push(Point { x: at % side - search, y: at / side - search })
+    }
+  }
+
+  nearest = tied.min_by(s => s.x * s.x + s.y * s.y) else panic("some shift has the most")
+  group = tied.filter(s => max((s.x - nearest.x).abs(), (s.y - nearest.y).abs()) <= 12)
+  (x, y) = (group.sum(s => s.x) / group.size, group.sum(s => s.y) / group.size)
+  Match { places: marks.map(mark => Point { x: mark.x + x, y: mark.y + y }), votes: most }
+}
+
+fn cell(picture: Picture, x: Int, y: Int) -> Int {
+  picture.at(x, y) + picture.at(x + 1, y) + picture.at(x, y + 1) + picture.at(x + 1, y + 1)
+}
+
+// A star that's off center is measured again around its center.
+pub fn star_at(picture: Picture, place: Point, radius: Int, noise: F64, saturation: u16) -> Star {
+  first = star_around(picture, place, radius, noise, saturation)
+  :measured(shape) = first else return first
+  (x, y) = (whole(shape.x), whole(shape.y))
+  if max(x.abs(), y.abs()) <= radius / 8 { return first }
+  star_around(picture, Point { x: place.x + x, y: place.y + y }, radius, noise, saturation)
+}
+
+pub fn star_around(picture: Picture, at: Point, radius: Int, noise: F64, saturation: u16) -> Star {
+  (half, side) = (radius + 4, 2 * (radius + 4) + 1)
+  if not (half <= at.x < picture.width - half and half <= at.y < picture.height - half) {
+    return :missing
+  }
+
+  pixels =
+    List.filled_by(side * side, i => { picture.at(at.x - half + i % side, at.y - half + i / side) })
+
+  shape = shape_in(light_in(pixels, side), side, radius, noise) else return :missing
+  if pixels.any(pixel => pixel >= saturation) { :saturated(shape.flux) } else { :measured(shape) }
+}
+
+// Takes out each color's sky, and then the hot pixels.
+fn light_in(pixels: [Int], side: Int) -> List<Int> {
+  var borders = List.filled(4, List<Int>())
+  for i, pixel in pixels {
+    (x, y) = (i % side, i / side)
+    if min(x, y) < 4 or max(x, y) >= side - 4 { borders[y % 2 * 2 + x % 2].push(pixel) }
+  }
+
+  skies = borders.map(border => {
+    in_order = border.sorted()
+    middle = in_order[border.size / 4..border.size - border.size / 4]
+    (middle.sum() + middle.size / 2) / middle.size
+  })
+
+  light = List.filled_by(pixels.size, i => pixels[i] - skies[i / side % 2 * 2 + i % side % 2])
+  List.filled_by(light.size, i => {
+    if i < 2 * side or i >= light.size - 2 * side { return light[i] }
+    var neighbor = 0
+    for step in [1, 2, side, 2 * side] {
+      neighbor = max(neighbor, max(light[i - step], light[i + step]))
+    }
+
+    if light[i] / 6 > neighbor { neighbor } else { light[i] }
+  })
+}
+
+fn shape_in(light: [Int], side: Int, radius: Int, noise: F64) -> Shape? {
+  (smooth, center) = (blurred(blurred(light, 1), side), light.size / 2)
+  var top = center
+  for y in -radius..=radius {
+    for x in -radius..=radius {
+      if smooth[center + y * side + x] > smooth[top] { top = center + y * side + x }
+    }
+  }
+
+  peak = F64(smooth[top]) * peak_gain(smooth[top - 1], smooth[top], smooth[top + 1])
+    * peak_gain(smooth[top - side], smooth[top], smooth[top + side])
+  floor = whole(0.125 * peak)
+  if F64(floor) <= 24.0 * noise { return none }
+
+  var sums = Moments {}
+  for y in -radius..=radius {
+    for x in -radius..=radius {
+      weight = max(smooth[center + y * side + x] - floor, 0)
+      sums.total += weight
+      sums.x += weight * x
+      sums.y += weight * y
+      sums.xx += weight * x * x
+      sums.xy += weight * x * y
+      sums.yy += weight * y * y
+    }
+  }
+
+  ellipse = sums.ellipse()
+  length = fwhm(ellipse.major)
+  (x, y) = (whole(ellipse.x), whole(ellipse.y))
+  reach = min(whole(1.5 * length), radius - max(x.abs(), y.abs()))
+  var flux = 0
+  for row in y - reach..=y + reach {
+    for column in x - reach..=x + reach { flux += light[center + row * side + column] }
+  }
+
+  if flux <= 0 { return none }
+  Shape { x: ellipse.x, y: ellipse.y, width: fwhm(ellipse.minor), length, flux: F64(flux) }
+}
+
+fn blurred(light: [Int], step: Int) -> List<Int> {
+  List.filled_by(light.size, i => {
+    if step <= i < light.size - step { light[i - step] + 2 * light[i] + light[i + step] } else { 0 }
+  })
+}
+
+fn peak_gain(before: Int, top: Int, after: Int) -> F64 {
+  if min(before, after) <= max(top / 4, 0) or max(before, after) > top or before == after {
+    return 1.0
+  }
+
+  (left, right) = ((F64(top) / F64(before)).ln(), (F64(top) / F64(after)).ln())
+  ((left - right) * (left - right) / (8.0 * (left + right))).exp()
+}
+
+fn fwhm(variance_above_floor: F64) -> F64 {
+  depth = 0.0 - (0.125).ln()
+  share = 1.0 - 0.125 * depth * depth / 2.0 / (1.0 - 0.125 * (1.0 + depth))
+  (8.0 * (2.0).ln()).sqrt() * max(variance_above_floor / share - 0.5, 1.0 / 12.0).sqrt()
+}
+
+fn whole(number: F64) -> Int { number.round().to_int() else panic("it's finite") }
