@@ -4,6 +4,8 @@ import ./fits { Level }
 import ./frame_file { FrameFile }
 import ./marks { Point }
 import ./patch { Patch, Radius }
+import ./rows
+import ./sky_noise { Gaps }
 import ./star { Star }
 import ./survey { Survey }
 
@@ -24,11 +26,24 @@ pub data Exposure {
   stars: List<Star>,
 }
 
-pub fn measure(path: Path, name: Str, settings: Settings) -> Exposure {
+// `band_bytes` is about how much to read at a time, and changes no answer.
+pub fn measure(
+  path: Path,
+  name: Str,
+  settings: Settings,
+  band_bytes: Int = rows.usual_band_bytes,
+) -> Exposure {
   frame = frame_file.open(path)
   header = frame.header
-  found = survey_frame(frame, settings.saturation else header.saturation)
-  noise = found.noise() else fail fits.Problem.too_small
+  var found = Survey(header.zero, settings.saturation else header.saturation), gaps = Gaps()
+  frame.sweep(band_bytes, latest => {
+    found.add(latest.band())
+    gaps.add(latest)
+  })
+
+  noise = gaps.noise()
+    else sky_noise.from_all_gaps(header.height, y => frame.read_row(y))
+    else fail fits.Problem.too_small
 
   places = drift.follow(settings.marks, frame.bounds(), settings.search, noise, part => {
     frame.read(part)
@@ -46,30 +61,12 @@ pub fn measure(path: Path, name: Str, settings: Settings) -> Exposure {
     start: header.start,
     duration: header.exposure,
     filter: header.filter,
-    pixel_sum: found.totals.sum - pixels * Int(header.zero),
+    pixel_sum: found.sum - pixels * Int(header.zero),
     noise,
     pixels,
-    saturated_pixels: found.totals.saturated,
+    saturated_pixels: found.saturated,
     stars,
   }
-}
-
-// A 12-bit or 14-bit camera that's scaled to 16 bits clips a little short of 65,535.
-const usual_saturation: Level = 65_000
-
-// Where a camera of 8, 10, 12 or 14 bits clips, if its numbers aren't scaled.
-const unscaled_ceilings = [255, 1023, 4095, 16_383]
-
-// `saturation` is the level that the user or the header gave, in ADU.
-fn survey_frame(frame: FrameFile, saturation: u16?) -> Survey {
-  zero = frame.header.zero
-
-  // A pixel at the top of the file's range is clipped, whatever level was given.
-  if saturation is some(adu) { return frame.survey(adu.saturating_add(zero)) }
-
-  first = frame.survey(usual_saturation)
-  brightest = first.totals.brightest
-  if unscaled_ceilings.has(Int(brightest) - Int(zero)) { frame.survey(brightest) } else { first }
 }
 
 // A star that's off center may be cut off by its patch, so it's measured again around its center.

@@ -96,7 +96,7 @@ fn expect_plain_answers(seed: Int) {
 
   zero: u16 = if is_signed { 32_768 } else { 0 }
   level = plain.saturation_of(picture, zero, saturation)
-  exposure = measure("a.fits", "a", settings)
+  exposure = measure("a.fits", "a", settings, band_bytes: seed % 7 * 2000)
   expect exposure.noise == noise
   expect exposure.pixel_sum == picture.pixels.sum(pixel => Int(pixel) - zero)
   expect exposure.saturated_pixels == picture.pixels.count(pixel => pixel >= level)

@@ -2,7 +2,7 @@
 import io
 import ./drift { Rect }
 import ./fits
-import ./survey { Survey, band_rows }
+import ./rows { Rows }
 
 pub type FrameFile { file: io.File, pixels_at: Int, pub readonly header: fits.Header }
 
@@ -22,18 +22,17 @@ pub fn open(path: Path) -> FrameFile {
   FrameFile { file, pixels_at: at, header }
 }
 
-// A band of rows is small enough to still be in the cache when it's surveyed.
-pub fn FrameFile.survey(self, saturation: fits.Level) -> Survey {
-  row_size = 2 * @header.width
-  var result = Survey(@header.width, saturation)
-  var band = List.filled(min(band_rows, @header.height) * row_size, u8(0))
-  for top in 0..@header.height by band_rows {
-    size = min(band_rows, @header.height - top) * row_size
-    @read_pixels(0, top, edit band[..size])
-    result.add_band(band[..size])
-  }
+// Reads the whole frame, and calls `visit` after each band of rows.
+pub fn FrameFile.sweep(self, band_bytes: Int, visit: fn(Rows)) {
+  var latest = Rows(@header.width, @header.height, band_bytes)
+  while latest.advance((y, edit band) => @read_pixels(0, y, edit band)) { visit(latest) }
+}
 
-  result
+// Returns a row as it is in the file.
+pub fn FrameFile.read_row(self, y: Int) -> List<u8> {
+  var bytes = List.filled(2 * @header.width, u8(0))
+  @read_pixels(0, y, edit bytes)
+  bytes
 }
 
 pub fn FrameFile.bounds(self) -> Rect {
@@ -53,7 +52,7 @@ pub fn FrameFile.read(self, part: Rect) -> List<fits.Level> {
 }
 
 simd fn levels_of(bytes: [u8]) -> List<fits.Level> {
-  List.filled_by(bytes.size / 2, i => survey.level_at(bytes, 2 * i))
+  List.filled_by(bytes.size / 2, i => rows.level_at(bytes, 2 * i))
 }
 
 fn FrameFile.read_pixels(self, x: Int, y: Int, edit into: [u8]) {

@@ -2,6 +2,7 @@
 import math { tau }
 import random
 import ./marks { Point }
+import ./rows { Rows }
 
 pub const usual_cards: List<Text> = [
   "BITPIX  =                   16 / bits per pixel",
@@ -34,6 +35,15 @@ pub fn Picture.pixel_bytes(self) -> List<u8> {
 pub fn Picture.file(self, cards: [Text] = []) -> List<u8> {
   size: List<Text> = ["NAXIS1  = {@width}", "NAXIS2  = {@height}"]
   header_bytes(usual_cards + size + cards) + @pixel_bytes()
+}
+
+// Passes on the rows as a file's sweep would.
+pub fn Picture.sweep(self, band_bytes: Int, visit: fn(Rows)) {
+  bytes = @pixel_bytes()
+  var latest = Rows(@width, @height, band_bytes)
+  while latest.advance((y, edit band) => band.copy_from(bytes[2 * @width * y..][..band.size])) {
+    visit(latest)
+  }
 }
 
 pub fn Picture.at(self, x: Int, y: Int) -> Int { @pixels[y * @width + x] }

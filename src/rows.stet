@@ -1,0 +1,53 @@
+// The latest rows of a frame that's being read from top to bottom, a band of rows at a time.
+import ./fits { Extent, Level }
+
+// A band of about this many bytes is still in the processor's cache when it's looked at, and is
+// large enough that the calls to read it cost little.
+pub const usual_band_bytes = 128 * 1024
+
+// This many rows above the newest band are always still held.
+pub const rows_kept = 8
+
+// `bytes` is a ring of two bands, as they are in the file. The newest is from `top` to `bottom`.
+pub type Rows {
+  pub readonly width: Extent,
+  pub readonly height: Extent,
+  pub readonly top: Int = 0,
+  pub readonly bottom: Int = 0,
+  band_rows: Int,
+  bytes: List<u8>,
+}
+
+pub fn Rows.new(width: Extent, height: Extent, band_bytes: Int) -> Rows {
+  var band_rows = rows_kept
+  while 4 * band_rows * width <= band_bytes { band_rows *= 2 }
+  Rows { width, height, band_rows, bytes: List.filled(2 * width * min(2 * band_rows, height), 0) }
+}
+
+// Has `read` fill in the next band, given its first row. Returns false at the end of the frame.
+pub fn Rows.advance<E>(edit self, read: fn(Int, edit [u8]) fails E) -> Bool {
+  if @bottom == @height { return false }
+  (@top, @bottom) = (@bottom, min(@bottom + @band_rows, @height))
+  (top, start, size) = (@top, @start_of(@top), 2 * @width * (@bottom - @top))
+  read(top, edit @bytes[start..][..size])
+  true
+}
+
+pub fn Rows.band(self) -> [u8] { @bytes[@start_of(@top)..][..2 * @width * (@bottom - @top)] }
+
+pub fn Rows.first_held(self) -> Int { max(@top - @band_rows, 0) }
+
+pub inline fn Rows.row(self, y: Int) -> [u8] {
+  require @first_held() <= y < @bottom
+
+  @bytes[@start_of(y)..][..2 * @width]
+}
+
+// `band_rows` is a power of two.
+inline fn Rows.start_of(self, y: Int) -> Int { 2 * @width * (y & (2 * @band_rows - 1)) }
+
+pub inline fn level_at(bytes: [u8], at: Int) -> Level {
+  require 0 <= at, at + 2 <= bytes.size
+
+  bytes.load_be16(at) ^ 0x8000
+}

@@ -1,0 +1,137 @@
+// Measures a frame's background noise.
+//
+// The noise comes from the gaps between pixels two rows apart. Those have the same color on a color
+// sensor, and nearly the same sky under any gradient.
+import masks
+import math { pi }
+import ./rows { Rows, level_at }
+
+// One row of gaps in this many is plenty: 800,000 of them in a 26-megapixel frame.
+const row_spacing = 32
+
+// Only wide gaps are ever left out of the mean, so those up to `cutoff` are just added up, and
+// only the others are listed. The first row is listed whole, and sets the cutoff.
+pub type Gaps { cutoff: u16? = none, narrow: Tally = Tally {}, listed: List<u16> = [] }
+
+data Tally { sum: Int = 0, count: Int = 0 }
+
+pub fn Gaps.new() -> Gaps { Gaps {} }
+
+// Adds the rows of gaps that end in the newest band.
+pub fn Gaps.add(edit self, rows: Rows) {
+  for y in max(rows.top - 2, 0).round_up(row_spacing)..rows.bottom - 2 by row_spacing {
+    @add_row(rows.row(y), rows.row(y + 2))
+  }
+}
+
+// The rest of the frame may be this much quieter than its first row.
+const cutoff_share = 0.8
+
+fn Gaps.add_row(edit self, upper: [u8], lower: [u8]) {
+  if @cutoff is some(cutoff) { return @add_wide(upper, lower, cutoff) }
+
+  list_gaps(edit @listed, upper, lower)
+  mean = @clipped_mean() else panic("every gap is listed")
+  @cutoff = u16(min(limit_for(cutoff_share * mean), 65_535))
+}
+
+simd fn list_gaps(edit gaps: List<u16>, upper: [u8], lower: [u8]) {
+  require upper.size == lower.size
+
+  for i in 0..upper.size / 2 { gaps.push(gap_at(upper, lower, i)) }
+}
+
+simd fn Gaps.add_wide(edit self, upper: [u8], lower: [u8], cutoff: u16) {
+  require upper.size == lower.size
+
+  var sum = 0, count = 0
+  steps = upper.size / 128
+  for step in 0..steps {
+    (above, below) = (upper[128 * step..][..128], lower[128 * step..][..128])
+    var gaps = [u16(0); 64], step_sum: u32 = 0
+    for k in 0..64 { gaps[k] = gap_at(above, below, k) }
+    for k in 0..64 { step_sum += gaps[k] }
+    sum += step_sum
+    count += 64
+
+    var wide = masks.bitmask_x64(k => gaps[k] > cutoff)
+    while wide != 0 {
+      gap = gaps[masks.first_set_bit(wide)]
+      @listed.push(gap)
+      sum -= gap
+      count -= 1
+      wide = masks.clear_first_set_bit(wide)
+    }
+  }
+
+  @narrow = Tally { sum: @narrow.sum + sum, count: @narrow.count + count }
+  for i in 64 * steps..upper.size / 2 { @listed.push(gap_at(upper, lower, i)) }
+}
+
+inline fn gap_at(upper: [u8], lower: [u8], i: Int) -> u16 {
+  require 0 <= i, 2 * i + 2 <= upper.size, upper.size == lower.size
+
+  (a, b) = (level_at(upper, 2 * i), level_at(lower, 2 * i))
+  max(a, b) - min(a, b)
+}
+
+// Under Gaussian noise, a gap of this many times the mean is three standard deviations. Leaving out
+// wider ones lowers the mean to `clipped_share` of what it was.
+const clip_ratio = 3.76
+const clipped_share = 0.9916
+
+// Even a noiseless signal has this much noise, once it's rounded to whole ADU.
+const rounding_noise = (1.0 / 12.0).sqrt()
+
+// Returns the standard deviation of a pixel of sky. It's none if there are no gaps yet, or if the
+// cutoff turned out too high, and then `from_all_gaps` has the answer.
+pub fn Gaps.noise(self) -> F64? {
+  // Two samples of Gaussian noise differ by 2 / sqrt(pi) standard deviations on average.
+  max((try @clipped_mean()) / clipped_share * pi.sqrt() / 2.0, rounding_noise)
+}
+
+// Lists every gap of a frame, whose rows `read_row` returns. It's none if there are under three.
+pub fn from_all_gaps<E>(height: Int, read_row: fn(Int) -> List<u8> fails E) -> F64? {
+  var gaps = Gaps()
+  for y in 0..height - 2 by row_spacing {
+    list_gaps(edit gaps.listed, read_row(y), read_row(y + 2))
+  }
+
+  gaps.noise()
+}
+
+// Stars and hot pixels make wide gaps, so those are left out until the mean stops falling.
+fn Gaps.clipped_mean(self) -> F64? {
+  if @listed.is_empty() { return none }
+
+  var limit = u16.max_value()
+  loop {
+    if @cutoff is some(cutoff) and limit < cutoff { return none }
+    kept = tally_up_to(@listed, limit)
+    mean = F64(@narrow.sum + kept.sum) / F64(@narrow.count + kept.count)
+    next = limit_for(mean)
+    if next >= limit { return mean }
+    limit = u16(next)
+  }
+}
+
+fn limit_for(mean: F64) -> Int {
+  (clip_ratio * mean).ceil().to_int() else panic("the smallest gap is never left out")
+}
+
+simd fn tally_up_to(gaps: [u16], limit: u16) -> Tally {
+  var tally = Tally {}
+  for block in gaps.chunks(1 << 16) {
+    // A block is too short for either of these to wrap.
+    var sum: u32 = 0, count: u32 = 0
+    for gap in block {
+      sum = sum +% if gap <= limit { u32(gap) } else { 0 }
+      count = count +% u32(gap <= limit)
+    }
+
+    tally.sum += sum
+    tally.count += count
+  }
+
+  tally
+}
