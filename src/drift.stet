@@ -3,123 +3,175 @@
 // Mounts drift and dither, which moves every star alike. So each of a few guide stars votes for
 // every shift that would put it on something bright, and the shift with the most votes wins. A hot
 // pixel or a brighter neighbor can't mislead that, as it would a search around each star.
-import sorted
+//
+// The guides' windows are sketched as the frame is read. That shows how many votes each block of
+// shifts can have at most, so only the few blocks that might win have their votes counted.
 import ./fits { Level }
 import ./marks { Point }
-
-pub data Rect { left: Int, top: Int, width: Int, height: Int }
-
-pub fn square_around(center: Point, reach: Int) -> Rect {
-  Rect {
-    left: center.x - reach,
-    top: center.y - reach,
-    width: 2 * reach + 1,
-    height: 2 * reach + 1,
-  }
-}
-
-// Returns none if they have no pixel in common.
-pub fn Rect.overlap(self, other: Rect) -> Rect? {
-  (left, top) = (max(@left, other.left), max(@top, other.top))
-  width = min(@left + @width, other.left + other.width) - left
-  height = min(@top + @height, other.top + other.height) - top
-  if width > 0 and height > 0 { Rect { left, top, width, height } } else { none }
-}
-
-pub fn Rect.contains(self, part: Rect) -> Bool { @overlap(part) == part }
+import ./rect { Rect }
+import ./rows { Rows }
+import ./sketch { Sketch, block_side }
 
 // How many pixels the stars may have moved along each axis. The work grows with its square.
 pub type Search = Int where 0 <= it <= 2000, "has to be from 0 to 2000"
 
-// This many stars are enough to rule out a chance match, and each one costs a window's reads.
+// This many stars are enough to rule out a chance match, and each one costs a window's work.
 const max_guides = 12
 
 // A cell is bright if it's this many standard deviations above the sky.
 const bright_sigmas = 4.0
 
-// Returns a place on or beside each mark's star, or none if too few guide stars can be found.
-// `read` returns the pixels of a part of `frame`, row by row.
-pub fn follow<E>(
-  marks: [Point],
-  frame: Rect,
-  search: Search,
-  noise: F64,
-  read: fn(Rect) -> List<Level> fails E,
-) -> List<Point>? {
-  guides = min(marks.size, max_guides)
-  var best = best_match(marks, frame, search, noise, read)
+// When its target crosses the meridian, a German mount flips, and turns the picture upside down.
+// If both sides get as many votes, the first wins.
+pub type Side = upright | flipped
 
-  // When its target crosses the meridian, a German mount flips, and turns the picture upside down.
-  if best.votes < guides {
-    turned = marks.map(mark => Point { x: frame.width - 1 - mark.x, y: frame.height - 1 - mark.y })
-    flipped = best_match(turned, frame, search, noise, read)
-    if flipped.votes > best.votes { best = flipped }
-  }
+// How the stars of a frame lie, compared with their marks.
+pub data Drift { side: Side, shift: Point = Point { x: 0, y: 0 } }
 
-  // Two votes aren't enough, since any pair of stars matches itself upside down.
-  if best.votes >= max(guides.ceil_div(2), min(guides, 3)) { best.places } else { none }
-}
-
-data Match { places: List<Point>, votes: Int }
-
-fn best_match<E>(
-  marks: [Point],
-  frame: Rect,
-  search: Search,
-  noise: F64,
-  read: fn(Rect) -> List<Level> fails E,
-) -> Match {
-  side = 2 * search + 1
-  var votes = List.filled(side * side, u8(0))
-  guides = min(marks.size, max_guides)
-  for i in 0..guides {
-    // A cell is 2 by 2 pixels, so that it has every color, and the window needs one more of each.
-    shifts = square_around(marks[i * marks.size / guides], search)
-    window = Rect { ..shifts, width: side + 1, height: side + 1 }.overlap(frame) else continue
-    if window.width < 2 or window.height < 2 { continue }
-
-    pixels = read(window)
-    threshold = sky_cell(pixels, window) + cell_margin(noise)
-    first = (window.top - shifts.top) * side + window.left - shifts.left
-    vote(pixels, window, threshold, edit votes[first..], side)
-  }
-
-  (shift, most) = winner(votes, search)
-  Match {
-    places: marks.map(mark => Point { x: mark.x + shift.x, y: mark.y + shift.y }),
-    votes: most,
+pub fn Drift.place(self, mark: Point, frame: Rect) -> Point {
+  match @side {
+    :upright => Point { x: mark.x + @shift.x, y: mark.y + @shift.y }
+    :flipped => Point {
+      x: frame.width - 1 - mark.x + @shift.x,
+      y: frame.height - 1 - mark.y + @shift.y,
+    }
   }
 }
 
-// A sum of four pixels has twice the noise of one.
-fn cell_margin(noise: F64) -> Int {
-  (bright_sigmas * 2.0 * noise).ceil().to_int() else panic("16-bit pixels have finite noise")
-}
+// A guide whose window is outside the frame is counted, but isn't listed.
+pub type Tracker { search: Search, guide_count: Int, guides: List<Guide> }
 
-// The median of a sample of the window's cells.
-fn sky_cell(pixels: [Level], window: Rect) -> Int {
-  var cells = List<Int>()
-  for y in 0..window.height - 1 by 8 {
-    for x in 0..window.width - 1 by 8 {
-      (upper, lower) = (y * window.width + x, (y + 1) * window.width + x)
-      cells.push(Int(pixels[upper]) + pixels[upper + 1] + pixels[lower] + pixels[lower + 1])
+type Guide { side: Side, sketch: Sketch }
+
+pub fn Tracker.new(marks: [Point], frame: Rect, search: Search) -> Tracker {
+  guide_count = min(marks.size, max_guides)
+  var guides = List<Guide>()
+  for side in Side.all {
+    for i in 0..guide_count {
+      center = Drift { side }.place(marks[i * marks.size / guide_count], frame)
+      if sketch.of(rect.square_around(center, search), frame) is some(blank) {
+        guides.push(Guide { side, sketch: blank })
+      }
     }
   }
 
-  sorted.select_nth(edit cells, cells.size / 2, (a, b) => a < b)
-  cells[cells.size / 2]
+  Tracker { search, guide_count, guides }
 }
 
-// Adds a vote for each cell of the window that's above `threshold`. A row of votes is `side` long.
-simd fn vote(pixels: [Level], window: Rect, threshold: Int, edit votes: [u8], side: Int) {
-  limit = u32(threshold)
-  for y in 0..window.height - 1 {
-    upper = pixels[y * window.width..][..window.width]
-    lower = pixels[(y + 1) * window.width..][..window.width]
-    edit row = votes[y * side..][..window.width - 1]
-    for x in 0..window.width - 1 {
+pub fn Tracker.add(edit self, rows: Rows) {
+  for edit guide in @guides { guide.sketch.add(rows) }
+}
+
+// Returns a drift that puts each mark on or beside its star, or none if too few guide stars can be
+// found. All rows have to have been added. `read` returns a part of the frame, row by row.
+pub fn Tracker.follow<E>(self, noise: F64, read: fn(Rect) -> List<Level> fails E) -> Drift? {
+  if @guide_count == 0 { return Drift { side: :upright } }
+
+  // Two votes aren't enough, since any pair of stars matches itself upside down.
+  needed = max(@guide_count.ceil_div(2), min(@guide_count, 3))
+  margin = cell_margin(noise)
+  var bounds = Side.all.map(side => @vote_bounds(side, margin))
+  for votes in reverse needed..=@guide_count {
+    for i, side in Side.all {
+      tied = @shifts_with(u8(votes), side, margin, edit bounds[i], read)
+      if not tied.is_empty() { return Drift { side, shift: middle_of_nearest(tied) } }
+    }
+  }
+
+  none
+}
+
+// A sum of four pixels has twice the noise of one.
+fn cell_margin(noise: F64) -> u32 {
+  u32((bright_sigmas * 2.0 * noise).ceil().to_int() else panic("16-bit pixels have finite noise"))
+}
+
+fn Guide.threshold(self, margin: u32) -> u32 {
+  (@sketch.sky else panic("all rows have been added")) + margin
+}
+
+fn Tracker.span(self) -> Int { 2 * @search + 1 }
+
+// Returns how many votes a shift in each block can have at most.
+fn Tracker.vote_bounds(self, side: Side, margin: u32) -> List<u8> {
+  across = @span().ceil_div(block_side)
+  var bounds = List.filled(across * across, u8(0))
+  for guide in @guides {
+    if guide.side == side {
+      guide.sketch.count_bright_blocks(guide.threshold(margin), edit bounds)
+    }
+  }
+
+  bounds
+}
+
+// Returns the shifts that have this many votes, row by row. It corrects the bounds of the blocks
+// that it counts, so that they aren't counted again in vain.
+fn Tracker.shifts_with<E>(
+  self,
+  votes: u8,
+  side: Side,
+  margin: u32,
+  edit bounds: [u8],
+  read: fn(Rect) -> List<Level> fails E,
+) -> List<Point> {
+  var tied = List<Point>()
+  if bounds.max() is some(most) and most < votes { return tied }
+
+  across = @span().ceil_div(block_side)
+  for strip in 0..across {
+    edit blocks = bounds.chunk(strip, across)
+    first = blocks.find_where(bound => bound >= votes) else continue
+    last = blocks.find_last_where(bound => bound >= votes) else panic("there's a first")
+    (left, top) = (first * block_side, strip * block_side)
+    width = min((last + 1) * block_side, @span()) - left
+    part = Rect { left, top, width, height: min(block_side, @span() - top) }
+
+    counts = @count_votes(part, side, margin, read)
+    blocks[first..last + 1].fill(counts.max() else panic("a block has shifts"))
+    for y in 0..part.height {
+      for x, count in counts.chunk(y, width) {
+        if count == votes {
+          tied.push(Point { x: left + x - @search, y: top + y - @search })
+        }
+      }
+    }
+  }
+
+  tied
+}
+
+// `part` is counted from the corner of each guide's window.
+fn Tracker.count_votes<E>(
+  self,
+  part: Rect,
+  side: Side,
+  margin: u32,
+  read: fn(Rect) -> List<Level> fails E,
+) -> List<u8> {
+  var votes = List.filled(part.width * part.height, u8(0))
+  for guide in @guides {
+    if guide.side != side { continue }
+    window = guide.sketch.window
+    wanted = Rect { ..part, left: window.left + part.left, top: window.top + part.top }
+    cells = wanted.overlap(guide.sketch.cells) else continue
+    pixels = Rect { ..cells, width: cells.width + 1, height: cells.height + 1 }
+    first = (cells.top - wanted.top) * part.width + cells.left - wanted.left
+    vote(read(pixels), pixels, guide.threshold(margin), edit votes[first..], part.width)
+  }
+
+  votes
+}
+
+// Adds a vote for each cell of `part` that's above `threshold`. A row of votes is `stride` long.
+simd fn vote(pixels: [Level], part: Rect, threshold: u32, edit votes: [u8], stride: Int) {
+  for y in 0..part.height - 1 {
+    upper = pixels[y * part.width..][..part.width]
+    lower = pixels[(y + 1) * part.width..][..part.width]
+    edit row = votes[y * stride..][..part.width - 1]
+    for x in 0..part.width - 1 {
       cell = u32(upper[x]) + u32(upper[x + 1]) + u32(lower[x]) + u32(lower[x + 1])
-      row[x] = row[x] +% u8(cell > limit)  // There are only `max_guides` voters.
+      row[x] = row[x] +% u8(cell > threshold)  // There are only `max_guides` voters.
     }
   }
 }
@@ -127,24 +179,13 @@ simd fn vote(pixels: [Level], window: Rect, threshold: Int, edit votes: [u8], si
 // Shifts that tie within this distance are taken to land on different parts of the same stars.
 const star_reach = 12
 
-// Returns the middle of the nearest group of shifts that have the most votes, and their count.
-fn winner(votes: [u8], search: Search) -> (Point, Int) {
-  most = votes.max() else panic("there's always the shift of 0")
-  if most == 0 { return (Point { x: 0, y: 0 }, 0) }
-
-  side = 2 * search + 1
-  var tied = List<Point>()
-  for at, count in votes {
-    if count == most {
-      tied.push(Point { x: at % side - search, y: at / side - search })
-    }
-  }
-
+// Returns the middle of the nearest group of tied shifts.
+fn middle_of_nearest(tied: [Point]) -> Point {
   nearest = tied.min_by(shift => shift.x * shift.x + shift.y * shift.y)
     else panic("some shift has the most")
   group = tied.filter(shift => {
     max((shift.x - nearest.x).abs(), (shift.y - nearest.y).abs()) <= star_reach
   })
 
-  (Point { x: group.sum(s => s.x) / group.size, y: group.sum(s => s.y) / group.size }, most)
+  Point { x: group.sum(s => s.x) / group.size, y: group.sum(s => s.y) / group.size }
 }

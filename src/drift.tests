@@ -1,3 +1,5 @@
+import random
+import ./plain
 import ./synthetic { Picture, Spot }
 
 const marked = [
@@ -19,12 +21,16 @@ fn star_at(place: Point, flux: F64) -> Spot {
 
 fn follow_in(picture: Picture, marks: [Point] = marked, search: Search = 26) -> List<Point>? {
   frame = Rect { left: 0, top: 0, width: picture.width, height: picture.height }
-  follow(marks, frame, search, 10.0, part => {
+  var tracker = Tracker(marks, frame, search)
+  picture.sweep(0, latest => tracker.add(latest))
+  found = try tracker.follow(10.0, part => {
     expect frame.contains(part)
     List.filled_by(part.width * part.height, i => {
       u16(picture.at(part.left + i % part.width, part.top + i / part.width))
     })
   })
+
+  marks.map(mark => found.place(mark, frame))
 }
 
 fn expect_found(picture: Picture, places: [Point], error: Int = 1) {
@@ -76,4 +82,20 @@ test "marks anywhere read only the frame" (places: List<(u8, u8)>, search: u8) {
   marks = places.map(((x, y)) => Point { x, y })
   found = follow_in(synthetic.flat(40, 33, 5), marks, search % 50)
   expect if marks.is_empty() { found == [] } else { found is none }
+}
+
+// Bright pixels are strewn so thickly that many blocks might win, and many shifts tie.
+test "matches the plain version among chance matches" (seed: u32) {
+  var rng = random.new(seed), picture = synthetic.flat(2 + rng.below(70), 2 + rng.below(70), 900)
+  share = 0.3 * rng.float()
+  for edit pixel in picture.pixels {
+    if rng.chance(share) { pixel += u16(rng.below(160)) }
+  }
+
+  marks = List.filled_by(1 + rng.below(15), _ => {
+    Point { x: rng.below(picture.width + 5), y: rng.below(picture.height + 5) }
+  })
+
+  search = rng.below(25)
+  expect follow_in(picture, marks, search) == plain.follow(picture, marks, search, 10.0)
 }

@@ -4,6 +4,7 @@ import ./fits { Level }
 import ./frame_file { FrameFile }
 import ./marks { Point }
 import ./patch { Patch, Radius }
+import ./rect
 import ./rows
 import ./sky_noise { Gaps }
 import ./star { Star }
@@ -36,22 +37,21 @@ pub fn measure(
   frame = frame_file.open(path)
   header = frame.header
   var found = Survey(header.zero, settings.saturation else header.saturation), gaps = Gaps()
+  var tracker = drift.Tracker(settings.marks, frame.bounds(), settings.search)
   frame.sweep(band_bytes, latest => {
     found.add(latest.band())
     gaps.add(latest)
+    tracker.add(latest)
   })
 
   noise = gaps.noise()
     else sky_noise.from_all_gaps(header.height, y => frame.read_row(y))
     else fail fits.Problem.too_small
 
-  places = drift.follow(settings.marks, frame.bounds(), settings.search, noise, part => {
-    frame.read(part)
-  })
-
-  stars: List<Star> = match places {
-    some(points) =>
-      points.map(point => star_at(frame, point, settings.radius, noise, found.saturation))
+  stars: List<Star> = match tracker.follow(noise, part => frame.read(part)) {
+    some(moved) => settings.marks.map(mark => {
+      star_at(frame, moved.place(mark, frame.bounds()), settings.radius, noise, found.saturation)
+    })
     none => settings.marks.map(_ => Star.missing)
   }
 
@@ -85,7 +85,7 @@ fn star_in_patch(
   noise: F64,
   saturation: Level,
 ) -> Star {
-  square = drift.square_around(center, radius + patch.border)
+  square = rect.square_around(center, radius + patch.border)
   if not frame.bounds().contains(square) { return :missing }
   star.measure(Patch { radius, pixels: frame.read(square) }, noise, saturation)
 }

@@ -1,7 +1,7 @@
 // An exposure on disk. It's read a piece at a time, so a whole frame is never in memory.
 import io
-import ./drift { Rect }
 import ./fits
+import ./rect { Rect }
 import ./rows { Rows }
 
 pub type FrameFile { file: io.File, pixels_at: Int, pub readonly header: fits.Header }
