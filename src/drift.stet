@@ -7,6 +7,7 @@
 // The guides' windows are sketched as the frame is read. That shows how many votes each block of
 // shifts can have at most, so only the few blocks that might win have their votes counted.
 import ./fits { Level }
+import ./hunch { Hunch }
 import ./marks { Point }
 import ./rect { Rect }
 import ./rows { Rows }
@@ -38,28 +39,61 @@ pub fn Drift.place(self, mark: Point, frame: Rect) -> Point {
   }
 }
 
-// A guide whose window is outside the frame is counted, but isn't listed.
-pub type Tracker { search: Search, guide_count: Int, guides: List<Guide> }
+// This many of the marks that are read first are looked at for the hunch, guides or not.
+const max_scouts = 3
 
-type Guide { side: Side, sketch: Sketch }
+// A guide whose window is outside the frame is counted, but isn't listed. Scouts have no vote.
+pub type Tracker {
+  search: Search,
+  guide_count: Int,
+  guides: List<Guide> = [],
+  scouts: List<Guide> = [],
+  pub readonly hunch: Hunch,
+}
+
+type Guide { side: Side, sketch: Sketch, is_scored: Bool = true }
 
 pub fn Tracker.new(marks: [Point], frame: Rect, search: Search) -> Tracker {
   guide_count = min(marks.size, max_guides)
-  var guides = List<Guide>()
+  guides = List.filled_by(guide_count, i => marks[i * marks.size / guide_count])
+  by_row = marks.sorted_by(mark => mark.y)
+  var tracker = Tracker { search, guide_count, hunch: Hunch(search) }
   for side in Side.all {
-    for i in 0..guide_count {
-      center = Drift { side }.place(marks[i * marks.size / guide_count], frame)
-      if sketch.of(rect.square_around(center, search), frame) is some(blank) {
-        guides.push(Guide { side, sketch: blank })
-      }
+    first = if side == :upright {
+      by_row.first_items(max_scouts)
+    } else {
+      by_row.last_items(max_scouts)
     }
+
+    tracker.guides.append(windows_of(guides, side, frame, search))
+    tracker.scouts.append(
+      windows_of(first.filter(mark => not guides.has(mark)), side, frame, search)
+    )
   }
 
-  Tracker { search, guide_count, guides }
+  tracker
+}
+
+fn windows_of(marks: [Point], side: Side, frame: Rect, search: Search) -> List<Guide> {
+  marks.filter_map(mark => {
+    window = rect.square_around(Drift { side }.place(mark, frame), search)
+    Guide { side, sketch: try sketch.of(window, frame) }
+  })
 }
 
 pub fn Tracker.add(edit self, rows: Rows) {
-  for edit guide in @guides { guide.sketch.add(rows) }
+  for edit guide in @guides { guide.add(rows, edit @hunch) }
+  for edit scout in @scouts {
+    if scout.is_scored { scout.add(rows, edit @hunch) }
+  }
+}
+
+fn Guide.add(edit self, rows: Rows, edit hunch: Hunch) {
+  if hunch.is_sure() and not @sketch.has_begun() { @is_scored = false }
+  (side, is_scored) = (@side, @is_scored)
+  @sketch.add(rows, (strip, columns) => {
+    if is_scored { hunch.add(side, strip, columns) }
+  })
 }
 
 // Returns a drift that puts each mark on or beside its star, or none if too few guide stars can be

@@ -1,4 +1,5 @@
 // Measures one exposure: its sky, and each of its marked stars.
+import ./cutouts { Cutouts }
 import ./drift
 import ./fits { Level }
 import ./frame_file { FrameFile }
@@ -38,19 +39,26 @@ pub fn measure(
   header = frame.header
   var found = Survey(header.zero, settings.saturation else header.saturation), gaps = Gaps()
   var tracker = drift.Tracker(settings.marks, frame.bounds(), settings.search)
+  var kept = Cutouts(frame.bounds(), settings.radius + patch.border)
   frame.sweep(band_bytes, latest => {
     found.add(latest.band())
     gaps.add(latest)
     tracker.add(latest)
+    kept.add(latest, settings.marks, tracker.hunch.drift)
   })
 
   noise = gaps.noise()
     else sky_noise.from_all_gaps(header.height, y => frame.read_row(y))
     else fail fits.Problem.too_small
 
-  stars: List<Star> = match tracker.follow(noise, part => frame.read(part)) {
+  stars: List<Star> = match tracker.follow(noise, part => frame.read(part, kept)) {
     some(moved) => settings.marks.map(mark => {
-      star_at(frame, moved.place(mark, frame.bounds()), settings.radius, noise, found.saturation)
+      star_at(moved.place(mark, frame.bounds()), settings.radius, center => {
+        square = rect.square_around(center, settings.radius + patch.border)
+        if not frame.bounds().contains(square) { return :missing }
+        pixels = frame.read(square, kept)
+        star.measure(Patch { radius: settings.radius, pixels }, noise, found.saturation)
+      })
     })
     none => settings.marks.map(_ => Star.missing)
   }
@@ -70,22 +78,10 @@ pub fn measure(
 }
 
 // A star that's off center may be cut off by its patch, so it's measured again around its center.
-fn star_at(frame: FrameFile, place: Point, radius: Radius, noise: F64, saturation: Level) -> Star {
-  first = star_in_patch(frame, place, radius, noise, saturation)
+fn star_at<E>(place: Point, radius: Radius, measure_around: fn(Point) -> Star fails E) -> Star {
+  first = measure_around(place)
   :measured(shape) = first else return first
   (x, y) = (star.whole(shape.x), star.whole(shape.y))
   if max(x.abs(), y.abs()) <= radius / 8 { return first }
-  star_in_patch(frame, Point { x: place.x + x, y: place.y + y }, radius, noise, saturation)
-}
-
-fn star_in_patch(
-  frame: FrameFile,
-  center: Point,
-  radius: Radius,
-  noise: F64,
-  saturation: Level,
-) -> Star {
-  square = rect.square_around(center, radius + patch.border)
-  if not frame.bounds().contains(square) { return :missing }
-  star.measure(Patch { radius, pixels: frame.read(square) }, noise, saturation)
+  measure_around(Point { x: place.x + x, y: place.y + y })
 }

@@ -115,3 +115,22 @@ test "so does each of a fixed set of frames" {
   set_time_limit(120s)
   expect_plain_answers(each(0..150))
 }
+
+test "a clear frame is read just once" {
+  (is_flipped, dx, dy) = (each(false, true), each(-13, 0, 6), each(-9, 14))
+
+  // Evenly spaced stars would match themselves upside down.
+  stars = List.filled_by(16, i => Point { x: 35 + i * i * 37 % 89, y: 35 + 11 * i })
+  var picture = synthetic.sky(160, 240, 10.0)
+  for mark in stars {
+    (x, y) = if is_flipped { (159 - mark.x, 239 - mark.y) } else { (mark.x, mark.y) }
+    picture.add_star(Spot { x: F64(x + dx), y: F64(y + dy), flux: 9e4, width: 3.0, length: 3.0 })
+  }
+
+  Fs.files["a.fits"] = picture.file()
+  settings = Settings { marks: stars, radius: 8, search: 15, saturation: none }
+  expect kinds(measure("a.fits", "a", settings, band_bytes: 32 * 2 * 160)) == "m".repeat(16)
+
+  // That's the header, and each band of 32 rows.
+  expect Disk.read_at_yielding.calls.size == 1 + 8
+}

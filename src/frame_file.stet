@@ -1,5 +1,6 @@
 // An exposure on disk. It's read a piece at a time, so a whole frame is never in memory.
 import io
+import ./cutouts { Cutouts }
 import ./fits
 import ./rect { Rect }
 import ./rows { Rows }
@@ -39,13 +40,19 @@ pub fn FrameFile.bounds(self) -> Rect {
   Rect { left: 0, top: 0, width: @header.width, height: @header.height }
 }
 
-// Returns the pixels of a part of the frame, row by row.
-pub fn FrameFile.read(self, part: Rect) -> List<fits.Level> {
+// Returns the pixels of a part of the frame, row by row. It only reads what `cutouts` lacks.
+pub fn FrameFile.read(self, part: Rect, cutouts: Cutouts) -> List<fits.Level> {
   require @bounds().contains(part)
 
-  var bytes = List.filled(2 * part.width * part.height, u8(0))
-  for row in 0..part.height {
-    @read_pixels(part.left, part.top + row, edit bytes[2 * part.width * row..][..2 * part.width])
+  (row_size, kept) = (2 * part.width, cutouts.best_for(part))
+  var bytes = List.filled(row_size * part.height, u8(0))
+  for y in part.top..part.bottom() {
+    edit row = bytes.chunk(y - part.top, row_size)
+    if kept is some(cutout) and cutout.area.top <= y < cutout.area.bottom() {
+      row.copy_from(cutout.row(y)[2 * (part.left - cutout.area.left)..][..row_size])
+    } else {
+      @read_pixels(part.left, y, edit row)
+    }
   }
 
   levels_of(bytes)

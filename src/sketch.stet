@@ -39,8 +39,11 @@ pub fn of(window: Rect, frame: Rect) -> Sketch? {
   }
 }
 
-// Sketches the strips that end in the newest band.
-pub fn Sketch.add(edit self, rows: Rows) {
+pub fn Sketch.has_begun(self) -> Bool { @next_sampled_row > @cells.top }
+
+// Sketches the strips that end in the newest band. `show` gets each one's number, and the peaks of
+// its columns.
+pub fn Sketch.add(edit self, rows: Rows, show: fn(Int, [Level])) {
   if @sky is not none or rows.bottom <= @cells.top + 1 { return }
 
   across = @window.width.ceil_div(block_side)
@@ -63,7 +66,8 @@ pub fn Sketch.add(edit self, rows: Rows) {
 
     edit in_frame = @columns[@cells.left - @window.left..][..@cells.width + 1]
     find_column_peaks(rows, @cells.left, @next_row, end, edit in_frame)
-    find_block_peaks(@columns, edit @peaks.chunk(strip, across))
+    find_block_peaks(@columns, edit @peaks.chunk(strip, across), (a, b) => mean_up(a, b))
+    show(strip, @columns)
     @next_row = end
   }
 
@@ -131,14 +135,19 @@ simd fn find_column_peaks(rows: Rows, left: Int, top: Int, last: Int, edit peaks
   }
 }
 
-simd fn find_block_peaks(columns: [Level], edit peaks: [Level]) {
+// Finds the highest `joined` value of two neighboring columns in each block.
+pub simd fn find_block_peaks(
+  columns: [Level],
+  edit peaks: [Level],
+  joined: fn(Level, Level) -> Level,
+) {
   require columns.size == peaks.size * block_side + 1
 
   for block in 0..peaks.size {
     var peak: Level = 0
     for k in 0..block_side {
       x = block * block_side + k
-      peak = max(peak, mean_up(columns[x], columns[x + 1]))
+      peak = max(peak, joined(columns[x], columns[x + 1]))
     }
 
     peaks[block] = peak

@@ -1,0 +1,94 @@
+// Keeps the pixels around the places where the stars are thought to be, as a frame's rows pass.
+// Reading them again would take a call for each row of each star.
+import ./drift { Drift, Side }
+import ./marks { Point }
+import ./rect { Rect }
+import ./rows { Rows }
+
+// A guess may be this many pixels off, and its cutouts still hold the stars.
+const slack = 6
+
+// Past this many bytes, the remaining stars are left to be read from the file.
+const max_bytes = 2 * 1024 * 1024
+
+// `bytes` has the rows of `area` that have passed so far, as they are in the file.
+pub type Cutout { pub readonly area: Rect, bytes: List<u8> }
+
+pub fn Cutout.row(self, y: Int) -> [u8] { @bytes.chunk(y - @area.top, 2 * @area.width) }
+
+pub type Cutouts {
+  frame: Rect,
+  reach: Int,
+  // The marks from top to bottom under the last guess, and the first that hasn't been cut out.
+  aim: Drift? = none,
+  queue: List<Point> = [],
+  next: Int = 0,
+  room: Int = max_bytes,
+  filling: List<Cutout> = [],
+  // These are in the order of their last rows.
+  finished: List<Cutout> = [],
+}
+
+// `reach` is how far from its center a star's pixels are needed.
+pub fn Cutouts.new(frame: Rect, reach: Int) -> Cutouts { Cutouts { frame, reach: reach + slack } }
+
+// Copies what's wanted of the newest band, if `guess` says where the stars of `marks` are.
+pub fn Cutouts.add(edit self, rows: Rows, marks: [Point], guess: Drift?) {
+  aim = guess else return
+  if not (@aim is some(last) and is_near(last, aim)) { @restart(rows, marks, aim) }
+
+  held = Rect { ..@frame, top: rows.first_held(), height: @frame.height - rows.first_held() }
+  while @queue.get(@next) is some(mark) {
+    square = rect.square_around(aim.place(mark, @frame), @reach)
+    if square.top >= rows.bottom { break }
+    @next += 1
+    area = square.overlap(held) else continue
+    size = 2 * area.width * area.height
+    if size > @room { continue }
+
+    @room -= size
+    var bytes = List<u8>()
+    bytes.reserve(size)
+    @filling.push(Cutout { area, bytes })
+  }
+
+  for edit cutout in @filling { cutout.add(rows) }
+  while @filling.find_min_by(cutout => cutout.area.bottom()) is some(i)
+      and @filling[i].area.bottom() <= rows.bottom {
+    @finished.push(@filling.swap_remove(i))
+  }
+}
+
+fn is_near(a: Drift, b: Drift) -> Bool {
+  a.side == b.side and max((a.shift.x - b.shift.x).abs(), (a.shift.y - b.shift.y).abs()) <= slack
+}
+
+// Queues every mark whose star may still be in the rows that are held, or below them.
+fn Cutouts.restart(edit self, rows: Rows, marks: [Point], aim: Drift) {
+  if @aim?.side != aim.side { @queue = marks.sorted_by(mark => aim.place(mark, @frame).y) }
+
+  @aim = aim
+  @next = @queue.partition_point(mark => aim.place(mark, @frame).y + @reach < rows.first_held())
+}
+
+fn Cutout.add(edit self, rows: Rows) {
+  row_size = 2 * @area.width
+  for y in @area.top + @bytes.size / row_size..min(@area.bottom(), rows.bottom) {
+    @bytes.extend(rows.row(y)[2 * @area.left..][..row_size])
+  }
+}
+
+// Returns the cutout that has the most of the rows of `part`, across its whole width.
+pub fn Cutouts.best_for(self, part: Rect) -> read Cutout? {
+  first = @finished.partition_point(cutout => cutout.area.bottom() <= part.top)
+  var best: Int? = none, most = 0
+  for i in first..@finished.size {
+    area = @finished[i].area
+    if area.bottom() > part.bottom() + 2 * @reach { break }
+    if area.overlap(part) is some(shared) and shared.width == part.width and shared.height > most {
+      (best, most) = (i, shared.height)
+    }
+  }
+
+  @finished[try best]
+}
