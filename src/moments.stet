@@ -19,6 +19,12 @@ pub simd fn above(light: [Light], side: Int, reach: Reach, floor: Light) -> Mome
   var totals = List.filled(span, 0), by_y = List.filled(span, 0), by_yy = List.filled(span, 0)
   for y in -reach..=reach {
     row = light[(side / 2 + y) * side + side / 2 - reach..][..span]
+
+    // Most rows are all sky.
+    var top = floor
+    for value in row { top = max(top, value) }
+    if top == floor { continue }
+
     (y32, yy32) = (i32(y), i32(y * y))
     for i in 0..span {
       // A weight is under 2^31 and a column has under 2^9, so these never wrap.

@@ -1,6 +1,7 @@
 // The square of pixels around a star, and the steps that leave only the star's own light in it.
 import ./fits { Level }
 import ./moments { Light }
+import ./ranks
 
 // How far from its center a star is measured. Below 4, not even a sharp star fits.
 pub type Radius = Int where 4 <= it <= 255, "has to be from 4 to 255"
@@ -23,36 +24,55 @@ pub simd fn Patch.count_saturated(self, saturation: Level) -> Int {
   count
 }
 
+// A pixel's level less the sky's, and that after smoothing along one axis.
+pub type Excess = i32 where -65_535 <= it <= 65_535
+type Blurred = i32 where -4 * 65_535 <= it <= 4 * 65_535
+
 // Returns each pixel's light, with the sky and any hot pixels taken out.
-pub fn Patch.light(self) -> List<Light> { without_hot_pixels(@without_sky(), @side()) }
+pub fn Patch.light(self) -> List<Excess> { without_hot_pixels(@without_sky(), @side()) }
 
 // The four pixels of a color sensor's 2 by 2 cell each see a different sky.
-fn Patch.without_sky(self) -> List<Light> {
+simd fn Patch.without_sky(self) -> List<Excess> {
   side = @side()
-  var light = List<Light>()
-  skies = [[@sky(0, 0), @sky(1, 0)], [@sky(0, 1), @sky(1, 1)]]
-  for y in 0..side {
-    for x, pixel in @pixels[y * side..(y + 1) * side] {
-      light.push(i32(pixel) - skies[y % 2][x % 2])
+  var skies = List.filled(2 * side, u16(0))
+  for y in 0..2 {
+    (even, odd) = (@sky(0, y), @sky(1, y))
+    for x, edit sky in skies.chunk(y, side) {
+      sky = if x % 2 == 0 { even } else { odd }
     }
+  }
+
+  var light = List<Excess>.filled(@pixels.size, 0)
+  for start in 0..light.size by skies.size {
+    size = min(skies.size, light.size - start)
+    (pixels, under) = (@pixels[start..][..size], skies[..size])
+    edit out = light[start..][..size]
+    for i in 0..size { out[i] = i32(pixels[i]) - i32(under[i]) }
   }
 
   light
 }
 
 // The mean of the middle half of one color's border pixels, which ignores a star in the border.
-fn Patch.sky(self, first_x: Int, first_y: Int) -> Light {
+fn Patch.sky(self, first_x: Int, first_y: Int) -> Level {
   side = @side()
-  var samples = List<Level>()
-  for y in first_y..side by 2 {
-    for x in first_x..side by 2 {
-      if min(x, y) < border or max(x, y) >= side - border { samples.push(@pixels[y * side + x]) }
-    }
+
+  // The border has four whole rows and four whole columns of this color's grid.
+  (across, down) = ((side + 1 - first_x) / 2, (side + 1 - first_y) / 2)
+  var samples = List.filled(4 * (across + down - 4), u16(0))
+  for i, row in [0, 1, down - 2, down - 1] {
+    pixels = @pixels[(first_y + 2 * row) * side + first_x..][..2 * across - 1]
+    edit out = samples.chunk(i, across)
+    for x in 0..across { out[x] = pixels[2 * x] }
   }
 
-  samples.sort()
-  middle = samples[samples.size / 4..samples.size - samples.size / 4]
-  i32((middle.sum(level => Int(level)) + middle.size / 2) / middle.size)
+  for row in 2..down - 2 {
+    pixels = @pixels[(first_y + 2 * row) * side + first_x..][..2 * across - 1]
+    ends = [pixels[0], pixels[2], pixels[pixels.size - 3], pixels[pixels.size - 1]]
+    samples.chunk(across + row - 2, 4).copy_from(ends)
+  }
+
+  ranks.mean_of_middle_half(samples)
 }
 
 // Optics spread even a sharp star over its neighbors, so a pixel that's this many times as bright
@@ -61,7 +81,7 @@ const hot_ratio = 6
 
 // Neighbors two pixels away count too, since under a narrow filter only one color may see a star.
 // The outer two pixels of the result mean nothing.
-simd fn without_hot_pixels(light: [Light], side: Int) -> List<Light> {
+simd fn without_hot_pixels(light: [Excess], side: Int) -> List<Excess> {
   var cleaned = copy light
   size = light.size - 4 * side
   edit out = cleaned[2 * side..][..size]
@@ -71,8 +91,8 @@ simd fn without_hot_pixels(light: [Light], side: Int) -> List<Light> {
   for i in 0..size {
     vertical = max(max(far_up[i], up[i]), max(down[i], far_down[i]))
     horizontal = max(max(across[i], across[i + 1]), max(across[i + 3], across[i + 4]))
-    neighbor = max(max(vertical, horizontal), 0)
-    out[i] = if out[i] / hot_ratio > neighbor { neighbor } else { out[i] }
+    (here, neighbor) = (across[i + 2], max(max(vertical, horizontal), 0))
+    out[i] = if here >= hot_ratio * (neighbor + 1) { neighbor } else { here }
   }
 
   cleaned
@@ -83,14 +103,15 @@ simd fn without_hot_pixels(light: [Light], side: Int) -> List<Light> {
 pub const smoothed_noise_gain = 6.0
 pub const smoothing_variance = 0.5
 
-pub fn smoothed(light: [Light], side: Int) -> List<Light> { blurred(blurred(light, 1), side) }
+// The outer pixel of the result means nothing.
+pub simd fn smoothed(light: [Excess], side: Int) -> List<Light> {
+  var blurred = List<Blurred>.filled(light.size, 0), result = List<Light>.filled(light.size, 0)
+  for i in 1..light.size - 1 { blurred[i] = light[i - 1] + 2 * light[i] + light[i + 1] }
 
-simd fn blurred(light: [Light], step: Int) -> List<Light> {
-  var result = List.filled(light.size, i32(0))
-  size = light.size - 2 * step
-  edit out = result[step..][..size]
-  (before, here, after) = (light[..size], light[step..][..size], light[2 * step..][..size])
-  for i in 0..size { out[i] = before[i] + 2 * here[i] + after[i] }
+  size = light.size - 2 * side
+  edit out = result[side..][..size]
+  (up, here, down) = (blurred[..size], blurred[side..][..size], blurred[2 * side..][..size])
+  for i in 0..size { out[i] = up[i] + 2 * here[i] + down[i] }
   result
 }
 
@@ -111,7 +132,7 @@ pub simd fn brightest(light: [Light], side: Int, reach: Int) -> Int {
 }
 
 // Returns the total light within `reach` of the pixel at position `center`.
-pub simd fn sum_around(light: [Light], side: Int, center: Int, reach: Int) -> Int {
+pub simd fn sum_around(light: [Excess], side: Int, center: Int, reach: Int) -> Int {
   var sum = 0
   for y in -reach..=reach {
     for value in light[center + y * side - reach..][..2 * reach + 1] { sum += value }

@@ -1,4 +1,5 @@
-// Finds a number by its rank, without sorting.
+// Finds numbers by their rank, without sorting.
+import masks
 
 // Returns what would be at position `n` if `values` were sorted. It halves the range that this can
 // be in by counting, which takes whole vectors at a time and has no branch to mispredict.
@@ -17,7 +18,49 @@ pub simd fn nth_smallest(values: [u32], n: Int) -> u32 {
   low
 }
 
-test "matches a sort" (first: u32, others: List<u32>, pick: u16) {
+const lanes = 32
+
+// Leaves out the lowest and the highest quarter, and rounds to the nearest whole number. It finds
+// the two ends of what's left side by side, a bit at a time, also by counting.
+pub simd fn mean_of_middle_half(take values: List<u16>) -> u16 {
+  require 0 < values.size < 1 << 16
+
+  (size, quarter) = (values.size, values.size / 4)
+  var least = values[0], most = values[0]
+  for value in values { (least, most) = (min(least, value), max(most, value)) }
+
+  // Padding ranks last, so it moves neither end.
+  values.grow_to(size.round_up(lanes), most)
+  var first = least, last = least
+  for bit in reverse 0..(most - least).bit_width() {
+    (next_first, next_last) = (first.saturating_add(1 << bit), last.saturating_add(1 << bit))
+    var under_first = 0, under_last = 0
+    for step in 0..values.size / lanes {
+      row = values.chunk(step, lanes)
+      under_first += masks.bitmask_x32(k => row[k] < next_first).count_ones()
+      under_last += masks.bitmask_x32(k => row[k] < next_last).count_ones()
+    }
+
+    first = if under_first <= quarter { next_first } else { first }
+    last = if under_last < size - quarter { next_last } else { last }
+  }
+
+  // Each value that's left out adds one of the ends here.
+  var sum: u32 = 0
+  for value in values { sum += min(max(value, first), last) }
+  kept = Int(sum) - quarter * first - (quarter + values.size - size) * last
+  count = size - 2 * quarter
+  u16((kept + count / 2) / count)
+}
+
+test "a mean matches a sort's" (first: u16, others: List<u16>) {
+  values = (others + [first]).sorted()
+  middle = values[values.size / 4..values.size - values.size / 4]
+  expect mean_of_middle_half(others + [first])
+    == (middle.sum(v => Int(v)) + middle.size / 2) / middle.size
+}
+
+test "a rank matches a sort's" (first: u32, others: List<u32>, pick: u16) {
   values = others + [first]
   expect nth_smallest(values, pick % values.size) == values.sorted()[pick % values.size]
 }
