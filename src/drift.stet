@@ -11,7 +11,7 @@ import ./hunch { Hunch }
 import ./marks { Point }
 import ./rect { Rect }
 import ./rows { Rows }
-import ./sketch { Sketch, block_side }
+import ./sketch { Grid, Sketch, block_side }
 
 // How many pixels the stars may have moved along each axis. The work grows with its square.
 pub type Search = Int where 0 <= it <= 2000, "has to be from 0 to 2000"
@@ -40,7 +40,7 @@ pub fn Drift.place(self, mark: Point, frame: Rect) -> Point {
 }
 
 // This many of the marks that are read first are looked at for the hunch, guides or not.
-const max_scouts = 3
+const max_scouts = 2
 
 // A guide whose window is outside the frame is counted, but isn't listed. Scouts have no vote.
 pub type Tracker {
@@ -51,7 +51,7 @@ pub type Tracker {
   pub readonly hunch: Hunch,
 }
 
-type Guide { side: Side, sketch: Sketch, is_scored: Bool = true }
+type Guide { side: Side, sketch: Sketch }
 
 pub fn Tracker.new(marks: [Point], frame: Rect, search: Search) -> Tracker {
   guide_count = min(marks.size, max_guides)
@@ -83,16 +83,14 @@ fn windows_of(marks: [Point], side: Side, frame: Rect, search: Search) -> List<G
 
 pub fn Tracker.add(edit self, rows: Rows) {
   for edit guide in @guides { guide.add(rows, edit @hunch) }
-  for edit scout in @scouts {
-    if scout.is_scored { scout.add(rows, edit @hunch) }
-  }
+  if @hunch.is_sure() { @scouts.clear() }
+  for edit scout in @scouts { scout.add(rows, edit @hunch) }
 }
 
 fn Guide.add(edit self, rows: Rows, edit hunch: Hunch) {
-  if hunch.is_sure() and not @sketch.has_begun() { @is_scored = false }
-  (side, is_scored) = (@side, @is_scored)
+  side = @side
   @sketch.add(rows, (strip, columns) => {
-    if is_scored { hunch.add(side, strip, columns) }
+    if hunch.wants(side, strip) { hunch.add(side, strip, columns) }
   })
 }
 
@@ -128,8 +126,7 @@ fn Tracker.span(self) -> Int { 2 * @search + 1 }
 
 // Returns how many votes a shift in each block can have at most.
 fn Tracker.vote_bounds(self, side: Side, margin: u32) -> List<u8> {
-  across = @span().ceil_div(block_side)
-  var bounds = List.filled(across * across, u8(0))
+  var bounds = List.filled(Grid(@span()).size(), u8(0))
   for guide in @guides {
     if guide.side == side {
       guide.sketch.count_bright_blocks(guide.threshold(margin), edit bounds)
@@ -152,9 +149,9 @@ fn Tracker.shifts_with<E>(
   var tied = List<Point>()
   if bounds.max() is some(most) and most < votes { return tied }
 
-  across = @span().ceil_div(block_side)
-  for strip in 0..across {
-    edit blocks = bounds.chunk(strip, across)
+  grid = Grid(@span())
+  for strip in 0..grid.strips {
+    edit blocks = bounds.chunk(strip, grid.across)
     first = blocks.find_where(bound => bound >= votes) else continue
     last = blocks.find_last_where(bound => bound >= votes) else panic("there's a first")
     (left, top) = (first * block_side, strip * block_side)

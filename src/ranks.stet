@@ -1,21 +1,41 @@
 // Finds numbers by their rank, without sorting.
 import masks
 
-// Returns what would be at position `n` if `values` were sorted. It halves the range that this can
-// be in by counting, which takes whole vectors at a time and has no branch to mispredict.
-pub simd fn nth_smallest(values: [u32], n: Int) -> u32 {
-  require 0 <= n < values.size < 1 << 32
+// Of two middle values, this returns the higher. It's found a bit at a time, by counting the values
+// that are under it, which takes whole vectors and has no branch to mispredict.
+pub simd fn median(take values: List<u32>) -> u32 {
+  require 0 < values.size < 1 << 31
 
-  var low = values[0], high = values[0]
-  for value in values { (low, high) = (min(low, value), max(high, value)) }
-  while low < high {
-    middle = low + (high - low) / 2
-    var count: u32 = 0
-    for value in values { count += u32(value <= middle) }
-    (low, high) = if count > n { (low, middle) } else { (middle + 1, high) }
+  (size, half) = (values.size, values.size / 2)
+  var least = values[0], most = values[0]
+  for value in values { (least, most) = (min(least, value), max(most, value)) }
+
+  // Padding ranks last, so it doesn't move the middle.
+  values.grow_to(size.round_up(lanes), most)
+
+  // A few values are often far above the rest, so the range is first cut down in large steps.
+  var bits = (most - least).bit_width()
+  while bits > 4 and count_under(values, least + (1 << (bits - 4))) > half { bits -= 4 }
+
+  var middle = least
+  for bit in reverse 0..bits {
+    next = middle.saturating_add(1 << bit)
+    middle = if count_under(values, next) <= half { next } else { middle }
   }
 
-  low
+  middle
+}
+
+inline fn count_under(values: [u32], limit: u32) -> Int {
+  var count = 0
+  for step in 0..values.size / lanes {
+    row = values.chunk(step, lanes)
+    var copied = [u32(0); lanes]
+    copied.copy_from(row)
+    count += masks.bitmask_x32(k => copied[k] < limit).count_ones()
+  }
+
+  count
 }
 
 const lanes = 32
@@ -60,7 +80,7 @@ test "a mean matches a sort's" (first: u16, others: List<u16>) {
     == (middle.sum(v => Int(v)) + middle.size / 2) / middle.size
 }
 
-test "a rank matches a sort's" (first: u32, others: List<u32>, pick: u16) {
+test "a median matches a sort's" (first: u32, others: List<u32>) {
   values = others + [first]
-  expect nth_smallest(values, pick % values.size) == values.sorted()[pick % values.size]
+  expect median(values) == values.sorted()[values.size / 2]
 }

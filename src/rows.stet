@@ -8,13 +8,15 @@ pub const usual_band_bytes = 128 * 1024
 // This many rows above the newest band are always still held.
 pub const rows_kept = 8
 
+type Row = Int where 0 <= it < 1 << 31
+
 // `bytes` is a ring of two bands, as they are in the file. The newest is from `top` to `bottom`.
 pub type Rows {
   pub readonly width: Extent,
   pub readonly height: Extent,
-  pub readonly top: Int = 0,
-  pub readonly bottom: Int = 0,
-  band_rows: Int,
+  pub readonly top: Row = 0,
+  pub readonly bottom: Row = 0,
+  band_rows: Row,
   bytes: List<u8>,
 }
 
@@ -41,6 +43,20 @@ pub inline fn Rows.row(self, y: Int) -> [u8] {
   require @first_held() <= y < @bottom
 
   @bytes[@start_of(y)..][..2 * @width]
+}
+
+// Returns the same columns of `n` rows, with fewer tests than `row` would take for each.
+pub inline fn Rows.parts<n>(self, left: Int, top: Int, width: Int) -> [[u8]; n] {
+  require @first_held() <= top <= @bottom - n, 0 <= left <= @width, 0 <= width <= @width - left
+
+  var start = @start_of(top) + 2 * left, parts = [@bytes[..2 * width]; n]
+  for i in 0..n {
+    parts[i] = @bytes[start..][..2 * width]
+    start += 2 * @width
+    if start >= @bytes.size { start -= @bytes.size }
+  }
+
+  parts
 }
 
 // `band_rows` is a power of two.

@@ -10,6 +10,19 @@ import ./rows { Rows, level_at }
 // A block is this many cells on a side, and a strip is a row of blocks.
 pub const block_side = 8
 
+// A strip is padded to whole groups of this many blocks, which are sketched side by side.
+const group = 8
+
+// How many strips a square window has, and how many blocks each of them.
+pub data Grid { strips: Int, across: Int }
+
+pub fn Grid.new(span: Int) -> Grid {
+  strips = span.ceil_div(block_side)
+  Grid { strips, across: strips.round_up(group) }
+}
+
+pub fn Grid.size(self) -> Int { @strips * @across }
+
 // Blocks are counted from the corner of `window`, of which only `cells` is in the frame.
 pub type Sketch {
   pub readonly window: Rect,
@@ -20,7 +33,7 @@ pub type Sketch {
   peaks: List<Level>,
   // These are scratch space, which is only held while the rows are passing.
   columns: List<Level> = [],
-  samples: List<u32> = [],
+  samples: List<u64> = [],
   // The first rows of cells that haven't been sketched, and sampled.
   next_row: Int,
   next_sampled_row: Int,
@@ -29,33 +42,35 @@ pub type Sketch {
 // Returns none if none of the square window's cells is in the frame.
 pub fn of(window: Rect, frame: Rect) -> Sketch? {
   cells = try window.overlap(Rect { ..frame, width: frame.width - 1, height: frame.height - 1 })
-  across = window.width.ceil_div(block_side)
   Sketch {
     window,
     cells,
-    peaks: List.filled(across * across, 0),
+    peaks: List.filled(Grid(window.width).size(), 0),
     next_row: cells.top,
     next_sampled_row: cells.top,
   }
 }
-
-pub fn Sketch.has_begun(self) -> Bool { @next_sampled_row > @cells.top }
 
 // Sketches the strips that end in the newest band. `show` gets each one's number, and the peaks of
 // its columns.
 pub fn Sketch.add(edit self, rows: Rows, show: fn(Int, [Level])) {
   if @sky is not none or rows.bottom <= @cells.top + 1 { return }
 
-  across = @window.width.ceil_div(block_side)
+  across = Grid(@window.width).across
+  sampled = @cells.width.ceil_div(sample_spacing)
   if @columns.is_empty() {
     @columns = List.filled(across * block_side + 1, 0)
-    @samples.reserve(across * across)
+    @samples = List.filled(sampled * @cells.height.ceil_div(sample_spacing), 0)
   }
 
   while @next_sampled_row < min(@cells.bottom(), rows.bottom - 1) {
     upper = rows.row(@next_sampled_row)[2 * @cells.left..][..2 * @cells.width + 2]
     lower = rows.row(@next_sampled_row + 1)[2 * @cells.left..][..2 * @cells.width + 2]
-    sample_cells(edit @samples, upper, lower)
+    sample_cells(
+      upper,
+      lower,
+      edit @samples.chunk((@next_sampled_row - @cells.top) / sample_spacing, sampled),
+    )
     @next_sampled_row += sample_spacing
   }
 
@@ -71,7 +86,7 @@ pub fn Sketch.add(edit self, rows: Rows, show: fn(Int, [Level])) {
     @next_row = end
   }
 
-  @sky = ranks.nth_smallest(@samples, @samples.size / 2)
+  @sky = ranks.median(sums_of(@samples))
   (@columns, @samples) = ([], [])
 }
 
@@ -85,14 +100,22 @@ pub simd fn Sketch.count_bright_blocks(self, threshold: u32, edit counts: [u8]) 
 
 const sample_spacing = 8
 
-fn sample_cells(edit samples: List<u32>, upper: [u8], lower: [u8]) {
-  require upper.size == lower.size
+// A sample holds a cell's bytes. They're decoded later, when there are enough to fill vectors.
+inline fn sample_cells(upper: [u8], lower: [u8], edit samples: [u64]) {
+  require upper.size == lower.size, 2 * sample_spacing * (samples.size - 1) + 4 <= upper.size
 
-  for at in 0..upper.size - 3 by 2 * sample_spacing {
-    // Each has two levels, and the lower halves can't carry past 17 bits.
-    (a, b) = (upper.load_be32(at) ^ 0x8000_8000, lower.load_be32(at) ^ 0x8000_8000)
-    samples.push((a >> 16) + (b >> 16) + (a & 0xffff) + (b & 0xffff))
+  for i in 0..samples.size {
+    at = 2 * sample_spacing * i
+    samples[i] = u64(upper.load_le32(at)) << 32 | u64(lower.load_le32(at))
   }
+}
+
+simd fn sums_of(samples: [u64]) -> List<u32> {
+  samples.map(sample => {
+    levels = sample.swap_bytes() ^ 0x8000_8000_8000_8000
+    pairs = (levels & 0xffff_0000_ffff) + ((levels >> 16) & 0xffff_0000_ffff)
+    u32((pairs >> 32) + (pairs & 0x1_ffff))
+  })
 }
 
 const lanes = 32
@@ -115,8 +138,7 @@ simd fn find_column_peaks(rows: Rows, left: Int, top: Int, last: Int, edit peaks
     return
   }
 
-  var lines = [rows.row(top)[2 * left..][..2 * peaks.size]; block_side + 1]
-  for i in 1..=block_side { lines[i] = rows.row(top + i)[2 * left..][..2 * peaks.size] }
+  lines = rows.parts<block_side + 1>(left, top, peaks.size)
 
   // The last vector overlaps the one before it.
   for step in 0..peaks.size.ceil_div(lanes) {
@@ -141,16 +163,16 @@ pub simd fn find_block_peaks(
   edit peaks: [Level],
   joined: fn(Level, Level) -> Level,
 ) {
-  require columns.size == peaks.size * block_side + 1
+  require columns.size == peaks.size * block_side + 1, peaks.size % group == 0
 
-  for block in 0..peaks.size {
-    var peak: Level = 0
-    for k in 0..block_side {
-      x = block * block_side + k
-      peak = max(peak, joined(columns[x], columns[x + 1]))
-    }
-
-    peaks[block] = peak
+  for step in 0..peaks.size / group {
+    row = columns[64 * step..][..65]
+    var ones = [u16(0); 64], twos = [u16(0); 32], fours = [u16(0); 16], eights = [u16(0); 8]
+    for k in 0..64 { ones[k] = joined(row[k], row[k + 1]) }
+    for k in 0..32 { twos[k] = max(ones[2 * k], ones[2 * k + 1]) }
+    for k in 0..16 { fours[k] = max(twos[2 * k], twos[2 * k + 1]) }
+    for k in 0..8 { eights[k] = max(fours[2 * k], fours[2 * k + 1]) }
+    peaks.chunk(step, group).copy_from(eights)
   }
 }
 
