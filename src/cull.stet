@@ -1,7 +1,6 @@
 // Chooses which of a night's frames to stack, and how much each should count.
 import ./exposure { Exposure }
 import ./faults { Fault, Limits, Scores, Stars }
-import ./sharpness
 import ./standard { Standard }
 
 pub type Faults = List<Fault> where it.size > 0
@@ -38,8 +37,7 @@ pub fn judge_night(exposures: [Exposure], limits: Limits) -> List<Judged> {
   // Whatever the scores and the other frames are, a kept frame's own stars aren't too elongated.
   claim every frame in result {
     if frame.verdict is :kept(_) {
-      sharpness.of(frame.exposure.stars) is some(shape)
-        and shape.elongation <= limits.max_elongation
+      frame.exposure.stars.sharpness is some(shape) and shape.elongation <= limits.max_elongation
     }
   }
 
@@ -85,14 +83,14 @@ fn Group.judge(self, exposure: Exposure, limits: Limits) -> Judged {
 
 fn score(exposure: Exposure, standard: Standard) -> Scores {
   Scores {
-    stars: sharpness.of(exposure.stars).map(shape => Stars {
+    stars: exposure.stars.sharpness.map(shape => Stars {
       sharpness: shape,
       transparency: standard.transparency(exposure) else panic("a measured star has a flux"),
       standard_width: standard.width else panic("this frame has a width"),
     }),
-    marked: exposure.stars.size,
-    measured: exposure.stars.count(star => star is :measured(_)),
-    saturated: exposure.stars.count(star => star is :saturated(_)),
+    marked: exposure.stars.marked(),
+    measured: exposure.stars.measured(),
+    saturated: exposure.stars.saturated(),
     noise_ratio: standard.noise_ratio(exposure),
     is_overexposed: exposure.saturated_pixels > exposure.pixels / 2,
   }

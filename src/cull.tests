@@ -1,5 +1,4 @@
 import ./nights { Sky, exposure_under, exposures_under, usual_limits }
-import ./star { Star }
 
 // Judges these frames along with ten good ones, and returns each one's weight or first fault.
 fn outcomes(skies: [Sky]) -> List<Text> {
@@ -40,16 +39,14 @@ type Step = Int where 0 <= it <= 3
 data Draw { width: Step, elongation: Step, flux: Step, noise: Step, saturated: Step, is_red: Bool }
 
 fn exposure_from(draw: Draw) -> Exposure {
-  var exposure = exposure_under(Sky {
+  exposure_under(Sky {
     width: 2.0 + 0.4 * F64(draw.width),
     elongation: 1.0 + 0.125 * F64(draw.elongation),
     flux: [1000.0, 900.0, 500.0, 0.0][draw.flux],
     noise: 10.0 + 2.0 * F64(draw.noise),
     filter: if draw.is_red { "R" } else { "" },
+    saturated: draw.saturated,
   })
-
-  for mark in 0..draw.saturated { exposure.stars[mark] = Star.saturated(100_000.0) }
-  exposure
 }
 
 test "weights are above 0 and reach 1, and the frames' order changes nothing" (draws: List<Draw>) {

@@ -9,6 +9,7 @@ import ./rect
 import ./rows
 import ./sky_noise { Gaps }
 import ./star { Star }
+import ./starfield { Starfield }
 import ./survey { Survey }
 
 // `saturation` is in ADU, and overrides whatever a frame says.
@@ -24,24 +25,38 @@ pub data Exposure {
   noise: F64,
   pixels: Int,
   saturated_pixels: Int,
-  // There's one for each mark, in the marks' order.
-  stars: List<Star>,
+  stars: Starfield,
 }
 
-// `band_bytes` is about how much to read at a time, and changes no answer.
-pub fn measure(
-  path: Path,
-  name: Str,
-  settings: Settings,
-  band_bytes: Int = rows.usual_band_bytes,
-) -> Exposure {
+pub fn measure(path: Path, name: Str, settings: Settings) -> Exposure {
   frame = frame_file.open(path)
   header = frame.header
-  var found = Survey(header.zero, settings.saturation else header.saturation), gaps = Gaps()
-  var tracker = drift.Tracker(settings.marks, frame.bounds(), settings.search)
-  var kept = Cutouts(frame.bounds(), settings.radius + patch.border)
+  found = examine(frame, settings, rows.usual_band_bytes)
+  Exposure {
+    name,
+    start: header.start,
+    duration: header.exposure,
+    filter: header.filter,
+    pixel_sum: found.pixel_sum,
+    noise: found.noise,
+    pixels: header.width * header.height,
+    saturated_pixels: found.saturated_pixels,
+    stars: Starfield(found.stars),
+  }
+}
+
+// `stars` has one for each mark, in the marks' order.
+data Findings { pixel_sum: Int, noise: F64, saturated_pixels: Int, stars: List<Star> }
+
+// Reading the file takes most of the time, so all that's needed is taken from one sweep of it.
+// `band_bytes` is about how much to read at a time, and changes no answer.
+fn examine(frame: FrameFile, settings: Settings, band_bytes: Int) -> Findings {
+  (header, bounds) = (frame.header, frame.bounds())
+  var survey = Survey(header.zero, settings.saturation else header.saturation), gaps = Gaps()
+  var tracker = drift.Tracker(settings.marks, bounds, settings.search)
+  var kept = Cutouts(bounds, settings.radius + patch.border)
   frame.sweep(band_bytes, latest => {
-    found.add(latest.band())
+    survey.add(latest.band())
     gaps.add(latest)
     tracker.add(latest)
     kept.add(latest, settings.marks, tracker.hunch.drift)
@@ -53,28 +68,18 @@ pub fn measure(
 
   stars: List<Star> = match tracker.follow(noise, part => frame.read(part, kept)) {
     some(moved) => settings.marks.map(mark => {
-      star_at(moved.place(mark, frame.bounds()), settings.radius, center => {
+      star_at(moved.place(mark, bounds), settings.radius, center => {
         square = rect.square_around(center, settings.radius + patch.border)
-        if not frame.bounds().contains(square) { return :missing }
+        if not bounds.contains(square) { return :missing }
         pixels = frame.read(square, kept)
-        star.measure(Patch { radius: settings.radius, pixels }, noise, found.saturation)
+        star.measure(Patch { radius: settings.radius, pixels }, noise, survey.saturation)
       })
     })
     none => settings.marks.map(_ => Star.missing)
   }
 
-  pixels = header.width * header.height
-  Exposure {
-    name,
-    start: header.start,
-    duration: header.exposure,
-    filter: header.filter,
-    pixel_sum: found.sum - pixels * Int(header.zero),
-    noise,
-    pixels,
-    saturated_pixels: found.saturated,
-    stars,
-  }
+  pixel_sum = survey.sum - header.width * header.height * Int(header.zero)
+  Findings { pixel_sum, noise, saturated_pixels: survey.saturated, stars }
 }
 
 // A star that's off center may be cut off by its patch, so it's measured again around its center.

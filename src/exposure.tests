@@ -4,13 +4,17 @@ import ./synthetic { Picture, Spot, View, field }
 
 with Fs, Disk, FileInfo, FileControl = FakeDisk.new()
 
-fn measure_file(file: [u8], saturation: u16? = none) -> Exposure {
+fn measure_file(file: [u8], saturation: u16? = none) -> Findings {
   Fs.files["a.fits"] = file
   stars = marks.parse(synthetic.marks_text)
-  measure("a.fits", "a", Settings { marks: stars, radius: 10, search: 15, saturation })
+  examine(
+    frame_file.open("a.fits"),
+    Settings { marks: stars, radius: 10, search: 15, saturation },
+    rows.usual_band_bytes,
+  )
 }
 
-fn kinds(exposure: Exposure) -> Text {
+fn kinds(exposure: Findings) -> Text {
   letters = exposure.stars.map(one => match one {
     :measured(_) => "m"
     :saturated(_) => "s"
@@ -96,7 +100,7 @@ fn expect_plain_answers(seed: Int) {
 
   zero: u16 = if is_signed { 32_768 } else { 0 }
   level = plain.saturation_of(picture, zero, saturation)
-  exposure = measure("a.fits", "a", settings, band_bytes: seed % 7 * 2000)
+  exposure = examine(frame_file.open("a.fits"), settings, band_bytes: seed % 7 * 2000)
   expect exposure.noise == noise
   expect exposure.pixel_sum == picture.pixels.sum(pixel => Int(pixel) - zero)
   expect exposure.saturated_pixels == picture.pixels.count(pixel => pixel >= level)
@@ -129,7 +133,8 @@ test "a clear frame is read just once" {
 
   Fs.files["a.fits"] = picture.file()
   settings = Settings { marks: stars, radius: 8, search: 15, saturation: none }
-  expect kinds(measure("a.fits", "a", settings, band_bytes: 32 * 2 * 160)) == "m".repeat(16)
+  expect kinds(examine(frame_file.open("a.fits"), settings, band_bytes: 32 * 2 * 160))
+    == "m".repeat(16)
 
   // That's the header, and each band of 32 rows.
   expect Disk.read_at_yielding.calls.size == 1 + 8

@@ -19,8 +19,8 @@ pub fn measure(files: [cli.File], settings: Settings) -> Night {
   claim result.exposures.size + result.unreadable.size == files.size
 
   var night = Night { exposures: [], unreadable: [] }
-  for reading in cores.map(files, file => read(file, settings)) {
-    match reading {
+  for reading in take cores.map(files, file => read(file, settings)) {
+    match take reading {
       :measured(exposure) => night.exposures.push(exposure)
       :unreadable(file) => night.unreadable.push(file)
     }
@@ -43,19 +43,29 @@ fn read(file: cli.File, settings: Settings) -> Reading {
   :measured(measured)
 }
 
+// One file takes too little time to look up for it to be worth handing to a core.
+const lookups_per_job = 64
+
 // Overlapping patterns can name a file twice, and it mustn't then be stacked or counted twice.
 pub fn without_repeats(files: [cli.File]) -> List<cli.File> {
+  identities = cores
+    .map(files.chunks(lookups_per_job).list(), batch => batch.map(file => identity_of(file)))
+    .flatten()
   var seen = Set<(Int, Int)>(), distinct = List<cli.File>()
-  for file in files {
+  for i, file in files {
     // A file that can't be looked up stays in, so that reading it reports why.
-    found = io.stat(file.path()) catch _ { none }
-    if found is some(stat) {
-      if seen.has((stat.device, stat.inode)) { continue }
-      seen.add((stat.device, stat.inode))
+    if identities[i] is some(identity) {
+      if seen.has(identity) { continue }
+      seen.add(identity)
     }
 
     distinct.push(file)
   }
 
   distinct
+}
+
+fn identity_of(file: cli.File) -> (Int, Int)? {
+  stat = try (io.stat(file.path()) catch _ { none })
+  (stat.device, stat.inode)
 }

@@ -2,8 +2,10 @@
 import ./exposure { Exposure }
 import ./faults { Limits }
 import ./star { Shape, Star }
+import ./starfield { Starfield }
 
-// `flux` is that of each star in a second, and `noise` is that of a 100-second exposure.
+// `flux` is that of each star in a second, and `noise` is that of a 100-second exposure. Of
+// the four stars, `saturated` are saturated.
 pub data Sky {
   width: F64 = 2.0,
   elongation: F64 = 1.0,
@@ -11,6 +13,7 @@ pub data Sky {
   noise: F64 = 10.0,
   seconds: Int = 100,
   filter: Text = "",
+  saturated: Int = 0,
 }
 
 pub fn exposure_under(sky: Sky = Sky {}) -> Exposure {
@@ -22,6 +25,8 @@ pub fn exposure_under(sky: Sky = Sky {}) -> Exposure {
     flux: sky.flux * F64(sky.seconds),
   }
 
+  var stars = List.filled(4, if sky.flux > 0.0 { Star.measured(shape) } else { Star.missing })
+  stars[..sky.saturated].fill(Star.saturated(100_000.0))
   Exposure {
     name: "frame",
     start: Moment.epoch(),
@@ -31,7 +36,7 @@ pub fn exposure_under(sky: Sky = Sky {}) -> Exposure {
     noise: sky.noise * (F64(sky.seconds) / 100.0).sqrt(),
     pixels: 100,
     saturated_pixels: 0,
-    stars: List.filled(4, if sky.flux > 0.0 { Star.measured(shape) } else { Star.missing }),
+    stars: Starfield(stars),
   }
 }
 

@@ -1,7 +1,6 @@
 // What the night could do at its best, through one filter. Each frame is compared with that.
 import sorted
 import ./exposure { Exposure }
-import ./sharpness
 
 // "At its best" is the edge of the best tenth, so that one freak frame doesn't set the standard.
 const best_share = 0.1
@@ -20,16 +19,17 @@ pub type Standard {
 pub fn Standard.new(exposures: [Exposure]) -> Standard {
   require exposures.size > 0
 
-  widths = exposures.filter_map(exposure => sharpness.of(exposure.stars)?.width)
-  flux_rates = List.filled_by(exposures[0].stars.size, mark => {
+  widths = exposures.filter_map(exposure => exposure.stars.sharpness?.width)
+  flux_rates = List.filled_by(exposures[0].stars.marked(), mark => {
     quantile(exposures.filter_map(exposure => flux_rate(exposure, mark)), 1.0 - best_share)
   })
 
-  clear = exposures.filter(exposure => {
-    transparency_by(flux_rates, exposure) is some(share) and share >= clear_transparency
+  clear_rates = exposures.filter_map(exposure => {
+    share = try transparency_by(flux_rates, exposure)
+    if share >= clear_transparency { noise_rate_of(exposure) } else { none }
   })
 
-  noise_rate = quantile(clear.map(exposure => noise_rate_of(exposure)), best_share)
+  noise_rate = quantile(clear_rates, best_share)
     else quantile(exposures.map(exposure => noise_rate_of(exposure)), best_share)
     else panic("there's an exposure")
 
@@ -48,9 +48,9 @@ pub fn Standard.noise_ratio(self, exposure: Exposure) -> F64 {
 
 fn transparency_by(flux_rates: [F64?], exposure: Exposure) -> F64? {
   var shares = List<F64>()
-  for mark, star in exposure.stars {
-    if star is :measured(shape) and flux_rates[mark] is some(best) {
-      shares.push(shape.flux / exposure.duration.float_seconds() / best)
+  for mark in 0..exposure.stars.marked() {
+    if exposure.stars.measured_flux(mark) is some(flux) and flux_rates[mark] is some(best) {
+      shares.push(flux / exposure.duration.float_seconds() / best)
     }
   }
 
@@ -60,13 +60,7 @@ fn transparency_by(flux_rates: [F64?], exposure: Exposure) -> F64? {
 // A saturated star's flux counts here, though it's too low. Otherwise a star that saturates in
 // clear air would only be known from hazy frames, and would show them as clear.
 fn flux_rate(exposure: Exposure, mark: Int) -> F64? {
-  flux = match exposure.stars[mark] {
-    :measured(shape) => shape.flux
-    :saturated(at_least) => at_least
-    :missing => return none
-  }
-
-  flux / exposure.duration.float_seconds()
+  (try exposure.stars.recorded_flux(mark)) / exposure.duration.float_seconds()
 }
 
 // The sky's noise grows with the square root of the time.

@@ -1,5 +1,4 @@
 import ./nights { Sky, exposure_under, exposures_under }
-import ./star { Star }
 
 const hazy = Sky { flux: 500.0 }
 
@@ -33,7 +32,7 @@ test "dark cloud doesn't make the clear sky look noisy" {
 }
 
 test "stars that saturate in clear air still show haze" {
-  clear = Exposure { ..exposure_under(), stars: List.filled(4, Star.saturated(100_000.0)) }
+  clear = exposure_under(Sky { saturated: 4 })
   standard = Standard(List.filled(5, clear) + exposures_under(5, hazy))
   expect standard.transparency(exposure_under(hazy)) == 0.5
   expect standard.transparency(clear) is none

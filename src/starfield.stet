@@ -1,0 +1,46 @@
+// What's kept of a frame's stars until the night is judged. It's a sixth of the size of their
+// shapes.
+import ./sharpness { Sharpness }
+import ./star { Star }
+
+pub type Starfield {
+  // This is none if too few stars were measured.
+  pub readonly sharpness: Sharpness?,
+  // There's one for each mark. It's negative if the star is saturated, and 0 if it's missing.
+  fluxes: List<F64>,
+}
+
+// `stars` has one for each mark, and a star that was found has a flux above 0.
+pub fn Starfield.new(stars: [Star]) -> Starfield {
+  claim identical(result.sharpness, sharpness.of(stars))
+
+  fluxes = stars.map(star => match star {
+    :measured(shape) => shape.flux
+    :saturated(at_least) => -at_least
+    :missing => 0.0
+  })
+
+  Starfield { sharpness: sharpness.of(stars), fluxes }
+}
+
+pub fn Starfield.marked(self) -> Int { @fluxes.size }
+pub fn Starfield.measured(self) -> Int { @fluxes.count(flux => flux > 0.0) }
+pub fn Starfield.saturated(self) -> Int { @fluxes.count(flux => flux < 0.0) }
+
+// Returns none if the star is missing or saturated.
+pub fn Starfield.measured_flux(self, mark: Int) -> F64? {
+  if @fluxes[mark] > 0.0 { @fluxes[mark] } else { none }
+}
+
+// Returns none if the star is missing. A saturated star's is less than its true flux.
+pub fn Starfield.recorded_flux(self, mark: Int) -> F64? {
+  if @fluxes[mark] != 0.0 { @fluxes[mark].abs() } else { none }
+}
+
+test "tells measured, saturated and missing stars apart" {
+  shape = star.Shape { x: 0.0, y: 0.0, width: 2.0, length: 2.0, flux: 7.0 }
+  field = Starfield([:missing, :measured(shape), :saturated(9.0), :saturated(1.0)])
+  expect (field.marked(), field.measured(), field.saturated()) == (4, 1, 2)
+  expect [0, 1, 2].map(mark => field.measured_flux(mark)) == [none, 7.0, none]
+  expect [0, 1, 2].map(mark => field.recorded_flux(mark)) == [none, 7.0, 9.0]
+}
