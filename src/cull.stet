@@ -22,7 +22,7 @@ pub fn Verdict.reason(self) -> Text? {
   text
 }
 
-pub data Judged { exposure: Exposure, scores: Scores, verdict: Verdict }
+pub data Judged { exposure: read Exposure, scores: Scores, verdict: Verdict }
 
 pub fn judge_night(exposures: [Exposure], limits: Limits) -> List<Judged> {
   // Every frame gets a verdict.
@@ -70,6 +70,8 @@ fn Group.new(exposures: [Exposure], limits: Limits) -> Group {
 }
 
 fn Group.judge(self, exposure: Exposure, limits: Limits) -> Judged {
+  from exposure
+
   scores = score(exposure, @standard)
   found = faults.find(scores, limits)
   verdict: Verdict = if found.is_empty() {

@@ -5,8 +5,11 @@ import ./marks { Point }
 import ./rect { Rect }
 import ./rows { Rows }
 
-// A guess may be this many pixels off, and its cutouts still hold the stars.
-const slack = 6
+// A guess may be this many pixels off, and its cutouts still hold the stars. Among many stars, the
+// room that this takes matters more than the few that are missed.
+fn slack_for(marks: Int) -> Int {
+  if marks <= 50 { 6 } else { 4 }
+}
 
 // Past this many bytes, the remaining stars are left to be read from the file.
 const max_bytes = 2 * 1024 * 1024
@@ -18,6 +21,7 @@ pub fn Cutout.row(self, y: Int) -> [u8] { @bytes.chunk(y - @area.top, 2 * @area.
 
 pub type Cutouts {
   frame: Rect,
+  slack: Int,
   reach: Int,
   // The marks from top to bottom under the last guess, and the first that hasn't been cut out.
   aim: Drift? = none,
@@ -29,13 +33,16 @@ pub type Cutouts {
   finished: List<Cutout> = [],
 }
 
-// `reach` is how far from its center a star's pixels are needed.
-pub fn Cutouts.new(frame: Rect, reach: Int) -> Cutouts { Cutouts { frame, reach: reach + slack } }
+// `reach` is how far from its center a star's pixels are needed, and `marks` is their number.
+pub fn Cutouts.new(frame: Rect, reach: Int, marks: Int) -> Cutouts {
+  slack = slack_for(marks)
+  Cutouts { frame, slack, reach: reach + slack }
+}
 
 // Copies what's wanted of the newest band, if `guess` says where the stars of `marks` are.
 pub fn Cutouts.add(edit self, rows: Rows, marks: [Point], guess: Drift?) {
   aim = guess else return
-  if not (@aim is some(last) and is_near(last, aim)) { @restart(rows, marks, aim) }
+  if not (@aim is some(last) and is_near(last, aim, @slack)) { @restart(rows, marks, aim) }
 
   held = Rect { ..@frame, top: rows.first_held(), height: @frame.height - rows.first_held() }
   while @queue.get(@next) is some(mark) {
@@ -48,7 +55,7 @@ pub fn Cutouts.add(edit self, rows: Rows, marks: [Point], guess: Drift?) {
 
     @room -= size
     var bytes = List<u8>()
-    bytes.reserve(size)
+    bytes.reserve_exact(size)
     @filling.push(Cutout { area, bytes })
   }
 
@@ -59,7 +66,7 @@ pub fn Cutouts.add(edit self, rows: Rows, marks: [Point], guess: Drift?) {
   }
 }
 
-fn is_near(a: Drift, b: Drift) -> Bool {
+fn is_near(a: Drift, b: Drift, slack: Int) -> Bool {
   a.side == b.side and max((a.shift.x - b.shift.x).abs(), (a.shift.y - b.shift.y).abs()) <= slack
 }
 

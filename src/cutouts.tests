@@ -6,7 +6,7 @@ test "a cutout has the frame's own pixels, however the guess wanders" (seed: u32
   picture = synthetic.sky(1 + rng.below(60), 1 + rng.below(90), 900.0)
   frame = Rect { left: 0, top: 0, width: picture.width, height: picture.height }
   marks = List.filled_by(rng.below(9), _ => Point { x: rng.below(70), y: rng.below(100) })
-  var kept = Cutouts(frame, rng.below(12))
+  var kept = Cutouts(frame, rng.below(12), marks.size)
   picture.sweep(rng.below(5000), latest => {
     shift = Point { x: rng.between(-9, 9), y: rng.between(-9, 9) }
     if rng.chance(0.4) { guess = Drift { side: Side.all[rng.below(2)], shift } }
@@ -27,7 +27,7 @@ test "a cutout has the frame's own pixels, however the guess wanders" (seed: u32
 test "large stars don't take more than their room" {
   frame = Rect { left: 0, top: 0, width: 300, height: 300 }
   marks = List.filled_by(30, i => Point { x: 140 + i, y: 150 })
-  var kept = Cutouts(frame, 259)
+  var kept = Cutouts(frame, 259, marks.size)
   synthetic.flat(300, 300, 0).sweep(0, latest => kept.add(latest, marks, Drift { side: :upright }))
   expect max_bytes / 2 < kept.finished.sum(cutout => cutout.bytes.size) <= max_bytes
 }

@@ -54,7 +54,7 @@ fn examine(frame: FrameFile, settings: Settings, band_bytes: Int) -> Findings {
   (header, bounds) = (frame.header, frame.bounds())
   var survey = Survey(header.zero, settings.saturation else header.saturation), gaps = Gaps()
   var tracker = drift.Tracker(settings.marks, bounds, settings.search)
-  var kept = Cutouts(bounds, settings.radius + patch.border)
+  var kept = Cutouts(bounds, settings.radius + patch.border, settings.marks.size)
   frame.sweep(band_bytes, latest => {
     survey.add(latest.band())
     gaps.add(latest)

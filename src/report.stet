@@ -7,11 +7,12 @@ import ./night { Unreadable }
 import ./timeline { Spell }
 
 pub fn text(frames: [Judged], unreadable: [Unreadable]) -> Text {
-  listing = frames_table(frames, unreadable)
+  var listing = frames_table(frames, unreadable)
   if frames.is_empty() { return listing }
 
   spells = timeline.spells_of(frames)
-  "{listing}\n{timeline_table(spells)}\n{summary(spells, unreadable.size)}"
+  listing.add("\n{timeline_table(spells)}\n{summary(spells, unreadable.size)}")
+  listing
 }
 
 const headings: List<Text> = [
@@ -19,7 +20,9 @@ const headings: List<Text> = [
 ]
 
 fn frames_table(frames: [Judged], unreadable: [Unreadable]) -> Text {
-  var rows = [headings] + frames.map(frame => frame_row(frame))
+  var rows: List<List<Text>> = [headings]
+  rows.reserve_exact(frames.size + unreadable.size)
+  for frame in frames { rows.push(frame_row(frame)) }
   for file in unreadable {
     rows.push([file.name, "-", "-", "-", "-", "-", "-", "-", "-", file.reason()])
   }
@@ -52,7 +55,9 @@ fn timeline_table(spells: [Spell]) -> Text {
   var rows: List<List<Text>> = [
     ["Date (UTC)", "From", "To", "Frames", "Usable so far", "Condition"],
   ]
+  var usable = 0
   for i, spell in spells {
+    usable += timeline.usable_time([spell])
     date = time.date(spell.start)
     mark = if spell.condition == :usable { "#" } else { "." }
     rows.push([
@@ -60,7 +65,7 @@ fn timeline_table(spells: [Spell]) -> Text {
       clock(spell.start),
       clock(spell.end),
       "{spell.frames}",
-      span(timeline.usable_time(spells[..i + 1])),
+      span(usable),
       spell.condition.label,
       mark.repeat((bar_size * spell.exposed).ceil_div(longest)),
     ])
