@@ -41,30 +41,48 @@ simd fn list_gaps(edit gaps: List<u16>, upper: [u8], lower: [u8]) {
   for i in 0..upper.size / 2 { gaps.push(gap_at(upper, lower, i)) }
 }
 
+// This many steps of 64 gaps are too few for a lane's sum to wrap.
+const batch = 16
+
 simd fn Gaps.add_wide(edit self, upper: [u8], lower: [u8], cutoff: u16) {
   require upper.size == lower.size
 
-  var sum = 0, count = 0
+  // Each batch of steps gathers its wide gaps here. `gaps` ends in a spare, for an empty mask to
+  // pick.
+  var gathered = [u16(0); 64 * batch + 1], gaps = [u16(0); 65]
   steps = upper.size / 128
-  for step in 0..steps {
-    (above, below) = (upper[128 * step..][..128], lower[128 * step..][..128])
-    var gaps = [u16(0); 64], step_sum: u32 = 0
-    for k in 0..64 { gaps[k] = gap_at(above, below, k) }
-    for k in 0..64 { step_sum += gaps[k] }
-    sum += step_sum
-    count += 64
+  for first in 0..steps by batch {
+    var sums = [u32(0); 32], found: Size = 0
+    last = min(first + batch, steps)
+    for step in first..last {
+      (above, below) = (upper[128 * step..][..128], lower[128 * step..][..128])
+      var row = [u16(0); 64]
+      for k in 0..64 { row[k] = gap_at(above, below, k) }
+      gaps[..64].copy_from(row)
+      var wide = masks.bitmask_x64(k => row[k] > cutoff)
+      for k in 0..64 {
+        row[k] = if row[k] > cutoff { 0 } else { row[k] }
+      }
 
-    var wide = masks.bitmask_x64(k => gaps[k] > cutoff)
-    while wide != 0 {
-      gap = gaps[masks.first_set_bit(wide)]
-      @listed.push(gap)
-      sum -= gap
-      count -= 1
-      wide = masks.clear_first_set_bit(wide)
+      for k in 0..32 { sums[k] = sums[k] +% u32(row[k]) +% u32(row[k + 32]) }
+
+      // A step seldom has over four, and taking four whether they're there or not needs no branch.
+      loop {
+        for _ in 0..4 {
+          gathered[found] = gaps[wide.trailing_zeros()]
+          found += Int(wide != 0)
+          wide &= wide -% 1
+        }
+
+        if wide == 0 { break }
+      }
     }
+
+    @listed.extend(gathered[..found])
+    @narrow.sum += sums.sum(sum => Int(sum))
+    @narrow.count += 64 * (last - first) - found
   }
 
-  @narrow = Tally { sum: @narrow.sum + sum, count: @narrow.count + count }
   for i in 64 * steps..upper.size / 2 { @listed.push(gap_at(upper, lower, i)) }
 }
 
