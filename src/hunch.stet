@@ -46,24 +46,29 @@ pub simd fn Hunch.add(edit self, side: Side, strip: Int, columns: [Level]) {
   // A hot pixel lights only one column, so it's the lower of two neighbors that counts.
   sketch.find_block_peaks(columns, edit @peaks, (a, b) => min(a, b))
 
-  var sky = u16.max_value(), brightest: Level = 0
+  var sky = u16.max_value(), total: u32 = 0
   for peak in @peaks {
     sky = min(sky, if peak > 0 { peak } else { u16.max_value() })
-    brightest = max(brightest, peak)
   }
 
-  // Only what stands well out from the strip's usual block scores.
-  var doublings: u16 = 0
-  for peak in @peaks { doublings += u16(peak.saturating_sub(sky).bit_width()) }
-  usual = Int(doublings).ceil_div(@grid.strips) + 1
-  if brightest.saturating_sub(sky).bit_width() <= usual { return }
+  // Each peak becomes its number of doublings above the sky. None has over 16, so no sum wraps.
+  for edit peak in @peaks {
+    peak = u16(32 - u32(peak.saturating_sub(sky)).leading_zeros())
+    total = total +% u32(peak)
+  }
 
-  start = @start_of(side, strip)
-  for i, peak in @peaks {
-    points = peak.saturating_sub(sky).bit_width() - usual
-    if points <= 0 { continue }
-    @scores[start + i] += u16(points)
-    if @scores[start + i] > @scores[@best] { @best = start + i }
+  // Only what stands well out from the usual block scores. There are too few marks for it to wrap.
+  usual = u16(Int(total).ceil_div(@grid.strips) + 1)
+  (start, before) = (@start_of(side, strip), @scores[@best])
+  edit scores = @scores[start..][..@peaks.size]
+  var top: u16 = 0
+  for i, doublings in @peaks {
+    scores[i] = scores[i] +% doublings.saturating_sub(usual)
+    top = max(top, scores[i])
+  }
+
+  if top > before {
+    @best = start + (scores.find(top) else panic("the strip has its top score"))
   }
 
   if @scores[@best] >= min_score and @is_near_best(start) { @drift = @middle_of_best() }
