@@ -96,6 +96,6 @@ test "matches the plain version among chance matches" (seed: u32) {
     Point { x: rng.below(picture.width + 5), y: rng.below(picture.height + 5) }
   })
 
-  search = rng.below(25)
+  search = rng.below(45)
   expect follow_in(picture, marks, search) == plain.follow(picture, marks, search, 10.0)
 }

@@ -1,4 +1,6 @@
 import random
+import ./marks { Point }
+import ./plain
 import ./synthetic { Picture, Spot }
 
 const noise = 10.0
@@ -94,4 +96,30 @@ test "any pixels give a sane shape or none" (radius: SmallRadius, levels: [Level
     expect 0.0 < shape.width <= shape.length and shape.flux > 0.0
     expect max(shape.x.abs(), shape.y.abs()) <= F64(radius)
   }
+}
+
+fn expect_plain_answer(radius: patch.Radius, levels: [Level; 3], spread: u16, seed: u32) {
+  var rng = random.new(seed)
+  (side, rarity) = (patch.side_for(radius), 3 + rng.below(100))
+  pixels = List.filled_by(side * side, _ => {
+    levels[min(rng.below(rarity), 2)].saturating_add(u16(rng.below(Int(spread) + 1)))
+  })
+
+  (picture, center) =
+    (Picture { width: side, height: side, pixels }, Point { x: side / 2, y: side / 2 })
+  expect measure(Patch { radius, pixels }, 0.3, 65_535)
+    == plain.star_around(picture, center, radius, 0.3, 65_535)
+}
+
+test "any pixels measure as in the plain version" (
+  radius: SmallRadius,
+  levels: [Level; 3],
+  spread: u16,
+  seed: u32,
+) {
+  expect_plain_answer(radius, levels, spread, seed)
+}
+
+test "so do the widest patch and the widest range of levels" {
+  expect_plain_answer(255, each([0, 0, 65_535], [65_535, 65_535, 0]), 9, 1)
 }

@@ -124,7 +124,7 @@ pub fn any_scene(seed: Int) -> Scene {
     pixel = exposed(sky_level + noise * 2.0 * (rng.float() + rng.float() - 1.0))
   }
 
-  search = one_of(edit rng, [0, 3, 8, 12, 21])
+  search = one_of(edit rng, [0, 3, 8, 12, 21, 37])
   (dx, dy) = (rng.below(2 * search + 3) - search - 1, rng.below(2 * search + 3) - search - 1)
   (is_flipped, share_seen) = (rng.chance(0.5), one_of(edit rng, [1.0, 1.0, 0.8, 0.5, 0.0]))
   (length, angle) = (one_of(edit rng, [2.5, 2.5, 4.0, 9.0]), 3.0 * rng.float())
@@ -155,5 +155,5 @@ pub fn any_scene(seed: Int) -> Scene {
     for edit pixel in picture.pixels { pixel = min(pixel, u16(ceiling)) }
   }
 
-  Scene { picture, marks, radius: one_of(edit rng, [4, 5, 8, 11]), search }
+  Scene { picture, marks, radius: one_of(edit rng, [4, 5, 8, 11, 16]), search }
 }

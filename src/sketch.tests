@@ -1,0 +1,32 @@
+import random
+import ./synthetic
+
+test "no cell is brighter than its block's peak allows, and the sky is the samples' median" (
+  seed: u32,
+) {
+  var rng = random.new(seed), picture = synthetic.flat(2 + rng.below(90), 2 + rng.below(50), 0)
+  levels = 1 << rng.below(17)
+  for edit pixel in picture.pixels {
+    pixel = u16(rng.below(if rng.chance(0.01) { 65_536 } else { levels }))
+  }
+
+  // The window always has the frame's first cell.
+  span = 1 + 2 * rng.below(45)
+  window = Rect { left: -rng.below(span), top: -rng.below(span), width: span, height: span }
+  frame = Rect { left: 0, top: 0, width: picture.width, height: picture.height }
+  var drawn = of(window, frame) else panic("it has a cell")
+  picture.sweep(rng.below(5000), latest => drawn.add(latest, (_, _) => {}))
+
+  var samples = List<u32>()
+  for y in 0..drawn.cells.bottom() {
+    for x in 0..drawn.cells.right() {
+      cell =
+        picture.at(x, y) + picture.at(x + 1, y) + picture.at(x, y + 1) + picture.at(x + 1, y + 1)
+      block = (y - window.top) / 8 * Grid(span).across + (x - window.left) / 8
+      expect cell <= 4 * Int(drawn.peaks[block])
+      if x % 8 == 0 and y % 8 == 0 { samples.push(u32(cell)) }
+    }
+  }
+
+  expect drawn.sky == samples.sorted()[samples.size / 2]
+}
