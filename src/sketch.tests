@@ -30,3 +30,14 @@ test "no cell is brighter than its block's peak allows, and the sky is the sampl
 
   expect drawn.sky == samples.sorted()[samples.size / 2]
 }
+
+test "a block counts as bright if its cells are just over the threshold" {
+  frame = Rect { left: 0, top: 0, width: 9, height: 9 }
+  var drawn = of(Rect { ..frame, width: 1, height: 1 }, frame) else panic("it has a cell")
+  synthetic.flat(9, 9, 100).sweep(0, latest => drawn.add(latest, (_, _) => {}))
+  var counts = List.filled(Grid(1).size(), u8(0))
+  drawn.count_bright_blocks(400, edit counts)
+  expect counts[0] == 0
+  drawn.count_bright_blocks(399, edit counts)
+  expect counts[0] == 1
+}
