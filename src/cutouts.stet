@@ -59,10 +59,14 @@ pub fn Cutouts.add(edit self, rows: Rows, marks: [Point], guess: Drift?) {
     @filling.push(Cutout { area, bytes })
   }
 
-  for edit cutout in @filling { cutout.add(rows) }
-  while @filling.find_min_by(cutout => cutout.area.bottom()) is some(i)
-      and @filling[i].area.bottom() <= rows.bottom {
-    @finished.push(@filling.swap_remove(i))
+  for i in reverse 0..@filling.size {
+    @filling[i].add(rows)
+    bottom = @filling[i].area.bottom()
+    if bottom > rows.bottom { continue }
+
+    // After a new guess, a cutout may end above some that were finished before it.
+    at = @finished.partition_point(other => other.area.bottom() <= bottom)
+    @finished.insert(at, @filling.swap_remove(i))
   }
 }
 

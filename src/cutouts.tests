@@ -1,7 +1,7 @@
 import random
 import ./synthetic
 
-test "a cutout has the frame's own pixels, however the guess wanders" (seed: u32) {
+fn expect_true_cutouts(seed: u32) {
   var rng = random.new(seed), guess: Drift? = none
   picture = synthetic.sky(1 + rng.below(60), 1 + rng.below(90), 900.0)
   frame = Rect { left: 0, top: 0, width: picture.width, height: picture.height }
@@ -23,6 +23,12 @@ test "a cutout has the frame's own pixels, however the guess wanders" (seed: u32
     }
   }
 }
+
+test "a cutout has the frame's own pixels, however the guess wanders" (seed: u32) {
+  expect_true_cutouts(seed)
+}
+
+test "a cutout that ends above an earlier one can be found" { expect_true_cutouts(1057) }
 
 test "large stars don't take more than their room" {
   frame = Rect { left: 0, top: 0, width: 300, height: 300 }

@@ -57,7 +57,7 @@ pub simd fn Hunch.add(edit self, side: Side, strip: Int, columns: [Level]) {
     total = total +% u32(peak)
   }
 
-  // Only what stands well out from the usual block scores. There are too few marks for it to wrap.
+  // A block only scores if it stands well out. Too few marks are scored for a score to wrap.
   usual = u16(Int(total).ceil_div(@grid.strips) + 1)
   (start, before) = (@start_of(side, strip), @scores[@best])
   edit scores = @scores[start..][..@peaks.size]

@@ -29,10 +29,10 @@ pub simd fn median(take values: List<u32>) -> u32 {
 inline fn count_under(values: [u32], limit: u32) -> Int {
   var count = 0
   for step in 0..values.size / lanes {
-    row = values.chunk(step, lanes)
-    var copied = [u32(0); lanes]
-    copied.copy_from(row)
-    count += masks.bitmask_x32(k => copied[k] < limit).count_ones()
+    // With a local array this wide, the caller gets a version for AVX-512.
+    var row = [u32(0); lanes]
+    row.copy_from(values.chunk(step, lanes))
+    count += masks.bitmask_x32(k => row[k] < limit).count_ones()
   }
 
   count

@@ -1,5 +1,5 @@
 // What's noted of the window around a mark as its rows pass: its sky, and how bright each block of
-// it can be. That takes a twentieth of the room of its pixels.
+// it can be. That takes a fiftieth of the room of its pixels.
 //
 // A cell is 2 by 2 pixels, so that it has every color. It's named by its upper left pixel.
 import ./fits { Level }

@@ -47,8 +47,7 @@ const batch = 16
 simd fn Gaps.add_wide(edit self, upper: [u8], lower: [u8], cutoff: u16) {
   require upper.size == lower.size
 
-  // Each batch of steps gathers its wide gaps here. `gaps` ends in a spare, for an empty mask to
-  // pick.
+  // Each batch gathers its wide gaps here. `gaps` ends in a spare, for an empty mask to pick.
   var gathered = [u16(0); 64 * batch + 1], gaps = [u16(0); 65]
   steps = upper.size / 128
   for first in 0..steps by batch {
