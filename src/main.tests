@@ -135,6 +135,21 @@ test "the CSV has a row for every file" with scenarios {
   })
 }
 
+test "the CSV counts saturated stars, and more saturated pixels than 16 bits hold" with scenarios {
+  var picture = field()
+  picture.add_star(Spot { x: 50.0, y: 47.4, flux: 3e6, width: 3.0, length: 3.0 })
+  picture.pixels.grow_by(700 * picture.width, 65_535)
+  picture.height += 700
+  (sum, saturated) =
+    (picture.pixels.sum(pixel => Int(pixel)), picture.pixels.count(pixel => pixel >= 65_000))
+
+  with_tool(() => {
+    write_file("a", picture.file())
+    expect saturated > 70_000
+    expect skycull("--csv a").stdout.ends_with(",3,1,{sum},{saturated}\n")
+  })
+}
+
 test "a file that's named twice counts once" with scenarios {
   with_tool(() => {
     write_frame("a", 0)

@@ -1,4 +1,5 @@
 // Makes measured exposures for the tests, without any pixels.
+import random
 import ./exposure { Exposure }
 import ./faults { Limits }
 import ./star { Shape, Star }
@@ -51,4 +52,33 @@ pub const usual_limits = Limits {
   min_transparency: 0.7,
   max_noise: 1.5,
   radius: 16,
+}
+
+// Draws frames of every verdict, in the order that they were taken. They may overlap, pause or pass
+// midnight, and their totals are as large as a real camera's.
+pub fn any_night(seed: Int) -> List<Exposure> {
+  var rng = random.new(seed), start = Moment.epoch() + 23h, night = List<Exposure>()
+  for i in 0..1 + rng.below(25) {
+    sky = Sky {
+      width: if rng.chance(0.1) { 2.0 + 15.0 * rng.float() } else { 2.0 + rng.float() },
+      elongation: 1.0 + 0.35 * rng.float(),
+      flux: if rng.chance(0.1) { 0.0 } else { 640.0 + 360.0 * rng.float() },
+      noise: 10.0 + 6.0 * rng.float(),
+      seconds: [1, 45, 120, 1800][rng.below(4)],
+      filter: if rng.chance(0.2) { "R, wide" } else { "" },
+      saturated: [0, 0, 0, 0, 1, 1, 2, 4][rng.below(8)],
+    }
+
+    start += [0s, 2m, 16m, 1h][rng.below(4)]
+    night.push(Exposure {
+      ..exposure_under(sky),
+      name: "frame{i}",
+      start,
+      pixel_sum: rng.between(-1 << 45, 1 << 45),
+      pixels: 1 << 33,
+      saturated_pixels: rng.below(if rng.chance(0.1) { 1 << 33 } else { 1 << 17 }),
+    })
+  }
+
+  night
 }

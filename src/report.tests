@@ -1,0 +1,109 @@
+// These tests read the report as a person would, and work out from the frames what it should say.
+import ./nights { any_night, usual_limits }
+
+// Columns are two or more spaces apart.
+fn cells_of(line: Str) -> List<Text> {
+  var cells = List<Text>()
+  for cell in line.split_text("  ") {
+    if not cell.is_blank() { cells.push(cell.trim()) }
+  }
+
+  cells
+}
+
+// Returns the lines of the frames' table, the timeline and the summary.
+fn sections_of(frames: [Judged], unreadable: [Unreadable] = []) -> List<List<Text>> {
+  var sections: List<List<Text>> = [[]]
+  for line in text(frames, unreadable).lines() {
+    if line.is_empty() { sections.push([]) } else { sections[sections.size - 1].push(line) }
+  }
+
+  expect sections.size == 3
+  sections
+}
+
+fn condition_of(frame: Judged) -> Condition {
+  if frame.verdict is :rejected(found) { found[0].condition() } else { :usable }
+}
+
+fn micros_of(frames: [Judged]) -> Int { frames.sum(frame => frame.exposure.duration.micros()) }
+fn kept_of(frames: [Judged]) -> List<Judged> { frames.filter(frame => frame.verdict is :kept(_)) }
+fn time_of(moment: Moment) -> Text { time.format(moment)[11..19] }
+
+// A dash stands for none.
+fn is_within(cell: Str, error: F64, value: F64?) -> Bool {
+  exact = value else return cell == "-"
+  cell.to_float() is some(shown) and (shown - exact).abs() <= 1.001 * error
+}
+
+test "each frame's line has its own figures and verdict" (seed: u32) {
+  exposures = any_night(seed)
+  frames = cull.judge_night(exposures, usual_limits)
+  lines = sections_of(frames)[0][1..].map(line => cells_of(line))
+  expect lines.size == frames.size
+
+  for i, frame in frames {
+    [name, start, stars, width, elongation, sharpness, transparency, noise, weight, verdict] =
+      lines[i] else panic("expected ten cells")
+    (exposure, shape) = (exposures[i], exposures[i].stars.sharpness)
+    expect name == exposure.name and start == time_of(exposure.start)
+    expect stars == "{exposure.stars.measured()}/4"
+    expect is_within(width, 0.005, shape?.width)
+    expect is_within(elongation, 0.0, shape?.elongation)
+    expect is_within(sharpness, 0.05, shape.map(found => found.score()))
+    expect is_within(transparency, 0.005, frame.scores.stars?.transparency)
+    expect is_within(noise, 0.05, exposure.noise)
+    expect is_within(weight, 0.005, frame.verdict.weight())
+    expect verdict == match frame.verdict {
+      :kept(_) => "keep"
+      :rejected(found) => found.map(fault => fault.reason()).join("; ")
+    }
+  }
+}
+
+test "each line of the timeline covers the next frames, and adds up the usable time" (seed: u32) {
+  exposures = any_night(seed)
+  frames = cull.judge_night(exposures, usual_limits)
+  var done = 0, date = ""
+  for line in sections_of(frames)[1][1..] {
+    cells = cells_of(line)
+    if cells.size == 7 { date = cells[0] }
+    [from, to, count, usable, condition, bar] = cells.last_items(6) else panic("expected six cells")
+    spell = frames[done..][..count.to_int() else panic("expected a count")]
+    end = spell.map(frame => frame.exposure.start + frame.exposure.duration).max()
+      else panic("expected a frame")
+    done += spell.size
+
+    expect "{date}T{from}" == time.format(spell[0].exposure.start)[..19] and to == time_of(end)
+    expect spell.all(frame => condition_of(frame).label == condition)
+    expect usable == span(micros_of(kept_of(frames[..done])))
+    expect bar == (if condition == "usable" { "#" } else { "." }).repeat(bar.size)
+    if frames.get(done) is some(next) {
+      expect condition_of(next).label != condition or next.exposure.start - end > 15m
+    }
+  }
+
+  expect done == frames.size
+}
+
+test "the summary accounts for every frame and every second" (seed: u32, is_one_lost: Bool) {
+  exposures = any_night(seed)
+  frames = cull.judge_night(exposures, usual_limits)
+  unreadable = List.filled(Int(is_one_lost), Unreadable { name: "lost", problem: "it's gone" })
+  (kept, named) = (kept_of(frames), frames.size + unreadable.size)
+  (usable, exposed) = (micros_of(kept), micros_of(frames))
+
+  var expected: List<Text> = [
+    "Kept {kept.size} of {named.with_noun("frame", "frames")}. "
+      + "{span(usable)} of {span(exposed)} is usable ({100 * usable / exposed}%).",
+  ]
+  for condition in Condition.all[1..] {
+    lost = frames.filter(frame => condition_of(frame) == condition)
+    if lost.is_empty() { continue }
+    count = lost.size.with_noun("frame", "frames")
+    expected.push("Lost {span(micros_of(lost))} ({count}) to {condition.label}.")
+  }
+
+  if is_one_lost { expected.push("Couldn't read 1 file.") }
+  expect sections_of(frames, unreadable)[2] == expected
+}
