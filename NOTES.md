@@ -36,6 +36,8 @@
 - A frame with more than half of its pixels saturated is rejected for a bright sky.
 - A frame that's exactly at a limit is kept. Elongation is rounded up to a hundredth first, and of
   two middle stars the worse is the median.
+- A figure in a reason gets more decimal places if it would read the same as its limit, and so does
+  a weight that would read as 0.
 - Starlight is compared per second of exposure, and noise per square root of a second.
 - A frame with no start time, or with no exposure time between 0 and 24 hours, is unreadable. An
   unreadable file is listed last, and has no part in the timeline or the total time.

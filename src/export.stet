@@ -2,6 +2,7 @@
 import csv
 import time
 import ./cull { Judged }
+import ./figures
 import ./night { Unreadable }
 
 const headings: List<Text> = [
@@ -27,7 +28,7 @@ fn frame_row(frame: Judged) -> List<Text> {
   [
     exposure.name,
     if frame.verdict is :kept(_) { "yes" } else { "no" },
-    cell(frame.verdict.weight(), 6),
+    frame.verdict.weight().map(weight => figures.apart_from(weight, 0.0, 6)) else "",
     frame.verdict.reason() else "",
     time.format(exposure.start),
     "{exposure.duration.float_seconds()}",

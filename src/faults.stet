@@ -1,4 +1,5 @@
 // Decides what's wrong with a frame. A frame with no fault is kept.
+import ./figures { apart_from }
 import ./patch { Radius }
 import ./sharpness { Sharpness }
 
@@ -138,11 +139,15 @@ pub fn Fault.reason(self) -> Text {
     :overexposed => "most pixels are saturated"
     :few_stars(found, marked) => "found {found} of {marked}"
     :saturated_stars(count, marked) => "{count} of {marked}, so mark fainter ones"
-    :poor_focus(width, limit) => "width {width.to_fixed(2)} > {limit.to_fixed(2)}"
-    :trailing(elongation, limit) => "elongation {elongation.to_fixed(2)} > {limit}"
-    :large_stars(length, radius) => "length {length.to_fixed(1)} > --radius {radius}"
-    :haze(share, limit) => "transparency {share.to_fixed(2)} < {limit}"
-    :bright_sky(ratio, limit) => "noise {ratio.to_fixed(2)} times the best > {limit}"
+    :poor_focus(width, limit) => {
+      "width {apart_from(width, limit, 2)} > {apart_from(limit, width, 2)}"
+    }
+    :trailing(elongation, limit) => "elongation {apart_from(elongation, limit, 2)} > {limit}"
+    :large_stars(length, radius) => {
+      "length {apart_from(length, F64(radius), 1)} > --radius {radius}"
+    }
+    :haze(share, limit) => "transparency {apart_from(share, limit, 2)} < {limit}"
+    :bright_sky(ratio, limit) => "noise {apart_from(ratio, limit, 2)} times the best > {limit}"
   }
 
   "{@condition().label} ({evidence})"

@@ -27,6 +27,40 @@ test "tells poor focus, trailing, haze and a bright sky apart" {
     == "bright sky (noise 1.51 times the best > 1.5)"
 }
 
+test "a figure that's barely past its limit gets more digits" {
+  expect reasons(scores_of(transparency: 0.698)) == "haze (transparency 0.698 < 0.7)"
+  expect reasons(scores_of(width: 3.001)) == "poor focus (width 3.001 > 3.000)"
+  expect reasons(Scores { ..scores_of(), noise_ratio: 1.504 })
+    == "bright sky (noise 1.504 times the best > 1.5)"
+  expect reasons(scores_of(elongation: 8.01), Limits { ..usual_limits, max_elongation: 10.0 })
+    == "large stars (length 16.02 > --radius 16)"
+}
+
+type Thousandths = Int where 1 <= it <= 20_000
+type Digits = Int where 0 <= it <= 15
+
+test "the printed figures bear out the reason" (thousandths: Thousandths, digits: Digits) {
+  (limit, radius) = (F64(thousandths) / 1000.0, 4 + thousandths % 252)
+  factor = 1.0 + 0.9 * (0.1).powi(digits)
+  (fault, value, bound) = each(
+    (Fault.poor_focus(limit * factor, limit), limit * factor, limit),
+    (Fault.trailing(limit * factor, limit), limit * factor, limit),
+    (Fault.large_stars(F64(radius) * factor, radius), F64(radius) * factor, F64(radius)),
+    (Fault.haze(limit / factor, limit), limit / factor, limit),
+    (Fault.bright_sky(limit * factor, limit), limit * factor, limit),
+  )
+
+  reason = fault.reason()
+  [shown, shown_bound] = reason.trim_suffix(")").words().filter_map(word => word.to_float())
+    else panic("expected two figures")
+  expect (shown - value).abs() <= 0.0501 and (shown_bound - bound).abs() <= 0.00501
+  expect if fault is :haze(_, _) {
+    reason.contains(" < ") and shown < shown_bound
+  } else {
+    reason.contains(" > ") and shown > shown_bound
+  }
+}
+
 test "lists every fault" {
   faults = find(Scores { ..scores_of(4.0, 2.0, 0.1), noise_ratio: 9.0 }, usual_limits)
   expect faults.map(fault => fault.condition()) == [:poor_focus, :trailing, :haze, :bright_sky]

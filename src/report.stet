@@ -3,6 +3,7 @@ import time
 import unicode { Align }
 import ./cull { Judged }
 import ./faults { Condition }
+import ./figures
 import ./night { Unreadable }
 import ./timeline { Spell }
 
@@ -42,7 +43,7 @@ fn frame_row(frame: Judged) -> List<Text> {
     figure(stars.map(found => found.sharpness.score()), 1),
     figure(stars?.transparency, 2),
     frame.exposure.noise.to_fixed(1),
-    figure(frame.verdict.weight(), 2),
+    frame.verdict.weight().map(weight => figures.apart_from(weight, 0.0, 2)) else "-",
     frame.verdict.reason() else "keep",
   ]
 }
