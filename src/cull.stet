@@ -1,6 +1,7 @@
 // Chooses which of a night's frames to stack, and how much each should count.
 import ./exposure { Exposure }
 import ./faults { Fault, Limits, Scores, Stars }
+import ./sharpness
 import ./standard { Standard }
 
 pub type Faults = List<Fault> where it.size > 0
@@ -38,6 +39,13 @@ pub fn judge_night(exposures: [Exposure], limits: Limits) -> List<Judged> {
   claim every frame in result {
     if frame.verdict is :kept(_) {
       frame.exposure.stars.sharpness is some(shape) and shape.elongation <= limits.max_elongation
+    }
+  }
+
+  // More than half of the stars that were measured in a kept frame are within the limit.
+  claim every frame in result {
+    if frame.verdict is :kept(_) {
+      sharpness.are_most_within(frame.exposure.stars.stars, limits.max_elongation)
     }
   }
 

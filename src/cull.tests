@@ -52,7 +52,8 @@ fn exposure_from(draw: Draw) -> Exposure {
 test "weights are above 0 and reach 1, and the frames' order changes nothing" (draws: List<Draw>) {
   exposures = draws.map(draw => exposure_from(draw))
   night = judge_night(exposures, usual_limits)
-  expect judge_night(exposures.reversed(), usual_limits) == night.reversed()
+  expect judge_night(exposures.reversed(), usual_limits).map(frame => (frame.scores, frame.verdict))
+    == night.reversed().map(frame => (frame.scores, frame.verdict))
   for _, frames in night.group_by(frame => frame.exposure.filter) {
     weights = frames.filter_map(frame => if frame.verdict is :kept(w) { w } else { none })
     expect weights.all(weight => 0.0 < weight <= 1.0)

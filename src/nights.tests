@@ -17,16 +17,19 @@ pub data Sky {
   saturated: Int = 0,
 }
 
-pub fn exposure_under(sky: Sky = Sky {}) -> Exposure {
-  shape = Shape {
+fn star_under(sky: Sky) -> Star {
+  if sky.flux == 0.0 { return :missing }
+  :measured(Shape {
     x: 0.0,
     y: 0.0,
     width: sky.width,
     length: sky.width * sky.elongation,
     flux: sky.flux * F64(sky.seconds),
-  }
+  })
+}
 
-  var stars = List.filled(4, if sky.flux > 0.0 { Star.measured(shape) } else { Star.missing })
+pub fn exposure_under(sky: Sky = Sky {}) -> Exposure {
+  var stars = List.filled(4, star_under(sky))
   stars[..sky.saturated].fill(Star.saturated(100_000.0))
   Exposure {
     name: "frame",

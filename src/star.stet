@@ -3,15 +3,18 @@ import ./fits { Level }
 import ./moments { Light }
 import ./patch { Patch }
 
+// A star's light, in ADU.
+pub type Flux = F64 where it > 0.0
+
 // `width` and `length` are the full widths at half maximum along the short and the long axis, in
-// pixels. `x` and `y` are the star's offset from the center of its patch, and `flux` is in ADU.
-pub data Shape { x: F64, y: F64, width: F64, length: F64, flux: F64 }
+// pixels. `x` and `y` are the star's offset from the center of its patch.
+pub data Shape { x: F64, y: F64, width: F64, length: F64, flux: Flux }
 
 pub fn Shape.elongation(self) -> F64 { @length / @width }
 
 // A saturated star has no shape, because its flat top makes it look wider and rounder than it is.
 // It holds the flux that was recorded, which is less than the true one.
-pub type Star = measured(Shape) | saturated(F64) | missing
+pub type Star = measured(Shape) | saturated(Flux) | missing
 
 // Only the light above this share of a star's peak is weighed. So a star's shape doesn't depend on
 // its brightness, and haze isn't mistaken for a change of focus.

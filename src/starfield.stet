@@ -8,10 +8,18 @@ pub type Starfield {
   pub readonly sharpness: Sharpness?,
   // There's one for each mark. It's negative if the star is saturated, and 0 if it's missing.
   fluxes: List<F64>,
+  // What it was made from, so that claims about a frame can speak of its stars.
+  pub readonly stars: ProofOnly<List<Star>>,
 }
+  claim @fluxes.size == @stars.size
+  claim @fluxes.count(flux => flux > 0.0) == @stars.count(star => star is :measured(_))
+  claim @fluxes.count(flux => flux < 0.0) == @stars.count(star => star is :saturated(_))
+  claim (@sharpness is none) == sharpness.are_too_few(@stars)
+  claim if @sharpness is some(frame) { sharpness.are_most_within(@stars, frame.elongation) }
 
-// `stars` has one for each mark, and a star that was found has a flux above 0.
+// `stars` has one for each mark.
 pub fn Starfield.new(stars: [Star]) -> Starfield {
+  claim identical(result.stars, stars)
   claim identical(result.sharpness, sharpness.of(stars))
 
   fluxes = stars.map(star => match star {
@@ -20,7 +28,7 @@ pub fn Starfield.new(stars: [Star]) -> Starfield {
     :missing => 0.0
   })
 
-  Starfield { sharpness: sharpness.of(stars), fluxes }
+  Starfield { sharpness: sharpness.of(stars), fluxes, stars: proof_only(stars) }
 }
 
 pub fn Starfield.marked(self) -> Int { @fluxes.size }
