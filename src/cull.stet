@@ -35,6 +35,14 @@ pub fn judge_night(exposures: [Exposure], limits: Limits) -> List<Judged> {
     (frame.verdict is :kept(_)) == faults.is_within(frame.scores, limits)
   }
 
+  // Its scores are its own, and each reason for rejecting it is true of them.
+  claim every frame in result { are_scores_of(frame.scores, frame.exposure) }
+  claim every frame in result {
+    if frame.verdict is :rejected(found) {
+      every fault in found { faults.is_true_of(fault, frame.scores, limits) }
+    }
+  }
+
   // Whatever the scores and the other frames are, a kept frame's own stars aren't too elongated.
   claim every frame in result {
     if frame.verdict is :kept(_) {
@@ -59,6 +67,17 @@ pub fn judge_night(exposures: [Exposure], limits: Limits) -> List<Judged> {
     group = groups.get(exposure.filter) else panic("every filter has a group")
     group.judge(exposure, limits)
   })
+}
+
+// This covers the scores that don't depend on the other frames.
+spec fn are_scores_of(scores: Scores, exposure: Exposure) -> Bool {
+  stars = exposure.stars.stars
+  identical(scores.stars?.sharpness, exposure.stars.sharpness)
+    and (scores.stars is none) == sharpness.are_too_few(stars)
+    and scores.marked == stars.size
+    and scores.measured == stars.count(star => star is :measured(_))
+    and scores.saturated == stars.count(star => star is :saturated(_))
+    and scores.is_overexposed == (exposure.saturated_pixels > exposure.pixels / 2)
 }
 
 // `best_worth` is that of the best kept frame, or 0 if none is kept.

@@ -43,6 +43,7 @@ pub type Fault =
 // Returns every fault of a frame, with the likeliest cause of the others first.
 pub fn find(scores: Scores, limits: Limits) -> List<Fault> {
   claim result.is_empty() == is_within(scores, limits)
+  claim every fault in result { is_true_of(fault, scores, limits) }
 
   if scores.is_overexposed { return [:overexposed] }
 
@@ -67,6 +68,49 @@ pub spec fn is_within(scores: Scores, limits: Limits) -> Bool {
     and stars.transparency >= limits.min_transparency
     and scores.noise_ratio <= limits.max_noise
     and not scores.is_overexposed
+}
+
+// Whether a fault quotes the frame's own figure and the user's own limit, and the figure is past
+// it.
+pub spec fn is_true_of(fault: Fault, scores: Scores, limits: Limits) -> Bool {
+  seen = scores.measured + scores.saturated
+  match fault {
+    :overexposed => scores.is_overexposed
+    :few_stars(found, marked) => {
+      scores.stars is none and found == seen and marked == scores.marked and seen < min(marked, 3)
+    }
+    :saturated_stars(count, marked) => {
+      scores.stars is none
+        and count == scores.saturated
+        and marked == scores.marked
+        and seen >= min(marked, 3)
+    }
+    :poor_focus(width, limit) => {
+      scores.stars is some(stars)
+        and identical(width, stars.sharpness.width)
+        and (limits.max_width == limit or identical(limit, stars.standard_width * limits.max_blur))
+        and not (width <= limit)
+    }
+    :trailing(elongation, limit) => {
+      scores.stars is some(stars)
+        and identical((elongation, limit), (stars.sharpness.elongation, limits.max_elongation))
+        and not (elongation <= limit)
+    }
+    :large_stars(length, radius) => {
+      scores.stars is some(stars)
+        and identical(length, stars.sharpness.width * stars.sharpness.elongation)
+        and radius == limits.radius
+        and not (length <= F64(radius))
+    }
+    :haze(share, limit) => {
+      scores.stars is some(stars)
+        and identical((share, limit), (stars.transparency, limits.min_transparency))
+        and not (share >= limit)
+    }
+    :bright_sky(ratio, limit) => {
+      identical((ratio, limit), (scores.noise_ratio, limits.max_noise)) and not (ratio <= limit)
+    }
+  }
 }
 
 // Trailing stretches a star along one axis, poor focus widens even its short axis, and haze dims it
