@@ -57,16 +57,66 @@ pub fn judge_night(exposures: [Exposure], limits: Limits) -> List<Judged> {
     }
   }
 
-  // Filters pass different amounts of light, so frames are only compared within one.
-  var groups = Map<Text, Group>()
-  for filter, members in exposures.group_by(exposure => exposure.filter) {
-    groups[filter] = Group(members, limits)
+  // A kept frame's weight is above 0 and at most 1, and some kept frame through its filter has 1.
+  claim every frame in result {
+    if frame.verdict is :kept(weight) { 0.0 < weight <= 1.0 }
   }
 
+  claim every frame in result {
+    if frame.verdict is :kept(_) {
+      any best in result {
+        best.exposure.filter == frame.exposure.filter and best.verdict.weight() == 1.0
+      }
+    }
+  }
+
+  // Filters pass different amounts of light, so frames are only compared within one.
+  groups = groups_of(exposures, limits)
   exposures.map(exposure => {
     group = groups.get(exposure.filter) else panic("every filter has a group")
     group.judge(exposure, limits)
   })
+}
+
+fn groups_of(exposures: [Exposure], limits: Limits) -> Map<Text, Group> {
+  claim every filter, group in result { group.has_best_of(exposures, filter, limits) }
+
+  var groups = Map<Text, Group>()
+  for filter, members in exposures.group_by(exposure => exposure.filter) {
+    invariant every name, group in groups { group.has_best_of(exposures, name, limits) }
+
+    group = Group(members, limits)
+    prove every exposure in exposures {
+      if exposure.filter == filter {
+        any member in members { identical(member, exposure) }
+      }
+    }
+
+    prove every member in members {
+      member.filter == filter and any exposure in exposures { identical(member, exposure) }
+    }
+
+    prove group.has_best_of(exposures, filter, limits)
+    groups[filter] = group
+  }
+
+  groups
+}
+
+// No kept frame through this filter is worth more than `best_worth`, and one is worth just that.
+spec fn Group.has_best_of(self, exposures: [Exposure], filter: Str, limits: Limits) -> Bool {
+  (every exposure in exposures {
+    if exposure.filter == filter and kept_worth(exposure, @standard, limits) is some(own) {
+      @best_worth is some(best) and own <= best
+    }
+  })
+    and if @best_worth is some(best) {
+      any exposure in exposures {
+        exposure.filter == filter and kept_worth(exposure, @standard, limits) == best
+      }
+    } else {
+      true
+    }
 }
 
 // This covers the scores that don't depend on the other frames.
@@ -80,29 +130,70 @@ spec fn are_scores_of(scores: Scores, exposure: Exposure) -> Bool {
     and scores.is_overexposed == (exposure.saturated_pixels > exposure.pixels / 2)
 }
 
-// `best_worth` is that of the best kept frame, or 0 if none is kept.
-type Group { standard: Standard, best_worth: F64 }
+// `best_worth` is that of the best kept frame, if any is kept.
+type Group { standard: Standard, best_worth: Worth? }
 
 fn Group.new(exposures: [Exposure], limits: Limits) -> Group {
-  standard = Standard(exposures)
-  var best_worth = 0.0
-  for exposure in exposures {
-    scores = score(exposure, standard)
-    if faults.find(scores, limits).is_empty() {
-      best_worth = max(best_worth, worth(exposure, scores))
+  claim every exposure in exposures {
+    if kept_worth(exposure, result.standard, limits) is some(own) {
+      result.best_worth is some(best) and own <= best
     }
+  }
+
+  claim if result.best_worth is some(best) {
+    any exposure in exposures { kept_worth(exposure, result.standard, limits) == best }
+  }
+
+  standard = Standard(exposures)
+  var best_worth: Worth? = none
+  for at, exposure in exposures {
+    invariant every earlier in exposures[..at] {
+      if kept_worth(earlier, standard, limits) is some(own) {
+        best_worth is some(best) and own <= best
+      }
+    }
+
+    invariant if best_worth is some(best) {
+      any earlier in exposures { kept_worth(earlier, standard, limits) == best }
+    }
+
+    own = kept_worth(exposure, standard, limits) else continue
+    if not (best_worth is some(best) and own <= best) { best_worth = own }
   }
 
   Group { standard, best_worth }
 }
 
+// Returns none if the frame is rejected.
+fn kept_worth(exposure: Exposure, standard: Standard, limits: Limits) -> Worth? {
+  scores = score(exposure, standard)
+  if faults.find(scores, limits).is_empty() { worth(exposure, scores) } else { none }
+}
+
+// Within these bounds, the division can't underflow.
+fn weight_of(own: F64, best: F64) -> F64 {
+  proved require 1e-50 <= own <= 1e50, 1e-50 <= best <= 1e50
+  claim if own <= best { 0.0 < result <= 1.0 }
+  claim if own == best { result == 1.0 }
+
+  prove own / best >= 1e-101
+  own / best
+}
+
 fn Group.judge(self, exposure: Exposure, limits: Limits) -> Judged {
   from exposure
+  claim (result.verdict is :kept(_)) == (kept_worth(exposure, @standard, limits) is not none)
+  claim if result.verdict is :kept(weight) {
+    kept_worth(exposure, @standard, limits) is some(own)
+      and @best_worth is some(best)
+      and (if own <= best { 0.0 < weight <= 1.0 } else { true })
+      and (if own == best { weight == 1.0 } else { true })
+  }
 
   scores = score(exposure, @standard)
   found = faults.find(scores, limits)
   verdict: Verdict = if found.is_empty() {
-    :kept(worth(exposure, scores) / @best_worth)
+    :kept(weight_of(worth(exposure, scores), @best_worth else panic("this frame is kept")))
   } else {
     :rejected(found)
   }
@@ -125,9 +216,12 @@ fn score(exposure: Exposure, standard: Standard) -> Scores {
   }
 }
 
+// Frames of 16-bit pixels, exposed for a microsecond to a day, are worth from 1e-45 to 1e34.
+type Worth = F64 where 1e-50 <= it <= 1e50
+
 // The square of a faint star's signal-to-noise ratio, up to a constant. Weighing frames by that
 // gives the deepest stack, once they've been scaled to the same brightness.
-fn worth(exposure: Exposure, scores: Scores) -> F64 {
+fn worth(exposure: Exposure, scores: Scores) -> Worth {
   stars = scores.stars else panic("a kept frame has stars")
   signal_to_noise = stars.transparency * exposure.duration.float_seconds() / exposure.noise
   signal_to_noise * signal_to_noise * stars.sharpness.score()

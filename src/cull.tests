@@ -1,4 +1,6 @@
 import ./nights { Sky, exposure_under, exposures_under, usual_limits }
+import ./star { Shape, Star }
+import ./starfield { Starfield }
 
 // Judges these frames along with ten good ones, and returns each one's weight or first fault.
 fn outcomes(skies: [Sky]) -> List<Text> {
@@ -59,4 +61,28 @@ test "weights are above 0 and reach 1, and the frames' order changes nothing" (d
     expect weights.all(weight => 0.0 < weight <= 1.0)
     expect weights.is_empty() or weights.any(weight => weight == 1.0)
   }
+}
+
+// Each figure is the least or the most that a frame of 16-bit pixels can have.
+fn extreme_exposure() -> Exposure {
+  (width, flux) = (each(0.67, 255.0), each(1.0, 65_535.0 * 511.0 * 511.0))
+  Exposure {
+    ..exposure_under(),
+    duration: each(1us, 24h),
+    noise: each(0.28, 65_535.0),
+    stars: Starfield([Star.measured(Shape { x: 0.0, y: 0.0, width, length: width, flux })]),
+  }
+}
+
+test "the most unlike frames still have weights" {
+  limits = Limits {
+    ..usual_limits,
+    max_blur: 1e9,
+    min_transparency: 0.0,
+    max_noise: 1e99,
+    radius: 255,
+  }
+
+  night = judge_night(List.filled(20, extreme_exposure()) + [extreme_exposure()], limits)
+  expect night.all(frame => frame.verdict is :kept(weight) and 0.0 < weight <= 1.0)
 }
