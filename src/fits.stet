@@ -12,14 +12,16 @@ const card_size = 80
 // A pixel as the program holds it: the file's signed number plus 32,768, so that 0 is the darkest.
 pub type Level = u16
 
+// The level that stands for 0 ADU, which is 32,768 if the camera's numbers are signed.
+pub type Zero = Level where it == 0 or it == 32_768
+
 // FITS tools keep an axis in a signed 32-bit number.
 pub type Extent = Int where 1 <= it < 1 << 31
 
 pub data Header {
   width: Extent,
   height: Extent,
-  // The level that stands for 0 ADU, which is 32,768 if the camera's numbers are signed.
-  zero: Level,
+  zero: Zero,
   // The SATURATE card, in ADU.
   saturation: u16?,
   start: Moment,

@@ -1,5 +1,6 @@
 // The latest rows of a frame that's being read from top to bottom, a band of rows at a time.
 import ./fits { Extent, Level }
+import ./image
 
 // A band of about this many bytes is still in the processor's cache when it's looked at, and is
 // large enough that the calls to read it cost little.
@@ -64,6 +65,7 @@ inline fn Rows.start_of(self, y: Int) -> Int { 2 * @width * (y & (2 * @band_rows
 
 pub inline fn level_at(bytes: [u8], at: Int) -> Level {
   require 0 <= at, at + 2 <= bytes.size
+  claim if at % 2 == 0 { result == image.level(bytes, at / 2) }
 
   bytes.load_be16(at) ^ 0x8000
 }

@@ -3,7 +3,7 @@ import ./plain
 import ./synthetic { Picture }
 
 // The plain version looks at one pixel at a time.
-fn expect_plain_answers(picture: Picture, zero: Level, given: u16?, band_bytes: Int = 1 << 20) {
+fn expect_plain_answers(picture: Picture, zero: Zero, given: u16?, band_bytes: Int = 1 << 20) {
   var survey = Survey(zero, given)
   picture.sweep(band_bytes, latest => survey.add(latest.band()))
 
@@ -42,7 +42,7 @@ test "no lane overflows on the largest and smallest sums" {
 type Step = Int where 0 <= it < 8
 
 test "a ceiling only counts if no later band is brighter" (steps: [Step; 6], is_signed: Bool) {
-  zero: Level = if is_signed { 32768 } else { 0 }
+  zero: Zero = if is_signed { 32768 } else { 0 }
   levels: List<u16> = [7, 255, 256, 1023, 4095, 16_383, 65_000 - zero, 65_535 - zero]
   pixels = List.filled_by(48, y => zero + levels[steps[y / 8]] - u16(y % 2))
   expect_plain_answers(Picture { width: 1, height: 48, pixels }, zero, none, 0)
