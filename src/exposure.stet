@@ -3,10 +3,11 @@ import ./cutouts { Cutouts }
 import ./drift
 import ./fits { Level }
 import ./frame_file { FrameFile }
+import ./image
 import ./marks { Point }
 import ./patch { Patch, Radius }
 import ./rect
-import ./rows
+import ./rows { Rows }
 import ./sky_noise { Gaps }
 import ./star { Star }
 import ./starfield { Starfield }
@@ -45,22 +46,62 @@ pub fn measure(path: Path, name: Str, settings: Settings) -> Exposure {
   }
 }
 
+// Whether these are the sum of the file's pixels, in ADU, and the number that are saturated.
+spec fn are_totals_of(
+  frame: FrameFile,
+  contents: [u8],
+  settings: Settings,
+  sum: Int,
+  saturated: Int,
+) -> Bool {
+  levels = image.levels(frame.pixel_bytes(contents))
+  levels.size == frame.header.width * frame.header.height
+    and sum == levels.sum() - levels.size * frame.header.zero
+    and saturated == levels.count(level => level >= saturation_of(frame, contents, settings))
+}
+
+spec fn saturation_of(frame: FrameFile, contents: [u8], settings: Settings) -> Int {
+  given = settings.saturation else frame.header.saturation
+  image.saturation(image.levels(frame.pixel_bytes(contents)), frame.header.zero, given)
+}
+
 // `stars` has one for each mark, in the marks' order.
 data Findings { pixel_sum: Int, noise: F64, saturated_pixels: Int, stars: List<Star> }
 
 // Reading the file takes most of the time, so all that's needed is taken from one sweep of it.
 // `band_bytes` is about how much to read at a time, and changes no answer.
 fn examine(frame: FrameFile, settings: Settings, band_bytes: Int) -> Findings {
+  claim every contents: List<u8> {
+    if succeeds and frame.holds(contents) {
+      are_totals_of(frame, contents, settings, result.pixel_sum, result.saturated_pixels)
+    }
+  }
+
   (header, bounds) = (frame.header, frame.bounds())
   var survey = Survey(header.zero, settings.saturation else header.saturation), gaps = Gaps()
   var tracker = drift.Tracker(settings.marks, bounds, settings.search)
   var kept = Cutouts(bounds, settings.radius + patch.border, settings.marks.size)
-  frame.sweep(band_bytes, latest => {
+  var latest = Rows(header.width, header.height, band_bytes)
+  loop {
+    invariant latest.is_intact() and latest.width == header.width and latest.height == header.height
+    invariant latest.seen.size == 2 * header.width * latest.bottom
+    invariant survey.levels == image.levels(latest.seen)
+    invariant every contents: List<u8> {
+      if frame.holds(contents) { latest.seen.is_prefix_of(frame.pixel_bytes(contents)) }
+    }
+
+    spec before = latest.seen
+    if not frame.read_band(edit latest) { break }
+    proof image.levels_join(before, latest.band())
     survey.add(latest.band())
     gaps.add(latest)
     tracker.add(latest)
     kept.add(latest, settings.marks, tracker.hunch.drift)
-  })
+  }
+
+  prove every contents: List<u8> {
+    if frame.holds(contents) { latest.seen == frame.pixel_bytes(contents) }
+  }
 
   noise = gaps.noise()
     else sky_noise.from_all_gaps(header.height, y => frame.read_row(y))

@@ -2,10 +2,19 @@
 import io
 import ./cutouts { Cutouts }
 import ./fits
+import ./image
 import ./rect { Rect }
 import ./rows { Rows }
 
-pub type FrameFile { file: io.File, pixels_at: Int, pub readonly header: fits.Header }
+pub type FrameFile { file: io.File, pixels_at: Size, pub readonly header: fits.Header }
+
+// Whether every read of the file has agreed with `contents`, as it will if nothing changes it.
+pub spec fn FrameFile.holds(self, contents: [u8]) -> Bool { io.holds(@file.name, contents) }
+
+// The part of the file's contents that has its pixels.
+pub spec fn FrameFile.pixel_bytes(self, contents: [u8]) -> [u8] {
+  image.run(contents, @pixels_at, 2 * @header.width * @header.height)
+}
 
 pub fn open(path: Path) -> FrameFile {
   file = io.open(path)
@@ -23,10 +32,26 @@ pub fn open(path: Path) -> FrameFile {
   FrameFile { file, pixels_at: at, header }
 }
 
-// Reads the whole frame, and calls `visit` after each band of rows.
-pub fn FrameFile.sweep(self, band_bytes: Int, visit: fn(Rows)) {
-  var latest = Rows(@header.width, @header.height, band_bytes)
-  while latest.advance((y, edit band) => @read_pixels(0, y, edit band)) { visit(latest) }
+// Reads the next band of rows into `latest`, and returns false if there's none.
+pub fn FrameFile.read_band(self, edit latest: Rows) -> Bool {
+  proved require latest.is_intact(), latest.width == @header.width, latest.height == @header.height
+  claim latest.width == @header.width and latest.height == @header.height
+  claim if succeeds {
+    latest.is_intact() and latest.seen.size == 2 * latest.width * latest.bottom
+  }
+
+  claim if succeeds and result { latest.seen == old latest.seen + latest.band() }
+  claim if succeeds and not result {
+    latest.seen == old latest.seen and latest.bottom == latest.height
+  }
+
+  claim every contents: List<u8> {
+    if succeeds and @holds(contents) and (old latest.seen).is_prefix_of(@pixel_bytes(contents)) {
+      latest.seen.is_prefix_of(@pixel_bytes(contents))
+    }
+  }
+
+  latest.advance((y, edit band) => @read_pixels(0, y, edit band))
 }
 
 // Returns a row as it is in the file.
@@ -63,6 +88,12 @@ simd fn levels_of(bytes: [u8]) -> List<fits.Level> {
 }
 
 fn FrameFile.read_pixels(self, x: Int, y: Int, edit into: [u8]) {
+  claim every contents: List<u8> {
+    if succeeds and @holds(contents) {
+      into == image.run(contents, @pixels_at + 2 * (y * @header.width + x), into.size)
+    }
+  }
+
   size = @file.read_at(@pixels_at + 2 * (y * @header.width + x), edit into)
   if size < into.size { fail fits.Problem.cut_short }
 }

@@ -32,6 +32,12 @@ pub spec fn saturation(levels: [Int], zero: Int, given: u16?) -> Int {
   if top == 255 or top == 1023 or top == 4095 or top == 16_383 { top + zero } else { 65_000 }
 }
 
+// The `size` bytes from `at` on, or as many of them as there are.
+pub spec fn run(bytes: [u8], at: Int, size: Int) -> [u8] {
+  start = max(min(at, bytes.size), 0)
+  bytes[start..max(min(at + size, bytes.size), start)]
+}
+
 pub proof fn levels_join(a: [u8], b: [u8]) {
   require a.size % 2 == 0
   claim levels(a + b) == levels(a) + levels(b)
