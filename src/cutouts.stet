@@ -1,6 +1,7 @@
 // Keeps the pixels around the places where the stars are thought to be, as a frame's rows pass.
 // Reading them again would take a call for each row of each star.
 import ./drift { Drift, Side }
+import ./image
 import ./marks { Point }
 import ./rect { Rect }
 import ./rows { Rows }
@@ -15,12 +16,38 @@ fn slack_for(marks: Int) -> Int {
 const max_bytes = 2 * 1024 * 1024
 
 // `bytes` has the rows of `area` that have passed so far, as they are in the file.
-pub type Cutout { pub readonly area: Rect, bytes: List<u8> }
+pub type Cutout { pub readonly area: Rect, rows: Int = 0, bytes: List<u8> }
+
+// Whether it holds the pixels of a frame that's `width` wide, and starts with these bytes.
+pub spec fn Cutout.is_cut_from(self, seen: [u8], width: Int) -> Bool {
+  opaque
+
+  image.has_rows(seen, width, @area, @rows) and @bytes == image.crop(seen, width, @area, @rows)
+}
 
 pub fn Cutout.row(self, y: Int) -> [u8] { @bytes.chunk(y - @area.top, 2 * @area.width) }
 
+// A row of a cutout is that part of the frame's row.
+pub proof fn Cutout.row_is_true(self, seen: [u8], width: Int, y: Int) {
+  require @is_cut_from(seen, width),
+    @area.top <= y,
+    2 * @area.width * (y - @area.top + 1) <= @bytes.size
+  claim image.run(@bytes, 2 * @area.width * (y - @area.top), 2 * @area.width)
+    == image.run(seen, 2 * (y * width + @area.left), 2 * @area.width)
+  claim @area.left >= 0 and @area.top >= 0 and width > 0
+
+  image.row_of_crop(seen, width, @area, @rows, y - @area.top)
+}
+
+proof fn Cutout.stays_true(self, seen: [u8], longer: [u8], width: Int) {
+  require @is_cut_from(seen, width), seen.is_prefix_of(longer)
+  claim @is_cut_from(longer, width)
+
+  image.crop_stays(seen, longer, width, @area, @rows)
+}
+
 pub type Cutouts {
-  frame: Rect,
+  pub readonly frame: Rect,
   slack: Int,
   reach: Int,
   // The marks from top to bottom under the last guess, and the first that hasn't been cut out.
@@ -31,16 +58,36 @@ pub type Cutouts {
   filling: List<Cutout> = [],
   // These are in the order of their last rows.
   finished: List<Cutout> = [],
+  // Every byte of the frame that has passed.
+  pub readonly seen: ProofOnly<List<u8>> = proof_only([]),
 }
+  claim every cutout in @filling { cutout.is_cut_from(@seen, @frame.width) }
+  claim every cutout in @finished { cutout.is_cut_from(@seen, @frame.width) }
 
 // `reach` is how far from its center a star's pixels are needed, and `marks` is their number.
 pub fn Cutouts.new(frame: Rect, reach: Int, marks: Int) -> Cutouts {
+  claim result.frame == frame and result.seen.size == 0
+
   slack = slack_for(marks)
   Cutouts { frame, slack, reach: reach + slack }
 }
 
 // Copies what's wanted of the newest band, if `guess` says where the stars of `marks` are.
 pub fn Cutouts.add(edit self, rows: Rows, marks: [Point], guess: Drift?) {
+  proved require rows.is_intact(), @seen.is_prefix_of(rows.seen)
+  proved require @frame.left == 0, @frame.width == rows.width
+  claim @seen == rows.seen and @frame == old @frame
+
+  prove every cutout in @filling { cutout.is_cut_from(rows.seen, @frame.width) } by {
+    cutout.stays_true(@seen, rows.seen, @frame.width)
+  }
+
+  prove every cutout in @finished { cutout.is_cut_from(rows.seen, @frame.width) } by {
+    cutout.stays_true(@seen, rows.seen, @frame.width)
+  }
+
+  @seen = proof_only(rows.seen)
+
   aim = guess else return
   if not (@aim is some(last) and is_near(last, aim, @slack)) { @restart(rows, marks, aim) }
 
@@ -56,7 +103,9 @@ pub fn Cutouts.add(edit self, rows: Rows, marks: [Point], guess: Drift?) {
     @room -= size
     var bytes = List<u8>()
     bytes.reserve_exact(size)
-    @filling.push(Cutout { area, bytes })
+    cutout = Cutout { area, bytes }
+    prove cutout.is_cut_from(rows.seen, rows.width)
+    @filling.push(cutout)
   }
 
   for i in reverse 0..@filling.size {
@@ -83,14 +132,23 @@ fn Cutouts.restart(edit self, rows: Rows, marks: [Point], aim: Drift) {
 }
 
 fn Cutout.add(edit self, rows: Rows) {
+  proved require rows.is_intact(), @is_cut_from(rows.seen, rows.width)
+  claim @is_cut_from(rows.seen, rows.width)
+
   row_size = 2 * @area.width
-  for y in @area.top + @bytes.size / row_size..min(@area.bottom(), rows.bottom) {
+  for y in @area.top + @rows..min(@area.bottom(), rows.bottom) {
+    invariant @is_cut_from(rows.seen, rows.width) and y == @area.top + @rows
+
+    proof image.run_of_run(rows.seen, 2 * rows.width * y, 2 * rows.width, 2 * @area.left, row_size)
     @bytes.extend(rows.row(y)[2 * @area.left..][..row_size])
+    @rows += 1
   }
 }
 
 // Returns the cutout that has the most of the rows of `part`, across its whole width.
 pub fn Cutouts.best_for(self, part: Rect) -> read Cutout? {
+  claim if result is some(cutout) { cutout.is_cut_from(@seen, @frame.width) }
+
   first = @finished.partition_point(cutout => cutout.area.bottom() <= part.top)
   var best: Int? = none, most = 0
   for i in first..@finished.size {

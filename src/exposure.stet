@@ -85,6 +85,7 @@ fn examine(frame: FrameFile, settings: Settings, band_bytes: Int) -> Findings {
   loop {
     invariant latest.is_intact() and latest.width == header.width and latest.height == header.height
     invariant latest.seen.size == 2 * header.width * latest.bottom
+    invariant kept.seen == latest.seen and kept.frame == bounds
     invariant survey.levels == image.levels(latest.seen)
     invariant every contents: List<u8> {
       if frame.holds(contents) { latest.seen.is_prefix_of(frame.pixel_bytes(contents)) }

@@ -1,5 +1,6 @@
 // What a frame's bytes mean, in the plainest terms. Only claims use this, and the code that they
 // judge mustn't share any of it.
+import ./rect { Rect }
 
 // A pixel is a big-endian signed number, and its level is 32,768 more.
 pub spec fn level(bytes: [u8], pixel: Int) -> Int {
@@ -36,6 +37,47 @@ pub spec fn saturation(levels: [Int], zero: Int, given: u16?) -> Int {
 pub spec fn run(bytes: [u8], at: Int, size: Int) -> [u8] {
   start = max(min(at, bytes.size), 0)
   bytes[start..max(min(at + size, bytes.size), start)]
+}
+
+// The bytes of the first `rows` rows of `area`, in a frame that's `width` pixels wide.
+pub spec fn crop(bytes: [u8], width: Int, area: Rect, rows: Int) -> [u8] {
+  if rows <= 0 { return [] }
+  y = area.top + rows - 1
+  crop(bytes, width, area, rows - 1) + run(bytes, 2 * (y * width + area.left), 2 * area.width)
+}
+
+// Whether `bytes` has all of the first `rows` rows of `area`.
+pub spec fn has_rows(bytes: [u8], width: Int, area: Rect, rows: Int) -> Bool {
+  area.top >= 0
+    and rows >= 0
+    and 0 <= area.left < area.left + area.width <= width
+    and 2 * width * (area.top + rows) <= bytes.size
+}
+
+pub proof fn row_of_crop(bytes: [u8], width: Int, area: Rect, rows: Int, row: Int) {
+  require has_rows(bytes, width, area, rows)
+  decreases rows
+  claim crop(bytes, width, area, rows).size == 2 * area.width * rows
+  claim if 0 <= row < rows {
+    run(crop(bytes, width, area, rows), 2 * area.width * row, 2 * area.width)
+      == run(bytes, 2 * ((area.top + row) * width + area.left), 2 * area.width)
+  }
+
+  if rows > 0 { row_of_crop(bytes, width, area, rows - 1, row) }
+}
+
+// Reading more of a frame changes nothing that was cut from it.
+pub proof fn crop_stays(bytes: [u8], longer: [u8], width: Int, area: Rect, rows: Int) {
+  require has_rows(bytes, width, area, rows), bytes.is_prefix_of(longer)
+  decreases rows
+  claim crop(longer, width, area, rows) == crop(bytes, width, area, rows)
+
+  if rows > 0 { crop_stays(bytes, longer, width, area, rows - 1) }
+}
+
+pub proof fn run_of_run(bytes: [u8], at: Int, size: Int, skip: Int, count: Int) {
+  require at >= 0, skip >= 0, count >= 0, skip + count <= size
+  claim run(run(bytes, at, size), skip, count) == run(bytes, at + skip, count)
 }
 
 pub proof fn levels_join(a: [u8], b: [u8]) {
