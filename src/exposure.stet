@@ -6,7 +6,7 @@ import ./frame_file { FrameFile }
 import ./image
 import ./marks { Point }
 import ./patch { Patch, Radius }
-import ./rect
+import ./rect { Rect }
 import ./rows { Rows }
 import ./sky_noise { Gaps }
 import ./star { Star }
@@ -60,6 +60,33 @@ spec fn are_totals_of(
     and saturated == levels.count(level => level >= saturation_of(frame, contents, settings))
 }
 
+// Whether a star is missing, or is what some square of the file's own pixels shows at the frame's
+// own saturation level.
+spec fn is_star_of(
+  frame: FrameFile,
+  contents: [u8],
+  settings: Settings,
+  noise: F64,
+  one: Star,
+) -> Bool {
+  one is :missing or any square: Rect {
+    any around: Patch {
+      around.radius == settings.radius
+        and is_square_of(frame, contents, square, around)
+        and star.is_reading_of(one, around, noise, saturation_of(frame, contents, settings))
+    }
+  }
+}
+
+spec fn is_square_of(frame: FrameFile, contents: [u8], square: Rect, around: Patch) -> Bool {
+  (width, side) = (frame.header.width, 2 * (around.radius + 4) + 1)
+  square.width == side
+    and square.height == side
+    and 0 <= square.left <= width - side
+    and 0 <= square.top <= frame.header.height - side
+    and around.pixels == image.levels(image.crop(frame.pixel_bytes(contents), width, square, side))
+}
+
 spec fn saturation_of(frame: FrameFile, contents: [u8], settings: Settings) -> Int {
   given = settings.saturation else frame.header.saturation
   image.saturation(image.levels(frame.pixel_bytes(contents)), frame.header.zero, given)
@@ -76,6 +103,14 @@ fn examine(frame: FrameFile, settings: Settings, band_bytes: Int) -> Findings {
       are_totals_of(frame, contents, settings, result.pixel_sum, result.saturated_pixels)
     }
   }
+
+  claim every contents: List<u8> {
+    if succeeds and frame.holds(contents) {
+      every one in result.stars { is_star_of(frame, contents, settings, result.noise, one) }
+    }
+  }
+
+  claim if succeeds { result.stars.size == settings.marks.size }
 
   (header, bounds) = (frame.header, frame.bounds())
   var survey = Survey(header.zero, settings.saturation else header.saturation), gaps = Gaps()
@@ -108,20 +143,55 @@ fn examine(frame: FrameFile, settings: Settings, band_bytes: Int) -> Findings {
     else sky_noise.from_all_gaps(header.height, y => frame.read_row(y))
     else fail fits.Problem.too_small
 
-  stars: List<Star> = match tracker.follow(noise, part => frame.read(part, kept)) {
-    some(moved) => settings.marks.map(mark => {
-      star_at(moved.place(mark, bounds), settings.radius, center => {
-        square = rect.square_around(center, settings.radius + patch.border)
-        if not bounds.contains(square) { return :missing }
-        pixels = frame.read(square, kept)
-        star.measure(Patch { radius: settings.radius, pixels }, noise, survey.saturation)
+  var stars = List.filled(settings.marks.size, Star.missing)
+  if tracker.follow(noise, part => frame.read(part, kept)) is some(moved) {
+    for i, mark in settings.marks {
+      invariant stars.size == settings.marks.size
+      invariant every contents: List<u8> {
+        if frame.holds(contents) {
+          every one in stars { is_star_of(frame, contents, settings, noise, one) }
+        }
+      }
+
+      stars[i] = star_at(moved.place(mark, bounds), settings.radius, center => {
+        star_around(frame, kept, center, settings, noise, survey.saturation)
       })
-    })
-    none => settings.marks.map(_ => Star.missing)
+    }
   }
 
   pixel_sum = survey.sum - header.width * header.height * Int(header.zero)
   Findings { pixel_sum, noise, saturated_pixels: survey.saturated, stars }
+}
+
+fn star_around(
+  frame: FrameFile,
+  kept: Cutouts,
+  center: Point,
+  settings: Settings,
+  noise: F64,
+  saturation: Level,
+) -> Star {
+  proved require kept.frame.width == frame.header.width
+  claim every contents: List<u8> {
+    if succeeds
+        and frame.holds(contents)
+        and kept.seen == frame.pixel_bytes(contents)
+        and saturation == saturation_of(frame, contents, settings) {
+      is_star_of(frame, contents, settings, noise, result)
+    }
+  }
+
+  square = rect.square_around(center, settings.radius + patch.border)
+  if not frame.bounds().contains(square) { return :missing }
+  around = Patch { radius: settings.radius, pixels: frame.read(square, kept) }
+  found = star.measure(around, noise, saturation)
+  prove every contents: List<u8> {
+    if frame.holds(contents) and kept.seen == frame.pixel_bytes(contents) {
+      is_square_of(frame, contents, square, around)
+    }
+  }
+
+  found
 }
 
 // A star that's off center may be cut off by its patch, so it's measured again around its center.

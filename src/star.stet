@@ -42,9 +42,17 @@ pub fn measure(patch: Patch, noise: F64, saturation: Level) -> Star {
   claim if patch.pixels.any(pixel => pixel >= saturation) { result is not :measured(_) }
   claim if result is :saturated(_) { patch.pixels.any(pixel => pixel >= saturation) }
   claim (result is :missing) == (shape_in(patch, noise) is none)
+  claim result is :missing or is_reading_of(result, patch, noise, saturation)
 
   shape = shape_in(patch, noise) else return :missing
   if patch.count_saturated(saturation) > 0 { :saturated(shape.flux) } else { :measured(shape) }
+}
+
+// Whether a star that was found is what these pixels show. It has a shape only if none is
+// saturated.
+pub spec fn is_reading_of(star: Star, patch: Patch, noise: F64, saturation: Int) -> Bool {
+  if patch.pixels.any(pixel => pixel >= saturation) { return star is :saturated(_) }
+  star is :measured(shape) and identical(shape_in(patch, noise), some(shape))
 }
 
 // Returns none if there's nothing bright enough to measure.
