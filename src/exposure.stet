@@ -30,10 +30,26 @@ pub data Exposure {
 }
 
 pub fn measure(path: Path, name: Str, settings: Settings) -> Exposure {
+  // If nothing changes the file meanwhile, its totals and its stars come from its own pixels.
+  claim never uses files except [files.read]
+  claim frame_file.open.calls.size == 1
+  claim before frame_file.open(opened) { identical(opened, path) }
+  claim if succeeds {
+    any frame_file.open(_) returned frame {
+      every contents: List<u8> {
+        if frame.holds(contents) { is_exposure_of(frame, contents, settings, result) }
+      }
+    }
+  }
+
+  claim if succeeds {
+    result.name == name and result.stars.stars.size == settings.marks.size
+  }
+
   frame = frame_file.open(path)
   header = frame.header
   found = examine(frame, settings, rows.usual_band_bytes)
-  Exposure {
+  exposure = Exposure {
     name,
     start: header.start,
     duration: header.exposure,
@@ -44,52 +60,12 @@ pub fn measure(path: Path, name: Str, settings: Settings) -> Exposure {
     saturated_pixels: found.saturated_pixels,
     stars: Starfield(found.stars),
   }
-}
 
-// Whether these are the sum of the file's pixels, in ADU, and the number that are saturated.
-spec fn are_totals_of(
-  frame: FrameFile,
-  contents: [u8],
-  settings: Settings,
-  sum: Int,
-  saturated: Int,
-) -> Bool {
-  levels = image.levels(frame.pixel_bytes(contents))
-  levels.size == frame.header.width * frame.header.height
-    and sum == levels.sum() - levels.size * frame.header.zero
-    and saturated == levels.count(level => level >= saturation_of(frame, contents, settings))
-}
-
-// Whether a star is missing, or is what some square of the file's own pixels shows at the frame's
-// own saturation level.
-spec fn is_star_of(
-  frame: FrameFile,
-  contents: [u8],
-  settings: Settings,
-  noise: F64,
-  one: Star,
-) -> Bool {
-  one is :missing or any square: Rect {
-    any around: Patch {
-      around.radius == settings.radius
-        and is_square_of(frame, contents, square, around)
-        and star.is_reading_of(one, around, noise, saturation_of(frame, contents, settings))
-    }
+  prove every contents: List<u8> {
+    if frame.holds(contents) { is_exposure_of(frame, contents, settings, exposure) }
   }
-}
 
-spec fn is_square_of(frame: FrameFile, contents: [u8], square: Rect, around: Patch) -> Bool {
-  (width, side) = (frame.header.width, 2 * (around.radius + 4) + 1)
-  square.width == side
-    and square.height == side
-    and 0 <= square.left <= width - side
-    and 0 <= square.top <= frame.header.height - side
-    and around.pixels == image.levels(image.crop(frame.pixel_bytes(contents), width, square, side))
-}
-
-spec fn saturation_of(frame: FrameFile, contents: [u8], settings: Settings) -> Int {
-  given = settings.saturation else frame.header.saturation
-  image.saturation(image.levels(frame.pixel_bytes(contents)), frame.header.zero, given)
+  exposure
 }
 
 // `stars` has one for each mark, in the marks' order.
@@ -201,4 +177,70 @@ fn star_at<E>(place: Point, radius: Radius, measure_around: fn(Point) -> Star fa
   (x, y) = (star.whole(shape.x), star.whole(shape.y))
   if max(x.abs(), y.abs()) <= radius / 8 { return first }
   measure_around(Point { x: place.x + x, y: place.y + y })
+}
+
+// The rest says what the claims above mean by a file's own pixels.
+
+spec fn is_exposure_of(
+  frame: FrameFile,
+  contents: [u8],
+  settings: Settings,
+  exposure: Exposure,
+) -> Bool {
+  opaque
+
+  (exposure.start, exposure.duration) == (frame.header.start, frame.header.exposure)
+    and exposure.pixels == frame.header.width * frame.header.height
+    and are_totals_of(frame, contents, settings, exposure.pixel_sum, exposure.saturated_pixels)
+    and every one in exposure.stars.stars {
+      is_star_of(frame, contents, settings, exposure.noise, one)
+    }
+}
+
+// Whether these are the sum of the file's pixels, in ADU, and the number that are saturated.
+spec fn are_totals_of(
+  frame: FrameFile,
+  contents: [u8],
+  settings: Settings,
+  sum: Int,
+  saturated: Int,
+) -> Bool {
+  levels = image.levels(frame.pixel_bytes(contents))
+  levels.size == frame.header.width * frame.header.height
+    and sum == levels.sum() - levels.size * frame.header.zero
+    and saturated == levels.count(level => level >= saturation_of(frame, contents, settings))
+}
+
+// Whether a star is missing, or is what some square of the file's own pixels shows at the frame's
+// own saturation level.
+spec fn is_star_of(
+  frame: FrameFile,
+  contents: [u8],
+  settings: Settings,
+  noise: F64,
+  one: Star,
+) -> Bool {
+  opaque
+
+  one is :missing or any square: Rect {
+    any around: Patch {
+      around.radius == settings.radius
+        and is_square_of(frame, contents, square, around)
+        and star.is_reading_of(one, around, noise, saturation_of(frame, contents, settings))
+    }
+  }
+}
+
+spec fn is_square_of(frame: FrameFile, contents: [u8], square: Rect, around: Patch) -> Bool {
+  (width, side) = (frame.header.width, 2 * (around.radius + 4) + 1)
+  square.width == side
+    and square.height == side
+    and 0 <= square.left <= width - side
+    and 0 <= square.top <= frame.header.height - side
+    and around.pixels == image.levels(image.crop(frame.pixel_bytes(contents), width, square, side))
+}
+
+spec fn saturation_of(frame: FrameFile, contents: [u8], settings: Settings) -> Int {
+  given = settings.saturation else frame.header.saturation
+  image.saturation(image.levels(frame.pixel_bytes(contents)), frame.header.zero, given)
 }

@@ -17,6 +17,8 @@ pub spec fn FrameFile.pixel_bytes(self, contents: [u8]) -> [u8] {
 }
 
 pub fn open(path: Path) -> FrameFile {
+  claim if succeeds { result.file.name == path.display() }
+
   file = io.open(path)
   var cards = fits.Cards(), block = [u8(0); fits.block_size], at = 0
   loop {

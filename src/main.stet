@@ -70,9 +70,25 @@ fn read_marks(file: cli.File) -> List<marks.Point> {
   points
 }
 
+// No file is ever changed.
+claim never uses files except [files.read]
+
 // Exits with 1 if a frame was unreadable, with 2 for a mistake in the options or the marks, and
 // with 3 if the output was lost.
 fn main() -> u8 {
+  // The frames that are judged are those that were measured, and the limits are the user's.
+  claim before cull.judge_night(exposures, limits) {
+    (last night.measure returned measured and identical(exposures, measured.exposures))
+      and any cli.read<Options>(_, _, _, _, _) returned options {
+        limits.max_elongation == options.max_elongation
+          and limits.max_blur == options.max_blur
+          and limits.max_width == options.max_width
+          and limits.min_transparency == options.min_transparency
+          and limits.max_noise == options.max_noise
+          and limits.radius == options.radius
+      }
+  }
+
   options = cli.read<Options>("skycull") catch e { return cli.report(e) }
   points = read_marks(options.stars) catch e {
     return io.report(2, "skycull: {options.stars}: {system.unquoted_line(e.message)}")

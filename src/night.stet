@@ -17,6 +17,9 @@ type Reading = measured(Exposure) | unreadable(Unreadable)
 // A file that can't be read doesn't stop the others.
 pub fn measure(files: [cli.File], settings: Settings) -> Night {
   claim result.exposures.size + result.unreadable.size == files.size
+  claim every j in 0..result.exposures.size {
+    every i in 0..j { result.exposures[i].start <= result.exposures[j].start }
+  }
 
   var night = Night { exposures: [], unreadable: [] }
   for reading in take cores.map(files, file => read(file, settings)) {
