@@ -52,12 +52,24 @@ fn frame_row(frame: Judged) -> List<Text> {
 const bar_size = 30
 
 fn timeline_table(spells: [Spell]) -> Text {
+  unicode.format_table(timeline_rows(spells), [:left, :left, :left, :right, :right])
+}
+
+fn timeline_rows(spells: [Spell]) -> List<List<Text>> {
+  claim result.size == spells.size + 1
+  claim every i in 0..spells.size { shows_usable_so_far(result[i + 1], spells[..i + 1]) }
+
   longest = spells.map(spell => spell.exposed).max() else panic("there's a frame")
   var rows: List<List<Text>> = [
     ["Date (UTC)", "From", "To", "Frames", "Usable so far", "Condition"],
   ]
   var usable = 0
   for i, spell in spells {
+    invariant rows.size == i + 1
+    invariant usable
+      == spells[..i].sum(one => if one.condition == :usable { one.exposed } else { 0 })
+    invariant every j in 0..i { shows_usable_so_far(rows[j + 1], spells[..j + 1]) }
+
     usable += timeline.usable_time([spell])
     date = time.date(spell.start)
     mark = if spell.condition == :usable { "#" } else { "." }
@@ -72,7 +84,15 @@ fn timeline_table(spells: [Spell]) -> Text {
     ])
   }
 
-  unicode.format_table(rows, [:left, :left, :left, :right, :right])
+  rows
+}
+
+// Whether a row's "Usable so far" is the total of the usable spells among these.
+spec fn shows_usable_so_far(row: [Text], spells: [Spell]) -> Bool {
+  any micros: Int {
+    micros == spells.sum(spell => if spell.condition == :usable { spell.exposed } else { 0 })
+      and row.get(4) == span(micros)
+  }
 }
 
 fn summary(spells: [Spell], unreadable: Int) -> Text {

@@ -16,17 +16,43 @@ pub fn spells_of(frames: [Judged]) -> List<Spell> {
     if frame.verdict is :kept(_) { frame.exposure.duration.micros() } else { 0 }
   })
 
+  // The same holds at the end of each spell, of the frames so far.
+  claim every n in 0..result.size + 1 { is_account_of(result[..n], frames) }
+
   var spells = List<Spell>()
-  for frame in frames {
+  for at, frame in frames {
+    invariant spells.sum(spell => spell.frames) == at
+    invariant every n in 0..spells.size + 1 { is_account_of(spells[..n], frames) }
+
+    spec before = spells
+    prove is_account_of(before[..before.size], frames) and identical(before[..before.size], before)
     next = spell_of(frame)
     if spells.last() is some(last) and last.is_continued_by(next) {
       spells[spells.size - 1] = last.joined(next)
     } else {
       spells.push(next)
     }
+
+    prove spells.sum(spell => spell.frames) == at + 1
+    prove is_account_of(spells, frames)
+    prove every n in 0..spells.size { identical(spells[..n], before[..n]) }
   }
 
   spells
+}
+
+// Whether the usable time of some first spells is the exposure of the kept frames that they cover.
+spec fn is_account_of(spells: [Spell], frames: [Judged]) -> Bool {
+  opaque
+
+  covered = spells.sum(spell => spell.frames)
+  0 <= covered <= frames.size
+    and spells.sum(spell => if spell.condition == :usable { spell.exposed } else { 0 })
+      == frames[..covered].sum(frame => if frame.verdict is :kept(_) {
+        frame.exposure.duration.micros()
+      } else {
+        0
+      })
 }
 
 fn spell_of(frame: Judged) -> Spell {
