@@ -157,6 +157,23 @@ test "a file that's named twice counts once" with scenarios {
   })
 }
 
+test "each of many files is listed once, however far apart its names are" with scenarios {
+  names = List.filled_by(150, i => "f{i}")
+  with_tool(() => {
+    for i, name in names {
+      write_file(
+        name,
+        synthetic.flat(4, 3, 9).file(if i % 7 == 0 { ["NAXIS   = 0"] } else { ["NAXIS   = 2"] }),
+      )
+    }
+
+    arguments = names[..100] + names[30..40].map(name => "./{name}") + names[70..]
+    rows = csv.rows(skycull("--csv {arguments.join(" ")}").stdout, ',')[1..]
+    expect rows.map(row => row[0]).sorted() == names.sorted()
+    expect rows.all(row => row[1] == "no" and not row[3].is_empty())
+  })
+}
+
 test "a mistake in the marks or the options stops the run" with scenarios {
   with_tool(() => {
     write_file("bad", "1 2\n3\n")

@@ -2,7 +2,7 @@
 // program has to give exactly these answers, so this must never call the code that it checks.
 import math { pi }
 import ./marks { Point }
-import ./moments { Moments }
+import ./moments { Ellipse, Moments }
 import ./star { Shape, Star }
 import ./synthetic { Picture }
 
@@ -162,7 +162,7 @@ fn shape_in(light: [Int], side: Int, radius: Int, noise: F64) -> Shape? {
     }
   }
 
-  ellipse = sums.ellipse()
+  ellipse = ellipse_of(sums)
   length = fwhm(ellipse.major)
   (x, y) = (whole(ellipse.x), whole(ellipse.y))
   reach = min(whole(1.5 * length), radius - max(x.abs(), y.abs()))
@@ -173,6 +173,15 @@ fn shape_in(light: [Int], side: Int, radius: Int, noise: F64) -> Shape? {
 
   if flux <= 0 { return none }
   Shape { x: ellipse.x, y: ellipse.y, width: fwhm(ellipse.minor), length, flux: F64(flux) }
+}
+
+// The variances along the axes are the eigenvalues of the covariance matrix.
+fn ellipse_of(sums: Moments) -> Ellipse {
+  total = F64(sums.total)
+  (x, y) = (F64(sums.x) / total, F64(sums.y) / total)
+  (xx, yy) = (F64(sums.xx) / total - x * x, F64(sums.yy) / total - y * y)
+  (mean, spread) = ((xx + yy) / 2.0, ((xx - yy) / 2.0).hypot(F64(sums.xy) / total - x * y))
+  Ellipse { x, y, minor: mean - spread, major: mean + spread }
 }
 
 fn blurred(light: [Int], step: Int) -> List<Int> {

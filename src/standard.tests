@@ -1,4 +1,6 @@
 import ./nights { Sky, exposure_under, exposures_under }
+import ./star { Shape, Star }
+import ./starfield { Starfield }
 
 const hazy = Sky { flux: 500.0 }
 
@@ -26,9 +28,28 @@ test "a short exposure isn't hazy or quiet" {
 }
 
 test "dark cloud doesn't make the clear sky look noisy" {
-  cloud = Sky { flux: each(0.0, 300.0), noise: 4.0 }
+  cloud = Sky { flux: each(0.0, 300.0, 790.0), noise: 4.0 }
   expect Standard(exposures_under(5) + exposures_under(5, cloud)).noise_ratio(exposure_under())
     == 1.0
+}
+
+test "a frame with four fifths of the light shows what noise is normal" {
+  thin = Sky { flux: 800.0, noise: 5.0 }
+  expect Standard(exposures_under(5) + exposures_under(5, thin)).noise_ratio(exposure_under())
+    == 2.0
+}
+
+test "transparency is that of the middle star, and a saturated or missing one has no say" {
+  stars = [20_000.0, 100_000.0, 60_000.0].map(flux => {
+    Star.measured(Shape { x: 0.0, y: 0.0, width: 2.0, length: 2.0, flux })
+  })
+
+  patchy = Exposure {
+    ..exposure_under(),
+    stars: Starfield(stars + [each(Star.missing, Star.saturated(1.0))]),
+  }
+
+  expect Standard(exposures_under(10) + [patchy]).transparency(patchy) == 0.6
 }
 
 test "stars that saturate in clear air still show haze" {
