@@ -43,7 +43,8 @@
   unreadable file is listed last, and has no part in the timeline or the total time.
 - A file that's named twice, by any path, is judged once.
 - A frame with several faults lists them all, and the timeline files it under the first. The order
-  is too few stars, focus, trailing, haze, bright sky.
+  is too few stars, focus, trailing, haze, bright sky. But a frame that's mostly saturated lists
+  only that, and stars longer than `--radius` don't show haze.
 - A pause of over 15 minutes starts a new line of the timeline. Times are in UTC.
 - `--radius` is from 4 to 255, so that moments stay exact, and `--search` is at most 2,000, since
   its time and memory grow with its square.

@@ -50,7 +50,7 @@ pub fn judge_night(exposures: [Exposure], limits: Limits) -> List<Judged> {
     }
   }
 
-  // More than half of the stars that were measured in a kept frame are within the limit.
+  // Fewer than half of the stars that were measured in a kept frame are past the limit.
   claim every frame in result {
     if frame.verdict is :kept(_) {
       sharpness.are_most_within(frame.exposure.stars.stars, limits.max_elongation)

@@ -44,6 +44,7 @@ pub type Fault =
 pub fn find(scores: Scores, limits: Limits) -> List<Fault> {
   claim result.is_empty() == is_within(scores, limits)
   claim every fault in result { is_true_of(fault, scores, limits) }
+  claim scores.is_overexposed or are_all_listed(result, scores, limits)
 
   if scores.is_overexposed { return [:overexposed] }
 
@@ -111,6 +112,23 @@ pub spec fn is_true_of(fault: Fault, scores: Scores, limits: Limits) -> Bool {
       identical((ratio, limit), (scores.noise_ratio, limits.max_noise)) and not (ratio <= limit)
     }
   }
+}
+
+// Whether each limit that's passed has its fault. Stars past the radius can't show haze.
+spec fn are_all_listed(found: [Fault], scores: Scores, limits: Limits) -> Bool {
+  if scores.noise_ratio > limits.max_noise and not found.any(fault => fault is :bright_sky(_, _)) {
+    return false
+  }
+
+  stars =
+    scores.stars else return found.any(fault => fault is :few_stars(_, _) | :saturated_stars(_, _))
+  (width, elongation) = (stars.sharpness.width, stars.sharpness.elongation)
+  is_soft = width > stars.standard_width * limits.max_blur
+    or (limits.max_width is some(most) and width > most)
+  is_dim = stars.transparency < limits.min_transparency and width * elongation <= F64(limits.radius)
+  (not is_soft or found.any(fault => fault is :poor_focus(_, _)))
+    and (not is_dim or found.any(fault => fault is :haze(_, _)))
+    and (not (elongation > limits.max_elongation) or found.any(fault => fault is :trailing(_, _)))
 }
 
 // Trailing stretches a star along one axis, poor focus widens even its short axis, and haze dims it
