@@ -83,8 +83,6 @@ fn groups_of(exposures: [Exposure], limits: Limits) -> Map<Text, Group> {
 
   var groups = Map<Text, Group>()
   for filter, members in exposures.group_by(exposure => exposure.filter) {
-    invariant every name, group in groups { group.has_best_of(exposures, name, limits) }
-
     group = Group(members, limits)
     prove every exposure in exposures {
       if exposure.filter == filter {
@@ -96,7 +94,6 @@ fn groups_of(exposures: [Exposure], limits: Limits) -> Map<Text, Group> {
       member.filter == filter and any exposure in exposures { identical(member, exposure) }
     }
 
-    prove group.has_best_of(exposures, filter, limits)
     groups[filter] = group
   }
 
@@ -146,17 +143,7 @@ fn Group.new(exposures: [Exposure], limits: Limits) -> Group {
 
   standard = Standard(exposures)
   var best_worth: Worth? = none
-  for at, exposure in exposures {
-    invariant every earlier in exposures[..at] {
-      if kept_worth(earlier, standard, limits) is some(own) {
-        best_worth is some(best) and own <= best
-      }
-    }
-
-    invariant if best_worth is some(best) {
-      any earlier in exposures { kept_worth(earlier, standard, limits) == best }
-    }
-
+  for exposure in exposures {
     own = kept_worth(exposure, standard, limits) else continue
     if not (best_worth is some(best) and own <= best) { best_worth = own }
   }

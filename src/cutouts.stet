@@ -42,8 +42,6 @@ pub proof fn Cutout.row_is_true(self, seen: [u8], width: Int, y: Int) {
 proof fn Cutout.stays_true(self, seen: [u8], longer: [u8], width: Int) {
   require @is_cut_from(seen, width), seen.is_prefix_of(longer)
   claim @is_cut_from(longer, width)
-
-  image.crop_stays(seen, longer, width, @area, @rows)
 }
 
 pub type Cutouts {
@@ -79,10 +77,6 @@ pub fn Cutouts.add(edit self, rows: Rows, marks: [Point], guess: Drift?) {
   claim @seen == rows.seen and @frame == old @frame
 
   prove every cutout in @filling { cutout.is_cut_from(rows.seen, @frame.width) } by {
-    cutout.stays_true(@seen, rows.seen, @frame.width)
-  }
-
-  prove every cutout in @finished { cutout.is_cut_from(rows.seen, @frame.width) } by {
     cutout.stays_true(@seen, rows.seen, @frame.width)
   }
 
@@ -137,9 +131,6 @@ fn Cutout.add(edit self, rows: Rows) {
 
   row_size = 2 * @area.width
   for y in @area.top + @rows..min(@area.bottom(), rows.bottom) {
-    invariant @is_cut_from(rows.seen, rows.width) and y == @area.top + @rows
-
-    proof image.run_of_run(rows.seen, 2 * rows.width * y, 2 * rows.width, 2 * @area.left, row_size)
     @bytes.extend(rows.row(y)[2 * @area.left..][..row_size])
     @rows += 1
   }

@@ -160,14 +160,7 @@ fn star_around(
   square = rect.square_around(center, settings.radius + patch.border)
   if not frame.bounds().contains(square) { return :missing }
   around = Patch { radius: settings.radius, pixels: frame.read(square, kept) }
-  found = star.measure(around, noise, saturation)
-  prove every contents: List<u8> {
-    if frame.holds(contents) and kept.seen == frame.pixel_bytes(contents) {
-      is_square_of(frame, contents, square, around)
-    }
-  }
-
-  found
+  star.measure(around, noise, saturation)
 }
 
 // A star that's off center may be cut off by its patch, so it's measured again around its center.

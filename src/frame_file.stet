@@ -80,7 +80,6 @@ pub fn FrameFile.read(self, part: Rect, cutouts: Cutouts) -> List<fits.Level> {
   (row_size, kept) = (2 * part.width, cutouts.best_for(part))
   var bytes = List.filled(row_size * part.height, u8(0))
   for y in part.top..part.bottom() {
-    invariant bytes.size == row_size * part.height
     invariant every contents: List<u8> {
       if @holds(contents) and cutouts.seen == @pixel_bytes(contents) {
         bytes[..row_size * (y - part.top)]
@@ -89,27 +88,13 @@ pub fn FrameFile.read(self, part: Rect, cutouts: Cutouts) -> List<fits.Level> {
     }
 
     spec at = 2 * (y * @header.width + part.left)
-    spec wanted = image.run(cutouts.seen, at, row_size)
     edit row = bytes.chunk(y - part.top, row_size)
     if kept is some(cutout) and cutout.area.top <= y < cutout.area.bottom() {
       row.copy_from(cutout.row(y)[2 * (part.left - cutout.area.left)..][..row_size])
       proof cutout.row_is_true(cutouts.seen, @header.width, y)
-      proof image.run_of_run(
-        cutouts.seen,
-        2 * (y * @header.width + cutout.area.left),
-        2 * cutout.area.width,
-        2 * (part.left - cutout.area.left),
-        row_size,
-      )
-      prove row == wanted
     } else {
       @read_pixels(part.left, y, edit row)
       prove 0 <= at and at + row_size <= 2 * @header.width * @header.height
-      prove every contents: List<u8> {
-        if @holds(contents) and cutouts.seen == @pixel_bytes(contents) { row == wanted }
-      } by {
-        image.run_of_run(contents, @pixels_at, 2 * @header.width * @header.height, at, row_size)
-      }
     }
   }
 

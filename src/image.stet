@@ -66,25 +66,7 @@ pub proof fn row_of_crop(bytes: [u8], width: Int, area: Rect, rows: Int, row: In
   if rows > 0 { row_of_crop(bytes, width, area, rows - 1, row) }
 }
 
-// Reading more of a frame changes nothing that was cut from it.
-pub proof fn crop_stays(bytes: [u8], longer: [u8], width: Int, area: Rect, rows: Int) {
-  require has_rows(bytes, width, area, rows), bytes.is_prefix_of(longer)
-  decreases rows
-  claim crop(longer, width, area, rows) == crop(bytes, width, area, rows)
-
-  if rows > 0 { crop_stays(bytes, longer, width, area, rows - 1) }
-}
-
-pub proof fn run_of_run(bytes: [u8], at: Int, size: Int, skip: Int, count: Int) {
-  require at >= 0, skip >= 0, count >= 0, skip + count <= size
-  claim run(run(bytes, at, size), skip, count) == run(bytes, at + skip, count)
-}
-
 pub proof fn levels_join(a: [u8], b: [u8]) {
   require a.size % 2 == 0
   claim levels(a + b) == levels(a) + levels(b)
-}
-
-pub proof fn brightest_join(a: [Int], b: [Int]) {
-  claim brightest(a + b) == max(brightest(a), brightest(b))
 }

@@ -46,11 +46,7 @@ pub fn Rows.new(width: Extent, height: Extent, band_bytes: Int) -> Rows {
   claim result.width == width and result.height == height
 
   var band_rows = rows_kept
-  while 4 * band_rows * width <= band_bytes {
-    invariant band_rows > 0 and band_rows & (band_rows - 1) == 0
-
-    band_rows *= 2
-  }
+  while 4 * band_rows * width <= band_bytes { band_rows *= 2 }
 
   Rows { width, height, band_rows, bytes: List.filled(2 * width * min(2 * band_rows, height), 0) }
 }

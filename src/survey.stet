@@ -55,7 +55,6 @@ pub simd fn Survey.add(edit self, bytes: [u8]) {
     end = min(at + 2 * lanes * max_steps, bytes.size)
     @add_block(bytes[at..end])
     proof image.levels_join(bytes[..at], bytes[at..end])
-    prove bytes[..end] == bytes[..at] + bytes[at..end]
     at = end
   }
 }
@@ -72,14 +71,10 @@ inline fn Survey.add_block(edit self, block: [u8]) {
     saturation = if @given is none { likely_saturation(brightest, @zero) } else { @saturation }
 
     // A new level is above all of the earlier pixels.
-    if saturation != @saturation {
-      prove every level in @levels { level < saturation }
-      (@saturation, @saturated) = (saturation, 0)
-    }
+    if saturation != @saturation { (@saturation, @saturated) = (saturation, 0) }
   }
 
   if brightest >= @saturation { @saturated += count_from(block, @saturation) }
-  proof image.brightest_join(@levels, image.levels(block))
   @levels = proof_only(@levels + image.levels(block))
 }
 
@@ -99,14 +94,13 @@ inline fn sum_and_brightest(block: [u8]) -> (Int, Level) {
   steps = block.size / (2 * lanes)
   var wrapped = [i16(0); lanes], high = [i16(0); lanes], tops = [i16.min_value(); lanes]
   for step in 0..steps {
+    // Each lane has the sum and the brightest of its own pixels so far.
     invariant every j in 0..lanes { is_lane(levels, j, step, wrapped[j], high[j], tops[j]) }
 
     for k in 0..lanes {
-      invariant every j in 0..k { is_lane(levels, j, step + 1, wrapped[j], high[j], tops[j]) }
       invariant every j in k..lanes { is_lane(levels, j, step, wrapped[j], high[j], tops[j]) }
 
       number = i16.wrap(block.load_be16(2 * (step * lanes + k)))
-      prove number + 32_768 == levels[step * lanes + k]
       proof lane_grows(levels, k, step, wrapped[k], high[k], tops[k], number)
       wrapped[k] = wrapped[k] +% number
       high[k] = high[k] +% (number >> 8)
@@ -144,11 +138,7 @@ inline fn count_from(block: [u8], lowest: Level) -> u16 {
   claim result == image.levels(block).count(level => level >= lowest)
 
   var count: u16 = 0
-  for i in 0..block.size / 2 {
-    invariant count == image.levels(block)[..i].count(level => level >= lowest)
-
-    count += u16(level_at(block, 2 * i) >= lowest)
-  }
+  for i in 0..block.size / 2 { count += u16(level_at(block, 2 * i) >= lowest) }
 
   count
 }

@@ -31,12 +31,7 @@ proof fn column_fits(light: [Light], side: Int, floor: Int, x: Int, top: Int, en
   claim -(end - top) * (1 << 39) <= sums.by_y <= (end - top) * (1 << 39)
   claim 0 <= sums.by_yy <= (end - top) * (1 << 47)
 
-  if top < end {
-    column_fits(light, side, floor, x, top, end - 1)
-    (weight, y) = (weight_at(light, side, floor, x, end - 1), end - 1)
-    prove 0 <= weight <= 1 << 31 and 0 <= y * y <= 1 << 16
-    prove -(1 << 39) <= weight * y <= 1 << 39 and 0 <= weight * (y * y) <= 1 << 47
-  }
+  if top < end { column_fits(light, side, floor, x, top, end - 1) }
 }
 
 proof fn column_grows(

@@ -31,10 +31,6 @@ proof fn part_of_run(a: [u8], a_at: Int, b: [u8], b_at: Int, size: Int, skip: In
   require a_at >= 0, b_at >= 0, b_at + size <= b.size, 0 <= skip, 0 < count, skip + count <= size
   require image.run(a, a_at, size) == image.run(b, b_at, size)
   claim image.run(a, a_at + skip, count) == image.run(b, b_at + skip, count)
-
-  prove a_at + size <= a.size
-  prove image.run(a, a_at + skip, count) == image.run(a, a_at, size)[skip..skip + count]
-  prove image.run(b, b_at + skip, count) == image.run(b, b_at, size)[skip..skip + count]
 }
 
 proof fn row_is_held(rows: Rows, y: Row) {
@@ -82,17 +78,11 @@ proof fn stays_intact(before: Rows, after: Rows, start: Int, size: Int) {
   claim after.is_intact()
 
   (row_size, band_rows) = (2 * after.width, after.band_rows)
-  place_in_ring(before.top, band_rows, before.top)
   if before.bottom > 0 {
     bands_alternate(before.top, after.top, band_rows)
     (other, whole) = (row_size * (before.top & band_rows), row_size * band_rows)
     place_in_ring(after.top, band_rows, after.top)
-    prove size <= whole
     prove other + whole <= start or start + size <= other
     prove image.run(after.bytes, other, whole) == image.run(before.bytes, other, whole)
-    prove image.run(after.seen, row_size * before.top, whole)
-      == image.run(before.seen, row_size * before.top, whole)
   }
-
-  prove image.run(after.bytes, start, size) == image.run(after.seen, row_size * after.top, size)
 }

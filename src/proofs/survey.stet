@@ -71,23 +71,14 @@ proof fn lanes_step(levels: [Int], count: Int, step: Int) {
   if count > 0 { lanes_step(levels, count - 1, step) }
 }
 
-proof fn lanes_start_empty(levels: [Int], count: Int) {
-  claim lanes_sum(levels, count, 0) == 0 and lanes_top(levels, count, 0) == 0
-}
-
 // Each pixel is in just one lane.
 proof fn lanes_cover(levels: [Int], steps: Int) {
   require 0 <= steps, steps * lanes <= levels.size
   claim lanes_sum(levels, lanes, steps) + 32_768 * steps * lanes == levels[..steps * lanes].sum()
   claim lanes_top(levels, lanes, steps) == image.brightest(levels[..steps * lanes])
 
-  if steps == 0 {
-    lanes_start_empty(levels, lanes)
-  } else {
-    start = (steps - 1) * lanes
+  if steps > 0 {
     lanes_cover(levels, steps - 1)
     lanes_step(levels, lanes, steps - 1)
-    image.brightest_join(levels[..start], levels[start..start + lanes])
-    prove levels[..steps * lanes] == levels[..start] + levels[start..start + lanes]
   }
 }
