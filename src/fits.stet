@@ -50,6 +50,8 @@ pub fn Cards.new() -> Cards { Cards { values: Map() } }
 
 // Adds the header's next block, and returns true if that was its last.
 pub fn Cards.add_block(edit self, block: [u8]) -> Bool {
+  claim never panics
+
   if @values.is_empty() and not block.starts_with("SIMPLE  =") { fail Problem.not_fits }
   if block.size < block_size { fail Problem.cut_short }
 
@@ -78,6 +80,8 @@ fn value_of(field: [u8]) -> List<u8> {
 }
 
 pub fn Cards.header(self) -> Header {
+  claim never panics
+
   axes = @required("NAXIS")
   is_one_plane = axes == 2.0 or (axes == 3.0 and @required("NAXIS3") == 1.0)
   if not is_one_plane or @required("BITPIX") != 16.0 or (@number("BSCALE") else 1.0) != 1.0 {

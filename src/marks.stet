@@ -8,6 +8,8 @@ pub data InvalidLine { line_number: Int }
 
 // A star that's marked twice is only listed once.
 pub fn parse(text: Str) -> List<Point> {
+  claim never panics
+
   var marks = List<Point>()
   for index, line in text.trim_prefix("\u{feff}").lines() {
     content = line.cut('#').0
