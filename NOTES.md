@@ -15,11 +15,12 @@
 
 1. No frame beyond my elongation limit is kept.
 2. A saturated star never counts toward a frame's width, elongation or sharpness.
-3. Every frame that I name is either kept or rejected, and a rejected one says why.
+3. Every frame that I name is either kept or rejected, and a rejected one has a true reason.
 4. A frame that's within all of my limits is kept.
 5. Pixel sums and saturation counts are exactly what a plain loop gives.
 6. The usable time is the exposure time of the kept frames, no more and no less.
 7. My files are never changed.
+8. A kept frame's weight is above 0 and at most 1, and the best one through each filter has 1.
 
 ## Other rules that a user would notice
 
