@@ -43,6 +43,13 @@ pub fn judge_night(exposures: [Exposure], limits: Limits) -> List<Judged> {
     }
   }
 
+  // None of its faults is left out.
+  claim every frame in result {
+    if frame.verdict is :rejected(found) {
+      frame.scores.is_overexposed or faults.are_all_listed(found, frame.scores, limits)
+    }
+  }
+
   // Whatever the scores and the other frames are, a kept frame's own stars aren't too elongated.
   claim every frame in result {
     if frame.verdict is :kept(_) {

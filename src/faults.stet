@@ -115,7 +115,7 @@ pub spec fn is_true_of(fault: Fault, scores: Scores, limits: Limits) -> Bool {
 }
 
 // Whether each limit that's passed has its fault. Stars past the radius can't show haze.
-spec fn are_all_listed(found: [Fault], scores: Scores, limits: Limits) -> Bool {
+pub spec fn are_all_listed(found: [Fault], scores: Scores, limits: Limits) -> Bool {
   if scores.noise_ratio > limits.max_noise and not found.any(fault => fault is :bright_sky(_, _)) {
     return false
   }
