@@ -103,6 +103,16 @@ test "round saturated stars don't hide that the others trailed" with scenarios {
   })
 }
 
+test "stars that clip at 15,000 aren't scored" with scenarios {
+  var picture = field(View { flux: 2e6 })
+  for edit pixel in picture.pixels { pixel = min(pixel, 15_000) }
+
+  with_tool(() => {
+    write_file("a", picture.file())
+    expect line_for("a", skycull("a")).ends_with("saturated stars (4 of 4, so mark fainter ones)")
+  })
+}
+
 test "an unreadable file is rejected, and the others are still judged" with scenarios {
   with_tool(() => {
     write_frame("a", 0)
