@@ -64,6 +64,32 @@ test "finds where a camera clips" {
   expect exposure.saturated_pixels == picture.pixels.count(pixel => pixel >= min(ceiling, 65_000))
 }
 
+type Ceiling = u16 where it >= 4000
+
+// A header may give the top of the file's range, though the camera clips below it.
+test "wherever a camera clips, a clipped star has no shape and the others do" (
+  ceiling: Ceiling,
+  is_signed: Bool,
+  has_card: Bool,
+) {
+  var picture = clipped_field(if is_signed { min(ceiling, 32_767) } else { ceiling })
+  top = picture.pixels.max() else panic("it has pixels")
+  clipped = picture.pixels.count(pixel => pixel == top)
+  var cards: List<Text> = if has_card { ["SATURATE= 65535"] } else { [] }
+  if is_signed {
+    cards.push("BZERO   = 0")
+    for edit pixel in picture.pixels { pixel += 32_768 }
+  }
+
+  exposure = measure_file(picture.file(cards))
+  expect kinds(exposure) == "mmsm" and exposure.saturated_pixels >= clipped
+}
+
+test "the brightest star isn't saturated if nothing clips" (flux: u16) {
+  exposure = measure_file(field(View { flux: 15_000.0 + 8.0 * F64(flux) }).file())
+  expect kinds(exposure) == "mmmm" and exposure.saturated_pixels == 0
+}
+
 test "the user's saturation level comes before the header's" {
   file = clipped_field(30_000).file(["SATURATE= 30000"])
   expect kinds(measure_file(file)) == "mmsm"
