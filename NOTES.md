@@ -24,9 +24,10 @@
 
 ## Other rules that a user would notice
 
-- A pixel is saturated at `--saturation`, or else at the header's `SATURATE`. Failing those, it's
-  the frame's brightest value if that's 255, 1,023, 4,095 or 16,383, and otherwise 65,000 (32,232
-  for signed pixels). A camera that clips anywhere else needs `--saturation`.
+- A pixel is saturated at `--saturation`, if that's given. Otherwise it's at the header's
+  `SATURATE`, or at 65,000 if there's none (32,232 for signed pixels), or lower if the frame shows
+  that it clips. It shows that if its brightest value is 255, 1,023, 4,095 or 16,383, or is over 255
+  and shared by five pixels or more.
 - One saturated pixel within the radius plus 4, even a hot one, makes a star saturated.
 - A saturated star's flux still counts toward that star's best brightness, as a lower bound.
 - A star isn't found if its peak is under about 12 times the noise, or if it's within the radius

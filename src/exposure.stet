@@ -89,7 +89,7 @@ fn examine(frame: FrameFile, settings: Settings, band_bytes: Int) -> Findings {
   claim if succeeds { result.stars.size == settings.marks.size }
 
   (header, bounds) = (frame.header, frame.bounds())
-  var survey = Survey(header.zero, settings.saturation else header.saturation), gaps = Gaps()
+  var survey = Survey(header.zero, settings.saturation, header.saturation), gaps = Gaps()
   var tracker = drift.Tracker(settings.marks, bounds, settings.search)
   var kept = Cutouts(bounds, settings.radius + patch.border, settings.marks.size)
   var latest = Rows(header.width, header.height, band_bytes)
@@ -130,13 +130,13 @@ fn examine(frame: FrameFile, settings: Settings, band_bytes: Int) -> Findings {
       }
 
       stars[i] = star_at(moved.place(mark, bounds), settings.radius, center => {
-        star_around(frame, kept, center, settings, noise, survey.saturation)
+        star_around(frame, kept, center, settings, noise, survey.saturation())
       })
     }
   }
 
   pixel_sum = survey.sum - header.width * header.height * Int(header.zero)
-  Findings { pixel_sum, noise, saturated_pixels: survey.saturated, stars }
+  Findings { pixel_sum, noise, saturated_pixels: survey.saturated(), stars }
 }
 
 fn star_around(
@@ -234,6 +234,6 @@ spec fn is_square_of(frame: FrameFile, contents: [u8], square: Rect, around: Pat
 }
 
 spec fn saturation_of(frame: FrameFile, contents: [u8], settings: Settings) -> Int {
-  given = settings.saturation else frame.header.saturation
-  image.saturation(image.levels(frame.pixel_bytes(contents)), frame.header.zero, given)
+  levels = image.levels(frame.pixel_bytes(contents))
+  image.saturation(levels, frame.header.zero, settings.saturation, frame.header.saturation)
 }

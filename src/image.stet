@@ -25,12 +25,19 @@ pub spec fn brightest(levels: [Int]) -> Int {
   max(brightest(levels[..levels.size - 1]), last)
 }
 
-// The level at which a frame's pixels are saturated. `zero` is the level of 0 ADU, and `given` is
-// the saturation that the user or the header gave, in ADU.
-pub spec fn saturation(levels: [Int], zero: Int, given: u16?) -> Int {
-  if given is some(adu) { return min(adu + zero, 65_535) }
-  top = brightest(levels) - zero
-  if top == 255 or top == 1023 or top == 4095 or top == 16_383 { top + zero } else { 65_000 }
+// The level at which a frame's pixels are saturated. `zero` is the level of 0 ADU, and `given` and
+// `stated` are the saturations that the user and the header gave, in ADU.
+pub spec fn saturation(levels: [Int], zero: Int, given: u16?, stated: u16?) -> Int {
+  (top, most) = (brightest(levels), limit(zero, given, stated))
+  if given is not none or top >= most { return most }
+  adu = top - zero
+  is_ceiling = adu == 255 or adu == 1023 or adu == 4095 or adu == 16_383
+  if is_ceiling or (adu > 255 and levels.count(one => one >= top) >= 5) { top } else { most }
+}
+
+// The level at which they're saturated if they show no lower one.
+pub spec fn limit(zero: Int, given: u16?, stated: u16?) -> Int {
+  if (given else stated) is some(adu) { min(adu + zero, 65_535) } else { 65_000 }
 }
 
 // The `size` bytes from `at` on, or as many of them as there are.

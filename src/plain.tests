@@ -6,11 +6,13 @@ import ./moments { Ellipse, Moments }
 import ./star { Shape, Star }
 import ./synthetic { Picture }
 
-// `zero` is the level of 0 ADU, and `given` is the saturation that the user or the header gave.
+// `zero` is the level of 0 ADU, and `given` is the saturation that the user gave.
 pub fn saturation_of(picture: Picture, zero: u16, given: u16?) -> u16 {
   if given is some(adu) { return adu.saturating_add(zero) }
   brightest = picture.pixels.max() else panic("it has pixels")
-  if [255, 1023, 4095, 16_383].has(Int(brightest) - Int(zero)) { brightest } else { 65_000 }
+  adu = Int(brightest) - Int(zero)
+  is_flat = adu > 255 and picture.pixels.count(pixel => pixel == brightest) >= 5
+  if is_flat or [255, 1023, 4095, 16_383].has(adu) { min(brightest, 65_000) } else { 65_000 }
 }
 
 pub fn noise_of(picture: Picture) -> F64? {

@@ -11,41 +11,63 @@ const usual_saturation: Level = 65_000
 // Where a camera of 8, 10, 12 or 14 bits clips, if its numbers aren't scaled.
 const unscaled_ceilings = [255, 1023, 4095, 16_383]
 
-// A pixel counts as saturated at `saturation` or above. Unless it was given, that level follows the
-// brightest pixel so far.
+// A round star may have four pixels that are equally bright, but more than that are a flat top.
+const flat_top_pixels = 5
+
+// Whether the brightest pixels are clipped only shows at the end, so they're counted all along.
 pub type Survey {
   pub readonly zero: Zero,
+  // The saturation that the user gave and the one in the header, in ADU.
   pub readonly given: u16?,
+  pub readonly stated: u16?,
+  // A pixel at this level or above is saturated, whatever the others are.
+  limit: Level,
   brightest: Level = 0,
-  pub readonly saturation: Level,
+  // How many pixels are at the limit or above, or if none is, how many are the brightest.
+  at_top: Int = 0,
   pub readonly sum: Int = 0,
-  pub readonly saturated: Int = 0,
   // Every pixel that has been added.
   pub readonly levels: ProofOnly<List<Int>> = proof_only([]),
 }
   claim @sum == @levels.sum()
-  claim @saturated == @levels.count(level => level >= @saturation)
-  claim @saturation == image.saturation(@levels, @zero, @given)
+  claim @at_top == @levels.count(level => level >= min(@brightest, @limit))
+  claim @limit == image.limit(@zero, @given, @stated)
   claim @brightest == image.brightest(@levels)
 
-// `given` is the saturation that the user or the header gave, in ADU.
-pub fn Survey.new(zero: Zero, given: u16?) -> Survey {
-  claim result.levels.size == 0 and result.zero == zero and result.given == given
+pub fn Survey.new(zero: Zero, given: u16?, stated: u16?) -> Survey {
+  claim result.levels.size == 0 and result.zero == zero
+  claim result.given == given and result.stated == stated
 
   // A pixel at the top of the file's range is clipped, whatever level was given.
-  level = given.map(adu => adu.saturating_add(zero)) else usual_saturation
-  Survey { zero, given, saturation: level }
+  limit = (given else stated).map(adu => adu.saturating_add(zero)) else usual_saturation
+  Survey { zero, given, stated, limit }
+}
+
+// A pixel is saturated at this level or above.
+pub fn Survey.saturation(self) -> Level {
+  claim result == image.saturation(@levels, @zero, @given, @stated)
+
+  adu = Int(@brightest) - Int(@zero)
+  is_clipped =
+    unscaled_ceilings.has(adu) or (adu > unscaled_ceilings[0] and @at_top >= flat_top_pixels)
+  if @given is none and is_clipped { min(@brightest, @limit) } else { @limit }
+}
+
+pub fn Survey.saturated(self) -> Int {
+  claim result == @levels.count(level => level >= image.saturation(@levels, @zero, @given, @stated))
+
+  if @brightest >= @saturation() { @at_top } else { 0 }
 }
 
 // A vector has this many lanes of 16 bits, and a lane can add up this many bytes.
 const lanes = 32
 const max_steps = 256
 
-// Adds pixels, as they are in the file. Few blocks have a saturated one, so the rest aren't
+// Adds pixels, as they are in the file. Few blocks have one at the top, so the rest aren't
 // counted.
 pub simd fn Survey.add(edit self, bytes: [u8]) {
   claim @levels == old @levels + image.levels(bytes)
-  claim @zero == old @zero and @given == old @given
+  claim @zero == old @zero and @given == old @given and @stated == old @stated
 
   var at: Size = 0
   while at < bytes.size {
@@ -62,24 +84,19 @@ pub simd fn Survey.add(edit self, bytes: [u8]) {
 inline fn Survey.add_block(edit self, block: [u8]) {
   require block.size <= 2 * lanes * max_steps
   claim @levels == old @levels + image.levels(block)
-  claim @zero == old @zero and @given == old @given
+  claim @zero == old @zero and @given == old @given and @stated == old @stated
 
   (sum, brightest) = sum_and_brightest(block)
   @sum += sum
   if brightest > @brightest {
+    // A new top is above all of the earlier pixels.
+    if @brightest < @limit { @at_top = 0 }
     @brightest = brightest
-    saturation = if @given is none { likely_saturation(brightest, @zero) } else { @saturation }
-
-    // A new level is above all of the earlier pixels.
-    if saturation != @saturation { (@saturation, @saturated) = (saturation, 0) }
   }
 
-  if brightest >= @saturation { @saturated += count_from(block, @saturation) }
+  top = min(@brightest, @limit)
+  if brightest >= top { @at_top += count_from(block, top) }
   @levels = proof_only(@levels + image.levels(block))
-}
-
-fn likely_saturation(brightest: Level, zero: Zero) -> Level {
-  if unscaled_ceilings.has(Int(brightest) - Int(zero)) { brightest } else { usual_saturation }
 }
 
 // The sums stay in 16 bits, so that no lane has to be widened. One wraps, and the other adds just

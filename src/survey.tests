@@ -4,13 +4,13 @@ import ./synthetic { Picture }
 
 // The plain version looks at one pixel at a time.
 fn expect_plain_answers(picture: Picture, zero: Zero, given: u16?, band_bytes: Int = 1 << 20) {
-  var survey = Survey(zero, given)
+  var survey = Survey(zero, given, none)
   picture.sweep(band_bytes, latest => survey.add(latest.band()))
 
   saturation = plain.saturation_of(picture, zero, given)
-  expect survey.saturation == saturation
+  expect survey.saturation() == saturation
   expect survey.sum == picture.pixels.sum(pixel => Int(pixel))
-  expect survey.saturated == picture.pixels.count(pixel => pixel >= saturation)
+  expect survey.saturated() == picture.pixels.count(pixel => pixel >= saturation)
   expect survey.brightest == picture.pixels.max()
 }
 
@@ -46,4 +46,12 @@ test "a ceiling only counts if no later band is brighter" (steps: [Step; 6], is_
   levels: List<u16> = [7, 255, 256, 1023, 4095, 16_383, 65_000 - zero, 65_535 - zero]
   pixels = List.filled_by(48, y => zero + levels[steps[y / 8]] - u16(y % 2))
   expect_plain_answers(Picture { width: 1, height: 48, pixels }, zero, none, 0)
+}
+
+test "five pixels make a flat top, in however many bands, unless the frame is dark" {
+  (top, count) = (each(u16(254), u16(256), u16(15_000)), each(4, 5))
+  pixels = List.filled_by(48, y => if y % 10 == 0 and y / 10 < count { top } else { u16(y) })
+  var survey = Survey(0, none, each(none, some(u16(15_001))))
+  Picture { width: 1, height: 48, pixels }.sweep(0, latest => survey.add(latest.band()))
+  expect survey.saturated() == if top > 255 and count == 5 { 5 } else { 0 }
 }
