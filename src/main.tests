@@ -113,6 +113,31 @@ test "stars that clip at 15,000 aren't scored" with scenarios {
   })
 }
 
+test "a frame with a blank part doesn't make the others look noisy" with scenarios {
+  var picture = field()
+  picture.pixels[72 * picture.width..].fill(0)
+  picture.pixels.grow_by(90 * picture.width, 0)
+  picture.height += 90
+
+  with_tool(() => {
+    write_frame("whole", 0)
+    write_file("blank", picture.file())
+    expect line_for("whole", skycull("whole blank")).ends_with("1.00  keep")
+  })
+}
+
+test "a 12-bit camera's quiet frames aren't told apart by their rounding" with scenarios {
+  with_tool(() => {
+    for i, offset in [u16(0), u16(8)] {
+      var picture = field(View { noise: 5.0 })
+      for edit pixel in picture.pixels { pixel = (pixel + offset) / 16 * 16 }
+      write_file("f{i}", picture.file())
+    }
+
+    expect skycull("--max-noise 2 f0 f1").stdout.contains("Kept 2 of 2 frames")
+  })
+}
+
 test "an unreadable file is rejected, and the others are still judged" with scenarios {
   with_tool(() => {
     write_frame("a", 0)
