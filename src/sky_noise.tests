@@ -64,6 +64,29 @@ test "the noise isn't raised by a gradient, a color pattern or a crowd of stars"
   expect noise_of(picture) is some(noise) and (noise - 20.0).abs() < 0.6
 }
 
+// A border of up to 300 pixels on each side, and 150 rows above and below.
+test "a blank border doesn't change the noise" (level: u16, seed: u32) {
+  var rng = random.new(seed), picture = synthetic.sky(1000, 400, 20.0, seed)
+  (left, right) = (rng.below(300), 1000 - rng.below(300))
+  (top, bottom) = (rng.below(150), 400 - rng.below(150))
+  for i, edit pixel in picture.pixels {
+    if not (left <= i % 1000 < right and top <= i / 1000 < bottom) { pixel = level }
+  }
+
+  expect noise_of(picture) is some(noise) and (noise - 20.0).abs() < 3.0
+}
+
+type Scale = Int where 1 <= it <= 60
+type Tenths = Int where 2 <= it <= 50
+
+test "scaling a camera's numbers scales its noise" (scale: Scale, tenths: Tenths, seed: u32) {
+  picture = synthetic.sky(500, 100, F64(tenths) / 10.0, seed)
+  scaled = Picture { ..picture, pixels: picture.pixels.map(pixel => u16(pixel * scale)) }
+  expect noise_of(picture) is some(noise)
+    and noise_of(scaled) is some(larger)
+    and (larger / noise - F64(scale)).abs() < 1e-9
+}
+
 test "a flat frame has some noise, and one of two rows can't show any" {
   expect noise_of(synthetic.flat(1, 3, 7)) == rounding_noise
   expect noise_of(synthetic.flat(99, 2, 7)) is none
