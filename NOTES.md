@@ -40,6 +40,8 @@
   two middle stars the worse is the median.
 - A figure in a reason gets more decimal places if it would read the same as its limit, and so does
   a weight that would read as 0.
+- The noise leaves out a frame's blank parts, such as a black border, and is never under 0.29 of the
+  step between the camera's values.
 - Starlight is compared per second of exposure, and noise per square root of a second.
 - A frame with no start time, or with no exposure time between 0 and 24 hours, is unreadable. An
   unreadable file is listed last, and has no part in the timeline or the total time.

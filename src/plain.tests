@@ -18,20 +18,31 @@ pub fn saturation_of(picture: Picture, zero: u16, given: u16?) -> u16 {
 pub fn noise_of(picture: Picture) -> F64? {
   var gaps = List<Int>(), limit = 65_535
   for y in 0..picture.height - 2 by 32 {
-    for x in 0..picture.width { gaps.push((picture.at(x, y) - picture.at(x, y + 2)).abs()) }
+    for x in 0..picture.width {
+      if is_blank(picture, x, y) or is_blank(picture, x, y + 2) { continue }
+      gaps.push((picture.at(x, y) - picture.at(x, y + 2)).abs())
+    }
   }
 
-  if gaps.is_empty() { return none }
+  if picture.height < 3 { return none }
+  step = gaps.filter(gap => gap > 0).min() else 1
+  least = (1.0 / 12.0).sqrt() * F64(step)
+  if gaps.is_empty() { return least }
   loop {
     kept = gaps.filter(gap => gap <= limit)
     mean = F64(kept.sum()) / F64(kept.size)
-    next = whole((3.76 * mean).ceil())
-    if next >= limit {
-      return max(mean / 0.9916 * pi.sqrt() / 2.0, (1.0 / 12.0).sqrt())
-    }
+    next = whole((3.76 * mean).ceil()).round_up(step)
+    if next >= limit { return max(mean / 0.9916 * pi.sqrt() / 2.0, least) }
 
     limit = next
   }
+}
+
+// A row is taken in runs of 16 pixels, and any that are left over go with the last.
+fn is_blank(picture: Picture, x: Int, y: Int) -> Bool {
+  if picture.width < 16 { return false }
+  run = picture.pixels[y * picture.width + 16 * min(x / 16, picture.width / 16 - 1)..][..16]
+  run.all(pixel => pixel == run[0])
 }
 
 pub fn follow(picture: Picture, marks: [Point], search: Int, noise: F64) -> List<Point>? {

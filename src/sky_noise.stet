@@ -10,8 +10,14 @@ import ./rows { Rows, level_at }
 const row_spacing = 32
 
 // Only wide gaps are ever left out of the mean, so those up to `cutoff` are just added up, and
-// only the others are listed. The first row is listed whole, and sets the cutoff.
-pub type Gaps { cutoff: u16? = none, narrow: Tally = Tally {}, listed: List<u16> = [] }
+// only the others are listed. The first stretch of sky is listed whole, and sets the cutoff.
+pub type Gaps {
+  cutoff: u16? = none,
+  narrow: Tally = Tally {},
+  listed: List<u16> = [],
+  // The smallest gap above 0. It's 16 for a 12-bit camera that's scaled to 16 bits.
+  step: u16? = none,
+}
 
 data Tally { sum: Int = 0, count: Int = 0 }
 
@@ -20,19 +26,54 @@ pub fn Gaps.new() -> Gaps { Gaps {} }
 // Adds the rows of gaps that end in the newest band.
 pub fn Gaps.add(edit self, rows: Rows) {
   for y in max(rows.top - 2, 0).round_up(row_spacing)..rows.bottom - 2 by row_spacing {
-    @add_row(rows.row(y), rows.row(y + 2))
+    each_sky_stretch(rows.row(y), rows.row(y + 2), (upper, lower) => @add_stretch(upper, lower))
   }
+}
+
+// A run of this many equal pixels isn't sky, but a border, a lost part of the file or a clipped
+// one.
+const blank_pixels = 16
+
+// Passes on the stretches of two rows where neither is blank. Pixels past the last whole run go
+// with that run.
+fn each_sky_stretch(upper: [u8], lower: [u8], visit: fn([u8], [u8])) {
+  size = 2 * blank_pixels
+  var start = 0
+  for run in 0..upper.size / size {
+    if not (is_blank(upper.chunk(run, size)) or is_blank(lower.chunk(run, size))) { continue }
+    if start < run * size { visit(upper[start..run * size], lower[start..run * size]) }
+    start = if run + 1 == upper.size / size { upper.size } else { (run + 1) * size }
+  }
+
+  if start < upper.size { visit(upper[start..], lower[start..]) }
+}
+
+inline fn is_blank(pixels: [u8]) -> Bool {
+  // The first test settles nearly every run of sky, in one step.
+  pixels.load_le64(0) == pixels.load_le64(2) and pixels[2..] == pixels[..pixels.size - 2]
 }
 
 // The rest of the frame may be this much quieter than its first row.
 const cutoff_share = 0.8
 
-fn Gaps.add_row(edit self, upper: [u8], lower: [u8]) {
+fn Gaps.add_stretch(edit self, upper: [u8], lower: [u8]) {
+  @find_step(upper, lower)
   if @cutoff is some(cutoff) { return @add_wide(upper, lower, cutoff) }
 
   list_gaps(edit @listed, upper, lower)
   mean = @clipped_mean() else panic("every gap is listed")
-  @cutoff = u16(min(limit_for(cutoff_share * mean), 65_535))
+  @cutoff = u16(min(@limit_for(cutoff_share * mean), 65_535))
+}
+
+simd fn Gaps.find_step(edit self, upper: [u8], lower: [u8]) {
+  require upper.size == lower.size
+
+  if @step == 1 { return }
+
+  // Each gap is taken less 1, so that 0 wraps around and ranks last.
+  var least = (@step else 0) -% 1
+  for i in 0..upper.size / 2 { least = min(least, gap_at(upper, lower, i) -% 1) }
+  if least < u16.max_value() { @step = least + 1 }
 }
 
 simd fn list_gaps(edit gaps: List<u16>, upper: [u8], lower: [u8]) {
@@ -97,24 +138,31 @@ inline fn gap_at(upper: [u8], lower: [u8], i: Int) -> u16 {
 const clip_ratio = 3.76
 const clipped_share = 0.9916
 
-// Even a noiseless signal has this much noise, once it's rounded to whole ADU.
+// Even a noiseless signal has this much noise, once it's rounded to steps of 1 ADU.
 const rounding_noise = (1.0 / 12.0).sqrt()
 
 // Returns the standard deviation of a pixel of sky. It's none if there are no gaps yet, or if the
 // cutoff turned out too high, and then `from_all_gaps` has the answer.
 pub fn Gaps.noise(self) -> F64? {
   // Two samples of Gaussian noise differ by 2 / sqrt(pi) standard deviations on average.
-  max((try @clipped_mean()) / clipped_share * pi.sqrt() / 2.0, rounding_noise)
+  deviation = (try @clipped_mean()) / clipped_share * pi.sqrt() / 2.0
+  max(deviation, rounding_noise * F64(@step else 1))
 }
 
 // Lists every gap of a frame, whose rows `read_row` returns. It's none if there are under three.
 pub fn from_all_gaps<E>(height: Int, read_row: fn(Int) -> List<u8> fails E) -> F64? {
+  if height < 3 { return none }
+
   var gaps = Gaps()
   for y in 0..height - 2 by row_spacing {
-    list_gaps(edit gaps.listed, read_row(y), read_row(y + 2))
+    each_sky_stretch(read_row(y), read_row(y + 2), (upper, lower) => {
+      gaps.find_step(upper, lower)
+      list_gaps(edit gaps.listed, upper, lower)
+    })
   }
 
-  gaps.noise()
+  // There's no gap if the whole frame is blank.
+  gaps.noise() else rounding_noise
 }
 
 // Stars and hot pixels make wide gaps, so those are left out until the mean stops falling.
@@ -126,14 +174,16 @@ fn Gaps.clipped_mean(self) -> F64? {
     if @cutoff is some(cutoff) and limit < cutoff { return none }
     kept = tally_up_to(@listed, limit)
     mean = F64(@narrow.sum + kept.sum) / F64(@narrow.count + kept.count)
-    next = limit_for(mean)
+    next = @limit_for(mean)
     if next >= limit { return mean }
     limit = u16(next)
   }
 }
 
-fn limit_for(mean: F64) -> Int {
-  (clip_ratio * mean).ceil().to_int() else panic("the smallest gap is never left out")
+// It's a whole number of steps, or a sky that's quieter than a step would be left with only 0s.
+fn Gaps.limit_for(self, mean: F64) -> Int {
+  limit = (clip_ratio * mean).ceil().to_int() else panic("the smallest gap is never left out")
+  limit.round_up(@step else 1)
 }
 
 simd fn tally_up_to(gaps: [u16], limit: u16) -> Tally {

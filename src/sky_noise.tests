@@ -32,7 +32,7 @@ test "matches the plain version" (width: Width, height: Height, bits: [Bits; 3],
 test "no lane overflows on the largest gaps" {
   var picture = synthetic.flat(each(128, 333), each(64, 95), each(255, 65535))
   for i, edit pixel in picture.pixels {
-    if i / picture.width % 4 < 2 { pixel = 0 }
+    if (i / picture.width / 2 + i % picture.width) % 2 == 0 { pixel = 0 }
   }
 
   expect swept_noise(picture) is not none and swept_noise(picture) == noise_of(picture)
