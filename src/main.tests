@@ -138,6 +138,29 @@ test "a 12-bit camera's quiet frames aren't told apart by their rounding" with s
   })
 }
 
+test "stars that haven't moved are found with no search" with scenarios {
+  with_tool(() => {
+    write_frame("a", 0)
+    expect line_for("a", run_command("--stars stars --radius 10 --search 0 a")).ends_with("keep")
+  })
+}
+
+test "a sky that brightens toward one side isn't cloud" with scenarios {
+  var picture = synthetic.sky(500, 400, 10.0), marks = ""
+  for (x, y) in [(110, 120), (370, 105), (250, 230), (130, 290), (330, 280)] {
+    picture.add_star(Spot { x: F64(x + 80), y: F64(y), flux: 5e4, width: 3.0, length: 3.0 })
+    marks.add("{x + 1} {y + 1}\n")
+  }
+
+  for i, edit pixel in picture.pixels { pixel += u16(i % 500 / 2) }
+
+  with_tool(() => {
+    write_file("a", picture.file())
+    write_file("stars", marks)
+    expect line_for("a", run_command("--stars stars a")).contains(" 5/5 ")
+  })
+}
+
 test "an unreadable file is rejected, and the others are still judged" with scenarios {
   with_tool(() => {
     write_frame("a", 0)
