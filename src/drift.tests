@@ -68,6 +68,35 @@ test "isn't drawn to a brighter neighbor or a hot pixel" {
   expect_found(picture, places)
 }
 
+type Slope = Int where -100 <= it <= 100
+
+// The sky may rise by as much as its noise in 20 pixels, along each axis.
+test "finds any drift within the search, however the sky slopes" (
+  slope: (Slope, Slope),
+  is_flipped: Bool,
+  seed: u32,
+) {
+  var rng = random.new(seed), picture = synthetic.sky(400, 360, 10.0, seed)
+  for i, edit pixel in picture.pixels {
+    pixel = u16(pixel + (slope.0 * (i % 400) + slope.1 * (i / 400)) / 200)
+  }
+
+  search = [0, 1, 2, 3, 5, 9, 30, 70, 100][rng.below(9)]
+  (dx, dy) = (rng.below(2 * search + 1) - search, rng.below(2 * search + 1) - search)
+  marks = List.filled_by(12, i => Point { x: 110 + i * i * 37 % 179, y: 110 + 12 * i })
+  places = marks.map(mark => {
+    (x, y) = if is_flipped { (399 - mark.x, 359 - mark.y) } else { (mark.x, mark.y) }
+    Point { x: x + dx, y: y + dy }
+  })
+
+  // One of the stars may be hidden.
+  for place in places[rng.below(2)..] { picture.add_star(star_at(place, 20_000.0)) }
+  found = follow_in(picture, marks, search) else panic("the stars weren't found")
+  for i, place in places {
+    expect (found[i].x - place.x).abs() <= 3 and (found[i].y - place.y).abs() <= 3
+  }
+}
+
 test "needs three stars, or all of fewer" {
   expect follow_in(picture_of(marked[..each(0, 1, 2)])) is none
   expect_found(picture_of(marked[..3]), marked)
