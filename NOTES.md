@@ -51,4 +51,4 @@
   only that, and stars longer than `--radius` don't show haze.
 - A pause of over 15 minutes starts a new line of the timeline. Times are in UTC.
 - `--radius` is from 4 to 255, so that moments stay exact, and `--search` is at most 2,000, since
-  its time and memory grow with its square.
+  its time and memory grow with its square. A `--search` under 4 counts as 4.

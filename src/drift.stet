@@ -16,6 +16,9 @@ import ./sketch { Grid, Sketch, block_side }
 // How many pixels the stars may have moved along each axis. The work grows with its square.
 pub type Search = Int where 0 <= it <= 2000, "has to be from 0 to 2000"
 
+// A smaller window would have no sky in it, to tell its star from.
+const min_search = 4
+
 // This many stars are enough to rule out a chance match, and each one costs a window's work.
 const max_guides = 12
 
@@ -53,7 +56,8 @@ pub type Tracker {
 
 type Guide { side: Side, sketch: Sketch }
 
-pub fn Tracker.new(marks: [Point], frame: Rect, search: Search) -> Tracker {
+pub fn Tracker.new(marks: [Point], frame: Rect, asked: Search) -> Tracker {
+  search = max(asked, min_search)
   guide_count = min(marks.size, max_guides)
   guides = List.filled_by(guide_count, i => marks[i * marks.size / guide_count])
   by_row = marks.sorted_by(mark => mark.y)
@@ -118,19 +122,13 @@ fn cell_margin(noise: F64) -> u32 {
   u32((bright_sigmas * 2.0 * noise).ceil().to_int() else panic("16-bit pixels have finite noise"))
 }
 
-fn Guide.threshold(self, margin: u32) -> u32 {
-  (@sketch.sky else panic("all rows have been added")) + margin
-}
-
 fn Tracker.span(self) -> Int { 2 * @search + 1 }
 
 // Returns how many votes a shift in each block can have at most.
 fn Tracker.vote_bounds(self, side: Side, margin: u32) -> List<u8> {
   var bounds = List.filled(Grid(@span()).size(), u8(0))
   for guide in @guides {
-    if guide.side == side {
-      guide.sketch.count_bright_blocks(guide.threshold(margin), edit bounds)
-    }
+    if guide.side == side { guide.sketch.count_bright_blocks(margin, edit bounds) }
   }
 
   bounds
@@ -172,7 +170,7 @@ fn Tracker.shifts_with<E>(
   tied
 }
 
-// `part` is counted from the corner of each guide's window.
+// `part` is within one strip, and is counted from the corner of each guide's window.
 fn Tracker.count_votes<E>(
   self,
   part: Rect,
@@ -188,21 +186,29 @@ fn Tracker.count_votes<E>(
     cells = wanted.overlap(guide.sketch.cells) else continue
     pixels = Rect { ..cells, width: cells.width + 1, height: cells.height + 1 }
     first = (cells.top - wanted.top) * part.width + cells.left - wanted.left
-    vote(read(pixels), pixels, guide.threshold(margin), edit votes[first..], part.width)
+    thresholds = List.filled_by(cells.width, x => {
+      block = (cells.left - window.left + x) / block_side
+      u32(guide.sketch.threshold(block, part.top / block_side, margin))
+    })
+
+    vote(read(pixels), pixels, thresholds, edit votes[first..], part.width)
   }
 
   votes
 }
 
-// Adds a vote for each cell of `part` that's above `threshold`. A row of votes is `stride` long.
-simd fn vote(pixels: [Level], part: Rect, threshold: u32, edit votes: [u8], stride: Int) {
+// Adds a vote for each cell of `part` that's above its column's threshold. A row of votes is
+// `stride` long.
+simd fn vote(pixels: [Level], part: Rect, thresholds: [u32], edit votes: [u8], stride: Int) {
+  require thresholds.size == part.width - 1
+
   for y in 0..part.height - 1 {
     upper = pixels[y * part.width..][..part.width]
     lower = pixels[(y + 1) * part.width..][..part.width]
     edit row = votes[y * stride..][..part.width - 1]
     for x in 0..part.width - 1 {
       cell = u32(upper[x]) + u32(upper[x + 1]) + u32(lower[x]) + u32(lower[x + 1])
-      row[x] = row[x] +% u8(cell > threshold)  // There are only `max_guides` voters.
+      row[x] = row[x] +% u8(cell > thresholds[x])  // There are only `max_guides` voters.
     }
   }
 }

@@ -49,8 +49,8 @@ pub fn follow(picture: Picture, marks: [Point], search: Int, noise: F64) -> List
   turned =
     marks.map(mark => Point { x: picture.width - 1 - mark.x, y: picture.height - 1 - mark.y })
 
-  upright = best_match(picture, marks, search, noise)
-  flipped = best_match(picture, turned, search, noise)
+  upright = best_match(picture, marks, max(search, 4), noise)
+  flipped = best_match(picture, turned, max(search, 4), noise)
   best = if flipped.votes > upright.votes { flipped } else { upright }
   guides = min(marks.size, 12)
   if best.votes >= max(guides.ceil_div(2), min(guides, 3)) { best.places } else { none }
@@ -67,15 +67,13 @@ fn best_match(picture: Picture, marks: [Point], search: Int, noise: F64) -> Matc
     (top, bottom) = (max(mark.y - search, 0), min(mark.y + search + 1, picture.height - 1))
     if left >= right or top >= bottom { continue }
 
-    var samples = List<Int>()
-    for y in top..bottom by 8 {
-      for x in left..right by 8 { samples.push(cell(picture, x, y)) }
-    }
-
-    threshold = samples.sorted()[samples.size / 2] + whole((8.0 * noise).ceil())
+    sky = sky_of(picture, left, right, top, bottom)
     for y in top..bottom {
       for x in left..right {
-        if cell(picture, x, y) > threshold {
+        // Blocks of 8 by 8 cells are laid out from the corner of the whole window.
+        column = (x - mark.x + search) / 8 - (left - mark.x + search) / 8
+        row = (y - mark.y + search) / 8 - (top - mark.y + search) / 8
+        if cell(picture, x, y) > max(sky_at(sky, column, row), 0) + whole((8.0 * noise).ceil()) {
           votes[(y - mark.y + search) * side + x - mark.x + search] += 1
         }
       }
@@ -95,6 +93,42 @@ fn best_match(picture: Picture, marks: [Point], search: Int, noise: F64) -> Matc
   (x, y) = (group.sum(s => s.x) / group.size, group.sum(s => s.y) / group.size)
   Match { places: marks.map(mark => Point { x: mark.x + x, y: mark.y + y }), votes: most }
 }
+
+// The slopes are in 256ths.
+pub data Sky { level: Int, across: Int, down: Int }
+
+pub fn sky_at(sky: Sky, column: Int, row: Int) -> Int {
+  sky.level + (sky.across * column + sky.down * row).floor_div(256)
+}
+
+// Fits a plane to every eighth cell of every eighth row.
+pub fn sky_of(picture: Picture, left: Int, right: Int, top: Int, bottom: Int) -> Sky {
+  (columns, rows) = ((right - left).ceil_div(8), (bottom - top).ceil_div(8))
+  var across = List<Int>(), down = List<Int>(), levels = List<Int>()
+  for y in top..bottom by 8 {
+    for x in left..right by 8 {
+      (far_x, far_y, here) = (x + columns / 4 * 8, y + rows / 4 * 8, cell(picture, x, y))
+      if far_x < right { across.push(cell(picture, far_x, y) - here) }
+      if far_y < bottom { down.push(cell(picture, x, far_y) - here) }
+    }
+  }
+
+  tilt = Sky {
+    level: 0,
+    across: if columns < 6 { 0 } else { 256 * median(across) / (columns / 4) },
+    down: if rows < 6 { 0 } else { 256 * median(down) / (rows / 4) },
+  }
+
+  for row in 0..rows {
+    for column in 0..columns {
+      levels.push(cell(picture, left + 8 * column, top + 8 * row) - sky_at(tilt, column, row))
+    }
+  }
+
+  Sky { ..tilt, level: median(levels) }
+}
+
+fn median(values: [Int]) -> Int { values.sorted()[values.size / 2] }
 
 fn cell(picture: Picture, x: Int, y: Int) -> Int {
   picture.at(x, y) + picture.at(x + 1, y) + picture.at(x, y + 1) + picture.at(x + 1, y + 1)

@@ -3,9 +3,9 @@
 //
 // A cell is 2 by 2 pixels, so that it has every color. It's named by its upper left pixel.
 import ./fits { Level }
-import ./ranks
 import ./rect { Rect }
 import ./rows { Rows, level_at }
+import ./sky_plane { SkyPlane }
 
 // A block is this many cells on a side, and a strip is a row of blocks.
 pub const block_side = 8
@@ -27,8 +27,8 @@ pub fn Grid.size(self) -> Int { @strips * @across }
 pub type Sketch {
   pub readonly window: Rect,
   pub readonly cells: Rect,
-  // The median of a sample of the cells, once all of their rows have passed.
-  pub readonly sky: u32? = none,
+  // This is fitted to a sample of the cells, once all of their rows have passed.
+  sky: SkyPlane? = none,
   // No cell in a block is brighter than four times its peak.
   peaks: List<Level>,
   // These are scratch space, which is only held while the rows are passing.
@@ -86,19 +86,34 @@ pub fn Sketch.add(edit self, rows: Rows, show: fn(Int, [Level])) {
     @next_row = end
   }
 
-  @sky = ranks.median(sums_of(@samples))
+  @sky = SkyPlane(sums_of(@samples), sampled)
   (@columns, @samples) = ([], [])
 }
 
-// Adds 1 for each block that may have a cell above `threshold`.
-pub simd fn Sketch.count_bright_blocks(self, threshold: u32, edit counts: [u8]) {
-  require counts.size == @peaks.size
-
-  // There are only a dozen sketches to count.
-  for i, peak in @peaks { counts[i] = counts[i] +% u8(4 * u32(peak) > threshold) }
+// A cell of this block is bright if it's above the result, which is `margin` above the block's sky.
+pub inline fn Sketch.threshold(self, block: Int, strip: Int, margin: u32) -> Int {
+  sky = @sky else panic("all rows have been added")
+  x = block - (@cells.left - @window.left) / block_side
+  y = strip - (@cells.top - @window.top) / block_side
+  max(sky.at(x, y), 0) + margin
 }
 
-const sample_spacing = 8
+// Adds 1 for each block that may have a bright cell.
+pub simd fn Sketch.count_bright_blocks(self, margin: u32, edit counts: [u8]) {
+  require counts.size == @peaks.size
+
+  grid = Grid(@window.width)
+  for strip in 0..grid.strips {
+    edit row = counts.chunk(strip, grid.across)
+    for block, peak in @peaks.chunk(strip, grid.across) {
+      // There are only a dozen sketches to count.
+      row[block] = row[block] +% u8(4 * Int(peak) > @threshold(block, strip, margin))
+    }
+  }
+}
+
+// There's a sample for each block.
+const sample_spacing = block_side
 
 // A sample holds a cell's bytes. They're decoded later, when there are enough to fill vectors.
 inline fn sample_cells(upper: [u8], lower: [u8], edit samples: [u64]) {

@@ -1,7 +1,8 @@
 import random
+import ./plain
 import ./synthetic
 
-test "no cell is brighter than its block's peak allows, and the sky is the samples' median" (
+test "no cell is brighter than its block's peak allows, and the sky is the plain version's" (
   seed: u32,
 ) {
   var rng = random.new(seed), picture = synthetic.flat(2 + rng.below(90), 2 + rng.below(50), 0)
@@ -17,25 +18,25 @@ test "no cell is brighter than its block's peak allows, and the sky is the sampl
   var drawn = of(window, frame) else panic("it has a cell")
   picture.sweep(rng.below(5000), latest => drawn.add(latest, (_, _) => {}))
 
-  var samples = List<u32>()
+  sky = plain.sky_of(picture, 0, drawn.cells.right(), 0, drawn.cells.bottom())
   for y in 0..drawn.cells.bottom() {
     for x in 0..drawn.cells.right() {
       cell =
         picture.at(x, y) + picture.at(x + 1, y) + picture.at(x, y + 1) + picture.at(x + 1, y + 1)
       block = (y - window.top) / 8 * Grid(span).across + (x - window.left) / 8
       expect cell <= 4 * Int(drawn.peaks[block])
-      if x % 8 == 0 and y % 8 == 0 { samples.push(u32(cell)) }
+      expect drawn.sky?.at(x / 8, y / 8) == plain.sky_at(sky, x / 8, y / 8)
     }
   }
-
-  expect drawn.sky == samples.sorted()[samples.size / 2]
 }
 
 test "a block counts as bright if its cells are just over the threshold" {
   frame = Rect { left: 0, top: 0, width: 9, height: 9 }
-  var drawn = of(Rect { ..frame, width: 1, height: 1 }, frame) else panic("it has a cell")
-  synthetic.flat(9, 9, 100).sweep(0, latest => drawn.add(latest, (_, _) => {}))
-  var counts = List.filled(Grid(1).size(), u8(0))
+  var drawn = of(Rect { ..frame, width: 5, height: 5 }, frame) else panic("it has a cell")
+  var picture = synthetic.flat(9, 9, 100)
+  for y in 2..4 { picture.pixels[9 * y + 2..][..2].fill(200) }
+  picture.sweep(0, latest => drawn.add(latest, (_, _) => {}))
+  var counts = List.filled(Grid(5).size(), u8(0))
   drawn.count_bright_blocks(400, edit counts)
   expect counts[0] == 0
   drawn.count_bright_blocks(399, edit counts)
