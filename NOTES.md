@@ -10,6 +10,24 @@
 - **What is a frame's elongation?** The median over its unsaturated marked stars, so that one double
   star or one bad corner doesn't reject a frame. Single stars of a kept frame may be past the limit.
 - **Does the program combine the picture?** No. It picks frames and weights for a stacking program.
+- **Should a short list of marks be refused?** It isn't, but the wrong stars may then be measured
+  with no warning. On simulated fields, one or two marks went wrong in most frames, and up to six
+  did in very crowded ones. Ten never did.
+- **Should a frame whose sky is clipped at 0 be rejected?** It isn't. Too low an offset, or a dark
+  taken off with no pedestal, makes its noise read low: half of the truth if half of the sky is 0,
+  and 0.3 ADU if two thirds is. It then outweighs the other frames, or has them rejected.
+- **Should exposures of different lengths be judged apart?** They aren't. Where the camera's read
+  noise matters, good short frames among long ones are rejected for a bright sky. Judged apart, a
+  lone short frame would have nothing to be compared with.
+- **Should a turned field be followed?** It isn't. On a frame 3,000 pixels wide, a turn of 1 degree
+  loses the stars, so most of an alt-azimuth mount's night is rejected as "cloud or lost stars".
+- **Is a star with a faint second image trailed?** Only if that image is within the radius, and over
+  an eighth as bright. A frame that jumped 22 pixels for a quarter of its time is kept as round, and
+  one that did for half is rejected for haze. A wider view would also take in neighboring stars.
+- **What if saturated stars have no flat top?** Calibrated frames and some CCDs clip at no one
+  level. Their saturated stars are scored unless `--saturation` or `SATURATE` gives the level.
+- **Should a copy of a frame, or a partly blank one, be rejected?** Neither is. A copy counts again
+  in the usable time, and a partly blank frame is judged by the rest of it.
 
 ## Rules that must always hold
 
@@ -45,10 +63,11 @@
 - Starlight is compared per second of exposure, and noise per square root of a second.
 - A frame with no start time, or with no exposure time between 0 and 24 hours, is unreadable. An
   unreadable file is listed last, and has no part in the timeline or the total time.
-- A file that's named twice, by any path, is judged once.
+- A file that's named twice, by any path, is judged once. A name with no file is listed each time.
 - A frame with several faults lists them all, and the timeline files it under the first. The order
   is too few stars, focus, trailing, haze, bright sky. But a frame that's mostly saturated lists
-  only that, and stars longer than `--radius` don't show haze.
+  only that, stars longer than `--radius` don't show haze, and their length is only listed if
+  neither focus nor trailing is.
 - A pause of over 15 minutes starts a new line of the timeline. Times are in UTC.
 - `--radius` is from 4 to 255, so that moments stay exact, and `--search` is at most 2,000, since
   its time and memory grow with its square. A `--search` under 4 counts as 4.
