@@ -16,16 +16,17 @@ pub fn saturation_of(picture: Picture, zero: u16, given: u16?) -> u16 {
 }
 
 pub fn noise_of(picture: Picture) -> F64? {
-  var gaps = List<Int>(), limit = 65_535
+  var gaps = List<Int>(), steps = List<Int>(), limit = 65_535
   for y in 0..picture.height - 2 by 32 {
     for x in 0..picture.width {
-      if is_blank(picture, x, y) or is_blank(picture, x, y + 2) { continue }
-      gaps.push((picture.at(x, y) - picture.at(x, y + 2)).abs())
+      gap = (picture.at(x, y) - picture.at(x, y + 2)).abs()
+      if gap > 0 { steps.push(gap) }
+      if not (is_blank(picture, x, y) or is_blank(picture, x, y + 2)) { gaps.push(gap) }
     }
   }
 
   if picture.height < 3 { return none }
-  step = gaps.filter(gap => gap > 0).min() else 1
+  step = steps.min() else 1
   least = (1.0 / 12.0).sqrt() * F64(step)
   if gaps.is_empty() { return least }
   loop {

@@ -26,12 +26,12 @@ pub fn Gaps.new() -> Gaps { Gaps {} }
 // Adds the rows of gaps that end in the newest band.
 pub fn Gaps.add(edit self, rows: Rows) {
   for y in max(rows.top - 2, 0).round_up(row_spacing)..rows.bottom - 2 by row_spacing {
+    @find_step(rows.row(y), rows.row(y + 2))
     each_sky_stretch(rows.row(y), rows.row(y + 2), (upper, lower) => @add_stretch(upper, lower))
   }
 }
 
-// A run of this many equal pixels isn't sky, but a border, a lost part of the file or a clipped
-// one.
+// A run of this many equal pixels is a border, or is lost or clipped, and shows no noise.
 const blank_pixels = 16
 
 // Passes on the stretches of two rows where neither is blank. Pixels past the last whole run go
@@ -57,7 +57,6 @@ inline fn is_blank(pixels: [u8]) -> Bool {
 const cutoff_share = 0.8
 
 fn Gaps.add_stretch(edit self, upper: [u8], lower: [u8]) {
-  @find_step(upper, lower)
   if @cutoff is some(cutoff) { return @add_wide(upper, lower, cutoff) }
 
   list_gaps(edit @listed, upper, lower)
@@ -65,6 +64,7 @@ fn Gaps.add_stretch(edit self, upper: [u8], lower: [u8]) {
   @cutoff = u16(min(@limit_for(cutoff_share * mean), 65_535))
 }
 
+// This takes whole rows, since a sky that's much quieter than a step may all look blank.
 simd fn Gaps.find_step(edit self, upper: [u8], lower: [u8]) {
   require upper.size == lower.size
 
@@ -141,12 +141,14 @@ const clipped_share = 0.9916
 // Even a noiseless signal has this much noise, once it's rounded to steps of 1 ADU.
 const rounding_noise = (1.0 / 12.0).sqrt()
 
+fn Gaps.least_noise(self) -> F64 { rounding_noise * F64(@step else 1) }
+
 // Returns the standard deviation of a pixel of sky. It's none if there are no gaps yet, or if the
 // cutoff turned out too high, and then `from_all_gaps` has the answer.
 pub fn Gaps.noise(self) -> F64? {
   // Two samples of Gaussian noise differ by 2 / sqrt(pi) standard deviations on average.
   deviation = (try @clipped_mean()) / clipped_share * pi.sqrt() / 2.0
-  max(deviation, rounding_noise * F64(@step else 1))
+  max(deviation, @least_noise())
 }
 
 // Lists every gap of a frame, whose rows `read_row` returns. It's none if there are under three.
@@ -155,14 +157,13 @@ pub fn from_all_gaps<E>(height: Int, read_row: fn(Int) -> List<u8> fails E) -> F
 
   var gaps = Gaps()
   for y in 0..height - 2 by row_spacing {
-    each_sky_stretch(read_row(y), read_row(y + 2), (upper, lower) => {
-      gaps.find_step(upper, lower)
-      list_gaps(edit gaps.listed, upper, lower)
-    })
+    (first, second) = (read_row(y), read_row(y + 2))
+    gaps.find_step(first, second)
+    each_sky_stretch(first, second, (upper, lower) => list_gaps(edit gaps.listed, upper, lower))
   }
 
-  // There's no gap if the whole frame is blank.
-  gaps.noise() else rounding_noise
+  // No gap is listed if the whole frame is blank.
+  gaps.noise() else gaps.least_noise()
 }
 
 // Stars and hot pixels make wide gaps, so those are left out until the mean stops falling.

@@ -87,6 +87,12 @@ test "scaling a camera's numbers scales its noise" (scale: Scale, tenths: Tenths
     and (larger / noise - F64(scale)).abs() < 1e-9
 }
 
+test "a sky that's so quiet that it all looks blank still shows its step" {
+  var picture = synthetic.sky(500, 100, 0.2, 19)
+  for edit pixel in picture.pixels { pixel *= 2 }
+  expect noise_of(picture) == 2.0 * rounding_noise
+}
+
 test "a flat frame has some noise, and one of two rows can't show any" {
   expect noise_of(synthetic.flat(1, 3, 7)) == rounding_noise
   expect noise_of(synthetic.flat(99, 2, 7)) is none
