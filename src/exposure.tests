@@ -86,8 +86,22 @@ test "wherever a camera clips, a clipped star has no shape and the others do" (
 }
 
 test "the brightest star isn't saturated if nothing clips" (flux: u16) {
-  exposure = measure_file(field(View { flux: 15_000.0 + 8.0 * F64(flux) }).file())
-  expect kinds(exposure) == "mmmm" and exposure.saturated_pixels == 0
+  expect_unclipped(field(View { flux: 15_000.0 + 8.0 * F64(flux) }))
+}
+
+test "unless it peaks just where a 12-bit camera would clip" {
+  picture = field(View { flux: 31_568.0 })
+  expect picture.pixels.max() == 4095
+  expect_unclipped(picture)
+}
+
+fn expect_unclipped(picture: Picture) {
+  exposure = measure_file(picture.file())
+  if picture.pixels.max() is some(4095 | 16_383) {
+    expect kinds(exposure) == "smmm" and exposure.saturated_pixels == 1
+  } else {
+    expect kinds(exposure) == "mmmm" and exposure.saturated_pixels == 0
+  }
 }
 
 test "the user's saturation level comes before the header's" {
