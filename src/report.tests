@@ -1,5 +1,5 @@
 // These tests read the report as a person would, and work out from the frames what it should say.
-import ./nights { any_night, usual_limits }
+import ./nights { Sky, any_night, exposures_under, usual_limits }
 
 // Columns are two or more spaces apart.
 fn cells_of(line: Str) -> List<Text> {
@@ -106,4 +106,14 @@ test "the summary accounts for every frame and every second" (seed: u32, is_one_
 
   if is_one_lost { expected.push("Couldn't read 1 file.") }
   expect sections_of(frames, unreadable)[2] == expected
+}
+
+test "each count in the summary has its comma" {
+  exposures = exposures_under(2235) + exposures_under(1765, Sky { elongation: 2.0 })
+  unreadable = List.filled(1000, Unreadable { name: "lost", problem: "it's gone" })
+  expect sections_of(cull.judge_night(exposures, usual_limits), unreadable)[2] == [
+    "Kept 2,235 of 5,000 frames. 62h 05m 00s of 111h 06m 40s is usable (55%).",
+    "Lost 49h 01m 40s (1,765 frames) to trailing.",
+    "Couldn't read 1,000 files.",
+  ]
 }
