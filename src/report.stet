@@ -98,7 +98,8 @@ spec fn shows_usable_so_far(row: [Text], spells: [Spell]) -> Bool {
 fn summary(spells: [Spell], unreadable: Int) -> Text {
   (usable, exposed) = (timeline.usable_time(spells), timeline.exposed_time(spells))
   kept = count_frames(spells.filter(spell => spell.condition == :usable))
-  var lines = "Kept {kept} of {(count_frames(spells) + unreadable).with_noun("frame", "frames")}. "
+  named = count_frames(spells) + unreadable
+  var lines = "Kept {kept.with_commas()} of {named.with_noun("frame", "frames")}. "
   lines.add("{span(usable)} of {span(exposed)} is usable ({100 * usable / exposed}%).\n")
 
   for condition in Condition.all {
