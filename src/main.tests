@@ -250,3 +250,12 @@ test "a mistake in the marks or the options stops the run" with scenarios {
     }
   })
 }
+
+test "a list of two different marks is refused" with scenarios {
+  with_tool(() => {
+    write_frame("a.fits", 0)
+    write_file("two.txt", "13 15\n45 13\n13.1 15.2\n")
+    expect run_command("--stars two.txt a.fits")
+      == CommandResult { exit_code: 2, stderr: "skycull: two.txt: mark at least 3 stars\n" }
+  })
+}
