@@ -89,6 +89,12 @@ fn main() -> u8 {
       }
   }
 
+  // No frame is measured by fewer than three different marks.
+  claim before night.measure(_, settings) {
+    settings.marks.size >= 3
+      and every mark in settings.marks { settings.marks.count(other => other == mark) == 1 }
+  }
+
   options = cli.read<Options>("skycull") catch e { return cli.report(e) }
   points = read_marks(options.stars) catch e {
     return io.report(2, "skycull: {options.stars}: {system.unquoted_line(e.message)}")
