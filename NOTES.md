@@ -10,9 +10,6 @@
 - **What is a frame's elongation?** The median over its unsaturated marked stars, so that one double
   star or one bad corner doesn't reject a frame. Single stars of a kept frame may be past the limit.
 - **Does the program combine the picture?** No. It picks frames and weights for a stacking program.
-- **Should a short list of marks be refused?** It isn't, but the wrong stars may then be measured
-  with no warning. On simulated fields, one or two marks went wrong in most frames, and up to six
-  did in very crowded ones. Ten never did.
 - **Should a frame whose sky is clipped at 0 be rejected?** It isn't. Too low an offset, or a dark
   taken off with no pedestal, makes its noise read low: half of the truth if half of the sky is 0,
   and 0.3 ADU if two thirds is. It then outweighs the other frames, or has them rejected.
@@ -51,7 +48,9 @@
 - A star isn't found if its peak is under about 12 times the noise, or if it's within the radius
   plus 4 of the frame's edge.
 - Up to 12 marks, spread through the list, locate the field. Half of them have to be seen, and at
-  least 3, or no star is found. With only one or two marks, all of them have to be seen and measured.
+  least 3, or no star is found.
+- Marks that round to the same pixel are one mark. A list of one or two is refused with "mark at
+  least 3 stars", and an empty one with "no star is marked".
 - A frame whose stars are longer than `--radius` is rejected, since their elongation can't be trusted.
 - A frame with more than half of its pixels saturated is rejected for a bright sky.
 - A frame that's exactly at a limit is kept. Elongation is rounded up to a hundredth first, and of

@@ -18,7 +18,7 @@ type Adu = u16 where it > 0, "has to be from 1 to 65535"
 // Measures telescope exposures, and chooses which are worth stacking.
 data Options {
   frames: Frames,  // 16-bit FITS files
-  stars: cli.File,  // the marked stars, with an x and a y on each line
+  stars: cli.File,  // the marked stars, at least 3, with an x and a y on each line
   max_elongation: faults.Ratio = 1.3,  // a star's length over its width
   max_blur: faults.Ratio = 1.4,  // star width, over that of the night's best frames
   max_width: faults.Width?,  // star width (FWHM), whatever the night was like
@@ -56,7 +56,14 @@ fn Options.limits(self) -> faults.Limits {
 
 data BadMarks { message: Text }
 
+// Any star would match a lone mark, and any pair matches itself upside down.
+const min_marks = 3
+
 fn read_marks(file: cli.File) -> List<marks.Point> {
+  claim if succeeds {
+    result.size >= 3 and every mark in result { result.count(other => other == mark) == 1 }
+  }
+
   points = marks.parse(io.read_text(file.path())) catch e {
     message = match e {
       marks.InvalidLine(line) => "line {line.line_number} isn't an x and a y, counted from 1"
@@ -67,6 +74,7 @@ fn read_marks(file: cli.File) -> List<marks.Point> {
   }
 
   if points.is_empty() { fail BadMarks { message: "no star is marked" } }
+  if points.size < min_marks { fail BadMarks { message: "mark at least {min_marks} stars" } }
   points
 }
 

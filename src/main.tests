@@ -251,11 +251,14 @@ test "a mistake in the marks or the options stops the run" with scenarios {
   })
 }
 
-test "a list of two different marks is refused" with scenarios {
+test "a list of one or two different marks is refused, and three are enough" with scenarios {
   with_tool(() => {
     write_frame("a.fits", 0)
-    write_file("two.txt", "13 15\n45 13\n13.1 15.2\n")
+    write_file("two.txt", each("13 15\n45 13\n13.1 15.2\n", "13 15\n45 13\n", "13 15\n"))
     expect run_command("--stars two.txt a.fits")
       == CommandResult { exit_code: 2, stderr: "skycull: two.txt: mark at least 3 stars\n" }
+
+    write_file("stars", "19 21\n75 18\n51 48\n")
+    expect line_for("a.fits", skycull("a.fits")).ends_with("keep")
   })
 }

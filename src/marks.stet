@@ -9,6 +9,9 @@ pub data InvalidLine { line_number: Int }
 // A star that's marked twice is only listed once.
 pub fn parse(text: Str) -> List<Point> {
   claim never panics
+  claim if succeeds {
+    every mark in result { result.count(other => other == mark) == 1 }
+  }
 
   var marks = List<Point>()
   for index, line in text.trim_prefix("\u{feff}").lines() {

@@ -9,7 +9,7 @@ code=0
 "$PROGRAM" 2> err || code=$?
 test "$code" = 2
 
-echo "5 5" > stars
+printf '5 5\n9 20\n30 12\n' > stars
 mkdir folder
 odd=$(printf 'caf\351.fits')
 echo "not a frame" > "$odd"
