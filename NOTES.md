@@ -2,14 +2,6 @@
 
 ## Open questions about the spec
 
-- **What format are the exposures in?** The spec doesn't say. The program reads what astronomy
-  cameras write: FITS with one plane of 16-bit pixels, mono or raw color. Any other file is rejected
-  with a reason. That includes frames already calibrated to floats.
-- **Who marks the stars?** The user does, once, in a text file. The program follows them from frame
-  to frame.
-- **What is a frame's elongation?** The median over its unsaturated marked stars, so that one double
-  star or one bad corner doesn't reject a frame. Single stars of a kept frame may be past the limit.
-- **Does the program combine the picture?** No. It picks frames and weights for a stacking program.
 - **Should a frame whose sky is clipped at 0 be rejected?** It isn't. Too low an offset, or a dark
   taken off with no pedestal, makes its noise read low: half of the truth if half of the sky is 0,
   and 0.3 ADU if two thirds is. It then outweighs the other frames, or has them rejected.
@@ -21,10 +13,6 @@
 - **Is a star with a faint second image trailed?** Only if that image is within the radius, and over
   an eighth as bright. A frame that jumped 22 pixels for a quarter of its time is kept as round, and
   one that did for half is rejected for haze. A wider view would also take in neighboring stars.
-- **What if saturated stars have no flat top?** Calibrated frames and some CCDs clip at no one
-  level. Their saturated stars are scored unless `--saturation` or `SATURATE` gives the level.
-- **Should a copy of a frame, or a partly blank one, be rejected?** Neither is. A copy counts again
-  in the usable time, and a partly blank frame is judged by the rest of it.
 
 ## Rules that must always hold
 
@@ -39,10 +27,17 @@
 
 ## Other rules that a user would notice
 
+- A frame is a FITS file with one plane of 16-bit pixels, mono or raw color. Any other file is
+  rejected with a reason, even a frame that's been calibrated to floats.
+- The user marks the stars once, in a text file, and the program follows them from frame to frame.
+- The program picks frames and weights for a stacking program, and doesn't combine the picture.
+- A frame's elongation is the median over its unsaturated marked stars, so that one double star or
+  one bad corner doesn't reject it. Single stars of a kept frame may be past the limit.
 - A pixel is saturated at `--saturation`, if that's given. Otherwise it's at the header's
   `SATURATE`, or at 65,000 if there's none (32,232 for signed pixels), or lower if the frame shows
   that it clips. It shows that if its brightest value is 255, 1,023, 4,095 or 16,383, or is over 255
   and shared by five pixels or more.
+- Saturated stars with no flat top are scored, unless `--saturation` or `SATURATE` gives the level.
 - One saturated pixel within the radius plus 4, even a hot one, makes a star saturated.
 - A saturated star's flux still counts toward that star's best brightness, as a lower bound.
 - A star isn't found if its peak is under about 12 times the noise, or if it's within the radius
@@ -63,6 +58,7 @@
 - A frame with no start time, or with no exposure time between 0 and 24 hours, is unreadable. An
   unreadable file is listed last, and has no part in the timeline or the total time.
 - A file that's named twice, by any path, is judged once. A name with no file is listed each time.
+  A copy of a frame counts again.
 - A frame with several faults lists them all, and the timeline files it under the first. The order
   is too few stars, focus, trailing, haze, bright sky. But a frame that's mostly saturated lists
   only that, stars longer than `--radius` don't show haze, and their length is only listed if
