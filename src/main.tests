@@ -262,3 +262,37 @@ test "a list of one or two different marks is refused, and three are enough" wit
     expect line_for("a.fits", skycull("a.fits")).ends_with("keep")
   })
 }
+
+// Each folder of cases/ has some small frames from the owner, and their marks.
+fn expect_report(files: [(Str, [u8])], arguments: Str, stdout: Str) {
+  with_tool(() => {
+    for (name, bytes) in files { write_file(name, bytes) }
+    expect run_command("--stars stars.txt {arguments}") == CommandResult { stdout }
+  })
+}
+
+const spoiled_night = embed "cases/spoiled/"
+
+test "frames that are just past the best light and the best noise are rejected" with scenarios {
+  expect_report(
+    spoiled_night,
+    "--radius 6 --search 4 best.fits b.fits c.fits d.fits",
+    """
+      Frame         Start  Stars  Width  Elong  Sharp  Transp  Noise  Weight  Verdict
+      best.fits  21:00:00    3/3   3.05   1.02   10.5    1.05    7.2    1.00  keep
+      b.fits     21:01:05    3/3   3.03   1.04   10.4    0.87   11.2    0.28  keep
+      c.fits     21:02:10    3/3   3.02   1.03   10.7    0.87   12.4       -  bright sky (noise 1.56 times the best > 1.5)
+      d.fits     21:03:15    3/3   3.04   1.03   10.5    0.70    8.8       -  haze (transparency 0.697 < 0.7)
+
+      Date (UTC)  From      To        Frames  Usable so far  Condition
+      2027-01-06  21:00:00  21:02:05       2         2m 00s  usable      ##############################
+                  21:02:10  21:03:10       1         2m 00s  bright sky  ...............
+                  21:03:15  21:04:15       1         2m 00s  haze        ...............
+
+      Kept 2 of 4 frames. 2m 00s of 4m 00s is usable (50%).
+      Lost 1m 00s (1 frame) to haze.
+      Lost 1m 00s (1 frame) to bright sky.
+
+      """,
+  )
+}

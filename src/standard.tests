@@ -20,6 +20,23 @@ test "one freak frame doesn't set the standard" {
   expect standard.noise_ratio(exposure_under()) == 1.0
 }
 
+test "the best is the edge of the best tenth, in width, light and noise" {
+  // Of 101 frames that each differ by a step, that's the eleventh best.
+  standard = Standard(List.filled_by(101, i => {
+    step = F64(i * 37 % 101)
+    exposure_under(Sky { width: 2.0 + step, flux: 1010.0 - step, noise: 10.0 + step })
+  }))
+
+  expect standard.width == 12.0
+  expect standard.transparency(exposure_under(Sky { flux: 1000.0 })) == 1.0
+  expect standard.noise_ratio(exposure_under(Sky { noise: 20.0 })) == 1.0
+}
+
+test "so is the best noise of a night with no clear frame" {
+  night = List.filled_by(101, i => exposure_under(Sky { flux: 0.0, noise: 10.0 + F64(i) }))
+  expect Standard(night).noise_ratio(night[10]) == 1.0
+}
+
 test "a short exposure isn't hazy or quiet" {
   short = exposure_under(Sky { seconds: 25 })
   standard = Standard(exposures_under(5) + [short])
