@@ -296,3 +296,76 @@ test "frames that are just past the best light and the best noise are rejected" 
       """,
   )
 }
+
+const clipped_night = embed "cases/clipped/"
+
+test "a frame whose sky is clipped at 0 is rejected, and the others are kept" with scenarios {
+  expect_report(
+    clipped_night,
+    "--radius 6 --search 4 a.fits b.fits clipped.fits",
+    """
+      Frame            Start  Stars  Width  Elong  Sharp  Transp  Noise  Weight  Verdict
+      a.fits        21:00:00    3/3   3.04   1.02   10.6    0.99   10.9    0.75  keep
+      b.fits        21:01:05    3/3   3.07   1.03   10.3    1.00    9.4    1.00  keep
+      clipped.fits  21:02:10    3/3   3.03   1.03   10.6    1.00    1.7       -  black pixels (share 0.62 > 0.1)
+
+      Date (UTC)  From      To        Frames  Usable so far  Condition
+      2027-01-06  21:00:00  21:02:05       2         2m 00s  usable        ##############################
+                  21:02:10  21:03:10       1         2m 00s  black pixels  ...............
+
+      Kept 2 of 3 frames. 2m 00s of 3m 00s is usable (66%).
+      Lost 1m 00s (1 frame) to black pixels.
+
+      """,
+  )
+}
+
+test "with --max-black 1, its noise counts like any other" with scenarios {
+  expect_report(
+    clipped_night,
+    "--radius 6 --search 4 --max-black 1 a.fits b.fits clipped.fits",
+    """
+      Frame            Start  Stars  Width  Elong  Sharp  Transp  Noise  Weight  Verdict
+      a.fits        21:00:00    3/3   3.04   1.02   10.6    0.99   10.9       -  bright sky (noise 3.37 times the best > 1.5)
+      b.fits        21:01:05    3/3   3.07   1.03   10.3    1.00    9.4       -  bright sky (noise 2.91 times the best > 1.5)
+      clipped.fits  21:02:10    3/3   3.03   1.03   10.6    1.00    1.7    1.00  keep
+
+      Date (UTC)  From      To        Frames  Usable so far  Condition
+      2027-01-06  21:00:00  21:02:05       2             0s  bright sky  ..............................
+                  21:02:10  21:03:10       1         1m 00s  usable      ###############
+
+      Kept 1 of 3 frames. 1m 00s of 3m 00s is usable (33%).
+      Lost 2m 00s (2 frames) to bright sky.
+
+      """,
+  )
+}
+
+const tenth_night = embed "cases/tenth/"
+
+test "a frame with exactly a tenth of its pixels black is kept" with scenarios {
+  expect_report(
+    tenth_night,
+    "--radius 6 --search 4 tenth.fits over.fits",
+    """
+      Frame          Start  Stars  Width  Elong  Sharp  Transp  Noise  Weight  Verdict
+      tenth.fits  21:00:00    3/3   3.05   1.02   10.6    1.00   10.7    1.00  keep
+      over.fits   21:01:05    3/3   3.05   1.03   10.4    1.00    9.3       -  black pixels (share 0.101 > 0.1)
+
+      Date (UTC)  From      To        Frames  Usable so far  Condition
+      2027-01-06  21:00:00  21:01:00       1         1m 00s  usable        ##############################
+                  21:01:05  21:02:05       1         1m 00s  black pixels  ..............................
+
+      Kept 1 of 2 frames. 1m 00s of 2m 00s is usable (50%).
+      Lost 1m 00s (1 frame) to black pixels.
+
+      """,
+  )
+}
+
+test "the limit of black pixels is a share" with scenarios {
+  with_tool(() => {
+    result = skycull("--max-black {each("1.5", "-0.1", "nan")} a.fits")
+    expect result.exit_code == 2 and result.stdout == "" and result.stderr.contains("from 0 to 1")
+  })
+}
