@@ -369,3 +369,30 @@ test "the limit of black pixels is a share" with scenarios {
     expect result.exit_code == 2 and result.stdout == "" and result.stderr.contains("from 0 to 1")
   })
 }
+
+type Sigmas = Int where -3 <= it <= 3
+type BlankRows = Int where 0 <= it <= 20
+
+// The sky is at 1,000 with a noise of 10, so this takes off anything from none of it to all of it.
+test "however a frame got its black pixels, too many reject it and no other" (
+  sigmas: Sigmas,
+  blank_rows: BlankRows,
+  is_signed: Bool,
+) with scenarios {
+  var picture = field()
+  for edit pixel in picture.pixels { pixel = pixel.saturating_sub(u16(1000 + 7 * sigmas)) }
+  picture.pixels.grow_by(blank_rows * picture.width, 0)
+  picture.height += blank_rows
+  is_black = 10 * picture.pixels.count(pixel => pixel == 0) > picture.pixels.size
+  if is_signed {
+    for edit pixel in picture.pixels { pixel += 32_768 }
+  }
+
+  with_tool(() => {
+    write_frame("good", 2)
+    write_file("dark", picture.file(if is_signed { ["BZERO   = 0"] } else { ["BZERO   = 32768"] }))
+    result = skycull("good dark")
+    expect line_for("good", result).ends_with(if is_black { "1.00  keep" } else { "keep" })
+    expect line_for("dark", result).contains(if is_black { "-  black pixels (" } else { "keep" })
+  })
+}
