@@ -26,8 +26,11 @@ pub data Exposure {
   noise: F64,
   pixels: Int,
   saturated_pixels: Int,
+  black_pixels: Int,
   stars: Starfield,
 }
+
+pub fn Exposure.black_share(self) -> F64 { F64(@black_pixels) / F64(@pixels) }
 
 pub fn measure(path: Path, name: Str, settings: Settings) -> Exposure {
   // If nothing changes the file meanwhile, its totals and its stars come from its own pixels.
@@ -58,6 +61,7 @@ pub fn measure(path: Path, name: Str, settings: Settings) -> Exposure {
     noise: found.noise,
     pixels: header.width * header.height,
     saturated_pixels: found.saturated_pixels,
+    black_pixels: found.black_pixels,
     stars: Starfield(found.stars),
   }
 
@@ -69,14 +73,22 @@ pub fn measure(path: Path, name: Str, settings: Settings) -> Exposure {
 }
 
 // `stars` has one for each mark, in the marks' order.
-data Findings { pixel_sum: Int, noise: F64, saturated_pixels: Int, stars: List<Star> }
+data Findings {
+  pixel_sum: Int,
+  noise: F64,
+  saturated_pixels: Int,
+  black_pixels: Int,
+  stars: List<Star>,
+}
 
 // Reading the file takes most of the time, so all that's needed is taken from one sweep of it.
 // `band_bytes` is about how much to read at a time, and changes no answer.
 fn examine(frame: FrameFile, settings: Settings, band_bytes: Int) -> Findings {
   claim every contents: List<u8> {
     if succeeds and frame.holds(contents) {
-      are_totals_of(frame, contents, settings, result.pixel_sum, result.saturated_pixels)
+      are_totals_of(
+        frame, contents, settings, result.pixel_sum, result.saturated_pixels, result.black_pixels,
+      )
     }
   }
 
@@ -136,7 +148,13 @@ fn examine(frame: FrameFile, settings: Settings, band_bytes: Int) -> Findings {
   }
 
   pixel_sum = survey.sum - header.width * header.height * Int(header.zero)
-  Findings { pixel_sum, noise, saturated_pixels: survey.saturated(), stars }
+  Findings {
+    pixel_sum,
+    noise,
+    saturated_pixels: survey.saturated(),
+    black_pixels: survey.black(),
+    stars,
+  }
 }
 
 fn star_around(
@@ -184,24 +202,29 @@ spec fn is_exposure_of(
 
   (exposure.start, exposure.duration) == (frame.header.start, frame.header.exposure)
     and exposure.pixels == frame.header.width * frame.header.height
-    and are_totals_of(frame, contents, settings, exposure.pixel_sum, exposure.saturated_pixels)
+    and are_totals_of(
+      frame, contents, settings, exposure.pixel_sum, exposure.saturated_pixels,
+      exposure.black_pixels,
+    )
     and every one in exposure.stars.stars {
       is_star_of(frame, contents, settings, exposure.noise, one)
     }
 }
 
-// Whether these are the sum of the file's pixels, in ADU, and the number that are saturated.
+// Whether these are the sum of the file's pixels, in ADU, and how many are saturated and black.
 spec fn are_totals_of(
   frame: FrameFile,
   contents: [u8],
   settings: Settings,
   sum: Int,
   saturated: Int,
+  black: Int,
 ) -> Bool {
   levels = image.levels(frame.pixel_bytes(contents))
   levels.size == frame.header.width * frame.header.height
     and sum == levels.sum() - levels.size * frame.header.zero
     and saturated == levels.count(level => level >= saturation_of(frame, contents, settings))
+    and black == image.black_pixels(levels, frame.header.zero)
 }
 
 // Whether a star is missing, or is what some square of the file's own pixels shows at the frame's

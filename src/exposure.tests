@@ -144,6 +144,7 @@ fn expect_plain_answers(seed: Int) {
   expect exposure.noise == noise
   expect exposure.pixel_sum == picture.pixels.sum(pixel => Int(pixel) - zero)
   expect exposure.saturated_pixels == picture.pixels.count(pixel => pixel >= level)
+  expect exposure.black_pixels == plain.black_pixels_of(picture, zero)
   expect exposure.stars == match plain.follow(picture, scene.marks, scene.search, noise) {
     some(places) => places.map(place => plain.star_at(picture, place, scene.radius, noise, level))
     none => scene.marks.map(_ => Star.missing)

@@ -25,6 +25,19 @@ pub spec fn brightest(levels: [Int]) -> Int {
   max(brightest(levels[..levels.size - 1]), last)
 }
 
+pub spec fn darkest(levels: [Int]) -> Int {
+  claim result <= 65_535, every one in levels { result <= one }
+  claim result == 65_535 or any one in levels { one == result }
+
+  last = levels.last() else return 65_535
+  min(darkest(levels[..levels.size - 1]), last)
+}
+
+// How many pixels are at 0 ADU, whose level is `zero`, if none is lower.
+pub spec fn black_pixels(levels: [Int], zero: Int) -> Int {
+  if levels.any(one => one < zero) { 0 } else { levels.count(one => one == zero) }
+}
+
 // The level at which a frame's pixels are saturated. `zero` is the level of 0 ADU, and `given` and
 // `stated` are the saturations that the user and the header gave, in ADU.
 pub spec fn saturation(levels: [Int], zero: Int, given: u16?, stated: u16?) -> Int {

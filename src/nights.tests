@@ -40,6 +40,7 @@ pub fn exposure_under(sky: Sky = Sky {}) -> Exposure {
     noise: sky.noise * (F64(sky.seconds) / 100.0).sqrt(),
     pixels: 100,
     saturated_pixels: 0,
+    black_pixels: 0,
     stars: Starfield(stars),
   }
 }

@@ -15,6 +15,10 @@ pub fn saturation_of(picture: Picture, zero: u16, given: u16?) -> u16 {
   if is_flat or [255, 1023, 4095, 16_383].has(adu) { min(brightest, 65_000) } else { 65_000 }
 }
 
+pub fn black_pixels_of(picture: Picture, zero: u16) -> Int {
+  if picture.pixels.min() == zero { picture.pixels.count(pixel => pixel == zero) } else { 0 }
+}
+
 pub fn noise_of(picture: Picture) -> F64? {
   var gaps = List<Int>(), steps = List<Int>(), limit = 65_535
   for y in 0..picture.height - 2 by 32 {

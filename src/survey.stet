@@ -1,4 +1,4 @@
-// One vector pass over all of a frame's pixels, for their sum and the number that are saturated.
+// One vector pass over all of a frame's pixels, for their sum and how many are saturated or black.
 part proofs/survey
 
 import ./fits { Level, Zero }
@@ -25,6 +25,9 @@ pub type Survey {
   brightest: Level = 0,
   // How many pixels are at the limit or above, or if none is, how many are the brightest.
   at_top: Int = 0,
+  darkest: Level = 65_535,
+  // How many pixels are at 0 ADU, if none is lower.
+  at_zero: Int = 0,
   pub readonly sum: Int = 0,
   // Every pixel that has been added.
   pub readonly levels: ProofOnly<List<Int>> = proof_only([]),
@@ -33,6 +36,8 @@ pub type Survey {
   claim @at_top == @levels.count(level => level >= min(@brightest, @limit))
   claim @limit == image.limit(@zero, @given, @stated)
   claim @brightest == image.brightest(@levels)
+  claim @darkest == image.darkest(@levels)
+  claim @darkest < @zero or @at_zero == @levels.count(level => level == @zero)
 
 pub fn Survey.new(zero: Zero, given: u16?, stated: u16?) -> Survey {
   claim result.levels.size == 0 and result.zero == zero
@@ -59,11 +64,18 @@ pub fn Survey.saturated(self) -> Int {
   if @brightest >= @saturation() { @at_top } else { 0 }
 }
 
+// If signed pixels go below 0, nothing was clipped there.
+pub fn Survey.black(self) -> Int {
+  claim result == image.black_pixels(@levels, @zero)
+
+  if @darkest < @zero { 0 } else { @at_zero }
+}
+
 // A vector has this many lanes of 16 bits, and a lane can add up this many bytes.
 const lanes = 32
 const max_steps = 256
 
-// Adds pixels, as they are in the file. Few blocks have one at the top, so the rest aren't
+// Adds pixels, as they are in the file. Few blocks have one at the top or at 0, so the rest aren't
 // counted.
 pub simd fn Survey.add(edit self, bytes: [u8]) {
   claim @levels == old @levels + image.levels(bytes)
@@ -86,7 +98,7 @@ inline fn Survey.add_block(edit self, block: [u8]) {
   claim @levels == old @levels + image.levels(block)
   claim @zero == old @zero and @given == old @given and @stated == old @stated
 
-  (sum, brightest) = sum_and_brightest(block)
+  (sum, darkest, brightest) = sum_and_extremes(block)
   @sum += sum
   if brightest > @brightest {
     // A new top is above all of the earlier pixels.
@@ -96,58 +108,71 @@ inline fn Survey.add_block(edit self, block: [u8]) {
 
   top = min(@brightest, @limit)
   if brightest >= top { @at_top += count_from(block, top) }
+
+  @darkest = min(@darkest, darkest)
+  if darkest == @zero { @at_zero += block.size / 2 - count_from(block, @zero + 1) }
   @levels = proof_only(@levels + image.levels(block))
 }
 
 // The sums stay in 16 bits, so that no lane has to be widened. One wraps, and the other adds just
 // the high bytes. What those leave of the wrapped sum is the sum of the low bytes. The lanes hold
 // the file's signed numbers, which are 32,768 less than the levels.
-inline fn sum_and_brightest(block: [u8]) -> (Int, Level) {
+inline fn sum_and_extremes(block: [u8]) -> (Int, Level, Level) {
   require block.size <= 2 * lanes * max_steps
   claim result.0 == image.levels(block).sum()
-  claim result.1 == image.brightest(image.levels(block))
+  claim result.1 == image.darkest(image.levels(block))
+  claim result.2 == image.brightest(image.levels(block))
 
   spec levels = image.levels(block)
   steps = block.size / (2 * lanes)
   var wrapped = [i16(0); lanes], high = [i16(0); lanes], tops = [i16.min_value(); lanes]
+  var bottoms = [i16.max_value(); lanes]
   for step in 0..steps {
-    // Each lane has the sum and the brightest of its own pixels so far.
+    // Each lane has the sum, the brightest and the darkest of its own pixels so far.
     invariant every j in 0..lanes { is_lane(levels, j, step, wrapped[j], high[j], tops[j]) }
+    invariant every j in 0..lanes { bottoms[j] + 32_768 == lane_bottom(levels, j, step) }
 
     for k in 0..lanes {
       invariant every j in k..lanes { is_lane(levels, j, step, wrapped[j], high[j], tops[j]) }
+      invariant every j in k..lanes { bottoms[j] + 32_768 == lane_bottom(levels, j, step) }
 
       number = i16.wrap(block.load_be16(2 * (step * lanes + k)))
       proof lane_grows(levels, k, step, wrapped[k], high[k], tops[k], number)
       wrapped[k] = wrapped[k] +% number
       high[k] = high[k] +% (number >> 8)
       tops[k] = max(tops[k], number)
+      bottoms[k] = min(bottoms[k], number)
     }
   }
 
-  var signed_sum: i32 = 0, top = i16.min_value()
+  var signed_sum: i32 = 0, top = i16.min_value(), bottom = i16.max_value()
   for k in 0..lanes {
     invariant signed_sum == lanes_sum(levels, k, steps)
     invariant -(1 << 23) * k <= signed_sum <= (1 << 23) * k
     invariant top + 32_768 == lanes_top(levels, k, steps)
+    invariant bottom + 32_768 == lanes_bottom(levels, k, steps)
 
     low = u16.wrap(wrapped[k] -% (high[k] <<% 8))
     proof lane_unwraps(levels, k, steps, wrapped[k], high[k], tops[k])
     signed_sum = signed_sum +% 256 * i32(high[k]) +% i32(low)
     top = max(top, tops[k])
+    bottom = min(bottom, bottoms[k])
   }
 
   proof lanes_cover(levels, steps)
   var sum = Int(signed_sum) + 32_768 * steps * lanes, brightest = u16(Int(top) + 32_768)
+  var darkest = u16(Int(bottom) + 32_768)
   for i in steps * lanes..block.size / 2 {
     invariant sum == levels[..i].sum() and brightest == image.brightest(levels[..i])
+    invariant darkest == image.darkest(levels[..i])
 
     level = level_at(block, 2 * i)
     sum += level
     brightest = max(brightest, level)
+    darkest = min(darkest, level)
   }
 
-  (sum, brightest)
+  (sum, darkest, brightest)
 }
 
 inline fn count_from(block: [u8], lowest: Level) -> u16 {

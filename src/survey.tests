@@ -11,6 +11,7 @@ fn expect_plain_answers(picture: Picture, zero: Zero, given: u16?, band_bytes: I
   expect survey.saturation() == saturation
   expect survey.sum == picture.pixels.sum(pixel => Int(pixel))
   expect survey.saturated() == picture.pixels.count(pixel => pixel >= saturation)
+  expect survey.black() == plain.black_pixels_of(picture, zero)
   expect survey.brightest == picture.pixels.max()
 }
 
@@ -54,4 +55,15 @@ test "five pixels make a flat top, in however many bands, unless the frame is da
   var survey = Survey(0, none, each(none, some(u16(15_001))))
   Picture { width: 1, height: 48, pixels }.sweep(0, latest => survey.add(latest.band()))
   expect survey.saturated() == if top > 255 and count == 5 { 5 } else { 0 }
+}
+
+test "pixels at 0 ADU aren't black if one anywhere is lower" {
+  var picture = synthetic.flat(70, 40, 32_769)
+  for at in 0..picture.pixels.size by 3 { picture.pixels[at] = 32_768 }
+  lower = each(none, some(1), some(1400), some(2798))
+  if lower is some(at) { picture.pixels[at] = 32_767 }
+
+  var survey = Survey(32_768, none, none)
+  picture.sweep(0, latest => survey.add(latest.band()))
+  expect survey.black() == if lower is none { 934 } else { 0 }
 }

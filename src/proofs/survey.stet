@@ -1,4 +1,4 @@
-// Why the 16-bit lanes of `sum_and_brightest` give a plain loop's answers.
+// Why the 16-bit lanes of `sum_and_extremes` give a plain loop's answers.
 part of survey
 
 // The sum of the signed numbers that lane `k` has had after this many steps.
@@ -13,6 +13,12 @@ spec fn lane_top(levels: [Int], k: Int, steps: Int) -> Int {
   max(lane_top(levels, k, steps - 1), levels.get((steps - 1) * lanes + k) else 0)
 }
 
+// And the lowest.
+spec fn lane_bottom(levels: [Int], k: Int, steps: Int) -> Int {
+  if steps <= 0 { return 65_535 }
+  min(lane_bottom(levels, k, steps - 1), levels.get((steps - 1) * lanes + k) else 0)
+}
+
 // The same for the first `count` lanes together.
 spec fn lanes_sum(levels: [Int], count: Int, steps: Int) -> Int {
   if count <= 0 { return 0 }
@@ -24,6 +30,13 @@ spec fn lanes_top(levels: [Int], count: Int, steps: Int) -> Int {
 
   if count <= 0 { return 0 }
   max(lanes_top(levels, count - 1, steps), lane_top(levels, count - 1, steps))
+}
+
+spec fn lanes_bottom(levels: [Int], count: Int, steps: Int) -> Int {
+  claim result <= 65_535
+
+  if count <= 0 { return 65_535 }
+  min(lanes_bottom(levels, count - 1, steps), lane_bottom(levels, count - 1, steps))
 }
 
 // What a lane holds. The sum of its low bytes is under 2^16, so the wrapped sum decides it.
@@ -68,6 +81,11 @@ proof fn lanes_step(levels: [Int], count: Int, step: Int) {
     image.brightest(levels[step * lanes..step * lanes + count]),
   )
 
+  claim lanes_bottom(levels, count, step + 1) == min(
+    lanes_bottom(levels, count, step),
+    image.darkest(levels[step * lanes..step * lanes + count]),
+  )
+
   if count > 0 { lanes_step(levels, count - 1, step) }
 }
 
@@ -76,6 +94,7 @@ proof fn lanes_cover(levels: [Int], steps: Int) {
   require 0 <= steps, steps * lanes <= levels.size
   claim lanes_sum(levels, lanes, steps) + 32_768 * steps * lanes == levels[..steps * lanes].sum()
   claim lanes_top(levels, lanes, steps) == image.brightest(levels[..steps * lanes])
+  claim lanes_bottom(levels, lanes, steps) == image.darkest(levels[..steps * lanes])
 
   if steps > 0 {
     lanes_cover(levels, steps - 1)
