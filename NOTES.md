@@ -2,9 +2,6 @@
 
 ## Open questions about the spec
 
-- **Should a frame whose sky is clipped at 0 be rejected?** It isn't. Too low an offset, or a dark
-  taken off with no pedestal, makes its noise read low: half of the truth if half of the sky is 0,
-  and 0.3 ADU if two thirds is. It then outweighs the other frames, or has them rejected.
 - **Should exposures of different lengths be judged apart?** They aren't. Where the camera's read
   noise matters, good short frames among long ones are rejected for a bright sky. Judged apart, a
   lone short frame would have nothing to be compared with.
@@ -24,6 +21,8 @@
 6. The usable time is the exposure time of the kept frames, no more and no less.
 7. My files are never changed.
 8. A kept frame's weight is above 0 and at most 1, and the best one through each filter has 1.
+9. No frame beyond my limit of black pixels is kept, and its noise never changes another frame's
+   verdict or weight.
 
 ## Other rules that a user would notice
 
@@ -48,6 +47,9 @@
   least 3 stars", and an empty one with "no star is marked".
 - A frame whose stars are longer than `--radius` is rejected, since their elongation can't be trusted.
 - A frame with more than half of its pixels saturated is rejected for a bright sky.
+- A frame's black pixels are those at 0 ADU, blank borders included. It has none if any pixel is
+  lower. Past `--max-black`, its noise is printed but compared with nothing, and its stars still
+  count toward the best width and light.
 - A frame that's exactly at a limit is kept. Elongation is rounded up to a hundredth first, and of
   two middle stars the worse is the median.
 - A figure in a reason gets more decimal places if it would read the same as its limit, and so does
@@ -60,7 +62,7 @@
 - A file that's named twice, by any path, is judged once. A name with no file is listed each time.
   A copy of a frame counts again.
 - A frame with several faults lists them all, and the timeline files it under the first. The order
-  is too few stars, focus, trailing, haze, bright sky. But a frame that's mostly saturated lists
+  is too few stars, focus, trailing, haze, bright sky, black pixels. But a frame that's mostly saturated lists
   only that, stars longer than `--radius` don't show haze, and their length is only listed if
   neither focus nor trailing is.
 - A pause of over 15 minutes starts a new line of the timeline. Times are in UTC.

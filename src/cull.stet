@@ -64,6 +64,18 @@ pub fn judge_night(exposures: [Exposure], limits: Limits) -> List<Judged> {
     }
   }
 
+  // Nor does it have too many black pixels.
+  claim every frame in result {
+    if frame.verdict is :kept(_) {
+      F64(frame.exposure.black_pixels) / F64(frame.exposure.pixels) <= limits.max_black
+    }
+  }
+
+  // A frame's noise is compared with the best exactly when it doesn't have too many.
+  claim every frame in result {
+    (frame.scores.noise_ratio is not none) == (frame.scores.black_share <= limits.max_black)
+  }
+
   // A kept frame's weight is above 0 and at most 1, and some kept frame through its filter has 1.
   claim every frame in result {
     if frame.verdict is :kept(weight) { 0.0 < weight <= 1.0 }
@@ -87,6 +99,7 @@ pub fn judge_night(exposures: [Exposure], limits: Limits) -> List<Judged> {
 
 fn groups_of(exposures: [Exposure], limits: Limits) -> Map<Text, Group> {
   claim every filter, group in result { group.has_best_of(exposures, filter, limits) }
+  claim every _, group in result { identical(group.standard.max_black, limits.max_black) }
 
   var groups = Map<Text, Group>()
   for filter, members in exposures.group_by(exposure => exposure.filter) {
@@ -131,6 +144,7 @@ spec fn are_scores_of(scores: Scores, exposure: Exposure) -> Bool {
     and scores.marked == stars.size
     and scores.measured == stars.count(star => star is :measured(_))
     and scores.saturated == stars.count(star => star is :saturated(_))
+    and identical(scores.black_share, F64(exposure.black_pixels) / F64(exposure.pixels))
     and scores.is_overexposed == (exposure.saturated_pixels > exposure.pixels / 2)
 }
 
@@ -138,6 +152,7 @@ spec fn are_scores_of(scores: Scores, exposure: Exposure) -> Bool {
 type Group { standard: Standard, best_worth: Worth? }
 
 fn Group.new(exposures: [Exposure], limits: Limits) -> Group {
+  claim identical(result.standard.max_black, limits.max_black)
   claim every exposure in exposures {
     if kept_worth(exposure, result.standard, limits) is some(own) {
       result.best_worth is some(best) and own <= best
@@ -148,7 +163,7 @@ fn Group.new(exposures: [Exposure], limits: Limits) -> Group {
     any exposure in exposures { kept_worth(exposure, result.standard, limits) == best }
   }
 
-  standard = Standard(exposures)
+  standard = Standard(exposures, limits.max_black)
   var best_worth: Worth? = none
   for exposure in exposures {
     own = kept_worth(exposure, standard, limits) else continue
@@ -206,6 +221,7 @@ fn score(exposure: Exposure, standard: Standard) -> Scores {
     measured: exposure.stars.measured(),
     saturated: exposure.stars.saturated(),
     noise_ratio: standard.noise_ratio(exposure),
+    black_share: exposure.black_share(),
     is_overexposed: exposure.saturated_pixels > exposure.pixels / 2,
   }
 }

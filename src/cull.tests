@@ -38,7 +38,16 @@ test "a frame that's mostly saturated is overexposed" {
 }
 
 type Step = Int where 0 <= it <= 3
-data Draw { width: Step, elongation: Step, flux: Step, noise: Step, saturated: Step, is_red: Bool }
+
+data Draw {
+  width: Step,
+  elongation: Step,
+  flux: Step,
+  noise: Step,
+  saturated: Step,
+  black: Step,
+  is_red: Bool,
+}
 
 fn exposure_from(draw: Draw) -> Exposure {
   exposure_under(Sky {
@@ -48,6 +57,7 @@ fn exposure_from(draw: Draw) -> Exposure {
     noise: 10.0 + 2.0 * F64(draw.noise),
     filter: if draw.is_red { "R" } else { "" },
     saturated: draw.saturated,
+    black_pixels: [0, 0, 10, 11][draw.black],
   })
 }
 
@@ -61,6 +71,26 @@ test "weights are above 0 and reach 1, and the frames' order changes nothing" (d
     expect weights.all(weight => 0.0 < weight <= 1.0)
     expect weights.is_empty() or weights.any(weight => weight == 1.0)
   }
+}
+
+test "a black frame's noise changes no verdict or weight" (draws: List<(Draw, u16)>) {
+  exposures = draws.map(((draw, _)) => exposure_from(draw))
+  changed = draws.map(((draw, noise)) => {
+    exposure = exposure_from(draw)
+    if exposure.black_pixels > 10 {
+      Exposure { ..exposure, noise: 0.3 + F64(noise) }
+    } else {
+      exposure
+    }
+  })
+
+  expect judge_night(changed, usual_limits).map(frame => frame.verdict)
+    == judge_night(exposures, usual_limits).map(frame => frame.verdict)
+}
+
+test "a night of nothing but black frames says so of each" {
+  night = judge_night(exposures_under(3, Sky { black_pixels: 100 }), usual_limits)
+  expect night.all(frame => frame.verdict == :rejected([:black_pixels(1.0, 0.1)]))
 }
 
 // Each figure is the least or the most that a frame of 16-bit pixels can have.

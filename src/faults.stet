@@ -14,6 +14,7 @@ pub data Limits {
   max_width: Width?,
   min_transparency: Share,
   max_noise: Ratio,
+  max_black: Share,
   radius: Radius,
 }
 
@@ -21,12 +22,14 @@ pub data Limits {
 pub data Stars { sharpness: Sharpness, transparency: F64, standard_width: F64 }
 
 // `measured` and `saturated` count stars, and `stars` is none if too few were measured.
+// `noise_ratio` is none if too many pixels are black, since the noise then reads too low.
 pub data Scores {
   stars: Stars?,
   marked: Int,
   measured: Int,
   saturated: Int,
-  noise_ratio: F64,
+  noise_ratio: F64?,
+  black_share: F64,
   is_overexposed: Bool,
 }
 
@@ -39,6 +42,7 @@ pub type Fault =
   | large_stars(length: F64, radius: Int)
   | haze(transparency: F64, limit: F64)
   | bright_sky(noise_ratio: F64, limit: F64)
+  | black_pixels(share: F64, limit: F64)
 
 // Returns every fault of a frame, with the likeliest cause of the others first.
 pub fn find(scores: Scores, limits: Limits) -> List<Fault> {
@@ -53,8 +57,12 @@ pub fn find(scores: Scores, limits: Limits) -> List<Fault> {
     none => [lack_of_stars(scores)]
   }
 
-  if not (scores.noise_ratio <= limits.max_noise) {
-    faults.push(:bright_sky(scores.noise_ratio, limits.max_noise))
+  if scores.noise_ratio is some(ratio) and not (ratio <= limits.max_noise) {
+    faults.push(:bright_sky(ratio, limits.max_noise))
+  }
+
+  if not (scores.black_share <= limits.max_black) {
+    faults.push(:black_pixels(scores.black_share, limits.max_black))
   }
 
   faults
@@ -67,7 +75,8 @@ pub spec fn is_within(scores: Scores, limits: Limits) -> Bool {
     and (if limits.max_width is some(most) { stars.sharpness.width <= most } else { true })
     and stars.sharpness.length() <= F64(limits.radius)
     and stars.transparency >= limits.min_transparency
-    and scores.noise_ratio <= limits.max_noise
+    and (if scores.noise_ratio is some(ratio) { ratio <= limits.max_noise } else { true })
+    and scores.black_share <= limits.max_black
     and not scores.is_overexposed
 }
 
@@ -109,16 +118,22 @@ pub spec fn is_true_of(fault: Fault, scores: Scores, limits: Limits) -> Bool {
         and not (share >= limit)
     }
     :bright_sky(ratio, limit) => {
-      identical((ratio, limit), (scores.noise_ratio, limits.max_noise)) and not (ratio <= limit)
+      scores.noise_ratio is some(own)
+        and identical((ratio, limit), (own, limits.max_noise))
+        and not (ratio <= limit)
+    }
+    :black_pixels(share, limit) => {
+      identical((share, limit), (scores.black_share, limits.max_black)) and not (share <= limit)
     }
   }
 }
 
 // Whether each limit that's passed has its fault. Stars past the radius can't show haze.
 pub spec fn are_all_listed(found: [Fault], scores: Scores, limits: Limits) -> Bool {
-  if scores.noise_ratio > limits.max_noise and not found.any(fault => fault is :bright_sky(_, _)) {
-    return false
-  }
+  is_noisy = scores.noise_ratio is some(ratio) and ratio > limits.max_noise
+  is_black = scores.black_share > limits.max_black
+  if is_noisy and not found.any(fault => fault is :bright_sky(_, _)) { return false }
+  if is_black and not found.any(fault => fault is :black_pixels(_, _)) { return false }
 
   stars =
     scores.stars else return found.any(fault => fault is :few_stars(_, _) | :saturated_stars(_, _))
@@ -178,6 +193,7 @@ pub table Condition | label: Str {
   large_stars       | "large stars"
   haze              | "haze"
   bright_sky        | "bright sky"
+  black_pixels      | "black pixels"
 }
 
 pub fn Fault.condition(self) -> Condition {
@@ -191,6 +207,7 @@ pub fn Fault.condition(self) -> Condition {
     :trailing(_, _) => :trailing
     :large_stars(_, _) => :large_stars
     :haze(_, _) => :haze
+    :black_pixels(_, _) => :black_pixels
   }
 }
 
@@ -210,6 +227,7 @@ pub fn Fault.reason(self) -> Text {
     }
     :haze(share, limit) => "transparency {apart_from(share, limit, 2)} < {limit}"
     :bright_sky(ratio, limit) => "noise {apart_from(ratio, limit, 2)} times the best > {limit}"
+    :black_pixels(share, limit) => "share {apart_from(share, limit, 2)} > {limit}"
   }
 
   "{@condition().label} ({evidence})"

@@ -7,6 +7,7 @@ fn scores_of(width: F64 = 2.0, elongation: F64 = 1.0, transparency: F64 = 1.0) -
     measured: 8,
     saturated: 0,
     noise_ratio: 1.0,
+    black_share: 0.0,
     is_overexposed: false,
   }
 }
@@ -16,7 +17,7 @@ fn reasons(scores: Scores, limits: Limits = usual_limits) -> Text {
 }
 
 test "a frame that's exactly at every limit is kept" {
-  expect reasons(Scores { ..scores_of(3.0, 1.3, 0.7), noise_ratio: 1.5 }) == ""
+  expect reasons(Scores { ..scores_of(3.0, 1.3, 0.7), noise_ratio: 1.5, black_share: 0.1 }) == ""
 }
 
 test "tells poor focus, trailing, haze and a bright sky apart" {
@@ -48,6 +49,7 @@ test "the printed figures bear out the reason" (thousandths: Thousandths, digits
     (Fault.large_stars(F64(radius) * factor, radius), F64(radius) * factor, F64(radius)),
     (Fault.haze(limit / factor, limit), limit / factor, limit),
     (Fault.bright_sky(limit * factor, limit), limit * factor, limit),
+    (Fault.black_pixels(limit * factor, limit), limit * factor, limit),
   )
 
   reason = fault.reason()
@@ -64,6 +66,13 @@ test "the printed figures bear out the reason" (thousandths: Thousandths, digits
 test "lists every fault" {
   faults = find(Scores { ..scores_of(4.0, 2.0, 0.1), noise_ratio: 9.0 }, usual_limits)
   expect faults.map(fault => fault.condition()) == [:poor_focus, :trailing, :haze, :bright_sky]
+}
+
+test "black pixels come last" {
+  black = Scores { ..scores_of(transparency: 0.5), noise_ratio: none, black_share: 0.62 }
+  expect reasons(black) == "haze (transparency 0.50 < 0.7); black pixels (share 0.62 > 0.1)"
+  expect reasons(Scores { ..black, stars: none, measured: 0 })
+    == "cloud or lost stars (found 0 of 8); black pixels (share 0.62 > 0.1)"
 }
 
 test "a width in pixels catches a night that was never in focus" {

@@ -24,6 +24,7 @@ data Options {
   max_width: faults.Width?,  // star width (FWHM), whatever the night was like
   min_transparency: faults.Share = 0.7,  // starlight, over that of the night's best frames
   max_noise: faults.Ratio = 1.5,  // sky noise, over that of the night's best frames
+  max_black: faults.Share = 0.1,  // the share of a frame's pixels that are at 0 ADU
   radius: patch.Radius = 16,  // how far around a star to measure
   search: drift.Search = 100,  // how far the stars may have moved from their marks
   saturation: Adu?,  // the level where pixels clip, if the frames don't show it
@@ -38,6 +39,7 @@ Options is cli.Cli {
   max_width as "--max-width PIXELS",
   min_transparency as "--min-transparency RATIO",
   max_noise as "--max-noise RATIO",
+  max_black as "--max-black SHARE",
   radius as "--radius PIXELS",
   search as "--search PIXELS",
   saturation as "--saturation ADU"
@@ -50,6 +52,7 @@ fn Options.limits(self) -> faults.Limits {
     max_width: @max_width,
     min_transparency: @min_transparency,
     max_noise: @max_noise,
+    max_black: @max_black,
     radius: @radius,
   }
 }
@@ -93,6 +96,7 @@ fn main() -> u8 {
           and limits.max_width == options.max_width
           and limits.min_transparency == options.min_transparency
           and limits.max_noise == options.max_noise
+          and limits.max_black == options.max_black
           and limits.radius == options.radius
       }
   }

@@ -122,7 +122,9 @@ test "a frame with a blank part doesn't make the others look noisy" with scenari
   with_tool(() => {
     write_frame("whole", 0)
     write_file("blank", picture.file())
-    expect line_for("whole", skycull("whole blank")).ends_with("1.00  keep")
+    for limit in ["0.1", "1"] {
+      expect line_for("whole", skycull("--max-black {limit} whole blank")).ends_with("1.00  keep")
+    }
   })
 }
 
@@ -365,8 +367,9 @@ test "a frame with exactly a tenth of its pixels black is kept" with scenarios {
 
 test "the limit of black pixels is a share" with scenarios {
   with_tool(() => {
-    result = skycull("--max-black {each("1.5", "-0.1", "nan")} a.fits")
+    result = skycull("--max-black {each("1.5", "-0.1")} a.fits")
     expect result.exit_code == 2 and result.stdout == "" and result.stderr.contains("from 0 to 1")
+    expect skycull("--max-black nan a.fits").stderr.contains("has to be a number")
   })
 }
 

@@ -6,7 +6,7 @@ import ./star { Shape, Star }
 import ./starfield { Starfield }
 
 // `flux` is that of each star in a second, and `noise` is that of a 100-second exposure. Of
-// the four stars, `saturated` are saturated.
+// the four stars, `saturated` are saturated. A frame has 100 pixels.
 pub data Sky {
   width: F64 = 2.0,
   elongation: F64 = 1.0,
@@ -15,6 +15,7 @@ pub data Sky {
   seconds: Int = 100,
   filter: Text = "",
   saturated: Int = 0,
+  black_pixels: Int = 0,
 }
 
 fn star_under(sky: Sky) -> Star {
@@ -40,7 +41,7 @@ pub fn exposure_under(sky: Sky = Sky {}) -> Exposure {
     noise: sky.noise * (F64(sky.seconds) / 100.0).sqrt(),
     pixels: 100,
     saturated_pixels: 0,
-    black_pixels: 0,
+    black_pixels: sky.black_pixels,
     stars: Starfield(stars),
   }
 }
@@ -55,6 +56,7 @@ pub const usual_limits = Limits {
   max_width: none,
   min_transparency: 0.7,
   max_noise: 1.5,
+  max_black: 0.1,
   radius: 16,
 }
 
@@ -81,6 +83,7 @@ pub fn any_night(seed: Int) -> List<Exposure> {
       pixel_sum: rng.between(-1 << 45, 1 << 45),
       pixels: 1 << 33,
       saturated_pixels: rng.below(if rng.chance(0.1) { 1 << 33 } else { 1 << 17 }),
+      black_pixels: rng.below(if rng.chance(0.1) { 1 << 33 } else { 1 << 17 }),
     })
   }
 

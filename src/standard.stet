@@ -13,10 +13,13 @@ pub type Standard {
   pub readonly width: F64?,
   // Each marked star's flux in a second, if it was ever seen.
   flux_rates: List<F64?>,
-  noise_rate: F64,
+  // A frame with a larger share of black pixels has no noise that can be compared.
+  pub readonly max_black: F64,
+  // This is none if no frame has.
+  noise_rate: F64?,
 }
 
-pub fn Standard.new(exposures: [Exposure]) -> Standard {
+pub fn Standard.new(exposures: [Exposure], max_black: F64) -> Standard {
   require exposures.size > 0
 
   widths = exposures.filter_map(exposure => exposure.stars.sharpness?.width)
@@ -26,14 +29,13 @@ pub fn Standard.new(exposures: [Exposure]) -> Standard {
 
   clear_rates = exposures.filter_map(exposure => {
     share = try transparency_by(flux_rates, exposure)
-    if share >= clear_transparency { noise_rate_of(exposure) } else { none }
+    if share >= clear_transparency { noise_rate_of(exposure, max_black) } else { none }
   })
 
   noise_rate = quantile(clear_rates, best_share)
-    else quantile(exposures.map(exposure => noise_rate_of(exposure)), best_share)
-    else panic("there's an exposure")
+    else quantile(exposures.filter_map(exposure => noise_rate_of(exposure, max_black)), best_share)
 
-  Standard { width: quantile(widths, best_share), flux_rates, noise_rate }
+  Standard { width: quantile(widths, best_share), flux_rates, max_black, noise_rate }
 }
 
 // The share of their best light that the frame's measured stars have, or none if it has none.
@@ -41,9 +43,11 @@ pub fn Standard.transparency(self, exposure: Exposure) -> F64? {
   transparency_by(@flux_rates, exposure)
 }
 
-// How many times as noisy as a clear, dark sky the frame is, for its length of exposure.
-pub fn Standard.noise_ratio(self, exposure: Exposure) -> F64 {
-  noise_rate_of(exposure) / @noise_rate
+// How many times as noisy as a clear, dark sky the frame is, for its length of exposure. It's none
+// if the frame has too many black pixels.
+pub fn Standard.noise_ratio(self, exposure: Exposure) -> F64? {
+  own = try noise_rate_of(exposure, @max_black)
+  own / (@noise_rate else panic("this frame's noise is among the night's"))
 }
 
 fn transparency_by(flux_rates: [F64?], exposure: Exposure) -> F64? {
@@ -63,8 +67,10 @@ fn flux_rate(exposure: Exposure, mark: Int) -> F64? {
   (try exposure.stars.recorded_flux(mark)) / exposure.duration.float_seconds()
 }
 
-// The sky's noise grows with the square root of the time.
-fn noise_rate_of(exposure: Exposure) -> F64 {
+// The sky's noise grows with the square root of the time. A sky that's clipped at 0 hides its
+// noise.
+fn noise_rate_of(exposure: Exposure, max_black: F64) -> F64? {
+  if not (exposure.black_share() <= max_black) { return none }
   exposure.noise / exposure.duration.float_seconds().sqrt()
 }
 
