@@ -399,3 +399,28 @@ test "however a frame got its black pixels, too many reject it and no other" (
     expect line_for("dark", result).contains(if is_black { "-  black pixels (" } else { "keep" })
   })
 }
+
+const lengths_night = embed "cases/lengths/"
+
+test "short exposures aren't noisy beside long ones, but one is beside its fellows" with scenarios {
+  expect_report(
+    lengths_night,
+    "--radius 6 --search 4 long1.fits long2.fits short1.fits short2.fits glow.fits",
+    """
+      Frame           Start  Stars  Width  Elong  Sharp  Transp  Noise  Weight  Verdict
+      long1.fits   21:00:00    3/3   3.04   1.04   10.4    1.00   12.2    0.96  keep
+      long2.fits   21:02:05    3/3   3.04   1.03   10.5    1.00   12.0    1.00  keep
+      short1.fits  21:04:10    3/3   2.99   1.05   10.7    0.97    7.8    0.04  keep
+      short2.fits  21:04:30    3/3   2.97   1.08   10.5    0.98    8.2    0.03  keep
+      glow.fits    21:04:50    3/3   3.00   1.05   10.6    0.98   17.7       -  bright sky (noise 2.25 times the best > 1.5)
+
+      Date (UTC)  From      To        Frames  Usable so far  Condition
+      2027-01-06  21:00:00  21:04:45       4         4m 30s  usable      ##############################
+                  21:04:50  21:05:05       1         4m 30s  bright sky  ..
+
+      Kept 4 of 5 frames. 4m 30s of 4m 45s is usable (94%).
+      Lost 15s (1 frame) to bright sky.
+
+      """,
+  )
+}
