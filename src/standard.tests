@@ -90,3 +90,43 @@ test "a black frame has no say in the best noise, clear night or not, but its st
   expect standard.width == 1.0
   expect standard.transparency(exposure_under(hazy)) == 0.5
 }
+
+// Some of these are exactly 1.25 times another, and some are just over that.
+const lengths = [15, 63, 64, 80, 100, 101, 125, 126]
+
+type Length = Int where 0 <= it < 8
+data Shot { length: Length, noise: u8, is_hazy: Bool, is_black: Bool }
+
+test "a frame's noise is compared with just the frames near its length" (shots: List<Shot>) {
+  // Over half of the night is clear frames of another length, which show what's hazy.
+  exposures = exposures_under(shots.size + 1, Sky { seconds: 86_400 }) + shots.map(shot => {
+    exposure_under(Sky {
+      seconds: lengths[shot.length],
+      noise: 1.0 + F64(shot.noise),
+      flux: if shot.is_hazy { 500.0 } else { 1000.0 },
+      black_pixels: if shot.is_black { 50 } else { 0 },
+    })
+  })
+
+  standard = standard_of(exposures)
+  for i, shot in shots {
+    if shot.is_black { continue }
+    ratio = standard.noise_ratio(exposures[shots.size + 1 + i])
+    fellows = shots.filter(other => {
+      (a, b) = (F64(lengths[shot.length]), F64(lengths[other.length]))
+      max(a, b) <= 1.25 * min(a, b) and not other.is_black
+    })
+
+    clear = fellows.filter(other => not other.is_hazy)
+    noises = (if clear.is_empty() { fellows } else { clear }).map(one => 1.0 + F64(one.noise))
+    expect ratio is some(own)
+      and (own * best_tenth(noises) / (1.0 + F64(shot.noise)) - 1.0).abs() < 1e-9
+  }
+}
+
+fn best_tenth(values: [F64]) -> F64 {
+  (in_order, at, tenths) =
+    (values.sorted_by(value => value), (values.size - 1) / 10, (values.size - 1) % 10)
+  if tenths == 0 { return in_order[at] }
+  in_order[at] + (in_order[at + 1] - in_order[at]) * F64(tenths) / 10.0
+}
