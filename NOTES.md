@@ -2,9 +2,6 @@
 
 ## Open questions about the spec
 
-- **Should exposures of different lengths be judged apart?** They aren't. Where the camera's read
-  noise matters, good short frames among long ones are rejected for a bright sky. Judged apart, a
-  lone short frame would have nothing to be compared with.
 - **Should a turned field be followed?** It isn't. On a frame 3,000 pixels wide, a turn of 1 degree
   loses the stars, so most of an alt-azimuth mount's night is rejected as "cloud or lost stars".
 - **Is a star with a faint second image trailed?** Only if that image is within the radius, and over
@@ -57,6 +54,9 @@
 - The noise leaves out a frame's blank parts, such as a black border, and is never under 0.29 of the
   step between the camera's values.
 - Starlight is compared per second of exposure, and noise per square root of a second.
+- A frame's best noise comes from itself and the frames through its filter that are near its length:
+  the longer of the two is at most 1.25 times the shorter. Only those with a transparency of 0.8 or
+  more count, if there are any. Width, light and weights are compared across all lengths.
 - A frame with no start time, or with no exposure time between 0 and 24 hours, is unreadable. An
   unreadable file is listed last, and has no part in the timeline or the total time.
 - A file that's named twice, by any path, is judged once. A name with no file is listed each time.

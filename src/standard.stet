@@ -15,8 +15,8 @@ pub type Standard {
   flux_rates: List<F64?>,
   // A frame with a larger share of black pixels has no noise that can be compared.
   pub readonly max_black: F64,
-  // This is none if no frame has.
-  noise_rate: F64?,
+  // The best noise in a second, for each length in microseconds that the other frames have.
+  noise_rates: Map<Int, F64>,
 }
 
 pub fn Standard.new(exposures: [Exposure], max_black: F64) -> Standard {
@@ -27,15 +27,8 @@ pub fn Standard.new(exposures: [Exposure], max_black: F64) -> Standard {
     quantile(exposures.filter_map(exposure => flux_rate(exposure, mark)), 1.0 - best_share)
   })
 
-  clear_rates = exposures.filter_map(exposure => {
-    share = try transparency_by(flux_rates, exposure)
-    if share >= clear_transparency { noise_rate_of(exposure, max_black) } else { none }
-  })
-
-  noise_rate = quantile(clear_rates, best_share)
-    else quantile(exposures.filter_map(exposure => noise_rate_of(exposure, max_black)), best_share)
-
-  Standard { width: quantile(widths, best_share), flux_rates, max_black, noise_rate }
+  noise_rates = best_by_length(noises_of(exposures, flux_rates, max_black))
+  Standard { width: quantile(widths, best_share), flux_rates, max_black, noise_rates }
 }
 
 // The share of their best light that the frame's measured stars have, or none if it has none.
@@ -47,7 +40,8 @@ pub fn Standard.transparency(self, exposure: Exposure) -> F64? {
 // if the frame has too many black pixels.
 pub fn Standard.noise_ratio(self, exposure: Exposure) -> F64? {
   own = try noise_rate_of(exposure, @max_black)
-  own / (@noise_rate else panic("this frame's noise is among the night's"))
+  best = @noise_rates.get(exposure.duration.micros()) else panic("the frame is one of the night's")
+  own / best
 }
 
 fn transparency_by(flux_rates: [F64?], exposure: Exposure) -> F64? {
@@ -65,6 +59,41 @@ fn transparency_by(flux_rates: [F64?], exposure: Exposure) -> F64? {
 // clear air would only be known from hazy frames, and would show them as clear.
 fn flux_rate(exposure: Exposure, mark: Int) -> F64? {
   (try exposure.stars.recorded_flux(mark)) / exposure.duration.float_seconds()
+}
+
+// A frame's length in microseconds, and its noise in a second.
+data Noise { length: Int, rate: F64, is_clear: Bool }
+
+fn noises_of(exposures: [Exposure], flux_rates: [F64?], max_black: F64) -> List<Noise> {
+  exposures.filter_map(exposure => Noise {
+    length: exposure.duration.micros(),
+    rate: try noise_rate_of(exposure, max_black),
+    is_clear: transparency_by(flux_rates, exposure) is some(share) and share >= clear_transparency,
+  })
+}
+
+// The camera's own noise doesn't grow with the time, so a frame is only compared with its fellows:
+// those where the longer of the two is at most 5/4 of the shorter. It's one of them itself.
+fn best_by_length(take noises: List<Noise>) -> Map<Int, F64> {
+  noises.sort_by_int(noise => noise.length)
+
+  // Lengths may differ by a hair from frame to frame, and then most have the same fellows.
+  var by_length = Map<Int, F64>(), by_fellows = Map<(Int, Int), F64>()
+  for noise in noises {
+    first = noises.partition_point(other => 5 * other.length < 4 * noise.length)
+    end = noises.partition_point(other => 4 * other.length <= 5 * noise.length)
+    by_length[noise.length] =
+      by_fellows.get_or_insert_by((first, end), () => best_rate(noises[first..end]))
+  }
+
+  by_length
+}
+
+fn best_rate(fellows: [Noise]) -> F64 {
+  clear_rates = fellows.filter_map(noise => if noise.is_clear { noise.rate } else { none })
+  quantile(clear_rates, best_share)
+    else quantile(fellows.map(noise => noise.rate), best_share)
+    else panic("a frame is its own fellow")
 }
 
 // The sky's noise grows with the square root of the time. A sky that's clipped at 0 hides its
