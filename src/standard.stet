@@ -65,6 +65,15 @@ fn flux_rate(exposure: Exposure, mark: Int) -> F64? {
 data Noise { length: Int, rate: F64, is_clear: Bool }
 
 fn noises_of(exposures: [Exposure], flux_rates: [F64?], max_black: F64) -> List<Noise> {
+  // Each is that of a frame that's within the limit of black pixels.
+  claim every noise in result {
+    any exposure in exposures {
+      F64(exposure.black_pixels) / F64(exposure.pixels) <= max_black
+        and noise.length == exposure.duration.micros()
+        and identical(noise.rate, exposure.noise / exposure.duration.float_seconds().sqrt())
+    }
+  }
+
   exposures.filter_map(exposure => Noise {
     length: exposure.duration.micros(),
     rate: try noise_rate_of(exposure, max_black),
