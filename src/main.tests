@@ -424,3 +424,27 @@ test "short exposures aren't noisy beside long ones, but one is beside its fello
       """,
   )
 }
+
+const jumps_night = embed "cases/jumps/"
+
+test "a frame whose stars are doubled is rejected, and one whose stars have neighbors isn't"
+    with scenarios {
+  expect_report(
+    jumps_night,
+    "--search 4 neighbors.fits jump.fits split.fits",
+    """
+      Frame              Start  Stars  Width  Elong  Sharp  Transp  Noise  Weight  Verdict
+      neighbors.fits  21:00:00    3/3   3.03   1.03   10.6    1.05   10.3    1.00  keep
+      jump.fits       21:01:05    3/3   3.03   1.03   10.6    0.79   11.0       -  doubled stars (22 pixels apart)
+      split.fits      21:02:10    3/3   3.02   1.03   10.6    0.58   10.1       -  doubled stars (25 pixels apart)
+
+      Date (UTC)  From      To        Frames  Usable so far  Condition
+      2027-01-06  21:00:00  21:01:00       1         1m 00s  usable         ###############
+                  21:01:05  21:03:10       2         1m 00s  doubled stars  ..............................
+
+      Kept 1 of 3 frames. 1m 00s of 3m 00s is usable (33%).
+      Lost 2m 00s (2 frames) to doubled stars.
+
+      """,
+  )
+}
