@@ -1,5 +1,6 @@
 // These tests run the real main on a simulated machine.
 import csv
+import random
 import server/scenarios { CommandResult, run_command, write_file }
 import ./synthetic { Spot, View, field }
 
@@ -447,4 +448,32 @@ test "a frame whose stars are doubled is rejected, and one whose stars have neig
 
       """,
   )
+}
+
+// A jump may go any way, and either image may be the brighter. Each star also has a real neighbor.
+test "a jump is named exactly when it's far, near, bright and common enough" (seed: u32)
+    with scenarios {
+  set_time_limit(120s)
+  var rng = random.new(seed), picture = synthetic.sky(260, 250, 10.0, seed), marks = ""
+  distance = [8, 10, 11, 13, 17, 22, 31, 44, 50, 50, 51, 58][rng.below(12)]
+  (share, doubled) = ([0.11, 0.14, 0.33, 1.0, 2.5][rng.below(5)], [2, 3, 4, 4][rng.below(4)])
+  (angle, width) = (6.3 * rng.float(), 2.5 + rng.float())
+  for i, (x, y) in [(70, 64), (191, 70), (64, 181), (185, 186)] {
+    star = Spot { x: F64(x), y: F64(y), flux: 5e4 + 3e4 * rng.float(), width, length: width }
+    picture.add_star(star)
+    picture.add_star(star.moved(19.0 + 7.0 * F64(i), angle + 1.3 * F64(i + 1), 0.5))
+    if i < doubled { picture.add_star(star.moved(F64(distance), angle, share)) }
+    marks.add("{x + 1} {y + 1}\n")
+  }
+
+  with_tool(() => {
+    write_file("a", picture.file())
+    write_file("stars", marks)
+    line = line_for("a", skycull("a"))
+    if 10 < distance <= 50 and share > 0.125 and doubled >= 3 {
+      expect line.contains("doubled stars ({distance} pixels apart)")
+    } else {
+      expect not line.contains("doubled")
+    }
+  })
 }

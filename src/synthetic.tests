@@ -54,6 +54,16 @@ pub fn exposed(light: F64) -> u16 { u16(light.round().to_int_clamped(0, 65535)) 
 // A Gaussian star. `width` and `length` are FWHMs, and `angle` is that of the long axis.
 pub data Spot { x: F64, y: F64, flux: F64, width: F64, length: F64, angle: F64 = 0.0 }
 
+// Another like it, with this share of its light.
+pub fn Spot.moved(self, distance: F64, angle: F64, share: F64) -> Spot {
+  Spot {
+    ..self,
+    x: @x + distance * angle.cos(),
+    y: @y + distance * angle.sin(),
+    flux: @flux * share,
+  }
+}
+
 pub fn Picture.add_star(edit self, spot: Spot) {
   (across, along) = (spot.width / 2.3548, spot.length / 2.3548)
   peak = spot.flux / (tau * across * along)
