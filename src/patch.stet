@@ -29,23 +29,27 @@ pub type Excess = i32 where -65_535 <= it <= 65_535
 type Blurred = i32 where -4 * 65_535 <= it <= 4 * 65_535
 
 // Returns each pixel's light, with the sky and any hot pixels taken out.
-pub fn Patch.light(self) -> List<Excess> { without_hot_pixels(@without_sky(), @side()) }
+pub fn Patch.light(self) -> List<Excess> { light_of(@pixels, @side()) }
+
+// The same for any rectangle that's `side` wide, and at least as large as a patch.
+pub fn light_of(pixels: [Level], side: Int) -> List<Excess> {
+  without_hot_pixels(without_sky(pixels, side), side)
+}
 
 // The four pixels of a color sensor's 2 by 2 cell each see a different sky.
-simd fn Patch.without_sky(self) -> List<Excess> {
-  side = @side()
+simd fn without_sky(levels: [Level], side: Int) -> List<Excess> {
   var skies = List.filled(2 * side, u16(0))
   for y in 0..2 {
-    (even, odd) = (@sky(0, y), @sky(1, y))
+    (even, odd) = (sky_of(levels, side, 0, y), sky_of(levels, side, 1, y))
     for x, edit sky in skies.chunk(y, side) {
       sky = if x % 2 == 0 { even } else { odd }
     }
   }
 
-  var light = List<Excess>.filled(@pixels.size, 0)
+  var light = List<Excess>.filled(levels.size, 0)
   for start in 0..light.size by skies.size {
     size = min(skies.size, light.size - start)
-    (pixels, under) = (@pixels[start..][..size], skies[..size])
+    (pixels, under) = (levels[start..][..size], skies[..size])
     edit out = light[start..][..size]
     for i in 0..size { out[i] = i32(pixels[i]) - i32(under[i]) }
   }
@@ -54,20 +58,18 @@ simd fn Patch.without_sky(self) -> List<Excess> {
 }
 
 // The mean of the middle half of one color's border pixels, which ignores a star in the border.
-fn Patch.sky(self, first_x: Int, first_y: Int) -> Level {
-  side = @side()
-
+fn sky_of(levels: [Level], side: Int, first_x: Int, first_y: Int) -> Level {
   // The border has four whole rows and four whole columns of this color's grid.
-  (across, down) = ((side + 1 - first_x) / 2, (side + 1 - first_y) / 2)
+  (across, down) = ((side + 1 - first_x) / 2, (levels.size / side + 1 - first_y) / 2)
   var samples = List.filled(4 * (across + down - 4), u16(0))
   for i, row in [0, 1, down - 2, down - 1] {
-    pixels = @pixels[(first_y + 2 * row) * side + first_x..][..2 * across - 1]
+    pixels = levels[(first_y + 2 * row) * side + first_x..][..2 * across - 1]
     edit out = samples.chunk(i, across)
     for x in 0..across { out[x] = pixels[2 * x] }
   }
 
   for row in 2..down - 2 {
-    pixels = @pixels[(first_y + 2 * row) * side + first_x..][..2 * across - 1]
+    pixels = levels[(first_y + 2 * row) * side + first_x..][..2 * across - 1]
     ends = [pixels[0], pixels[2], pixels[pixels.size - 3], pixels[pixels.size - 1]]
     samples.chunk(across + row - 2, 4).copy_from(ends)
   }
@@ -115,11 +117,11 @@ pub simd fn smoothed(light: [Excess], side: Int) -> List<Light> {
   result
 }
 
-// Returns the position in `light` of the brightest pixel within `reach` of the center.
-pub simd fn brightest(light: [Light], side: Int, reach: Int) -> Int {
-  var best = light.size / 2
+// Returns the position in `light` of the brightest pixel within `reach` of position `center`.
+pub simd fn brightest(light: [Light], side: Int, center: Int, reach: Int) -> Int {
+  var best = center
   for y in -reach..=reach {
-    start = light.size / 2 + y * side - reach
+    start = center + y * side - reach
     row = light[start..][..2 * reach + 1]
     var peak = light[best]
     for value in row { peak = max(peak, value) }

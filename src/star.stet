@@ -23,6 +23,8 @@ const floor_share = 0.125
 // The floor has to be this many standard deviations above the sky, or noise would be weighed too.
 const min_floor_sigmas = 4.0
 
+pub fn min_floor(noise: F64) -> F64 { min_floor_sigmas * patch.smoothed_noise_gain * noise }
+
 // How much of a Gaussian star's variance is left in the light above the floor.
 const variance_share = {
   depth = -floor_share.ln()
@@ -60,8 +62,9 @@ fn shape_in(square: Patch, noise: F64) -> Shape? {
   side = square.side()
   light = square.light()
   smooth = patch.smoothed(light, side)
-  floor = i32(whole(floor_share * peak(smooth, side, square.radius)))
-  if F64(floor) <= min_floor_sigmas * patch.smoothed_noise_gain * noise { return none }
+  top = patch.brightest(smooth, side, smooth.size / 2, square.radius)
+  floor = i32(whole(floor_share * peak(smooth, side, top)))
+  if F64(floor) <= min_floor(noise) { return none }
 
   ellipse = moments.above(smooth, side, square.radius, floor).ellipse()
   length = fwhm(ellipse.major)
@@ -76,8 +79,7 @@ fn shape_in(square: Patch, noise: F64) -> Shape? {
 }
 
 // A sharp star's peak may fall between pixels, and be a fifth higher than any of them.
-fn peak(light: [Light], side: Int, radius: Int) -> F64 {
-  at = patch.brightest(light, side, radius)
+pub fn peak(light: [Light], side: Int, at: Int) -> F64 {
   F64(light[at]) * peak_gain(light[at - 1], light[at], light[at + 1])
     * peak_gain(light[at - side], light[at], light[at + side])
 }

@@ -1,0 +1,91 @@
+// Finds the separate images around a star. Each is a real neighbor, or the star itself again.
+//
+// An image is a peak of the smoothed light, with all that's joined to it above half of its height.
+// None of that may be brighter, so a whole trail or a blurred ring is one image.
+import ./fits { Level }
+import ./marks { Point }
+import ./moments { Light }
+import ./patch { Radius }
+import ./rect { Rect }
+import ./star
+
+// An image counts if its peak is over this share of the star's.
+const min_share = 0.125
+
+pub data Offset { x: F64, y: F64 }
+
+// `pixels` are those of `window`, which holds the patch that was measured around `center`. Returns
+// how far each other image is from the star. If the patch has several, each is taken for the star.
+pub fn offsets(
+  pixels: [Level],
+  window: Rect,
+  center: Point,
+  radius: Radius,
+  noise: F64,
+) -> List<Offset> {
+  (width, x, y) = (window.width, center.x - window.left, center.y - window.top)
+  light = patch.smoothed(patch.light_of(pixels, width), width)
+  top = star.peak(light, width, patch.brightest(light, width, y * width + x, radius))
+  images = peaks_over(max(min_share * top, star.min_floor(noise)), light, width)
+    .filter_map(at => middle_of_image(light, width, at))
+
+  var found = List<Offset>()
+  for i, own in images {
+    if max((star.whole(own.x) - x).abs(), (star.whole(own.y) - y).abs()) > radius { continue }
+    for j, other in images {
+      if j != i {
+        found.push(Offset { x: other.x - own.x, y: other.y - own.y })
+      }
+    }
+  }
+
+  found
+}
+
+// Returns the positions of the pixels that no neighbor outshines, if their peaks are over `floor`.
+simd fn peaks_over(floor: F64, light: [Light], width: Int) -> List<Int> {
+  // A peak is never half again as high as its pixel.
+  least = star.whole(floor / 1.5)
+  var peaks = List<Int>()
+  for y in 1..light.size / width - 1 {
+    // Most rows are all sky.
+    row = light.chunk(y, width)
+    var top: Light = 0
+    for value in row { top = max(top, value) }
+    if top < least { continue }
+
+    for x in 1..width - 1 {
+      (at, here) = (y * width + x, row[x])
+      if here < least or here < max(row[x - 1], row[x + 1]) { continue }
+      if here < max(light[at - width], light[at + width]) { continue }
+      if star.peak(light, width, at) > floor { peaks.push(at) }
+    }
+  }
+
+  peaks
+}
+
+// Returns the offset from the window's corner. It's none if the peak is part of a brighter image,
+// or if its image runs out of the window, as the bright side of a sloping sky does.
+fn middle_of_image(light: [Light], width: Int, peak: Int) -> Offset? {
+  (half, height) = (light[peak] / 2, light.size / width)
+  var joined = Set.of([peak]), pending: List<Int> = [peak], total = 0, by_x = 0, by_y = 0
+  while pending.pop() is some(at) {
+    // The window's outer pixels mean nothing, once it's smoothed.
+    (x, y) = (at % width, at / width)
+    if not (1 < x < width - 2 and 1 < y < height - 2) { return none }
+
+    weight = Int(light[at] - half)
+    (total, by_x, by_y) = (total + weight, by_x + weight * x, by_y + weight * y)
+    for next in [at - width, at - 1, at + 1, at + width] {
+      if light[next] <= half or joined.has(next) { continue }
+
+      // Of the equal pixels of a flat top, the first is its peak.
+      if light[next] > light[peak] or (light[next] == light[peak] and next < peak) { return none }
+      joined.add(next)
+      pending.push(next)
+    }
+  }
+
+  Offset { x: F64(by_x) / F64(total), y: F64(by_y) / F64(total) }
+}
