@@ -4,9 +4,6 @@
 
 - **Should a turned field be followed?** It isn't. On a frame 3,000 pixels wide, a turn of 1 degree
   loses the stars, so most of an alt-azimuth mount's night is rejected as "cloud or lost stars".
-- **Is a star with a faint second image trailed?** Only if that image is within the radius, and over
-  an eighth as bright. A frame that jumped 22 pixels for a quarter of its time is kept as round, and
-  one that did for half is rejected for haze. A wider view would also take in neighboring stars.
 
 ## Rules that must always hold
 
@@ -43,6 +40,13 @@
 - Marks that round to the same pixel are one mark. A list of one or two is refused with "mark at
   least 3 stars", and an empty one with "no star is marked".
 - A frame whose stars are longer than `--radius` is rejected, since their elongation can't be trusted.
+- A frame's stars are doubled if more than half of the measured ones, and at least three, have a
+  second image within 2 pixels of one offset. Offsets and distances are rounded to whole pixels
+  first. The image has to be farther than the radius, and at most 50 pixels away, in a straight line.
+- A second image's peak has to be over an eighth of its star's. It's separate if the light between
+  them falls to half of the fainter peak, so a long trail isn't doubled.
+- The distance in "doubled stars" is the median of the stars that agree. Of two jumps, it's the one
+  that more stars show, or else the shorter.
 - A frame with more than half of its pixels saturated is rejected for a bright sky.
 - A frame's black pixels are those at 0 ADU, blank borders included. It has none if any pixel is
   lower. Past `--max-black`, its noise is printed but compared with nothing, and its stars still
@@ -62,9 +66,9 @@
 - A file that's named twice, by any path, is judged once. A name with no file is listed each time.
   A copy of a frame counts again.
 - A frame with several faults lists them all, and the timeline files it under the first. The order
-  is too few stars, focus, trailing, haze, bright sky, black pixels. But a frame that's mostly saturated lists
-  only that, stars longer than `--radius` don't show haze, and their length is only listed if
-  neither focus nor trailing is.
+  is too few stars, focus, trailing, doubled stars, large stars, haze, bright sky, black pixels. But
+  a frame that's mostly saturated lists only that, stars that are doubled or longer than `--radius`
+  don't show haze, and their length is only listed if neither focus nor trailing is.
 - A pause of over 15 minutes starts a new line of the timeline. Times are in UTC.
 - `--radius` is from 4 to 255, so that moments stay exact, and `--search` is at most 2,000, since
   its time and memory grow with its square. A `--search` under 4 counts as 4.

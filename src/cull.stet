@@ -140,6 +140,7 @@ spec fn Group.has_best_of(self, exposures: [Exposure], filter: Str, limits: Limi
 spec fn are_scores_of(scores: Scores, exposure: Exposure) -> Bool {
   stars = exposure.stars.stars
   identical(scores.stars?.sharpness, exposure.stars.sharpness)
+    and (if scores.stars is some(seen) { seen.jump == exposure.jump } else { true })
     and (scores.stars is none) == sharpness.are_too_few(stars)
     and scores.marked == stars.size
     and scores.measured == stars.count(star => star is :measured(_))
@@ -216,6 +217,7 @@ fn score(exposure: Exposure, standard: Standard) -> Scores {
       sharpness: shape,
       transparency: standard.transparency(exposure) else panic("a measured star has a flux"),
       standard_width: standard.width else panic("this frame has a width"),
+      jump: exposure.jump,
     }),
     marked: exposure.stars.marked(),
     measured: exposure.stars.measured(),

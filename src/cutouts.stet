@@ -13,7 +13,7 @@ fn slack_for(marks: Int) -> Int {
 }
 
 // Past this many bytes, the remaining stars are left to be read from the file.
-const max_bytes = 2 * 1024 * 1024
+pub const max_bytes = 2 * 1024 * 1024
 
 // `bytes` has the rows of `area` that have passed so far, as they are in the file.
 pub type Cutout { pub readonly area: Rect, rows: Int = 0, bytes: List<u8> }
@@ -52,7 +52,7 @@ pub type Cutouts {
   aim: Drift? = none,
   queue: List<Point> = [],
   next: Int = 0,
-  room: Int = max_bytes,
+  room: Int,
   filling: List<Cutout> = [],
   // These are in the order of their last rows.
   finished: List<Cutout> = [],
@@ -63,11 +63,11 @@ pub type Cutouts {
   claim every cutout in @finished { cutout.is_cut_from(@seen, @frame.width) }
 
 // `reach` is how far from its center a star's pixels are needed, and `marks` is their number.
-pub fn Cutouts.new(frame: Rect, reach: Int, marks: Int) -> Cutouts {
+pub fn Cutouts.new(frame: Rect, reach: Int, marks: Int, room: Int = max_bytes) -> Cutouts {
   claim result.frame == frame and result.seen.size == 0
 
   slack = slack_for(marks)
-  Cutouts { frame, slack, reach: reach + slack }
+  Cutouts { frame, slack, reach: reach + slack, room }
 }
 
 // Copies what's wanted of the newest band, if `guess` says where the stars of `marks` are.

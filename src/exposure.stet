@@ -1,5 +1,6 @@
 // Measures one exposure: its sky, and each of its marked stars.
 import ./cutouts { Cutouts }
+import ./doubles
 import ./drift
 import ./fits { Level }
 import ./frame_file { FrameFile }
@@ -28,6 +29,8 @@ pub data Exposure {
   saturated_pixels: Int,
   black_pixels: Int,
   stars: Starfield,
+  // How many pixels apart the stars' two images are, if they're doubled.
+  jump: Int?,
 }
 
 pub fn Exposure.black_share(self) -> F64 { F64(@black_pixels) / F64(@pixels) }
@@ -63,6 +66,7 @@ pub fn measure(path: Path, name: Str, settings: Settings) -> Exposure {
     saturated_pixels: found.saturated_pixels,
     black_pixels: found.black_pixels,
     stars: Starfield(found.stars),
+    jump: found.jump,
   }
 
   prove every contents: List<u8> {
@@ -79,6 +83,7 @@ data Findings {
   saturated_pixels: Int,
   black_pixels: Int,
   stars: List<Star>,
+  jump: Int?,
 }
 
 // Reading the file takes most of the time, so all that's needed is taken from one sweep of it.
@@ -104,11 +109,14 @@ fn examine(frame: FrameFile, settings: Settings, band_bytes: Int) -> Findings {
   var survey = Survey(header.zero, settings.saturation, header.saturation), gaps = Gaps()
   var tracker = drift.Tracker(settings.marks, bounds, settings.search)
   var kept = Cutouts(bounds, settings.radius + patch.border, settings.marks.size)
+  by_row = settings.marks.sorted_by(mark => mark.y)
+  var wide = Cutouts(bounds, doubles.reach, settings.marks.size, room: 2 * cutouts.max_bytes)
   var latest = Rows(header.width, header.height, band_bytes)
   loop {
     invariant latest.is_intact() and latest.width == header.width and latest.height == header.height
     invariant latest.seen.size == 2 * header.width * latest.bottom
     invariant kept.seen == latest.seen and kept.frame == bounds
+    invariant wide.seen == latest.seen and wide.frame == bounds
     invariant survey.levels == image.levels(latest.seen)
     invariant every contents: List<u8> {
       if frame.holds(contents) { latest.seen.is_prefix_of(frame.pixel_bytes(contents)) }
@@ -120,7 +128,9 @@ fn examine(frame: FrameFile, settings: Settings, band_bytes: Int) -> Findings {
     survey.add(latest.band())
     gaps.add(latest)
     tracker.add(latest)
-    kept.add(latest, settings.marks, tracker.hunch.drift)
+    guess = tracker.hunch.drift
+    kept.add(latest, settings.marks, guess)
+    wide.add(latest, doubles.watched(by_row, guess, settings.radius), guess)
   }
 
   prove every contents: List<u8> {
@@ -131,7 +141,7 @@ fn examine(frame: FrameFile, settings: Settings, band_bytes: Int) -> Findings {
     else sky_noise.from_all_gaps(header.height, y => frame.read_row(y))
     else fail fits.Problem.too_small
 
-  var stars = List.filled(settings.marks.size, Star.missing)
+  var stars = List.filled(settings.marks.size, Star.missing), centers = List<Point>()
   if tracker.follow(noise, part => frame.read(part, kept)) is some(moved) {
     for i, mark in settings.marks {
       invariant stars.size == settings.marks.size
@@ -141,11 +151,18 @@ fn examine(frame: FrameFile, settings: Settings, band_bytes: Int) -> Findings {
         }
       }
 
-      stars[i] = star_at(moved.place(mark, bounds), settings.radius, center => {
+      place = moved.place(mark, bounds)
+      var last = place
+      stars[i] = star_at(place, settings.radius, center => {
+        last = center
         star_around(frame, kept, center, settings, noise, survey.saturation())
       })
+
+      if stars[i] is :measured(_) { centers.push(last) }
     }
   }
+
+  jump = doubles.jump(centers, bounds, settings.radius, noise, part => frame.read(part, wide))
 
   pixel_sum = survey.sum - header.width * header.height * Int(header.zero)
   Findings {
@@ -154,6 +171,7 @@ fn examine(frame: FrameFile, settings: Settings, band_bytes: Int) -> Findings {
     saturated_pixels: survey.saturated(),
     black_pixels: survey.black(),
     stars,
+    jump,
   }
 }
 

@@ -164,8 +164,8 @@ test "so does each of a fixed set of frames" {
 test "a clear frame is read just once" {
   (is_flipped, dx, dy) = (each(false, true), each(-13, 0, 6), each(-9, 14))
 
-  // Evenly spaced stars would match themselves upside down.
-  stars = List.filled_by(16, i => Point { x: 35 + i * i * 37 % 89, y: 35 + 11 * i })
+  // Evenly spaced stars would match themselves upside down, and look nearly doubled.
+  stars = List.filled_by(16, i => Point { x: 35 + i * i * i * 37 % 89, y: 35 + 11 * i })
   var picture = synthetic.sky(160, 240, 10.0)
   for mark in stars {
     (x, y) = if is_flipped { (159 - mark.x, 239 - mark.y) } else { (mark.x, mark.y) }

@@ -18,8 +18,9 @@ pub data Limits {
   radius: Radius,
 }
 
-// What a frame's stars show, and the width that the night's best frames have.
-pub data Stars { sharpness: Sharpness, transparency: F64, standard_width: F64 }
+// What a frame's stars show, and the width that the night's best frames have. `jump` is how many
+// pixels apart their two images are, if they're doubled.
+pub data Stars { sharpness: Sharpness, transparency: F64, standard_width: F64, jump: Int? }
 
 // `measured` and `saturated` count stars, and `stars` is none if too few were measured.
 // `noise_ratio` is none if too many pixels are black, since the noise then reads too low.
@@ -39,6 +40,7 @@ pub type Fault =
   | saturated_stars(saturated: Int, marked: Int)
   | poor_focus(width: F64, limit: F64)
   | trailing(elongation: F64, limit: F64)
+  | doubled_stars(apart: Int)
   | large_stars(length: F64, radius: Int)
   | haze(transparency: F64, limit: F64)
   | bright_sky(noise_ratio: F64, limit: F64)
@@ -74,6 +76,7 @@ pub spec fn is_within(scores: Scores, limits: Limits) -> Bool {
     and stars.sharpness.width <= stars.standard_width * limits.max_blur
     and (if limits.max_width is some(most) { stars.sharpness.width <= most } else { true })
     and stars.sharpness.length() <= F64(limits.radius)
+    and stars.jump is none
     and stars.transparency >= limits.min_transparency
     and (if scores.noise_ratio is some(ratio) { ratio <= limits.max_noise } else { true })
     and scores.black_share <= limits.max_black
@@ -106,6 +109,7 @@ pub spec fn is_true_of(fault: Fault, scores: Scores, limits: Limits) -> Bool {
         and identical((elongation, limit), (stars.sharpness.elongation, limits.max_elongation))
         and not (elongation <= limit)
     }
+    :doubled_stars(apart) => scores.stars is some(stars) and stars.jump == apart
     :large_stars(length, radius) => {
       scores.stars is some(stars)
         and identical(length, stars.sharpness.width * stars.sharpness.elongation)
@@ -116,6 +120,7 @@ pub spec fn is_true_of(fault: Fault, scores: Scores, limits: Limits) -> Bool {
       scores.stars is some(stars)
         and identical((share, limit), (stars.transparency, limits.min_transparency))
         and not (share >= limit)
+        and stars.jump is none
     }
     :bright_sky(ratio, limit) => {
       scores.noise_ratio is some(own)
@@ -128,7 +133,8 @@ pub spec fn is_true_of(fault: Fault, scores: Scores, limits: Limits) -> Bool {
   }
 }
 
-// Whether each limit that's passed has its fault. Stars past the radius can't show haze.
+// Whether each limit that's passed has its fault. Doubled stars and those past the radius can't
+// show haze.
 pub spec fn are_all_listed(found: [Fault], scores: Scores, limits: Limits) -> Bool {
   is_noisy = scores.noise_ratio is some(ratio) and ratio > limits.max_noise
   is_black = scores.black_share > limits.max_black
@@ -140,8 +146,11 @@ pub spec fn are_all_listed(found: [Fault], scores: Scores, limits: Limits) -> Bo
   (width, elongation) = (stars.sharpness.width, stars.sharpness.elongation)
   is_soft = width > stars.standard_width * limits.max_blur
     or (limits.max_width is some(most) and width > most)
-  is_dim = stars.transparency < limits.min_transparency and width * elongation <= F64(limits.radius)
+  is_dim = stars.transparency < limits.min_transparency
+    and width * elongation <= F64(limits.radius)
+    and stars.jump is none
   (not is_soft or found.any(fault => fault is :poor_focus(_, _)))
+    and (stars.jump is none or found.any(fault => fault is :doubled_stars(_)))
     and (not is_dim or found.any(fault => fault is :haze(_, _)))
     and (not (elongation > limits.max_elongation) or found.any(fault => fault is :trailing(_, _)))
 }
@@ -162,13 +171,16 @@ fn star_faults(stars: Stars, limits: Limits) -> List<Fault> {
     faults.push(:trailing(elongation, limits.max_elongation))
   }
 
+  is_misshapen = not faults.is_empty()
+  if stars.jump is some(apart) { faults.push(:doubled_stars(apart)) }
+
   // A star that spills out of its patch looks rounder and dimmer than it is. So it can't show that
-  // a frame is within the elongation limit, or that it's hazy.
+  // a frame is within the elongation limit, or that it's hazy. A doubled one looks dimmer too.
   if not (stars.sharpness.length() <= F64(limits.radius)) {
-    if faults.is_empty() {
+    if not is_misshapen {
       faults.push(:large_stars(stars.sharpness.length(), limits.radius))
     }
-  } else if not (stars.transparency >= limits.min_transparency) {
+  } else if stars.jump is none and not (stars.transparency >= limits.min_transparency) {
     faults.push(:haze(stars.transparency, limits.min_transparency))
   }
 
@@ -190,6 +202,7 @@ pub table Condition | label: Str {
   saturated_stars   | "saturated stars"
   poor_focus        | "poor focus"
   trailing          | "trailing"
+  doubled_stars     | "doubled stars"
   large_stars       | "large stars"
   haze              | "haze"
   bright_sky        | "bright sky"
@@ -205,6 +218,7 @@ pub fn Fault.condition(self) -> Condition {
     :saturated_stars(_, _) => :saturated_stars
     :poor_focus(_, _) => :poor_focus
     :trailing(_, _) => :trailing
+    :doubled_stars(_) => :doubled_stars
     :large_stars(_, _) => :large_stars
     :haze(_, _) => :haze
     :black_pixels(_, _) => :black_pixels
@@ -222,6 +236,7 @@ pub fn Fault.reason(self) -> Text {
       "width {apart_from(width, limit, 2)} > {apart_from(limit, width, 2)}"
     }
     :trailing(elongation, limit) => "elongation {apart_from(elongation, limit, 2)} > {limit}"
+    :doubled_stars(apart) => "{apart} pixels apart"
     :large_stars(length, radius) => {
       "length {apart_from(length, F64(radius), 1)} > --radius {radius}"
     }

@@ -1,8 +1,18 @@
 import ./nights { usual_limits }
 
-fn scores_of(width: F64 = 2.0, elongation: F64 = 1.0, transparency: F64 = 1.0) -> Scores {
+fn scores_of(
+  width: F64 = 2.0,
+  elongation: F64 = 1.0,
+  transparency: F64 = 1.0,
+  jump: Int? = none,
+) -> Scores {
   Scores {
-    stars: Stars { sharpness: Sharpness { width, elongation }, transparency, standard_width: 2.0 },
+    stars: Stars {
+      sharpness: Sharpness { width, elongation },
+      transparency,
+      standard_width: 2.0,
+      jump,
+    },
     marked: 8,
     measured: 8,
     saturated: 0,
@@ -66,6 +76,17 @@ test "the printed figures bear out the reason" (thousandths: Thousandths, digits
 test "lists every fault" {
   faults = find(Scores { ..scores_of(4.0, 2.0, 0.1), noise_ratio: 9.0 }, usual_limits)
   expect faults.map(fault => fault.condition()) == [:poor_focus, :trailing, :haze, :bright_sky]
+}
+
+test "doubled stars come after trailing, and aren't also called hazy" {
+  expect reasons(scores_of(transparency: 0.5, jump: 22)) == "doubled stars (22 pixels apart)"
+  expect find(Scores { ..scores_of(4.0, 2.0, 0.5, 22), noise_ratio: 9.0 }, usual_limits)
+      .map(fault => fault.condition())
+    == [:poor_focus, :trailing, :doubled_stars, :bright_sky]
+  expect reasons(scores_of(elongation: 9.0, jump: 22), Limits {
+    ..usual_limits,
+    max_elongation: 10.0,
+  }) == "doubled stars (22 pixels apart); large stars (length 18.0 > --radius 16)"
 }
 
 test "black pixels come last" {

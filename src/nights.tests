@@ -43,6 +43,7 @@ pub fn exposure_under(sky: Sky = Sky {}) -> Exposure {
     saturated_pixels: 0,
     black_pixels: sky.black_pixels,
     stars: Starfield(stars),
+    jump: none,
   }
 }
 
@@ -82,6 +83,7 @@ pub fn any_night(seed: Int) -> List<Exposure> {
       start,
       pixel_sum: rng.between(-1 << 45, 1 << 45),
       pixels: 1 << 33,
+      jump: if rng.chance(0.1) { rng.between(17, 50) } else { none },
       saturated_pixels: rng.below(if rng.chance(0.1) { 1 << 33 } else { 1 << 17 }),
       black_pixels: rng.below(if rng.chance(0.1) { 1 << 33 } else { 1 << 17 }),
     })

@@ -1,0 +1,83 @@
+// Tells whether the mount jumped during an exposure. That gives every star a second image at the
+// same offset, where real neighbors lie at differing ones.
+import ./companions { Offset }
+import ./drift { Drift, Side }
+import ./fits { Level }
+import ./marks { Point }
+import ./patch { Radius }
+import ./rect { Rect }
+import ./star
+
+// Distances are rounded to whole pixels before they're compared with this or with the radius.
+const max_jump = 50
+
+// The window around a star has room for the whole of a wide image that's as far off as that.
+pub const reach = max_jump + 10
+
+// An image may be this many pixels from the offset that the stars share.
+const tolerance = 2
+
+const min_stars = 3
+
+// Clearing a sound frame takes half of its stars, and one more for each that agrees by chance.
+const spare_marks = 6
+
+// Returns the marks whose windows are worth cutting out as a frame is read. They're its lowest,
+// since the drift has been guessed by the time that those pass. `by_row` has all of them, from the
+// top.
+pub fn watched(by_row: [Point], guess: Drift?, radius: Radius) -> [Point] {
+  count = if radius < max_jump { by_row.size / 2 + spare_marks } else { 0 }
+  if guess?.side == Side.flipped { by_row.first_items(count) } else { by_row.last_items(count) }
+}
+
+// Returns how many pixels apart the images are, if the stars are doubled. `centers` has that of
+// each measured star's patch, and `read` returns a part of the frame, row by row.
+pub fn jump<E>(
+  centers: [Point],
+  frame: Rect,
+  radius: Radius,
+  noise: F64,
+  read: fn(Rect) -> List<Level> fails E,
+) -> Int? {
+  if radius >= max_jump { return none }
+
+  // Each offset lists the distance of the image that each star has there.
+  var votes = Map<Point, List<Int>>(), most = 0
+  needed = max(centers.size / 2 + 1, min_stars)
+  for done, center in centers.sorted_by(center => -center.y) {
+    // In a sound frame, this comes after about half of the stars.
+    if most + centers.size - done < needed { return none }
+
+    window =
+      rect.square_around(center, reach).overlap(frame) else panic("its patch is in the frame")
+    offsets = companions.offsets(read(window), window, center, radius, noise)
+    for offset, distance in votes_of(offsets, radius) {
+      edit distances = votes.get_or_insert(offset, [])
+      distances.push(distance)
+      most = max(most, distances.size)
+    }
+  }
+
+  if most < needed { return none }
+  votes.values().filter(list => list.size == most).map(list => list.sorted()[most / 2]).min()
+}
+
+// Returns each whole offset that one star's images may be at, with the nearest one's distance.
+fn votes_of(images: [Offset], radius: Radius) -> Map<Point, Int> {
+  var votes = Map<Point, Int>()
+  for image in images {
+    distance = star.whole(image.x.hypot(image.y))
+    if not (radius < distance <= max_jump) { continue }
+
+    for y in -tolerance..=tolerance {
+      for x in -tolerance..=tolerance {
+        if x * x + y * y > tolerance * tolerance { continue }
+        offset = Point { x: star.whole(image.x) + x, y: star.whole(image.y) + y }
+        edit nearest = votes.get_or_insert(offset, distance)
+        nearest = min(nearest, distance)
+      }
+    }
+  }
+
+  votes
+}

@@ -1,0 +1,63 @@
+import ./synthetic { Spot }
+
+// Draws a row of stars, each with its own second images, and looks for a jump with a radius of 16.
+fn jump_among(images: [List<(Int, Int)>]) -> Int? {
+  var picture = synthetic.sky(120 * images.size, 120, 10.0), centers = List<Point>()
+  for i, offsets in images {
+    own = Spot { x: F64(120 * i + 60), y: 60.0, flux: 90_000.0, width: 3.0, length: 3.0 }
+    picture.add_star(own)
+    for (x, y) in offsets {
+      picture.add_star(Spot { ..own, x: own.x + F64(x), y: own.y + F64(y), flux: 30_000.0 })
+    }
+
+    centers.push(Point { x: 120 * i + 60, y: 60 })
+  }
+
+  frame = Rect { left: 0, top: 0, width: picture.width, height: picture.height }
+  jump(centers, frame, 16, 10.0, part => {
+    List.filled_by(part.width * part.height, i => {
+      u16(picture.at(part.left + i % part.width, part.top + i / part.width))
+    })
+  })
+}
+
+fn stars_with(count: Int, offsets: [(Int, Int)]) -> List<List<(Int, Int)>> {
+  List.filled(count, copy offsets)
+}
+
+test "it takes more than half of the stars and at least three, whichever they are" {
+  (doubled, single, expected) =
+    each((2, 0, none), (2, 1, none), (3, 2, some(22)), (3, 3, none), (4, 3, some(22)), (4, 4, none))
+  (a, b) = (stars_with(doubled, [(22, 0)]), stars_with(single, []))
+  expect jump_among(a + b) == expected and jump_among(b + a) == expected
+}
+
+test "the offset is the same, give or take 2 pixels" {
+  expect jump_among([[(20, 0)], [(24, 0)], [(22, 2)]]) == 22
+  expect jump_among([[(20, 0)], [(25, 0)], [(22, 0)]]) is none
+  expect jump_among([[(22, 0)], [(22, 0)], [each((-22, 0), (0, 22))]]) is none
+}
+
+test "one star's many neighbors count once" {
+  expect jump_among([[(30, 0), (34, 0)], [(32, 0)], []]) is none
+}
+
+test "the image is beyond the radius, and at most 50 pixels away" {
+  (offset, expected) = each(
+    ((16, 0), none),
+    ((0, -17), some(17)),
+    ((14, 14), some(20)),
+    ((-30, 40), some(50)),
+    ((0, 50), some(50)),
+    ((51, 0), none),
+    ((40, 40), none),
+  )
+
+  expect jump_among(stars_with(3, [offset])) == expected
+}
+
+test "of two jumps, it's the one that more stars show, or else the shorter" {
+  both = stars_with(3, [(0, -40), (25, 0)])
+  expect jump_among(both) == 25
+  expect jump_among(both + [[(0, -40)]]) == 40
+}
