@@ -477,3 +477,25 @@ test "a jump is named exactly when it's far, near, bright and common enough" (se
     }
   })
 }
+
+test "the noise of a clipped sky doesn't pass for second images, and real ones still show"
+    with scenarios {
+  (flux, share) = each((0.0, 0.0), (900.0, 0.0), (50_000.0, 0.0), (50_000.0, 0.15))
+  var picture = synthetic.sky(260, 250, 10.0), marks = ""
+  for (x, y) in [(70, 64), (191, 70), (64, 181), (185, 186), (130, 120)] {
+    star = Spot { x: F64(x), y: F64(y), flux, width: 3.0, length: 3.0 }
+    picture.add_star(star)
+    picture.add_star(star.moved(22.0, 1.0, share))
+    marks.add("{x + 1} {y + 1}\n")
+  }
+
+  offset = each(u16(1005), u16(1012), u16(1020))
+  for edit pixel in picture.pixels { pixel = pixel.saturating_sub(offset) }
+
+  with_tool(() => {
+    write_file("a", picture.file())
+    write_file("stars", marks)
+    line = line_for("a", run_command("--stars stars --search 8 a"))
+    expect line.contains("black pixels") and line.contains("doubled") == (share > 0.0)
+  })
+}
