@@ -45,6 +45,8 @@
   first. The image has to be farther than the radius, and at most 50 pixels away, in a straight line.
 - A second image's peak has to be over an eighth of its star's. It's separate if the light between
   them falls to half of the fainter peak, so a long trail isn't doubled.
+- A second image has to stand out of the noise. If over a tenth of a frame is black, its noise can't
+  show that, so the image has to be twice as high as the twentieth highest peak around its star.
 - The distance in "doubled stars" is the median of the stars that agree. Of two jumps, it's the one
   that more stars show, or else the shorter.
 - A frame with more than half of its pixels saturated is rejected for a bright sky.

@@ -12,22 +12,27 @@ import ./star
 // An image counts if its peak is over this share of the star's.
 const min_share = 0.125
 
+// Where the noise isn't known, the peak of this rank is taken to be noise, and an image has to be
+// twice as high.
+const noise_rank = 20
+
 pub data Offset { x: F64, y: F64 }
 
 // `pixels` are those of `window`, which holds the patch that was measured around `center`. Returns
 // how far each other image is from the star. If the patch has several, each is taken for the star.
+// `noise` is none if the sky is clipped.
 pub fn offsets(
   pixels: [Level],
   window: Rect,
   center: Point,
   radius: Radius,
-  noise: F64,
+  noise: F64?,
 ) -> List<Offset> {
   (width, x, y) = (window.width, center.x - window.left, center.y - window.top)
   light = patch.smoothed(patch.light_of(pixels, width), width)
   top = star.peak(light, width, patch.brightest(light, width, y * width + x, radius))
-  images = peaks_over(max(min_share * top, star.min_floor(noise)), light, width)
-    .filter_map(at => middle_of_image(light, width, at))
+  floor = max(min_share * top, noise.map(known => star.min_floor(known)) else clutter(light, width))
+  images = peaks_over(floor, light, width).filter_map(at => middle_of_image(light, width, at))
 
   var found = List<Offset>()
   for i, own in images {
@@ -40,6 +45,12 @@ pub fn offsets(
   }
 
   found
+}
+
+// Returns the height that the sky's own bumps stay under.
+fn clutter(light: [Light], width: Int) -> F64 {
+  heights = peaks_over(0.0, light, width).map(at => star.peak(light, width, at))
+  2.0 * (heights.sorted_by(height => -height).get(noise_rank - 1) else 0.0)
 }
 
 // Returns the positions of the pixels that no neighbor outshines, if their peaks are over `floor`.

@@ -31,12 +31,13 @@ pub fn watched(by_row: [Point], guess: Drift?, radius: Radius) -> [Point] {
 }
 
 // Returns how many pixels apart the images are, if the stars are doubled. `centers` has that of
-// each measured star's patch, and `read` returns a part of the frame, row by row.
+// each measured star's patch, and `read` returns a part of the frame, row by row. `noise` is none
+// if the sky is clipped.
 pub fn jump<E>(
   centers: [Point],
   frame: Rect,
   radius: Radius,
-  noise: F64,
+  noise: F64?,
   read: fn(Rect) -> List<Level> fails E,
 ) -> Int? {
   if radius >= max_jump { return none }

@@ -162,7 +162,10 @@ fn examine(frame: FrameFile, settings: Settings, band_bytes: Int) -> Findings {
     }
   }
 
-  jump = doubles.jump(centers, bounds, settings.radius, noise, part => frame.read(part, wide))
+  // Clipping a tenth of the sky hardly lowers its noise, but clipping much more does.
+  is_clipped = survey.black() > header.width * header.height / 10
+  true_noise = if is_clipped { none } else { some(noise) }
+  jump = doubles.jump(centers, bounds, settings.radius, true_noise, part => frame.read(part, wide))
 
   pixel_sum = survey.sum - header.width * header.height * Int(header.zero)
   Findings {
