@@ -1,4 +1,15 @@
-import ./synthetic { Spot }
+import random
+import ./plain
+import ./synthetic { Picture, Spot }
+
+fn jump_in(picture: Picture, centers: [Point], radius: Radius, noise: F64?) -> Int? {
+  frame = Rect { left: 0, top: 0, width: picture.width, height: picture.height }
+  jump(centers, frame, radius, noise, part => {
+    List.filled_by(part.width * part.height, i => {
+      u16(picture.at(part.left + i % part.width, part.top + i / part.width))
+    })
+  })
+}
 
 // Draws a row of stars, each with its own second images, and looks for a jump with a radius of 16.
 fn jump_among(images: [List<(Int, Int)>]) -> Int? {
@@ -13,12 +24,7 @@ fn jump_among(images: [List<(Int, Int)>]) -> Int? {
     centers.push(Point { x: 120 * i + 60, y: 60 })
   }
 
-  frame = Rect { left: 0, top: 0, width: picture.width, height: picture.height }
-  jump(centers, frame, 16, 10.0, part => {
-    List.filled_by(part.width * part.height, i => {
-      u16(picture.at(part.left + i % part.width, part.top + i / part.width))
-    })
-  })
+  jump_in(picture, centers, 16, 10.0)
 }
 
 fn stars_with(count: Int, offsets: [(Int, Int)]) -> List<List<(Int, Int)>> {
@@ -60,4 +66,34 @@ test "of two jumps, it's the one that more stars show, or else the shorter" {
   both = stars_with(3, [(0, -40), (25, 0)])
   expect jump_among(both) == 25
   expect jump_among(both + [[(0, -40)]]) == 40
+}
+
+// The second images are scattered, and only some stars have one, so many votes are close.
+test "matches the plain version in a crowded field" (seed: u32) {
+  set_time_limit(120s)
+  var rng = random.new(seed), picture = synthetic.sky(150, 130, 10.0, seed), centers = List<Point>()
+  (distance, angle, marked) = (5.0 + 48.0 * rng.float(), 6.3 * rng.float(), 3 + rng.below(5))
+  for i in 0..marked + rng.below(20) {
+    at = Point { x: 20 + rng.below(110), y: 20 + rng.below(90) }
+    own = Spot {
+      x: F64(at.x),
+      y: F64(at.y),
+      flux: 2e3 + 6e4 * rng.float(),
+      width: 2.5,
+      length: 3.0,
+    }
+
+    picture.add_star(own)
+    second = own.moved(distance + 5.0 * rng.float(), angle, 0.1 + 0.4 * rng.float())
+    if rng.chance(0.8) { picture.add_star(second) }
+    if i < marked { centers.push(at) }
+  }
+
+  (radius, is_clipped) = (4 + rng.below(13), rng.chance(0.2))
+  if is_clipped {
+    for edit pixel in picture.pixels { pixel = pixel.saturating_sub(1005) }
+  }
+
+  expect jump_in(picture, centers, radius, if is_clipped { none } else { some(10.0) })
+    == plain.jump_of(picture, centers, radius, 10.0, 0)
 }

@@ -145,10 +145,16 @@ fn expect_plain_answers(seed: Int) {
   expect exposure.pixel_sum == picture.pixels.sum(pixel => Int(pixel) - zero)
   expect exposure.saturated_pixels == picture.pixels.count(pixel => pixel >= level)
   expect exposure.black_pixels == plain.black_pixels_of(picture, zero)
-  expect exposure.stars == match plain.follow(picture, scene.marks, scene.search, noise) {
-    some(places) => places.map(place => plain.star_at(picture, place, scene.radius, noise, level))
-    none => scene.marks.map(_ => Star.missing)
+
+  var stars = List.filled(scene.marks.size, Star.missing), centers = List<Point>()
+  for i, place in plain.follow(picture, scene.marks, scene.search, noise) else [] {
+    center = plain.center_of(picture, place, scene.radius, noise, level)
+    stars[i] = plain.star_around(picture, center, scene.radius, noise, level)
+    if stars[i] is :measured(_) { centers.push(center) }
   }
+
+  expect exposure.stars == stars
+  expect exposure.jump == plain.jump_of(picture, centers, scene.radius, noise, zero)
 }
 
 test "a generated frame measures exactly as in the plain version" (seed: u32) {

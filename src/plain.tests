@@ -140,12 +140,17 @@ fn cell(picture: Picture, x: Int, y: Int) -> Int {
 }
 
 // A star that's off center is measured again around its center.
-pub fn star_at(picture: Picture, place: Point, radius: Int, noise: F64, saturation: u16) -> Star {
-  first = star_around(picture, place, radius, noise, saturation)
-  :measured(shape) = first else return first
+pub fn center_of(
+  picture: Picture,
+  place: Point,
+  radius: Int,
+  noise: F64,
+  saturation: u16,
+) -> Point {
+  :measured(shape) = star_around(picture, place, radius, noise, saturation) else return place
   (x, y) = (whole(shape.x), whole(shape.y))
-  if max(x.abs(), y.abs()) <= radius / 8 { return first }
-  star_around(picture, Point { x: place.x + x, y: place.y + y }, radius, noise, saturation)
+  if max(x.abs(), y.abs()) <= radius / 8 { return place }
+  Point { x: place.x + x, y: place.y + y }
 }
 
 pub fn star_around(picture: Picture, at: Point, radius: Int, noise: F64, saturation: u16) -> Star {
@@ -166,7 +171,9 @@ fn light_in(pixels: [Int], side: Int) -> List<Int> {
   var borders = List.filled(4, List<Int>())
   for i, pixel in pixels {
     (x, y) = (i % side, i / side)
-    if min(x, y) < 4 or max(x, y) >= side - 4 { borders[y % 2 * 2 + x % 2].push(pixel) }
+    if min(x, y) < 4 or x >= side - 4 or y >= pixels.size / side - 4 {
+      borders[y % 2 * 2 + x % 2].push(pixel)
+    }
   }
 
   skies = borders.map(border => {
@@ -189,16 +196,7 @@ fn light_in(pixels: [Int], side: Int) -> List<Int> {
 
 fn shape_in(light: [Int], side: Int, radius: Int, noise: F64) -> Shape? {
   (smooth, center) = (blurred(blurred(light, 1), side), light.size / 2)
-  var top = center
-  for y in -radius..=radius {
-    for x in -radius..=radius {
-      if smooth[center + y * side + x] > smooth[top] { top = center + y * side + x }
-    }
-  }
-
-  peak = F64(smooth[top]) * peak_gain(smooth[top - 1], smooth[top], smooth[top + 1])
-    * peak_gain(smooth[top - side], smooth[top], smooth[top + side])
-  floor = whole(0.125 * peak)
+  floor = whole(0.125 * peak_near(smooth, side, center, radius))
   if F64(floor) <= 24.0 * noise { return none }
 
   var sums = Moments {}
@@ -225,6 +223,102 @@ fn shape_in(light: [Int], side: Int, radius: Int, noise: F64) -> Shape? {
 
   if flux <= 0 { return none }
   Shape { x: ellipse.x, y: ellipse.y, width: fwhm(ellipse.minor), length, flux: F64(flux) }
+}
+
+fn peak_near(smooth: [Int], side: Int, center: Int, radius: Int) -> F64 {
+  var top = center
+  for y in -radius..=radius {
+    for x in -radius..=radius {
+      if smooth[center + y * side + x] > smooth[top] { top = center + y * side + x }
+    }
+  }
+
+  F64(smooth[top]) * peak_gain(smooth[top - 1], smooth[top], smooth[top + 1])
+    * peak_gain(smooth[top - side], smooth[top], smooth[top + side])
+}
+
+// `centers` are those of the measured stars. This looks at all of them, and tries every offset.
+pub fn jump_of(picture: Picture, centers: [Point], radius: Int, noise: F64, zero: u16) -> Int? {
+  is_clipped = 10 * black_pixels_of(picture, zero) > picture.pixels.size
+  stars = centers.map(center => {
+    second_images(picture, center, radius, if is_clipped { none } else { some(noise) })
+  })
+
+  if stars.count(images => not images.is_empty()) < 3 { return none }
+  var jumps = List<(Int, Int)>()
+  for y in -52..=52 {
+    for x in -52..=52 {
+      distances = stars.filter_map(images => {
+        images
+          .filter_map(((at, apart)) => {
+            if (at.x - x).pow(2) + (at.y - y).pow(2) <= 4 { apart } else { none }
+          })
+          .min()
+      })
+
+      if distances.size >= 3 and 2 * distances.size > stars.size {
+        jumps.push((-distances.size, median(distances)))
+      }
+    }
+  }
+
+  (try jumps.min()).1
+}
+
+// Returns each one's offset and distance, in whole pixels.
+fn second_images(picture: Picture, at: Point, radius: Int, noise: F64?) -> List<(Point, Int)> {
+  (left, top) = (max(at.x - 60, 0), max(at.y - 60, 0))
+  (side, height) = (min(at.x + 61, picture.width) - left, min(at.y + 61, picture.height) - top)
+  pixels = List.filled_by(side * height, i => picture.at(left + i % side, top + i / side))
+  smooth = blurred(blurred(light_in(pixels, side), 1), side)
+  var peaks = List<(Int, F64)>()
+  for i in side..smooth.size - side {
+    if not (0 < i % side < side - 1) or smooth[i] <= 0 { continue }
+    if [-side, -1, 1, side].any(step => smooth[i + step] > smooth[i]) { continue }
+    peaks.push((i, peak_near(smooth, side, i, 0)))
+  }
+
+  twentieth = peaks.map(peak => peak.1).sorted_by(peak => -peak).get(19) else 0.0
+  floor = max(
+    peak_near(smooth, side, (at.y - top) * side + at.x - left, radius) / 8.0,
+    noise.map(known => 24.0 * known) else (2.0 * twentieth),
+  )
+
+  images = peaks.filter(peak => peak.1 > floor).filter_map(peak => image_of(smooth, side, peak.0))
+  var found = List<(Point, Int)>()
+  for (x, y) in images {
+    if max((whole(x) + left - at.x).abs(), (whole(y) + top - at.y).abs()) > radius { continue }
+    for other in images {
+      (dx, dy) = (other.0 - x, other.1 - y)
+      apart = whole(dx.hypot(dy))
+      if radius < apart <= 50 { found.push((Point { x: whole(dx), y: whole(dy) }, apart)) }
+    }
+  }
+
+  found
+}
+
+// Returns the middle of all that's joined to a peak above half of its height.
+fn image_of(smooth: [Int], side: Int, peak: Int) -> (F64, F64)? {
+  half = smooth[peak] / 2
+  var joined: List<Int> = [peak], seen = Set.of([peak]), done = 0
+  while joined.get(done) is some(i) {
+    if not (2 <= i % side < side - 2 and 2 <= i / side < smooth.size / side - 2) { return none }
+    if (smooth[i], -i) > (smooth[peak], -peak) { return none }
+    done += 1
+    for step in [-side, -1, 1, side] {
+      if smooth[i + step] > half and not seen.has(i + step) {
+        seen.add(i + step)
+        joined.push(i + step)
+      }
+    }
+  }
+
+  total = F64(joined.sum(i => smooth[i] - half))
+  (
+    F64(joined.sum(i => (smooth[i] - half) * (i % side))) / total,
+    F64(joined.sum(i => (smooth[i] - half) * (i / side))) / total,
+  )
 }
 
 // The variances along the axes are the eigenvalues of the covariance matrix.

@@ -120,12 +120,13 @@ pub data Scene { picture: Picture, marks: List<Point>, radius: Int, search: Int 
 
 fn one_of<T: Copy>(edit rng: random.Rng, choices: [T]) -> T { choices[rng.below(choices.size)] }
 
-// Draws any kind of frame: clear or cloudy, upright or flipped, mono or color, with stars that are
-// trailed, saturated, unmarked, absent or off the edge.
+// Draws any kind of frame: clear or cloudy, upright or flipped, mono or color, clipped at 0 or
+// not, with stars that are trailed, doubled, saturated, unmarked, absent or off the edge.
 pub fn any_scene(seed: Int) -> Scene {
   var rng = random.new(seed)
   (width, height) = (1 + rng.below(110), 1 + rng.below(110))
-  (noise, level) = (one_of(edit rng, [0.0, 0.6, 4.0, 20.0]), one_of(edit rng, [90.0, 33_000.0]))
+  noise = one_of(edit rng, [0.0, 0.6, 4.0, 20.0])
+  level = one_of(edit rng, [90.0, 90.0, 33_000.0, 33_000.0, -5.0])
   (slope, tint) = (one_of(edit rng, [0.0, 0.0, 1.5]), one_of(edit rng, [0.0, 60.0]))
   var picture = flat(width, height, 0)
   for i, edit pixel in picture.pixels {
@@ -139,6 +140,7 @@ pub fn any_scene(seed: Int) -> Scene {
   (is_flipped, share_seen) = (rng.chance(0.5), one_of(edit rng, [1.0, 1.0, 0.8, 0.5, 0.0]))
   (length, angle) = (one_of(edit rng, [2.5, 2.5, 4.0, 9.0]), 3.0 * rng.float())
   marked = one_of(edit rng, [1, 2, 3, 5, 14])
+  (jump, second_share) = (5.0 + 30.0 * rng.float(), one_of(edit rng, [0.0, 0.0, 0.13, 0.6]))
   var marks = List<Point>()
   for i in 0..marked + rng.below(6) {
     mark = Point { x: rng.below(width + 3), y: rng.below(height + 3) }
@@ -146,14 +148,19 @@ pub fn any_scene(seed: Int) -> Scene {
     if not rng.chance(share_seen) { continue }
 
     (x, y) = if is_flipped { (width - 1 - mark.x, height - 1 - mark.y) } else { (mark.x, mark.y) }
-    picture.add_star(Spot {
+    spot = Spot {
       x: F64(x + dx) + 2.0 * rng.float() - 1.0,
       y: F64(y + dy) + 2.0 * rng.float() - 1.0,
       flux: one_of(edit rng, [900.0, 20_000.0, 60_000.0, 2e6]),
       width: 2.5,
       length,
       angle,
-    })
+    }
+
+    picture.add_star(spot)
+    if second_share > 0.0 {
+      picture.add_star(spot.moved(jump, 2.0 * angle, second_share))
+    }
   }
 
   for _ in 0..rng.below(8) {

@@ -29,3 +29,16 @@ for limit, expected in [(1.05, 2), (1.3, 4), (2, 6), (3, 7), (50, 8)]:
     kept = [row for row in rows if row["kept"] == "yes"]
     assert kept == rows[:expected], (limit, [(row["elongation"], row["reason"]) for row in rows])
     assert all(float(row["elongation"]) <= limit for row in kept)
+
+# A jump is found among real stars with wings, in a field that's crowded enough to hide one.
+weathers = [
+    sky.Weather(),
+    sky.Weather("doubled stars (22 pixels apart)", jump=(22, 0)),
+    sky.Weather("doubled stars (50 pixels apart)", jump=(-30, 40), is_flipped=True),
+    sky.Weather("doubled stars (31 pixels apart)", jump=(7, -30), transparency=0.5),
+    sky.Weather(is_flipped=True),
+]
+for is_color in (False, True):
+    camera = sky.Camera(801, 603, is_color, others=600)
+    paths = [path for path, _ in sky.write_night("jumps", camera, weathers)]
+    sky.check_verdicts(sky.cull("jumps", paths), weathers)

@@ -24,6 +24,7 @@ class Weather:
     fwhm: float = 3.0
     trail: float = 0.0  # how far the stars slid, in pixels
     ring: float = 0.0  # the radius of a reflector's out-of-focus ring
+    jump: tuple = ()  # how far the mount jumped, in x and y, for the last quarter of the time
     transparency: float = 1.0
     noise: float = 1.0
     is_flipped: bool = False
@@ -92,6 +93,11 @@ class Camera:
             pixels += self.sky_row(y, weather.noise)
 
         stamp = star_stamp(weather, self.rng)
+        if weather.jump:
+            jump_x, jump_y = weather.jump
+            stamp = sorted([(x, y, 0.75 * share) for x, y, share in stamp]
+                           + [(x + jump_x, y + jump_y, 0.25 * share) for x, y, share in stamp],
+                           key=lambda pixel: -pixel[2])
         dither_x, dither_y = (self.rng.uniform(-self.dither, self.dither) for _ in range(2))
         for x, y, flux in self.marked + self.others:
             if weather.is_flipped:
