@@ -2,6 +2,10 @@
 
 ## Open questions about the spec
 
+- **Should a black frame's stars count toward the best width and light?** They do, as the ticket
+  asks. But its noise reads too low, so under cloud the bumps of its sky are measured as stars. It
+  then lists poor focus or trailing before its black pixels, and the timeline files it there. Those
+  wide "stars" can also loosen the best width a little.
 - **Should a turned field be followed?** It isn't. On a frame 3,000 pixels wide, a turn of 1 degree
   loses the stars, so most of an alt-azimuth mount's night is rejected as "cloud or lost stars".
 
@@ -10,7 +14,7 @@
 1. No frame beyond my elongation limit is kept.
 2. A saturated star never counts toward a frame's width, elongation or sharpness.
 3. Every frame that I name is either kept or rejected, and a rejected one has a true reason.
-4. A frame that's within all of my limits is kept.
+4. A frame that's within all of my limits, and whose stars aren't doubled, is kept.
 5. Pixel sums and saturation counts are exactly what a plain loop gives.
 6. The usable time is the exposure time of the kept frames, no more and no less.
 7. My files are never changed.
@@ -39,10 +43,12 @@
   least 3, or no star is found.
 - Marks that round to the same pixel are one mark. A list of one or two is refused with "mark at
   least 3 stars", and an empty one with "no star is marked".
-- A frame whose stars are longer than `--radius` is rejected, since their elongation can't be trusted.
+- A frame whose stars are longer than `--radius` is rejected, since their elongation can't be
+  trusted.
 - A frame's stars are doubled if more than half of the measured ones, and at least three, have a
   second image within 2 pixels of one offset. Offsets and distances are rounded to whole pixels
-  first. The image has to be farther than the radius, and at most 50 pixels away, in a straight line.
+  first. The image has to be farther than the radius, and at most 50 pixels away, in a straight
+  line.
 - A second image's peak has to be over an eighth of its star's. It's separate if the light between
   them falls to half of the fainter peak, so a long trail isn't doubled.
 - A second image has to stand out of the noise. If over a tenth of a frame is black, its noise can't
@@ -53,6 +59,7 @@
 - A frame's black pixels are those at 0 ADU, blank borders included. It has none if any pixel is
   lower. Past `--max-black`, its noise is printed but compared with nothing, and its stars still
   count toward the best width and light.
+- A partly blank frame that's within `--max-black` is judged by the rest of it.
 - A frame that's exactly at a limit is kept. Elongation is rounded up to a hundredth first, and of
   two middle stars the worse is the median.
 - A figure in a reason gets more decimal places if it would read the same as its limit, and so does
