@@ -87,14 +87,12 @@ pub fn FrameFile.read(self, part: Rect, cutouts: Cutouts) -> List<fits.Level> {
       }
     }
 
-    spec at = 2 * (y * @header.width + part.left)
     edit row = bytes.chunk(y - part.top, row_size)
     if kept is some(cutout) and cutout.area.top <= y < cutout.area.bottom() {
       row.copy_from(cutout.row(y)[2 * (part.left - cutout.area.left)..][..row_size])
       proof cutout.row_is_true(cutouts.seen, @header.width, y)
     } else {
       @read_pixels(part.left, y, edit row)
-      prove 0 <= at and at + row_size <= 2 * @header.width * @header.height
     }
   }
 

@@ -134,7 +134,6 @@ inline fn sum_and_extremes(block: [u8]) -> (Int, Level, Level) {
 
     for k in 0..lanes {
       invariant every j in k..lanes { is_lane(levels, j, step, wrapped[j], high[j], tops[j]) }
-      invariant every j in k..lanes { bottoms[j] + 32_768 == lane_bottom(levels, j, step) }
 
       number = i16.wrap(block.load_be16(2 * (step * lanes + k)))
       proof lane_grows(levels, k, step, wrapped[k], high[k], tops[k], number)

@@ -50,6 +50,8 @@ spec fn is_lane(levels: [Int], k: Int, steps: Int, wrapped: i16, high: i16, top:
     and top + 32_768 == lane_top(levels, k, steps)
 }
 
+// The prover can do without the next two, but they show why: a step keeps what a lane holds, and
+// its true sum can be had from that.
 proof fn lane_grows(
   levels: [Int],
   k: Int,
