@@ -2,12 +2,11 @@
 
 ## Open questions about the spec
 
-- **Should a black frame's stars count toward the best width and light?** They do, as the ticket
-  asks. But its noise reads too low, so under cloud the bumps of its sky are measured as stars. It
-  then lists poor focus or trailing before its black pixels, and the timeline files it there. Those
-  wide "stars" can also loosen the best width a little.
-- **Should a turned field be followed?** It isn't. On a frame 3,000 pixels wide, a turn of 1 degree
-  loses the stars, so most of an alt-azimuth mount's night is rejected as "cloud or lost stars".
+- **Is a star's "peak" its pixel's value, or its height above the sky?** Stars are ranked by the
+  value, as a viewer shows it, so under a strong gradient the bright side is favored. The eighth
+  that a neighbor may reach is measured from the sky.
+- **Should a star that's too faint to be shown count as a neighbor?** It does, since it would spoil
+  the measurement just as much. A galaxy doesn't, since the ticket says that it's no star.
 
 ## Rules that must always hold
 
@@ -21,12 +20,17 @@
 8. A kept frame's weight is above 0 and at most 1, and the best one through each filter has 1.
 9. No frame beyond my limit of black pixels is kept, and its noise never changes another frame's
    verdict or weight.
+10. If any frame is readable, a run without marks prints exactly what `--stars` prints with the list
+    from `--list-stars`, given the same frames and limits.
+11. Every chosen star is fit in the frame that the list names.
+12. The choice doesn't depend on the order in which I name the files.
 
 ## Other rules that a user would notice
 
 - A frame is a FITS file with one plane of 16-bit pixels, mono or raw color. Any other file is
   rejected with a reason, even a frame that's been calibrated to floats.
-- The user marks the stars once, in a text file, and the program follows them from frame to frame.
+- Each filter's stars are chosen or marked once, and the program follows them from frame to frame.
+- A turned field isn't followed. On a frame 3,000 pixels wide, a turn of 1 degree loses the stars.
 - The program picks frames and weights for a stacking program, and doesn't combine the picture.
 - A frame's elongation is the median over its unsaturated marked stars, so that one double star or
   one bad corner doesn't reject it. Single stars of a kept frame may be past the limit.
@@ -41,8 +45,27 @@
   plus 4 of the frame's edge.
 - Up to 12 marks, spread through the list, locate the field. Half of them have to be seen, and at
   least 3, or no star is found.
-- Marks that round to the same pixel are one mark. A list of one or two is refused with "mark at
-  least 3 stars", and an empty one with "no star is marked".
+- Marks that round to the same pixel are one mark. One or two, in a section or before the first, are
+  refused with "mark at least 3 stars", even if no frame needs them. A file with no mark and no
+  section is refused with "no star is marked".
+- A section's name is the filter's, case and all. It ends at the first `]` that's followed by
+  nothing or by a comment. An empty section doesn't fall back on the marks before the first.
+- In the list, a control character in a name is written as `\x0a` is. So are a `#` after a `]`, and a
+  `\` before an `x`, in a filter's name.
+- A star's peak is its brightest pixel that isn't hot, and its sky is that of the peak's color, in
+  the 4 pixels beyond the radius. A peak within 2 pixels of the frame's edge isn't seen.
+- A pixel is hot if it's 6 times as high as all within 2 pixels along its row, or along its column.
+- A galaxy is wider than the radius, or over twice as wide as the median of the frame's stars that
+  aren't. Width is along the short axis, at half of the height. Nothing saturated is a galaxy.
+- Two peaks are one star unless the light between falls to half of the fainter. So a trail or a ring
+  counts once. One that runs over 60 pixels from its peak (or 3 times the radius, if that's more),
+  as a satellite's does, is no star.
+- A neighbor's distance is a straight line between the brightest pixels. A fit star's pixel is
+  wholly outside the outer tenth.
+- In the choice, a frame is doubled if its 30 highest fit stars show a jump, leaving out those that
+  are the second images. It's also doubled if the report would call it so with the chosen marks.
+- The 30 frames that are tried include a filter's first and last. A file that's named by several
+  paths goes by the first of them in byte order.
 - A frame whose stars are longer than `--radius` is rejected, since their elongation can't be
   trusted.
 - A frame's stars are doubled if more than half of the measured ones, and at least three, have a
@@ -57,8 +80,9 @@
   that more stars show, or else the shorter.
 - A frame with more than half of its pixels saturated is rejected for a bright sky.
 - A frame's black pixels are those at 0 ADU, blank borders included. It has none if any pixel is
-  lower. Past `--max-black`, its noise is printed but compared with nothing, and its stars still
-  count toward the best width and light.
+  lower. Past `--max-black`, its noise is printed but compared with nothing. It has no say in the
+  best width or light, unless only such frames through its filter have a width. It has no
+  transparency if no frame with a say recorded any of its measured stars.
 - A partly blank frame that's within `--max-black` is judged by the rest of it.
 - A frame that's exactly at a limit is kept. Elongation is rounded up to a hundredth first, and of
   two middle stars the worse is the median.
@@ -75,7 +99,7 @@
 - A file that's named twice, by any path, is judged once. A name with no file is listed each time.
   A copy of a frame counts again.
 - A frame with several faults lists them all, and the timeline files it under the first. The order
-  is too few stars, focus, trailing, doubled stars, large stars, haze, bright sky, black pixels. But
+  is no marks or too few stars, focus, trailing, doubled stars, large stars, haze, bright sky, black pixels. But
   a frame that's mostly saturated lists only that, stars that are doubled or longer than `--radius`
   don't show haze, and their length is only listed if neither focus nor trailing is.
 - A pause of over 15 minutes starts a new line of the timeline. Times are in UTC.
