@@ -215,7 +215,7 @@ fn score(exposure: Exposure, standard: Standard) -> Scores {
   Scores {
     stars: exposure.stars.sharpness.map(shape => Stars {
       sharpness: shape,
-      transparency: standard.transparency(exposure) else panic("a measured star has a flux"),
+      transparency: standard.transparency(exposure),
       standard_width: standard.width else panic("this frame has a width"),
       jump: exposure.jump,
     }),
@@ -235,6 +235,7 @@ type Worth = F64 where 1e-50 <= it <= 1e50
 // gives the deepest stack, once they've been scaled to the same brightness.
 fn worth(exposure: Exposure, scores: Scores) -> Worth {
   stars = scores.stars else panic("a kept frame has stars")
-  signal_to_noise = stars.transparency * exposure.duration.float_seconds() / exposure.noise
+  transparency = stars.transparency else panic("a kept frame has a say in the best light")
+  signal_to_noise = transparency * exposure.duration.float_seconds() / exposure.noise
   signal_to_noise * signal_to_noise * stars.sharpness.score()
 }

@@ -88,6 +88,30 @@ test "a black frame's noise changes no verdict or weight" (draws: List<(Draw, u1
     == judge_night(exposures, usual_limits).map(frame => frame.verdict)
 }
 
+test "beside a sound frame, a black frame's stars change no other verdict" (draws: List<Draw>) {
+  exposures =
+    [exposure_under(), exposure_under(Sky { filter: "R" })] + draws.map(draw => exposure_from(draw))
+  sound = exposures.filter(exposure => exposure.black_pixels <= 10)
+  expect judge_night(exposures, usual_limits)
+      .filter(frame => frame.exposure.black_pixels <= 10)
+      .map(frame => (frame.scores, frame.verdict))
+    == judge_night(sound, usual_limits).map(frame => (frame.scores, frame.verdict))
+}
+
+test "a black frame whose stars no other frame found has no transparency" {
+  found =
+    List.filled(3, Star.measured(Shape { x: 0.0, y: 0.0, width: 2.0, length: 2.0, flux: 9.0 }))
+  lost = List.filled(3, Star.missing)
+  exposures = [
+    Exposure { ..exposure_under(), stars: Starfield(found + lost) },
+    Exposure { ..exposure_under(), stars: Starfield(lost + found), black_pixels: 50 },
+  ]
+
+  night = judge_night(exposures, usual_limits)
+  expect night.map(frame => frame.verdict) == [:kept(1.0), :rejected([:black_pixels(0.5, 0.1)])]
+  expect night[1].scores.stars is some(stars) and stars.transparency is none
+}
+
 test "a night of nothing but black frames says so of each" {
   night = judge_night(exposures_under(3, Sky { black_pixels: 100 }), usual_limits)
   expect night.all(frame => frame.verdict == :rejected([:black_pixels(1.0, 0.1)]))

@@ -19,8 +19,9 @@ pub data Limits {
 }
 
 // What a frame's stars show, and the width that the night's best frames have. `jump` is how many
-// pixels apart their two images are, if they're doubled.
-pub data Stars { sharpness: Sharpness, transparency: F64, standard_width: F64, jump: Int? }
+// pixels apart their two images are, if they're doubled. Only a black frame can lack a
+// `transparency`.
+pub data Stars { sharpness: Sharpness, transparency: F64?, standard_width: F64, jump: Int? }
 
 // `measured` and `saturated` count stars, and `stars` is none if too few were measured.
 // `noise_ratio` is none if too many pixels are black, since the noise then reads too low.
@@ -77,7 +78,7 @@ pub spec fn is_within(scores: Scores, limits: Limits) -> Bool {
     and (if limits.max_width is some(most) { stars.sharpness.width <= most } else { true })
     and stars.sharpness.length() <= F64(limits.radius)
     and stars.jump is none
-    and stars.transparency >= limits.min_transparency
+    and (if stars.transparency is some(share) { share >= limits.min_transparency } else { true })
     and (if scores.noise_ratio is some(ratio) { ratio <= limits.max_noise } else { true })
     and scores.black_share <= limits.max_black
     and not scores.is_overexposed
@@ -118,7 +119,8 @@ pub spec fn is_true_of(fault: Fault, scores: Scores, limits: Limits) -> Bool {
     }
     :haze(share, limit) => {
       scores.stars is some(stars)
-        and identical((share, limit), (stars.transparency, limits.min_transparency))
+        and stars.transparency is some(own)
+        and identical((share, limit), (own, limits.min_transparency))
         and not (share >= limit)
         and stars.jump is none
     }
@@ -146,7 +148,8 @@ pub spec fn are_all_listed(found: [Fault], scores: Scores, limits: Limits) -> Bo
   (width, elongation) = (stars.sharpness.width, stars.sharpness.elongation)
   is_soft = width > stars.standard_width * limits.max_blur
     or (limits.max_width is some(most) and width > most)
-  is_dim = stars.transparency < limits.min_transparency
+  is_dim = stars.transparency is some(share)
+    and share < limits.min_transparency
     and width * elongation <= F64(limits.radius)
     and stars.jump is none
   (not is_soft or found.any(fault => fault is :poor_focus(_, _)))
@@ -180,8 +183,10 @@ fn star_faults(stars: Stars, limits: Limits) -> List<Fault> {
     if not is_misshapen {
       faults.push(:large_stars(stars.sharpness.length(), limits.radius))
     }
-  } else if stars.jump is none and not (stars.transparency >= limits.min_transparency) {
-    faults.push(:haze(stars.transparency, limits.min_transparency))
+  } else if stars.jump is none
+      and stars.transparency is some(share)
+      and not (share >= limits.min_transparency) {
+    faults.push(:haze(share, limits.min_transparency))
   }
 
   faults

@@ -344,6 +344,29 @@ test "with --max-black 1, its noise counts like any other" with scenarios {
   )
 }
 
+const black_night = embed "cases/black/"
+
+test "a black frame's sharp, bright stars don't set the standard" with scenarios {
+  expect_report(
+    black_night,
+    "--radius 6 --search 4 a.fits b.fits black.fits",
+    """
+      Frame          Start  Stars  Width  Elong  Sharp  Transp  Noise  Weight  Verdict
+      a.fits      21:00:00    4/4   3.88   1.03    6.4    1.01    9.3    1.00  keep
+      b.fits      21:01:05    4/4   3.95   1.02    6.3    0.95   10.3    0.70  keep
+      black.fits  21:02:10    4/4   2.43   1.01   16.8    1.62   10.6       -  black pixels (share 0.17 > 0.1)
+
+      Date (UTC)  From      To        Frames  Usable so far  Condition
+      2027-01-06  21:00:00  21:02:05       2         2m 00s  usable        ##############################
+                  21:02:10  21:03:10       1         2m 00s  black pixels  ...............
+
+      Kept 2 of 3 frames. 2m 00s of 3m 00s is usable (66%).
+      Lost 1m 00s (1 frame) to black pixels.
+
+      """,
+  )
+}
+
 const tenth_night = embed "cases/tenth/"
 
 test "a frame with exactly a tenth of its pixels black is kept" with scenarios {

@@ -22,16 +22,35 @@ pub type Standard {
 pub fn Standard.new(exposures: [Exposure], max_black: F64) -> Standard {
   require exposures.size > 0
 
-  widths = exposures.filter_map(exposure => exposure.stars.sharpness?.width)
+  setters = standard_setters(exposures, max_black)
+  widths = setters.filter_map(i => exposures[i].stars.sharpness?.width)
   flux_rates = List.filled_by(exposures[0].stars.marked(), mark => {
-    quantile(exposures.filter_map(exposure => flux_rate(exposure, mark)), 1.0 - best_share)
+    quantile(setters.filter_map(i => flux_rate(exposures[i], mark)), 1.0 - best_share)
   })
 
   noise_rates = best_by_length(noises_of(exposures, flux_rates, max_black))
   Standard { width: quantile(widths, best_share), flux_rates, max_black, noise_rates }
 }
 
-// The share of their best light that the frame's measured stars have, or none if it has none.
+// Returns the positions of the frames that have a say in the best width and light. The bumps of a
+// clipped sky can pass for stars, so a black frame only counts if no other has a width.
+fn standard_setters(exposures: [Exposure], max_black: F64) -> List<Int> {
+  claim every i in 0..exposures.size {
+    result.has(i)
+      == (exposures[i].black_share() <= max_black or every other in exposures {
+        other.stars.sharpness is none or not (other.black_share() <= max_black)
+      })
+  }
+
+  has_sound_width =
+    exposures.any(one => one.black_share() <= max_black and one.stars.sharpness is not none)
+  List
+    .filled_by(exposures.size, i => i)
+    .filter(i => exposures[i].black_share() <= max_black or not has_sound_width)
+}
+
+// The share of their best light that the frame's measured stars have. It's none if there are none,
+// or if only black frames that have no say recorded them.
 pub fn Standard.transparency(self, exposure: Exposure) -> F64? {
   transparency_by(@flux_rates, exposure)
 }

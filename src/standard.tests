@@ -82,13 +82,20 @@ test "a night with no stars has no standard width" {
   expect standard_of(exposures_under(3, Sky { flux: 0.0 })).width is none
 }
 
-test "a black frame has no say in the best noise, clear night or not, but its stars count" {
+test "a black frame has no say in the best noise, clear night or not" {
   (flux, black) = (each(0.0, 500.0, 1000.0), Sky { width: 1.0, noise: 0.3, black_pixels: 11 })
   standard = standard_of(exposures_under(2, Sky { flux }) + exposures_under(2, black))
   expect standard.noise_ratio(exposure_under(Sky { flux })) == 1.0
   expect standard.noise_ratio(exposure_under(black)) is none
-  expect standard.width == 1.0
-  expect standard.transparency(exposure_under(hazy)) == 0.5
+}
+
+test "nor in the best width or light, unless only black frames have a width" {
+  black = exposures_under(2, Sky { width: 1.0, flux: 2000.0, black_pixels: 11 })
+  beside_sound = standard_of(black + exposures_under(1, Sky { black_pixels: 10 }))
+  expect beside_sound.width == 2.0 and beside_sound.transparency(black[0]) == 2.0
+
+  beside_cloud = standard_of(black + exposures_under(each(0, 2), Sky { flux: 0.0 }))
+  expect beside_cloud.width == 1.0 and beside_cloud.transparency(black[0]) == 1.0
 }
 
 // Some of these are exactly 1.25 times another, and some are just over that.
