@@ -37,6 +37,7 @@ pub data Scores {
 
 pub type Fault =
   | overexposed
+  | no_marks
   | few_stars(found: Int, marked: Int)
   | saturated_stars(saturated: Int, marked: Int)
   | poor_focus(width: F64, limit: F64)
@@ -90,6 +91,7 @@ pub spec fn is_true_of(fault: Fault, scores: Scores, limits: Limits) -> Bool {
   seen = scores.measured + scores.saturated
   match fault {
     :overexposed => scores.is_overexposed
+    :no_marks => scores.stars is none and scores.marked == 0
     :few_stars(found, marked) => {
       scores.stars is none and found == seen and marked == scores.marked and seen < min(marked, 3)
     }
@@ -98,6 +100,7 @@ pub spec fn is_true_of(fault: Fault, scores: Scores, limits: Limits) -> Bool {
         and count == scores.saturated
         and marked == scores.marked
         and seen >= min(marked, 3)
+        and marked != 0
     }
     :poor_focus(width, limit) => {
       scores.stars is some(stars)
@@ -143,8 +146,8 @@ pub spec fn are_all_listed(found: [Fault], scores: Scores, limits: Limits) -> Bo
   if is_noisy and not found.any(fault => fault is :bright_sky(_, _)) { return false }
   if is_black and not found.any(fault => fault is :black_pixels(_, _)) { return false }
 
-  stars =
-    scores.stars else return found.any(fault => fault is :few_stars(_, _) | :saturated_stars(_, _))
+  stars = scores.stars
+    else return found.any(fault => fault is :no_marks | :few_stars(_, _) | :saturated_stars(_, _))
   (width, elongation) = (stars.sharpness.width, stars.sharpness.elongation)
   is_soft = width > stars.standard_width * limits.max_blur
     or (limits.max_width is some(most) and width > most)
@@ -193,6 +196,8 @@ fn star_faults(stars: Stars, limits: Limits) -> List<Fault> {
 }
 
 fn lack_of_stars(scores: Scores) -> Fault {
+  if scores.marked == 0 { return :no_marks }
+
   found = scores.measured + scores.saturated
   if found >= sharpness.stars_needed(scores.marked) {
     :saturated_stars(scores.saturated, scores.marked)
@@ -203,6 +208,7 @@ fn lack_of_stars(scores: Scores) -> Fault {
 
 pub table Condition | label: Str {
   usable            | "usable"
+  no_marks          | "lack of stars"
   few_stars         | "cloud or lost stars"
   saturated_stars   | "saturated stars"
   poor_focus        | "poor focus"
@@ -219,6 +225,7 @@ pub fn Fault.condition(self) -> Condition {
 
   match self {
     :overexposed | :bright_sky(_, _) => :bright_sky
+    :no_marks => :no_marks
     :few_stars(_, _) => :few_stars
     :saturated_stars(_, _) => :saturated_stars
     :poor_focus(_, _) => :poor_focus
@@ -235,6 +242,7 @@ pub fn Fault.reason(self) -> Text {
 
   evidence = match self {
     :overexposed => "most pixels are saturated"
+    :no_marks => "none chosen or marked"
     :few_stars(found, marked) => "found {found} of {marked}"
     :saturated_stars(count, marked) => "{count} of {marked}, so mark fainter ones"
     :poor_focus(width, limit) => {

@@ -116,3 +116,12 @@ test "says why there were too few stars" {
   expect reasons(Scores { ..blank, is_overexposed: true })
     == "bright sky (most pixels are saturated)"
 }
+
+test "a frame with no marks lacks stars, in place of cloud" {
+  unmarked = Scores { ..scores_of(), stars: none, marked: 0, measured: 0 }
+  expect reasons(unmarked) == "lack of stars (none chosen or marked)"
+  expect reasons(Scores { ..unmarked, noise_ratio: none, black_share: 0.62 })
+    == "lack of stars (none chosen or marked); black pixels (share 0.62 > 0.1)"
+  expect reasons(Scores { ..unmarked, is_overexposed: true })
+    == "bright sky (most pixels are saturated)"
+}
