@@ -5,7 +5,7 @@ import ./drift
 import ./fits { Level }
 import ./frame_file { FrameFile }
 import ./image
-import ./marks { Point }
+import ./marks { Marks, Point }
 import ./patch { Patch, Radius }
 import ./rect { Rect }
 import ./rows { Rows }
@@ -15,7 +15,7 @@ import ./starfield { Starfield }
 import ./survey { Survey }
 
 // `saturation` is in ADU, and overrides whatever a frame says.
-pub data Settings { marks: List<Point>, radius: Radius, search: drift.Search, saturation: u16? }
+pub data Settings { radius: Radius, search: drift.Search, saturation: u16? }
 
 pub data Exposure {
   name: Text,
@@ -35,7 +35,7 @@ pub data Exposure {
 
 pub fn Exposure.black_share(self) -> F64 { F64(@black_pixels) / F64(@pixels) }
 
-pub fn measure(path: Path, name: Str, settings: Settings) -> Exposure {
+pub fn measure(path: Path, name: Str, marked: Marks, settings: Settings) -> Exposure {
   // If nothing changes the file meanwhile, its totals and its stars come from its own pixels.
   claim never uses files except [files.read]
   claim frame_file.open.calls.size == 1
@@ -49,12 +49,12 @@ pub fn measure(path: Path, name: Str, settings: Settings) -> Exposure {
   }
 
   claim if succeeds {
-    result.name == name and result.stars.stars.size == settings.marks.size
+    result.name == name and result.stars.stars.size == marked.for_filter(result.filter).size
   }
 
   frame = frame_file.open(path)
   header = frame.header
-  found = examine(frame, settings, rows.usual_band_bytes)
+  found = examine(frame, marked.for_filter(header.filter), settings, rows.usual_band_bytes)
   exposure = Exposure {
     name,
     start: header.start,
@@ -88,7 +88,7 @@ data Findings {
 
 // Reading the file takes most of the time, so all that's needed is taken from one sweep of it.
 // `band_bytes` is about how much to read at a time, and changes no answer.
-fn examine(frame: FrameFile, settings: Settings, band_bytes: Int) -> Findings {
+fn examine(frame: FrameFile, points: [Point], settings: Settings, band_bytes: Int) -> Findings {
   claim every contents: List<u8> {
     if succeeds and frame.holds(contents) {
       are_totals_of(
@@ -103,14 +103,14 @@ fn examine(frame: FrameFile, settings: Settings, band_bytes: Int) -> Findings {
     }
   }
 
-  claim if succeeds { result.stars.size == settings.marks.size }
+  claim if succeeds { result.stars.size == points.size }
 
   (header, bounds) = (frame.header, frame.bounds())
   var survey = Survey(header.zero, settings.saturation, header.saturation), gaps = Gaps()
-  var tracker = drift.Tracker(settings.marks, bounds, settings.search)
-  var kept = Cutouts(bounds, settings.radius + patch.border, settings.marks.size)
-  by_row = settings.marks.sorted_by(mark => mark.y)
-  var wide = Cutouts(bounds, doubles.reach, settings.marks.size, room: 2 * cutouts.max_bytes)
+  var tracker = drift.Tracker(points, bounds, settings.search)
+  var kept = Cutouts(bounds, settings.radius + patch.border, points.size)
+  by_row = points.sorted_by(mark => mark.y)
+  var wide = Cutouts(bounds, doubles.reach, points.size, room: 2 * cutouts.max_bytes)
   var latest = Rows(header.width, header.height, band_bytes)
   loop {
     invariant latest.is_intact() and latest.width == header.width and latest.height == header.height
@@ -129,7 +129,7 @@ fn examine(frame: FrameFile, settings: Settings, band_bytes: Int) -> Findings {
     gaps.add(latest)
     tracker.add(latest)
     guess = tracker.hunch.drift
-    kept.add(latest, settings.marks, guess)
+    kept.add(latest, points, guess)
     wide.add(latest, doubles.watched(by_row, guess, settings.radius), guess)
   }
 
@@ -141,10 +141,10 @@ fn examine(frame: FrameFile, settings: Settings, band_bytes: Int) -> Findings {
     else sky_noise.from_all_gaps(header.height, y => frame.read_row(y))
     else fail fits.Problem.too_small
 
-  var stars = List.filled(settings.marks.size, Star.missing), centers = List<Point>()
+  var stars = List.filled(points.size, Star.missing), centers = List<Point>()
   if tracker.follow(noise, part => frame.read(part, kept)) is some(moved) {
-    for i, mark in settings.marks {
-      invariant stars.size == settings.marks.size
+    for i, mark in points {
+      invariant stars.size == points.size
       invariant every contents: List<u8> {
         if frame.holds(contents) {
           every one in stars { is_star_of(frame, contents, settings, noise, one) }

@@ -6,10 +6,11 @@ with Fs, Disk, FileInfo, FileControl = FakeDisk.new()
 
 fn measure_file(file: [u8], saturation: u16? = none) -> Findings {
   Fs.files["a.fits"] = file
-  stars = marks.parse(synthetic.marks_text)
+  marked = marks.parse(synthetic.marks_text)
   examine(
     frame_file.open("a.fits"),
-    Settings { marks: stars, radius: 10, search: 15, saturation },
+    marked.for_filter(""),
+    Settings { radius: 10, search: 15, saturation },
     rows.usual_band_bytes,
   )
 }
@@ -132,15 +133,20 @@ fn expect_plain_answers(seed: Int) {
   (picture, is_signed) = (scene.picture, seed % 3 == 0)
   saturation: u16? = if seed % 5 == 0 { 3000 } else { none }
   Fs.files["a.fits"] = picture.file(if is_signed { ["BZERO   = 0"] } else { ["BZERO   = 32768"] })
-  settings = Settings { marks: scene.marks, radius: scene.radius, search: scene.search, saturation }
+  settings = Settings { radius: scene.radius, search: scene.search, saturation }
   noise = plain.noise_of(picture) else {
-    expect measure("a.fits", "a", settings) fails fits.Problem.too_small
+    expect measure(
+      "a.fits",
+      "a",
+      marks.parse(synthetic.marks_text),
+      settings,
+    ) fails fits.Problem.too_small
     return
   }
 
   zero: u16 = if is_signed { 32_768 } else { 0 }
   level = plain.saturation_of(picture, zero, saturation)
-  exposure = examine(frame_file.open("a.fits"), settings, band_bytes: seed % 7 * 2000)
+  exposure = examine(frame_file.open("a.fits"), scene.marks, settings, band_bytes: seed % 7 * 2000)
   expect exposure.noise == noise
   expect exposure.pixel_sum == picture.pixels.sum(pixel => Int(pixel) - zero)
   expect exposure.saturated_pixels == picture.pixels.count(pixel => pixel >= level)
@@ -179,8 +185,8 @@ test "a clear frame is read just once" {
   }
 
   Fs.files["a.fits"] = picture.file()
-  settings = Settings { marks: stars, radius: 8, search: 15, saturation: none }
-  expect kinds(examine(frame_file.open("a.fits"), settings, band_bytes: 32 * 2 * 160))
+  settings = Settings { radius: 8, search: 15, saturation: none }
+  expect kinds(examine(frame_file.open("a.fits"), stars, settings, band_bytes: 32 * 2 * 160))
     == "m".repeat(16)
 
   // That's the header, and each band of 32 rows.

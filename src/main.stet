@@ -18,7 +18,7 @@ type Adu = u16 where it > 0, "has to be from 1 to 65535"
 // Measures telescope exposures, and chooses which are worth stacking.
 data Options {
   frames: Frames,  // 16-bit FITS files
-  stars: cli.File,  // the marked stars, at least 3, with an x and a y on each line
+  stars: cli.File,  // the marked stars: an x and a y on each line, under any [FILTER]
   max_elongation: faults.Ratio = 1.3,  // a star's length over its width
   max_blur: faults.Ratio = 1.4,  // star width, over that of the night's best frames
   max_width: faults.Width?,  // star width (FWHM), whatever the night was like
@@ -59,26 +59,24 @@ fn Options.limits(self) -> faults.Limits {
 
 data BadMarks { message: Text }
 
-// Any star would match a lone mark, and any pair matches itself upside down.
-const min_marks = 3
-
-fn read_marks(file: cli.File) -> List<marks.Point> {
-  claim if succeeds {
-    result.size >= 3 and every mark in result { result.count(other => other == mark) == 1 }
-  }
-
-  points = marks.parse(io.read_text(file.path())) catch e {
+fn read_marks(file: cli.File) -> marks.Marks {
+  marked = marks.parse(io.read_text(file.path())) catch e {
     message = match e {
-      marks.InvalidLine(line) => "line {line.line_number} isn't an x and a y, counted from 1"
+      marks.Mistake(mistake) => mistake.message()
       io.Error(error) => "{error.reason}"
     }
 
     fail BadMarks { message }
   }
 
-  if points.is_empty() { fail BadMarks { message: "no star is marked" } }
-  if points.size < min_marks { fail BadMarks { message: "mark at least {min_marks} stars" } }
-  points
+  if marked.is_blank() { fail BadMarks { message: "no star is marked" } }
+  marked
+}
+
+// No frame is measured by one or two different marks.
+claim before exposure.examine(_, points, _, _) {
+  (points.size == 0 or points.size >= 3)
+    and every mark in points { points.count(other => other == mark) == 1 }
 }
 
 // No file is ever changed.
@@ -101,25 +99,18 @@ fn main() -> u8 {
       }
   }
 
-  // No frame is measured by fewer than three different marks.
-  claim before night.measure(_, settings) {
-    settings.marks.size >= 3
-      and every mark in settings.marks { settings.marks.count(other => other == mark) == 1 }
-  }
-
   options = cli.read<Options>("skycull") catch e { return cli.report(e) }
-  points = read_marks(options.stars) catch e {
+  marked = read_marks(options.stars) catch e {
     return io.report(2, "skycull: {options.stars}: {system.unquoted_line(e.message)}")
   }
 
   settings = exposure.Settings {
-    marks: points,
     radius: options.radius,
     search: options.search,
     saturation: options.saturation,
   }
 
-  measured = night.measure(night.without_repeats(options.frames), settings)
+  measured = night.measure(night.without_repeats(options.frames), marked, settings)
   frames = cull.judge_night(measured.exposures, options.limits())
   output = if options.csv {
     // A script has to get each file's own name, even one that isn't UTF-8.

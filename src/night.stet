@@ -4,6 +4,7 @@ import cores
 import io
 import ./exposure { Exposure, Settings }
 import ./fits
+import ./marks { Marks }
 
 pub data Unreadable { name: Text, problem: Text }
 
@@ -15,14 +16,14 @@ pub data Night { exposures: List<Exposure>, unreadable: List<Unreadable> }
 type Reading = measured(Exposure) | unreadable(Unreadable)
 
 // A file that can't be read doesn't stop the others.
-pub fn measure(files: [cli.File], settings: Settings) -> Night {
+pub fn measure(files: [cli.File], marked: Marks, settings: Settings) -> Night {
   claim result.exposures.size + result.unreadable.size == files.size
   claim every j in 0..result.exposures.size {
     every i in 0..j { result.exposures[i].start <= result.exposures[j].start }
   }
 
   var night = Night { exposures: [], unreadable: [] }
-  for reading in take cores.map(files, file => read(file, settings)) {
+  for reading in take cores.map(files, file => read(file, marked, settings)) {
     match take reading {
       :measured(exposure) => night.exposures.push(exposure)
       :unreadable(file) => night.unreadable.push(file)
@@ -33,8 +34,8 @@ pub fn measure(files: [cli.File], settings: Settings) -> Night {
   night
 }
 
-fn read(file: cli.File, settings: Settings) -> Reading {
-  measured = exposure.measure(file.path(), file.text(), settings) catch e {
+fn read(file: cli.File, marked: Marks, settings: Settings) -> Reading {
+  measured = exposure.measure(file.path(), file.text(), marked, settings) catch e {
     problem = match e {
       fits.Problem(problem) => problem.message()
       io.Error(error) => "{error.reason}"
