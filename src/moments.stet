@@ -10,6 +10,12 @@ pub type Light = i32
 // Sums of each pixel's weight, and of its weight times its offsets from the square's center.
 pub data Moments { total: Int = 0, x: Int = 0, y: Int = 0, xx: Int = 0, xy: Int = 0, yy: Int = 0 }
 
+// Adds one pixel, at these offsets.
+pub fn Moments.add(edit self, x: Int, y: Int, weight: Int) {
+  (@total, @x, @y) = (@total + weight, @x + weight * x, @y + weight * y)
+  (@xx, @xy, @yy) = (@xx + weight * x * x, @xy + weight * x * y, @yy + weight * y * y)
+}
+
 // The plain version of a moment: the sum of each pixel's weight times `term` of its offsets.
 spec fn plain_moment(
   light: [Light],

@@ -58,7 +58,7 @@ simd fn without_sky(levels: [Level], side: Int) -> List<Excess> {
 }
 
 // The mean of the middle half of one color's border pixels, which ignores a star in the border.
-fn sky_of(levels: [Level], side: Int, first_x: Int, first_y: Int) -> Level {
+pub fn sky_of(levels: [Level], side: Int, first_x: Int, first_y: Int) -> Level {
   // The border has four whole rows and four whole columns of this color's grid.
   (across, down) = ((side + 1 - first_x) / 2, (levels.size / side + 1 - first_y) / 2)
   var samples = List.filled(4 * (across + down - 4), u16(0))
@@ -79,7 +79,7 @@ fn sky_of(levels: [Level], side: Int, first_x: Int, first_y: Int) -> Level {
 
 // Optics spread even a sharp star over its neighbors, so a pixel that's this many times as bright
 // as all of them is a fault of the sensor.
-const hot_ratio = 6
+pub const hot_ratio = 6
 
 // Neighbors two pixels away count too, since under a narrow filter only one color may see a star.
 // The outer two pixels of the result mean nothing.

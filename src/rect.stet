@@ -25,3 +25,7 @@ pub fn Rect.overlap(self, other: Rect) -> Rect? {
 }
 
 pub fn Rect.contains(self, part: Rect) -> Bool { @overlap(part) == part }
+
+pub fn Rect.has(self, point: Point) -> Bool {
+  @left <= point.x < @right() and @top <= point.y < @bottom()
+}

@@ -26,12 +26,14 @@ const min_floor_sigmas = 4.0
 pub fn min_floor(noise: F64) -> F64 { min_floor_sigmas * patch.smoothed_noise_gain * noise }
 
 // How much of a Gaussian star's variance is left in the light above the floor.
-const variance_share = {
-  depth = -floor_share.ln()
-  1.0 - floor_share * depth * depth / 2.0 / (1.0 - floor_share * (1.0 + depth))
+const variance_share = variance_share_above(floor_share)
+
+pub fn variance_share_above(share: F64) -> F64 {
+  depth = -share.ln()
+  1.0 - share * depth * depth / 2.0 / (1.0 - share * (1.0 + depth))
 }
 
-const fwhm_per_sigma = (8.0 * (2.0).ln()).sqrt()
+pub const fwhm_per_sigma = (8.0 * (2.0).ln()).sqrt()
 
 // No star is recorded as smaller than one pixel, whose variance this is.
 const pixel_variance = 1.0 / 12.0

@@ -1,0 +1,235 @@
+// Finds the sources of light in a frame, which are its stars and its galaxies.
+//
+// A source is a peak, with all that's joined to it above half of its height once the light is
+// smoothed. None of that may outshine the peak, so a whole trail or a blurred ring is one source.
+import masks
+import ./canvas { Canvas }
+import ./fits { Level }
+import ./marks { Point }
+import ./moments { Moments }
+import ./patch { Radius }
+import ./rect { Rect }
+import ./star
+
+// `at` is its brightest pixel, which has this `level` and this `sky` under it. `width` is the FWHM
+// along its short axis, once it's smoothed.
+pub data Source { at: Point, level: Level, sky: Level, width: F64 }
+
+pub fn Source.height(self) -> Int { Int(@level) - Int(@sky) }
+
+// Whatever runs farther than this from its peak, as a satellite's trail does, isn't a source.
+fn max_length(radius: Radius) -> Int { max(60, 3 * radius) }
+
+// A pixel is told from a hot one by those this near, so a peak can't be nearer to the edge.
+const margin = 2
+
+// How far from a peak its pixels are needed.
+pub fn reach(radius: Radius) -> Int { max_length(radius) + margin + 1 }
+
+// A source's peak is at least `least` above the sky. `is_joined` is scratch space for one source.
+pub type Finder { radius: Radius, noise: F64, least: Int, is_joined: List<Bool> }
+
+pub fn Finder.new(radius: Radius, noise: F64, least: Int) -> Finder {
+  Finder { radius, noise, least, is_joined: List.filled((2 * reach(radius) + 1).pow(2), false) }
+}
+
+// Returns the sources that peak in `part`, by y and then x. The canvas has to hold all of the frame
+// that's within reach of that. One that's too small for a patch has none.
+pub fn Finder.find(edit self, pixels: Canvas, part: Rect) -> List<Source> {
+  var found = List<Source>(), peaks = List<Int>()
+  if min(pixels.area.width, pixels.area.height) < patch.side_for(@radius) { return found }
+
+  inner = part.overlap(within_margin(pixels.area)) else return found
+  rough = Rough { apart: (@radius + 2) / 2 * 2, least: @least * 3 / 4 }
+  for y in inner.top..inner.bottom() {
+    peaks.clear()
+    rough.scan(pixels, y, inner.left, inner.right(), edit peaks)
+    for x in peaks {
+      at = Point { x, y }
+      if rough.may_be_peak(pixels, at) and @source_at(pixels, at) is some(one) { found.push(one) }
+    }
+  }
+
+  found
+}
+
+fn within_margin(area: Rect) -> Rect {
+  Rect {
+    left: area.left + margin,
+    top: area.top + margin,
+    width: area.width - 2 * margin,
+    height: area.height - 2 * margin,
+  }
+}
+
+// Measuring the sky takes too long to do for every pixel. So at first it's taken to be the darkest
+// of three pixels that are `apart` away, which have the same color, and `least` leaves some slack.
+data Rough { apart: Int, least: Int }
+
+// The rows above and below, or one of them twice at an edge.
+inline fn Rough.rows_around(self, area: Rect, y: Int) -> (Int, Int) {
+  (above, below) = (y - @apart, y + @apart)
+  if above < area.top { return (below, below) }
+  if below >= area.bottom() { (above, above) } else { (above, below) }
+}
+
+inline fn Rough.light(self, pixels: Canvas, x: Int, y: Int) -> Int {
+  (above, below) = @rows_around(pixels.area, y)
+  beside = if x + @apart < pixels.area.right() { x + @apart } else { x - @apart }
+  sky = min(min(pixels.at(x, above), pixels.at(x, below)), pixels.at(beside, y))
+  Int(pixels.at(x, y)) - Int(sky)
+}
+
+const lanes = 32
+
+// Adds each column from `left` up to `right` where the row stands out. This sees every pixel.
+simd fn Rough.scan(self, pixels: Canvas, y: Int, left: Int, right: Int, edit found: List<Int>) {
+  least = u16.of(@least) else return
+  (above, below) = @rows_around(pixels.area, y)
+  size = max(min(right, pixels.area.right() - @apart) - left, 0) / lanes * lanes
+  if size > 0 {
+    (here, beside) = (pixels.run(left, y, size), pixels.run(left + @apart, y, size))
+    (upper, lower) = (pixels.run(left, above, size), pixels.run(left, below, size))
+    for step in 0..size / lanes {
+      (own, a) = (here.chunk(step, lanes), beside.chunk(step, lanes))
+      (b, c) = (upper.chunk(step, lanes), lower.chunk(step, lanes))
+      var high = masks.bitmask_x32(k => own[k].saturating_sub(min(a[k], min(b[k], c[k]))) >= least)
+      while high != 0 {
+        found.push(left + step * lanes + high.trailing_zeros())
+        high &= high - 1
+      }
+    }
+  }
+
+  for x in left + size..right {
+    if @light(pixels, x, y) >= @least { found.push(x) }
+  }
+}
+
+fn Rough.may_be_peak(self, pixels: Canvas, at: Point) -> Bool {
+  inner = within_margin(pixels.area)
+  for y in max(at.y - 1, inner.top)..min(at.y + 2, inner.bottom()) {
+    for x in max(at.x - 1, inner.left)..min(at.x + 2, inner.right()) {
+      if outshines(pixels, Point { x, y }, at, @least, (i, j) => @light(pixels, i, j)) {
+        return false
+      }
+    }
+  }
+
+  not is_hot(at, (x, y) => @light(pixels, x, y))
+}
+
+// Optics spread a star along both axes, where a hot pixel, a pair of them or a bad column is thin.
+// Pixels two away count too, since under a narrow filter only one color may see a star.
+inline fn is_hot(at: Point, light: fn(Int, Int) -> Int) -> Bool {
+  (x, y, own) = (at.x, at.y, light(at.x, at.y))
+  [1, -1, 2, -2].all(step => own >= patch.hot_ratio * light(x + step, y))
+    or [1, -1, 2, -2].all(step => own >= patch.hot_ratio * light(x, y + step))
+}
+
+// Of two equal pixels, the first is the peak. Neither a hot pixel nor another color's sky counts.
+inline fn outshines(
+  pixels: Canvas,
+  other: Point,
+  peak: Point,
+  least: Int,
+  light: fn(Int, Int) -> Int,
+) -> Bool {
+  (level, top) = (pixels.at(other.x, other.y), pixels.at(peak.x, peak.y))
+  (level > top or (level == top and (other.y, other.x) < (peak.y, peak.x)))
+    and light(other.x, other.y) >= least
+    and not is_hot(other, light)
+}
+
+// The sky of each color around a source.
+data Skies { levels: [Level; 4] }
+
+// Near an edge, the patch is moved in until it fits.
+fn Skies.new(pixels: Canvas, at: Point, radius: Radius) -> Skies {
+  (area, side) = (pixels.area, patch.side_for(radius))
+  left = (at.x - side / 2).clamp(area.left, area.right() - side)
+  top = (at.y - side / 2).clamp(area.top, area.bottom() - side)
+  square = pixels.crop(Rect { left, top, width: side, height: side })
+  var levels = [u16(0); 4]
+  for y in 0..2 {
+    for x in 0..2 {
+      levels[color_of(left + x, top + y)] = patch.sky_of(square, side, x, y)
+    }
+  }
+
+  Skies { levels }
+}
+
+inline fn color_of(x: Int, y: Int) -> Int { 2 * (y & 1) + (x & 1) }
+
+inline fn Skies.light(self, pixels: Canvas, x: Int, y: Int) -> Int {
+  Int(pixels.at(x, y)) - Int(@levels[color_of(x, y)])
+}
+
+// This is what `patch.smoothed` gives, for one pixel.
+inline fn Skies.smoothed(self, pixels: Canvas, x: Int, y: Int) -> Int {
+  var sum = -4 * @levels.sum(level => Int(level))
+  for i, weight in [1, 2, 1] {
+    row = pixels.run(x - 1, y - 1 + i, 3)
+    sum += weight * (Int(row[0]) + 2 * Int(row[1]) + Int(row[2]))
+  }
+
+  sum
+}
+
+fn Finder.source_at(edit self, pixels: Canvas, at: Point) -> Source? {
+  skies = Skies(pixels, at, @radius)
+  if skies.light(pixels, at.x, at.y) < @least { return none }
+  if is_hot(at, (x, y) => skies.light(pixels, x, y)) { return none }
+  if F64(skies.smoothed(pixels, at.x, at.y)) <= star.min_floor(@noise) { return none }
+
+  var joined: List<Point> = [at]
+  sums = @moments_of(pixels, skies, edit joined)
+  for pixel in joined { @is_joined[@slot_of(pixel, at)] = false }
+
+  width = star.fwhm_per_sigma * (max((try sums).ellipse().minor, 0.0) / variance_share).sqrt()
+  Source { at, level: pixels.at(at.x, at.y), sky: skies.levels[color_of(at.x, at.y)], width }
+}
+
+// How much of a Gaussian star's variance is left in the light above half of its height.
+const variance_share = star.variance_share_above(0.5)
+
+// `joined` starts with a peak, and gets the pixels that are joined to it. Returns none if one of
+// them outshines it, or is too far away.
+fn Finder.moments_of(
+  edit self,
+  pixels: Canvas,
+  skies: Skies,
+  edit joined: List<Point>,
+) -> Moments? {
+  (peak, inner) = (joined[0], within_margin(pixels.area))
+  top = skies.smoothed(pixels, peak.x, peak.y)
+  var sums = Moments {}, done = 0
+  @is_joined[@slot_of(peak, peak)] = true
+  while done < joined.size {
+    at = joined[done]
+    done += 1
+    (x, y) = (at.x - peak.x, at.y - peak.y)
+    if max(x.abs(), y.abs()) > max_length(@radius) { return none }
+    if outshines(pixels, at, peak, @least, (i, j) => skies.light(pixels, i, j)) { return none }
+
+    // A hot pixel weighs no more than the peak does.
+    sums.add(x, y, min(skies.smoothed(pixels, at.x, at.y), top) - top / 2)
+    for (across, down) in [(0, -1), (-1, 0), (1, 0), (0, 1)] {
+      next = Point { x: at.x + across, y: at.y + down }
+      slot = @slot_of(next, peak)
+      if @is_joined[slot] or not inner.has(next) { continue }
+      if skies.smoothed(pixels, next.x, next.y) > top / 2 {
+        @is_joined[slot] = true
+        joined.push(next)
+      }
+    }
+  }
+
+  sums
+}
+
+inline fn Finder.slot_of(self, pixel: Point, peak: Point) -> Int {
+  half = reach(@radius)
+  (pixel.y - peak.y + half) * (2 * half + 1) + pixel.x - peak.x + half
+}
