@@ -19,7 +19,7 @@ pub type Rows {
   pub readonly height: Extent,
   pub readonly top: Row = 0,
   pub readonly bottom: Row = 0,
-  band_rows: Row,
+  pub readonly band_rows: Row,
   bytes: List<u8>,
   // Every byte that has been read so far.
   pub readonly seen: ProofOnly<List<u8>> = proof_only([]),

@@ -1,0 +1,47 @@
+// Counts the stars that a frame shows, in one sweep of its file.
+import ./canvas
+import ./exposure { Settings }
+import ./fitness { Rules }
+import ./fits
+import ./frame_file { FrameFile }
+import ./rect { Rect }
+import ./rows { Rows }
+import ./sky_noise
+import ./sources { Finder, Source }
+import ./survey { Survey }
+
+// `hopefuls` are the stars that may be fit, from the highest peak down.
+pub data Census { shown: Int, hopefuls: List<Source>, rules: Rules, noise: F64, black_pixels: Int }
+
+// `band_bytes` is about how much to read at a time, and changes no answer.
+pub fn of(frame: FrameFile, settings: Settings, band_bytes: Int) -> Census {
+  (header, bounds) = (frame.header, frame.bounds())
+
+  // The noise says what to look for, so its few rows are read first.
+  noise =
+    sky_noise.from_all_gaps(header.height, y => frame.read_row(y)) else fail fits.Problem.too_small
+
+  reach = sources.reach(settings.radius)
+  var survey = Survey(header.zero, settings.saturation, header.saturation)
+  var finder = Finder(settings.radius, noise, fitness.least_shown(noise))
+  var latest = Rows(header.width, header.height, band_bytes)
+  var pixels = canvas.ring(bounds, 2 * reach + latest.band_rows)
+  var shown = List<Source>(), top = 0
+  while frame.read_band(edit latest) {
+    survey.add(latest.band())
+    pixels.add(latest)
+    bottom = if latest.bottom == header.height { latest.bottom } else { latest.bottom - reach }
+    if bottom <= top { continue }
+    shown.append(finder.find(pixels, Rect { ..bounds, top, height: bottom - top }))
+    top = bottom
+  }
+
+  rules = Rules(shown, bounds, settings.radius, survey.saturation())
+  Census {
+    shown: shown.count(source => rules.is_star(source)),
+    hopefuls: rules.hopefuls(shown),
+    rules,
+    noise,
+    black_pixels: survey.black(),
+  }
+}
