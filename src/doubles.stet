@@ -49,10 +49,7 @@ pub fn jump<E>(
     // In a sound frame, this comes after about half of the stars.
     if most + centers.size - done < needed { return none }
 
-    window =
-      rect.square_around(center, reach).overlap(frame) else panic("its patch is in the frame")
-    offsets = companions.offsets(read(window), window, center, radius, noise)
-    for offset, distance in votes_of(offsets, radius) {
+    for offset, distance in votes_around(center, frame, radius, noise, read) {
       edit distances = votes.get_or_insert(offset, [])
       distances.push(distance)
       most = max(most, distances.size)
@@ -61,6 +58,46 @@ pub fn jump<E>(
 
   if most < needed { return none }
   votes.values().filter(list => list.size == most).map(list => list.sorted()[most / 2]).min()
+}
+
+// The same test, for stars that nobody has looked over. Both images of a star may be among them,
+// and would vote for opposite offsets. So one that only has the opposite offset isn't counted.
+pub fn are_doubled<E>(
+  centers: [Point],
+  frame: Rect,
+  radius: Radius,
+  noise: F64?,
+  read: fn(Rect) -> List<Level> fails E,
+) -> Bool {
+  if radius >= max_jump { return false }
+
+  stars = centers.map(center => votes_around(center, frame, radius, noise, read))
+  var counts = Map<Point, Int>()
+  for votes in stars {
+    for offset, _ in votes { counts.increment(offset) }
+  }
+
+  counts.any((offset, count) => {
+    opposite = Point { x: -offset.x, y: -offset.y }
+    count >= min_stars
+      and 2 * count > stars.count(votes => votes.has(offset) or not votes.has(opposite))
+  })
+}
+
+// Clipping a tenth of the sky hardly lowers its noise, but clipping much more does.
+pub fn true_noise(noise: F64, black_pixels: Int, frame: Rect) -> F64? {
+  if black_pixels > frame.width * frame.height / 10 { none } else { noise }
+}
+
+fn votes_around<E>(
+  center: Point,
+  frame: Rect,
+  radius: Radius,
+  noise: F64?,
+  read: fn(Rect) -> List<Level> fails E,
+) -> Map<Point, Int> {
+  window = rect.square_around(center, reach).overlap(frame) else panic("its patch is in the frame")
+  votes_of(companions.offsets(read(window), window, center, radius, noise), radius)
 }
 
 // Returns each whole offset that one star's images may be at, with the nearest one's distance.

@@ -1,4 +1,5 @@
 import random
+import ./canvas
 import ./plain
 import ./synthetic { Picture, Spot }
 
@@ -96,4 +97,21 @@ test "matches the plain version in a crowded field" (seed: u32) {
 
   expect jump_in(picture, centers, radius, if is_clipped { none } else { some(10.0) })
     == plain.jump_of(picture, centers, radius, 10.0, 0)
+}
+
+// Of five stars that are far apart, the first few have a second image. Some of those are marked.
+test "second images that were taken for stars don't hide a jump" {
+  (doubled, seconds) = each((5, 5), (5, 0), (3, 3), (3, 0), (2, 2))
+  var picture = synthetic.sky(90, 560, 10.0), centers = List<Point>()
+  for i in 0..5 {
+    own = Spot { x: 30.0, y: F64(40 + 115 * i), flux: 5e4, width: 3.0, length: 3.0 }
+    picture.add_star(own)
+    centers.push(Point { x: 30, y: 40 + 115 * i })
+    if i < doubled { picture.add_star(own.moved(30.0, 0.0, 0.8)) }
+    if i < seconds { centers.push(Point { x: 60, y: 40 + 115 * i }) }
+  }
+
+  frame = Rect { left: 0, top: 0, width: 90, height: 560 }
+  pixels = canvas.of(frame, picture.pixels)
+  expect are_doubled(centers, frame, 8, 10.0, part => pixels.crop(part)) == (doubled >= 3)
 }

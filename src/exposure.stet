@@ -162,9 +162,7 @@ fn examine(frame: FrameFile, points: [Point], settings: Settings, band_bytes: In
     }
   }
 
-  // Clipping a tenth of the sky hardly lowers its noise, but clipping much more does.
-  is_clipped = survey.black() > header.width * header.height / 10
-  true_noise = if is_clipped { none } else { some(noise) }
+  true_noise = doubles.true_noise(noise, survey.black(), bounds)
   jump = doubles.jump(centers, bounds, settings.radius, true_noise, part => frame.read(part, wide))
 
   pixel_sum = survey.sum - header.width * header.height * Int(header.zero)
