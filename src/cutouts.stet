@@ -70,6 +70,8 @@ pub fn Cutouts.new(frame: Rect, reach: Int, marks: Int, room: Int = max_bytes) -
   Cutouts { frame, slack, reach: reach + slack, room }
 }
 
+pub fn empty(frame: Rect) -> Cutouts { Cutouts(frame, 0, 0) }
+
 // Copies what's wanted of the newest band, if `guess` says where the stars of `marks` are.
 pub fn Cutouts.add(edit self, rows: Rows, marks: [Point], guess: Drift?) {
   proved require rows.is_intact(), @seen.is_prefix_of(rows.seen)

@@ -77,7 +77,7 @@ pub fn measure(path: Path, name: Str, marked: Marks, settings: Settings) -> Expo
 }
 
 // `stars` has one for each mark, in the marks' order.
-data Findings {
+pub data Findings {
   pixel_sum: Int,
   noise: F64,
   saturated_pixels: Int,
@@ -88,7 +88,7 @@ data Findings {
 
 // Reading the file takes most of the time, so all that's needed is taken from one sweep of it.
 // `band_bytes` is about how much to read at a time, and changes no answer.
-fn examine(frame: FrameFile, points: [Point], settings: Settings, band_bytes: Int) -> Findings {
+pub fn examine(frame: FrameFile, points: [Point], settings: Settings, band_bytes: Int) -> Findings {
   claim every contents: List<u8> {
     if succeeds and frame.holds(contents) {
       are_totals_of(
@@ -174,6 +174,24 @@ fn examine(frame: FrameFile, points: [Point], settings: Settings, band_bytes: In
     stars,
     jump,
   }
+}
+
+// Returns the center of the patch that a star is measured in, if its mark hasn't moved. It's none if
+// the star is missing or saturated.
+pub fn center_if_measured(
+  frame: FrameFile,
+  mark: Point,
+  settings: Settings,
+  noise: F64,
+  saturation: Level,
+) -> Point? {
+  var last = mark
+  found = star_at(mark, settings.radius, center => {
+    last = center
+    star_around(frame, cutouts.empty(frame.bounds()), center, settings, noise, saturation)
+  })
+
+  if found is :measured(_) { last } else { none }
 }
 
 fn star_around(

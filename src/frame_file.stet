@@ -99,6 +99,10 @@ pub fn FrameFile.read(self, part: Rect, cutouts: Cutouts) -> List<fits.Level> {
   levels_of(bytes)
 }
 
+pub fn FrameFile.read_part(self, part: Rect) -> List<fits.Level> {
+  @read(part, cutouts.empty(@bounds()))
+}
+
 simd fn levels_of(bytes: [u8]) -> List<fits.Level> {
   claim result == image.levels(bytes)
 

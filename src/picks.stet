@@ -1,0 +1,83 @@
+// Picks the stars to mark from one frame, whose census has been taken.
+import ./canvas
+import ./census { Census }
+import ./doubles
+import ./exposure { Settings }
+import ./fitness
+import ./frame_file { FrameFile }
+import ./marks { Point, min_marks }
+import ./rect
+import ./rows
+import ./sources { Finder, Source }
+
+pub type Count = Int where 3 <= it <= 200, "has to be from 3 to 200"
+
+// This many are looked at for a jump, however many are marked.
+pub const usual_count = 30
+
+// A star is marked at its brightest pixel, and may be measured around another.
+data Fit { mark: Point, center: Point }
+
+// Returns the marks of the highest fit stars, by y and then x. It's none if there are too few, or
+// if the frame is doubled.
+pub fn of(frame: FrameFile, found: Census, settings: Settings, most: Count) -> List<Point>? {
+  var fit = List<Fit>(), next = 0
+  loop {
+    while fit.size < max(most, usual_count) and found.hopefuls.get(next) is some(own) {
+      next += 1
+      center = exposure.center_if_measured(
+        frame, own.at, settings, found.noise, found.rules.saturation,
+      ) else continue
+      if not has_faint_neighbor(frame, found, own) { fit.push(Fit { mark: own.at, center }) }
+    }
+
+    points = marks_of(fit.first_items(most))
+    if points.size < min_marks or is_doubled(frame, found, fit.first_items(usual_count)) {
+      return none
+    }
+
+    // Following the marks can move them by a pixel or so, which may lose a star that only just fit.
+    trial = exposure.examine(frame, points, settings, rows.usual_band_bytes)
+    if trial.stars.all(star => star is :measured(_)) {
+      return if trial.jump is none { points } else { none }
+    }
+
+    for i, mark in points {
+      if trial.stars[i] is not :measured(_) { fit.retain(one => one.mark != mark) }
+    }
+  }
+}
+
+fn marks_of(fit: [Fit]) -> List<Point> {
+  var points = List<Point>()
+  for one in fit.sorted_by(one => (one.mark.y, one.mark.x)) { points.push_unique(one.mark) }
+  points
+}
+
+// A star that's too faint to be shown may still be over an eighth as high as this one.
+fn has_faint_neighbor(frame: FrameFile, found: Census, own: Source) -> Bool {
+  (least, radius) = (fitness.least_rival(own), found.rules.radius)
+  if least >= fitness.least_shown(found.noise) { return false }
+
+  window = rect.square_around(own.at, 2 * radius + sources.reach(radius)).overlap(frame.bounds())
+    else panic("the star is in the frame")
+  var finder = Finder(radius, found.noise, least)
+  near =
+    finder.find(canvas.of(window, frame.read_part(window)), rect.square_around(own.at, 2 * radius))
+
+  // Once fainter pixels count, the star's own peak may be one of another color.
+  itself = rect.square_around(own.at, 2)
+  near.any(other => not itself.has(other.at) and found.rules.is_crowded_by(own, other))
+}
+
+fn is_doubled(frame: FrameFile, found: Census, fit: [Fit]) -> Bool {
+  noise = doubles.true_noise(found.noise, found.black_pixels, frame.bounds())
+  centers = fit.map(one => one.center)
+  doubles.are_doubled(
+    centers,
+    frame.bounds(),
+    found.rules.radius,
+    noise,
+    part => frame.read_part(part),
+  )
+}

@@ -1,0 +1,112 @@
+import random
+import system { FakeDisk }
+import ./synthetic { Picture, Spot }
+
+with Fs, Disk, FileInfo, FileControl = FakeDisk.new()
+
+fn picks_in(picture: Picture, radius: Int = 8, most: Count = 30) -> List<(Int, Int)>? {
+  Fs.files["a.fits"] = picture.file()
+  (frame, settings) = (frame_file.open("a.fits"), Settings { radius, search: 8, saturation: none })
+  points = try of(frame, census.of(frame, settings, 0), settings, most)
+  points.map(mark => (mark.x, mark.y))
+}
+
+// The noise is 10, and the sky is 64,000 under saturation.
+fn star(x: Int, y: Int, height: F64 = 5000.0, width: F64 = 3.0) -> Spot {
+  Spot { x: F64(x), y: F64(y), flux: height * 1.1331 * width * width, width, length: width }
+}
+
+const three: List<(Int, Int)> = [(30, 25), (120, 32), (41, 90)]
+
+fn three_and(others: [Spot]) -> Picture {
+  var picture = synthetic.sky(160, 120, 10.0)
+  for spot in three.map(((x, y)) => star(x, y)) + others { picture.add_star(spot) }
+  picture
+}
+
+test "a neighbor that's too faint to be shown still makes a star unfit" {
+  own = star(100, 95, 1000.0)
+  expect picks_in(three_and([own, star(112, 90, 170.0)])) == three
+  expect picks_in(three_and([own, star(112, 90, 80.0)])) == three + [(100, 95)]
+  expect picks_in(three_and([own, star(116, 90, 170.0)])) == three + [(100, 95)]
+}
+
+test "a hot pixel beside a star only matters if it's saturated" {
+  var picture = three_and([star(100, 95)])
+  picture.pixels[95 * 160 + 112] = 60_000
+  expect picks_in(picture) == three + [(100, 95)]
+  picture.pixels[95 * 160 + 112] = 65_535
+  expect picks_in(picture) == three
+}
+
+test "a star whose patch leaves the frame isn't fit, and two aren't enough" {
+  expect picks_in(three_and([]), radius: 21) == three
+  expect picks_in(three_and([]), radius: 22) is none
+}
+
+test "a star that the following of the marks would lose isn't picked" {
+  // Each star has a faint tail to its right, so the marks are all moved that way.
+  var picture = synthetic.sky(160, 120, 10.0)
+  for (x, y) in three + [(100, 95)] {
+    picture.add_star(star(x, y))
+    for step in 1..8 { picture.add_star(star(x + step, y, 80.0)) }
+  }
+
+  expect picks_in(picture) == three + [(100, 95)]
+  picture.pixels[95 * 160 + 113] = 65_535
+  expect picks_in(picture) == three
+}
+
+test "a doubled frame won't do, however its light is split and however few stars are wanted" {
+  share = each(0.2, 1.0, 3.0)
+  seconds = three.map(((x, y)) => star(x + 19, y + 7, 5000.0 * share))
+  expect picks_in(three_and(seconds), most: each(3, 30)) is none
+}
+
+test "trailed stars are fit" {
+  var picture = synthetic.sky(200, 160, 10.0)
+  length = each(5.0, 12.0, 40.0)
+  for (x, y) in [(50, 35), (150, 42), (71, 120)] {
+    picture.add_star(Spot { ..star(x, y, 40_000.0), length, angle: 0.3 })
+  }
+
+  expect picks_in(picture, radius: 16) is some(points) and points.size == 3
+}
+
+// The test knows what it planted, and keeps each figure clear of its limit. The radius is 8.
+test "the highest fit stars are picked, and nothing else is" (seed: u32) {
+  set_time_limit(120s)
+  var rng = random.new(seed)
+  var picture = synthetic.sky(330, 250, 10.0, seed)
+  var fit = List<(Int, Int)>()
+  for cell in 0..12 {
+    // The cells are too far apart for one's star to be another's second image.
+    (x, y) = (45 + cell % 4 * 78 + rng.below(7), 45 + cell / 4 * 76 + rng.below(7))
+    own = star(x, y, [450.0, 2000.0, 28_000.0][rng.below(3)], 2.5 + rng.float())
+    angle = F64(cell) * 0.523
+    kind = if cell % 2 == 0 { 0 } else { rng.below(8) }
+    match kind {
+      1 => picture.add_star(own.moved(10.0 + 4.0 * rng.float(), angle, 0.4))
+      2 => picture.add_star(star(x, y, 36_000.0))
+      3 => picture.add_star(star(x, y, 3000.0, 9.0 + 4.0 * rng.float()))
+      4 => picture.add_star(star(x, y, 230.0))
+      5 => picture.pixels[y * 330 + x] = 20_000
+      6 => picture.add_star(own.moved(12.0, angle, 0.01))
+      else => {}
+    }
+
+    if kind is 0 | 1 | 6 | 7 { picture.add_star(own) }
+    if kind is 0 | 6 | 7 { fit.push((x, y)) }
+  }
+
+  picture.add_star(star(25, 85))
+  picture.add_star(star(160, 230))
+  most = 3 + rng.below(10)
+  brightest = fit.map(((x, y)) => {
+    around = List.filled_by(9, i => (x - 1 + i % 3, y - 1 + i / 3))
+    around.min_by(((i, j)) => (-picture.at(i, j), j, i)) else panic("there are nine")
+  })
+
+  highest = brightest.sorted_by(((x, y)) => (-picture.at(x, y), y, x))
+  expect picks_in(picture, most: most) == highest.first_items(most).sorted_by(((x, y)) => (y, x))
+}
