@@ -176,8 +176,8 @@ pub fn examine(frame: FrameFile, points: [Point], settings: Settings, band_bytes
   }
 }
 
-// Returns the center of the patch that a star is measured in, if its mark hasn't moved. It's none if
-// the star is missing or saturated.
+// Returns the center of the patch that a star is measured in, if its mark hasn't moved. It's none
+// if the star is missing or saturated.
 pub fn center_if_measured(
   frame: FrameFile,
   mark: Point,

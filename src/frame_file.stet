@@ -31,6 +31,9 @@ pub fn open(path: Path) -> FrameFile {
   header = cards.header()
   if (file.size() - at) / 2 < header.width * header.height { fail fits.Problem.cut_short }
 
+  // The noise comes from pixels that are two rows apart.
+  if header.height < 3 { fail fits.Problem.too_small }
+
   FrameFile { file, pixels_at: at, header }
 }
 

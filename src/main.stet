@@ -1,7 +1,8 @@
-// skycull --stars FILE FRAME...
+// skycull [--stars FILE] FRAME...
 import cli
 import io
 import system
+import ./choice
 import ./cull
 import ./drift
 import ./export
@@ -10,6 +11,7 @@ import ./faults
 import ./marks
 import ./night
 import ./patch
+import ./picks
 import ./report
 
 type Frames = List<cli.File> where it.size > 0
@@ -18,7 +20,9 @@ type Adu = u16 where it > 0, "has to be from 1 to 65535"
 // Measures telescope exposures, and chooses which are worth stacking.
 data Options {
   frames: Frames,  // 16-bit FITS files
-  stars: cli.File,  // the marked stars: an x and a y on each line, under any [FILTER]
+  stars: cli.File?,  // your own marks: an x and a y on each line, under any [FILTER]
+  max_stars: picks.Count?,  // how many stars to choose for each filter, if not 30
+  list_stars: Bool,  // print the stars that are chosen, in place of the report
   max_elongation: faults.Ratio = 1.3,  // a star's length over its width
   max_blur: faults.Ratio = 1.4,  // star width, over that of the night's best frames
   max_width: faults.Width?,  // star width (FWHM), whatever the night was like
@@ -30,10 +34,14 @@ data Options {
   saturation: Adu?,  // the level where pixels clip, if the frames don't show it
   csv: Bool,  // print a row for each frame as CSV, in place of the report
 }
+  where stars is none or not list_stars, "--stars can't be used with --list-stars",
+    stars is none or max_stars is none, "--stars can't be used with --max-stars",
+    not (csv and list_stars), "--csv can't be used with --list-stars"
 
 Options is cli.Cli {
   frames as "FRAME",
   stars as "-s --stars FILE",
+  max_stars as "--max-stars COUNT",
   max_elongation as "-e --max-elongation RATIO",
   max_blur as "--max-blur RATIO",
   max_width as "--max-width PIXELS",
@@ -55,6 +63,18 @@ fn Options.limits(self) -> faults.Limits {
     max_black: @max_black,
     radius: @radius,
   }
+}
+
+fn Options.settings(self) -> exposure.Settings {
+  exposure.Settings { radius: @radius, search: @search, saturation: @saturation }
+}
+
+fn Options.choose(self) -> choice.Choice {
+  choice.choose(@frames, choice.Request {
+    settings: @settings(),
+    max_black: @max_black,
+    max_stars: @max_stars else picks.usual_count,
+  })
 }
 
 data BadMarks { message: Text }
@@ -100,17 +120,20 @@ fn main() -> u8 {
   }
 
   options = cli.read<Options>("skycull") catch e { return cli.report(e) }
-  marked = read_marks(options.stars) catch e {
-    return io.report(2, "skycull: {options.stars}: {system.unquoted_line(e.message)}")
+  if options.list_stars {
+    chosen = options.choose()
+    return finish(chosen.list, chosen.unreadable)
   }
 
-  settings = exposure.Settings {
-    radius: options.radius,
-    search: options.search,
-    saturation: options.saturation,
+  marked = match options.stars {
+    some(file) => read_marks(file) catch e {
+      return io.report(2, "skycull: {file}: {system.unquoted_line(e.message)}")
+    }
+    // Reading the list back makes this the very run that --stars would give.
+    none => marks.parse(options.choose().list) catch _ { panic("a list of chosen stars is valid") }
   }
 
-  measured = night.measure(night.without_repeats(options.frames), marked, settings)
+  measured = night.measure(night.without_repeats(options.frames), marked, options.settings())
   frames = cull.judge_night(measured.exposures, options.limits())
   output = if options.csv {
     // A script has to get each file's own name, even one that isn't UTF-8.
@@ -119,10 +142,14 @@ fn main() -> u8 {
     report.text(frames, measured.unreadable).into_bytes()
   }
 
+  finish(output, measured.unreadable.size)
+}
+
+fn finish(output: [u8], unreadable: Int) -> u8 {
   io.with_stdout(add => add(output)) catch e {
     return io.report(3, "skycull: the output is incomplete: {e}")
   }
 
-  if measured.unreadable.is_empty() { return 0 }
-  io.report(1, "skycull: {measured.unreadable.size} of the files couldn't be read")
+  if unreadable == 0 { return 0 }
+  io.report(1, "skycull: {unreadable} of the files couldn't be read")
 }

@@ -570,3 +570,91 @@ test "so is a repeated section" with scenarios {
     stderr: "skycull: twice: [Ha] has two sections\n",
   })
 }
+
+const unmarked_night = embed "cases/unmarked/"
+
+test "a night without marks is judged by stars that aren't from its doubled frame" with scenarios {
+  expect_run(
+    unmarked_night,
+    "--radius 6 --search 4 a.fits cloud.fits flipped.fits haze.fits jump.fits trail.fits",
+    CommandResult {
+      stdout: """
+        Frame            Start  Stars  Width  Elong  Sharp  Transp  Noise  Weight  Verdict
+        cloud.fits    21:00:00    0/5      -      -      -       -   10.3       -  cloud or lost stars (found 0 of 5)
+        haze.fits     21:01:05    5/5   2.92   1.02   11.5    0.30   10.5       -  haze (transparency 0.30 < 0.7)
+        jump.fits     21:02:10    5/5   3.05   1.01   10.7    0.64   10.7       -  doubled stars (14 pixels apart)
+        a.fits        21:03:15    5/5   3.06   1.02   10.5    1.00    9.6    1.00  keep
+        flipped.fits  21:04:20    5/5   3.05   1.01   10.6    1.00    9.9    0.94  keep
+        trail.fits    21:05:25    5/5   3.03   1.62    6.7    0.99   10.7       -  trailing (elongation 1.62 > 1.3)
+
+        Date (UTC)  From      To        Frames  Usable so far  Condition
+        2027-01-06  21:00:00  21:01:00       1             0s  cloud or lost stars  ...............
+                    21:01:05  21:02:05       1             0s  haze                 ...............
+                    21:02:10  21:03:10       1             0s  doubled stars        ...............
+                    21:03:15  21:05:20       2         2m 00s  usable               ##############################
+                    21:05:25  21:06:25       1         2m 00s  trailing             ...............
+
+        Kept 2 of 6 frames. 2m 00s of 6m 00s is usable (33%).
+        Lost 1m 00s (1 frame) to cloud or lost stars.
+        Lost 1m 00s (1 frame) to trailing.
+        Lost 1m 00s (1 frame) to doubled stars.
+        Lost 1m 00s (1 frame) to haze.
+
+        """,
+    },
+  )
+}
+
+const mixed_field = embed "cases/field/"
+
+test "lists just the fit stars, or the highest of them" with scenarios {
+  (option, points) =
+    each(("", "31 17\n61 19\n141 49\n41 51\n169 53\n"), ("--max-stars 3", "61 19\n141 49\n41 51\n"))
+
+  expect_run(mixed_field, "--list-stars {option} --radius 6 --search 4 field.fits", CommandResult {
+    stdout: "[]\n# from field.fits\n{points}",
+  })
+}
+
+test "each filter gets its own stars, or none" with scenarios {
+  expect_run(filters_night, "--list-stars {filters_frames}", CommandResult {
+    stdout: """
+      [Ha]
+      # from ha1.fits
+      76 14
+      20 16
+      47 20
+      79 45
+      30 48
+      [L]
+      # from l2.fits
+      77 16
+      21 18
+      48 22
+      31 50
+      57 53
+      [OIII]
+      # none
+
+      """,
+  })
+}
+
+test "and is judged by them" with scenarios {
+  expect_run(filters_night, filters_frames, CommandResult { stdout: filters_report })
+}
+
+test "options that clash, or a count that's out of range, stop the run" with scenarios {
+  (options, message) = each(
+    ("--stars stars --list-stars", "--stars can't be used with --list-stars"),
+    ("--stars stars --max-stars 30", "--stars can't be used with --max-stars"),
+    ("--csv --list-stars", "--csv can't be used with --list-stars"),
+    ("--max-stars 2", "from 3 to 200"),
+    ("--max-stars 201", "from 3 to 200"),
+  )
+
+  with_tool(() => {
+    result = run_command("{options} a")
+    expect result.exit_code == 2 and result.stdout == "" and result.stderr.contains(message)
+  })
+}

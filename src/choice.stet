@@ -1,0 +1,122 @@
+// Chooses a frame for each filter, and lists its stars as a file of marks would.
+import cli
+import cores
+import system
+import ./census { Census }
+import ./exposure { Settings }
+import ./frame_file
+import ./marks { Point, min_marks }
+import ./night
+import ./picks
+import ./rows
+
+pub data Request { settings: Settings, max_black: F64, max_stars: picks.Count }
+
+// `unreadable` counts the files that were passed over.
+pub data Choice { list: Text = "", unreadable: Int = 0 }
+
+data Frame { file: cli.File, filter: Text, start: Moment }
+data Pick { name: Text, points: List<Point> }
+
+pub fn choose(named: [cli.File], request: Request) -> Choice {
+  // Sorting first also settles which of a file's several names it goes by.
+  files = night.without_repeats(named.sorted_by(file => system.raw_name_bytes(file.text())))
+  frames = cores
+    .map(files, file => frame_in(file))
+    .filter_map(frame => frame)
+    .sorted_by(frame => frame.start)
+
+  var choice = Choice { unreadable: files.size - frames.size }
+  by_filter = frames.group_by(frame => frame.filter)
+  for filter in by_filter.keys().sorted() {
+    (first, rest) = spread(by_filter[filter])
+    pick = best_of(first, request, edit choice.unreadable)
+      else best_of(rest, request, edit choice.unreadable)
+    choice.list.add(section(filter, pick))
+  }
+
+  choice
+}
+
+// Returns none if the file is unreadable. Judging the night says why.
+fn frame_in(file: cli.File) -> Frame? {
+  opened = frame_file.open(file.path()) catch _ { return none }
+  Frame { file, filter: opened.header.filter, start: opened.header.start }
+}
+
+const tried_first = 30
+
+// Returns the items to try first, which run evenly from the first to the last, and then the others.
+fn spread<T: Copy>(items: [T]) -> (List<T>, List<T>) {
+  var first = List<T>(), rest = List<T>()
+  for i, item in items {
+    if i >= first.size * (items.size - 1) / (tried_first - 1) {
+      first.push(item)
+    } else {
+      rest.push(item)
+    }
+  }
+
+  (first, rest)
+}
+
+type Look = promising(Census) | hopeless | unreadable
+
+// `frames` are in the order that breaks ties. Picking stars takes longer than counting them, so
+// it's only done until a frame will do.
+fn best_of(frames: [Frame], request: Request, edit unreadable: Int) -> Pick? {
+  var ranked = List<(Frame, Census)>()
+  for i, look in take cores.map(frames, frame => look_at(frame.file, request)) {
+    match take look {
+      :promising(found) => ranked.push((frames[i], found))
+      :hopeless => {}
+      :unreadable => unreadable += 1
+    }
+  }
+
+  ranked.sort_by_int(((_, found)) => -found.shown)
+  for (frame, found) in ranked {
+    picked = picks.of(
+      frame_file.open(frame.file.path()),
+      found,
+      request.settings,
+      request.max_stars,
+    ) catch _ {
+      unreadable += 1
+      continue
+    }
+
+    if picked is some(points) { return Pick { name: frame.file.text(), points } }
+  }
+
+  none
+}
+
+fn look_at(file: cli.File, request: Request) -> Look {
+  found = census.of(frame_file.open(file.path()), request.settings, rows.usual_band_bytes) catch _ {
+    return :unreadable
+  }
+
+  black_share = F64(found.black_pixels) / F64(found.rules.frame.width * found.rules.frame.height)
+  if black_share <= request.max_black and found.hopefuls.size >= min_marks {
+    :promising(found)
+  } else {
+    :hopeless
+  }
+}
+
+fn section(filter: Str, pick: Pick?) -> Text {
+  chosen = pick else return "{marks.heading(filter)}\n# none\n"
+  name = chosen.name.char_list().map(c => marks.printable(c)).join("")
+  var text = "{marks.heading(filter)}\n# from {name}\n"
+  for mark in chosen.points { text.add("{mark.x + 1} {mark.y + 1}\n") }
+  text
+}
+
+test "tries 30 frames that are spread evenly, or all if there are fewer" {
+  size = each(1..400)
+  (first, rest) = spread(List.filled_by(size, i => i))
+  expect first.size == min(size, 30) and (first + rest).sorted() == List.filled_by(size, i => i)
+  expect first[0] == 0 and first.last() == size - 1 and rest.is_sorted()
+  for i in 1..first.size { expect 0 <= first[i] - first[i - 1] - (size - 1) / 29 <= 1 }
+}
