@@ -4,19 +4,20 @@ import ./fits { Level }
 import ./rect { Rect }
 import ./rows { Rows, level_at }
 
-// A row's number is masked, so that `pixels` can be a ring.
-pub type Canvas { pub readonly area: Rect, row_mask: Int, pixels: List<Level> }
+// `starts` says where each row of the area is in `pixels`, which may be a ring.
+pub type Canvas { pub readonly area: Rect, starts: List<Int>, pixels: List<Level> }
 
 // `pixels` are those of `area`, row by row.
-pub fn of(area: Rect, take pixels: List<Level>) -> Canvas { Canvas { area, row_mask: -1, pixels } }
+pub fn of(area: Rect, take pixels: List<Level>) -> Canvas {
+  Canvas { area, starts: List.filled_by(area.height, y => y * area.width), pixels }
+}
 
-// It always holds at least the last `held` rows that were added.
+// It holds the last `held` rows that were added. Any more would crowd the processor's cache.
 pub fn ring(frame: Rect, held: Int) -> Canvas {
-  size = 1 << (held - 1).bit_width()
   Canvas {
     area: frame,
-    row_mask: size - 1,
-    pixels: List.filled(frame.width * min(size, frame.height), 0),
+    starts: List.filled_by(frame.height, y => y % held * frame.width),
+    pixels: List.filled(frame.width * min(held, frame.height), 0),
   }
 }
 
@@ -41,4 +42,4 @@ pub fn Canvas.crop(self, part: Rect) -> List<Level> {
   pixels
 }
 
-inline fn Canvas.start_of(self, y: Int) -> Int { ((y - @area.top) & @row_mask) * @area.width }
+inline fn Canvas.start_of(self, y: Int) -> Int { @starts[y - @area.top] }

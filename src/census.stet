@@ -4,7 +4,6 @@ import ./exposure { Settings }
 import ./fitness { Rules }
 import ./fits
 import ./frame_file { FrameFile }
-import ./rect { Rect }
 import ./rows { Rows }
 import ./sky_noise
 import ./sources { Finder, Source }
@@ -21,21 +20,17 @@ pub fn of(frame: FrameFile, settings: Settings, band_bytes: Int) -> Census {
   noise =
     sky_noise.from_all_gaps(header.height, y => frame.read_row(y)) else fail fits.Problem.too_small
 
-  reach = sources.reach(settings.radius)
   var survey = Survey(header.zero, settings.saturation, header.saturation)
-  var finder = Finder(settings.radius, noise, fitness.least_shown(noise))
+  var finder = Finder(bounds, settings.radius, noise, fitness.least_shown(noise))
   var latest = Rows(header.width, header.height, band_bytes)
-  var pixels = canvas.ring(bounds, 2 * reach + latest.band_rows)
-  var shown = List<Source>(), top = 0
+  var pixels = canvas.ring(bounds, 2 * sources.reach(settings.radius) + latest.band_rows)
   while frame.read_band(edit latest) {
     survey.add(latest.band())
     pixels.add(latest)
-    bottom = if latest.bottom == header.height { latest.bottom } else { latest.bottom - reach }
-    if bottom <= top { continue }
-    shown.append(finder.find(pixels, Rect { ..bounds, top, height: bottom - top }))
-    top = bottom
+    finder.advance(pixels, latest.bottom)
   }
 
+  shown = finder.found
   rules = Rules(shown, bounds, settings.radius, survey.saturation())
   Census {
     shown: shown.count(source => rules.is_star(source)),

@@ -1,6 +1,7 @@
 import random
 import system { FakeDisk }
 import ./plain
+import ./rect { Rect }
 import ./synthetic { Picture, Spot }
 
 with Fs, Disk, FileInfo, FileControl = FakeDisk.new()
@@ -61,8 +62,8 @@ test "whatever the frame is like" (seed: u32) {
 fn expect_whole_answers(picture: Picture, radius: Int, band_bytes: Int) {
   area = Rect { left: 0, top: 0, width: picture.width, height: picture.height }
   noise = plain.noise_of(picture) else panic("it has three rows")
-  var finder = Finder(radius, noise, fitness.least_shown(noise))
-  shown = finder.find(canvas.of(area, picture.pixels), area)
+  shown =
+    sources.find(canvas.of(area, picture.pixels), area, radius, noise, fitness.least_shown(noise))
   rules = Rules(shown, area, radius, plain.saturation_of(picture, 0, none))
   expect census_of(picture, radius, band_bytes) == Census {
     shown: shown.count(source => rules.is_star(source)),

@@ -8,7 +8,7 @@ import ./frame_file { FrameFile }
 import ./marks { Point, min_marks }
 import ./rect
 import ./rows
-import ./sources { Finder, Source }
+import ./sources { Source }
 
 pub type Count = Int where 3 <= it <= 200, "has to be from 3 to 200"
 
@@ -61,9 +61,8 @@ fn has_faint_neighbor(frame: FrameFile, found: Census, own: Source) -> Bool {
 
   window = rect.square_around(own.at, 2 * radius + sources.reach(radius)).overlap(frame.bounds())
     else panic("the star is in the frame")
-  var finder = Finder(radius, found.noise, least)
-  near =
-    finder.find(canvas.of(window, frame.read_part(window)), rect.square_around(own.at, 2 * radius))
+  pixels = canvas.of(window, frame.read_part(window))
+  near = sources.find(pixels, rect.square_around(own.at, 2 * radius), radius, found.noise, least)
 
   // Once fainter pixels count, the star's own peak may be one of another color.
   itself = rect.square_around(own.at, 2)

@@ -26,31 +26,62 @@ const margin = 2
 // How far from a peak its pixels are needed.
 pub fn reach(radius: Radius) -> Int { max_length(radius) + margin + 1 }
 
-// A source's peak is at least `least` above the sky. `is_joined` is scratch space for one source.
-pub type Finder { radius: Radius, noise: F64, least: Int, is_joined: List<Bool> }
-
-pub fn Finder.new(radius: Radius, noise: F64, least: Int) -> Finder {
-  Finder { radius, noise, least, is_joined: List.filled((2 * reach(radius) + 1).pow(2), false) }
+// It looks for sources that peak in `part` of a frame, at least `least` above the sky.
+pub type Finder {
+  part: Rect,
+  radius: Radius,
+  noise: F64,
+  least: Int,
+  // The first row that hasn't been scanned, and the peaks above it that wait for more rows.
+  next_row: Int,
+  waiting: Deque<Point> = Deque(),
+  is_joined: List<Bool>,  // scratch space for one source
+  // These are sorted by y, and then x.
+  pub readonly found: List<Source> = [],
 }
 
-// Returns the sources that peak in `part`, by y and then x. The canvas has to hold all of the frame
-// that's within reach of that. One that's too small for a patch has none.
-pub fn Finder.find(edit self, pixels: Canvas, part: Rect) -> List<Source> {
-  var found = List<Source>(), peaks = List<Int>()
-  if min(pixels.area.width, pixels.area.height) < patch.side_for(@radius) { return found }
+pub fn Finder.new(part: Rect, radius: Radius, noise: F64, least: Int) -> Finder {
+  is_joined = List.filled((2 * reach(radius) + 1).pow(2), false)
+  Finder { part, radius, noise, least, next_row: part.top, is_joined }
+}
 
-  inner = part.overlap(within_margin(pixels.area)) else return found
+// The canvas has to hold all of the frame that's within reach of `part`.
+pub fn find(pixels: Canvas, part: Rect, radius: Radius, noise: F64, least: Int) -> List<Source> {
+  var finder = Finder(part, radius, noise, least)
+  finder.advance(pixels, pixels.area.bottom())
+  finder.found
+}
+
+// Goes as far as it can with the rows above `bottom`. The canvas has to hold those that are new,
+// and twice the reach before them. A frame that's too small for a patch has no sources.
+pub fn Finder.advance(edit self, pixels: Canvas, bottom: Int) {
+  if min(pixels.area.width, pixels.area.height) < patch.side_for(@radius) { return }
+
+  // A row is scanned as early as it can be, while it's still in the processor's cache.
+  inner = @part.overlap(within_margin(pixels.area)) else return
+  is_whole = bottom == pixels.area.bottom()
   rough = Rough { apart: (@radius + 2) / 2 * 2, least: @least * 3 / 4 }
-  for y in inner.top..inner.bottom() {
-    peaks.clear()
-    rough.scan(pixels, y, inner.left, inner.right(), edit peaks)
-    for x in peaks {
-      at = Point { x, y }
-      if rough.may_be_peak(pixels, at) and @source_at(pixels, at) is some(one) { found.push(one) }
-    }
+  end = if is_whole {
+    inner.bottom()
+  } else {
+    min(bottom - rough.apart - margin - 1, inner.bottom())
   }
 
-  found
+  var columns = List<Int>()
+  for y in max(@next_row, inner.top)..end {
+    columns.clear()
+    rough.scan(pixels, y, inner.left, inner.right(), edit columns)
+    for x in columns {
+      if rough.may_be_peak(pixels, Point { x, y }) { @waiting.push_back(Point { x, y }) }
+    }
+
+    @next_row = y + 1
+  }
+
+  while @waiting.first() is some(at) and (is_whole or at.y + reach(@radius) < bottom) {
+    if @source_at(pixels, at) is some(source) { @found.push(source) }
+    _ = @waiting.pop_front()
+  }
 }
 
 fn within_margin(area: Rect) -> Rect {

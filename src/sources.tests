@@ -10,8 +10,7 @@ fn picture_of(spots: [Spot]) -> Picture {
 
 fn sources_in(picture: Picture) -> List<Source> {
   area = Rect { left: 0, top: 0, width: picture.width, height: picture.height }
-  var finder = Finder(16, 10.0, 300)
-  finder.find(canvas.of(area, picture.pixels), area)
+  find(canvas.of(area, picture.pixels), area, 16, 10.0, 300)
 }
 
 fn places_in(picture: Picture) -> List<(Int, Int)> {
