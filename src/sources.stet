@@ -3,6 +3,7 @@
 // A source is a peak, with all that's joined to it above half of its height once the light is
 // smoothed. None of that may outshine the peak, so a whole trail or a blurred ring is one source.
 import masks
+import math { pi }
 import ./canvas { Canvas }
 import ./fits { Level }
 import ./marks { Point }
@@ -218,7 +219,9 @@ fn Finder.source_at(edit self, pixels: Canvas, at: Point) -> Source? {
   sums = @moments_of(pixels, skies, edit joined)
   for pixel in joined { @is_joined[@slot_of(pixel, at)] = false }
 
-  width = star.fwhm_per_sigma * (max((try sums).ellipse().minor, 0.0) / variance_share).sqrt()
+  // Moments make a ring out to be wider than it is, so its area sets a bound.
+  by_moments = star.fwhm_per_sigma * (max((try sums).ellipse().minor, 0.0) / variance_share).sqrt()
+  width = min(by_moments, 2.0 * (F64(joined.size) / pi).sqrt())
   Source { at, level: pixels.at(at.x, at.y), sky: skies.levels[color_of(at.x, at.y)], width }
 }
 

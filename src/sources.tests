@@ -86,3 +86,8 @@ test "a star that only one color sees is found under the others' brighter sky" {
 
   expect places_in(picture) == [(60, 44)]
 }
+
+test "a ring is no wider than the disk that its light would fill" {
+  ring = List.filled_by(60, i => own.moved(6.0, F64(i) * 0.1047, 0.03))
+  expect sources_in(picture_of(ring)) is [found] and 11.0 < found.width < 14.0
+}
