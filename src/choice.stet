@@ -13,7 +13,7 @@ import ./rows
 pub data Request { settings: Settings, max_black: F64, max_stars: picks.Count }
 
 // `unreadable` counts the files that were passed over.
-pub data Choice { list: Text = "", unreadable: Int = 0 }
+pub data Choice { list: Text, unreadable: Int }
 
 data Frame { file: cli.File, filter: Text, start: Moment }
 data Pick { name: Text, points: List<Point> }
@@ -26,16 +26,20 @@ pub fn choose(named: [cli.File], request: Request) -> Choice {
     .filter_map(frame => frame)
     .sorted_by(frame => frame.start)
 
-  var choice = Choice { unreadable: files.size - frames.size }
-  by_filter = frames.group_by(frame => frame.filter)
-  for filter in by_filter.keys().sorted() {
-    (first, rest) = spread(by_filter[filter])
-    pick = best_of(first, request, edit choice.unreadable)
-      else best_of(rest, request, edit choice.unreadable)
-    choice.list.add(section(filter, pick))
+  var first = List<Frame>(), rest = List<Frame>()
+  for _, members in frames.group_by(frame => frame.filter) {
+    (sample, others) = spread(members)
+    first.append(sample)
+    rest.append(others)
   }
 
-  choice
+  var search = Search { unreadable: files.size - frames.size }
+  search.try_frames(first, request)
+  search.try_frames(rest.filter(frame => not search.picks.has(frame.filter)), request)
+
+  filters = Set.of(frames.map(frame => frame.filter)).keys().sorted()
+  list = filters.map(filter => section(filter, search.picks)).join("")
+  Choice { list, unreadable: search.unreadable }
 }
 
 // Returns none if the file is unreadable. Judging the night says why.
@@ -62,20 +66,33 @@ fn spread<T: Copy>(items: [T]) -> (List<T>, List<T>) {
 
 type Look = promising(Census) | hopeless | unreadable
 
-// `frames` are in the order that breaks ties. Picking stars takes longer than counting them, so
-// it's only done until a frame will do.
-fn best_of(frames: [Frame], request: Request, edit unreadable: Int) -> Pick? {
-  var ranked = List<(Frame, Census)>()
+// What has been found so far, by filter.
+data Search { picks: Map<Text, Pick> = Map(), unreadable: Int }
+
+// Each filter's frames are in the order that breaks ties. The filters are taken together, to keep
+// every core busy.
+fn Search.try_frames(edit self, frames: [Frame], request: Request) {
+  var by_filter = Map<Text, List<(Frame, Census)>>()
   for i, look in take cores.map(frames, frame => look_at(frame.file, request)) {
     match take look {
-      :promising(found) => ranked.push((frames[i], found))
+      :promising(found) => by_filter.get_or_insert(frames[i].filter, []).push((frames[i], found))
       :hopeless => {}
-      :unreadable => unreadable += 1
+      :unreadable => @unreadable += 1
     }
   }
 
-  ranked.sort_by_int(((_, found)) => -found.shown)
-  for (frame, found) in ranked {
+  filters = by_filter.keys()
+  for i, (best, unreadable) in cores.map(filters, filter => best_of(by_filter[filter], request)) {
+    if best is some(pick) { @picks[filters[i]] = pick }
+    @unreadable += unreadable
+  }
+}
+
+// Picking stars takes longer than counting them, so it's only done until a frame will do. It also
+// returns how many of the files could no longer be read.
+fn best_of(frames: [(Frame, Census)], request: Request) -> (Pick?, Int) {
+  var unreadable = 0
+  for (frame, found) in frames.sorted_by(((_, found)) => -found.shown) {
     picked = picks.of(
       frame_file.open(frame.file.path()),
       found,
@@ -86,10 +103,12 @@ fn best_of(frames: [Frame], request: Request, edit unreadable: Int) -> Pick? {
       continue
     }
 
-    if picked is some(points) { return Pick { name: frame.file.text(), points } }
+    if picked is some(points) {
+      return (Pick { name: frame.file.text(), points }, unreadable)
+    }
   }
 
-  none
+  (none, unreadable)
 }
 
 fn look_at(file: cli.File, request: Request) -> Look {
@@ -105,8 +124,8 @@ fn look_at(file: cli.File, request: Request) -> Look {
   }
 }
 
-fn section(filter: Str, pick: Pick?) -> Text {
-  chosen = pick else return "{marks.heading(filter)}\n# none\n"
+fn section(filter: Str, picked: Map<Text, Pick>) -> Text {
+  chosen = picked.get(filter) else return "{marks.heading(filter)}\n# none\n"
   name = chosen.name.char_list().map(c => marks.printable(c)).join("")
   var text = "{marks.heading(filter)}\n# from {name}\n"
   for mark in chosen.points { text.add("{mark.x + 1} {mark.y + 1}\n") }
