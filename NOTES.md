@@ -55,6 +55,7 @@
 - A star's peak is its brightest pixel that isn't hot, and its sky is that of the peak's color, in
   the 4 pixels beyond the radius. A peak within 2 pixels of the frame's edge isn't seen.
 - A pixel is hot if it's 6 times as high as all within 2 pixels along its row, or along its column.
+  Heights count from the lowest of those, and it has to be twice as high as that.
 - A galaxy is wider than the radius, or over twice as wide as the median of the frame's stars that
   aren't. Width is along the short axis, at half of the height. Nothing saturated is a galaxy.
 - Two peaks are one star unless the light between falls to half of the fainter. So a trail or a ring

@@ -154,9 +154,14 @@ fn Rough.may_be_peak(self, pixels: Canvas, at: Point) -> Bool {
 // Optics spread a star along both axes, where a hot pixel, a pair of them or a bad column is thin.
 // Pixels two away count too, since under a narrow filter only one color may see a star.
 inline fn is_hot(at: Point, light: fn(Int, Int) -> Int) -> Bool {
-  (x, y, own) = (at.x, at.y, light(at.x, at.y))
-  [1, -1, 2, -2].all(step => own >= patch.hot_ratio * light(x + step, y))
-    or [1, -1, 2, -2].all(step => own >= patch.hot_ratio * light(x, y + step))
+  is_spike(step => light(at.x + step, at.y)) or is_spike(step => light(at.x, at.y + step))
+}
+
+// A spike may stand on other light, such as a galaxy's, if it at least doubles that.
+inline fn is_spike(light: fn(Int) -> Int) -> Bool {
+  (own, a, b, c, d) = (light(0), light(-2), light(-1), light(1), light(2))
+  (base, top) = (max(min(min(a, b), min(c, d)), 0), max(max(a, b), max(c, d)))
+  own >= 2 * base and own - base >= patch.hot_ratio * (top - base)
 }
 
 // Of two equal pixels, the first is the peak. Neither a hot pixel nor another color's sky counts.

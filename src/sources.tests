@@ -91,3 +91,13 @@ test "a ring is no wider than the disk that its light would fill" {
   ring = List.filled_by(60, i => own.moved(6.0, F64(i) * 0.1047, 0.03))
   expect sources_in(picture_of(ring)) is [found] and 11.0 < found.width < 14.0
 }
+
+test "a hot pixel on a galaxy or on a satellite's trail isn't a star" {
+  var galaxy = picture_of([Spot { ..own, flux: 800_000.0, width: 12.0, length: 12.0 }])
+  galaxy.pixels[44 * 150 + 62] += 18_000
+  expect sources_in(galaxy) is [found] and found.width > 10.0
+
+  var trail = picture_of(List.filled_by(400, i => own.moved(F64(i) * 0.5 - 100.0, 0.0, 0.2)))
+  trail.pixels[45 * 150 + 62] += 40_000
+  expect places_in(trail) == []
+}
