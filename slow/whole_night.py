@@ -2,7 +2,7 @@
 """Times $PROGRAM on 300 frames of 26 megapixels, and then on 3,000 of 2 megapixels.
 
 Each night takes up to 16 GB in a temporary folder, and some minutes to simulate. Any other builds
-that are named as arguments are timed too, and have to print the same.
+that are named as arguments are timed too, with marks, and have to print the same.
 """
 import dataclasses
 import multiprocessing
@@ -45,6 +45,15 @@ def time_builds(folder, marks, paths):
     assert len(outputs) == 1
 
 
+def time_choice(paths):
+    seconds = []
+    for _ in range(5):
+        started = time.monotonic()
+        subprocess.check_output([os.environ["PROGRAM"], *paths])
+        seconds.append(time.monotonic() - started)
+    print(f"{os.environ['PROGRAM']}: {sorted(seconds)[2]:.2f} s without marks")
+
+
 def time_night(camera, weathers):
     with tempfile.TemporaryDirectory() as folder:
         frames, jobs = list(enumerate(weathers)), os.cpu_count()
@@ -64,6 +73,9 @@ def time_night(camera, weathers):
         sky.check_verdicts(sky.cull(folder, paths), weathers)
         for name in lists:
             time_builds(folder, name, paths)
+
+        sky.check_verdicts(sky.cull_unmarked(paths), weathers)
+        time_choice(paths)
 
 
 if __name__ == "__main__":

@@ -14,5 +14,8 @@ for options in [(), ("--search", "2000", "--radius", "64")]:
     for row in rows:
         assert totals[row["file"]].items() <= row.items(), row
 
+for options in [(), ("--search", "2000", "--radius", "255", "--max-stars", "200")]:
+    sky.check_verdicts(sky.cull_unmarked(totals, *options), weathers)
+
 for path in totals:
     os.remove(path)

@@ -10,6 +10,7 @@ for folder, is_color in [("mono", False), ("color", True)]:
     before = [pathlib.Path(path).read_bytes() for path in frames]
     rows = sky.cull(folder, frames)
     sky.check_verdicts(rows, weathers)
+    sky.check_verdicts(sky.cull_unmarked(frames), weathers)
 
     for row, weather, pixels in zip(rows, weathers, frames.values()):
         assert sky.plain_totals(pixels).items() <= row.items(), row
@@ -30,6 +31,10 @@ for limit, expected in [(1.05, 2), (1.3, 4), (2, 6), (3, 7), (50, 8)]:
     assert kept == rows[:expected], (limit, [(row["elongation"], row["reason"]) for row in rows])
     assert all(float(row["elongation"]) <= limit for row in kept)
 
+# A night that has just one of those frames still has stars to choose.
+for path in paths[4:]:
+    assert sky.cull_unmarked([path])[0]["reason"].startswith("trailing"), path
+
 # A jump is found among real stars with wings, in a field that's crowded enough to hide one.
 weathers = [
     sky.Weather(),
@@ -42,3 +47,6 @@ for is_color in (False, True):
     camera = sky.Camera(801, 603, is_color, others=600)
     paths = [path for path, _ in sky.write_night("jumps", camera, weathers)]
     sky.check_verdicts(sky.cull("jumps", paths), weathers)
+    sky.check_verdicts(sky.cull_unmarked(paths), weathers)
+    for row in sky.cull_unmarked(paths[1:4]):
+        assert row["reason"] == "lack of stars (none chosen or marked)", row

@@ -163,8 +163,12 @@ def write_night(folder, camera, weathers):
 
 
 def cull(folder, paths, *options):
-    """Runs the built program, and returns the rows of its CSV."""
-    command = [os.environ["PROGRAM"], "--csv", "--stars", f"{folder}/stars.txt", *options, *paths]
+    """Runs the built program with the folder's marks, and returns the rows of its CSV."""
+    return cull_unmarked(paths, "--stars", f"{folder}/stars.txt", *options)
+
+
+def cull_unmarked(paths, *options):
+    command = [os.environ["PROGRAM"], "--csv", *options, *paths]
     started = time.monotonic()
     output = subprocess.run(command, check=True, capture_output=True, text=True).stdout
     print(f"{len(paths)} frames in {time.monotonic() - started:.2f} s")
