@@ -30,9 +30,11 @@ pub fn Rules.is_star(self, source: Source) -> Bool {
 }
 
 // The least height of a neighbor that makes this star unfit.
-pub fn least_rival(own: Source) -> Int { own.height() / 8 + 1 }
+pub fn least_rival(own: Source) -> Int { own.height().floor_div(8) + 1 }
 
 pub fn Rules.is_crowded_by(self, own: Source, other: Source) -> Bool {
+  claim result == @is_neighbor(own, other)
+
   (x, y) = (other.at.x - own.at.x, other.at.y - own.at.y)
   other.at != own.at
     and x * x + y * y <= 4 * @radius * @radius
@@ -41,14 +43,51 @@ pub fn Rules.is_crowded_by(self, own: Source, other: Source) -> Bool {
 }
 
 // Returns the stars that are fit as far as `shown` can tell, from the highest peak down. It's left
-// to see that each can be measured, and has no fainter neighbor. `shown` is sorted by y.
+// to see that each can be measured, and has no fainter neighbor.
 pub fn Rules.hopefuls(self, shown: [Source]) -> List<Source> {
+  require every i in 1..shown.size { shown[i - 1].at.y <= shown[i].at.y }
+  claim every own in result {
+    @is_hopeful(own, shown) and any one in shown { identical(one, own) }
+  }
+
+  claim every own in shown {
+    if @is_hopeful(own, shown) {
+      any one in result { identical(one, own) }
+    }
+  }
+
+  claim every i in 1..result.size { result[i - 1].level >= result[i].level }
+
   var found = shown.filter(own => {
     @is_star(own) and @has_headroom(own) and @is_central(own) and @stands_alone(own, shown)
   })
 
   found.sort_by(own => (-Int(own.level), own.at.y, own.at.x))
   found
+}
+
+spec fn Rules.is_hopeful(self, own: Source, shown: [Source]) -> Bool {
+  @is_star(own)
+    and 2 * own.level < own.sky + @saturation
+    and @frame.width <= 10 * own.at.x
+    and 10 * (own.at.x + 1) <= 9 * @frame.width
+    and @frame.height <= 10 * own.at.y
+    and 10 * (own.at.y + 1) <= 9 * @frame.height
+    and every other in shown { not @is_neighbor(own, other) }
+}
+
+spec fn Rules.is_neighbor(self, own: Source, other: Source) -> Bool {
+  opaque
+
+  claim if result {
+    own.at.y - 2 * @radius <= other.at.y <= own.at.y + 2 * @radius
+  }
+
+  (x, y) = (other.at.x - own.at.x, other.at.y - own.at.y)
+  (x != 0 or y != 0)
+    and @is_star(other)
+    and x * x + y * y <= (2 * @radius) * (2 * @radius)
+    and 8 * (other.level - other.sky) > own.level - own.sky
 }
 
 // A better frame than this one mustn't saturate the star.
@@ -63,7 +102,24 @@ fn Rules.is_central(self, own: Source) -> Bool {
 }
 
 fn Rules.stands_alone(self, own: Source, shown: [Source]) -> Bool {
-  first = shown.partition_point(other => other.at.y < own.at.y - 2 * @radius)
-  end = shown.partition_point(other => other.at.y <= own.at.y + 2 * @radius)
-  not shown[first..end].any(other => @is_crowded_by(own, other))
+  proved require every i in 1..shown.size { shown[i - 1].at.y <= shown[i].at.y }
+  claim result == every other in shown { not @is_neighbor(own, other) }
+
+  first = first_from_row(shown, own.at.y - 2 * @radius)
+  end = first_from_row(shown, own.at.y + 2 * @radius + 1)
+  for i in first..end {
+    invariant every j in 0..i { not @is_neighbor(own, shown[j]) }
+
+    if @is_crowded_by(own, shown[i]) { return false }
+  }
+
+  true
+}
+
+fn first_from_row(shown: [Source], y: Int) -> Int {
+  proved require every i in 1..shown.size { shown[i - 1].at.y <= shown[i].at.y }
+  claim 0 <= result <= shown.size
+  claim every i in 0..shown.size { (shown[i].at.y < y) == (i < result) }
+
+  shown.partition_point(other => other.at.y < y)
 }

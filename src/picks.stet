@@ -21,8 +21,25 @@ data Fit { mark: Point, center: Point }
 // Returns the marks of the highest fit stars, by y and then x. It's none if there are too few, or
 // if the frame is doubled.
 pub fn of(frame: FrameFile, found: Census, settings: Settings, most: Count) -> List<Point>? {
+  claim if succeeds and result is some(points) {
+    3 <= points.size <= most and every mark in points {
+      any own in found.hopefuls { own.at == mark }
+    }
+  }
+
+  // With just these marks, each of the frame's stars was measured, and they weren't doubled.
+  claim if succeeds and result is some(points) {
+    last exposure.examine(points: points) returned trial
+      and trial.jump is none
+      and every star in trial.stars { star is :measured(_) }
+  }
+
   var fit = List<Fit>(), next = 0
   loop {
+    invariant every one in fit {
+      any own in found.hopefuls { own.at == one.mark }
+    }
+
     while fit.size < max(most, usual_count) and found.hopefuls.get(next) is some(own) {
       next += 1
       center = exposure.center_if_measured(
@@ -49,6 +66,11 @@ pub fn of(frame: FrameFile, found: Census, settings: Settings, most: Count) -> L
 }
 
 fn marks_of(fit: [Fit]) -> List<Point> {
+  claim result.size <= fit.size
+  claim every mark in result {
+    result.count(other => other == mark) == 1 and any one in fit { one.mark == mark }
+  }
+
   var points = List<Point>()
   for one in fit.sorted_by(one => (one.mark.y, one.mark.x)) { points.push_unique(one.mark) }
   points
