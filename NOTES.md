@@ -2,6 +2,9 @@
 
 ## Open questions about the spec
 
+- **May choosing take longer with many filters?** Each filter has 30 frames read once more. On 300
+  full-size frames, that's within the doubling that the ticket allows for up to four or five
+  filters. It isn't for more, or if every frame has to be tried.
 - **Is a star's "peak" its pixel's value, or its height above the sky?** Stars are ranked by the
   value, as a viewer shows it, so under a strong gradient the bright side is favored. The eighth
   that a neighbor may reach is measured from the sky.
@@ -57,7 +60,7 @@
 - A pixel is hot if it's 6 times as high as all within 2 pixels along its row, or along its column.
   Heights count from the lowest of those, and it has to be twice as high as that.
 - A galaxy is wider than the radius, or over twice as wide as the median of the frame's stars that
-  aren't. Width is along the short axis, at half of the height. Nothing saturated is a galaxy.
+  aren't. Width is along the short axis, at half of the smoothed height. Nothing saturated is a galaxy.
 - Two peaks are one star unless the light between falls to half of the fainter. So a trail or a ring
   counts once. One that runs over 60 pixels from its peak (or 3 times the radius, if that's more),
   as a satellite's does, is no star.
