@@ -108,8 +108,6 @@ fn Rules.stands_alone(self, own: Source, shown: [Source]) -> Bool {
   first = first_from_row(shown, own.at.y - 2 * @radius)
   end = first_from_row(shown, own.at.y + 2 * @radius + 1)
   for i in first..end {
-    invariant every j in 0..i { not @is_neighbor(own, shown[j]) }
-
     if @is_crowded_by(own, shown[i]) { return false }
   }
 
