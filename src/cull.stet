@@ -64,7 +64,16 @@ pub fn judge_night(exposures: [Exposure], limits: Limits) -> List<Judged> {
     }
   }
 
-  // Nor does it have too many black pixels.
+  // Though a black frame may have no transparency, a kept frame has one that's within the limit.
+  claim every frame in result {
+    if frame.verdict is :kept(_) {
+      frame.scores.stars is some(stars)
+        and stars.transparency is some(share)
+        and share >= limits.min_transparency
+    }
+  }
+
+  // No kept frame has too many black pixels.
   claim every frame in result {
     if frame.verdict is :kept(_) {
       F64(frame.exposure.black_pixels) / F64(frame.exposure.pixels) <= limits.max_black
