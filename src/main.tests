@@ -783,3 +783,66 @@ test "any night is judged as its list would have it, and the files' order change
     }
   })
 }
+
+const sloping_night = embed "cases/slopes/"
+
+test "stars on a slope read as on a level sky, and haze and trailing still show" with scenarios {
+  expect_report(
+    sloping_night,
+    "{small} level.fits slope.fits haze.fits trail.fits",
+    """
+      Frame          Start  Stars  Width  Elong  Sharp  Transp  Noise  Weight  Verdict
+      level.fits  21:00:00    6/6   2.98   1.01   11.2    1.00    9.4    1.00  keep
+      slope.fits  21:01:05    6/6   2.98   1.01   11.2    1.00    9.4    1.00  keep
+      haze.fits   21:02:10    6/6   3.00   1.01   11.0    0.62    9.9       -  haze (transparency 0.62 < 0.7)
+      trail.fits  21:03:15    6/6   2.97   1.49    7.6    0.89    9.4       -  trailing (elongation 1.49 > 1.3)
+
+      Date (UTC)  From      To        Frames  Usable so far  Condition
+      2027-01-06  21:00:00  21:02:05       2         2m 00s  usable     ##############################
+                  21:02:10  21:03:10       1         2m 00s  haze       ...............
+                  21:03:15  21:04:15       1         2m 00s  trailing   ...............
+
+      Kept 2 of 4 frames. 2m 00s of 4m 00s is usable (50%).
+      Lost 1m 00s (1 frame) to trailing.
+      Lost 1m 00s (1 frame) to haze.
+
+      """,
+  )
+}
+
+// The report of a night that has one frame of a minute, which is kept.
+fn expect_kept_alone(files: [(Str, [u8])], arguments: Str, line: Str, from: Str, to: Str) {
+  heading = "Frame".pad_end(line.cut(' ').0.size)
+  expect_run(files, arguments, CommandResult {
+    stdout: """
+      {heading}     Start  Stars  Width  Elong  Sharp  Transp  Noise  Weight  Verdict
+      {line}
+
+      Date (UTC)  From      To        Frames  Usable so far  Condition
+      2027-01-06  {from}  {to}       1         1m 00s  usable     ##############################
+
+      Kept 1 of 1 frame. 1m 00s of 1m 00s is usable (100%).
+
+      """,
+  })
+}
+
+test "so do chosen stars on a slope" with scenarios {
+  line = "slope.fits  21:01:05    6/6   2.98   1.01   11.2    1.00    9.4    1.00  keep"
+  expect_kept_alone(sloping_night, "{small} slope.fits", line, "21:01:05", "21:02:05")
+}
+
+test "each color has its own slope, and so does each side of a hill" with scenarios {
+  (arguments, line) = each(
+    (
+      "--stars stars.txt color.fits",
+      "color.fits  21:00:00    6/6   3.00   1.01   11.0    1.00    9.6    1.00  keep",
+    ),
+    (
+      "--stars hill.txt hill.fits",
+      "hill.fits  21:00:00    6/6   3.00   1.01   11.0    1.00    9.7    1.00  keep",
+    ),
+  )
+
+  expect_kept_alone(sloping_night, "{small} {arguments}", line, "21:00:00", "21:01:00")
+}
