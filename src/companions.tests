@@ -1,3 +1,4 @@
+import random
 import ./synthetic { Picture, Spot }
 
 const own = Spot { x: 60.2, y: 45.4, flux: 100_000.0, width: 3.0, length: 3.0 }
@@ -56,4 +57,11 @@ test "a hot pixel, a sloping sky and a color sensor's pattern aren't images" {
 
 test "an image that the window cuts off isn't placed" {
   expect offsets_in(picture_of([own, beside(0.0, -44.0, 1.0), beside(0.0, 39.0, 1.0)])) == [(0, 39)]
+}
+
+test "no even slope hides an image or moves one" (seed: u32) {
+  var rng = random.new(seed)
+  level = picture_of([own, own.moved(17.0 + 20.0 * rng.float(), 6.3 * rng.float(), 0.14)])
+  expect offsets_in(level).size > 0
+  expect offsets_in(level.tilted(edit rng, 200.0)) == offsets_in(level)
 }

@@ -1,3 +1,4 @@
+import random
 import ./synthetic { Picture, Spot }
 
 const own = Spot { x: 60.2, y: 45.3, flux: 100_000.0, width: 3.0, length: 3.0 }
@@ -100,4 +101,12 @@ test "a hot pixel on a galaxy or on a satellite's trail isn't a star" {
   var trail = picture_of(List.filled_by(400, i => own.moved(F64(i) * 0.5 - 100.0, 0.0, 0.2)))
   trail.pixels[45 * 150 + 62] += 40_000
   expect places_in(trail) == []
+}
+
+// Where the colors' skies differ, another of the star's pixels may be the brightest.
+test "a star is found on any even slope, and its height is its own" (seed: u32) {
+  var rng = random.new(seed)
+  level = picture_of([Spot { ..own, length: 3.0 + 6.0 * rng.float(), angle: 3.2 * rng.float() }])
+  found = sources_in(level.tilted(edit rng, 200.0))
+  expect found is [one] and (one.height() - (level.at(one.at.x, one.at.y) - 1000)).abs() <= 5
 }

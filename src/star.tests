@@ -98,6 +98,52 @@ test "any pixels give a sane shape or none" (radius: SmallRadius, levels: [Level
   }
 }
 
+// A star of any shape, which may have a neighbor or a second image anywhere in its patch.
+fn any_patch(edit rng: random.Rng, radius: Int) -> Picture {
+  (side, width) = (patch.side_for(radius), 2.0 + 2.0 * rng.float())
+  var picture = synthetic.sky(side, side, noise, rng.below(1000))
+  own = Spot {
+    x: F64(side / 2) + rng.float(),
+    y: F64(side / 2) - rng.float(),
+    flux: 20_000.0 + 50_000.0 * rng.float(),
+    width,
+    length: width * [1.0, 1.5, 4.0][rng.below(3)],
+    angle: 3.2 * rng.float(),
+  }
+
+  picture.add_star(own)
+  if rng.chance(0.5) {
+    picture.add_star(own.moved(0.7 * F64(side) * rng.float(), 6.3 * rng.float(), rng.float()))
+  }
+
+  picture
+}
+
+test "a slope of whole levels changes nothing at all" (radius: SmallRadius, seed: u32) {
+  var rng = random.new(seed)
+  level = any_patch(edit rng, radius)
+  sloping = level.tilted(edit rng, 400.0)
+  expect measure(Patch { radius, pixels: sloping.pixels }, noise, 65_000)
+    == measure(Patch { radius, pixels: level.pixels }, noise, 65_000)
+}
+
+// The glow is rounded, and so are the level and the slopes that are found for it.
+test "any other slope only rounds the light" (radius: SmallRadius, seed: u32) {
+  var rng = random.new(seed)
+  level = any_patch(edit rng, radius)
+  sloping = level.tilted(edit rng, [0.5, 400.0][rng.below(2)], step: 0.001)
+  expected = Patch { radius, pixels: level.pixels }.light()
+  found = Patch { radius, pixels: sloping.pixels }.light()
+  side = level.width
+  for y in 4..side - 4 {
+    for x in 4..side - 4 {
+      // Noise may pass for a hot pixel in just one of them.
+      at = y * side + x
+      if min(found[at], expected[at]) > 50 { expect (found[at] - expected[at]).abs() <= 3 }
+    }
+  }
+}
+
 fn expect_plain_answer(radius: patch.Radius, levels: [Level; 3], spread: u16, seed: u32) {
   var rng = random.new(seed)
   (side, rarity) = (patch.side_for(radius), 3 + rng.below(100))
