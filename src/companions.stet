@@ -29,7 +29,7 @@ pub fn offsets(
   noise: F64?,
 ) -> List<Offset> {
   (width, x, y) = (window.width, center.x - window.left, center.y - window.top)
-  light = patch.smoothed(patch.light_of(pixels, width), width)
+  light = patch.smoothed(patch.light_of(pixels, width, noise else 0.0), width)
   top = star.peak(light, width, patch.brightest(light, width, y * width + x, radius))
   floor = max(min_share * top, noise.map(known => star.min_floor(known)) else clutter(light, width))
   images = peaks_over(floor, light, width).filter_map(at => middle_of_image(light, width, at))

@@ -1,7 +1,7 @@
 // The square of pixels around a star, and the steps that leave only the star's own light in it.
+import ./local_sky { Excess, Sky }
 import ./fits { Level }
 import ./moments { Light }
-import ./ranks
 
 // How far from its center a star is measured. Below 4, not even a sharp star fits.
 pub type Radius = Int where 4 <= it <= 255, "has to be from 4 to 255"
@@ -24,57 +24,15 @@ pub simd fn Patch.count_saturated(self, saturation: Level) -> Int {
   count
 }
 
-// A pixel's level less the sky's, and that after smoothing along one axis.
-pub type Excess = i32 where -65_535 <= it <= 65_535
+// A pixel's light after smoothing along one axis.
 type Blurred = i32 where -4 * 65_535 <= it <= 4 * 65_535
 
 // Returns each pixel's light, with the sky and any hot pixels taken out.
-pub fn Patch.light(self) -> List<Excess> { light_of(@pixels, @side()) }
+pub fn Patch.light(self, noise: F64) -> List<Excess> { light_of(@pixels, @side(), noise) }
 
 // The same for any rectangle that's `side` wide, and at least as large as a patch.
-pub fn light_of(pixels: [Level], side: Int) -> List<Excess> {
-  without_hot_pixels(without_sky(pixels, side), side)
-}
-
-// The four pixels of a color sensor's 2 by 2 cell each see a different sky.
-simd fn without_sky(levels: [Level], side: Int) -> List<Excess> {
-  var skies = List.filled(2 * side, u16(0))
-  for y in 0..2 {
-    (even, odd) = (sky_of(levels, side, 0, y), sky_of(levels, side, 1, y))
-    for x, edit sky in skies.chunk(y, side) {
-      sky = if x % 2 == 0 { even } else { odd }
-    }
-  }
-
-  var light = List<Excess>.filled(levels.size, 0)
-  for start in 0..light.size by skies.size {
-    size = min(skies.size, light.size - start)
-    (pixels, under) = (levels[start..][..size], skies[..size])
-    edit out = light[start..][..size]
-    for i in 0..size { out[i] = i32(pixels[i]) - i32(under[i]) }
-  }
-
-  light
-}
-
-// The mean of the middle half of one color's border pixels, which ignores a star in the border.
-pub fn sky_of(levels: [Level], side: Int, first_x: Int, first_y: Int) -> Level {
-  // The border has four whole rows and four whole columns of this color's grid.
-  (across, down) = ((side + 1 - first_x) / 2, (levels.size / side + 1 - first_y) / 2)
-  var samples = List.filled(4 * (across + down - 4), u16(0))
-  for i, row in [0, 1, down - 2, down - 1] {
-    pixels = levels[(first_y + 2 * row) * side + first_x..][..2 * across - 1]
-    edit out = samples.chunk(i, across)
-    for x in 0..across { out[x] = pixels[2 * x] }
-  }
-
-  for row in 2..down - 2 {
-    pixels = levels[(first_y + 2 * row) * side + first_x..][..2 * across - 1]
-    ends = [pixels[0], pixels[2], pixels[pixels.size - 3], pixels[pixels.size - 1]]
-    samples.chunk(across + row - 2, 4).copy_from(ends)
-  }
-
-  ranks.mean_of_middle_half(samples)
+pub fn light_of(pixels: [Level], side: Int, noise: F64) -> List<Excess> {
+  without_hot_pixels(Sky(pixels, side, noise).taken_from(pixels, side), side)
 }
 
 // Optics spread even a sharp star over its neighbors, so a pixel that's this many times as bright

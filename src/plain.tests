@@ -162,27 +162,47 @@ pub fn star_around(picture: Picture, at: Point, radius: Int, noise: F64, saturat
   pixels =
     List.filled_by(side * side, i => { picture.at(at.x - half + i % side, at.y - half + i / side) })
 
-  shape = shape_in(light_in(pixels, side), side, radius, noise) else return :missing
+  shape = shape_in(light_in(pixels, side, noise), side, radius, noise) else return :missing
   if pixels.any(pixel => pixel >= saturation) { :saturated(shape.flux) } else { :measured(shape) }
 }
 
 // Takes out each color's sky, and then the hot pixels.
-fn light_in(pixels: [Int], side: Int) -> List<Int> {
-  var borders = List.filled(4, List<Int>())
-  for i, pixel in pixels {
-    (x, y) = (i % side, i / side)
-    if min(x, y) < 4 or x >= side - 4 or y >= pixels.size / side - 4 {
-      borders[y % 2 * 2 + x % 2].push(pixel)
-    }
-  }
-
-  skies = borders.map(border => {
-    in_order = border.sorted()
-    middle = in_order[border.size / 4..border.size - border.size / 4]
-    (middle.sum() + middle.size / 2) / middle.size
+fn light_in(pixels: [Int], side: Int, noise: F64) -> List<Int> {
+  height = pixels.size / side
+  grids = [0, 1, 2, 3].map(color => grid_of(pixels, side, color))
+  slopes = grids.map(grid => {
+    Sky { level: 0, across: slope_across(grid, noise), down: slope_across(turned(grid), noise) }
   })
 
-  light = List.filled_by(pixels.size, i => pixels[i] - skies[i / side % 2 * 2 + i % side % 2])
+  // The sky is level if the steps from side to side are no more than noise would give.
+  var significance = 0.0
+  for color, grid in grids {
+    across = F64(slopes[color].across * (2 * grid[0].size - 4)) / 4096.0
+    down = F64(slopes[color].down * (2 * grid.size - 4)) / 4096.0
+    significance += across * across * F64(grid.size) + down * down * F64(grid[0].size)
+  }
+
+  skies = List.filled_by(4, color => {
+    (grid, is_level) = (grids[color], significance <= 32.0 * noise * noise)
+    sky = if is_level { Sky { level: 0, across: 0, down: 0 } } else { slopes[color] }
+    var border = List<Int>()
+    for y, row in grid {
+      for x, pixel in row {
+        if min(x, y) >= 2 and x < row.size - 2 and y < grid.size - 2 { continue }
+        (dx, dy) = (2 * x + color % 2 - side / 2, 2 * y + color / 2 - height / 2)
+        border.push(pixel - tilt_at(sky, dx, dy))
+      }
+    }
+
+    Sky { ..sky, level: middle_half(border, 0) }
+  })
+
+  light = List.filled_by(pixels.size, i => {
+    (x, y) = (i % side, i / side)
+    sky = skies[y % 2 * 2 + x % 2]
+    pixels[i] - (sky.level + tilt_at(sky, x - side / 2, y - height / 2)).clamp(0, 65_535)
+  })
+
   List.filled_by(light.size, i => {
     if i < 2 * side or i >= light.size - 2 * side { return light[i] }
     var neighbor = 0
@@ -192,6 +212,48 @@ fn light_in(pixels: [Int], side: Int) -> List<Int> {
 
     if light[i] / 6 > neighbor { neighbor } else { light[i] }
   })
+}
+
+// The pixels of one color, row by row.
+fn grid_of(pixels: [Int], side: Int, color: Int) -> List<List<Int>> {
+  List.filled_by((pixels.size / side + 1 - color / 2) / 2, y => {
+    List.filled_by((side + 1 - color % 2) / 2, x => {
+      pixels[(2 * y + color / 2) * side + 2 * x + color % 2]
+    })
+  })
+}
+
+fn turned(grid: [List<Int>]) -> List<List<Int>> {
+  List.filled_by(grid[0].size, x => grid.map(row => row[x]))
+}
+
+// This slope is in 4,096ths for each pixel of the picture.
+fn slope_across(grid: [List<Int>], noise: F64) -> Int {
+  (length, span) = (grid[0].size, 2 * grid[0].size - 4)
+  sides = [0, grid.size - 2].map(first => {
+    rises = grid[first..first + 2].flat_map(row => {
+      List.filled_by(length - length / 4, x => row[x + length / 4] - row[x])
+    })
+
+    (4096 * middle_half(rises, -32_768)).floor_div(length / 4 * 2)
+  })
+
+  error = 4.0 * noise / F64(length).sqrt() / F64(span) + 0.5 / F64(length / 4 * 2)
+  slack = whole((4096.0 * error).floor())
+  (least, most) = (min(sides[0], sides[1]) - slack, max(sides[0], sides[1]) + slack)
+  steps = grid.flat_map(row => [0, 1].map(x => row[length - 2 + x] - row[x]))
+  (4096 * middle_half(steps, -32_768)).floor_div(span).clamp(least, most)
+}
+
+fn tilt_at(sky: Sky, x: Int, y: Int) -> Int {
+  (sky.across * x + sky.down * y + 2048).floor_div(4096)
+}
+
+// Returns their mean, once they're clipped to the 65,536 numbers from `least` on.
+fn middle_half(values: [Int], least: Int) -> Int {
+  in_order = values.map(value => value.clamp(least, least + 65_535)).sorted()
+  middle = in_order[values.size / 4..values.size - values.size / 4]
+  (middle.sum() + middle.size / 2).floor_div(middle.size)
 }
 
 fn shape_in(light: [Int], side: Int, radius: Int, noise: F64) -> Shape? {
@@ -270,7 +332,7 @@ fn second_images(picture: Picture, at: Point, radius: Int, noise: F64?) -> List<
   (left, top) = (max(at.x - 60, 0), max(at.y - 60, 0))
   (side, height) = (min(at.x + 61, picture.width) - left, min(at.y + 61, picture.height) - top)
   pixels = List.filled_by(side * height, i => picture.at(left + i % side, top + i / side))
-  smooth = blurred(blurred(light_in(pixels, side), 1), side)
+  smooth = blurred(blurred(light_in(pixels, side, noise else 0.0), 1), side)
   var peaks = List<(Int, F64)>()
   for i in side..smooth.size - side {
     if not (0 < i % side < side - 1) or smooth[i] <= 0 { continue }

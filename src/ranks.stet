@@ -1,4 +1,5 @@
 // Finds numbers by their rank, without sorting.
+import arrays
 import masks
 
 // Of two middle values, this returns the higher. It's found a bit at a time, by counting the values
@@ -39,6 +40,27 @@ inline fn count_under(values: [u32], limit: u32) -> Int {
 }
 
 const lanes = 32
+
+// The same for a handful, by counting the values that are under each one.
+pub inline fn median_of_few<n>(values: [i32; n]) -> i32 {
+  var under = [i32(0); n], middle = i32.min_value()
+  for value in values {
+    for k in 0..n { under[k] = under[k] +% i32(value < values[k]) }
+  }
+
+  for k in 0..n {
+    middle = max(middle, if under[k] <= n / 2 { values[k] } else { i32.min_value() })
+  }
+
+  middle
+}
+
+// Returns a list for `mean_of_middle_half`, with room for its padding.
+pub inline fn zeros(size: Int) -> List<u16> {
+  var values = List.filled(size.round_up(lanes), u16(0))
+  values.truncate(size)
+  values
+}
 
 // Leaves out the lowest and the highest quarter, and rounds to the nearest whole number. It finds
 // the two ends of what's left side by side, a bit at a time, also by counting.
@@ -83,4 +105,8 @@ test "a mean matches a sort's" (first: u16, others: List<u16>) {
 test "a median matches a sort's" (first: u32, others: List<u32>) {
   values = others + [first]
   expect median(values) == values.sorted()[values.size / 2]
+}
+
+test "so does the median of a few" (values: [i8; 8]) {
+  expect median_of_few(arrays.map(values, value => i32(value))) == values.sorted()[4]
 }

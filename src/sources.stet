@@ -4,6 +4,7 @@
 // smoothed. None of that may outshine the peak, so a whole trail or a blurred ring is one source.
 import masks
 import math { pi }
+import ./local_sky { Sky }
 import ./canvas { Canvas }
 import ./fits { Level }
 import ./marks { Point }
@@ -148,7 +149,22 @@ fn Rough.may_be_peak(self, pixels: Canvas, at: Point) -> Bool {
     }
   }
 
-  not is_hot(at, (x, y) => @light(pixels, x, y))
+  not @is_only_uphill(pixels, at) and not is_hot(at, (x, y) => @light(pixels, x, y))
+}
+
+// On a slope, every pixel is above some other. But a star is above the mean of two opposite ones.
+inline fn Rough.is_only_uphill(self, pixels: Canvas, at: Point) -> Bool {
+  area = pixels.area
+  room = min(
+    min(at.x - area.left, area.right() - 1 - at.x),
+    min(at.y - area.top, area.bottom() - 1 - at.y),
+  )
+  if room < @apart { return false }
+
+  most = 2 * (Int(pixels.at(at.x, at.y)) - @least)
+  [(@apart, 0), (0, @apart), (@apart, @apart), (@apart, -@apart)].all(((x, y)) => {
+    Int(pixels.at(at.x - x, at.y - y)) + Int(pixels.at(at.x + x, at.y + y)) > most
+  })
 }
 
 // Optics spread a star along both axes, where a hot pixel, a pair of them or a bad column is thin.
@@ -159,7 +175,10 @@ inline fn is_hot(at: Point, light: fn(Int, Int) -> Int) -> Bool {
 
 // A spike may stand on other light, such as a galaxy's, if it at least doubles that.
 inline fn is_spike(light: fn(Int) -> Int) -> Bool {
-  (own, a, b, c, d) = (light(0), light(-2), light(-1), light(1), light(2))
+  (own, b, c) = (light(0), light(-1), light(1))
+  if 0 < 2 * own < 3 * max(b, c) { return false }  // This settles most of a star's pixels.
+
+  (a, d) = (light(-2), light(2))
   (base, top) = (max(min(min(a, b), min(c, d)), 0), max(max(a, b), max(c, d)))
   own >= 2 * base and own - base >= patch.hot_ratio * (top - base)
 }
@@ -178,8 +197,8 @@ inline fn outshines(
     and not is_hot(other, light)
 }
 
-// The sky of each color around a source.
-data Skies { levels: [Level; 4] }
+// The sky around a source, from a patch that has this corner.
+data Skies { left: Int, top: Int, sky: Sky }
 
 // Near an edge, the patch is moved in until it fits.
 fn Skies.new(pixels: Canvas, at: Point, radius: Radius) -> Skies {
@@ -187,25 +206,18 @@ fn Skies.new(pixels: Canvas, at: Point, radius: Radius) -> Skies {
   left = (at.x - side / 2).clamp(area.left, area.right() - side)
   top = (at.y - side / 2).clamp(area.top, area.bottom() - side)
   square = pixels.crop(Rect { left, top, width: side, height: side })
-  var levels = [u16(0); 4]
-  for y in 0..2 {
-    for x in 0..2 {
-      levels[color_of(left + x, top + y)] = patch.sky_of(square, side, x, y)
-    }
-  }
-
-  Skies { levels }
+  Skies { left, top, sky: Sky.rough(square, side) }
 }
 
-inline fn color_of(x: Int, y: Int) -> Int { 2 * (y & 1) + (x & 1) }
+inline fn Skies.at(self, x: Int, y: Int) -> Level { @sky.at(x - @left, y - @top) }
 
 inline fn Skies.light(self, pixels: Canvas, x: Int, y: Int) -> Int {
-  Int(pixels.at(x, y)) - Int(@levels[color_of(x, y)])
+  Int(pixels.at(x, y)) - Int(@at(x, y))
 }
 
-// This is what `patch.smoothed` gives, for one pixel.
+// This is what `patch.smoothed` gives for one pixel, apart from the sky's rounding.
 inline fn Skies.smoothed(self, pixels: Canvas, x: Int, y: Int) -> Int {
-  var sum = -4 * @levels.sum(level => Int(level))
+  var sum = -@sky.smoothed(x - @left, y - @top)
   for i, weight in [1, 2, 1] {
     row = pixels.run(x - 1, y - 1 + i, 3)
     sum += weight * (Int(row[0]) + 2 * Int(row[1]) + Int(row[2]))
@@ -227,7 +239,7 @@ fn Finder.source_at(edit self, pixels: Canvas, at: Point) -> Source? {
   // Moments make a ring out to be wider than it is, so its area sets a bound.
   by_moments = star.fwhm_per_sigma * (max((try sums).ellipse().minor, 0.0) / variance_share).sqrt()
   width = min(by_moments, 2.0 * (F64(joined.size) / pi).sqrt())
-  Source { at, level: pixels.at(at.x, at.y), sky: skies.levels[color_of(at.x, at.y)], width }
+  Source { at, level: pixels.at(at.x, at.y), sky: skies.at(at.x, at.y), width }
 }
 
 // How much of a Gaussian star's variance is left in the light above half of its height.

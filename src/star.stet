@@ -62,7 +62,7 @@ pub spec fn is_reading_of(star: Star, patch: Patch, noise: F64, saturation: Int)
 // Returns none if there's nothing bright enough to measure.
 fn shape_in(square: Patch, noise: F64) -> Shape? {
   side = square.side()
-  light = square.light()
+  light = square.light(noise)
   smooth = patch.smoothed(light, side)
   top = patch.brightest(smooth, side, smooth.size / 2, square.radius)
   floor = i32(whole(floor_share * peak(smooth, side, top)))

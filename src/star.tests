@@ -99,9 +99,9 @@ test "any pixels give a sane shape or none" (radius: SmallRadius, levels: [Level
 }
 
 // A star of any shape, which may have a neighbor or a second image anywhere in its patch.
-fn any_patch(edit rng: random.Rng, radius: Int) -> Picture {
+fn any_patch(edit rng: random.Rng, radius: Int, sigma: F64) -> Picture {
   (side, width) = (patch.side_for(radius), 2.0 + 2.0 * rng.float())
-  var picture = synthetic.sky(side, side, noise, rng.below(1000))
+  var picture = synthetic.sky(side, side, sigma, rng.below(1000))
   own = Spot {
     x: F64(side / 2) + rng.float(),
     y: F64(side / 2) - rng.float(),
@@ -119,29 +119,53 @@ fn any_patch(edit rng: random.Rng, radius: Int) -> Picture {
   picture
 }
 
-test "a slope of whole levels changes nothing at all" (radius: SmallRadius, seed: u32) {
+// The glow is rounded once. In each picture, so are the two slopes, the level and the sky under the
+// pixel, which can all add up to 5. A star's shape and flux come from this light alone.
+test "an even slope only rounds a patch's light" (radius: SmallRadius, seed: u32) {
   var rng = random.new(seed)
-  level = any_patch(edit rng, radius)
-  sloping = level.tilted(edit rng, 400.0)
-  expect measure(Patch { radius, pixels: sloping.pixels }, noise, 65_000)
-    == measure(Patch { radius, pixels: level.pixels }, noise, 65_000)
-}
-
-// The glow is rounded, and so are the level and the slopes that are found for it.
-test "any other slope only rounds the light" (radius: SmallRadius, seed: u32) {
-  var rng = random.new(seed)
-  level = any_patch(edit rng, radius)
-  sloping = level.tilted(edit rng, [0.5, 400.0][rng.below(2)], step: 0.001)
-  expected = Patch { radius, pixels: level.pixels }.light()
-  found = Patch { radius, pixels: sloping.pixels }.light()
-  side = level.width
-  for y in 4..side - 4 {
-    for x in 4..side - 4 {
-      // Noise may pass for a hot pixel in just one of them.
-      at = y * side + x
-      if min(found[at], expected[at]) > 50 { expect (found[at] - expected[at]).abs() <= 3 }
+  level = any_patch(edit rng, radius, 0.0)
+  sloping = level.tilted(edit rng, [0.5, 5.0, 400.0][rng.below(3)], step: 0.001)
+  expected = Patch { radius, pixels: level.pixels }.light(0.29)
+  found = Patch { radius, pixels: sloping.pixels }.light(0.29)
+  for y in 4..level.height - 4 {
+    for x in 4..level.width - 4 {
+      expect (found[y * level.width + x] - expected[y * level.width + x]).abs() <= 5
     }
   }
+}
+
+test "in noise, one slope of whole levels is exactly like another" (
+  radius: SmallRadius,
+  seed: u32,
+) {
+  var rng = random.new(seed)
+  var gentle = any_patch(edit rng, radius, noise)
+  for i, edit pixel in gentle.pixels { pixel += u16(25 * (i % gentle.width)) }
+  steep = gentle.tilted(edit rng, 400.0, step: 50.0)
+  expect measure(Patch { radius, pixels: steep.pixels }, noise, 65_000)
+    == measure(Patch { radius, pixels: gentle.pixels }, noise, 65_000)
+}
+
+// The gentlest of these slopes are lost in the noise. One level in each pixel is 0.2% of the flux.
+test "and a star on any slope reads as it does on a level sky" (seed: u32) {
+  var rng = random.new(seed)
+  level = picture_of([Spot { ..spot(3.0, 3.0 + 2.0 * rng.float()), angle: 3.2 * rng.float() }])
+  sloping = level.tilted(edit rng, [0.1, 0.5, 5.0, 400.0][rng.below(4)], step: 0.001)
+  (expected, found) = (shape_of(level), shape_of(sloping))
+  expect (found.width - expected.width).abs() < 0.005
+  expect (found.length - expected.length).abs() < 0.005
+  expect is_near(found.flux, expected.flux, 0.003)
+}
+
+test "light on one side of the border doesn't tilt the sky under a star" {
+  var picture = picture_of([spot(3.0, 3.0, flux: 5000.0)])
+  expected = shape_of(picture)
+  for y in 0..41 {
+    picture.add_star(Spot { x: 41.0, y: F64(y), flux: 3000.0, width: 2.0, length: 2.0 })
+  }
+
+  shape = shape_of(picture)
+  expect is_near(shape.width, expected.width, 0.03) and is_near(shape.length, expected.length, 0.03)
 }
 
 fn expect_plain_answer(radius: patch.Radius, levels: [Level; 3], spread: u16, seed: u32) {
