@@ -32,8 +32,10 @@ pub fn offsets(
   light = patch.smoothed(patch.light_of(pixels, width, noise else 0.0), width)
   top = star.peak(light, width, patch.brightest(light, width, y * width + x, radius))
   floor = max(min_share * top, noise.map(known => star.min_floor(known)) else clutter(light, width))
-  images = peaks_over(floor, light, width).filter_map(at => middle_of_image(light, width, at))
+  peaks = peaks_over(floor, light, width)
+  if peaks.size < 2 { return [] }
 
+  images = images_of(peaks, light, width)
   var found = List<Offset>()
   for i, own in images {
     if max((star.whole(own.x) - x).abs(), (star.whole(own.y) - y).abs()) > radius { continue }
@@ -76,11 +78,28 @@ simd fn peaks_over(floor: F64, light: [Light], width: Int) -> List<Int> {
   peaks
 }
 
+// Returns them in the order of their peaks. The highest is followed first, so that a lower one can
+// stop where it meets another. Glow has many peaks, and each would be followed all over it.
+fn images_of(peaks: [Int], light: [Light], width: Int) -> List<Offset> {
+  var owners = List.filled(light.size, u16(0)), found = List<(Int, Offset)>()
+  for peak in peaks.sorted_by(at => -light[at]) {
+    if middle_of_image(light, width, peak, edit owners) is some(middle) {
+      found.push((peak, middle))
+    }
+  }
+
+  found.sorted_by(image => image.0).map(image => image.1)
+}
+
 // Returns the offset from the window's corner. It's none if the peak is part of a brighter image,
-// or if its image runs out of the window, as the bright side of a sloping sky does.
-fn middle_of_image(light: [Light], width: Int, peak: Int) -> Offset? {
-  (half, height) = (light[peak] / 2, light.size / width)
-  var joined = Set.of([peak]), pending: List<Int> = [peak], total = 0, by_x = 0, by_y = 0
+// or if its image runs out of the window, as a nebula does. `owners` has the peak that each pixel
+// has been joined to, or 0.
+fn middle_of_image(light: [Light], width: Int, peak: Int, edit owners: [u16]) -> Offset? {
+  if owners[peak] != 0 { return none }
+
+  (half, height, own) = (light[peak] / 2, light.size / width, u16(peak))
+  var pending: List<Int> = [peak], total = 0, by_x = 0, by_y = 0
+  owners[peak] = own
   while pending.pop() is some(at) {
     // The window's outer pixels mean nothing, once it's smoothed.
     (x, y) = (at % width, at / width)
@@ -89,11 +108,12 @@ fn middle_of_image(light: [Light], width: Int, peak: Int) -> Offset? {
     weight = Int(light[at] - half)
     (total, by_x, by_y) = (total + weight, by_x + weight * x, by_y + weight * y)
     for next in [at - width, at - 1, at + 1, at + width] {
-      if light[next] <= half or joined.has(next) { continue }
+      if light[next] <= half or owners[next] == own { continue }
+      if owners[next] != 0 { return none }
 
       // Of the equal pixels of a flat top, the first is its peak.
       if light[next] > light[peak] or (light[next] == light[peak] and next < peak) { return none }
-      joined.add(next)
+      owners[next] = own
       pending.push(next)
     }
   }
