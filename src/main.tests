@@ -846,3 +846,9 @@ test "each color has its own slope, and so does each side of a hill" with scenar
 
   expect_kept_alone(sloping_night, "{small} {arguments}", line, "21:00:00", "21:01:00")
 }
+
+test "the highest stars are listed, and not those on the brightest glow" with scenarios {
+  expect_run(sloping_night, "--list-stars --max-stars 3 {small} slope.fits", CommandResult {
+    stdout: "[]\n# from slope.fits\n15 15\n44 20\n23 47\n",
+  })
+}
