@@ -56,7 +56,9 @@ pub fn Rules.hopefuls(self, shown: [Source]) -> List<Source> {
     }
   }
 
-  claim every i in 1..result.size { result[i - 1].level >= result[i].level }
+  claim every i in 1..result.size {
+    result[i - 1].level - result[i - 1].sky >= result[i].level - result[i].sky
+  }
 
   var found = shown.filter(own => {
     @is_star(own) and @has_headroom(own) and @is_central(own) and @stands_alone(own, shown)

@@ -1,3 +1,4 @@
+import random
 import ./marks { Point }
 
 const frame = Rect { left: 0, top: 0, width: 200, height: 95 }
@@ -50,4 +51,15 @@ test "blurred stars are still stars, but galaxies wider than the radius never ar
 test "the highest peak comes first, and then the lower y and x" {
   expect hopefuls_of([source(150, 20), source(30, 60), source(90, 20), source(90, 80, 8001)])
     == [(90, 80), (90, 20), (150, 20), (30, 60)]
+}
+
+test "the glow under each star changes no star's rank" (seed: u32) {
+  var rng = random.new(seed)
+  level = List.filled_by(12, i => source(30 + i % 4 * 40, 20 + i / 4 * 25, 900 + rng.below(6)))
+  glowing = level.map(one => {
+    glow = u16(rng.below(20_000))
+    Source { ..one, level: one.level + glow, sky: one.sky + glow }
+  })
+
+  expect hopefuls_of(level).size == 12 and hopefuls_of(glowing) == hopefuls_of(level)
 }
