@@ -9,7 +9,7 @@ import ./sky_noise
 import ./sources { Finder, Source }
 import ./survey { Survey }
 
-// `hopefuls` are the stars that may be fit, from the highest peak down.
+// `hopefuls` are the stars that may be fit, from the one that's highest above its sky down.
 pub data Census { shown: Int, hopefuls: List<Source>, rules: Rules, noise: F64, black_pixels: Int }
 
 // `band_bytes` is about how much to read at a time, and changes no answer.

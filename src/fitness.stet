@@ -42,7 +42,7 @@ pub fn Rules.is_crowded_by(self, own: Source, other: Source) -> Bool {
     and @is_star(other)
 }
 
-// Returns the stars that are fit as far as `shown` can tell, from the highest peak down. It's left
+// Returns the stars that are fit as far as `shown` can tell, from the highest down. It's left
 // to see that each can be measured, and has no fainter neighbor.
 pub fn Rules.hopefuls(self, shown: [Source]) -> List<Source> {
   require every i in 1..shown.size { shown[i - 1].at.y <= shown[i].at.y }
@@ -64,7 +64,7 @@ pub fn Rules.hopefuls(self, shown: [Source]) -> List<Source> {
     @is_star(own) and @has_headroom(own) and @is_central(own) and @stands_alone(own, shown)
   })
 
-  found.sort_by(own => (-Int(own.level), own.at.y, own.at.x))
+  found.sort_by(own => (-own.height(), own.at.y, own.at.x))
   found
 }
 

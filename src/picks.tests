@@ -82,7 +82,10 @@ test "the highest fit stars are picked, and nothing else is" (seed: u32) {
   for cell in 0..12 {
     // The cells are too far apart for one's star to be another's second image.
     (x, y) = (45 + cell % 4 * 78 + rng.below(7), 45 + cell / 4 * 76 + rng.below(7))
-    own = star(x, y, [450.0, 2000.0, 28_000.0][rng.below(3)], 2.5 + rng.float())
+
+    // A star's own sky is only known to a level or two, so no two heights are that near.
+    height = [450.0, 2000.0, 28_000.0][rng.below(3)] + 70.0 * F64(cell * 5 % 12)
+    own = star(x, y, height, 2.5 + rng.float())
     angle = F64(cell) * 0.523
     kind = if cell % 2 == 0 { 0 } else { rng.below(8) }
     match kind {
