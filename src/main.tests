@@ -852,3 +852,11 @@ test "the highest stars are listed, and not those on the brightest glow" with sc
     stdout: "[]\n# from slope.fits\n15 15\n44 20\n23 47\n",
   })
 }
+
+const ridge_night = embed "cases/ridge/"
+
+test "stars on a ridge of glow aren't listed" with scenarios {
+  expect_run(ridge_night, "--list-stars {small} ridge.fits", CommandResult {
+    stdout: "[]\n# from ridge.fits\n19 15\n48 20\n27 47\n56 56\n",
+  })
+}
