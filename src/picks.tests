@@ -1,5 +1,6 @@
 import random
 import system { FakeDisk }
+import ./plain
 import ./synthetic { Picture, Spot }
 
 with Fs, Disk, FileInfo, FileControl = FakeDisk.new()
@@ -112,4 +113,61 @@ test "the highest fit stars are picked, and nothing else is" (seed: u32) {
 
   highest = brightest.sorted_by(((x, y)) => (-picture.at(x, y), y, x))
   expect picks_in(picture, most: most) == highest.first_items(most).sorted_by(((x, y)) => (y, x))
+}
+
+// The softer frame's stars are 1.4 times as wide, which is as soft as a kept frame can be.
+test "whatever glow a picked star is on, it reads true in a softer frame" (seed: u32) {
+  set_time_limit(120s)
+  var rng = random.new(seed)
+  (x, y) = (200.0 + 20.0 * rng.float(), 50.0 + 20.0 * rng.float())
+  (size, height) = (15.0 + 45.0 * rng.float(), 100.0 * (60.0).pow(rng.float()))
+  nebula = synthetic.any_nebula(edit rng, x, y, size, height)
+  [sharp, soft] = [3.0, 4.2].map(width => {
+    var picture = synthetic.sky(260, 120, 10.0, seed)
+    picture.add_glow((i, j) => if i < 170.0 { 0.0 } else { nebula.at(i, j) })
+    for (i, j) in three + [(210, 60)] {
+      picture.add_star(Spot { ..star(i, j), width, length: width })
+    }
+
+    picture
+  }) else panic("there are two")
+
+  radius = [6, 10, 16][rng.below(3)]
+  picked = picks_in(sharp, radius) else panic("three stars are clear of the glow")
+  expect three.all(one => picked.has(one))
+  for (i, j) in picked {
+    expect plain.star_around(soft, Point { x: i, y: j }, radius, 10.0, 65_000) is :measured(shape)
+      and shape.elongation() < 1.15
+      and (shape.width / 4.2 - 1.0).abs() < 0.15
+  }
+}
+
+// A real star's light falls off as a Moffat profile does. These wings are as strong as any.
+fn winged(x: F64, y: F64, width: F64) -> F64 {
+  (1.0 + 1.278 * (x * x + y * y) / (width * width)).pow(-2.5)
+}
+
+test "a slope, wings, a trail and faint neighbors aren't uneven glow" (seed: u32) {
+  set_time_limit(120s)
+  var rng = random.new(seed), picture = synthetic.sky(260, 150, 10.0, seed)
+  radius = [6, 10, 16][rng.below(3)]
+  (width, height) = (2.0 + 2.0 * rng.float(), [450.0, 2000.0, 20_000.0][rng.below(3)])
+  (trail, angle) = ([0.0, 0.0, 1.5 * F64(radius) * rng.float()][rng.below(3)], 3.2 * rng.float())
+  for (i, j) in three { picture.add_star(star(i, j, 5000.0, 4.0)) }
+  picture.add_glow((x, y) => {
+    along = (x - 210.0) * angle.cos() + (y - 75.0) * angle.sin()
+    across = (y - 75.0) * angle.cos() - (x - 210.0) * angle.sin()
+    height * winged(max(along.abs() - trail / 2.0, 0.0), across, width)
+  })
+
+  for i in 0..rng.below(4) {
+    distance = 4.0 * width + trail / 2.0 + 5.0 * rng.float()
+    picture.add_star(star(210, 75, height / 16.0, width).moved(distance, angle + 2.1 * F64(i), 1.0))
+  }
+
+  // The noise is read down the columns, so the slope is across them.
+  slope = 40.0 * rng.float()
+  picture.add_glow((x, _) => slope * x)
+  expect picks_in(picture, radius) is some(picked)
+    and picked.any(((x, y)) => F64(x - 210).hypot(F64(y - 75)) <= trail / 2.0 + 2.0)
 }

@@ -107,6 +107,30 @@ pub fn Picture.tilted(self, edit rng: random.Rng, steepest: F64, step: F64 = 1.0
   Picture { ..self, pixels }
 }
 
+// Adds a glow, which is given each pixel's x and y.
+pub fn Picture.add_glow(edit self, glow: fn(F64, F64) -> F64) {
+  for i, edit pixel in @pixels { pixel = exposed(F64(pixel) + glow(F64(i % @width), F64(i / @width))) }
+}
+
+// Smooth glow that's from 0 to `height`, with features that are `size` across and lie any way.
+pub data Nebula { kind: Int, x: F64, y: F64, angle: F64, size: F64, height: F64 }
+
+// It's a knot, a ridge, or ripples along one axis or two. One of its crests is at `x` and `y`.
+pub fn any_nebula(edit rng: random.Rng, x: F64, y: F64, size: F64, height: F64) -> Nebula {
+  Nebula { kind: rng.below(4), x, y, angle: tau * rng.float(), size, height }
+}
+
+pub fn Nebula.at(self, x: F64, y: F64) -> F64 {
+  u = ((x - @x) * @angle.cos() + (y - @y) * @angle.sin()) / @size
+  v = ((y - @y) * @angle.cos() - (x - @x) * @angle.sin()) / @size
+  @height * match @kind {
+    0 => (0.5).pow(4.0 * (u * u + v * v))
+    1 => (0.5).pow(4.0 * u * u)
+    2 => 0.5 + 0.5 * (tau * u / 2.0).cos()
+    else => 0.5 + 0.5 * (tau * u / 2.0).cos() * (tau * v / 2.0).cos()
+  }
+}
+
 // A small field of four stars, as the file of marks lists them and as a frame shows them.
 pub const marks_text = "19 21\n75 18\n51 48\n22 62\n"
 
