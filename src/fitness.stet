@@ -43,7 +43,7 @@ pub fn Rules.is_crowded_by(self, own: Source, other: Source) -> Bool {
 }
 
 // Returns the stars that are fit as far as `shown` can tell, from the highest down. It's left
-// to see that each can be measured, and has no fainter neighbor.
+// to see that each can be measured, is on even glow, and has no fainter neighbor.
 pub fn Rules.hopefuls(self, shown: [Source]) -> List<Source> {
   require every i in 1..shown.size { shown[i - 1].at.y <= shown[i].at.y }
   claim every own in result {

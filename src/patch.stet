@@ -60,6 +60,7 @@ simd fn without_hot_pixels(light: [Excess], side: Int) -> List<Excess> {
 
 // Smoothing by 1, 2, 1 along both axes cancels a color sensor's pattern. It multiplies the light by
 // 16 and the noise by 6, and adds half a square pixel to a star's variance.
+pub const smoothed_gain = 16.0
 pub const smoothed_noise_gain = 6.0
 pub const smoothing_variance = 0.5
 

@@ -5,7 +5,9 @@ import ./doubles
 import ./exposure { Settings }
 import ./fitness
 import ./frame_file { FrameFile }
+import ./glow
 import ./marks { Point, min_marks }
+import ./patch { Patch }
 import ./rect
 import ./rows
 import ./sources { Source }
@@ -45,6 +47,7 @@ pub fn of(frame: FrameFile, found: Census, settings: Settings, most: Count) -> L
       center = exposure.center_if_measured(
         frame, own.at, settings, found.noise, found.rules.saturation,
       ) else continue
+      if is_on_uneven_glow(frame, found, own, center) { continue }
       if not has_faint_neighbor(frame, found, own) { fit.push(Fit { mark: own.at, center }) }
     }
 
@@ -74,6 +77,12 @@ fn marks_of(fit: [Fit]) -> List<Point> {
   var points = List<Point>()
   for one in fit.sorted_by(one => (one.mark.y, one.mark.x)) { points.push_unique(one.mark) }
   points
+}
+
+fn is_on_uneven_glow(frame: FrameFile, found: Census, own: Source, center: Point) -> Bool {
+  radius = found.rules.radius
+  pixels = frame.read_part(rect.square_around(center, radius + patch.border))
+  glow.is_too_uneven(Patch { radius, pixels }, own, found.noise)
 }
 
 // A star that's too faint to be shown may still be over an eighth as high as this one.

@@ -2,29 +2,35 @@
 import arrays
 import masks
 
-// Of two middle values, this returns the higher. It's found a bit at a time, by counting the values
-// that are under it, which takes whole vectors and has no branch to mispredict.
-pub simd fn median(take values: List<u32>) -> u32 {
-  require 0 < values.size < 1 << 31
+// Of two middle values, this returns the higher.
+pub fn median(take values: List<u32>) -> u32 {
+  half = values.size / 2
+  nth(values, half)
+}
 
-  (size, half) = (values.size, values.size / 2)
+// Returns the value that a sort would put at `rank`. It's found a bit at a time, by counting the
+// values that are under it, which takes whole vectors and has no branch to mispredict.
+pub simd fn nth(take values: List<u32>, rank: Int) -> u32 {
+  require 0 <= rank < values.size < 1 << 31
+
+  size = values.size
   var least = values[0], most = values[0]
   for value in values { (least, most) = (min(least, value), max(most, value)) }
 
-  // Padding ranks last, so it doesn't move the middle.
+  // Padding ranks last, so it doesn't move the answer.
   values.grow_to(size.round_up(lanes), most)
 
   // A few values are often far above the rest, so the range is first cut down in large steps.
   var bits = (most - least).bit_width()
-  while bits > 4 and count_under(values, least + (1 << (bits - 4))) > half { bits -= 4 }
+  while bits > 4 and count_under(values, least + (1 << (bits - 4))) > rank { bits -= 4 }
 
-  var middle = least
+  var found = least
   for bit in reverse 0..bits {
-    next = middle.saturating_add(1 << bit)
-    middle = if count_under(values, next) <= half { next } else { middle }
+    next = found.saturating_add(1 << bit)
+    found = if count_under(values, next) <= rank { next } else { found }
   }
 
-  middle
+  found
 }
 
 inline fn count_under(values: [u32], limit: u32) -> Int {
@@ -41,7 +47,7 @@ inline fn count_under(values: [u32], limit: u32) -> Int {
 
 const lanes = 32
 
-// The same for a handful, by counting the values that are under each one.
+// The median of a handful is found by counting the values that are under each one.
 pub inline fn median_of_few<n>(values: [i32; n]) -> i32 {
   var under = [i32(0); n], middle = i32.min_value()
   for value in values {
@@ -105,6 +111,7 @@ test "a mean matches a sort's" (first: u16, others: List<u16>) {
 test "a median matches a sort's" (first: u32, others: List<u32>) {
   values = others + [first]
   expect median(values) == values.sorted()[values.size / 2]
+  expect nth(values, first % values.size) == values.sorted()[first % values.size]
 }
 
 test "so does the median of a few" (values: [i8; 8]) {

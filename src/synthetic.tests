@@ -109,7 +109,9 @@ pub fn Picture.tilted(self, edit rng: random.Rng, steepest: F64, step: F64 = 1.0
 
 // Adds a glow, which is given each pixel's x and y.
 pub fn Picture.add_glow(edit self, glow: fn(F64, F64) -> F64) {
-  for i, edit pixel in @pixels { pixel = exposed(F64(pixel) + glow(F64(i % @width), F64(i / @width))) }
+  for i, edit pixel in @pixels {
+    pixel = exposed(F64(pixel) + glow(F64(i % @width), F64(i / @width)))
+  }
 }
 
 // Smooth glow that's from 0 to `height`, with features that are `size` across and lie any way.
