@@ -860,3 +860,11 @@ test "stars on a ridge of glow aren't listed" with scenarios {
     stdout: "[]\n# from ridge.fits\n19 15\n48 20\n27 47\n56 56\n",
   })
 }
+
+const nebula_night = embed "cases/nebula/"
+
+test "a bright nebula isn't taken for the marked stars" with scenarios {
+  line = "nebula.fits  21:00:00    4/5   2.96   1.01   11.3    1.00    9.6    1.00  keep"
+  arguments = "--stars stars.txt --radius 6 nebula.fits"
+  expect_kept_alone(nebula_night, arguments, line, "21:00:00", "21:01:00")
+}
