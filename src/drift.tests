@@ -128,3 +128,79 @@ test "matches the plain version among chance matches" (seed: u32) {
   search = rng.below(45)
   expect follow_in(picture, marks, search) == plain.follow(picture, marks, search, 10.0)
 }
+
+// Returns where the stars are in a frame of 300 by 260 pixels, once it has drifted or flipped.
+fn any_places(edit rng: random.Rng, marks: [Point], search: Int) -> List<Point> {
+  (dx, dy) = (rng.below(2 * search + 1) - search, rng.below(2 * search + 1) - search)
+  is_flipped = rng.chance(0.5)
+  marks.map(mark => {
+    (x, y) = if is_flipped { (299 - mark.x, 259 - mark.y) } else { (mark.x, mark.y) }
+    Point { x: x + dx, y: y + dy }
+  })
+}
+
+const scattered = [
+  Point { x: 75, y: 72 },
+  Point { x: 214, y: 80 },
+  Point { x: 120, y: 125 },
+  Point { x: 190, y: 171 },
+  Point { x: 84, y: 186 },
+]
+
+fn is_near(found: [Point], places: [Point], error: Int) -> Bool {
+  List.filled_by(places.size, i => i).all(i => {
+    (found[i].x - places[i].x).abs() <= error and (found[i].y - places[i].y).abs() <= error
+  })
+}
+
+test "follows the stars and not the glow, however bright it is and wherever they stand" (
+  seed: u32,
+) {
+  set_time_limit(120s)
+  var rng = random.new(seed), picture = synthetic.sky(300, 260, 10.0, seed)
+  (size, height) = (30.0 + 200.0 * rng.float() * rng.float(), 20.0 * (200.0).pow(rng.float()))
+  nebula = synthetic.any_nebula(edit rng, 300.0 * rng.float(), 260.0 * rng.float(), size, height)
+  picture.add_glow((x, y) => nebula.at(x, y))
+  picture = picture.tilted(edit rng, [0.0, 0.0, 3.0, 80.0][rng.below(4)], step: 0.001)
+
+  search = [4, 20, 50][rng.below(3)]
+  places = any_places(edit rng, scattered, search)
+
+  // One of the stars may be hidden.
+  for place in places[rng.below(2)..] { picture.add_star(star_at(place, 20_000.0)) }
+  expect follow_in(picture, scattered, search) is some(found) and is_near(found, places, 2)
+}
+
+// Anything narrower might be a star that's far out of focus.
+test "broad glow with no stars isn't followed" (seed: u32) {
+  set_time_limit(120s)
+  var rng = random.new(seed), picture = synthetic.sky(300, 260, 10.0, seed)
+  (size, height) = (80.0 + 200.0 * rng.float(), 20.0 * (1000.0).pow(rng.float()))
+  nebula = synthetic.any_nebula(edit rng, 300.0 * rng.float(), 260.0 * rng.float(), size, height)
+  picture.add_glow((x, y) => nebula.at(x, y))
+  expect follow_in(picture, scattered, 50) is none
+}
+
+// A faint star is about as low as any that can be measured.
+test "soft, trailed and faint stars are followed, on a level sky or a sloping one" (seed: u32) {
+  set_time_limit(120s)
+  var rng = random.new(seed), picture = synthetic.sky(300, 260, 10.0, seed)
+  slope = [0.0, 0.0, 1.0, 30.0][rng.below(4)]
+  picture = picture.tilted(edit rng, slope, step: 0.001)
+  (width, length) =
+    [(3.0, 3.0), (8.0, 8.0), (14.0, 14.0), (25.0, 25.0), (3.0, 30.0), (9.0, 25.0)][rng.below(6)]
+  height = if rng.chance(0.5) { 5000.0 } else { 130.0 }
+  (places, angle) = (any_places(edit rng, scattered, 40), 3.2 * rng.float())
+  for place in places {
+    picture.add_star(Spot {
+      ..star_at(place, height * 1.133 * width * length),
+      width,
+      length,
+      angle,
+    })
+  }
+
+  // It may settle on any part of a large star.
+  expect follow_in(picture, scattered, 40) is some(found)
+    and is_near(found, places, (1.5 * length).to_int_clamped(0, 50))
+}
