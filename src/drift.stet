@@ -4,11 +4,17 @@
 // every shift that would put it on something bright, and the shift with the most votes wins. A hot
 // pixel or a brighter neighbor can't mislead that, as it would a search around each star.
 //
+// A nebula is bright too. So where a window has glow, a cell only votes if it stands out as a star
+// does. Sharp stars are looked for first, since softer ones are harder to tell from glow.
+//
 // The guides' windows are sketched as the frame is read. That shows how many votes each block of
 // shifts can have at most, so only the few blocks that might win have their votes counted.
+import ./backdrop { Backdrop }
+import ./cells
 import ./fits { Level }
 import ./hunch { Hunch }
 import ./marks { Point }
+import ./patch { Radius }
 import ./rect { Rect }
 import ./rows { Rows }
 import ./sketch { Grid, Sketch, block_side }
@@ -24,6 +30,11 @@ const max_guides = 12
 
 // A cell is bright if it's this many standard deviations above the sky.
 const bright_sigmas = 4.0
+
+// On glow, a cell is first compared with those this far away, which finds stars up to twice as
+// wide. The distance doubles until it reaches the second of these, and the radius.
+const first_apart = 6
+const last_apart = 24
 
 // When its target crosses the meridian, a German mount flips, and turns the picture upside down.
 // If both sides get as many votes, the first wins.
@@ -47,6 +58,7 @@ const max_scouts = 2
 
 // A guide whose window is outside the frame is counted, but isn't listed. Scouts have no vote.
 pub type Tracker {
+  frame: Rect,
   search: Search,
   guide_count: Int,
   guides: List<Guide> = [],
@@ -61,7 +73,7 @@ pub fn Tracker.new(marks: [Point], frame: Rect, asked: Search) -> Tracker {
   guide_count = min(marks.size, max_guides)
   guides = List.filled_by(guide_count, i => marks[i * marks.size / guide_count])
   by_row = marks.sorted_by(mark => mark.y)
-  var tracker = Tracker { search, guide_count, hunch: Hunch(search) }
+  var tracker = Tracker { frame, search, guide_count, hunch: Hunch(search) }
   for side in Side.all {
     first = if side == :upright {
       by_row.first_items(max_scouts)
@@ -100,17 +112,77 @@ fn Guide.add(edit self, rows: Rows, edit hunch: Hunch) {
 
 // Returns a drift that puts each mark on or beside its star, or none if too few guide stars can be
 // found. All rows have to have been added. `read` returns a part of the frame, row by row.
-pub fn Tracker.follow<E>(self, noise: F64, read: fn(Rect) -> List<Level> fails E) -> Drift? {
+pub fn Tracker.follow<E>(
+  self,
+  noise: F64,
+  radius: Radius,
+  read: fn(Rect) -> List<Level> fails E,
+) -> Drift? {
   if @guide_count == 0 { return Drift { side: :upright } }
 
-  // Two votes aren't enough, since any pair of stars matches itself upside down.
-  needed = max(@guide_count.ceil_div(2), min(@guide_count, 3))
   margin = cell_margin(noise)
-  var bounds = Side.all.map(side => @vote_bounds(side, margin))
-  for votes in reverse needed..=@guide_count {
+  var apart = first_apart, best: Winner? = none
+  loop {
+    backdrops = @guides.map(guide => guide.sketch.backdrop(margin, apart))
+    poll = Poll { backdrops, least_rise: backdrop.glow_margin(margin), apart }
+    if @winner(poll, read) is some(found) and found.votes > (best?.votes else 0) {
+      if found.votes == @guide_count or @is_borne_out(found.drift, poll, read) {
+        return found.drift
+      }
+
+      best = found
+    }
+
+    if apart >= max(last_apart, radius) { return best?.drift }
+    apart *= 2
+  }
+}
+
+// Two votes aren't enough, since any pair of stars matches itself upside down.
+fn Tracker.needed(self) -> Int { max(@guide_count.ceil_div(2), min(@guide_count, 3)) }
+
+// A mark may be this many pixels off its star.
+const mark_error = 3
+
+// Whether enough guides land on stars that are as sharp as the poll looks for. If they don't, the
+// stars may be softer, and their rims may have matched by chance.
+fn Tracker.is_borne_out<E>(
+  self,
+  moved: Drift,
+  poll: Poll,
+  read: fn(Rect) -> List<Level> fails E,
+) -> Bool {
+  var stars = 0
+  for guide in @guides {
+    if guide.side != moved.side { continue }
+    window = guide.sketch.window
+    place = Point {
+      x: window.left + @search + moved.shift.x,
+      y: window.top + @search + moved.shift.y,
+    }
+
+    part = rect.square_around(place, mark_error).overlap(guide.sketch.cells) else continue
+    if cells.around(part, poll.apart, @frame, read).any_rises_by(poll.least_rise) { stars += 1 }
+    if stars == @needed() { return true }
+  }
+
+  false
+}
+
+// The rules of one count of the votes. There's a backdrop for each guide. On glow, a cell has to
+// rise by more than `least_rise` above those that are `apart` from it.
+data Poll { backdrops: List<Backdrop>, least_rise: i32, apart: Int }
+
+data Winner { drift: Drift, votes: Int }
+
+fn Tracker.winner<E>(self, poll: Poll, read: fn(Rect) -> List<Level> fails E) -> Winner? {
+  var bounds = Side.all.map(side => @vote_bounds(side, poll))
+  for votes in reverse @needed()..=@guide_count {
     for i, side in Side.all {
-      tied = @shifts_with(u8(votes), side, margin, edit bounds[i], read)
-      if not tied.is_empty() { return Drift { side, shift: middle_of_nearest(tied) } }
+      tied = @shifts_with(u8(votes), side, poll, edit bounds[i], read)
+      if not tied.is_empty() {
+        return Winner { drift: Drift { side, shift: middle_of_nearest(tied) }, votes }
+      }
     }
   }
 
@@ -118,17 +190,19 @@ pub fn Tracker.follow<E>(self, noise: F64, read: fn(Rect) -> List<Level> fails E
 }
 
 // A sum of four pixels has twice the noise of one.
-fn cell_margin(noise: F64) -> u32 {
-  u32((bright_sigmas * 2.0 * noise).ceil().to_int() else panic("16-bit pixels have finite noise"))
+fn cell_margin(noise: F64) -> i32 {
+  i32((bright_sigmas * 2.0 * noise).ceil().to_int() else panic("16-bit pixels have finite noise"))
 }
 
 fn Tracker.span(self) -> Int { 2 * @search + 1 }
 
 // Returns how many votes a shift in each block can have at most.
-fn Tracker.vote_bounds(self, side: Side, margin: u32) -> List<u8> {
+fn Tracker.vote_bounds(self, side: Side, poll: Poll) -> List<u8> {
   var bounds = List.filled(Grid(@span()).size(), u8(0))
-  for guide in @guides {
-    if guide.side == side { guide.sketch.count_bright_blocks(margin, edit bounds) }
+  for i, guide in @guides {
+    if guide.side == side {
+      guide.sketch.count_bright_blocks(poll.backdrops[i], edit bounds)
+    }
   }
 
   bounds
@@ -140,7 +214,7 @@ fn Tracker.shifts_with<E>(
   self,
   votes: u8,
   side: Side,
-  margin: u32,
+  poll: Poll,
   edit bounds: [u8],
   read: fn(Rect) -> List<Level> fails E,
 ) -> List<Point> {
@@ -156,8 +230,17 @@ fn Tracker.shifts_with<E>(
     width = min((last + 1) * block_side, @span()) - left
     part = Rect { left, top, width, height: min(block_side, @span() - top) }
 
-    counts = @count_votes(part, side, margin, read)
-    blocks[first..last + 1].fill(counts.max() else panic("a block has shifts"))
+    // The count stops once the guides that are left couldn't bring any shift enough votes.
+    var counts = List.filled(part.width * part.height, u8(0))
+    var uncounted = @guides.count(guide => guide.side == side), most = uncounted
+    for i, guide in @guides {
+      if guide.side != side or most < votes { continue }
+      guide.vote(part, @frame, poll, poll.backdrops[i], edit counts, read)
+      uncounted -= 1
+      most = uncounted + (counts.max() else panic("a block has shifts"))
+    }
+
+    for edit bound in blocks[first..last + 1] { bound = min(bound, u8(most)) }
     for y in 0..part.height {
       for x, count in counts.chunk(y, width) {
         if count == votes {
@@ -170,47 +253,31 @@ fn Tracker.shifts_with<E>(
   tied
 }
 
-// `part` is within one strip, and is counted from the corner of each guide's window.
-fn Tracker.count_votes<E>(
+// `part` is within one strip, and is counted from the corner of the guide's window.
+fn Guide.vote<E>(
   self,
   part: Rect,
-  side: Side,
-  margin: u32,
+  frame: Rect,
+  poll: Poll,
+  backdrop: Backdrop,
+  edit votes: [u8],
   read: fn(Rect) -> List<Level> fails E,
-) -> List<u8> {
-  var votes = List.filled(part.width * part.height, u8(0))
-  for guide in @guides {
-    if guide.side != side { continue }
-    window = guide.sketch.window
-    wanted = Rect { ..part, left: window.left + part.left, top: window.top + part.top }
-    cells = wanted.overlap(guide.sketch.cells) else continue
-    pixels = Rect { ..cells, width: cells.width + 1, height: cells.height + 1 }
-    first = (cells.top - wanted.top) * part.width + cells.left - wanted.left
-    thresholds = List.filled_by(cells.width, x => {
-      block = (cells.left - window.left + x) / block_side
-      u32(guide.sketch.threshold(block, part.top / block_side, margin))
-    })
+) {
+  window = @sketch.window
+  wanted = Rect { ..part, left: window.left + part.left, top: window.top + part.top }
+  found = wanted.overlap(@sketch.cells) else return
+  samples = List.filled_by(found.width, x => {
+    @sketch.sample_of(@sketch.block_of(found.left + x), part.top / block_side)
+  })
 
-    vote(read(pixels), pixels, thresholds, edit votes[first..], part.width)
-  }
-
-  votes
-}
-
-// Adds a vote for each cell of `part` that's above its column's threshold. A row of votes is
-// `stride` long.
-simd fn vote(pixels: [Level], part: Rect, thresholds: [u32], edit votes: [u8], stride: Int) {
-  require thresholds.size == part.width - 1
-
-  for y in 0..part.height - 1 {
-    upper = pixels[y * part.width..][..part.width]
-    lower = pixels[(y + 1) * part.width..][..part.width]
-    edit row = votes[y * stride..][..part.width - 1]
-    for x in 0..part.width - 1 {
-      cell = u32(upper[x]) + u32(upper[x + 1]) + u32(lower[x]) + u32(lower[x + 1])
-      row[x] = row[x] +% u8(cell > thresholds[x])  // There are only `max_guides` voters.
-    }
-  }
+  // On a level sky, any rise will do, so the cells around the part aren't needed.
+  apart = if samples.all(at => backdrop.is_level[at]) { 0 } else { poll.apart }
+  cells.around(found, apart, frame, read).vote(
+    samples.map(at => backdrop.thresholds[at]),
+    samples.map(at => if backdrop.is_level[at] { i32.min_value() } else { poll.least_rise }),
+    edit votes[(found.top - wanted.top) * part.width + found.left - wanted.left..],
+    part.width,
+  )
 }
 
 // Shifts that tie within this distance are taken to land on different parts of the same stars.

@@ -142,7 +142,7 @@ pub fn examine(frame: FrameFile, points: [Point], settings: Settings, band_bytes
     else fail fits.Problem.too_small
 
   var stars = List.filled(points.size, Star.missing), centers = List<Point>()
-  if tracker.follow(noise, part => frame.read(part, kept)) is some(moved) {
+  if tracker.follow(noise, settings.radius, part => frame.read(part, kept)) is some(moved) {
     for i, mark in points {
       invariant stars.size == points.size
       invariant every contents: List<u8> {

@@ -153,7 +153,7 @@ fn expect_plain_answers(seed: Int) {
   expect exposure.black_pixels == plain.black_pixels_of(picture, zero)
 
   var stars = List.filled(scene.marks.size, Star.missing), centers = List<Point>()
-  for i, place in plain.follow(picture, scene.marks, scene.search, noise) else [] {
+  for i, place in plain.follow(picture, scene.marks, scene.search, scene.radius, noise) else [] {
     center = plain.center_of(picture, place, scene.radius, noise, level)
     stars[i] = plain.star_around(picture, center, scene.radius, noise, level)
     if stars[i] is :measured(_) { centers.push(center) }

@@ -3,6 +3,7 @@
 //
 // Each figure is the mean of a middle half, which ignores a star in the border.
 import arrays
+import cpu/simd512
 import ./fits { Level }
 import ./ranks
 
@@ -68,6 +69,8 @@ pub type Excess = i32 where -65_535 <= it <= 65_535
 
 // Takes `at` from each pixel of the rectangle.
 pub simd fn Sky.taken_from(self, levels: [Level], side: Int) -> List<Excess> {
+  simd512.enable()
+
   // These have the sky under two rows, in 4,096ths, and its step to the next two. A slope is under
   // 2^17 levels in half of its axis, so they never wrap.
   var skies = List.filled(2 * side, i32(0)), steps = copy skies

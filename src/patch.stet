@@ -1,4 +1,5 @@
 // The square of pixels around a star, and the steps that leave only the star's own light in it.
+import cpu/simd512
 import ./local_sky { Excess, Sky }
 import ./fits { Level }
 import ./moments { Light }
@@ -42,6 +43,7 @@ pub const hot_ratio = 6
 // Neighbors two pixels away count too, since under a narrow filter only one color may see a star.
 // The outer two pixels of the result mean nothing.
 simd fn without_hot_pixels(light: [Excess], side: Int) -> List<Excess> {
+  simd512.enable()
   var cleaned = copy light
   size = light.size - 4 * side
   edit out = cleaned[2 * side..][..size]
@@ -66,6 +68,7 @@ pub const smoothing_variance = 0.5
 
 // The outer pixel of the result means nothing.
 pub simd fn smoothed(light: [Excess], side: Int) -> List<Light> {
+  simd512.enable()
   var blurred = List<Blurred>.filled(light.size, 0), result = List<Light>.filled(light.size, 0)
   for i in 1..light.size - 1 { blurred[i] = light[i - 1] + 2 * light[i] + light[i + 1] }
 

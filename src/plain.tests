@@ -1,5 +1,6 @@
 // Measures a picture in the plain way, with all of it in memory and one pixel at a time. The
 // program has to give exactly these answers, so this must never call the code that it checks.
+import arrays
 import math { pi }
 import ./marks { Point }
 import ./moments { Ellipse, Moments }
@@ -50,21 +51,39 @@ fn is_blank(picture: Picture, x: Int, y: Int) -> Bool {
   run.all(pixel => pixel == run[0])
 }
 
-pub fn follow(picture: Picture, marks: [Point], search: Int, noise: F64) -> List<Point>? {
+pub fn follow(
+  picture: Picture,
+  marks: [Point],
+  search: Int,
+  radius: Int,
+  noise: F64,
+) -> List<Point>? {
   turned =
     marks.map(mark => Point { x: picture.width - 1 - mark.x, y: picture.height - 1 - mark.y })
 
-  upright = best_match(picture, marks, max(search, 4), noise)
-  flipped = best_match(picture, turned, max(search, 4), noise)
-  best = if flipped.votes > upright.votes { flipped } else { upright }
   guides = min(marks.size, 12)
-  if best.votes >= max(guides.ceil_div(2), min(guides, 3)) { best.places } else { none }
+  needed = max(guides.ceil_div(2), min(guides, 3))
+  var most = needed - 1, places: List<Point>? = none
+  for apart in [6, 12, 24, 48, 96, 192, 384] {
+    upright = best_match(picture, marks, max(search, 4), noise, apart)
+    flipped = best_match(picture, turned, max(search, 4), noise, apart)
+    best = if flipped.votes > upright.votes { flipped } else { upright }
+    if best.votes > most {
+      (most, places) = (best.votes, best.places)
+      if best.votes == guides or best.stars >= needed { break }
+    }
+
+    if apart >= 24 and apart >= radius { break }
+  }
+
+  places
 }
 
-data Match { places: List<Point>, votes: Int }
+// `stars` is how many of the guides have a cell that stands out, within 3 pixels of their places.
+data Match { places: List<Point>, votes: Int, stars: Int }
 
-fn best_match(picture: Picture, marks: [Point], search: Int, noise: F64) -> Match {
-  (side, guides) = (2 * search + 1, min(marks.size, 12))
+fn best_match(picture: Picture, marks: [Point], search: Int, noise: F64, apart: Int) -> Match {
+  (side, guides, margin) = (2 * search + 1, min(marks.size, 12), whole((8.0 * noise).ceil()))
   var votes = List.filled(side * side, 0)
   for i in 0..guides {
     mark = marks[i * marks.size / guides]
@@ -73,12 +92,29 @@ fn best_match(picture: Picture, marks: [Point], search: Int, noise: F64) -> Matc
     if left >= right or top >= bottom { continue }
 
     sky = sky_of(picture, left, right, top, bottom)
+    samples = List.filled_by((bottom - top).ceil_div(8), row => {
+      List.filled_by((right - left).ceil_div(8), column => {
+        cell(picture, left + 8 * column, top + 8 * row)
+      })
+    })
+
+    glows = List.filled_by(samples.size, row => {
+      List.filled_by(samples[0].size, column => glow_at(samples, sky, column, row, margin, apart))
+    })
+
     for y in top..bottom {
       for x in left..right {
         // Blocks of 8 by 8 cells are laid out from the corner of the whole window.
-        column = (x - mark.x + search) / 8 - (left - mark.x + search) / 8
-        row = (y - mark.y + search) / 8 - (top - mark.y + search) / 8
-        if cell(picture, x, y) > max(sky_at(sky, column, row), 0) + whole((8.0 * noise).ceil()) {
+        column = min((x - mark.x + search) / 8 - (left - mark.x + search) / 8, glows[0].size - 1)
+        row = min((y - mark.y + search) / 8 - (top - mark.y + search) / 8, glows.size - 1)
+        is_star = if glows[row][column] is some(darkest) {
+          cell(picture, x, y) > darkest + 5 * margin / 2
+            and stands_out(picture, x, y, apart, margin)
+        } else {
+          cell(picture, x, y) > max(sky_at(sky, column, row), 0) + margin
+        }
+
+        if is_star {
           votes[(y - mark.y + search) * side + x - mark.x + search] += 1
         }
       }
@@ -96,7 +132,50 @@ fn best_match(picture: Picture, marks: [Point], search: Int, noise: F64) -> Matc
   nearest = tied.min_by(s => s.x * s.x + s.y * s.y) else panic("some shift has the most")
   group = tied.filter(s => max((s.x - nearest.x).abs(), (s.y - nearest.y).abs()) <= 12)
   (x, y) = (group.sum(s => s.x) / group.size, group.sum(s => s.y) / group.size)
-  Match { places: marks.map(mark => Point { x: mark.x + x, y: mark.y + y }), votes: most }
+  stars = List.filled_by(guides, i => marks[i * marks.size / guides]).count(mark => {
+    List.filled_by(49, i => (x + i % 7 - 3, y + i / 7 - 3)).any(((dx, dy)) => {
+      max(dx.abs(), dy.abs()) <= search
+        and 0 <= mark.x + dx < picture.width - 1
+        and 0 <= mark.y + dy < picture.height - 1
+        and stands_out(picture, mark.x + dx, mark.y + dy, apart, margin)
+    })
+  })
+
+  Match { places: marks.map(mark => Point { x: mark.x + x, y: mark.y + y }), votes: most, stars }
+}
+
+// Returns the darkest of nine samples around this one, or none if the sky is level there.
+fn glow_at(samples: [List<Int>], sky: Sky, column: Int, row: Int, margin: Int, apart: Int) -> Int? {
+  var near = 0, off = 0
+  for y in max(row - 4, 0)..min(row + 5, samples.size) {
+    for x in max(column - 4, 0)..min(column + 5, samples[0].size) {
+      near += 1
+      if (samples[y][x] - sky_at(sky, x, y)).abs() > margin / 2 { off += 1 }
+    }
+  }
+
+  is_steep = (sky.across.abs() + sky.down.abs()) / 256 > margin / 2
+  if not is_steep and off <= near / 4 + 2 and 2 * off < near { return none }
+
+  around = List.filled_by(9, i => {
+    (x, y) = (column + (i % 3 - 1) * apart.ceil_div(8), row + (i / 3 - 1) * apart.ceil_div(8))
+    samples[y.clamp(0, samples.size - 1)][x.clamp(0, samples[0].size - 1)]
+  })
+
+  around.min()
+}
+
+// Whether, along its row or its column, a cell is above the line between those on either side and
+// the lines that lead to it.
+fn stands_out(picture: Picture, x: Int, y: Int, apart: Int, margin: Int) -> Bool {
+  [(apart, 0), (0, apart)].any(((across, down)) => {
+    [a, b, own, c, d] = arrays.map([-2, -1, 0, 1, 2], i => {
+      (column, row) = (x + i * across, y + i * down)
+      cell(picture, column.clamp(0, picture.width - 2), row.clamp(0, picture.height - 2))
+    })
+
+    own - 5 * margin / 2 > max((b + c) / 2, max(b + (b - a), c + (c - d)))
+  })
 }
 
 // The slopes are in 256ths.

@@ -1,7 +1,8 @@
 // What's noted of the window around a mark as its rows pass: its sky, and how bright each block of
-// it can be. That takes a fiftieth of the room of its pixels.
+// it can be. That takes a twentieth of the room of its pixels.
 //
 // A cell is 2 by 2 pixels, so that it has every color. It's named by its upper left pixel.
+import ./backdrop { Backdrop }
 import ./fits { Level }
 import ./rect { Rect }
 import ./rows { Rows, level_at }
@@ -27,8 +28,9 @@ pub fn Grid.size(self) -> Int { @strips * @across }
 pub type Sketch {
   pub readonly window: Rect,
   pub readonly cells: Rect,
-  // This is fitted to a sample of the cells, once all of their rows have passed.
+  // These are a sample of the cells and its plane, once all of their rows have passed.
   sky: SkyPlane? = none,
+  sums: List<u32> = [],
   // No cell in a block is brighter than four times its peak.
   peaks: List<Level>,
   // These are scratch space, which is only held while the rows are passing.
@@ -75,7 +77,7 @@ pub fn Sketch.add(edit self, rows: Rows, show: fn(Int, [Level])) {
   }
 
   while @next_row < @cells.bottom() {
-    strip = (@next_row - @window.top) / block_side
+    strip = @strip_of(@next_row)
     end = min(@window.top + (strip + 1) * block_side, @cells.bottom())
     if end >= rows.bottom { return }
 
@@ -86,31 +88,52 @@ pub fn Sketch.add(edit self, rows: Rows, show: fn(Int, [Level])) {
     @next_row = end
   }
 
-  @sky = SkyPlane(sums_of(@samples), sampled)
+  @sums = sums_of(@samples)
+  @sky = SkyPlane(@sums, sampled)
   (@columns, @samples) = ([], [])
 }
 
-// A cell of this block is bright if it's above the result, which is `margin` above the block's sky.
-pub inline fn Sketch.threshold(self, block: Int, strip: Int, margin: u32) -> Int {
+// A cell is bright if it's `margin` above a level sky. A star's sky is `apart` cells from it.
+pub fn Sketch.backdrop(self, margin: i32, apart: Int) -> Backdrop {
   sky = @sky else panic("all rows have been added")
-  x = block - (@cells.left - @window.left) / block_side
-  y = strip - (@cells.top - @window.top) / block_side
-  max(sky.at(x, y), 0) + margin
+  Backdrop(
+    @sums,
+    @cells.width.ceil_div(sample_spacing),
+    sky,
+    margin,
+    apart.ceil_div(sample_spacing),
+  )
 }
 
-// Adds 1 for each block that may have a bright cell.
-pub simd fn Sketch.count_bright_blocks(self, margin: u32, edit counts: [u8]) {
+// Returns the block's place in the backdrop. Where the frame cuts the window, the last block may
+// have no sample of its own.
+pub inline fn Sketch.sample_of(self, block: Int, strip: Int) -> Int {
+  (across, down) = (@cells.width.ceil_div(sample_spacing), @cells.height.ceil_div(sample_spacing))
+  (x, y) = (block - @block_of(@cells.left), strip - @strip_of(@cells.top))
+  min(y, down - 1) * across + min(x, across - 1)
+}
+
+// Adds 1 for each block that may have a cell above its threshold.
+pub simd fn Sketch.count_bright_blocks(self, backdrop: Backdrop, edit counts: [u8]) {
   require counts.size == @peaks.size
 
-  grid = Grid(@window.width)
-  for strip in 0..grid.strips {
-    edit row = counts.chunk(strip, grid.across)
-    for block, peak in @peaks.chunk(strip, grid.across) {
-      // There are only a dozen sketches to count.
-      row[block] = row[block] +% u8(4 * Int(peak) > @threshold(block, strip, margin))
+  (across, width) = (Grid(@window.width).across, backdrop.width)
+  (first, last) = (@block_of(@cells.left), @block_of(@cells.right() - 1))
+  for strip in @strip_of(@cells.top)..=@strip_of(@cells.bottom() - 1) {
+    thresholds = backdrop.thresholds[@sample_of(first, strip)..][..width]
+    peaks = @peaks[strip * across..][first..last + 1]
+    edit row = counts[strip * across..][first..last + 1]
+
+    // There are only a dozen sketches to count.
+    for x in 0..width { row[x] = row[x] +% u8(4 * i32(peaks[x]) > thresholds[x]) }
+    if row.size > width {
+      row[width] += u8(4 * i32(peaks[width]) > thresholds[width - 1])
     }
   }
 }
+
+pub inline fn Sketch.block_of(self, x: Int) -> Int { (x - @window.left) / block_side }
+inline fn Sketch.strip_of(self, y: Int) -> Int { (y - @window.top) / block_side }
 
 // There's a sample for each block.
 const sample_spacing = block_side

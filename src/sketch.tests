@@ -37,8 +37,8 @@ test "a block counts as bright if its cells are just over the threshold" {
   for y in 2..4 { picture.pixels[9 * y + 2..][..2].fill(200) }
   picture.sweep(0, latest => drawn.add(latest, (_, _) => {}))
   var counts = List.filled(Grid(5).size(), u8(0))
-  drawn.count_bright_blocks(400, edit counts)
+  drawn.count_bright_blocks(drawn.backdrop(400, 6), edit counts)
   expect counts[0] == 0
-  drawn.count_bright_blocks(399, edit counts)
+  drawn.count_bright_blocks(drawn.backdrop(399, 6), edit counts)
   expect counts[0] == 1
 }

@@ -32,6 +32,9 @@ pub inline fn SkyPlane.at(self, x: Int, y: Int) -> Int {
   @level + ((@across * x + @down * y) >> slope_bits)
 }
 
+// How much the sky can change in one step along both axes.
+pub fn SkyPlane.steepness(self) -> Int { (@across.abs() + @down.abs()) >> slope_bits }
+
 // A median is taken of unsigned numbers. Samples are under 2^18, so a tilt is under 2^22.
 const bias = 1 << 23
 
