@@ -46,13 +46,21 @@ simd fn sums_of(pixels: [Level], found: Rect, wanted: Rect) -> List<i32> {
 }
 
 // Adds a vote for each cell that's above its column's threshold, and that rises by more than its
-// column's `least` along its row or its column. A row of votes is `stride` long.
-pub simd fn Cells.vote(self, thresholds: [i32], least: [i32], edit votes: [u8], stride: Int) {
+// column's `least` along its row or its column. `strip` is some whole rows of the part, and a row
+// of votes is `stride` long.
+pub simd fn Cells.vote(
+  self,
+  strip: Rect,
+  thresholds: [i32],
+  least: [i32],
+  edit votes: [u8],
+  stride: Int,
+) {
   require thresholds.size == @part.width, least.size == @part.width
 
   (size, width) = (thresholds.size, @part.width + 4 * @apart)
-  for y in 0..@part.height {
-    start = (y + 2 * @apart) * width + 2 * @apart
+  for y in 0..strip.height {
+    start = (strip.top - @part.top + y + 2 * @apart) * width + 2 * @apart
     (own, across, down) = (@sums[start..][..size], @apart, @apart * width)
     (a, b) = (@sums[start - 2 * across..][..size], @sums[start - across..][..size])
     (c, d) = (@sums[start + across..][..size], @sums[start + 2 * across..][..size])
@@ -72,7 +80,7 @@ pub simd fn Cells.vote(self, thresholds: [i32], least: [i32], edit votes: [u8], 
 pub fn Cells.any_rises_by(self, least: i32) -> Bool {
   size = @part.width
   var votes = List.filled(size * @part.height, u8(0))
-  @vote(List.filled(size, i32.min_value()), List.filled(size, least), edit votes, size)
+  @vote(@part, List.filled(size, i32.min_value()), List.filled(size, least), edit votes, size)
   votes.has(1)
 }
 

@@ -32,7 +32,7 @@ const max_guides = 12
 const bright_sigmas = 4.0
 
 // On glow, a cell is first compared with those this far away, which finds stars up to twice as
-// wide. The distance doubles until it reaches the second of these, and the radius.
+// wide. The distance doubles until it reaches the second of these, and half of the radius.
 const first_apart = 6
 const last_apart = 24
 
@@ -133,7 +133,7 @@ pub fn Tracker.follow<E>(
       best = found
     }
 
-    if apart >= max(last_apart, radius) { return best?.drift }
+    if apart >= max(last_apart, radius / 2) { return best?.drift }
     apart *= 2
   }
 }
@@ -208,6 +208,9 @@ fn Tracker.vote_bounds(self, side: Side, poll: Poll) -> List<u8> {
   bounds
 }
 
+// Neighboring strips are counted together, since they need much the same rows around them.
+const max_strips = 32
+
 // Returns the shifts that have this many votes, row by row. It corrects the bounds of the blocks
 // that it counts, so that they aren't counted again in vain.
 fn Tracker.shifts_with<E>(
@@ -218,66 +221,115 @@ fn Tracker.shifts_with<E>(
   edit bounds: [u8],
   read: fn(Rect) -> List<Level> fails E,
 ) -> List<Point> {
-  var tied = List<Point>()
+  var tied = List<Point>(), done = 0
   if bounds.max() is some(most) and most < votes { return tied }
 
-  grid = Grid(@span())
-  for strip in 0..grid.strips {
-    edit blocks = bounds.chunk(strip, grid.across)
-    first = blocks.find_where(bound => bound >= votes) else continue
-    last = blocks.find_last_where(bound => bound >= votes) else panic("there's a first")
-    (left, top) = (first * block_side, strip * block_side)
-    width = min((last + 1) * block_side, @span()) - left
-    part = Rect { left, top, width, height: min(block_side, @span() - top) }
+  // Most frames have a shift with nearly every vote, which is quick to find. Past that, it's
+  // quicker to count once for all the lesser ones.
+  is_likely = poll.apart == first_apart and 6 * (@guide_count - votes) <= @guide_count
+  enough = if is_likely { Int(votes) } else { @needed() }
+  across = Grid(@span()).across
+  while @next_part(bounds, enough, done, poll) is some(part) {
+    (counts, uncounted) = @count_votes(part, side, poll, enough, read)
+    for top in 0..part.height by block_side {
+      strip = counts[top * part.width..min(top + block_side, part.height) * part.width]
+      most = u8(uncounted + (strip.max() else panic("a strip has shifts")))
+      first = (part.top + top) / block_side * across + part.left / block_side
+      for edit bound in bounds[first..][..part.width.ceil_div(block_side)] {
+        bound = min(bound, most)
+      }
 
-    // The count stops once the guides that are left couldn't bring any shift enough votes.
-    var counts = List.filled(part.width * part.height, u8(0))
-    var uncounted = @guides.count(guide => guide.side == side), most = uncounted
-    for i, guide in @guides {
-      if guide.side != side or most < votes { continue }
-      guide.vote(part, @frame, poll, poll.backdrops[i], edit counts, read)
-      uncounted -= 1
-      most = uncounted + (counts.max() else panic("a block has shifts"))
-    }
+      if most < votes { continue }
 
-    for edit bound in blocks[first..last + 1] { bound = min(bound, u8(most)) }
-    for y in 0..part.height {
-      for x, count in counts.chunk(y, width) {
-        if count == votes {
-          tied.push(Point { x: left + x - @search, y: top + y - @search })
-        }
+      for at, count in strip {
+        if count != votes { continue }
+        (x, y) = (part.left + at % part.width, part.top + top + at / part.width)
+        tied.push(Point { x: x - @search, y: y - @search })
       }
     }
+
+    done = part.bottom().ceil_div(block_side)
   }
 
   tied
 }
 
-// `part` is within one strip, and is counted from the corner of the guide's window.
+// Returns the shifts of the next run of strips that may have this many votes, from strip `from` on.
+// They're counted from the corner of each guide's window.
+fn Tracker.next_part(self, bounds: [u8], votes: Int, from: Int, poll: Poll) -> Rect? {
+  grid = Grid(@span())
+  top = from + (try bounds[from * grid.across..].find_where(bound => bound >= votes)) / grid.across
+  var left = grid.across, right = 0, bottom = top
+  for strip in top..min(top + max_strips, grid.strips) {
+    // A gap is bridged if its rows would be read anyway.
+    if (strip - bottom) * block_side > 2 * poll.apart { break }
+    blocks = bounds.chunk(strip, grid.across)
+    first = blocks.find_where(bound => bound >= votes) else continue
+    last = blocks.find_last_where(bound => bound >= votes) else panic("there's a first")
+    (left, right, bottom) = (min(left, first), max(right, last + 1), strip + 1)
+  }
+
+  Rect {
+    left: left * block_side,
+    top: top * block_side,
+    width: min(right * block_side, @span()) - left * block_side,
+    height: min(bottom * block_side, @span()) - top * block_side,
+  }
+}
+
+// Returns each shift's votes, and how many guides weren't counted. It stops once those couldn't
+// bring any shift `enough`.
+fn Tracker.count_votes<E>(
+  self,
+  part: Rect,
+  side: Side,
+  poll: Poll,
+  enough: Int,
+  read: fn(Rect) -> List<Level> fails E,
+) -> (List<u8>, Int) {
+  var votes = List.filled(part.width * part.height, u8(0))
+  var uncounted = @guides.count(guide => guide.side == side)
+  for i, guide in @guides {
+    if guide.side != side { continue }
+    guide.vote(part, @frame, poll, poll.backdrops[i], edit votes, read)
+    uncounted -= 1
+    if uncounted + (votes.max() else panic("a part has shifts")) < enough { break }
+  }
+
+  (votes, uncounted)
+}
+
 fn Guide.vote<E>(
   self,
   part: Rect,
   frame: Rect,
   poll: Poll,
-  backdrop: Backdrop,
+  sky: Backdrop,
   edit votes: [u8],
   read: fn(Rect) -> List<Level> fails E,
 ) {
   window = @sketch.window
   wanted = Rect { ..part, left: window.left + part.left, top: window.top + part.top }
   found = wanted.overlap(@sketch.cells) else return
-  samples = List.filled_by(found.width, x => {
-    @sketch.sample_of(@sketch.block_of(found.left + x), part.top / block_side)
-  })
+  strips = List
+    .filled_by(part.height.ceil_div(block_side), i => {
+      Rect { ..wanted, top: wanted.top + i * block_side, height: block_side }.overlap(found)
+    })
+    .filter_map(strip => strip)
 
   // On a level sky, any rise will do, so the cells around the part aren't needed.
-  apart = if samples.all(at => backdrop.is_level[at]) { 0 } else { poll.apart }
-  cells.around(found, apart, frame, read).vote(
-    samples.map(at => backdrop.thresholds[at]),
-    samples.map(at => if backdrop.is_level[at] { i32.min_value() } else { poll.least_rise }),
-    edit votes[(found.top - wanted.top) * part.width + found.left - wanted.left..],
-    part.width,
-  )
+  samples = strips.map(strip => @sketch.samples_along(strip))
+  is_level = samples.all(row => row.all(at => sky.is_level[at]))
+  light = cells.around(found, if is_level { 0 } else { poll.apart }, frame, read)
+  for i, strip in strips {
+    light.vote(
+      strip,
+      samples[i].map(at => sky.thresholds[at]),
+      samples[i].map(at => if sky.is_level[at] { i32.min_value() } else { poll.least_rise }),
+      edit votes[(strip.top - wanted.top) * part.width + strip.left - wanted.left..],
+      part.width,
+    )
+  }
 }
 
 // Shifts that tie within this distance are taken to land on different parts of the same stars.

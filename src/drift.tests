@@ -209,3 +209,26 @@ test "soft, trailed and faint stars are followed, on a level sky or a sloping on
   expect follow_in(picture, scattered, 40) is some(found)
     and is_near(found, places, (1.5 * length).to_int_clamped(0, 50))
 }
+
+// Few of the marks may have a star, and those may be soft, so every poll gets its turn.
+test "matches the plain version on glow" (seed: u32) {
+  set_time_limit(120s)
+  var rng = random.new(seed)
+  var picture = synthetic.sky(20 + rng.below(120), 20 + rng.below(100), 10.0, seed)
+  (size, height) = (8.0 + 60.0 * rng.float(), 20.0 * (200.0).pow(rng.float()))
+  nebula = synthetic.any_nebula(edit rng, 140.0 * rng.float(), 120.0 * rng.float(), size, height)
+  picture.add_glow((x, y) => nebula.at(x, y))
+
+  (width, share_seen) = (2.0 + 20.0 * rng.float() * rng.float(), rng.float())
+  marks = List.filled_by([3, 5, 7, 12][rng.below(4)], _ => {
+    Point { x: rng.below(picture.width + 5), y: rng.below(picture.height + 5) }
+  })
+
+  for mark in marks {
+    if not rng.chance(share_seen) { continue }
+    picture.add_star(Spot { ..star_at(mark, 500.0 * width * width), width, length: width })
+  }
+
+  search = rng.below(45)
+  expect follow_in(picture, marks, search) == plain.follow(picture, marks, search, 16, 10.0)
+}

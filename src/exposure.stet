@@ -142,7 +142,11 @@ pub fn examine(frame: FrameFile, points: [Point], settings: Settings, band_bytes
     else fail fits.Problem.too_small
 
   var stars = List.filled(points.size, Star.missing), centers = List<Point>()
-  if tracker.follow(noise, settings.radius, part => frame.read(part, kept)) is some(moved) {
+  followed = tracker.follow(noise, settings.radius, part => {
+    if kept.best_for(part) is none { frame.read(part, wide) } else { frame.read(part, kept) }
+  })
+
+  if followed is some(moved) {
     for i, mark in points {
       invariant stars.size == points.size
       invariant every contents: List<u8> {

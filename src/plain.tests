@@ -64,7 +64,7 @@ pub fn follow(
   guides = min(marks.size, 12)
   needed = max(guides.ceil_div(2), min(guides, 3))
   var most = needed - 1, places: List<Point>? = none
-  for apart in [6, 12, 24, 48, 96, 192, 384] {
+  for apart in [6, 12, 24, 48, 96, 192] {
     upright = best_match(picture, marks, max(search, 4), noise, apart)
     flipped = best_match(picture, turned, max(search, 4), noise, apart)
     best = if flipped.votes > upright.votes { flipped } else { upright }
@@ -73,7 +73,7 @@ pub fn follow(
       if best.votes == guides or best.stars >= needed { break }
     }
 
-    if apart >= 24 and apart >= radius { break }
+    if apart >= 24 and apart >= radius / 2 { break }
   }
 
   places

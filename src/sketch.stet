@@ -105,12 +105,17 @@ pub fn Sketch.backdrop(self, margin: i32, apart: Int) -> Backdrop {
   )
 }
 
-// Returns the block's place in the backdrop. Where the frame cuts the window, the last block may
-// have no sample of its own.
-pub inline fn Sketch.sample_of(self, block: Int, strip: Int) -> Int {
+// Returns the place in the backdrop of each cell along a strip. Where the frame cuts the window,
+// the last block or strip may have no sample of its own.
+pub fn Sketch.samples_along(self, strip: Rect) -> List<Int> {
+  (start, first) = (@first_sample(@strip_of(strip.top)), @block_of(@cells.left))
+  last = @cells.width.ceil_div(sample_spacing) - 1
+  List.filled_by(strip.width, x => start + min(@block_of(strip.left + x) - first, last))
+}
+
+inline fn Sketch.first_sample(self, strip: Int) -> Int {
   (across, down) = (@cells.width.ceil_div(sample_spacing), @cells.height.ceil_div(sample_spacing))
-  (x, y) = (block - @block_of(@cells.left), strip - @strip_of(@cells.top))
-  min(y, down - 1) * across + min(x, across - 1)
+  min(strip - @strip_of(@cells.top), down - 1) * across
 }
 
 // Adds 1 for each block that may have a cell above its threshold.
@@ -120,7 +125,7 @@ pub simd fn Sketch.count_bright_blocks(self, backdrop: Backdrop, edit counts: [u
   (across, width) = (Grid(@window.width).across, backdrop.width)
   (first, last) = (@block_of(@cells.left), @block_of(@cells.right() - 1))
   for strip in @strip_of(@cells.top)..=@strip_of(@cells.bottom() - 1) {
-    thresholds = backdrop.thresholds[@sample_of(first, strip)..][..width]
+    thresholds = backdrop.thresholds[@first_sample(strip)..][..width]
     peaks = @peaks[strip * across..][first..last + 1]
     edit row = counts[strip * across..][first..last + 1]
 
@@ -132,7 +137,7 @@ pub simd fn Sketch.count_bright_blocks(self, backdrop: Backdrop, edit counts: [u
   }
 }
 
-pub inline fn Sketch.block_of(self, x: Int) -> Int { (x - @window.left) / block_side }
+inline fn Sketch.block_of(self, x: Int) -> Int { (x - @window.left) / block_side }
 inline fn Sketch.strip_of(self, y: Int) -> Int { (y - @window.top) / block_side }
 
 // There's a sample for each block.
