@@ -2,7 +2,6 @@
 // pixels of a color sensor's 2 by 2 cell each see a different one, so each color has a plane.
 //
 // Each figure is the mean of a middle half, which ignores a star in the border.
-import arrays
 import cpu/simd512
 import ./fits { Level }
 import ./ranks
@@ -28,10 +27,11 @@ const max_chance_tilt = 32.0
 // standard deviation of a pixel of sky.
 pub fn Sky.new(levels: [Level], side: Int, noise: F64) -> Sky {
   borders = borders_of(levels, side)
-  var planes = arrays.map(borders, border => Plane {
-    across: slope(border.rows, border.columns, noise),
-    down: slope(border.columns, border.rows, noise),
-  })
+  var planes = [Plane {}; 4]
+  for color, border in borders {
+    planes[color].across = slope(border.rows, border.columns, noise)
+    planes[color].down = slope(border.columns, border.rows, noise)
+  }
 
   // Slopes that are fitted to a level sky would only add their noise to the star.
   significance = [0, 1, 2, 3].sum(color => borders[color].significance(planes[color]))
@@ -43,10 +43,11 @@ pub fn Sky.new(levels: [Level], side: Int, noise: F64) -> Sky {
 
 // This takes a third of the time. Its slopes are good enough to find a star, but not to measure it.
 pub fn Sky.rough(levels: [Level], side: Int) -> Sky {
-  planes = arrays.map(borders_of(levels, side), border => {
+  var planes = [Plane {}; 4]
+  for color, border in borders_of(levels, side) {
     slopes = Plane { across: rough_slope(border.rows), down: rough_slope(border.columns) }
-    Plane { ..slopes, level: border.level_under(slopes) }
-  })
+    planes[color] = Plane { ..slopes, level: border.level_under(slopes) }
+  }
 
   Sky { center_x: side / 2, center_y: levels.size / side / 2, planes }
 }
@@ -102,8 +103,8 @@ pub simd fn Sky.taken_from(self, levels: [Level], side: Int) -> List<Excess> {
 // border. `left` and `top` are the place of its first pixel.
 data Border { left: Int, top: Int, across: Int, down: Int, rows: List<Level>, columns: List<Level> }
 
-fn borders_of(levels: [Level], side: Int) -> [Border; 4] {
-  arrays.map([0, 1, 2, 3], color => Border(levels, side, color % 2, color / 2))
+fn borders_of(levels: [Level], side: Int) -> List<Border> {
+  List.filled_by(4, color => Border(levels, side, color % 2, color / 2))
 }
 
 simd fn Border.new(levels: [Level], side: Int, first_x: Int, first_y: Int) -> Border {

@@ -1,6 +1,5 @@
 // Measures a picture in the plain way, with all of it in memory and one pixel at a time. The
 // program has to give exactly these answers, so this must never call the code that it checks.
-import arrays
 import math { pi }
 import ./marks { Point }
 import ./moments { Ellipse, Moments }
@@ -169,10 +168,10 @@ fn glow_at(samples: [List<Int>], sky: Sky, column: Int, row: Int, margin: Int, a
 // the lines that lead to it.
 fn stands_out(picture: Picture, x: Int, y: Int, apart: Int, margin: Int) -> Bool {
   [(apart, 0), (0, apart)].any(((across, down)) => {
-    [a, b, own, c, d] = arrays.map([-2, -1, 0, 1, 2], i => {
+    [a, b, own, c, d] = [-2, -1, 0, 1, 2].map(i => {
       (column, row) = (x + i * across, y + i * down)
       cell(picture, column.clamp(0, picture.width - 2), row.clamp(0, picture.height - 2))
-    })
+    }) else panic("there are five")
 
     own - 5 * margin / 2 > max((b + c) / 2, max(b + (b - a), c + (c - d)))
   })

@@ -1,5 +1,4 @@
 // Finds numbers by their rank, without sorting.
-import arrays
 import masks
 
 // Of two middle values, this returns the higher.
@@ -114,6 +113,6 @@ test "a median matches a sort's" (first: u32, others: List<u32>) {
   expect nth(values, first % values.size) == values.sorted()[first % values.size]
 }
 
-test "so does the median of a few" (values: [i8; 8]) {
-  expect median_of_few(arrays.map(values, value => i32(value))) == values.sorted()[4]
+test "so does the median of a few" (values: [i32; 8]) {
+  expect median_of_few(values) == values.sorted()[4]
 }

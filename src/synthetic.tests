@@ -1,5 +1,4 @@
 // Makes pictures of stars, and FITS files of them, for the tests.
-import arrays
 import math { tau }
 import random
 import ./marks { Point }
@@ -93,13 +92,15 @@ pub fn sky(width: Int, height: Int, noise: F64, seed: Int = 0) -> Picture {
 // Adds a glow that rises evenly in any direction, by up to `steepest` a pixel along each axis. In
 // half of the pictures, each color has its own. Its slopes are multiples of `step`.
 pub fn Picture.tilted(self, edit rng: random.Rng, steepest: F64, step: F64 = 1.0) -> Picture {
-  slopes = List.filled_by(if rng.chance(0.5) { 4 } else { 1 }, _ => {
-    arrays.map([0, 1], _ => (steepest * (2.0 * rng.float() - 1.0) / step).round() * step)
+  colors = if rng.chance(0.5) { 4 } else { 1 }
+  slopes = List.filled_by(2 * colors, _ => {
+    (steepest * (2.0 * rng.float() - 1.0) / step).round() * step
   })
 
   pixels = List.filled_by(@pixels.size, i => {
     (x, y) = (i % @width, i / @width)
-    [across, down] = slopes[(y % 2 * 2 + x % 2) % slopes.size]
+    color = (y % 2 * 2 + x % 2) % colors
+    (across, down) = (slopes[2 * color], slopes[2 * color + 1])
     least = min(across * F64(@width), 0.0) + min(down * F64(@height), 0.0)
     exposed(F64(@pixels[i]) + across * F64(x) + down * F64(y) - least)
   })
