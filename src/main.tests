@@ -868,3 +868,33 @@ test "a bright nebula isn't taken for the marked stars" with scenarios {
   arguments = "--stars stars.txt --radius 6 nebula.fits"
   expect_kept_alone(nebula_night, arguments, line, "21:00:00", "21:01:00")
 }
+
+// The noise is read down the columns, so the slope is across them.
+test "a frame has the same verdict on any even slope, with marks or without" (seed: u32)
+    with scenarios {
+  set_time_limit(120s)
+  var rng = random.new(seed), level = synthetic.sky(200, 160, 10.0, seed), marks = ""
+  (view, verdict) = [(0, "keep"), (1, "trailing"), (2, "doubled stars (23")][rng.below(3)]
+  for (x, y) in [(50, 45), (141, 52), (62, 110), (150, 114)] {
+    length = if view == 1 { 5.0 } else { 3.0 }
+    star = Spot { x: F64(x), y: F64(y), flux: 5e4, width: 3.0, length, angle: 0.6 }
+    level.add_star(star)
+    if view == 2 { level.add_star(star.moved(23.0, 1.0, 0.3)) }
+    marks.add("{x + 1} {y + 1}\n")
+  }
+
+  var sloping = copy level
+  slope = 300.0 * rng.float() - 150.0
+  sloping.add_glow((x, _) => slope * x - min(slope * 200.0, 0.0))
+  with_tool(() => {
+    write_file("level", level.file())
+    write_file("sloping", sloping.file())
+    write_file("stars", marks)
+    for name in ["level", "sloping"] {
+      line = line_for(name, run_command("--stars stars --search 30 level sloping"))
+      expect line.contains(" 4/4 ") and line.contains(verdict)
+      list = run_command("--list-stars --search 30 {name}").stdout
+      expect list.lines().size == if view == 2 { 2 } else { 6 }
+    }
+  })
+}
