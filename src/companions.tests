@@ -65,3 +65,19 @@ test "no even slope hides an image or moves one" (seed: u32) {
   expect offsets_in(level).size > 0
   expect offsets_in(level.tilted(edit rng, 200.0)) == offsets_in(level)
 }
+
+// The glow may be higher than the star, but it's smooth where the star is measured.
+test "nor does broad glow, however it bends" (seed: u32) {
+  var rng = random.new(seed)
+  faint = Spot { ..own, flux: 20_000.0 }
+  var picture = picture_of([faint, faint.moved(17.0 + 20.0 * rng.float(), 6.3 * rng.float(), 0.25)])
+  expected = offsets_in(picture)
+  (size, height) = (90.0 + 200.0 * rng.float(), 3000.0 * rng.float())
+  nebula = synthetic.any_nebula(edit rng, 240.0 * rng.float() - 60.0, 45.0, size, height)
+  picture.add_glow((x, y) => nebula.at(x, y))
+  found = offsets_in(picture)
+  expect expected.size > 0
+  for (x, y) in expected {
+    expect found.any(((i, j)) => max((i - x).abs(), (j - y).abs()) <= 1)
+  }
+}

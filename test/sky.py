@@ -54,10 +54,12 @@ def night():
 class Camera:
     """A sensor with hot pixels, pointed at a grid of marked stars and many fainter ones."""
 
-    def __init__(self, width, height, is_color=False, seed=1, grid=(5, 4), others=150, dither=25):
+    def __init__(self, width, height, is_color=False, seed=1, grid=(5, 4), others=150, dither=25,
+                 nebula=None):
         self.width, self.height, self.is_color = width, height, is_color
         self.rng = rng = random.Random(seed)
         self.dither = dither
+        self.nebula = nebula  # if there is one, it gives the glow at an x and a y
         columns, rows = grid
         self.marked = [
             (width * (column + 1 + rng.uniform(-0.2, 0.2)) / (columns + 1),
@@ -105,9 +107,22 @@ class Camera:
             self.add_star(pixels, round(x + dither_x), round(y + dither_y),
                           flux * weather.transparency, stamp)
 
+        if self.nebula:
+            self.add_nebula(pixels, dither_x, dither_y, weather)
+
         for at, level in self.hot:
             pixels[at] = min(pixels[at] + level, 65535)
         return pixels
+
+    def add_nebula(self, pixels, dither_x, dither_y, weather):
+        for at in range(len(pixels)):
+            y, x = divmod(at, self.width)
+            sky_x, sky_y = x - dither_x, y - dither_y
+            if weather.is_flipped:
+                sky_x, sky_y = self.width - 1 - sky_x, self.height - 1 - sky_y
+            light = self.nebula(sky_x, sky_y) * weather.transparency * self.gain(x, y)
+            if light > 1:
+                pixels[at] = min(pixels[at] + round(self.rng.gauss(light, math.sqrt(light))), 65535)
 
     def add_star(self, pixels, center_x, center_y, flux, stamp):
         for dx, dy, share in stamp:
