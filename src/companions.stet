@@ -7,6 +7,7 @@ import ./marks { Point }
 import ./moments { Light }
 import ./patch { Radius }
 import ./rect { Rect }
+import ./relief
 import ./star
 
 // An image counts if its peak is over this share of the star's.
@@ -20,7 +21,7 @@ pub data Offset { x: F64, y: F64 }
 
 // `pixels` are those of `window`, which holds the patch that was measured around `center`. Returns
 // how far each other image is from the star. If the patch has several, each is taken for the star.
-// `noise` is none if the sky is clipped.
+// `noise` is none if the sky is clipped. On glow, an image may be listed twice.
 pub fn offsets(
   pixels: [Level],
   window: Rect,
@@ -28,10 +29,30 @@ pub fn offsets(
   radius: Radius,
   noise: F64?,
 ) -> List<Offset> {
-  (width, x, y) = (window.width, center.x - window.left, center.y - window.top)
+  (width, at) = (window.width, Point { x: center.x - window.left, y: center.y - window.top })
   light = patch.smoothed(patch.light_of(pixels, width, noise else 0.0), width)
-  top = star.peak(light, width, patch.brightest(light, width, y * width + x, radius))
-  floor = max(min_share * top, noise.map(known => star.min_floor(known)) else clutter(light, width))
+  floor = floor_for(light, width, at, radius, noise)
+  found = offsets_over(floor, light, width, at, radius)
+
+  // What looks like glow may be large stars, so taking it out only adds to what was found.
+  flat = relief.flattened(light, width, star.whole(floor / 2.0)) else return found
+  found + offsets_over(floor_for(flat, width, at, radius, noise), flat, width, at, radius)
+}
+
+// Returns the height that an image has to pass, around the star at `center` of the window.
+fn floor_for(light: [Light], width: Int, center: Point, radius: Radius, noise: F64?) -> F64 {
+  top = star.peak(light, width, patch.brightest(light, width, center.y * width + center.x, radius))
+  max(min_share * top, noise.map(known => star.min_floor(known)) else clutter(light, width))
+}
+
+fn offsets_over(
+  floor: F64,
+  light: [Light],
+  width: Int,
+  center: Point,
+  radius: Radius,
+) -> List<Offset> {
+  Point { x, y } = center
   peaks = peaks_over(floor, light, width)
   if peaks.size < 2 { return [] }
 

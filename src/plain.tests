@@ -411,6 +411,47 @@ fn second_images(picture: Picture, at: Point, radius: Int, noise: F64?) -> List<
   (side, height) = (min(at.x + 61, picture.width) - left, min(at.y + 61, picture.height) - top)
   pixels = List.filled_by(side * height, i => picture.at(left + i % side, top + i / side))
   smooth = blurred(blurred(light_in(pixels, side, noise else 0.0), 1), side)
+  center = Point { x: at.x - left, y: at.y - top }
+  (found, floor) = images_around(smooth, side, center, radius, noise)
+  flat = without_glow(smooth, side, whole(floor / 2.0)) else return found
+  found + images_around(flat, side, center, radius, noise).0
+}
+
+// The glow runs straight between the medians of nine samples, which are 8 pixels apart. Returns
+// none if at most a quarter of the samples are past the tolerance.
+fn without_glow(smooth: [Int], side: Int, tolerance: Int) -> List<Int>? {
+  (columns, rows) = ((side + 2) / 8, (smooth.size / side + 2) / 8)
+  samples = List.filled_by(rows * columns, i => {
+    smooth[(i / columns * 8 + 4) * side + i % columns * 8 + 4]
+  })
+
+  if samples.count(sample => sample.abs() > tolerance) <= samples.size / 4 { return none }
+  medians = List.filled_by(samples.size, i => {
+    median(List.filled_by(9, k => {
+      (x, y) = (i % columns + k % 3 - 1, i / columns + k / 3 - 1)
+      samples[y.clamp(0, rows - 1) * columns + x.clamp(0, columns - 1)]
+    }))
+  })
+
+  List.filled_by(smooth.size, i => {
+    smooth[i]
+      - between(i / side, rows, y => between(i % side, columns, x => medians[y * columns + x]))
+  })
+}
+
+fn between(pixel: Int, count: Int, sample: fn(Int) -> Int) -> Int {
+  at = (pixel - 4).clamp(0, 8 * count - 8)
+  (sample(at / 8) * (8 - at % 8) + sample(at.ceil_div(8)) * (at % 8)) / 8
+}
+
+// It also returns the floor that they had to pass.
+fn images_around(
+  smooth: [Int],
+  side: Int,
+  at: Point,
+  radius: Int,
+  noise: F64?,
+) -> (List<(Point, Int)>, F64) {
   var peaks = List<(Int, F64)>()
   for i in side..smooth.size - side {
     if not (0 < i % side < side - 1) or smooth[i] <= 0 { continue }
@@ -420,14 +461,14 @@ fn second_images(picture: Picture, at: Point, radius: Int, noise: F64?) -> List<
 
   twentieth = peaks.map(peak => peak.1).sorted_by(peak => -peak).get(19) else 0.0
   floor = max(
-    peak_near(smooth, side, (at.y - top) * side + at.x - left, radius) / 8.0,
+    peak_near(smooth, side, at.y * side + at.x, radius) / 8.0,
     noise.map(known => 24.0 * known) else (2.0 * twentieth),
   )
 
   images = peaks.filter(peak => peak.1 > floor).filter_map(peak => image_of(smooth, side, peak.0))
   var found = List<(Point, Int)>()
   for (x, y) in images {
-    if max((whole(x) + left - at.x).abs(), (whole(y) + top - at.y).abs()) > radius { continue }
+    if max((whole(x) - at.x).abs(), (whole(y) - at.y).abs()) > radius { continue }
     for other in images {
       (dx, dy) = (other.0 - x, other.1 - y)
       apart = whole(dx.hypot(dy))
@@ -435,7 +476,7 @@ fn second_images(picture: Picture, at: Point, radius: Int, noise: F64?) -> List<
     }
   }
 
-  found
+  (found, floor)
 }
 
 // Returns the middle of all that's joined to a peak above half of its height.
