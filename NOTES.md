@@ -2,14 +2,16 @@
 
 ## Open questions about the spec
 
-- **May choosing take longer with many filters?** Each filter has 30 frames read once more. On 300
-  full-size frames, that's within the doubling that the ticket allows for up to four or five
-  filters. It isn't for more, or if every frame has to be tried.
-- **Is a star's "peak" its pixel's value, or its height above the sky?** Stars are ranked by the
-  value, as a viewer shows it, so under a strong gradient the bright side is favored. The eighth
-  that a neighbor may reach is measured from the sky.
-- **Should a star that's too faint to be shown count as a neighbor?** It does, since it would spoil
-  the measurement just as much. A galaxy doesn't, since the ticket says that it's no star.
+- **May a slope that's lost in the noise be left in, despite rule 13?** Fitting a slope to every
+  level sky changes the figures of six old cases. So one that noise alone could give is left in.
+  It's about a quarter of the noise at the radius, and moves a bright star's width by under 0.005.
+- **May a frame that was only just rejected now be kept, despite rule 14?** Light in a star's border
+  can tilt its sky a little, and a small `--search` can place it a pixel differently. Of 10,000
+  simulated trails and jumps on a level sky, 11 were rejected and are now kept. Each had a faint
+  second image near the radius, and ten had stars over half as wide as the radius.
+- **May a few kinds of frame take over a fifth longer?** Small frames whose stars are over 10 pixels
+  wide take about half as long again. One that shows its nebula but not its stars takes 2 to 5 times
+  as long, since its windows are searched for sharp stars and then for soft ones.
 
 ## Rules that must always hold
 
@@ -27,6 +29,9 @@
     from `--list-stars`, given the same frames and limits.
 11. Every chosen star is fit in the frame that the list names.
 12. The choice doesn't depend on the order in which I name the files.
+13. An even slope under a star changes its shape and its light by no more than rounding.
+14. A trailed or doubled frame that was rejected on a level sky, before slopes were taken out, is
+    still rejected.
 
 ## Other rules that a user would notice
 
@@ -48,6 +53,9 @@
   plus 4 of the frame's edge.
 - Up to 12 marks, spread through the list, locate the field. Half of them have to be seen, and at
   least 3, or no star is found.
+- On glow or a steep slope, a mark's star is only seen if it stands 5 times the noise above what the
+  glow on either side leads to. Sharp stars are looked for first. If none match, knots up to about
+  50 pixels wide (or as wide as the radius) may be taken for soft ones.
 - Marks that round to the same pixel are one mark. One or two, in a section or before the first, are
   refused with "mark at least 3 stars", even if no frame needs them. A file with no mark and no
   section is refused with "no star is marked".
@@ -55,8 +63,8 @@
   nothing or by a comment. An empty section doesn't fall back on the marks before the first.
 - In the list, a control character in a name is written as `\x0a` is. So are a `#` after a `]`, and a
   `\` before an `x`, in a filter's name.
-- A star's peak is its brightest pixel that isn't hot, and its sky is that of the peak's color, in
-  the 4 pixels beyond the radius. A peak within 2 pixels of the frame's edge isn't seen.
+- A star's peak is its brightest pixel that isn't hot, and its sky is a plane through the pixels of
+  the peak's color, in the 4 beyond the radius. A peak within 2 pixels of the frame's edge isn't seen.
 - A pixel is hot if it's 6 times as high as all within 2 pixels along its row, or along its column.
   Heights count from the lowest of those, and it has to be twice as high as that.
 - A galaxy is wider than the radius, or over twice as wide as the median of the frame's stars that
@@ -66,6 +74,9 @@
   as a satellite's does, is no star.
 - A neighbor's distance is a straight line between the brightest pixels. A fit star's pixel is
   wholly outside the outer tenth.
+- A star that's too faint to be shown counts as a neighbor. A galaxy doesn't, but its light within
+  the radius counts as glow.
+- Of two fit stars that are as high, the one with the lower y comes first, and then the lower x.
 - In the choice, a frame is doubled if its 30 highest fit stars show a jump, leaving out those that
   are the second images. It's also doubled if the report would call it so with the chosen marks.
 - The 30 frames that are tried include a filter's first and last. A file that's named by several
