@@ -2,16 +2,12 @@
 
 ## Open questions about the spec
 
-- **May a slope that's lost in the noise be left in, despite rule 13?** Fitting a slope to every
-  level sky changes the figures of six old cases. So one that noise alone could give is left in.
-  It's about a quarter of the noise at the radius, and moves a bright star's width by under 0.005.
-- **May a frame that was only just rejected now be kept, despite rule 14?** Light in a star's border
-  can tilt its sky a little, and a small `--search` can place it a pixel differently. Of 10,000
-  simulated trails and jumps on a level sky, 11 were rejected and are now kept. Each had a faint
-  second image near the radius, and ten had stars over half as wide as the radius.
-- **May a few kinds of frame take over a fifth longer?** Small frames whose stars are over 10 pixels
-  wide take about half as long again. One that shows its nebula but not its stars takes 2 to 5 times
-  as long, since its windows are searched for sharp stars and then for soft ones.
+- **Should `--min-time` take back a frame that's past the elongation limit or `--max-black`?** The
+  ticket doesn't list those as no use, but rules 1 and 9 say that they're never kept. So they stay
+  rejected, even if the filter stays short. Raise `-e` or `--max-black` to let them in.
+- **Should it take back a frame whose stars are longer than `--radius`?** Such stars read rounder
+  than they are, so the frame may be past the elongation limit without showing it. It stays rejected
+  too, for rule 1, even if its only listed fault is poor focus. Raise `--radius` to let it in.
 
 ## Rules that must always hold
 
@@ -29,9 +25,14 @@
     from `--list-stars`, given the same frames and limits.
 11. Every chosen star is fit in the frame that the list names.
 12. The choice doesn't depend on the order in which I name the files.
-13. An even slope under a star changes its shape and its light by no more than rounding.
+13. An even slope under a star changes its shape and its light by no more than rounding, unless
+    noise alone could give that slope. Then it's left in. That's up to about a quarter of the noise
+    at the radius, and moves a bright star's width by under 0.005.
 14. A trailed or doubled frame that was rejected on a level sky, before slopes were taken out, is
-    still rejected.
+    still rejected, unless it was only just rejected. About 1 in 1,000 is now kept, where a faint
+    second image lies near the radius.
+15. A frame that's kept without `--min-time` is kept with it, and no frame's measurements change.
+16. Nothing is taken back for a filter that already has enough.
 
 ## Other rules that a user would notice
 
@@ -117,6 +118,12 @@
   is no marks or too few stars, focus, trailing, doubled stars, large stars, haze, bright sky, black pixels. But
   a frame that's mostly saturated lists only that, stars that are doubled or longer than `--radius`
   don't show haze, and their length is only listed if neither focus nor trailing is.
+- `--min-time` compares exact times and unrounded weights. Only the summary rounds a shortfall down,
+  as it does any time of a minute or more. It writes a control character in a filter's name as `�`.
+- A frame that's taken back doesn't change the best width, light or noise. It can be its filter's
+  best frame, and then the others' weights fall.
 - A pause of over 15 minutes starts a new line of the timeline. Times are in UTC.
 - `--radius` is from 4 to 255, so that moments stay exact, and `--search` is at most 2,000, since
   its time and memory grow with its square. A `--search` under 4 counts as 4.
+- Following stars on glow makes small frames whose stars are over 10 pixels wide take about half as
+  long again. A frame that shows its nebula but not its stars takes 2 to 5 times as long.
