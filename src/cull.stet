@@ -98,51 +98,37 @@ pub fn judge_night(exposures: [Exposure], limits: Limits) -> List<Judged> {
     }
   }
 
-  // Filters pass different amounts of light, so frames are only compared within one.
-  groups = groups_of(exposures, limits)
-  exposures.map(exposure => {
-    group = groups.get(exposure.filter) else panic("every filter has a group")
-    group.judge(exposure, limits)
+  scores = score_night(exposures, limits.max_black)
+  found = scores.map(own => faults.find(own, limits))
+  worths = List.filled_by(exposures.size, i => {
+    if found[i].is_empty() { some(worth(exposures[i], scores[i])) } else { none }
+  })
+
+  best = best_by_filter(exposures, worths)
+  List.filled_by(exposures.size, i => Judged {
+    exposure: exposures[i],
+    scores: scores[i],
+    verdict: match worths[i] {
+      some(own) => :kept(weight_of(own, best[exposures[i].filter]))
+      none => :rejected(found[i])
+    },
   })
 }
 
-fn groups_of(exposures: [Exposure], limits: Limits) -> Map<Text, Group> {
-  claim every filter, group in result { group.has_best_of(exposures, filter, limits) }
-  claim every _, group in result { identical(group.standard.max_black, limits.max_black) }
-
-  var groups = Map<Text, Group>()
-  for filter, members in exposures.group_by(exposure => exposure.filter) {
-    group = Group(members, limits)
-    prove every exposure in exposures {
-      if exposure.filter == filter {
-        any member in members { identical(member, exposure) }
-      }
-    }
-
-    prove every member in members {
-      member.filter == filter and any exposure in exposures { identical(member, exposure) }
-    }
-
-    groups[filter] = group
+// Filters pass different amounts of light, so frames are only compared within one.
+fn score_night(exposures: [Exposure], max_black: F64) -> List<Scores> {
+  claim result.size == exposures.size
+  claim every i in 0..result.size { are_scores_of(result[i], exposures[i]) }
+  claim every scores in result {
+    (scores.noise_ratio is not none) == (scores.black_share <= max_black)
   }
 
-  groups
-}
+  var standards = Map<Text, Standard>()
+  for filter, members in exposures.group_by(exposure => exposure.filter) {
+    standards[filter] = Standard(members, max_black)
+  }
 
-// No kept frame through this filter is worth more than `best_worth`, and one is worth just that.
-spec fn Group.has_best_of(self, exposures: [Exposure], filter: Str, limits: Limits) -> Bool {
-  (every exposure in exposures {
-    if exposure.filter == filter and kept_worth(exposure, @standard, limits) is some(own) {
-      @best_worth is some(best) and own <= best
-    }
-  })
-    and if @best_worth is some(best) {
-      any exposure in exposures {
-        exposure.filter == filter and kept_worth(exposure, @standard, limits) == best
-      }
-    } else {
-      true
-    }
+  exposures.map(exposure => score(exposure, standards[exposure.filter]))
 }
 
 // This covers the scores that don't depend on the other frames.
@@ -158,35 +144,28 @@ spec fn are_scores_of(scores: Scores, exposure: Exposure) -> Bool {
     and scores.is_overexposed == (exposure.saturated_pixels > exposure.pixels / 2)
 }
 
-// `best_worth` is that of the best kept frame, if any is kept.
-type Group { standard: Standard, best_worth: Worth? }
-
-fn Group.new(exposures: [Exposure], limits: Limits) -> Group {
-  claim identical(result.standard.max_black, limits.max_black)
-  claim every exposure in exposures {
-    if kept_worth(exposure, result.standard, limits) is some(own) {
-      result.best_worth is some(best) and own <= best
+// `worths` has one for each frame, which is none if the frame is rejected.
+fn best_by_filter(exposures: [Exposure], worths: [Worth?]) -> Map<Text, Worth> {
+  require worths.size == exposures.size
+  claim every i in 0..worths.size {
+    if worths[i] is some(own) {
+      result.get(exposures[i].filter) is some(best) and own <= best
     }
   }
 
-  claim if result.best_worth is some(best) {
-    any exposure in exposures { kept_worth(exposure, result.standard, limits) == best }
+  claim every filter, best in result {
+    any i in 0..worths.size { exposures[i].filter == filter and worths[i] == best }
   }
 
-  standard = Standard(exposures, limits.max_black)
-  var best_worth: Worth? = none
-  for exposure in exposures {
-    own = kept_worth(exposure, standard, limits) else continue
-    if not (best_worth is some(best) and own <= best) { best_worth = own }
+  var bests = Map<Text, Worth>()
+  for i, exposure in exposures {
+    own = worths[i] else continue
+    if not (bests.get(exposure.filter) is some(best) and own <= best) {
+      bests[exposure.filter] = own
+    }
   }
 
-  Group { standard, best_worth }
-}
-
-// Returns none if the frame is rejected.
-fn kept_worth(exposure: Exposure, standard: Standard, limits: Limits) -> Worth? {
-  scores = score(exposure, standard)
-  if faults.find(scores, limits).is_empty() { worth(exposure, scores) } else { none }
+  bests
 }
 
 // Within these bounds, the division can't underflow.
@@ -197,27 +176,6 @@ fn weight_of(own: F64, best: F64) -> F64 {
 
   prove own / best >= 1e-101
   own / best
-}
-
-fn Group.judge(self, exposure: Exposure, limits: Limits) -> Judged {
-  from exposure
-  claim (result.verdict is :kept(_)) == (kept_worth(exposure, @standard, limits) is not none)
-  claim if result.verdict is :kept(weight) {
-    kept_worth(exposure, @standard, limits) is some(own)
-      and @best_worth is some(best)
-      and (if own <= best { 0.0 < weight <= 1.0 } else { true })
-      and (if own == best { weight == 1.0 } else { true })
-  }
-
-  scores = score(exposure, @standard)
-  found = faults.find(scores, limits)
-  verdict: Verdict = if found.is_empty() {
-    :kept(weight_of(worth(exposure, scores), @best_worth else panic("this frame is kept")))
-  } else {
-    :rejected(found)
-  }
-
-  Judged { exposure, scores, verdict }
 }
 
 fn score(exposure: Exposure, standard: Standard) -> Scores {
