@@ -3,6 +3,7 @@ import ./exposure { Exposure }
 import ./faults { Fault, Limits, Scores, Stars }
 import ./sharpness
 import ./standard { Standard }
+import ./top_up { Worth }
 
 pub type Faults = List<Fault> where it.size > 0
 
@@ -194,9 +195,6 @@ fn score(exposure: Exposure, standard: Standard) -> Scores {
     is_overexposed: exposure.saturated_pixels > exposure.pixels / 2,
   }
 }
-
-// Frames of 16-bit pixels, exposed for a microsecond to a day, are worth from 1e-45 to 1e34.
-type Worth = F64 where 1e-50 <= it <= 1e50
 
 // The square of a faint star's signal-to-noise ratio, up to a constant. Weighing frames by that
 // gives the deepest stack, once they've been scaled to the same brightness.
