@@ -3,15 +3,23 @@ import ./exposure { Exposure }
 import ./faults { Fault, Limits, Scores, Stars }
 import ./sharpness
 import ./standard { Standard }
-import ./top_up { Worth }
+import ./top_up { Candidate, Worth }
 
 pub type Faults = List<Fault> where it.size > 0
 
-// A kept frame has its weight, which is 1 for the best frame through its filter.
-pub type Verdict = kept(F64) | rejected(Faults)
+// A kept frame has its weight, which is 1 for the best frame through its filter. If it was taken
+// back, `despite` has the faults that it would have been rejected for.
+pub type Verdict = kept(weight: F64, despite: List<Fault>) | rejected(Faults)
 
 pub fn Verdict.weight(self) -> F64? {
-  if self is :kept(weight) { weight } else { none }
+  if self is :kept(weight, _) { weight } else { none }
+}
+
+pub fn Verdict.faults(self) -> [Fault] {
+  match self {
+    :kept(_, despite) => despite
+    :rejected(found) => found
+  }
 }
 
 // Says why a frame was rejected, or returns none if it was kept.
@@ -19,6 +27,13 @@ pub fn Verdict.reason(self) -> Text? {
   claim (self is :rejected(_)) == (result is some(text) and not text.is_empty())
 
   :rejected(found) = self else return none
+  reason_for(found)
+}
+
+pub fn reason_for(found: [Fault]) -> Text {
+  require found.size > 0
+  claim not result.is_empty()
+
   var text = found[0].reason()
   for fault in found[1..] { text.add("; {fault.reason()}") }
   text
@@ -26,57 +41,63 @@ pub fn Verdict.reason(self) -> Text? {
 
 pub data Judged { exposure: read Exposure, scores: Scores, verdict: Verdict }
 
-pub fn judge_night(exposures: [Exposure], limits: Limits) -> List<Judged> {
+// A filter whose sound frames add up to less than `min_time` is topped up with its best others.
+pub fn judge_night(exposures: [Exposure], limits: Limits, min_time: Duration = 0s) -> List<Judged> {
   // Every frame gets a verdict.
   claim result.size == exposures.size
   claim every i in 0..result.size { identical(result[i].exposure, exposures[i]) }
 
-  // A frame is kept exactly when its scores are within the limits.
+  // A frame has no fault exactly when its scores are within the limits, and then it's kept.
   claim every frame in result {
-    (frame.verdict is :kept(_)) == faults.is_within(frame.scores, limits)
+    frame.verdict.faults().is_empty() == faults.is_within(frame.scores, limits)
   }
 
-  // Its scores are its own, and each reason for rejecting it is true of them.
+  // With no least time, no other frame is kept.
+  claim every frame in result {
+    if min_time <= 0s {
+      (frame.verdict is :kept(_, _)) == faults.is_within(frame.scores, limits)
+    }
+  }
+
+  // Its scores are its own, and each of its faults is true of them.
   claim every frame in result { are_scores_of(frame.scores, frame.exposure) }
   claim every frame in result {
-    if frame.verdict is :rejected(found) {
-      every fault in found { faults.is_true_of(fault, frame.scores, limits) }
-    }
+    every fault in frame.verdict.faults() { faults.is_true_of(fault, frame.scores, limits) }
   }
 
   // None of its faults is left out.
   claim every frame in result {
-    if frame.verdict is :rejected(found) {
-      frame.scores.is_overexposed or faults.are_all_listed(found, frame.scores, limits)
-    }
+    frame.scores.is_overexposed
+      or faults.are_all_listed(frame.verdict.faults(), frame.scores, limits)
   }
 
   // Whatever the scores and the other frames are, a kept frame's own stars aren't too elongated.
   claim every frame in result {
-    if frame.verdict is :kept(_) {
+    if frame.verdict is :kept(_, _) {
       frame.exposure.stars.sharpness is some(shape) and shape.elongation <= limits.max_elongation
     }
   }
 
   // Fewer than half of the stars that were measured in a kept frame are past the limit.
   claim every frame in result {
-    if frame.verdict is :kept(_) {
+    if frame.verdict is :kept(_, _) {
       sharpness.are_most_within(frame.exposure.stars.stars, limits.max_elongation)
     }
   }
 
-  // Though a black frame may have no transparency, a kept frame has one that's within the limit.
+  // Though a black frame may have no transparency, a kept frame has one. It's within the limit,
+  // unless the frame is kept despite haze.
   claim every frame in result {
-    if frame.verdict is :kept(_) {
+    if frame.verdict is :kept(_, despite) {
       frame.scores.stars is some(stars)
         and stars.transparency is some(share)
-        and share >= limits.min_transparency
+        and (share >= limits.min_transparency or despite.any(fault => fault is :haze(_, _)))
     }
   }
 
   // No kept frame has too many black pixels.
   claim every frame in result {
-    if frame.verdict is :kept(_) {
+    if frame.verdict is :kept(_, _) {
       F64(frame.exposure.black_pixels) / F64(frame.exposure.pixels) <= limits.max_black
     }
   }
@@ -88,11 +109,11 @@ pub fn judge_night(exposures: [Exposure], limits: Limits) -> List<Judged> {
 
   // A kept frame's weight is above 0 and at most 1, and some kept frame through its filter has 1.
   claim every frame in result {
-    if frame.verdict is :kept(weight) { 0.0 < weight <= 1.0 }
+    if frame.verdict is :kept(weight, _) { 0.0 < weight <= 1.0 }
   }
 
   claim every frame in result {
-    if frame.verdict is :kept(_) {
+    if frame.verdict is :kept(_, _) {
       any best in result {
         best.exposure.filter == frame.exposure.filter and best.verdict.weight() == 1.0
       }
@@ -100,20 +121,28 @@ pub fn judge_night(exposures: [Exposure], limits: Limits) -> List<Judged> {
   }
 
   scores = score_night(exposures, limits.max_black)
-  found = scores.map(own => faults.find(own, limits))
-  worths = List.filled_by(exposures.size, i => {
-    if found[i].is_empty() { some(worth(exposures[i], scores[i])) } else { none }
-  })
+  var candidates = List.filled_by(exposures.size, i => candidate(exposures[i], scores[i], limits))
+  top_up.take_back(edit candidates, min_time.micros())
 
-  best = best_by_filter(exposures, worths)
-  List.filled_by(exposures.size, i => Judged {
-    exposure: exposures[i],
-    scores: scores[i],
-    verdict: match worths[i] {
-      some(own) => :kept(weight_of(own, best[exposures[i].filter]))
-      none => :rejected(found[i])
-    },
+  best = best_by_filter(candidates)
+  List.filled_by(exposures.size, i => {
+    found = faults.find(scores[i], limits)
+    verdict: Verdict = match candidates[i].kept_worth() {
+      some(own) => :kept(weight_of(own, best[exposures[i].filter]), found)
+      none => :rejected(found)
+    }
+
+    Judged { exposure: exposures[i], scores: scores[i], verdict }
   })
+}
+
+fn candidate(exposure: Exposure, scores: Scores, limits: Limits) -> Candidate {
+  Candidate {
+    filter: exposure.filter,
+    micros: exposure.duration.micros(),
+    worth: if faults.may_be_kept(scores, limits) { some(worth(exposure, scores)) } else { none },
+    is_kept: faults.find(scores, limits).is_empty(),
+  }
 }
 
 // Filters pass different amounts of light, so frames are only compared within one.
@@ -145,25 +174,20 @@ spec fn are_scores_of(scores: Scores, exposure: Exposure) -> Bool {
     and scores.is_overexposed == (exposure.saturated_pixels > exposure.pixels / 2)
 }
 
-// `worths` has one for each frame, which is none if the frame is rejected.
-fn best_by_filter(exposures: [Exposure], worths: [Worth?]) -> Map<Text, Worth> {
-  require worths.size == exposures.size
-  claim every i in 0..worths.size {
-    if worths[i] is some(own) {
-      result.get(exposures[i].filter) is some(best) and own <= best
-    }
+// Returns the worth of each filter's best kept frame.
+fn best_by_filter(frames: [Candidate]) -> Map<Text, Worth> {
+  claim every frame in frames {
+    if frame.kept_worth() is some(own) { result.get(frame.filter) is some(best) and own <= best }
   }
 
   claim every filter, best in result {
-    any i in 0..worths.size { exposures[i].filter == filter and worths[i] == best }
+    any frame in frames { frame.filter == filter and frame.kept_worth() == best }
   }
 
   var bests = Map<Text, Worth>()
-  for i, exposure in exposures {
-    own = worths[i] else continue
-    if not (bests.get(exposure.filter) is some(best) and own <= best) {
-      bests[exposure.filter] = own
-    }
+  for frame in frames {
+    own = frame.kept_worth() else continue
+    if not (bests.get(frame.filter) is some(best) and own <= best) { bests[frame.filter] = own }
   }
 
   bests

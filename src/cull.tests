@@ -1,12 +1,13 @@
-import ./nights { Sky, exposure_under, exposures_under, usual_limits }
+import ./nights { Sky, any_night, exposure_under, exposures_under, usual_limits }
 import ./star { Shape, Star }
 import ./starfield { Starfield }
 
 // Judges these frames along with ten good ones, and returns each one's weight or first fault.
-fn outcomes(skies: [Sky]) -> List<Text> {
-  night = judge_night(skies.map(sky => exposure_under(sky)) + exposures_under(10), usual_limits)
+fn outcomes(skies: [Sky], min_time: Duration = 0s) -> List<Text> {
+  exposures = skies.map(sky => exposure_under(sky)) + exposures_under(10)
+  night = judge_night(exposures, usual_limits, min_time)
   night[..skies.size].map(frame => match frame.verdict {
-    :kept(weight) => weight.to_fixed(2)
+    :kept(weight, _) => weight.to_fixed(2)
     :rejected(found) => "{found[0].condition().label}"
   })
 }
@@ -67,7 +68,7 @@ test "weights are above 0 and reach 1, and the frames' order changes nothing" (d
   expect judge_night(exposures.reversed(), usual_limits).map(frame => (frame.scores, frame.verdict))
     == night.reversed().map(frame => (frame.scores, frame.verdict))
   for _, frames in night.group_by(frame => frame.exposure.filter) {
-    weights = frames.filter_map(frame => if frame.verdict is :kept(w) { w } else { none })
+    weights = frames.filter_map(frame => if frame.verdict is :kept(w, _) { w } else { none })
     expect weights.all(weight => 0.0 < weight <= 1.0)
     expect weights.is_empty() or weights.any(weight => weight == 1.0)
   }
@@ -108,7 +109,7 @@ test "a black frame whose stars no other frame found has no transparency" {
   ]
 
   night = judge_night(exposures, usual_limits)
-  expect night.map(frame => frame.verdict) == [:kept(1.0), :rejected([:black_pixels(0.5, 0.1)])]
+  expect night.map(frame => frame.verdict) == [:kept(1.0, []), :rejected([:black_pixels(0.5, 0.1)])]
   expect night[1].scores.stars is some(stars) and stars.transparency is none
 }
 
@@ -138,5 +139,73 @@ test "the most unlike frames still have weights" {
   }
 
   night = judge_night(List.filled(20, extreme_exposure()) + [extreme_exposure()], limits)
-  expect night.all(frame => frame.verdict is :kept(weight) and 0.0 < weight <= 1.0)
+  expect night.all(frame => frame.verdict is :kept(weight, _) and 0.0 < weight <= 1.0)
+}
+
+test "so do they when they're taken back" {
+  exposures = List.filled(20, extreme_exposure()) + [extreme_exposure()]
+  night = judge_night(exposures, Limits { ..usual_limits, radius: 255 }, 1000h)
+  expect night.all(frame => frame.verdict is :kept(weight, _) and 0.0 < weight <= 1.0)
+}
+
+test "soft, hazy and noisy frames are taken back by their weight" {
+  skies = [Sky { noise: 40.0 }, Sky { width: 4.0 }, Sky { flux: 600.0 }]
+  expect outcomes(skies, 1000s) == ["bright sky", "poor focus", "haze"]
+  expect outcomes(skies, 1001s) == ["bright sky", "poor focus", "0.36"]
+  expect outcomes(skies, 1200s) == ["bright sky", "0.25", "0.36"]
+  expect outcomes(skies, 1201s) == ["0.06", "0.25", "0.36"]
+}
+
+test "a frame that's taken back may be its filter's best, or its only one" {
+  expect outcomes([Sky { flux: 500.0, seconds: 800 }, Sky {}], 1h) == ["1.00", "0.50"]
+
+  exposures = [exposure_under(Sky { width: 3.0 })]
+  expect judge_night(exposures, Limits { ..usual_limits, max_width: 2.5 }, 1m)[0].verdict
+    == :kept(1.0, [:poor_focus(3.0, 2.5)])
+}
+
+test "a frame that's no use stays rejected, and a worse one is taken in its place" {
+  hazy = Sky { flux: 600.0 }
+  spoiled = each(
+    exposure_under(Sky { flux: 0.0 }),
+    exposure_under(Sky { saturated: 2 }),
+    Exposure { ..exposure_under(), jump: 20 },
+    Exposure { ..exposure_under(), saturated_pixels: 51 },
+    exposure_under(Sky { elongation: 1.31 }),
+    exposure_under(Sky { ..hazy, elongation: 1.31 }),
+    exposure_under(Sky { black_pixels: 11 }),
+    exposure_under(Sky { ..hazy, black_pixels: 11 }),
+    exposure_under(Sky { width: 16.1 }),
+  )
+
+  exposures = [spoiled, exposure_under(Sky { flux: 10.0 })] + exposures_under(10)
+  night = judge_night(exposures, usual_limits, each(1100s, 9h))
+  expect night[0].verdict is :rejected(_) and night[1].verdict is :kept(_, _)
+  expect night[0].verdict == judge_night(exposures, usual_limits)[0].verdict
+}
+
+test "one that's exactly at the limits that still hold is taken back" {
+  skies = [Sky { flux: 500.0, elongation: 1.3, black_pixels: 10 }, Sky { width: 16.0 }]
+  expect outcomes(skies, 1h) == ["0.19", "0.02"]
+}
+
+fn kept_time(night: [Judged], filter: Str) -> Duration {
+  kept = night.filter(frame => frame.exposure.filter == filter and frame.verdict is :kept(_, _))
+  Duration.from_seconds(kept.sum(frame => frame.exposure.duration.seconds()))
+}
+
+test "topping up loses no frame, changes no score and leaves a full filter alone" (
+  seed: u32,
+  minutes: u8,
+) {
+  (exposures, min_time) = (any_night(seed), 1m * Int(minutes))
+  before = judge_night(exposures, usual_limits)
+  after = judge_night(exposures, usual_limits, min_time)
+  for i, frame in before {
+    expect after[i].scores == frame.scores and after[i].verdict.faults() == frame.verdict.faults()
+    if frame.verdict is :kept(_, _) { expect after[i].verdict is :kept(_, []) }
+    if kept_time(before, frame.exposure.filter) >= min_time {
+      expect after[i].verdict == frame.verdict
+    }
+  }
 }

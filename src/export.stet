@@ -25,8 +25,8 @@ pub fn csv_text(frames: [Judged], unreadable: [Unreadable]) -> Text {
 
 fn frame_row(frame: Judged) -> List<Text> {
   claim result.size == headings.size and result[0] == frame.exposure.name
-  claim headings[1] == "kept" and (result[1] == "yes") == (frame.verdict is :kept(_))
-  claim headings[3] == "reason" and (result[3] == "") == (frame.verdict is :kept(_))
+  claim headings[1] == "kept" and (result[1] == "yes") == (frame.verdict is :kept(_, _))
+  claim headings[3] == "reason" and (result[3] == "") == (frame.verdict is :kept(_, _))
   claim headings[12] == "stars" and result[12] == "{frame.scores.measured}"
   claim headings[13] == "saturated_stars" and result[13] == "{frame.scores.saturated}"
   claim headings[14] == "pixel_sum" and result[14] == "{frame.exposure.pixel_sum}"
@@ -35,7 +35,7 @@ fn frame_row(frame: Judged) -> List<Text> {
   (exposure, stars) = (frame.exposure, frame.scores.stars)
   [
     exposure.name,
-    if frame.verdict is :kept(_) { "yes" } else { "no" },
+    if frame.verdict is :kept(_, _) { "yes" } else { "no" },
     frame.verdict.weight().map(weight => figures.apart_from(weight, 0.0, 6)) else "",
     frame.verdict.reason() else "",
     time.format(exposure.start),

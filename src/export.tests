@@ -1,5 +1,5 @@
 import ./faults
-import ./nights { Sky, any_night, exposure_under, usual_limits }
+import ./nights { Sky, any_min_time, any_night, exposure_under, usual_limits }
 
 // An empty cell stands for none.
 fn is_within(cell: Str, error: F64, value: F64?) -> Bool {
@@ -9,7 +9,7 @@ fn is_within(cell: Str, error: F64, value: F64?) -> Bool {
 
 test "each column has the frame's own figure" (seed: u32) {
   exposures = any_night(seed)
-  frames = cull.judge_night(exposures, usual_limits)
+  frames = cull.judge_night(exposures, usual_limits, any_min_time(seed))
   rows = csv.rows(csv_text(frames, []), ',')
   expect rows.size == 1 + frames.size
 
@@ -31,7 +31,7 @@ test "each column has the frame's own figure" (seed: u32) {
     expect is_within(cells["transparency"], 0.0005, frame.scores.stars?.transparency)
 
     match frame.verdict {
-      :kept(weight) => {
+      :kept(weight, _) => {
         expect cells["kept"] == "yes" and cells["reason"] == ""
         expect is_within(cells["weight"], 5e-7, weight)
       }

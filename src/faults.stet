@@ -72,6 +72,17 @@ pub fn find(scores: Scores, limits: Limits) -> List<Fault> {
   faults
 }
 
+// Whether a frame may be stacked when its filter is short of time. The limits of elongation and of
+// black pixels hold even then, and stars that spill out of the radius can't show their elongation.
+pub fn may_be_kept(scores: Scores, limits: Limits) -> Bool {
+  scores.stars is some(stars)
+    and stars.jump is none
+    and not scores.is_overexposed
+    and stars.sharpness.elongation <= limits.max_elongation
+    and stars.sharpness.length() <= F64(limits.radius)
+    and scores.black_share <= limits.max_black
+}
+
 pub spec fn is_within(scores: Scores, limits: Limits) -> Bool {
   scores.stars is some(stars)
     and stars.sharpness.elongation <= limits.max_elongation

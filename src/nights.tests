@@ -61,6 +61,9 @@ pub const usual_limits = Limits {
   radius: 16,
 }
 
+// Half of the seeds give no least time.
+pub fn any_min_time(seed: Int) -> Duration { [0s, 0s, 0s, 1m, 30m, 9h][seed % 6] }
+
 // Draws frames of every verdict, in the order that they were taken. They may overlap, pause or pass
 // midnight, and their totals are as large as a real camera's.
 pub fn any_night(seed: Int) -> List<Exposure> {

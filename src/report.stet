@@ -44,7 +44,11 @@ fn frame_row(frame: Judged) -> List<Text> {
     figure(stars?.transparency, 2),
     frame.exposure.noise.to_fixed(1),
     frame.verdict.weight().map(weight => figures.apart_from(weight, 0.0, 2)) else "-",
-    frame.verdict.reason() else "keep",
+    match frame.verdict {
+      :kept(_, []) => "keep"
+      :kept(_, despite) => "keep despite {cull.reason_for(despite)}"
+      :rejected(found) => cull.reason_for(found)
+    },
   ]
 }
 

@@ -1,5 +1,5 @@
 // These tests read the report as a person would, and work out from the frames what it should say.
-import ./nights { Sky, any_night, exposures_under, usual_limits }
+import ./nights { Sky, any_min_time, any_night, exposures_under, usual_limits }
 
 // Columns are two or more spaces apart.
 fn cells_of(line: Str) -> List<Text> {
@@ -27,7 +27,11 @@ fn condition_of(frame: Judged) -> Condition {
 }
 
 fn micros_of(frames: [Judged]) -> Int { frames.sum(frame => frame.exposure.duration.micros()) }
-fn kept_of(frames: [Judged]) -> List<Judged> { frames.filter(frame => frame.verdict is :kept(_)) }
+
+fn kept_of(frames: [Judged]) -> List<Judged> {
+  frames.filter(frame => frame.verdict is :kept(_, _))
+}
+
 fn time_of(moment: Moment) -> Text { time.format(moment)[11..19] }
 
 // A dash stands for none.
@@ -38,7 +42,8 @@ fn is_within(cell: Str, error: F64, value: F64?) -> Bool {
 
 test "each frame's line has its own figures and verdict" (seed: u32) {
   exposures = any_night(seed)
-  frames = cull.judge_night(exposures, usual_limits)
+  frames = cull.judge_night(exposures, usual_limits, any_min_time(seed))
+  usual = cull.judge_night(exposures, usual_limits)
   lines = sections_of(frames)[0][1..].map(line => cells_of(line))
   expect lines.size == frames.size
 
@@ -54,16 +59,19 @@ test "each frame's line has its own figures and verdict" (seed: u32) {
     expect is_within(transparency, 0.005, frame.scores.stars?.transparency)
     expect is_within(noise, 0.05, exposure.noise)
     expect is_within(weight, 0.005, frame.verdict.weight()) and weight.to_float() != 0.0
-    expect verdict == match frame.verdict {
-      :kept(_) => "keep"
-      :rejected(found) => found.map(fault => fault.reason()).join("; ")
+    expect verdict == match usual[i].verdict {
+      :kept(_, _) => "keep"
+      :rejected(found) => {
+        prefix = if frame.verdict is :kept(_, _) { "keep despite " } else { "" }
+        prefix + found.map(fault => fault.reason()).join("; ")
+      }
     }
   }
 }
 
 test "each line of the timeline covers the next frames, and adds up the usable time" (seed: u32) {
   exposures = any_night(seed)
-  frames = cull.judge_night(exposures, usual_limits)
+  frames = cull.judge_night(exposures, usual_limits, any_min_time(seed))
   var done = 0, date = ""
   for line in sections_of(frames)[1][1..] {
     cells = cells_of(line)
@@ -88,7 +96,7 @@ test "each line of the timeline covers the next frames, and adds up the usable t
 
 test "the summary accounts for every frame and every second" (seed: u32, is_one_lost: Bool) {
   exposures = any_night(seed)
-  frames = cull.judge_night(exposures, usual_limits)
+  frames = cull.judge_night(exposures, usual_limits, any_min_time(seed))
   unreadable = List.filled(Int(is_one_lost), Unreadable { name: "lost", problem: "it's gone" })
   (kept, named) = (kept_of(frames), frames.size + unreadable.size)
   (usable, exposed) = (micros_of(kept), micros_of(frames))

@@ -13,7 +13,7 @@ pub fn spells_of(frames: [Judged]) -> List<Spell> {
   claim result.sum(spell => spell.frames) == frames.size
   claim exposed_time(result) == frames.sum(frame => frame.exposure.duration.micros())
   claim usable_time(result) == frames.sum(frame => {
-    if frame.verdict is :kept(_) { frame.exposure.duration.micros() } else { 0 }
+    if frame.verdict is :kept(_, _) { frame.exposure.duration.micros() } else { 0 }
   })
 
   // The same holds at the end of each spell, of the frames so far.
@@ -48,7 +48,7 @@ spec fn is_account_of(spells: [Spell], frames: [Judged]) -> Bool {
   covered = spells.sum(spell => spell.frames)
   0 <= covered <= frames.size
     and spells.sum(spell => if spell.condition == :usable { spell.exposed } else { 0 })
-      == frames[..covered].sum(frame => if frame.verdict is :kept(_) {
+      == frames[..covered].sum(frame => if frame.verdict is :kept(_, _) {
         frame.exposure.duration.micros()
       } else {
         0
@@ -58,7 +58,7 @@ spec fn is_account_of(spells: [Spell], frames: [Judged]) -> Bool {
 fn spell_of(frame: Judged) -> Spell {
   Spell {
     condition: match frame.verdict {
-      :kept(_) => :usable
+      :kept(_, _) => :usable
       :rejected(found) => found[0].condition()
     },
     start: frame.exposure.start,

@@ -6,6 +6,10 @@ pub type Worth = F64 where 1e-50 <= it <= 1e50
 // `worth` is none if the frame mustn't be kept, however short its filter is.
 pub data Candidate { filter: Text, micros: Size, worth: Worth?, is_kept: Bool }
 
+pub fn Candidate.kept_worth(self) -> Worth? {
+  if @is_kept { @worth } else { none }
+}
+
 // Of two frames that are worth the same, the one that's first in `frames` is taken first.
 pub fn take_back(edit frames: List<Candidate>, min_micros: Int) {
   var kept_micros = Map<Text, Int>()
