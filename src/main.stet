@@ -139,7 +139,7 @@ fn main() -> u8 {
     // A script has to get each file's own name, even one that isn't UTF-8.
     system.raw_name_bytes(export.csv_text(frames, measured.unreadable))
   } else {
-    report.text(frames, measured.unreadable).into_bytes()
+    report.text(frames, measured.unreadable, 0s).into_bytes()
   }
 
   finish(output, measured.unreadable.size)

@@ -1,4 +1,5 @@
 // Words the night's results for a person.
+import printf
 import time
 import unicode { Align }
 import ./cull { Judged }
@@ -7,12 +8,13 @@ import ./figures
 import ./night { Unreadable }
 import ./timeline { Spell }
 
-pub fn text(frames: [Judged], unreadable: [Unreadable]) -> Text {
+pub fn text(frames: [Judged], unreadable: [Unreadable], min_time: Duration) -> Text {
   var listing = frames_table(frames, unreadable)
   if frames.is_empty() { return listing }
 
   spells = timeline.spells_of(frames)
   listing.add("\n{timeline_table(spells)}\n{summary(spells, unreadable.size)}")
+  listing.add(top_up_summary(frames, min_time))
   listing
 }
 
@@ -115,6 +117,33 @@ fn summary(spells: [Spell], unreadable: Int) -> Text {
 
   if unreadable > 0 {
     lines.add("Couldn't read {unreadable.with_noun("file", "files")}.\n")
+  }
+
+  lines
+}
+
+fn top_up_summary(frames: [Judged], min_time: Duration) -> Text {
+  var taken = 0, taken_micros = 0, kept_micros = Map<Text, Int>()
+  for frame in frames {
+    edit of_filter = kept_micros.get_or_insert(frame.exposure.filter, 0)
+    :kept(_, despite) = frame.verdict else continue
+    of_filter += frame.exposure.duration.micros()
+    if not despite.is_empty() {
+      taken += 1
+      taken_micros += frame.exposure.duration.micros()
+    }
+  }
+
+  var lines = ""
+  if taken > 0 {
+    lines.add("Took back {span(taken_micros)} ({taken.with_noun("frame", "frames")}).\n")
+  }
+
+  for filter in kept_micros.keys().sorted() {
+    missing = min_time.micros() - kept_micros[filter]
+    if missing <= 0 { continue }
+    place = if filter.is_empty() { "" } else { " in {printf.replace_control_chars(filter)}" }
+    lines.add("Still {span(missing)} short{place}.\n")
   }
 
   lines

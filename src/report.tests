@@ -1,5 +1,6 @@
 // These tests read the report as a person would, and work out from the frames what it should say.
-import ./nights { Sky, any_min_time, any_night, exposures_under, usual_limits }
+import ./exposure { Exposure }
+import ./nights { Sky, any_min_time, any_night, exposure_under, exposures_under, usual_limits }
 
 // Columns are two or more spaces apart.
 fn cells_of(line: Str) -> List<Text> {
@@ -12,9 +13,13 @@ fn cells_of(line: Str) -> List<Text> {
 }
 
 // Returns the lines of the frames' table, the timeline and the summary.
-fn sections_of(frames: [Judged], unreadable: [Unreadable] = []) -> List<List<Text>> {
+fn sections_of(
+  frames: [Judged],
+  unreadable: [Unreadable] = [],
+  min_time: Duration = 0s,
+) -> List<List<Text>> {
   var sections: List<List<Text>> = [[]]
-  for line in text(frames, unreadable).lines() {
+  for line in text(frames, unreadable, min_time).lines() {
     if line.is_empty() { sections.push([]) } else { sections[sections.size - 1].push(line) }
   }
 
@@ -113,7 +118,19 @@ test "the summary accounts for every frame and every second" (seed: u32, is_one_
   }
 
   if is_one_lost { expected.push("Couldn't read 1 file.") }
-  expect sections_of(frames, unreadable)[2] == expected
+  usual = kept_of(cull.judge_night(exposures, usual_limits))
+  if kept.size > usual.size {
+    count = (kept.size - usual.size).with_noun("frame", "frames")
+    expected.push("Took back {span(usable - micros_of(usual))} ({count}).")
+  }
+
+  for (filter, ending) in [("", "short."), ("R, wide", "short in R, wide.")] {
+    own = frames.filter(frame => frame.exposure.filter == filter)
+    missing = any_min_time(seed).micros() - micros_of(kept_of(own))
+    if not own.is_empty() and missing > 0 { expected.push("Still {span(missing)} {ending}") }
+  }
+
+  expect sections_of(frames, unreadable, any_min_time(seed))[2] == expected
 }
 
 test "each count in the summary has its comma" {
@@ -124,4 +141,31 @@ test "each count in the summary has its comma" {
     "Lost 49h 01m 40s (1,765 frames) to trailing.",
     "Couldn't read 1,000 files.",
   ]
+}
+
+fn summary_of(exposures: [Exposure], min_time: Duration) -> List<Text> {
+  sections_of(cull.judge_night(exposures, usual_limits, min_time), [], min_time)[2]
+}
+
+test "so does the count of frames that were taken back" {
+  exposures = exposures_under(200) + exposures_under(1234, Sky { flux: 500.0 })
+  expect summary_of(exposures, 100_000m)[1..]
+    == ["Took back 34h 16m 40s (1,234 frames).", "Still 1626h 50m 00s short."]
+}
+
+test "short filters are listed in byte order, and a name can't add a line" {
+  exposures = ["é", "b", "a\nKept", "", "Z"].map(filter => exposure_under(Sky { filter }))
+  expect summary_of(exposures, 2m)[1..] == [
+    "Still 20s short.",
+    "Still 20s short in Z.",
+    "Still 20s short in a�Kept.",
+    "Still 20s short in b.",
+    "Still 20s short in é.",
+  ]
+}
+
+test "a filter that lacks a microsecond is short, and one with just enough isn't" {
+  expect summary_of([Exposure { ..exposure_under(), duration: 1m - 1us }], 1m)[1..]
+    == ["Still 0.000001s short."]
+  expect summary_of([exposure_under(Sky { seconds: 60 })], 1m).size == 1
 }
