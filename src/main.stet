@@ -16,6 +16,7 @@ import ./report
 
 type Frames = List<cli.File> where it.size > 0
 type Adu = u16 where it > 0, "has to be from 1 to 65535"
+type Minutes = Int where 1 <= it <= 100_000, "has to be from 1 to 100000"
 
 // Measures telescope exposures, and chooses which are worth stacking.
 data Options {
@@ -29,6 +30,7 @@ data Options {
   min_transparency: faults.Share = 0.7,  // starlight, over that of the night's best frames
   max_noise: faults.Ratio = 1.5,  // sky noise, over that of the night's best frames
   max_black: faults.Share = 0.1,  // the share of a frame's pixels that are at 0 ADU
+  min_time: Minutes?,  // take back a filter's best rejected frames until it has this much
   radius: patch.Radius = 16,  // how far around a star to measure
   search: drift.Search = 100,  // how far the stars may have moved from their marks
   saturation: Adu?,  // the level where pixels clip, if the frames don't show it
@@ -48,6 +50,7 @@ Options is cli.Cli {
   min_transparency as "--min-transparency RATIO",
   max_noise as "--max-noise RATIO",
   max_black as "--max-black SHARE",
+  min_time as "--min-time MINUTES",
   radius as "--radius PIXELS",
   search as "--search PIXELS",
   saturation as "--saturation ADU"
@@ -64,6 +67,8 @@ fn Options.limits(self) -> faults.Limits {
     radius: @radius,
   }
 }
+
+fn Options.least_time(self) -> Duration { 1m * (@min_time else 0) }
 
 fn Options.settings(self) -> exposure.Settings {
   exposure.Settings { radius: @radius, search: @search, saturation: @saturation }
@@ -106,7 +111,7 @@ claim never uses files except [files.read]
 // with 3 if the output was lost.
 fn main() -> u8 {
   // The frames that are judged are those that were measured, and the limits are the user's.
-  claim before cull.judge_night(exposures, limits) {
+  claim before cull.judge_night(exposures, limits, min_time) {
     (last night.measure returned measured and identical(exposures, measured.exposures))
       and any cli.read<Options>(_, _, _, _, _) returned options {
         limits.max_elongation == options.max_elongation
@@ -116,6 +121,7 @@ fn main() -> u8 {
           and limits.max_noise == options.max_noise
           and limits.max_black == options.max_black
           and limits.radius == options.radius
+          and min_time.micros() == 60_000_000 * (options.min_time else 0)
       }
   }
 
@@ -134,12 +140,12 @@ fn main() -> u8 {
   }
 
   measured = night.measure(night.without_repeats(options.frames), marked, options.settings())
-  frames = cull.judge_night(measured.exposures, options.limits())
+  frames = cull.judge_night(measured.exposures, options.limits(), options.least_time())
   output = if options.csv {
     // A script has to get each file's own name, even one that isn't UTF-8.
     system.raw_name_bytes(export.csv_text(frames, measured.unreadable))
   } else {
-    report.text(frames, measured.unreadable, 0s).into_bytes()
+    report.text(frames, measured.unreadable, options.least_time()).into_bytes()
   }
 
   finish(output, measured.unreadable.size)
