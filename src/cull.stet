@@ -59,6 +59,39 @@ pub fn judge_night(exposures: [Exposure], limits: Limits, min_time: Duration = 0
     }
   }
 
+  // Nothing is taken back for a filter whose sound frames are enough.
+  claim every frame in result {
+    if frame.verdict is :kept(_, despite) and not despite.is_empty() {
+      sound_time(result, frame.exposure.filter, limits) < min_time.micros()
+    }
+  }
+
+  // A frame that's only soft, hazy or noisy is only rejected if its filter has enough.
+  claim every frame in result {
+    if frame.verdict is :rejected(found)
+        and found.all(fault => fault is :poor_focus(_, _) | :haze(_, _) | :bright_sky(_, _))
+        and frame.exposure.stars.sharpness is some(shape)
+        and shape.length() <= F64(limits.radius) {
+      kept_time(result, frame.exposure.filter) >= min_time.micros()
+    }
+  }
+
+  // However short its filter is, no kept frame is doubled or mostly saturated, or has stars that
+  // are too long to show their elongation.
+  claim every frame in result {
+    if frame.verdict is :kept(_, _) {
+      frame.exposure.jump is none
+        and frame.exposure.saturated_pixels <= frame.exposure.pixels / 2
+        and frame.exposure.stars.sharpness is some(shape)
+        and shape.length() <= F64(limits.radius)
+    }
+  }
+
+  // The least time has no part in the scores.
+  claim every i in 0..result.size {
+    identical(result[i].scores, score_night(exposures, limits.max_black)[i])
+  }
+
   // Its scores are its own, and each of its faults is true of them.
   claim every frame in result { are_scores_of(frame.scores, frame.exposure) }
   claim every frame in result {
@@ -136,6 +169,32 @@ pub fn judge_night(exposures: [Exposure], limits: Limits, min_time: Duration = 0
   })
 }
 
+spec fn sound_time(frames: [Judged], filter: Str, limits: Limits) -> Int {
+  frames.sum(frame => {
+    is_counted = frame.exposure.filter == filter and faults.is_within(frame.scores, limits)
+    if is_counted { frame.exposure.duration.micros() } else { 0 }
+  })
+}
+
+spec fn kept_time(frames: [Judged], filter: Str) -> Int {
+  frames.sum(frame => {
+    is_counted = frame.exposure.filter == filter and frame.verdict is :kept(_, _)
+    if is_counted { frame.exposure.duration.micros() } else { 0 }
+  })
+}
+
+// A frame that's kept with no least time is kept with any, and no frame's measurements change.
+pub proof fn topping_up_only_adds(exposures: [Exposure], limits: Limits, min_time: Duration) {
+  claim if judge_night(exposures, limits, 0s) returns without
+      and judge_night(exposures, limits, min_time) returns topped_up {
+    topped_up.size == without.size and every i in 0..without.size {
+      identical(topped_up[i].exposure, without[i].exposure)
+        and identical(topped_up[i].scores, without[i].scores)
+        and (topped_up[i].verdict is :kept(_, _) or without[i].verdict is :rejected(_))
+    }
+  }
+}
+
 fn candidate(exposure: Exposure, scores: Scores, limits: Limits) -> Candidate {
   Candidate {
     filter: exposure.filter,
@@ -155,6 +214,8 @@ fn score_night(exposures: [Exposure], max_black: F64) -> List<Scores> {
 
   var standards = Map<Text, Standard>()
   for filter, members in exposures.group_by(exposure => exposure.filter) {
+    invariant every _, standard in standards { identical(standard.max_black, max_black) }
+
     standards[filter] = Standard(members, max_black)
   }
 
