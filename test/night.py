@@ -20,6 +20,16 @@ for folder, is_color in [("mono", False), ("color", True)]:
             # Wings make a real star's moments larger than those of a Gaussian with its FWHM.
             assert 1.05 < float(row["width"]) / weather.fwhm < 1.2, row
 
+    # The night has 32 minutes of sound frames. Its trailed and cloudy ones are never taken back.
+    for minutes, taken in [(32, 0), (33, 1), (38, 3), (100_000, 5)]:
+        topped_up = sky.cull(folder, frames, "--min-time", str(minutes))
+        changed = [old for old, new in zip(rows, topped_up) if old["kept"] != new["kept"]]
+        assert len(changed) == taken, changed
+        for row in changed:
+            assert row["reason"].startswith(("poor focus", "haze", "bright sky")), row
+        for old, new in zip(rows, topped_up):
+            assert list(old.values())[4:] == list(new.values())[4:], new
+
     assert before == [pathlib.Path(path).read_bytes() for path in frames]
 
 # As trails grow, to far past the radius, frames stop being kept and never start again.
