@@ -1137,3 +1137,30 @@ test "a trailed frame isn't taken back, even if it's too large to read as traile
     expect result.stdout.ends_with("to trailing.\nStill 7m 00s short.\n")
   })
 }
+
+const dawn_night = embed "cases/dawn/"
+
+test "dawn's frames are rejected from over a tenth saturated, and cost no other frame"
+    with scenarios {
+  expect_report(
+    dawn_night,
+    "{small} long.fits tenth.fits short.fits over.fits green.fits white.fits",
+    """
+      Frame          Start  Stars  Width  Elong  Sharp  Transp  Noise  Weight  Verdict
+      long.fits   21:00:00    4/4   2.75   1.01   13.1    1.00    7.1    0.95  keep
+      tenth.fits  21:02:05    4/4   2.74   1.02   13.1    1.00    6.9    1.00  keep
+      short.fits  21:04:10    4/4   2.72   1.01   13.4    0.74    5.1    0.26  keep
+      over.fits   21:05:15    0/4      -      -      -       -    5.2       -  bright sky (over a tenth of the pixels are saturated)
+      green.fits  21:06:20    0/4      -      -      -       -    0.3       -  bright sky (over a tenth of the pixels are saturated)
+      white.fits  21:07:25    0/4      -      -      -       -    0.3       -  bright sky (over a tenth of the pixels are saturated)
+
+      Date (UTC)  From      To        Frames  Usable so far  Condition
+      2027-01-06  21:00:00  21:05:10       3         5m 00s  usable      ##############################
+                  21:05:15  21:08:25       3         5m 00s  bright sky  ..................
+
+      Kept 3 of 6 frames. 5m 00s of 8m 00s is usable (62%).
+      Lost 3m 00s (3 frames) to bright sky.
+
+      """,
+  )
+}
