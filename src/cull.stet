@@ -76,12 +76,12 @@ pub fn judge_night(exposures: [Exposure], limits: Limits, min_time: Duration = 0
     }
   }
 
-  // However short its filter is, no kept frame is doubled or mostly saturated, or has stars that
-  // are too long to show their elongation.
+  // However short its filter is, no kept frame is doubled or over a tenth saturated, or has stars
+  // that are too long to show their elongation.
   claim every frame in result {
     if frame.verdict is :kept(_, _) {
       frame.exposure.jump is none
-        and frame.exposure.saturated_pixels <= frame.exposure.pixels / 2
+        and 10 * frame.exposure.saturated_pixels <= frame.exposure.pixels
         and frame.exposure.stars.sharpness is some(shape)
         and shape.length() <= F64(limits.radius)
     }
@@ -98,7 +98,14 @@ pub fn judge_night(exposures: [Exposure], limits: Limits, min_time: Duration = 0
     every fault in frame.verdict.faults() { faults.is_true_of(fault, frame.scores, limits) }
   }
 
-  // None of its faults is left out.
+  // One that's over a tenth saturated has just that fault.
+  claim every frame in result {
+    if 10 * frame.exposure.saturated_pixels > frame.exposure.pixels {
+      frame.verdict.faults() is [:overexposed]
+    }
+  }
+
+  // None of any other's faults is left out.
   claim every frame in result {
     frame.scores.is_overexposed
       or faults.are_all_listed(frame.verdict.faults(), frame.scores, limits)

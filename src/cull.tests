@@ -1,3 +1,4 @@
+import random
 import ./nights { Sky, any_night, exposure_under, exposures_under, usual_limits }
 import ./star { Shape, Star }
 import ./starfield { Starfield }
@@ -97,6 +98,23 @@ test "beside a sound frame, a black frame's stars change no other verdict" (draw
       .filter(frame => frame.exposure.black_pixels <= 10)
       .map(frame => (frame.scores, frame.verdict))
     == judge_night(sound, usual_limits).map(frame => (frame.scores, frame.verdict))
+}
+
+test "frames that are over a tenth saturated change nothing for the others" (seed: u32) {
+  var rng = random.new(seed), exposures = any_night(seed)
+  (share, min_time) = (rng.float(), nights.any_min_time(seed))
+  for edit exposure in exposures {
+    tenth = exposure.pixels / 10
+    if rng.chance(share) {
+      exposure.saturated_pixels = [tenth, tenth + 1, 4 * tenth, exposure.pixels][rng.below(4)]
+    }
+  }
+
+  others = exposures.filter(exposure => 10 * exposure.saturated_pixels <= exposure.pixels)
+  expect judge_night(exposures, usual_limits, min_time)
+      .filter(frame => frame.verdict != :rejected([:overexposed]))
+      .map(frame => (frame.scores, frame.verdict))
+    == judge_night(others, usual_limits, min_time).map(frame => (frame.scores, frame.verdict))
 }
 
 test "a black frame whose stars no other frame found has no transparency" {

@@ -724,6 +724,21 @@ test "a frame past --max-black won't do, and one that's just at it will" with sc
   })
 }
 
+test "nor will one that's over a tenth saturated, and one that's just a tenth will" with scenarios {
+  var picture = field()
+  picture.pixels.append(synthetic.sky(100, 20, 10.0).pixels)
+  picture.height += 20
+
+  with_tool(() => {
+    picture.pixels[9000..].fill(65_535)
+    write_file("tenth", picture.file())
+    picture.pixels[8999] = 65_535
+    write_file("over", picture.file())
+    expect listed("over") == "[]\n# none\n"
+    expect listed("over tenth") == "[]\n# from tenth\n75 18\n19 21\n51 48\n22 62\n"
+  })
+}
+
 test "the list passes over unreadable files, and has the report's exit code" with scenarios {
   with_tool(() => {
     write_sky("a", 0, 0)
