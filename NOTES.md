@@ -2,12 +2,7 @@
 
 ## Open questions about the spec
 
-- **Should `--min-time` take back a frame that's past the elongation limit or `--max-black`?** The
-  ticket doesn't list those as no use, but rules 1 and 9 say that they're never kept. So they stay
-  rejected, even if the filter stays short. Raise `-e` or `--max-black` to let them in.
-- **Should it take back a frame whose stars are longer than `--radius`?** Such stars read rounder
-  than they are, so the frame may be past the elongation limit without showing it. It stays rejected
-  too, for rule 1, even if its only listed fault is poor focus. Raise `--radius` to let it in.
+None.
 
 ## Rules that must always hold
 
@@ -33,6 +28,10 @@
     second image lies near the radius.
 15. A frame that's kept without `--min-time` is kept with it, and no frame's measurements change.
 16. Nothing is taken back for a filter that already has enough.
+17. A frame with over a tenth of its pixels saturated is never kept, and its figures never change
+    another frame's verdict or weight.
+18. Clear nights keep their verdicts, also on nebulae, sloping skies, vignetted frames and crowded
+    fields.
 
 ## Other rules that a user would notice
 
@@ -94,7 +93,8 @@
   show that, so the image has to be twice as high as the twentieth highest peak around its star.
 - The distance in "doubled stars" is the median of the stars that agree. Of two jumps, it's the one
   that more stars show, or else the shorter.
-- A frame with more than half of its pixels saturated is rejected for a bright sky.
+- A frame that's over a tenth saturated still has its figures printed. It has no transparency if no
+  frame with a say recorded any of its measured stars.
 - A frame's black pixels are those at 0 ADU, blank borders included. It has none if any pixel is
   lower. Past `--max-black`, its noise is printed but compared with nothing. It has no say in the
   best width or light, unless only such frames through its filter have a width. It has no
@@ -116,8 +116,8 @@
   A copy of a frame counts again.
 - A frame with several faults lists them all, and the timeline files it under the first. The order
   is no marks or too few stars, focus, trailing, doubled stars, large stars, haze, bright sky, black pixels. But
-  a frame that's mostly saturated lists only that, stars that are doubled or longer than `--radius`
-  don't show haze, and their length is only listed if neither focus nor trailing is.
+  a frame that's over a tenth saturated lists only that, stars that are doubled or longer than
+  `--radius` don't show haze, and their length is only listed if neither focus nor trailing is.
 - `--min-time` compares exact times and unrounded weights. Only the summary rounds a shortfall down,
   as it does any time of a minute or more. It writes a control character in a filter's name as `�`.
 - A frame that's taken back doesn't change the best width, light or noise. It can be its filter's

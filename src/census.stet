@@ -10,7 +10,14 @@ import ./sources { Finder, Source }
 import ./survey { Survey }
 
 // `hopefuls` are the stars that may be fit, from the one that's highest above its sky down.
-pub data Census { shown: Int, hopefuls: List<Source>, rules: Rules, noise: F64, black_pixels: Int }
+pub data Census {
+  shown: Int,
+  hopefuls: List<Source>,
+  rules: Rules,
+  noise: F64,
+  saturated_pixels: Int,
+  black_pixels: Int,
+}
 
 // `band_bytes` is about how much to read at a time, and changes no answer.
 pub fn of(frame: FrameFile, settings: Settings, band_bytes: Int) -> Census {
@@ -37,6 +44,7 @@ pub fn of(frame: FrameFile, settings: Settings, band_bytes: Int) -> Census {
     hopefuls: rules.hopefuls(shown),
     rules,
     noise,
+    saturated_pixels: survey.saturated(),
     black_pixels: survey.black(),
   }
 }

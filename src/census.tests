@@ -70,6 +70,7 @@ fn expect_whole_answers(picture: Picture, radius: Int, band_bytes: Int) {
     hopefuls: rules.hopefuls(shown),
     rules,
     noise,
+    saturated_pixels: picture.pixels.count(pixel => pixel >= rules.saturation),
     black_pixels: plain.black_pixels_of(picture, 0),
   }
 }

@@ -116,8 +116,10 @@ fn look_at(file: cli.File, request: Request) -> Look {
     return :unreadable
   }
 
-  black_share = F64(found.black_pixels) / F64(found.rules.frame.width * found.rules.frame.height)
-  if black_share <= request.max_black and found.hopefuls.size >= min_marks {
+  pixels = found.rules.frame.width * found.rules.frame.height
+  if F64(found.black_pixels) / F64(pixels) <= request.max_black
+      and not exposure.is_too_saturated(found.saturated_pixels, pixels)
+      and found.hopefuls.size >= min_marks {
     :promising(found)
   } else {
     :hopeless

@@ -142,9 +142,10 @@ pub fn judge_night(exposures: [Exposure], limits: Limits, min_time: Duration = 0
     }
   }
 
-  // A frame's noise is compared with the best exactly when it doesn't have too many.
+  // A frame's noise is compared with the best exactly when it's neither black nor overexposed.
   claim every frame in result {
-    (frame.scores.noise_ratio is not none) == (frame.scores.black_share <= limits.max_black)
+    (frame.scores.noise_ratio is not none)
+      == (frame.scores.black_share <= limits.max_black and not frame.scores.is_overexposed)
   }
 
   // A kept frame's weight is above 0 and at most 1, and some kept frame through its filter has 1.
@@ -216,7 +217,8 @@ fn score_night(exposures: [Exposure], max_black: F64) -> List<Scores> {
   claim result.size == exposures.size
   claim every i in 0..result.size { are_scores_of(result[i], exposures[i]) }
   claim every scores in result {
-    (scores.noise_ratio is not none) == (scores.black_share <= max_black)
+    (scores.noise_ratio is not none)
+      == (scores.black_share <= max_black and not scores.is_overexposed)
   }
 
   var standards = Map<Text, Standard>()
@@ -239,7 +241,7 @@ spec fn are_scores_of(scores: Scores, exposure: Exposure) -> Bool {
     and scores.measured == stars.count(star => star is :measured(_))
     and scores.saturated == stars.count(star => star is :saturated(_))
     and identical(scores.black_share, F64(exposure.black_pixels) / F64(exposure.pixels))
-    and scores.is_overexposed == (exposure.saturated_pixels > exposure.pixels / 2)
+    and scores.is_overexposed == (10 * exposure.saturated_pixels > exposure.pixels)
 }
 
 // Returns the worth of each filter's best kept frame.
@@ -276,7 +278,8 @@ fn score(exposure: Exposure, standard: Standard) -> Scores {
     stars: exposure.stars.sharpness.map(shape => Stars {
       sharpness: shape,
       transparency: standard.transparency(exposure),
-      standard_width: standard.width else panic("this frame has a width"),
+      // If only overexposed frames have a width, each is its own standard.
+      standard_width: standard.width else shape.width,
       jump: exposure.jump,
     }),
     marked: exposure.stars.marked(),
@@ -284,7 +287,7 @@ fn score(exposure: Exposure, standard: Standard) -> Scores {
     saturated: exposure.stars.saturated(),
     noise_ratio: standard.noise_ratio(exposure),
     black_share: exposure.black_share(),
-    is_overexposed: exposure.saturated_pixels > exposure.pixels / 2,
+    is_overexposed: exposure.is_overexposed(),
   }
 }
 

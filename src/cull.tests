@@ -34,8 +34,8 @@ test "a night of nothing but trails keeps nothing" {
   expect night.all(frame => frame.verdict is :rejected(_))
 }
 
-test "a frame that's mostly saturated is overexposed" {
-  washed_out = Exposure { ..exposure_under(), saturated_pixels: 51 }
+test "a frame that's over a tenth saturated is overexposed" {
+  washed_out = Exposure { ..exposure_under(), saturated_pixels: each(11, 51, 100) }
   expect judge_night([washed_out], usual_limits)[0].verdict == :rejected([:overexposed])
 }
 
@@ -188,6 +188,7 @@ test "a frame that's no use stays rejected, and a worse one is taken in its plac
     exposure_under(Sky { flux: 0.0 }),
     exposure_under(Sky { saturated: 2 }),
     Exposure { ..exposure_under(), jump: 20 },
+    Exposure { ..exposure_under(), saturated_pixels: 11 },
     Exposure { ..exposure_under(), saturated_pixels: 51 },
     exposure_under(Sky { elongation: 1.31 }),
     exposure_under(Sky { ..hazy, elongation: 1.31 }),

@@ -35,6 +35,11 @@ pub data Exposure {
 
 pub fn Exposure.black_share(self) -> F64 { F64(@black_pixels) / F64(@pixels) }
 
+pub fn Exposure.is_overexposed(self) -> Bool { is_too_saturated(@saturated_pixels, @pixels) }
+
+// With over a tenth of its pixels saturated, a frame's sky is clipped, and it's no use.
+pub fn is_too_saturated(saturated: Int, pixels: Int) -> Bool { 10 * saturated > pixels }
+
 pub fn measure(path: Path, name: Str, marked: Marks, settings: Settings) -> Exposure {
   // If nothing changes the file meanwhile, its totals and its stars come from its own pixels.
   claim never uses files except [files.read]

@@ -19,12 +19,12 @@ pub data Limits {
 }
 
 // What a frame's stars show, and the width that the night's best frames have. `jump` is how many
-// pixels apart their two images are, if they're doubled. Only a black frame can lack a
-// `transparency`.
+// pixels apart their two images are, if they're doubled. Only a black or an overexposed frame can
+// lack a `transparency`.
 pub data Stars { sharpness: Sharpness, transparency: F64?, standard_width: F64, jump: Int? }
 
 // `measured` and `saturated` count stars, and `stars` is none if too few were measured.
-// `noise_ratio` is none if too many pixels are black, since the noise then reads too low.
+// `noise_ratio` is none if too many pixels are black or saturated, which hides the noise.
 pub data Scores {
   stars: Stars?,
   marked: Int,
@@ -252,7 +252,7 @@ pub fn Fault.reason(self) -> Text {
   claim not result.is_empty()
 
   evidence = match self {
-    :overexposed => "most pixels are saturated"
+    :overexposed => "over a tenth of the pixels are saturated"
     :no_marks => "none chosen or marked"
     :few_stars(found, marked) => "found {found} of {marked}"
     :saturated_stars(count, marked) => "{count} of {marked}, so mark fainter ones"

@@ -114,7 +114,7 @@ test "says why there were too few stars" {
   expect reasons(Scores { ..blank, saturated: 7 })
     == "saturated stars (7 of 8, so mark fainter ones)"
   expect reasons(Scores { ..blank, is_overexposed: true })
-    == "bright sky (most pixels are saturated)"
+    == "bright sky (over a tenth of the pixels are saturated)"
 }
 
 test "a frame with no marks lacks stars, in place of cloud" {
@@ -123,5 +123,5 @@ test "a frame with no marks lacks stars, in place of cloud" {
   expect reasons(Scores { ..unmarked, noise_ratio: none, black_share: 0.62 })
     == "lack of stars (none chosen or marked); black pixels (share 0.62 > 0.1)"
   expect reasons(Scores { ..unmarked, is_overexposed: true })
-    == "bright sky (most pixels are saturated)"
+    == "bright sky (over a tenth of the pixels are saturated)"
 }

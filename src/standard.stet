@@ -9,7 +9,7 @@ const best_share = 0.1
 const clear_transparency = 0.8
 
 pub type Standard {
-  // This is none if no frame had enough stars.
+  // This is none if no frame with a say had enough stars.
   pub readonly width: F64?,
   // Each marked star's flux in a second, if it was ever seen.
   flux_rates: List<F64?>,
@@ -33,30 +33,39 @@ pub fn Standard.new(exposures: [Exposure], max_black: F64) -> Standard {
 }
 
 // Returns the positions of the frames that have a say in the best width and light. The bumps of a
-// clipped sky can pass for stars, so a black frame only counts if no other has a width.
+// clipped sky can pass for stars, so a black frame only counts if no other has a width. An
+// overexposed one never does.
 fn standard_setters(exposures: [Exposure], max_black: F64) -> List<Int> {
   claim every i in 0..exposures.size {
     result.has(i)
-      == (exposures[i].black_share() <= max_black or every other in exposures {
-        other.stars.sharpness is none or not (other.black_share() <= max_black)
-      })
+      == (10 * exposures[i].saturated_pixels <= exposures[i].pixels
+        and (exposures[i].black_share() <= max_black or every other in exposures {
+          other.stars.sharpness is none
+            or not (other.black_share() <= max_black)
+            or 10 * other.saturated_pixels > other.pixels
+        }))
   }
 
   has_sound_width =
-    exposures.any(one => one.black_share() <= max_black and one.stars.sharpness is not none)
-  List
-    .filled_by(exposures.size, i => i)
-    .filter(i => exposures[i].black_share() <= max_black or not has_sound_width)
+    exposures.any(one => not is_clipped(one, max_black) and one.stars.sharpness is not none)
+  List.filled_by(exposures.size, i => i).filter(i => {
+    not exposures[i].is_overexposed()
+      and (exposures[i].black_share() <= max_black or not has_sound_width)
+  })
+}
+
+fn is_clipped(exposure: Exposure, max_black: F64) -> Bool {
+  exposure.is_overexposed() or not (exposure.black_share() <= max_black)
 }
 
 // The share of their best light that the frame's measured stars have. It's none if there are none,
-// or if only black frames that have no say recorded them.
+// or if only frames that have no say recorded them.
 pub fn Standard.transparency(self, exposure: Exposure) -> F64? {
   transparency_by(@flux_rates, exposure)
 }
 
 // How many times as noisy as a clear, dark sky the frame is, for its length of exposure. It's none
-// if the frame has too many black pixels.
+// if the frame has too many black or saturated pixels.
 pub fn Standard.noise_ratio(self, exposure: Exposure) -> F64? {
   own = try noise_rate_of(exposure, @max_black)
   best = @noise_rates.get(exposure.duration.micros()) else panic("the frame is one of the night's")
@@ -84,10 +93,11 @@ fn flux_rate(exposure: Exposure, mark: Int) -> F64? {
 data Noise { length: Int, rate: F64, is_clear: Bool }
 
 fn noises_of(exposures: [Exposure], flux_rates: [F64?], max_black: F64) -> List<Noise> {
-  // Each is that of a frame that's within the limit of black pixels.
+  // Each is that of a frame that's within the limits of black and of saturated pixels.
   claim every noise in result {
     any exposure in exposures {
       F64(exposure.black_pixels) / F64(exposure.pixels) <= max_black
+        and 10 * exposure.saturated_pixels <= exposure.pixels
         and noise.length == exposure.duration.micros()
         and identical(noise.rate, exposure.noise / exposure.duration.float_seconds().sqrt())
     }
@@ -124,10 +134,10 @@ fn best_rate(fellows: [Noise]) -> F64 {
     else panic("a frame is its own fellow")
 }
 
-// The sky's noise grows with the square root of the time. A sky that's clipped at 0 hides its
-// noise.
+// The sky's noise grows with the square root of the time. A sky that's clipped at either end hides
+// its noise.
 fn noise_rate_of(exposure: Exposure, max_black: F64) -> F64? {
-  if not (exposure.black_share() <= max_black) { return none }
+  if is_clipped(exposure, max_black) { return none }
   exposure.noise / exposure.duration.float_seconds().sqrt()
 }
 
