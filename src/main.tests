@@ -1179,3 +1179,25 @@ test "dawn's frames are rejected from over a tenth saturated, and cost no other 
       """,
   )
 }
+
+test "three marks on one star are refused" with scenarios {
+  expect_run(dawn_night, "--stars one.txt {small} long.fits", CommandResult {
+    exit_code: 2,
+    stderr: "skycull: one.txt: mark at least 3 stars\n",
+  })
+}
+
+test "a star that's marked twice counts once" with scenarios {
+  expect_run(dawn_night, "--stars twice.txt {small} long.fits", CommandResult {
+    stdout: """
+      Frame         Start  Stars  Width  Elong  Sharp  Transp  Noise  Weight  Verdict
+      long.fits  21:00:00    4/4   2.75   1.01   13.1    1.00    7.1    1.00  keep
+
+      Date (UTC)  From      To        Frames  Usable so far  Condition
+      2027-01-06  21:00:00  21:02:00       1         2m 00s  usable     ##############################
+
+      Kept 1 of 1 frame. 2m 00s of 2m 00s is usable (100%).
+
+      """,
+  })
+}

@@ -1,0 +1,3 @@
+15 15
+16 15
+14 15
