@@ -29,7 +29,19 @@ pub type Marks { usual: List<Point> = [], sections: Map<Text, List<Point>> = Map
 
 pub spec fn are_none_or_enough(points: [Point]) -> Bool {
   (points.size == 0 or points.size >= 3)
+    and are_apart(points)
     and every mark in points { points.count(other => other == mark) == 1 }
+}
+
+// Whether each is over 6 pixels from all of the others.
+pub spec fn are_apart(points: [Point]) -> Bool {
+  every j in 0..points.size {
+    every i in 0..j { squared_distance(points[i], points[j]) > 36 }
+  }
+}
+
+spec fn squared_distance(a: Point, b: Point) -> Int {
+  (a.x - b.x) * (a.x - b.x) + (a.y - b.y) * (a.y - b.y)
 }
 
 pub fn Marks.is_blank(self) -> Bool { @usual.is_empty() and @sections.is_empty() }

@@ -27,6 +27,26 @@ test "one or two different marks are refused wherever they are" {
   expect parse("{column(1)}[Ha]\n{few}") fails Mistake.too_few("[Ha]")
 }
 
+type Place = Int where 1 <= it <= 20
+
+test "a mark counts unless it's within 6 pixels of an earlier one that does" (
+  places: List<(Place, Place)>,
+) {
+  var text = "[L]\n1 1\n10 10\n20 20\n[Ha]\n", counted = List<Point>()
+  for (x, y) in places {
+    text.add("{x}.4 {y - 1}.6\n")
+    if counted.all(mark => F64(mark.x + 1 - x).hypot(F64(mark.y + 1 - y)) > 6.0) {
+      counted.push(Point { x: x - 1, y: y - 1 })
+    }
+  }
+
+  if counted.size is 1 | 2 {
+    expect parse(text) fails Mistake.too_few("[Ha]")
+  } else {
+    expect parse(text).for_filter("Ha") == counted
+  }
+}
+
 test "a repeated section is refused, even an empty one" {
   (name, body) = (each("[Ha]", "[]"), each("", column(1)))
   expect parse("{name}\n{body}[L]\n{name}\n{body}") fails Mistake.repeated_section(name)
