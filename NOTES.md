@@ -56,9 +56,9 @@ None.
 - On glow or a steep slope, a mark's star is only seen if it stands 5 times the noise above what the
   glow on either side leads to. Sharp stars are looked for first. If none match, knots up to about
   50 pixels wide (or as wide as the radius) may be taken for soft ones.
-- Marks that round to the same pixel are one mark. One or two, in a section or before the first, are
-  refused with "mark at least 3 stars", even if no frame needs them. A file with no mark and no
-  section is refused with "no star is marked".
+- Marks are rounded to whole pixels before their distance is taken, in a straight line. One or two
+  that count, in a section or before the first, are refused with "mark at least 3 stars", even if no
+  frame needs them. A file with no mark and no section is refused with "no star is marked".
 - A section's name is the filter's, case and all. It ends at the first `]` that's followed by
   nothing or by a comment. An empty section doesn't fall back on the marks before the first.
 - In the list, a control character in a name is written as `\x0a` is. So are a `#` after a `]`, and a

@@ -52,7 +52,7 @@ pub fn Marks.for_filter(self, filter: Str) -> [Point] {
   if @sections.get(heading(filter)) is some(points) { points } else { @usual }
 }
 
-// A star that's marked twice in a section is only listed once.
+// A star that's marked twice in a section is only listed once, at its first mark.
 pub fn parse(text: Str) -> Marks {
   claim never panics
 
@@ -65,14 +65,28 @@ pub fn parse(text: Str) -> Marks {
 
     content = line.cut('#').0
     if content.is_blank() { continue }
-    points.push_unique(parse_point(content) else fail Mistake.invalid_line(index + 1))
+    mark = parse_point(content) else fail Mistake.invalid_line(index + 1)
+    if not points.any(earlier => is_same_star(earlier, mark)) { points.push(mark) }
   }
 
   marks.add(section, points)
   marks
 }
 
+// Marks that are at most this many pixels apart are on the same star.
+const star_span = 6
+
+fn is_same_star(a: Point, b: Point) -> Bool {
+  claim result == (squared_distance(a, b) <= 36)
+
+  (x, y) = (i128(a.x) - i128(b.x), i128(a.y) - i128(b.y))
+  -star_span <= x <= star_span
+    and -star_span <= y <= star_span
+    and x * x + y * y <= star_span * star_span
+}
+
 fn Marks.add(edit self, section: Text?, take points: List<Point>) {
+  proved require are_apart(points)
   proved require every mark in points { points.count(other => other == mark) == 1 }
 
   if section is some(name) and @sections.has(name) { fail Mistake.repeated_section(name) }

@@ -1,5 +1,5 @@
-expect parse("# M 31\n10 20\r\n\n 3.6,\t4.2  # faint\n10.1 20\n1 1").for_filter(each("", "Ha"))
-  == [Point { x: 9, y: 19 }, Point { x: 3, y: 3 }, Point { x: 0, y: 0 }]
+expect parse("# M 31\n10 20\r\n\n 3.6,\t7.2  # faint\n10.1 20\n1 1").for_filter(each("", "Ha"))
+  == [Point { x: 9, y: 19 }, Point { x: 3, y: 6 }, Point { x: 0, y: 0 }]
 
 expect parse("").is_blank()
 expect not parse("[Ha]\n# none\n").is_blank()
@@ -9,7 +9,7 @@ expect parse(
 ) fails Mistake.invalid_line(2)
 
 // Three marks in this column.
-fn column(x: Int) -> Text { "{x + 1} 1\n{x + 1} 2\n{x + 1} 3\n" }
+fn column(x: Int) -> Text { "{x + 1} 1\n{x + 1} 8\n{x + 1} 15\n" }
 
 fn column_for(filter: Str, text: Str) -> Int? { parse(text).for_filter(filter).first()?.x }
 
@@ -21,7 +21,7 @@ test "a filter gets its own section, or else the marks before the first" {
 }
 
 test "one or two different marks are refused wherever they are" {
-  few = each("1 1\n", "1 1\n2 2\n", "1 1\n2 2\n1.1 1\n")
+  few = each("1 1\n", "1 1\n2 2\n", "1 1\n2 2\n1.1 1\n", "1 1\n9 9\n", "1 1\n9 9\n7 1\n")
   expect parse("{few}[L]\n{column(1)}") fails Mistake.too_few(none)
   expect parse("[Ha]\n{few}[L]\n{column(1)}") fails Mistake.too_few("[Ha]")
   expect parse("{column(1)}[Ha]\n{few}") fails Mistake.too_few("[Ha]")
