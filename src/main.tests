@@ -1201,3 +1201,54 @@ test "a star that's marked twice counts once" with scenarios {
       """,
   })
 }
+
+const rays_night = embed "cases/rays/"
+
+test "a jump with three cosmic rays doesn't give the stars" with scenarios {
+  expect_run(rays_night, "--radius 8 --search 4 a.fits jump.fits b.fits", CommandResult {
+    stdout: """
+      Frame         Start  Stars  Width  Elong  Sharp  Transp  Noise  Weight  Verdict
+      a.fits     21:00:00  12/12   2.73   1.01   13.2    1.00    5.3    0.84  keep
+      jump.fits  21:01:05  12/12   2.74   1.02   13.1    0.75    4.9       -  doubled stars (13 pixels apart)
+      b.fits     21:02:10  12/12   2.74   1.01   13.2    1.00    4.8    1.00  keep
+
+      Date (UTC)  From      To        Frames  Usable so far  Condition
+      2027-01-06  21:00:00  21:01:00       1         1m 00s  usable         ##############################
+                  21:01:05  21:02:05       1         1m 00s  doubled stars  ..............................
+                  21:02:10  21:03:10       1         2m 00s  usable         ##############################
+
+      Kept 2 of 3 frames. 2m 00s of 3m 00s is usable (66%).
+      Lost 1m 00s (1 frame) to doubled stars.
+
+      """,
+  })
+}
+
+const clumps_night = embed "cases/clumps/"
+
+test "nor does one with three hot clumps that every frame has" with scenarios {
+  expect_run(
+    clumps_night,
+    "--max-stars 12 --radius 8 --search 4 a.fits b.fits jump.fits trail.fits cloud.fits",
+    CommandResult {
+      stdout: """
+        Frame          Start  Stars  Width  Elong  Sharp  Transp  Noise  Weight  Verdict
+        a.fits      21:00:00  12/12   2.74   1.01   13.2    1.00    5.1    0.91  keep
+        b.fits      21:01:05  12/12   2.74   1.01   13.2    1.00    4.8    1.00  keep
+        jump.fits   21:02:10  12/12   2.63   2.51    5.8    0.99    5.2       -  trailing (elongation 2.51 > 1.3)
+        trail.fits  21:03:15  12/12   2.67   1.76    8.0    1.00    5.1       -  trailing (elongation 1.76 > 1.3)
+        cloud.fits  21:04:20   0/12      -      -      -       -    5.1       -  cloud or lost stars (found 0 of 12)
+
+        Date (UTC)  From      To        Frames  Usable so far  Condition
+        2027-01-06  21:00:00  21:02:05       2         2m 00s  usable               ##############################
+                    21:02:10  21:04:15       2         2m 00s  trailing             ..............................
+                    21:04:20  21:05:20       1         2m 00s  cloud or lost stars  ...............
+
+        Kept 2 of 5 frames. 2m 00s of 5m 00s is usable (40%).
+        Lost 1m 00s (1 frame) to cloud or lost stars.
+        Lost 2m 00s (2 frames) to trailing.
+
+        """,
+    },
+  )
+}
