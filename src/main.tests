@@ -2,7 +2,7 @@
 import csv
 import random
 import server/scenarios { CommandResult, run_command, write_file }
-import ./synthetic { Spot, View, field }
+import ./synthetic { Picture, Spot, View, field }
 
 fn with_tool(scene: fn()) {
   scenarios.run(main, autostart: false, files: [("stars", synthetic.marks_text)], scene)
@@ -1251,4 +1251,38 @@ test "nor does one with three hot clumps that every frame has" with scenarios {
         """,
     },
   )
+}
+
+fn sky_with(stars: [Spot], seed: Int) -> Picture {
+  var picture = synthetic.sky(240, 200, 10.0, seed)
+  for star in stars { picture.add_star(star) }
+  picture
+}
+
+// The second images may be too faint to be shown, and the specks may be in the clear frame too.
+test "whatever its jump and its specks, a frame is judged by a clear frame's stars" (seed: u32)
+    with scenarios {
+  set_time_limit(120s)
+  var rng = random.new(seed)
+  (width, light) = (2.0 + 1.5 * rng.float(), [0.2, 1.0][rng.below(2)])
+  stars = synthetic.any_dozen(edit rng, width).map(star => star.moved(0.0, 0.0, light))
+  radius = [8, 12, 16][rng.below(3)]
+  distance = 3.0 * width + (2.0 * F64(radius) - 3.0 * width) * rng.float()
+  (angle, share) = (6.3 * rng.float(), 0.2 + 0.6 * rng.float())
+  images = stars.map(star => star.moved(0.0, 0.0, 1.0 - share))
+    + stars.map(star => star.moved(distance, angle, share))
+
+  var clear = sky_with(stars, seed), jump = sky_with(images, Int(seed) + 1)
+  is_hot = rng.chance(0.5)
+  for (x, y) in [(70, 125), (118, 72), (30, 60), (172, 135), (170, 28)][..3 + rng.below(3)] {
+    jump.add_speck(x, y)
+    if is_hot { clear.add_speck(x, y) }
+  }
+
+  with_tool(() => {
+    write_file("clear", clear.file())
+    write_file("bumped", jump.file())
+    expect run_command("--list-stars --radius {radius} --search 8 bumped clear").stdout
+      .starts_with("[]\n# from clear\n")
+  })
 }

@@ -78,6 +78,29 @@ pub fn Picture.add_star(edit self, spot: Spot) {
   }
 }
 
+// A cosmic ray or a clump of hot pixels, which is too wide to be told from a star.
+pub fn Picture.add_speck(edit self, x: Int, y: Int) {
+  for (step, light) in [(0, 4000), (1, 2400), (@width, 2000), (@width + 1, 1200)] {
+    edit pixel = @pixels[y * @width + x + step]
+    pixel = exposed(F64(pixel + light))
+  }
+}
+
+// Twelve round stars for a frame of 240 by 200 pixels. They're too irregular to look doubled.
+pub fn any_dozen(edit rng: random.Rng, width: F64 = 3.0) -> List<Spot> {
+  places: List<(Int, Int)> = [
+    (34, 32), (96, 44), (139, 31), (203, 47), (48, 88), (104, 107),
+    (152, 79), (199, 112), (33, 151), (85, 166), (143, 144), (192, 169),
+  ]
+  places.map(((x, y)) => Spot {
+    x: F64(x) + rng.float(),
+    y: F64(y) + rng.float(),
+    flux: (4000.0 + 4000.0 * rng.float()) * width * width,
+    width,
+    length: width,
+  })
+}
+
 fn near(center: F64, reach: F64, size: Int) -> List<Int> {
   first = (center - reach).to_int_clamped(0, size)
   List.filled_by((center + reach + 2.0).to_int_clamped(0, size) - first, i => first + i)
