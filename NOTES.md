@@ -78,7 +78,9 @@ None.
   the radius counts as glow.
 - Of two fit stars that are as high, the one with the lower y comes first, and then the lower x.
 - In the choice, a frame is doubled if its 30 highest fit stars show a jump, leaving out those that
-  are the second images. It's also doubled if the report would call it so with the chosen marks.
+  are the second images. So is it if 60 of its unsaturated stars, fit or not and taken evenly from
+  top to bottom, show a jump of up to twice the radius plus 2. It's also doubled if the report would
+  call it so with the chosen marks.
 - The 30 frames that are tried include a filter's first and last. A file that's named by several
   paths goes by the first of them in byte order.
 - A frame whose stars are longer than `--radius` is rejected, since their elongation can't be

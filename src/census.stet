@@ -4,14 +4,19 @@ import ./exposure { Settings }
 import ./fitness { Rules }
 import ./fits
 import ./frame_file { FrameFile }
+import ./marks { Point }
+import ./patch
+import ./rect
 import ./rows { Rows }
 import ./sky_noise
 import ./sources { Finder, Source }
 import ./survey { Survey }
 
 // `hopefuls` are the stars that may be fit, from the one that's highest above its sky down.
+// `sample` has the peaks of some stars that could be measured, fit or not.
 pub data Census {
   shown: Int,
+  sample: List<Point>,
   hopefuls: List<Source>,
   rules: Rules,
   noise: F64,
@@ -41,10 +46,26 @@ pub fn of(frame: FrameFile, settings: Settings, band_bytes: Int) -> Census {
   rules = Rules(shown, bounds, settings.radius, survey.saturation())
   Census {
     shown: shown.count(source => rules.is_star(source)),
+    sample: sample_of(shown, rules),
     hopefuls: rules.hopefuls(shown),
     rules,
     noise,
     saturated_pixels: survey.saturated(),
     black_pixels: survey.black(),
   }
+}
+
+// Even in a very crowded field, half of this many have no neighbor in common by chance.
+const sample_size = 60
+
+// They're taken evenly from top to bottom. The highest might all be specks or galaxies.
+fn sample_of(shown: [Source], rules: Rules) -> List<Point> {
+  stars = shown.filter(source => {
+    rules.is_star(source)
+      and source.level < rules.saturation
+      and rules.frame.contains(rect.square_around(source.at, rules.radius + patch.border))
+  })
+
+  size = min(stars.size, sample_size)
+  List.filled_by(size, i => stars[i * stars.size / size].at)
 }

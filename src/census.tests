@@ -67,6 +67,7 @@ fn expect_whole_answers(picture: Picture, radius: Int, band_bytes: Int) {
   rules = Rules(shown, area, radius, plain.saturation_of(picture, 0, none))
   expect census_of(picture, radius, band_bytes) == Census {
     shown: shown.count(source => rules.is_star(source)),
+    sample: sample_of(shown, rules),
     hopefuls: rules.hopefuls(shown),
     rules,
     noise,

@@ -71,7 +71,28 @@ pub fn are_doubled<E>(
 ) -> Bool {
   if radius >= max_jump { return false }
 
-  stars = centers.map(center => votes_around(center, frame, radius, noise, read))
+  share_an_offset(centers.map(center => votes_around(center, frame, radius, noise, read)))
+}
+
+// A star's own image is centered this near its brightest pixel.
+const own_reach = 4
+
+// Whether the stars that have these `peaks` are split by a jump of up to twice the radius. That
+// makes each of them its own neighbor, so it can't be seen among stars that are fit.
+pub fn are_split<E>(
+  peaks: [Point],
+  frame: Rect,
+  radius: Radius,
+  noise: F64?,
+  read: fn(Rect) -> List<Level> fails E,
+) -> Bool {
+  farthest = min(2 * radius + tolerance, max_jump)
+  share_an_offset(peaks.map(peak => {
+    votes_of(images_around(peak, frame, own_reach, noise, read), 0, farthest)
+  }))
+}
+
+fn share_an_offset(stars: [Map<Point, Int>]) -> Bool {
   var counts = Map<Point, Int>()
   for votes in stars {
     for offset, _ in votes { counts.increment(offset) }
@@ -96,16 +117,26 @@ fn votes_around<E>(
   noise: F64?,
   read: fn(Rect) -> List<Level> fails E,
 ) -> Map<Point, Int> {
+  votes_of(images_around(center, frame, radius, noise, read), radius, max_jump)
+}
+
+fn images_around<E>(
+  center: Point,
+  frame: Rect,
+  radius: Radius,
+  noise: F64?,
+  read: fn(Rect) -> List<Level> fails E,
+) -> List<Offset> {
   window = rect.square_around(center, reach).overlap(frame) else panic("its patch is in the frame")
-  votes_of(companions.offsets(read(window), window, center, radius, noise), radius)
+  companions.offsets(read(window), window, center, radius, noise)
 }
 
 // Returns each whole offset that one star's images may be at, with the nearest one's distance.
-fn votes_of(images: [Offset], radius: Radius) -> Map<Point, Int> {
+fn votes_of(images: [Offset], beyond: Int, farthest: Int) -> Map<Point, Int> {
   var votes = Map<Point, Int>()
   for image in images {
     distance = star.whole(image.x.hypot(image.y))
-    if not (radius < distance <= max_jump) { continue }
+    if not (beyond < distance <= farthest) { continue }
 
     for y in -tolerance..=tolerance {
       for x in -tolerance..=tolerance {

@@ -36,6 +36,8 @@ pub fn of(frame: FrameFile, found: Census, settings: Settings, most: Count) -> L
       and every star in trial.stars { star is :measured(_) }
   }
 
+  if is_split(frame, found) { return none }
+
   var fit = List<Fit>(), next = 0
   loop {
     invariant every one in fit {
@@ -98,6 +100,12 @@ fn has_faint_neighbor(frame: FrameFile, found: Census, own: Source) -> Bool {
   // Once fainter pixels count, the star's own peak may be one of another color.
   itself = rect.square_around(own.at, 2)
   near.any(other => not itself.has(other.at) and found.rules.is_crowded_by(own, other))
+}
+
+fn is_split(frame: FrameFile, found: Census) -> Bool {
+  (bounds, radius) = (frame.bounds(), found.rules.radius)
+  noise = doubles.true_noise(found.noise, found.black_pixels, bounds)
+  doubles.are_split(found.sample, bounds, radius, noise, part => frame.read_part(part))
 }
 
 fn is_doubled(frame: FrameFile, found: Census, fit: [Fit]) -> Bool {

@@ -64,6 +64,18 @@ test "a doubled frame won't do, however its light is split and however few stars
   expect picks_in(three_and(seconds), most: each(3, 30)) is none
 }
 
+test "pairs that differ, or that are only half of the stars, aren't a jump" {
+  offsets = each([(11, 0), (11, 0), (11, 0)], [(11, 0), (0, 11), (8, -8)])
+  var pairs = List<Spot>()
+  for i, (x, y) in [(70, 50), (100, 100), (125, 72)] {
+    pairs.append([star(x, y), star(x + offsets[i].0, y + offsets[i].1, 2000.0)])
+  }
+
+  expect picks_in(three_and(pairs)) == three
+  more = picks_in(three_and(pairs + [star(22, 57), star(33, 57, 2000.0)]))
+  expect if offsets[1] == offsets[0] { more is none } else { more == three }
+}
+
 test "trailed stars are fit" {
   var picture = synthetic.sky(200, 160, 10.0)
   length = each(5.0, 12.0, 40.0)

@@ -89,8 +89,18 @@ pub fn Picture.add_speck(edit self, x: Int, y: Int) {
 // Twelve round stars for a frame of 240 by 200 pixels. They're too irregular to look doubled.
 pub fn any_dozen(edit rng: random.Rng, width: F64 = 3.0) -> List<Spot> {
   places: List<(Int, Int)> = [
-    (34, 32), (96, 44), (139, 31), (203, 47), (48, 88), (104, 107),
-    (152, 79), (199, 112), (33, 151), (85, 166), (143, 144), (192, 169),
+    (34, 32),
+    (96, 44),
+    (139, 31),
+    (203, 47),
+    (48, 88),
+    (104, 107),
+    (152, 79),
+    (199, 112),
+    (33, 151),
+    (85, 166),
+    (143, 144),
+    (192, 169),
   ]
   places.map(((x, y)) => Spot {
     x: F64(x) + rng.float(),
