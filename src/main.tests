@@ -1286,3 +1286,25 @@ test "whatever its jump and its specks, a frame is judged by a clear frame's sta
       .starts_with("[]\n# from clear\n")
   })
 }
+
+const blocked_night = embed "cases/blocked/"
+
+test "a frame behind a roof or a wall has the noise of its open sky" with scenarios {
+  expect_report(
+    blocked_night,
+    "{small} a.fits b.fits roof.fits wall.fits",
+    """
+      Frame         Start  Stars  Width  Elong  Sharp  Transp  Noise  Weight  Verdict
+      a.fits     21:00:00  12/12   2.69   1.01   13.7    1.00   17.9    1.00  keep
+      b.fits     21:01:05  12/12   2.69   1.01   13.7    1.00   17.9    1.00  keep
+      roof.fits  21:02:10   8/12   2.69   1.01   13.7    1.00   17.9    1.00  keep
+      wall.fits  21:03:15   9/12   2.69   1.01   13.7    1.00   17.9    1.00  keep
+
+      Date (UTC)  From      To        Frames  Usable so far  Condition
+      2027-01-06  21:00:00  21:04:15       4         4m 00s  usable     ##############################
+
+      Kept 4 of 4 frames. 4m 00s of 4m 00s is usable (100%).
+
+      """,
+  )
+}
