@@ -148,6 +148,17 @@ pub fn Picture.add_glow(edit self, glow: fn(F64, F64) -> F64) {
   }
 }
 
+// What a camera records of this light, if `passed` is the share of it that reaches each x and y.
+// Its offset is 900, its own noise is 5, and the light's noise grows with its square root.
+pub fn Picture.recorded(self, edit rng: random.Rng, passed: fn(F64, F64) -> F64) -> Picture {
+  pixels = List.filled_by(@pixels.size, i => {
+    light = F64(@pixels[i]) * passed(F64(i % @width), F64(i / @width))
+    exposed(900.0 + light + (25.0 + light).sqrt() * rng.normal())
+  })
+
+  Picture { ..self, pixels }
+}
+
 // Smooth glow that's from 0 to `height`, with features that are `size` across and lie any way.
 pub data Nebula { kind: Int, x: F64, y: F64, angle: F64, size: F64, height: F64 }
 
