@@ -102,6 +102,10 @@ None.
   best width or light, unless only such frames through its filter have a width. It has no
   transparency if no frame with a say recorded any of its measured stars.
 - A partly blank frame that's within `--max-black` is judged by the rest of it.
+- A part of a frame is only taken for blocked if its noise is under 0.9 of the open sky's, and its
+  stars are at most a quarter as dense. A hot pixel or a 2 by 2 clump is no star there. The open sky
+  has to be an eighth of the frame, and a blurred edge counts as neither. A frame of under about
+  8,000 pixels is too small to show a roof.
 - A frame that's exactly at a limit is kept. Elongation is rounded up to a hundredth first, and of
   two middle stars the worse is the median.
 - A figure in a reason gets more decimal places if it would read the same as its limit, and so does

@@ -87,6 +87,6 @@ pub fn Cells.any_rises_by(self, least: i32) -> Bool {
 // Of five cells that are evenly spaced in a line, returns the most that smooth glow could give the
 // middle one. A valley is under the mean of its neighbors, and a crest or an edge is under the
 // straight line that one side leads to. Cells are under 2^18, so nothing wraps.
-inline fn glow_between(far_before: i32, before: i32, after: i32, far_after: i32) -> i32 {
+pub inline fn glow_between(far_before: i32, before: i32, after: i32, far_after: i32) -> i32 {
   max((before +% after) >> 1, max(2 *% before -% far_before, 2 *% after -% far_after))
 }

@@ -7,6 +7,7 @@ import ./frame_file { FrameFile }
 import ./marks { Point }
 import ./patch
 import ./rect
+import ./roof
 import ./rows { Rows }
 import ./sky_noise
 import ./sources { Finder, Source }
@@ -29,8 +30,9 @@ pub fn of(frame: FrameFile, settings: Settings, band_bytes: Int) -> Census {
   (header, bounds) = (frame.header, frame.bounds())
 
   // The noise says what to look for, so its few rows are read first.
-  noise =
-    sky_noise.from_all_gaps(header.height, y => frame.read_row(y)) else fail fits.Problem.too_small
+  noise = roof.tiles_of(bounds, y => frame.read_row(y)).open_noise(part => frame.read_part(part))
+    else sky_noise.from_all_gaps(header.height, y => frame.read_row(y))
+    else fail fits.Problem.too_small
 
   var survey = Survey(header.zero, settings.saturation, header.saturation)
   var finder = Finder(bounds, settings.radius, noise, fitness.least_shown(noise))

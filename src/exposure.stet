@@ -8,6 +8,7 @@ import ./image
 import ./marks { Marks, Point }
 import ./patch { Patch, Radius }
 import ./rect { Rect }
+import ./roof { Tiles }
 import ./rows { Rows }
 import ./sky_noise { Gaps }
 import ./star { Star }
@@ -112,7 +113,7 @@ pub fn examine(frame: FrameFile, points: [Point], settings: Settings, band_bytes
 
   (header, bounds) = (frame.header, frame.bounds())
   var survey = Survey(header.zero, settings.saturation, header.saturation), gaps = Gaps()
-  var tracker = drift.Tracker(points, bounds, settings.search)
+  var tracker = drift.Tracker(points, bounds, settings.search), tiles = Tiles(bounds)
   var kept = Cutouts(bounds, settings.radius + patch.border, points.size)
   by_row = points.sorted_by(mark => mark.y)
   var wide = Cutouts(bounds, doubles.reach, points.size, room: 2 * cutouts.max_bytes)
@@ -132,6 +133,7 @@ pub fn examine(frame: FrameFile, points: [Point], settings: Settings, band_bytes
     proof image.levels_join(before, latest.band())
     survey.add(latest.band())
     gaps.add(latest)
+    tiles.add(latest)
     tracker.add(latest)
     guess = tracker.hunch.drift
     kept.add(latest, points, guess)
@@ -142,7 +144,11 @@ pub fn examine(frame: FrameFile, points: [Point], settings: Settings, band_bytes
     if frame.holds(contents) { latest.seen == frame.pixel_bytes(contents) }
   }
 
-  noise = gaps.noise()
+  // An overexposed frame has no open sky.
+  is_overexposed = is_too_saturated(survey.saturated(), header.width * header.height)
+  open_noise = if is_overexposed { none } else { tiles.open_noise(part => frame.read_part(part)) }
+  noise = open_noise
+    else gaps.noise()
     else sky_noise.from_all_gaps(header.height, y => frame.read_row(y))
     else fail fits.Problem.too_small
 

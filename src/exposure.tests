@@ -231,7 +231,7 @@ test "a roof on any side, with a hard edge or a soft one, leaves the noise as it
   }
 
   whole = plain.noise_of(light.recorded(edit rng, (_, _) => 1.0)) else panic("it has three rows")
-  expect (noise_in(blocked) / whole - 1.0).abs() < 0.12
+  expect (noise_in(blocked) / whole - 1.0).abs() < 0.08
 }
 
 test "a nebula, a slope or vignetting isn't taken for a roof" (seed: u32) {

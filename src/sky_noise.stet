@@ -7,7 +7,7 @@ import math { pi }
 import ./rows { Rows, level_at }
 
 // One row of gaps in this many is plenty: 800,000 of them in a 26-megapixel frame.
-const row_spacing = 32
+pub const row_spacing = 32
 
 // Only wide gaps are ever left out of the mean, so those up to `cutoff` are just added up, and
 // only the others are listed. The first stretch of sky is listed whole, and sets the cutoff.
@@ -32,12 +32,12 @@ pub fn Gaps.add(edit self, rows: Rows) {
 }
 
 // A run of this many equal pixels is a border, or is lost or clipped, and shows no noise.
-const blank_pixels = 16
+pub const run_pixels = 16
 
 // Passes on the stretches of two rows where neither is blank. Pixels past the last whole run go
 // with that run.
 fn each_sky_stretch(upper: [u8], lower: [u8], visit: fn([u8], [u8])) {
-  size = 2 * blank_pixels
+  size = 2 * run_pixels
   var start = 0
   for run in 0..upper.size / size {
     if not (is_blank(upper.chunk(run, size)) or is_blank(lower.chunk(run, size))) { continue }
@@ -48,7 +48,7 @@ fn each_sky_stretch(upper: [u8], lower: [u8], visit: fn([u8], [u8])) {
   if start < upper.size { visit(upper[start..], lower[start..]) }
 }
 
-inline fn is_blank(pixels: [u8]) -> Bool {
+pub inline fn is_blank(pixels: [u8]) -> Bool {
   // The first test settles nearly every run of sky, in one step.
   pixels.load_le64(0) == pixels.load_le64(2) and pixels[2..] == pixels[..pixels.size - 2]
 }
@@ -149,6 +149,11 @@ pub fn Gaps.noise(self) -> F64? {
   // Two samples of Gaussian noise differ by 2 / sqrt(pi) standard deviations on average.
   deviation = (try @clipped_mean()) / clipped_share * pi.sqrt() / 2.0
   max(deviation, @least_noise())
+}
+
+// The same for gaps that have been picked out. It's none if there are none.
+pub fn of_gaps(take listed: List<u16>) -> F64? {
+  Gaps { step: listed.filter(gap => gap > 0).min(), listed }.noise()
 }
 
 // Lists every gap of a frame, whose rows `read_row` returns. It's none if there are under three.
