@@ -1308,3 +1308,52 @@ test "a frame behind a roof or a wall has the noise of its open sky" with scenar
       """,
   )
 }
+
+const warm_night = embed "cases/warm/"
+
+test "warm pixels and a clipped sky's bumps aren't the marked stars" with scenarios {
+  expect_report(
+    warm_night,
+    "--radius 6 --search 30 a.fits b.fits cloud.fits black.fits",
+    """
+      Frame          Start  Stars  Width  Elong  Sharp  Transp  Noise  Weight  Verdict
+      a.fits      21:00:00  12/12   3.25   1.02    9.3    1.00    5.0    0.98  keep
+      b.fits      21:01:05  12/12   3.24   1.02    9.4    1.00    4.9    1.00  keep
+      cloud.fits  21:02:10   0/12      -      -      -       -    5.1       -  cloud or lost stars (found 0 of 12)
+      black.fits  21:03:15   0/12      -      -      -       -    0.3       -  cloud or lost stars (found 0 of 12); black pixels (share 0.72 > 0.1)
+
+      Date (UTC)  From      To        Frames  Usable so far  Condition
+      2027-01-06  21:00:00  21:02:05       2         2m 00s  usable               ##############################
+                  21:02:10  21:04:15       2         2m 00s  cloud or lost stars  ..............................
+
+      Kept 2 of 4 frames. 2m 00s of 4m 00s is usable (50%).
+      Lost 2m 00s (2 frames) to cloud or lost stars.
+
+      """,
+  )
+}
+
+const rich_night = embed "cases/rich/"
+
+test "nor are a rich field's other stars, when the frame has moved too far" with scenarios {
+  expect_report(
+    rich_night,
+    "--radius 6 --search 8 a.fits haze.fits far.fits",
+    """
+      Frame         Start  Stars  Width  Elong  Sharp  Transp  Noise  Weight  Verdict
+      a.fits     21:00:00  12/12   2.69   1.01   13.7    1.07   12.0    1.00  keep
+      haze.fits  21:01:05  12/12   2.68   1.02   13.7    0.37   12.3       -  haze (transparency 0.37 < 0.7)
+      far.fits   21:02:10   0/12      -      -      -       -   12.7       -  cloud or lost stars (found 0 of 12)
+
+      Date (UTC)  From      To        Frames  Usable so far  Condition
+      2027-01-06  21:00:00  21:01:00       1         1m 00s  usable               ##############################
+                  21:01:05  21:02:05       1         1m 00s  haze                 ..............................
+                  21:02:10  21:03:10       1         1m 00s  cloud or lost stars  ..............................
+
+      Kept 1 of 3 frames. 1m 00s of 3m 00s is usable (33%).
+      Lost 1m 00s (1 frame) to cloud or lost stars.
+      Lost 1m 00s (1 frame) to haze.
+
+      """,
+  )
+}
