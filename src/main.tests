@@ -1357,3 +1357,75 @@ test "nor are a rich field's other stars, when the frame has moved too far" with
       """,
   )
 }
+
+// Returns the marks of these stars, each of which may be `error` pixels off along both axes.
+fn marks_for(stars: [Spot], error: Int, edit rng: random.Rng) -> Text {
+  var text = ""
+  for star in stars {
+    (x, y) = (rng.below(2 * error + 1) - error, rng.below(2 * error + 1) - error)
+    text.add("{star.x + F64(x + 1)} {star.y + F64(y + 1)}\n")
+  }
+
+  text
+}
+
+fn faint_stars(count: Int, edit rng: random.Rng) -> List<Spot> {
+  List.filled_by(count, _ => {
+    (x, y, flux) = (240.0 * rng.float(), 200.0 * rng.float(), 1000.0 + 2000.0 * rng.float())
+    Spot { x, y, flux, width: 3.0, length: 3.0 }
+  })
+}
+
+test "whatever a frame has in place of the marked stars, it's lost and changes no other" (seed: u32)
+    with scenarios {
+  set_time_limit(120s)
+  var rng = random.new(seed)
+  (stars, kind) = (synthetic.any_dozen(edit rng), rng.below(3))
+  var lost = sky_with(faint_stars(if kind == 0 { 100 + rng.below(400) } else { 0 }, edit rng), seed)
+  (warm_share, offset) = (0.005 + 0.02 * rng.float(), u16(1000 + rng.below(12)))
+  for edit pixel in lost.pixels {
+    if kind == 1 and rng.chance(warm_share) { pixel += u16(500 + rng.below(2500)) }
+    if kind == 2 { pixel = pixel.saturating_sub(offset) }
+  }
+
+  options = "--stars stars --radius {[6, 10, 16][rng.below(3)]} --search 30"
+  with_tool(() => {
+    write_file("stars", marks_for(stars, rng.below(3), edit rng))
+    write_file("clear", sky_with(stars, seed).file())
+    write_file("lost", lost.file())
+    result = run_command("{options} clear lost")
+    expect line_for("lost", result).contains("  cloud or lost stars (found 0 of 12)")
+    expect line_for("clear", result) == line_for("clear", run_command("{options} clear"))
+  })
+}
+
+test "a frame that shows them keeps its reason, however dim and roughly marked" (seed: u32)
+    with scenarios {
+  set_time_limit(120s)
+  var rng = random.new(seed)
+  stars = synthetic.any_dozen(edit rng).map(star => star.moved(0.0, 0.0, 3.0))
+  all = stars + faint_stars(rng.below(300), edit rng)
+  (kind, angle, light) = (rng.below(5), 3.2 * rng.float(), [0.25, 0.6][rng.below(2)])
+  spoiled = all.flat_map(star => {
+    dim = Spot { ..star, angle, flux: light * star.flux }
+    images: List<Spot> = match kind {
+      0 => [dim]
+      1 => [Spot { ..dim, width: 7.0, length: 7.0 }]
+      2 => [Spot { ..dim, length: 8.0 }]
+      3 => [Spot { ..dim, length: 25.0 }]
+      else => [dim.moved(0.0, 0.0, 0.6), dim.moved(20.0, angle, 0.4)]
+    }
+
+    images
+  })
+
+  with_tool(() => {
+    write_file("stars", marks_for(stars, rng.below(3), edit rng))
+    write_file("clear", sky_with(all, seed).file())
+    write_file("spoiled", sky_with(spoiled, seed).file())
+    result = run_command("--stars stars --radius {[8, 12][rng.below(2)]} --search 8 clear spoiled")
+    expect line_for("clear", result).ends_with("keep")
+    expect line_for("spoiled", result)
+      .contains(["haze", "poor focus", "trailing", "trailing", "doubled"][kind])
+  })
+}
