@@ -53,6 +53,15 @@ None.
   plus 4 of the frame's edge.
 - Up to 12 marks, spread through the list, locate the field. Half of them have to be seen, and at
   least 3, or no star is found.
+- Stars line up if at least three were measured, and three quarters of those are within a pixel (or
+  a sixteenth of their length) of the median offset from their marks. One that's wider than the
+  radius never does.
+- Stars that don't line up are lost if they aren't round (1.3) and within the radius, and patches
+  beside the marks show half of their light at least half as often as the marks' own do.
+- They're also lost under a share of the best light, which is taken from the frames that line up, if
+  there are any. It's 0.7, unless two thirds of their shares are within 1.25 times the median. Then
+  it's 0.2, or 0.04 for round stars that are doubled or longer than the radius, and for trails of
+  over 1.5 times the radius at over two thirds of the marks. `--min-transparency` doesn't change it.
 - On glow or a steep slope, a mark's star is only seen if it stands 5 times the noise above what the
   glow on either side leads to. Sharp stars are looked for first. If none match, knots up to about
   50 pixels wide (or as wide as the radius) may be taken for soft ones.

@@ -1,4 +1,5 @@
 // Measures one exposure: its sky, and each of its marked stars.
+import ./chance
 import ./cutouts { Cutouts }
 import ./doubles
 import ./drift
@@ -11,7 +12,7 @@ import ./rect { Rect }
 import ./roof { Tiles }
 import ./rows { Rows }
 import ./sky_noise { Gaps }
-import ./star { Star }
+import ./star { Shape, Star }
 import ./starfield { Starfield }
 import ./survey { Survey }
 
@@ -30,6 +31,8 @@ pub data Exposure {
   saturated_pixels: Int,
   black_pixels: Int,
   stars: Starfield,
+  // Whether they lie just as their marks do, which chance matches don't.
+  is_lined_up: Bool,
   // How many pixels apart the stars' two images are, if they're doubled.
   jump: Int?,
 }
@@ -72,6 +75,7 @@ pub fn measure(path: Path, name: Str, marked: Marks, settings: Settings) -> Expo
     saturated_pixels: found.saturated_pixels,
     black_pixels: found.black_pixels,
     stars: Starfield(found.stars),
+    is_lined_up: found.is_lined_up,
     jump: found.jump,
   }
 
@@ -89,6 +93,7 @@ pub data Findings {
   saturated_pixels: Int,
   black_pixels: Int,
   stars: List<Star>,
+  is_lined_up: Bool,
   jump: Int?,
 }
 
@@ -152,29 +157,41 @@ pub fn examine(frame: FrameFile, points: [Point], settings: Settings, band_bytes
     else sky_noise.from_all_gaps(header.height, y => frame.read_row(y))
     else fail fits.Problem.too_small
 
-  var stars = List.filled(points.size, Star.missing), centers = List<Point>()
   followed = tracker.follow(noise, settings.radius, part => {
     if kept.best_for(part) is none { frame.read(part, wide) } else { frame.read(part, kept) }
   })
 
-  if followed is some(moved) {
-    for i, mark in points {
-      invariant stars.size == points.size
-      invariant every contents: List<u8> {
-        if frame.holds(contents) {
-          every one in stars { is_star_of(frame, contents, settings, noise, one) }
-        }
+  places = followed.map(moved => points.map(mark => moved.place(mark, bounds))) else []
+  var stars = List.filled(points.size, Star.missing)
+  var centers = List<Point>(), shapes = List<Shape>()
+  for i, place in places {
+    invariant stars.size == points.size
+    invariant every contents: List<u8> {
+      if frame.holds(contents) {
+        every one in stars { is_star_of(frame, contents, settings, noise, one) }
       }
-
-      place = moved.place(mark, bounds)
-      var last = place
-      stars[i] = star_at(place, settings.radius, center => {
-        last = center
-        star_around(frame, kept, center, settings, noise, survey.saturation())
-      })
-
-      if stars[i] is :measured(_) { centers.push(last) }
     }
+
+    var last = place
+    stars[i] = star_at(place, settings.radius, center => {
+      last = center
+      star_around(frame, kept, center, settings, noise, survey.saturation())
+    })
+
+    :measured(shape) = stars[i] else continue
+    centers.push(last)
+    (x, y) = (F64(last.x - place.x) + shape.x, F64(last.y - place.y) + shape.y)
+    shapes.push(Shape { ..shape, x, y })
+  }
+
+  is_lined_up = chance.are_lined_up(shapes, settings.radius)
+  is_chance = not is_lined_up
+    and chance.are_commonplace(stars, places, bounds, settings.radius, center => {
+      star_around(frame, wide, center, settings, noise, survey.saturation())
+    })
+
+  if is_chance {
+    (stars, centers) = (List.filled(points.size, Star.missing), [])
   }
 
   true_noise = doubles.true_noise(noise, survey.black(), bounds)
@@ -187,6 +204,7 @@ pub fn examine(frame: FrameFile, points: [Point], settings: Settings, band_bytes
     saturated_pixels: survey.saturated(),
     black_pixels: survey.black(),
     stars,
+    is_lined_up,
     jump,
   }
 }

@@ -130,8 +130,10 @@ test "a frame that's cut short or tiny isn't measured" {
   expect measure_file(synthetic.flat(40, 2, 0).file()) fails fits.Problem.too_small
 }
 
-fn expect_plain_answers(seed: Int) {
-  scene = synthetic.any_scene(seed)
+fn expect_plain_answers(seed: Int) { _ = plain_findings(synthetic.any_scene(seed), seed) }
+
+// Returns the program's findings, once it has checked them against the plain version.
+fn plain_findings(scene: synthetic.Scene, seed: Int) -> Findings? {
   (picture, is_signed) = (scene.picture, seed % 3 == 0)
   saturation: u16? = if seed % 5 == 0 { 3000 } else { none }
   Fs.files["a.fits"] = picture.file(if is_signed { ["BZERO   = 0"] } else { ["BZERO   = 32768"] })
@@ -143,7 +145,7 @@ fn expect_plain_answers(seed: Int) {
       marks.parse(synthetic.marks_text),
       settings,
     ) fails fits.Problem.too_small
-    return
+    return none
   }
 
   zero: u16 = if is_signed { 32_768 } else { 0 }
@@ -155,14 +157,26 @@ fn expect_plain_answers(seed: Int) {
   expect exposure.black_pixels == plain.black_pixels_of(picture, zero)
 
   var stars = List.filled(scene.marks.size, Star.missing), centers = List<Point>()
-  for i, place in plain.follow(picture, scene.marks, scene.search, scene.radius, noise) else [] {
+  var moves = List<(Shape, Point)>()
+  places = plain.follow(picture, scene.marks, scene.search, scene.radius, noise) else []
+  for i, place in places {
     center = plain.center_of(picture, place, scene.radius, noise, level)
     stars[i] = plain.star_around(picture, center, scene.radius, noise, level)
-    if stars[i] is :measured(_) { centers.push(center) }
+    :measured(shape) = stars[i] else continue
+    centers.push(center)
+    moves.push((shape, Point { x: center.x - place.x, y: center.y - place.y }))
   }
 
+  is_lined_up = plain.are_lined_up(moves, scene.radius)
+  if not is_lined_up and plain.are_commonplace(picture, stars, places, scene.radius, noise, level) {
+    stars.fill(Star.missing)
+    centers.clear()
+  }
+
+  expect exposure.is_lined_up == is_lined_up
   expect exposure.stars == stars
   expect exposure.jump == plain.jump_of(picture, centers, scene.radius, noise, zero)
+  exposure
 }
 
 test "a generated frame measures exactly as in the plain version" (seed: u32) {
@@ -173,6 +187,28 @@ test "a generated frame measures exactly as in the plain version" (seed: u32) {
 test "so does each of a fixed set of frames" {
   set_time_limit(120s)
   expect_plain_answers(each(0..150))
+}
+
+// The marks are in a crowd of faint stars, with this share of their own stars' usual light.
+fn crowd(seed: Int, count: Int, light: F64, radius: Int) -> synthetic.Scene {
+  var rng = random.new(seed), picture = synthetic.sky(240, 200, 10.0, seed)
+  stars = synthetic.any_dozen(edit rng)
+  for one in stars { picture.add_star(one.moved(0.0, 0.0, light)) }
+  for one in synthetic.faint_stars(count, edit rng) { picture.add_star(one) }
+  points = stars.map(one => Point { x: star.whole(one.x), y: star.whole(one.y) })
+  synthetic.Scene { picture, marks: points, radius, search: 20 }
+}
+
+test "so does a crowd, whether the marked stars stand out of it or not" (seed: u32) {
+  set_time_limit(120s)
+  var rng = random.new(seed)
+  light = [0.0, 0.03, 0.1, 1.0][rng.below(4)]
+  _ = plain_findings(crowd(seed, 100 + rng.below(500), light, 4 + rng.below(9)), seed)
+}
+
+test "a dense crowd without them has no stars, with no other frame to go by" {
+  found = plain_findings(crowd(each(0..10), 500, 0.0, 8), 1) else panic("it has three rows")
+  expect kinds(found) == "-".repeat(12) and found.jump is none
 }
 
 test "a clear frame is read just once" {

@@ -139,7 +139,8 @@ fn main() -> u8 {
     none => marks.parse(options.choose().list) catch _ { panic("a list of chosen stars is valid") }
   }
 
-  measured = night.measure(night.without_repeats(options.frames), marked, options.settings())
+  distinct = night.without_repeats(options.frames)
+  measured = night.measure(distinct, marked, options.settings(), options.max_black)
   frames = cull.judge_night(measured.exposures, options.limits(), options.least_time())
   output = if options.csv {
     // A script has to get each file's own name, even one that isn't UTF-8.

@@ -1369,19 +1369,17 @@ fn marks_for(stars: [Spot], error: Int, edit rng: random.Rng) -> Text {
   text
 }
 
-fn faint_stars(count: Int, edit rng: random.Rng) -> List<Spot> {
-  List.filled_by(count, _ => {
-    (x, y, flux) = (240.0 * rng.float(), 200.0 * rng.float(), 1000.0 + 2000.0 * rng.float())
-    Spot { x, y, flux, width: 3.0, length: 3.0 }
-  })
-}
-
+// Other things that have over a fifth of their light may pass for the stars, as README.md says.
 test "whatever a frame has in place of the marked stars, it's lost and changes no other" (seed: u32)
     with scenarios {
   set_time_limit(120s)
   var rng = random.new(seed)
-  (stars, kind) = (synthetic.any_dozen(edit rng), rng.below(3))
-  var lost = sky_with(faint_stars(if kind == 0 { 100 + rng.below(400) } else { 0 }, edit rng), seed)
+  stars = synthetic.any_dozen(edit rng).map(star => star.moved(0.0, 0.0, 2.0))
+  kind = rng.below(3)
+  var lost = sky_with(
+    synthetic.faint_stars(if kind == 0 { 100 + rng.below(400) } else { 0 }, edit rng),
+    seed,
+  )
   (warm_share, offset) = (0.005 + 0.02 * rng.float(), u16(1000 + rng.below(12)))
   for edit pixel in lost.pixels {
     if kind == 1 and rng.chance(warm_share) { pixel += u16(500 + rng.below(2500)) }
@@ -1404,7 +1402,7 @@ test "a frame that shows them keeps its reason, however dim and roughly marked" 
   set_time_limit(120s)
   var rng = random.new(seed)
   stars = synthetic.any_dozen(edit rng).map(star => star.moved(0.0, 0.0, 3.0))
-  all = stars + faint_stars(rng.below(300), edit rng)
+  all = stars + synthetic.faint_stars(rng.below(300), edit rng)
   (kind, angle, light) = (rng.below(5), 3.2 * rng.float(), [0.25, 0.6][rng.below(2)])
   spoiled = all.flat_map(star => {
     dim = Spot { ..star, angle, flux: light * star.flux }

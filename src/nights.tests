@@ -43,6 +43,7 @@ pub fn exposure_under(sky: Sky = Sky {}) -> Exposure {
     saturated_pixels: 0,
     black_pixels: sky.black_pixels,
     stars: Starfield(stars),
+    is_lined_up: true,
     jump: none,
   }
 }

@@ -233,15 +233,80 @@ pub fn center_of(
 
 pub fn star_around(picture: Picture, at: Point, radius: Int, noise: F64, saturation: u16) -> Star {
   (half, side) = (radius + 4, 2 * (radius + 4) + 1)
-  if not (half <= at.x < picture.width - half and half <= at.y < picture.height - half) {
-    return :missing
-  }
+  if not is_inside(picture, at, half) { return :missing }
 
   pixels =
     List.filled_by(side * side, i => { picture.at(at.x - half + i % side, at.y - half + i / side) })
 
   shape = shape_in(light_in(pixels, side, noise), side, radius, noise) else return :missing
   if pixels.any(pixel => pixel >= saturation) { :saturated(shape.flux) } else { :measured(shape) }
+}
+
+// `stars` has each measured star's shape, and how far its patch was moved from its mark's place.
+pub fn are_lined_up(stars: [(Shape, Point)], radius: Int) -> Bool {
+  if stars.size < 3 { return false }
+  xs = stars.map(((shape, moved)) => F64(moved.x) + shape.x)
+  ys = stars.map(((shape, moved)) => F64(moved.y) + shape.y)
+  (x, y) = (xs.sorted_by(one => one)[xs.size / 2], ys.sorted_by(one => one)[ys.size / 2])
+  var astray = 0
+  for i, (shape, _) in stars {
+    distance = (xs[i] - x).hypot(ys[i] - y)
+    if shape.width > F64(radius) or (distance > 1.0 and 16.0 * distance > shape.length) {
+      astray += 1
+    }
+  }
+
+  astray <= stars.size / 4
+}
+
+// Tries up to 64 patches that are three radii from a mark's place, and have no mark in them.
+pub fn are_commonplace(
+  picture: Picture,
+  stars: [Star],
+  places: [Point],
+  radius: Int,
+  noise: F64,
+  saturation: u16,
+) -> Bool {
+  shapes = stars.filter_map(one => if one is :measured(shape) { shape } else { none })
+  if shapes.size >= max(min(stars.size, 3), 1) {
+    width = shapes.map(shape => shape.width).sorted_by(one => one)[shapes.size / 2]
+    ratio = shapes.map(shape => shape.length / shape.width).sorted_by(one => one)[shapes.size / 2]
+    if ratio <= 1.3 and width * ((100.0 * ratio).ceil() / 100.0) <= F64(radius) { return false }
+  }
+
+  var beside = List<Star>(), half = radius + 4
+  for turn in 0..8 {
+    for i, place in places {
+      angle = pi / 4.0 * F64(i + turn)
+      (x, y) =
+        (place.x + 3 * radius * whole(angle.cos()), place.y + 3 * radius * whole(angle.sin()))
+      is_unmarked = places.all(mark => max((mark.x - x).abs(), (mark.y - y).abs()) > half)
+      if beside.size < 64 and is_unmarked and is_inside(picture, Point { x, y }, half) {
+        beside.push(star_around(picture, Point { x, y }, radius, noise, saturation))
+      }
+    }
+  }
+
+  fluxes = fluxes_of(stars).sorted_by(flux => flux)
+  middle = fluxes.get(fluxes.size / 2) else return false
+  on = fluxes.count(flux => 2.0 * flux >= middle)
+  off = fluxes_of(beside).count(flux => 2.0 * flux >= middle)
+  off >= 3 and 2 * off * places.count(at => is_inside(picture, at, half)) >= on * beside.size
+}
+
+fn is_inside(picture: Picture, at: Point, half: Int) -> Bool {
+  half <= at.x < picture.width - half and half <= at.y < picture.height - half
+}
+
+fn fluxes_of(stars: [Star]) -> List<F64> {
+  var fluxes = List<F64>()
+  for one in stars {
+    if one is :measured(shape) { fluxes.push(shape.flux) }
+    if one is :saturated(flux) { fluxes.push(flux) }
+  }
+
+  fluxes
 }
 
 // Takes out each color's sky, and then the hot pixels.

@@ -54,7 +54,7 @@ fn standard_setters(exposures: [Exposure], max_black: F64) -> List<Int> {
   })
 }
 
-fn is_clipped(exposure: Exposure, max_black: F64) -> Bool {
+pub fn is_clipped(exposure: Exposure, max_black: F64) -> Bool {
   exposure.is_overexposed() or not (exposure.black_share() <= max_black)
 }
 
@@ -62,6 +62,11 @@ fn is_clipped(exposure: Exposure, max_black: F64) -> Bool {
 // or if only frames that have no say recorded them.
 pub fn Standard.transparency(self, exposure: Exposure) -> F64? {
   transparency_by(@flux_rates, exposure)
+}
+
+// The share that each of those stars has.
+pub fn Standard.shares_of_light(self, exposure: Exposure) -> List<F64> {
+  shares_by(@flux_rates, exposure)
 }
 
 // How many times as noisy as a clear, dark sky the frame is, for its length of exposure. It's none
@@ -73,6 +78,10 @@ pub fn Standard.noise_ratio(self, exposure: Exposure) -> F64? {
 }
 
 fn transparency_by(flux_rates: [F64?], exposure: Exposure) -> F64? {
+  quantile(shares_by(flux_rates, exposure), 0.5)
+}
+
+fn shares_by(flux_rates: [F64?], exposure: Exposure) -> List<F64> {
   var shares = List<F64>()
   for mark in 0..exposure.stars.marked() {
     if exposure.stars.measured_flux(mark) is some(flux) and flux_rates[mark] is some(best) {
@@ -80,7 +89,7 @@ fn transparency_by(flux_rates: [F64?], exposure: Exposure) -> F64? {
     }
   }
 
-  quantile(shares, 0.5)
+  shares
 }
 
 // A saturated star's flux counts here, though it's too low. Otherwise a star that saturates in

@@ -16,6 +16,14 @@ pub fn Shape.elongation(self) -> F64 { @length / @width }
 // It holds the flux that was recorded, which is less than the true one.
 pub type Star = measured(Shape) | saturated(Flux) | missing
 
+pub fn Star.flux(self) -> F64? {
+  match self {
+    :measured(shape) => shape.flux
+    :saturated(at_least) => at_least
+    :missing => none
+  }
+}
+
 // Only the light above this share of a star's peak is weighed. So a star's shape doesn't depend on
 // its brightness, and haze isn't mistaken for a change of focus.
 const floor_share = 0.125

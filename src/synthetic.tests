@@ -111,6 +111,14 @@ pub fn any_dozen(edit rng: random.Rng, width: F64 = 3.0) -> List<Spot> {
   })
 }
 
+// These are for the same frame, and have about a thirtieth of the light of those.
+pub fn faint_stars(count: Int, edit rng: random.Rng) -> List<Spot> {
+  List.filled_by(count, _ => {
+    (x, y, flux) = (240.0 * rng.float(), 200.0 * rng.float(), 1000.0 + 2000.0 * rng.float())
+    Spot { x, y, flux, width: 3.0, length: 3.0 }
+  })
+}
+
 fn near(center: F64, reach: F64, size: Int) -> List<Int> {
   first = (center - reach).to_int_clamped(0, size)
   List.filled_by((center + reach + 2.0).to_int_clamped(0, size) - first, i => first + i)

@@ -1,0 +1,49 @@
+import random
+import ./nights { Sky, any_night, exposure_under, exposures_under }
+
+// A frame whose four stars don't line up, and have these shares of their usual light.
+fn astray(shares: [F64], width: F64 = 2.0, length: F64 = 2.0) -> Exposure {
+  stars =
+    shares.map(share => Star.measured(Shape { x: 0.0, y: 0.0, width, length, flux: 1e5 * share }))
+  Exposure { ..exposure_under(), stars: Starfield(stars), is_lined_up: false }
+}
+
+fn is_lost(frame: Exposure) -> Bool {
+  without_dim_matches([frame] + exposures_under(3), 16, 0.1)[0].stars.measured() == 0
+}
+
+test "stars that line up are believed however dim, and others down to a fifth of their light" {
+  expect not is_lost(exposure_under(Sky { flux: 1.0 }))
+  expect not is_lost(astray([0.2; 4])) and is_lost(astray([0.19; 4]))
+}
+
+test "uneven light has to be nearly whole" {
+  expect is_lost(astray([0.2, 0.69, 0.69, 1.5])) and not is_lost(astray([0.2, 0.71, 0.71, 1.5]))
+}
+
+test "doubled, very soft and very long stars may have less" {
+  light = each(0.03, 0.05)
+  expect is_lost(Exposure { ..astray([light; 4]), jump: 20 }) == (light < 0.04)
+  expect is_lost(astray([light; 4], 17.0, 17.0)) == (light < 0.04)
+  expect is_lost(astray([light; 4], 2.0, 25.0)) == (light < 0.04)
+}
+
+test "one frame with the stars is enough, however many are without them" {
+  night = without_dim_matches(List.filled(30, astray([0.1; 4])) + exposures_under(1), 16, 0.1)
+  expect night.map(frame => frame.stars.measured()) == List.filled(30, 0) + [4]
+}
+
+test "a frame that's over a tenth saturated loses no other its stars" (seed: u32) {
+  var rng = random.new(seed), night = any_night(seed)
+  for edit frame in night {
+    frame.is_lined_up = rng.chance(0.2)
+    frame.duration = [1s, 45s, 120s][rng.below(3)]
+    frame.saturated_pixels = frame.pixels / 10 + rng.below(2)
+  }
+
+  others = night.filter(frame => 10 * frame.saturated_pixels <= frame.pixels)
+  expect without_dim_matches(night, 16, 0.1)
+      .filter(frame => 10 * frame.saturated_pixels <= frame.pixels)
+      .map(frame => frame.stars.measured())
+    == without_dim_matches(others, 16, 0.1).map(frame => frame.stars.measured())
+}
