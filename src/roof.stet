@@ -12,13 +12,14 @@ import ./sky_noise { row_spacing, run_pixels }
 // A tile is known by the gaps of one run at its upper left corner, and by the sky's `level` there.
 data Tile { left: Int, top: Int, level: u32, gaps: [u16; run_pixels] }
 
-const max_tiles_across = 64
+// A frame has at least this many tiles across, unless they would be narrower than a run.
+const min_across = 32
 
 // `list` is row by row, and leaves out the tiles that are blank or on an edge.
 pub type Tiles { frame: Rect, tile_width: Int, list: List<Tile> = [] }
 
 pub fn Tiles.new(frame: Rect) -> Tiles {
-  Tiles { frame, tile_width: frame.width.ceil_div(max_tiles_across).round_up(run_pixels) }
+  Tiles { frame, tile_width: max(frame.width / (min_across * run_pixels), 1) * run_pixels }
 }
 
 // `read_row` returns a row as it is in the file.
@@ -72,12 +73,15 @@ pub fn Tiles.open_noise<E>(self, read: fn(Rect) -> List<Level> fails E) -> F64? 
 
   // A shaded tile may reach into the open, so its star has to be in the shade itself. A few bright
   // ones may show through a blurred edge.
-  in_shade = @starry_share(step.shaded, noise, step.top_of_shade + lit_sigmas * shade_noise, read)
-  if in_shade > 0.0 and 4.0 * in_shade > @starry_share(step.open, noise, F64.infinity(), read) {
-    return none
-  }
+  top = step.top_of_shade + lit_sigmas * shade_noise
+  in_shade =
+    @count_stars(step.shaded, enough_pixels / (@tile_width * row_spacing), noise, top, read)
+  if in_shade.starry == 0 { return noise }
 
-  noise
+  // A roof has under a quarter of the open sky's stars. If so, this many tiles will show enough.
+  enough_tiles = enough_stars * in_shade.seen / (4 * in_shade.starry)
+  in_open = @count_stars(step.open, enough_tiles, noise, F64.infinity(), read)
+  if 4 * in_shade.starry * in_open.seen <= in_open.starry * in_shade.seen { noise } else { none }
 }
 
 // A step in the sky's level. The tiles that are neither shaded nor open are on its blurred edge.
@@ -133,20 +137,23 @@ fn noise_of(tiles: [Tile]) -> F64 {
 }
 
 // Looking for stars takes another read, so it stops at this many of them, or of pixels.
-const enough_stars = 24
+const enough_stars = 16
 const enough_pixels = 1_000_000
 
 // So that those are from all over the frame, it takes one row of tiles in this many at a time.
 const stride = 8
 
-// Returns the share of the tiles that have a star on a sky that's under `max_sky`.
-fn Tiles.starry_share<E>(
+data Count { seen: Int, starry: Int }
+
+// Counts the tiles that have a star on a sky that's under `max_sky`.
+fn Tiles.count_stars<E>(
   self,
   tiles: [Tile],
+  enough_tiles: Int,
   noise: F64,
   max_sky: F64,
   read: fn(Rect) -> List<Level> fails E,
-) -> F64 {
+) -> Count {
   var seen = 0, starry = 0
   for row in tiles.chunks_by(tile => tile.top).sorted_by(row => row[0].top / row_spacing % stride) {
     window = Rect {
@@ -164,10 +171,10 @@ fn Tiles.starry_share<E>(
     })
 
     seen += row.size
-    if starry >= enough_stars or seen * @tile_width * row_spacing >= enough_pixels { break }
+    if starry >= enough_stars or seen >= enough_tiles { break }
   }
 
-  F64(starry) / F64(seen)
+  Count { seen, starry }
 }
 
 // A pixel is compared with those that are this far away and twice as far, which have its color.
