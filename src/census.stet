@@ -57,6 +57,22 @@ pub fn of(frame: FrameFile, settings: Settings, band_bytes: Int) -> Census {
   }
 }
 
+pub data Clipping { pixels: Int, saturated: Int, black: Int }
+
+pub fn Census.clipping(self) -> Clipping {
+  pixels = @rules.frame.width * @rules.frame.height
+  Clipping { pixels, saturated: @saturated_pixels, black: @black_pixels }
+}
+
+// Counts the pixels of one row in every `spacing`, without looking for stars.
+pub fn clipping_of(frame: FrameFile, settings: Settings, spacing: Int) -> Clipping {
+  header = frame.header
+  var survey = Survey(header.zero, settings.saturation, header.saturation)
+  for y in 0..header.height by spacing { survey.add(frame.read_row(y)) }
+  pixels = header.width * header.height.ceil_div(spacing)
+  Clipping { pixels, saturated: survey.saturated(), black: survey.black() }
+}
+
 // Even in a very crowded field, half of this many have no neighbor in common by chance.
 const sample_size = 60
 

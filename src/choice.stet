@@ -73,7 +73,8 @@ data Search { picks: Map<Text, Pick> = Map(), unreadable: Int }
 // every core busy.
 fn Search.try_frames(edit self, frames: [Frame], request: Request) {
   var by_filter = Map<Text, List<(Frame, Census)>>()
-  for i, look in take cores.map(frames, frame => look_at(frame.file, request)) {
+  looks = cores.map(frames, frame => look_at(frame.file, request) catch _ { Look.unreadable })
+  for i, look in take looks {
     match take look {
       :promising(found) => by_filter.get_or_insert(frames[i].filter, []).push((frames[i], found))
       :hopeless => {}
@@ -111,19 +112,27 @@ fn best_of(frames: [(Frame, Census)], request: Request) -> (Pick?, Int) {
   (none, unreadable)
 }
 
+// It's odd, so that the rows have every color.
+const glance_spacing = 63
+
 fn look_at(file: cli.File, request: Request) -> Look {
-  found = census.of(frame_file.open(file.path()), request.settings, rows.usual_band_bytes) catch _ {
-    return :unreadable
+  frame = frame_file.open(file.path())
+
+  // A clipped sky reads as having no noise, and then takes seconds to search. A few rows show
+  // whether it's worth ruling that out first.
+  if request.rules_out(census.clipping_of(frame, request.settings, glance_spacing))
+      and request.rules_out(census.clipping_of(frame, request.settings, 1)) {
+    return :hopeless
   }
 
-  pixels = found.rules.frame.width * found.rules.frame.height
-  if F64(found.black_pixels) / F64(pixels) <= request.max_black
-      and not exposure.is_too_saturated(found.saturated_pixels, pixels)
-      and found.hopefuls.size >= min_marks {
-    :promising(found)
-  } else {
-    :hopeless
-  }
+  found = census.of(frame, request.settings, rows.usual_band_bytes)
+  if request.rules_out(found.clipping()) or found.hopefuls.size < min_marks { return :hopeless }
+  :promising(found)
+}
+
+fn Request.rules_out(self, found: census.Clipping) -> Bool {
+  F64(found.black) / F64(found.pixels) > @max_black
+    or exposure.is_too_saturated(found.saturated, found.pixels)
 }
 
 fn section(filter: Str, picked: Map<Text, Pick>) -> Text {

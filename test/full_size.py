@@ -1,5 +1,6 @@
 #!/usr/bin/env python3
 """Runs frames of 61 megapixels, whose sums need far more than 32 bits, through the built program."""
+import array
 import os
 
 import sky
@@ -19,3 +20,18 @@ for options in [(), ("--search", "2000", "--radius", "255", "--max-stars", "200"
 
 for path in totals:
     os.remove(path)
+
+# A color frame whose green is clipped isn't searched for stars, which would take over 10 s.
+camera = sky.Camera(9576, 6388, is_color=True)
+pixels = camera.expose(sky.Weather())
+for y in range(camera.height):
+    start = y * camera.width
+    pixels[start + 1 - y % 2:start + camera.width:2] = array.array("H", [65535]) * (camera.width // 2)
+with open("dawn.fits", "wb") as file:
+    file.write(camera.fits(pixels, 0))
+
+before = os.times().children_user
+[row] = sky.cull_unmarked(["dawn.fits"])
+assert row["reason"] == "bright sky (over a tenth of the pixels are saturated)", row
+assert os.times().children_user - before < 3
+os.remove("dawn.fits")
