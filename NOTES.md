@@ -130,9 +130,10 @@ None.
 - A file that's named twice, by any path, is judged once. A name with no file is listed each time.
   A copy of a frame counts again.
 - A frame with several faults lists them all, and the timeline files it under the first. The order
-  is no marks or too few stars, focus, trailing, doubled stars, large stars, haze, bright sky, black pixels. But
-  a frame that's over a tenth saturated lists only that, stars that are doubled or longer than
-  `--radius` don't show haze, and their length is only listed if neither focus nor trailing is.
+  is no marks or too few stars, focus, trailing, doubled stars, large stars, haze, bright sky, black
+  pixels. But a frame that's over a tenth saturated lists only that, stars that are doubled or
+  longer than `--radius` don't show haze, and their length is only listed if neither focus nor
+  trailing is.
 - `--min-time` compares exact times and unrounded weights. Only the summary rounds a shortfall down,
   as it does any time of a minute or more. It writes a control character in a filter's name as `�`.
 - A frame that's taken back doesn't change the best width, light or noise. It can be its filter's

@@ -1,5 +1,7 @@
 # Reviews
 
+Of the bugs below, only bug 4 is still open. README.md gives it, and the gaps, as limits.
+
 ## 2027-01-07, of a4e8381
 
 I ran the built program on simulated frames. These were right: 46 clear nights with dither and a
