@@ -1427,3 +1427,165 @@ test "a frame that shows them keeps its reason, however dim and roughly marked" 
       .contains(["haze", "poor focus", "trailing", "trailing", "doubled"][kind])
   })
 }
+
+const unreadable_night = embed "cases/unreadable/"
+
+test "each unreadable file is listed last, with what's wrong with it" with scenarios {
+  frames = "gone.fits a.fits short.fits float.fits ./a.fits untimed.fits stars.txt"
+  expect_run(unreadable_night, "--stars stars.txt {small} {frames}", CommandResult {
+    exit_code: 1,
+    stdout: """
+      Frame            Start  Stars  Width  Elong  Sharp  Transp  Noise  Weight  Verdict
+      a.fits        21:00:00    6/6   2.71   1.02   13.4    1.00    7.7    1.00  keep
+      gone.fits            -      -      -      -      -       -      -       -  unreadable (no such file or folder)
+      short.fits           -      -      -      -      -       -      -       -  unreadable (the file is cut short)
+      float.fits           -      -      -      -      -       -      -       -  unreadable (it isn't one plane of unscaled 16-bit pixels)
+      untimed.fits         -      -      -      -      -       -      -       -  unreadable (its header has no EXPTIME)
+      stars.txt            -      -      -      -      -       -      -       -  unreadable (it isn't a FITS file)
+
+      Date (UTC)  From      To        Frames  Usable so far  Condition
+      2027-01-06  21:00:00  21:01:00       1         1m 00s  usable     ##############################
+
+      Kept 1 of 6 frames. 1m 00s of 1m 00s is usable (100%).
+      Couldn't read 5 files.
+
+      """,
+    stderr: "skycull: 5 of the files couldn't be read\n",
+  })
+}
+
+const limits_night = embed "cases/limits/"
+
+test "a night is judged by the user's limits, and its timeline shows pauses and midnight"
+    with scenarios {
+  limits = "-e 1.5 --max-blur 2 --max-width 4.3 --min-transparency 0.5 --max-noise 2.5"
+  frames = "a.fits oval.fits thin.fits moon.fits soft.fits b.fits wide.fits trail.fits"
+  expect_report(
+    limits_night,
+    "{small} {limits} {frames}",
+    """
+      Frame          Start  Stars  Width  Elong  Sharp  Transp  Noise  Weight  Verdict
+      a.fits      23:20:00    6/6   2.70   1.02   13.5    0.99    8.1    1.00  keep
+      oval.fits   23:45:00    6/6   2.70   1.44    9.5    0.99    7.9    0.74  keep
+      thin.fits   00:10:01    6/6   2.71   1.03   13.3    0.60    7.5    0.41  keep
+      moon.fits   00:20:06    6/6   2.70   1.02   13.4    1.00   14.6    0.31  keep
+      soft.fits   00:30:11    6/6   4.05   1.02    6.0    1.00    8.0    0.46  keep
+      b.fits      00:40:16    6/6   2.72   1.02   13.3    1.00    8.2    0.97  keep
+      wide.fits   00:50:21    6/6   4.64   1.02    4.6    0.99    7.8       -  poor focus (width 4.64 > 4.30)
+      trail.fits  01:00:26    6/6   2.71   1.77    7.7    0.99    8.3       -  trailing (elongation 1.77 > 1.5)
+
+      Date (UTC)  From      To        Frames  Usable so far  Condition
+      2027-01-06  23:20:00  23:55:00       2        20m 00s  usable      ###############
+      2027-01-07  00:10:01  00:50:16       4     1h 00m 00s  usable      ##############################
+                  00:50:21  01:00:21       1     1h 00m 00s  poor focus  ........
+                  01:00:26  01:10:26       1     1h 00m 00s  trailing    ........
+
+      Kept 6 of 8 frames. 1h 00m 00s of 1h 20m 00s is usable (75%).
+      Lost 10m 00s (1 frame) to poor focus.
+      Lost 10m 00s (1 frame) to trailing.
+
+      """,
+  )
+}
+
+const saturated_night = embed "cases/saturated/"
+
+test "a frame is kept with three unsaturated stars, and rejected with two" with scenarios {
+  expect_report(
+    saturated_night,
+    "{small} --csv a.fits three.fits four.fits",
+    """
+      file,kept,weight,reason,start,seconds,filter,width,elongation,sharpness,transparency,noise,stars,saturated_stars,pixel_sum,saturated_pixels
+      a.fits,yes,0.545091,,2027-01-06T21:00:00.000Z,60,,3.176,1.03,9.623,0.999,8.184,6,0,57917394,0
+      three.fits,yes,1.000000,,2027-01-06T21:01:05.000Z,60,,2.822,1.02,12.311,0.991,6.783,3,3,57917762,5
+      four.fits,no,,"saturated stars (4 of 6, so mark fainter ones)",2027-01-06T21:02:10.000Z,60,,,,,,8.603,2,4,57915298,8
+
+      """,
+  )
+}
+
+const large_night = embed "cases/large/"
+
+test "stars that are longer than the radius are rejected, and aren't taken back" with scenarios {
+  expect_report(
+    large_night,
+    "{small} --min-time 2 a.fits large.fits",
+    """
+      Frame          Start  Stars  Width  Elong  Sharp  Transp  Noise  Weight  Verdict
+      a.fits      21:00:00    6/6   5.02   1.02    3.9    1.00    7.7    1.00  keep
+      large.fits  21:01:05    6/6   5.62   1.20    2.6    0.97    8.4       -  large stars (length 6.7 > --radius 6)
+
+      Date (UTC)  From      To        Frames  Usable so far  Condition
+      2027-01-06  21:00:00  21:01:00       1         1m 00s  usable       ##############################
+                  21:01:05  21:02:05       1         1m 00s  large stars  ..............................
+
+      Kept 1 of 2 frames. 1m 00s of 2m 00s is usable (50%).
+      Lost 1m 00s (1 frame) to large stars.
+      Still 1m 00s short.
+
+      """,
+  )
+}
+
+const unchosen_night = embed "cases/unchosen/"
+
+test "a black or an overexposed frame doesn't give the stars" with scenarios {
+  arguments = "--list-stars {small} a.fits black.fits dawn.fits"
+  expect_run(unchosen_night, arguments, CommandResult {
+    stdout: "[]\n# from a.fits\n77 15\n19 16\n48 20\n79 46\n25 51\n53 56\n",
+  })
+}
+
+test "a frame that's within a raised --max-black can give the stars" with scenarios {
+  arguments = "--list-stars --max-black 0.2 {small} a.fits black.fits dawn.fits"
+  expect_run(unchosen_night, arguments, CommandResult {
+    stdout: "[]\n# from black.fits\n77 15\n19 16\n48 20\n79 46\n25 51\n53 56\n",
+  })
+}
+
+const rough_night = embed "cases/rough/"
+
+test "stars that line up with their marks are hazy, however dim" with scenarios {
+  expect_report(
+    rough_night,
+    "{small} a.fits b.fits haze.fits dim.fits",
+    """
+      Frame         Start  Stars  Width  Elong  Sharp  Transp  Noise  Weight  Verdict
+      a.fits     21:00:00    6/6   2.70   1.03   13.3    1.00    8.7    0.88  keep
+      b.fits     21:01:05    6/6   2.71   1.02   13.4    1.00    8.2    1.00  keep
+      haze.fits  21:02:10    6/6   2.72   1.02   13.3    0.25    8.1       -  haze (transparency 0.25 < 0.7)
+      dim.fits   21:03:15    6/6   2.70   1.03   13.3    0.15    8.0       -  haze (transparency 0.15 < 0.7)
+
+      Date (UTC)  From      To        Frames  Usable so far  Condition
+      2027-01-06  21:00:00  21:02:05       2         2m 00s  usable     ##############################
+                  21:02:10  21:04:15       2         2m 00s  haze       ..............................
+
+      Kept 2 of 4 frames. 2m 00s of 4m 00s is usable (50%).
+      Lost 2m 00s (2 frames) to haze.
+
+      """,
+  )
+}
+
+test "roughly marked stars are lost under a fifth of their light" with scenarios {
+  frames = "a.fits b.fits haze.fits dim.fits"
+  expect_run(rough_night, "--stars rough.txt {small} {frames}", CommandResult {
+    stdout: """
+      Frame         Start  Stars  Width  Elong  Sharp  Transp  Noise  Weight  Verdict
+      a.fits     21:00:00    6/6   2.70   1.03   13.3    1.00    8.7    0.88  keep
+      b.fits     21:01:05    6/6   2.71   1.02   13.4    1.00    8.2    1.00  keep
+      haze.fits  21:02:10    6/6   2.72   1.02   13.3    0.25    8.1       -  haze (transparency 0.25 < 0.7)
+      dim.fits   21:03:15    0/6      -      -      -       -    8.0       -  cloud or lost stars (found 0 of 6)
+
+      Date (UTC)  From      To        Frames  Usable so far  Condition
+      2027-01-06  21:00:00  21:02:05       2         2m 00s  usable               ##############################
+                  21:02:10  21:03:10       1         2m 00s  haze                 ...............
+                  21:03:15  21:04:15       1         2m 00s  cloud or lost stars  ...............
+
+      Kept 2 of 4 frames. 2m 00s of 4m 00s is usable (50%).
+      Lost 1m 00s (1 frame) to cloud or lost stars.
+      Lost 1m 00s (1 frame) to haze.
+
+      """,
+  })
+}
