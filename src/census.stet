@@ -4,9 +4,8 @@ import ./exposure { Settings }
 import ./fitness { Rules }
 import ./fits
 import ./frame_file { FrameFile }
-import ./marks { Point }
+import ./geometry { Point, square_around }
 import ./patch
-import ./rect
 import ./roof
 import ./rows { Rows }
 import ./sky_noise
@@ -81,7 +80,7 @@ fn sample_of(shown: [Source], rules: Rules) -> List<Point> {
   stars = shown.filter(source => {
     rules.is_star(source)
       and source.level < rules.saturation
-      and rules.frame.contains(rect.square_around(source.at, rules.radius + patch.border))
+      and rules.frame.contains(square_around(source.at, rules.radius + patch.border))
   })
 
   size = min(stars.size, sample_size)

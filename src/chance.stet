@@ -4,9 +4,8 @@
 // lies anywhere around the marks, where real stars line up with them. But marks may be rough, so
 // stars that don't line up are still believed unless they're commonplace, or far too dim.
 import ./exposure { Exposure }
-import ./marks { Point }
+import ./geometry { Point, Rect, square_around }
 import ./patch { Radius }
-import ./rect { Rect }
 import ./sharpness
 import ./standard { Standard }
 import ./star { Shape, Star }
@@ -70,7 +69,7 @@ fn places_beside(places: [Point], frame: Rect, radius: Radius) -> List<Point> {
       // Each mark starts another way, so that a trail or a second image meets few of these.
       (x, y) = directions[(i + round) % directions.size]
       other = Point { x: place.x + 3 * radius * x, y: place.y + 3 * radius * y }
-      square = rect.square_around(other, radius + patch.border)
+      square = square_around(other, radius + patch.border)
       if frame.contains(square) and not places.any(mark => square.has(mark)) { beside.push(other) }
       if beside.size == max_beside { return beside }
     }
@@ -82,7 +81,7 @@ fn places_beside(places: [Point], frame: Rect, radius: Radius) -> List<Point> {
 const directions = [(1, 0), (1, 1), (0, 1), (-1, 1), (-1, 0), (-1, -1), (0, -1), (1, -1)]
 
 fn has_patch(frame: Rect, center: Point, radius: Radius) -> Bool {
-  frame.contains(rect.square_around(center, radius + patch.border))
+  frame.contains(square_around(center, radius + patch.border))
 }
 
 // Returns the exposures, less any stars that are too dim to be the marked ones.

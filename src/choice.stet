@@ -5,7 +5,8 @@ import system
 import ./census { Census }
 import ./exposure { Settings }
 import ./frame_file
-import ./marks { Point, min_marks }
+import ./geometry { Point }
+import ./marks { min_marks }
 import ./night
 import ./picks
 import ./rows

@@ -3,10 +3,9 @@
 // An image is a peak of the smoothed light, with all that's joined to it above half of its height.
 // None of that may be brighter, so a whole trail or a blurred ring is one image.
 import ./fits { Level }
-import ./marks { Point }
+import ./geometry { Point, Rect }
 import ./moments { Light }
 import ./patch { Radius }
-import ./rect { Rect }
 import ./relief
 import ./star
 

@@ -1,9 +1,8 @@
 // Keeps the pixels around the places where the stars are thought to be, as a frame's rows pass.
 // Reading them again would take a call for each row of each star.
 import ./drift { Drift, Side }
+import ./geometry { Point, Rect, square_around }
 import ./image
-import ./marks { Point }
-import ./rect { Rect }
 import ./rows { Rows }
 
 // A guess may be this many pixels off, and its cutouts still hold the stars. Among many stars, the
@@ -89,7 +88,7 @@ pub fn Cutouts.add(edit self, rows: Rows, marks: [Point], guess: Drift?) {
 
   held = Rect { ..@frame, top: rows.first_held(), height: @frame.height - rows.first_held() }
   while @queue.get(@next) is some(mark) {
-    square = rect.square_around(aim.place(mark, @frame), @reach)
+    square = square_around(aim.place(mark, @frame), @reach)
     if square.top >= rows.bottom { break }
     @next += 1
     area = square.overlap(held) else continue

@@ -3,9 +3,8 @@
 import ./companions { Offset }
 import ./drift { Drift, Side }
 import ./fits { Level }
-import ./marks { Point }
+import ./geometry { Point, Rect, square_around }
 import ./patch { Radius }
-import ./rect { Rect }
 import ./star
 
 // Distances are rounded to whole pixels before they're compared with this or with the radius.
@@ -127,7 +126,7 @@ fn images_around<E>(
   noise: F64?,
   read: fn(Rect) -> List<Level> fails E,
 ) -> List<Offset> {
-  window = rect.square_around(center, reach).overlap(frame) else panic("its patch is in the frame")
+  window = square_around(center, reach).overlap(frame) else panic("its patch is in the frame")
   companions.offsets(read(window), window, center, radius, noise)
 }
 

@@ -12,10 +12,9 @@
 import ./backdrop { Backdrop }
 import ./cells
 import ./fits { Level }
+import ./geometry { Point, Rect, square_around }
 import ./hunch { Hunch }
-import ./marks { Point }
 import ./patch { Radius }
-import ./rect { Rect }
 import ./rows { Rows }
 import ./sketch { Grid, Sketch, block_side }
 
@@ -92,7 +91,7 @@ pub fn Tracker.new(marks: [Point], frame: Rect, asked: Search) -> Tracker {
 
 fn windows_of(marks: [Point], side: Side, frame: Rect, search: Search) -> List<Guide> {
   marks.filter_map(mark => {
-    window = rect.square_around(Drift { side }.place(mark, frame), search)
+    window = square_around(Drift { side }.place(mark, frame), search)
     Guide { side, sketch: try sketch.of(window, frame) }
   })
 }
@@ -161,7 +160,7 @@ fn Tracker.is_borne_out<E>(
       y: window.top + @search + moved.shift.y,
     }
 
-    part = rect.square_around(place, mark_error).overlap(guide.sketch.cells) else continue
+    part = square_around(place, mark_error).overlap(guide.sketch.cells) else continue
     if cells.around(part, poll.apart, @frame, read).any_rises_by(poll.least_rise) { stars += 1 }
     if stars == @needed() { return true }
   }

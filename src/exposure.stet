@@ -5,10 +5,10 @@ import ./doubles
 import ./drift
 import ./fits { Level }
 import ./frame_file { FrameFile }
+import ./geometry { Point, Rect, square_around }
 import ./image
-import ./marks { Marks, Point }
+import ./marks { Marks }
 import ./patch { Patch, Radius }
-import ./rect { Rect }
 import ./roof { Tiles }
 import ./rows { Rows }
 import ./sky_noise { Gaps }
@@ -245,7 +245,7 @@ fn star_around(
     }
   }
 
-  square = rect.square_around(center, settings.radius + patch.border)
+  square = square_around(center, settings.radius + patch.border)
   if not frame.bounds().contains(square) { return :missing }
   around = Patch { radius: settings.radius, pixels: frame.read(square, kept) }
   star.measure(around, noise, saturation)

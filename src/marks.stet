@@ -3,9 +3,7 @@
 must not panic
 
 import system
-
-// A pixel's column and row, counted from 0.
-pub data Point { x: Int, y: Int }
+import ./geometry { Point }
 
 // Any star would match a lone mark, and any pair matches itself upside down.
 pub const min_marks = 3

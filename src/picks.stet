@@ -5,10 +5,10 @@ import ./doubles
 import ./exposure { Settings }
 import ./fitness
 import ./frame_file { FrameFile }
+import ./geometry { Point, square_around }
 import ./glow
-import ./marks { Point, min_marks }
+import ./marks { min_marks }
 import ./patch { Patch }
-import ./rect
 import ./rows
 import ./sources { Source }
 
@@ -83,7 +83,7 @@ fn marks_of(fit: [Fit]) -> List<Point> {
 
 fn is_on_uneven_glow(frame: FrameFile, found: Census, own: Source, center: Point) -> Bool {
   radius = found.rules.radius
-  pixels = frame.read_part(rect.square_around(center, radius + patch.border))
+  pixels = frame.read_part(square_around(center, radius + patch.border))
   glow.is_too_uneven(Patch { radius, pixels }, own, found.noise)
 }
 
@@ -92,13 +92,13 @@ fn has_faint_neighbor(frame: FrameFile, found: Census, own: Source) -> Bool {
   (least, radius) = (fitness.least_rival(own), found.rules.radius)
   if least >= fitness.least_shown(found.noise) { return false }
 
-  window = rect.square_around(own.at, 2 * radius + sources.reach(radius)).overlap(frame.bounds())
+  window = square_around(own.at, 2 * radius + sources.reach(radius)).overlap(frame.bounds())
     else panic("the star is in the frame")
   pixels = canvas.of(window, frame.read_part(window))
-  near = sources.find(pixels, rect.square_around(own.at, 2 * radius), radius, found.noise, least)
+  near = sources.find(pixels, square_around(own.at, 2 * radius), radius, found.noise, least)
 
   // Once fainter pixels count, the star's own peak may be one of another color.
-  itself = rect.square_around(own.at, 2)
+  itself = square_around(own.at, 2)
   near.any(other => not itself.has(other.at) and found.rules.is_crowded_by(own, other))
 }
 

@@ -4,13 +4,12 @@
 // smoothed. None of that may outshine the peak, so a whole trail or a blurred ring is one source.
 import masks
 import math { pi }
-import ./local_sky { Sky }
 import ./canvas { Canvas }
 import ./fits { Level }
-import ./marks { Point }
+import ./geometry { Point, Rect }
+import ./local_sky { Sky }
 import ./moments { Moments }
 import ./patch { Radius }
-import ./rect { Rect }
 import ./star
 
 // `at` is its brightest pixel, which has this `level` and this `sky` under it. `width` is the FWHM

@@ -1,5 +1,5 @@
 import random
-import ./marks { Point }
+import ./geometry { Point }
 import ./plain
 import ./synthetic { Picture, Spot }
 

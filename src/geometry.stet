@@ -1,5 +1,7 @@
-// A rectangle of pixels.
-import ./marks { Point }
+// Places and rectangles in a frame.
+
+// A pixel's column and row, counted from 0.
+pub data Point { x: Int, y: Int }
 
 pub data Rect { left: Int, top: Int, width: Int, height: Int }
 
