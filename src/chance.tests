@@ -1,5 +1,5 @@
 import random
-import ./nights { Sky, any_night, exposure_under, exposures_under }
+import ./nights { Weather, any_night, exposure_under, exposures_under }
 
 // A frame whose four stars don't line up, and have these shares of their usual light.
 fn astray(shares: [F64], width: F64 = 2.0, length: F64 = 2.0) -> Exposure {
@@ -13,7 +13,7 @@ fn is_lost(frame: Exposure) -> Bool {
 }
 
 test "stars that line up are believed however dim, and others down to a fifth of their light" {
-  expect not is_lost(exposure_under(Sky { flux: 1.0 }))
+  expect not is_lost(exposure_under(Weather { flux: 1.0 }))
   expect not is_lost(astray([0.2; 4])) and is_lost(astray([0.19; 4]))
 }
 

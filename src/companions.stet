@@ -7,6 +7,7 @@ import ./geometry { Point, Rect }
 import ./moments { Light }
 import ./patch { Radius }
 import ./relief
+import ./rounding { rounded }
 import ./star
 
 // An image counts if its peak is over this share of the star's.
@@ -34,7 +35,7 @@ pub fn offsets(
   found = offsets_over(floor, light, width, at, radius)
 
   // What looks like glow may be large stars, so taking it out only adds to what was found.
-  flat = relief.flattened(light, width, star.whole(floor / 2.0)) else return found
+  flat = relief.flattened(light, width, rounded(floor / 2.0)) else return found
   found + offsets_over(floor_for(flat, width, at, radius, noise), flat, width, at, radius)
 }
 
@@ -58,7 +59,7 @@ fn offsets_over(
   images = images_of(peaks, light, width)
   var found = List<Offset>()
   for i, own in images {
-    if max((star.whole(own.x) - x).abs(), (star.whole(own.y) - y).abs()) > radius { continue }
+    if max((rounded(own.x) - x).abs(), (rounded(own.y) - y).abs()) > radius { continue }
     for j, other in images {
       if j != i {
         found.push(Offset { x: other.x - own.x, y: other.y - own.y })
@@ -78,7 +79,7 @@ fn clutter(light: [Light], width: Int) -> F64 {
 // Returns the positions of the pixels that no neighbor outshines, if their peaks are over `floor`.
 simd fn peaks_over(floor: F64, light: [Light], width: Int) -> List<Int> {
   // A peak is never half again as high as its pixel.
-  least = star.whole(floor / 1.5)
+  least = rounded(floor / 1.5)
   var peaks = List<Int>()
   for y in 1..light.size / width - 1 {
     // Most rows are all sky.

@@ -1,4 +1,5 @@
 import random
+import ./rounding { rounded }
 import ./synthetic { Picture, Spot }
 
 const own = Spot { x: 60.2, y: 45.4, flux: 100_000.0, width: 3.0, length: 3.0 }
@@ -13,7 +14,7 @@ fn picture_of(spots: [Spot]) -> Picture {
 fn offsets_in(picture: Picture) -> List<(Int, Int)> {
   window = Rect { left: 500, top: 700, width: picture.width, height: picture.height }
   offsets(picture.pixels, window, Point { x: 560, y: 745 }, 16, 10.0)
-    .map(offset => (star.whole(offset.x), star.whole(offset.y)))
+    .map(offset => (rounded(offset.x), rounded(offset.y)))
 }
 
 fn beside(x: F64, y: F64, share: F64) -> Spot {

@@ -1,36 +1,40 @@
 import random
-import ./nights { Sky, any_night, exposure_under, exposures_under, usual_limits }
+import ./nights { Weather, any_night, exposure_under, exposures_under, usual_limits }
 import ./star { Shape, Star }
 import ./starfield { Starfield }
 
 // Judges these frames along with ten good ones, and returns each one's weight or first fault.
-fn outcomes(skies: [Sky], min_time: Duration = 0s) -> List<Text> {
-  exposures = skies.map(sky => exposure_under(sky)) + exposures_under(10)
+fn outcomes(weathers: [Weather], min_time: Duration = 0s) -> List<Text> {
+  exposures = weathers.map(weather => exposure_under(weather)) + exposures_under(10)
   night = judge_night(exposures, usual_limits, min_time)
-  night[..skies.size].map(frame => match frame.verdict {
+  night[..weathers.size].map(frame => match frame.verdict {
     :kept(weight, _) => weight.to_fixed(2)
     :rejected(found) => "{found[0].condition().label}"
   })
 }
 
 test "a weight falls with the square of dimming, noise and width" {
-  expect outcomes([Sky {}, Sky { flux: 800.0 }, Sky { noise: 12.5 }, Sky { width: 2.5 }])
-    == ["1.00", "0.64", "0.64", "0.64"]
-  expect outcomes([Sky { elongation: 1.25 }, Sky { seconds: 50 }]) == ["0.80", "0.50"]
+  expect outcomes([
+    Weather {},
+    Weather { flux: 800.0 },
+    Weather { noise: 12.5 },
+    Weather { width: 2.5 },
+  ]) == ["1.00", "0.64", "0.64", "0.64"]
+  expect outcomes([Weather { elongation: 1.25 }, Weather { seconds: 50 }]) == ["0.80", "0.50"]
 }
 
 test "a rejected frame doesn't lower the others' weights" {
-  expect outcomes([Sky { width: 1.0, elongation: 1.5 }, Sky {}]) == ["trailing", "1.00"]
+  expect outcomes([Weather { width: 1.0, elongation: 1.5 }, Weather {}]) == ["trailing", "1.00"]
 }
 
 test "each filter has its own standard and its own best frame" {
-  narrow = Sky { filter: "Ha", flux: 20.0, noise: 2.0 }
-  expect outcomes([narrow, Sky {}, narrow, Sky { ..narrow, flux: 10.0 }])
+  narrow = Weather { filter: "Ha", flux: 20.0, noise: 2.0 }
+  expect outcomes([narrow, Weather {}, narrow, Weather { ..narrow, flux: 10.0 }])
     == ["1.00", "1.00", "1.00", "haze"]
 }
 
 test "a night of nothing but trails keeps nothing" {
-  night = judge_night(exposures_under(each(0, 1, 5), Sky { elongation: 1.301 }), usual_limits)
+  night = judge_night(exposures_under(each(0, 1, 5), Weather { elongation: 1.301 }), usual_limits)
   expect night.all(frame => frame.verdict is :rejected(_))
 }
 
@@ -52,7 +56,7 @@ data Draw {
 }
 
 fn exposure_from(draw: Draw) -> Exposure {
-  exposure_under(Sky {
+  exposure_under(Weather {
     width: 2.0 + 0.4 * F64(draw.width),
     elongation: 1.0 + 0.125 * F64(draw.elongation),
     flux: [1000.0, 900.0, 500.0, 0.0][draw.flux],
@@ -91,8 +95,8 @@ test "a black frame's noise changes no verdict or weight" (draws: List<(Draw, u1
 }
 
 test "beside a sound frame, a black frame's stars change no other verdict" (draws: List<Draw>) {
-  exposures =
-    [exposure_under(), exposure_under(Sky { filter: "R" })] + draws.map(draw => exposure_from(draw))
+  exposures = [exposure_under(), exposure_under(Weather { filter: "R" })]
+    + draws.map(draw => exposure_from(draw))
   sound = exposures.filter(exposure => exposure.black_pixels <= 10)
   expect judge_night(exposures, usual_limits)
       .filter(frame => frame.exposure.black_pixels <= 10)
@@ -132,7 +136,7 @@ test "a black frame whose stars no other frame found has no transparency" {
 }
 
 test "a night of nothing but black frames says so of each" {
-  night = judge_night(exposures_under(3, Sky { black_pixels: 100 }), usual_limits)
+  night = judge_night(exposures_under(3, Weather { black_pixels: 100 }), usual_limits)
   expect night.all(frame => frame.verdict == :rejected([:black_pixels(1.0, 0.1)]))
 }
 
@@ -167,45 +171,45 @@ test "so do they when they're taken back" {
 }
 
 test "soft, hazy and noisy frames are taken back by their weight" {
-  skies = [Sky { noise: 40.0 }, Sky { width: 4.0 }, Sky { flux: 600.0 }]
-  expect outcomes(skies, 1000s) == ["bright sky", "poor focus", "haze"]
-  expect outcomes(skies, 1001s) == ["bright sky", "poor focus", "0.36"]
-  expect outcomes(skies, 1200s) == ["bright sky", "0.25", "0.36"]
-  expect outcomes(skies, 1201s) == ["0.06", "0.25", "0.36"]
+  weathers = [Weather { noise: 40.0 }, Weather { width: 4.0 }, Weather { flux: 600.0 }]
+  expect outcomes(weathers, 1000s) == ["bright sky", "poor focus", "haze"]
+  expect outcomes(weathers, 1001s) == ["bright sky", "poor focus", "0.36"]
+  expect outcomes(weathers, 1200s) == ["bright sky", "0.25", "0.36"]
+  expect outcomes(weathers, 1201s) == ["0.06", "0.25", "0.36"]
 }
 
 test "a frame that's taken back may be its filter's best, or its only one" {
-  expect outcomes([Sky { flux: 500.0, seconds: 800 }, Sky {}], 1h) == ["1.00", "0.50"]
+  expect outcomes([Weather { flux: 500.0, seconds: 800 }, Weather {}], 1h) == ["1.00", "0.50"]
 
-  exposures = [exposure_under(Sky { width: 3.0 })]
+  exposures = [exposure_under(Weather { width: 3.0 })]
   expect judge_night(exposures, Limits { ..usual_limits, max_width: 2.5 }, 1m)[0].verdict
     == :kept(1.0, [:poor_focus(3.0, 2.5)])
 }
 
 test "a frame that's no use stays rejected, and a worse one is taken in its place" {
-  hazy = Sky { flux: 600.0 }
+  hazy = Weather { flux: 600.0 }
   spoiled = each(
-    exposure_under(Sky { flux: 0.0 }),
-    exposure_under(Sky { saturated: 2 }),
+    exposure_under(Weather { flux: 0.0 }),
+    exposure_under(Weather { saturated: 2 }),
     Exposure { ..exposure_under(), jump: 20 },
     Exposure { ..exposure_under(), saturated_pixels: 11 },
     Exposure { ..exposure_under(), saturated_pixels: 51 },
-    exposure_under(Sky { elongation: 1.31 }),
-    exposure_under(Sky { ..hazy, elongation: 1.31 }),
-    exposure_under(Sky { black_pixels: 11 }),
-    exposure_under(Sky { ..hazy, black_pixels: 11 }),
-    exposure_under(Sky { width: 16.1 }),
+    exposure_under(Weather { elongation: 1.31 }),
+    exposure_under(Weather { ..hazy, elongation: 1.31 }),
+    exposure_under(Weather { black_pixels: 11 }),
+    exposure_under(Weather { ..hazy, black_pixels: 11 }),
+    exposure_under(Weather { width: 16.1 }),
   )
 
-  exposures = [spoiled, exposure_under(Sky { flux: 10.0 })] + exposures_under(10)
+  exposures = [spoiled, exposure_under(Weather { flux: 10.0 })] + exposures_under(10)
   night = judge_night(exposures, usual_limits, each(1100s, 9h))
   expect night[0].verdict is :rejected(_) and night[1].verdict is :kept(_, _)
   expect night[0].verdict == judge_night(exposures, usual_limits)[0].verdict
 }
 
 test "one that's exactly at the limits that still hold is taken back" {
-  skies = [Sky { flux: 500.0, elongation: 1.3, black_pixels: 10 }, Sky { width: 16.0 }]
-  expect outcomes(skies, 1h) == ["0.19", "0.02"]
+  weathers = [Weather { flux: 500.0, elongation: 1.3, black_pixels: 10 }, Weather { width: 16.0 }]
+  expect outcomes(weathers, 1h) == ["0.19", "0.02"]
 }
 
 fn kept_time(night: [Judged], filter: Str) -> Duration {

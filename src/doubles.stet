@@ -5,7 +5,7 @@ import ./drift { Drift, Side }
 import ./fits { Level }
 import ./geometry { Point, Rect, square_around }
 import ./patch { Radius }
-import ./star
+import ./rounding { rounded }
 
 // Distances are rounded to whole pixels before they're compared with this or with the radius.
 const max_jump = 50
@@ -134,13 +134,13 @@ fn images_around<E>(
 fn votes_of(images: [Offset], beyond: Int, farthest: Int) -> Map<Point, Int> {
   var votes = Map<Point, Int>()
   for image in images {
-    distance = star.whole(image.x.hypot(image.y))
+    distance = rounded(image.x.hypot(image.y))
     if not (beyond < distance <= farthest) { continue }
 
     for y in -tolerance..=tolerance {
       for x in -tolerance..=tolerance {
         if x * x + y * y > tolerance * tolerance { continue }
-        offset = Point { x: star.whole(image.x) + x, y: star.whole(image.y) + y }
+        offset = Point { x: rounded(image.x) + x, y: rounded(image.y) + y }
         edit nearest = votes.get_or_insert(offset, distance)
         nearest = min(nearest, distance)
       }

@@ -1,5 +1,5 @@
 import ./faults
-import ./nights { Sky, any_min_time, any_night, exposure_under, usual_limits }
+import ./nights { Weather, any_min_time, any_night, exposure_under, usual_limits }
 
 // An empty cell stands for none.
 fn is_within(cell: Str, error: F64, value: F64?) -> Bool {
@@ -45,8 +45,8 @@ test "each column has the frame's own figure" (seed: u32) {
 
 test "a kept frame's weight never reads as 0" {
   exposures = [
-    exposure_under(Sky { seconds: 86_400 }),
-    exposure_under(Sky { seconds: 1, flux: 100.0 }),
+    exposure_under(Weather { seconds: 86_400 }),
+    exposure_under(Weather { seconds: 1, flux: 100.0 }),
   ]
   frames = cull.judge_night(exposures, faults.Limits { ..usual_limits, min_transparency: 0.0 })
   expect csv.rows(csv_text(frames, []), ',')[2][1..3].join(" ") == "yes 0.0000001"

@@ -10,6 +10,7 @@ import ./image
 import ./marks { Marks }
 import ./patch { Patch, Radius }
 import ./roof { Tiles }
+import ./rounding { rounded }
 import ./rows { Rows }
 import ./sky_noise { Gaps }
 import ./star { Shape, Star }
@@ -255,7 +256,7 @@ fn star_around(
 fn star_at<E>(place: Point, radius: Radius, measure_around: fn(Point) -> Star fails E) -> Star {
   first = measure_around(place)
   :measured(shape) = first else return first
-  (x, y) = (star.whole(shape.x), star.whole(shape.y))
+  (x, y) = (rounded(shape.x), rounded(shape.y))
   if max(x.abs(), y.abs()) <= radius / 8 { return first }
   measure_around(Point { x: place.x + x, y: place.y + y })
 }

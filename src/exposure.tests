@@ -2,6 +2,7 @@ import random
 import system { FakeDisk }
 import ./census
 import ./plain
+import ./rounding { rounded }
 import ./synthetic { Picture, Spot, View, field }
 
 with Fs, Disk, FileInfo, FileControl = FakeDisk.new()
@@ -195,7 +196,7 @@ fn crowd(seed: Int, count: Int, light: F64, radius: Int) -> synthetic.Scene {
   stars = synthetic.any_dozen(edit rng)
   for one in stars { picture.add_star(one.moved(0.0, 0.0, light)) }
   for one in synthetic.faint_stars(count, edit rng) { picture.add_star(one) }
-  points = stars.map(one => Point { x: star.whole(one.x), y: star.whole(one.y) })
+  points = stars.map(one => Point { x: rounded(one.x), y: rounded(one.y) })
   synthetic.Scene { picture, marks: points, radius, search: 20 }
 }
 

@@ -58,7 +58,7 @@ pub fn find(scores: Scores, limits: Limits) -> List<Fault> {
 
   var faults: List<Fault> = match scores.stars {
     some(stars) => star_faults(stars, limits)
-    none => [lack_of_stars(scores)]
+    none => [why_too_few_stars(scores)]
   }
 
   if scores.noise_ratio is some(ratio) and not (ratio <= limits.max_noise) {
@@ -206,7 +206,7 @@ fn star_faults(stars: Stars, limits: Limits) -> List<Fault> {
   faults
 }
 
-fn lack_of_stars(scores: Scores) -> Fault {
+fn why_too_few_stars(scores: Scores) -> Fault {
   if scores.marked == 0 { return :no_marks }
 
   found = scores.measured + scores.saturated

@@ -5,8 +5,8 @@
 import ./moments { Light }
 import ./patch { Patch }
 import ./ranks
+import ./rounding { rounded }
 import ./sources { Source }
-import ./star
 
 // Glow is weighed as starlight from an eighth of the star's height. A softer frame that's still
 // kept halves that height, and the rest is room for the glow that a circle doesn't reach.
@@ -20,14 +20,14 @@ const own_share = 0.25
 pub fn is_too_uneven(square: Patch, own: Source, noise: F64) -> Bool {
   (side, height) = (square.side(), patch.smoothed_gain * F64(own.height()))
   light = patch.smoothed(square.light(noise), side)
-  top = top_of(light, side, star.whole(own.width.ceil()), star.whole(own_share * height))
+  top = top_of(light, side, rounded(own.width.ceil()), rounded(own_share * height))
   F64(top - bottom_of(light, side)) > max_share * height + patch.smoothed_gain * noise
 }
 
 // Tries eight points of each circle whose center is under `ceiling`. The top is never under the
 // sky, which is 0. The outer pixel of `light` means nothing.
 fn top_of(light: [Light], side: Int, radius: Int, ceiling: Int) -> Int {
-  (slant, margin) = (star.whole(F64(radius) / (2.0).sqrt()), max(radius + 1, patch.border))
+  (slant, margin) = (rounded(F64(radius) / (2.0).sqrt()), max(radius + 1, patch.border))
   steps = [radius, radius * side, slant * (side + 1), slant * (side - 1)]
   var top = 0
   for y in margin..side - margin {

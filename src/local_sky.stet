@@ -18,14 +18,14 @@ inline fn Plane.rise(self, x: Int, y: Int) -> Int {
 }
 
 // Places are counted from the rectangle's corner.
-pub type Sky { center_x: Int, center_y: Int, planes: [Plane; 4] }
+pub type LocalSky { center_x: Int, center_y: Int, planes: [Plane; 4] }
 
 // Noise alone passes this in one border of a thousand.
 const max_chance_tilt = 32.0
 
 // `levels` is a rectangle that's `side` wide, and at least as large as a patch. `noise` is the
 // standard deviation of a pixel of sky.
-pub fn Sky.new(levels: [Level], side: Int, noise: F64) -> Sky {
+pub fn LocalSky.new(levels: [Level], side: Int, noise: F64) -> LocalSky {
   borders = borders_of(levels, side)
   var planes = [Plane {}; 4]
   for color, border in borders {
@@ -38,28 +38,28 @@ pub fn Sky.new(levels: [Level], side: Int, noise: F64) -> Sky {
   if significance <= max_chance_tilt * noise * noise { planes.fill(Plane {}) }
 
   for color, edit plane in planes { plane.level = borders[color].level_under(plane) }
-  Sky { center_x: side / 2, center_y: levels.size / side / 2, planes }
+  LocalSky { center_x: side / 2, center_y: levels.size / side / 2, planes }
 }
 
 // This takes a third of the time. Its slopes are good enough to find a star, but not to measure it.
-pub fn Sky.rough(levels: [Level], side: Int) -> Sky {
+pub fn LocalSky.rough(levels: [Level], side: Int) -> LocalSky {
   var planes = [Plane {}; 4]
   for color, border in borders_of(levels, side) {
     slopes = Plane { across: rough_slope(border.rows), down: rough_slope(border.columns) }
     planes[color] = Plane { ..slopes, level: border.level_under(slopes) }
   }
 
-  Sky { center_x: side / 2, center_y: levels.size / side / 2, planes }
+  LocalSky { center_x: side / 2, center_y: levels.size / side / 2, planes }
 }
 
 // The place may be beyond the rectangle. Like a pixel, the sky can't leave the range of levels.
-pub inline fn Sky.at(self, x: Int, y: Int) -> Level {
+pub inline fn LocalSky.at(self, x: Int, y: Int) -> Level {
   plane = @planes[2 * (y & 1) + (x & 1)]
   u16((plane.level + (plane.rise(x - @center_x, y - @center_y) >> slope_bits)).clamp(0, 65_535))
 }
 
 // Smoothing gives each color a weight of 4, and leaves a plane as it was.
-pub inline fn Sky.smoothed(self, x: Int, y: Int) -> Int {
+pub inline fn LocalSky.smoothed(self, x: Int, y: Int) -> Int {
   level = @planes.sum(plane => Int(plane.level))
   (across, down) = (@planes.sum(plane => Int(plane.across)), @planes.sum(plane => Int(plane.down)))
   4 * level + ((across * (x - @center_x) + down * (y - @center_y)) >> (slope_bits - 2))
@@ -69,7 +69,7 @@ pub inline fn Sky.smoothed(self, x: Int, y: Int) -> Int {
 pub type Excess = i32 where -65_535 <= it <= 65_535
 
 // Takes `at` from each pixel of the rectangle.
-pub simd fn Sky.taken_from(self, levels: [Level], side: Int) -> List<Excess> {
+pub simd fn LocalSky.taken_from(self, levels: [Level], side: Int) -> List<Excess> {
   simd512.enable()
 
   // These have the sky under two rows, in 4,096ths, and its step to the next two. A slope is under

@@ -7,7 +7,7 @@ import ./starfield { Starfield }
 
 // `flux` is that of each star in a second, and `noise` is that of a 100-second exposure. Of
 // the four stars, `saturated` are saturated. A frame has 100 pixels.
-pub data Sky {
+pub data Weather {
   width: F64 = 2.0,
   elongation: F64 = 1.0,
   flux: F64 = 1000.0,
@@ -18,38 +18,38 @@ pub data Sky {
   black_pixels: Int = 0,
 }
 
-fn star_under(sky: Sky) -> Star {
-  if sky.flux == 0.0 { return :missing }
+fn star_under(weather: Weather) -> Star {
+  if weather.flux == 0.0 { return :missing }
   :measured(Shape {
     x: 0.0,
     y: 0.0,
-    width: sky.width,
-    length: sky.width * sky.elongation,
-    flux: sky.flux * F64(sky.seconds),
+    width: weather.width,
+    length: weather.width * weather.elongation,
+    flux: weather.flux * F64(weather.seconds),
   })
 }
 
-pub fn exposure_under(sky: Sky = Sky {}) -> Exposure {
-  var stars = List.filled(4, star_under(sky))
-  stars[..sky.saturated].fill(Star.saturated(100_000.0))
+pub fn exposure_under(weather: Weather = Weather {}) -> Exposure {
+  var stars = List.filled(4, star_under(weather))
+  stars[..weather.saturated].fill(Star.saturated(100_000.0))
   Exposure {
     name: "frame",
     start: Moment.epoch(),
-    duration: Duration.from_seconds(sky.seconds),
-    filter: sky.filter,
+    duration: Duration.from_seconds(weather.seconds),
+    filter: weather.filter,
     pixel_sum: 0,
-    noise: sky.noise * (F64(sky.seconds) / 100.0).sqrt(),
+    noise: weather.noise * (F64(weather.seconds) / 100.0).sqrt(),
     pixels: 100,
     saturated_pixels: 0,
-    black_pixels: sky.black_pixels,
+    black_pixels: weather.black_pixels,
     stars: Starfield(stars),
     is_lined_up: true,
     jump: none,
   }
 }
 
-pub fn exposures_under(count: Int, sky: Sky = Sky {}) -> List<Exposure> {
-  List.filled(count, exposure_under(sky))
+pub fn exposures_under(count: Int, weather: Weather = Weather {}) -> List<Exposure> {
+  List.filled(count, exposure_under(weather))
 }
 
 pub const usual_limits = Limits {
@@ -70,7 +70,7 @@ pub fn any_min_time(seed: Int) -> Duration { [0s, 0s, 0s, 1m, 30m, 9h][seed % 6]
 pub fn any_night(seed: Int) -> List<Exposure> {
   var rng = random.new(seed), start = Moment.epoch() + 23h, night = List<Exposure>()
   for i in 0..1 + rng.below(25) {
-    sky = Sky {
+    weather = Weather {
       width: if rng.chance(0.1) { 2.0 + 15.0 * rng.float() } else { 2.0 + rng.float() },
       elongation: 1.0 + 0.35 * rng.float(),
       flux: if rng.chance(0.1) { 0.0 } else { 640.0 + 360.0 * rng.float() },
@@ -82,7 +82,7 @@ pub fn any_night(seed: Int) -> List<Exposure> {
 
     start += [0s, 2m, 16m, 1h][rng.below(4)]
     night.push(Exposure {
-      ..exposure_under(sky),
+      ..exposure_under(weather),
       name: "frame{i}",
       start,
       pixel_sum: rng.between(-1 << 45, 1 << 45),

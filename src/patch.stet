@@ -1,6 +1,6 @@
 // The square of pixels around a star, and the steps that leave only the star's own light in it.
 import cpu/simd512
-import ./local_sky { Excess, Sky }
+import ./local_sky { Excess, LocalSky }
 import ./fits { Level }
 import ./moments { Light }
 
@@ -33,7 +33,7 @@ pub fn Patch.light(self, noise: F64) -> List<Excess> { light_of(@pixels, @side()
 
 // The same for any rectangle that's `side` wide, and at least as large as a patch.
 pub fn light_of(pixels: [Level], side: Int, noise: F64) -> List<Excess> {
-  without_hot_pixels(Sky(pixels, side, noise).taken_from(pixels, side), side)
+  without_hot_pixels(LocalSky(pixels, side, noise).taken_from(pixels, side), side)
 }
 
 // Optics spread even a sharp star over its neighbors, so a pixel that's this many times as bright

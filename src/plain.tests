@@ -144,7 +144,14 @@ fn best_match(picture: Picture, marks: [Point], search: Int, noise: F64, apart: 
 }
 
 // Returns the darkest of nine samples around this one, or none if the sky is level there.
-fn glow_at(samples: [List<Int>], sky: Sky, column: Int, row: Int, margin: Int, apart: Int) -> Int? {
+fn glow_at(
+  samples: [List<Int>],
+  sky: TiltedSky,
+  column: Int,
+  row: Int,
+  margin: Int,
+  apart: Int,
+) -> Int? {
   var near = 0, off = 0
   for y in max(row - 4, 0)..min(row + 5, samples.size) {
     for x in max(column - 4, 0)..min(column + 5, samples[0].size) {
@@ -178,14 +185,14 @@ fn stands_out(picture: Picture, x: Int, y: Int, apart: Int, margin: Int) -> Bool
 }
 
 // The slopes are in 256ths.
-pub data Sky { level: Int, across: Int, down: Int }
+pub data TiltedSky { level: Int, across: Int, down: Int }
 
-pub fn sky_at(sky: Sky, column: Int, row: Int) -> Int {
+pub fn sky_at(sky: TiltedSky, column: Int, row: Int) -> Int {
   sky.level + (sky.across * column + sky.down * row).floor_div(256)
 }
 
 // Fits a plane to every eighth cell of every eighth row.
-pub fn sky_of(picture: Picture, left: Int, right: Int, top: Int, bottom: Int) -> Sky {
+pub fn sky_of(picture: Picture, left: Int, right: Int, top: Int, bottom: Int) -> TiltedSky {
   (columns, rows) = ((right - left).ceil_div(8), (bottom - top).ceil_div(8))
   var across = List<Int>(), down = List<Int>(), levels = List<Int>()
   for y in top..bottom by 8 {
@@ -196,7 +203,7 @@ pub fn sky_of(picture: Picture, left: Int, right: Int, top: Int, bottom: Int) ->
     }
   }
 
-  tilt = Sky {
+  tilt = TiltedSky {
     level: 0,
     across: if columns < 6 { 0 } else { 256 * median(across) / (columns / 4) },
     down: if rows < 6 { 0 } else { 256 * median(down) / (rows / 4) },
@@ -208,7 +215,7 @@ pub fn sky_of(picture: Picture, left: Int, right: Int, top: Int, bottom: Int) ->
     }
   }
 
-  Sky { ..tilt, level: median(levels) }
+  TiltedSky { ..tilt, level: median(levels) }
 }
 
 fn median(values: [Int]) -> Int { values.sorted()[values.size / 2] }
@@ -314,7 +321,11 @@ fn light_in(pixels: [Int], side: Int, noise: F64) -> List<Int> {
   height = pixels.size / side
   grids = [0, 1, 2, 3].map(color => grid_of(pixels, side, color))
   slopes = grids.map(grid => {
-    Sky { level: 0, across: slope_across(grid, noise), down: slope_across(turned(grid), noise) }
+    TiltedSky {
+      level: 0,
+      across: slope_across(grid, noise),
+      down: slope_across(turned(grid), noise),
+    }
   })
 
   // The sky is level if the steps from side to side are no more than noise would give.
@@ -327,7 +338,7 @@ fn light_in(pixels: [Int], side: Int, noise: F64) -> List<Int> {
 
   skies = List.filled_by(4, color => {
     (grid, is_level) = (grids[color], significance <= 32.0 * noise * noise)
-    sky = if is_level { Sky { level: 0, across: 0, down: 0 } } else { slopes[color] }
+    sky = if is_level { TiltedSky { level: 0, across: 0, down: 0 } } else { slopes[color] }
     var border = List<Int>()
     for y, row in grid {
       for x, pixel in row {
@@ -337,7 +348,7 @@ fn light_in(pixels: [Int], side: Int, noise: F64) -> List<Int> {
       }
     }
 
-    Sky { ..sky, level: middle_half(border, 0) }
+    TiltedSky { ..sky, level: middle_half(border, 0) }
   })
 
   light = List.filled_by(pixels.size, i => {
@@ -388,7 +399,7 @@ fn slope_across(grid: [List<Int>], noise: F64) -> Int {
   (4096 * middle_half(steps, -32_768)).floor_div(span).clamp(least, most)
 }
 
-fn tilt_at(sky: Sky, x: Int, y: Int) -> Int {
+fn tilt_at(sky: TiltedSky, x: Int, y: Int) -> Int {
   (sky.across * x + sky.down * y + 2048).floor_div(4096)
 }
 

@@ -1,6 +1,6 @@
 // These tests read the report as a person would, and work out from the frames what it should say.
 import ./exposure { Exposure }
-import ./nights { Sky, any_min_time, any_night, exposure_under, exposures_under, usual_limits }
+import ./nights { Weather, any_min_time, any_night, exposure_under, exposures_under, usual_limits }
 
 // Columns are two or more spaces apart.
 fn cells_of(line: Str) -> List<Text> {
@@ -134,7 +134,7 @@ test "the summary accounts for every frame and every second" (seed: u32, is_one_
 }
 
 test "each count in the summary has its comma" {
-  exposures = exposures_under(2235) + exposures_under(1765, Sky { elongation: 2.0 })
+  exposures = exposures_under(2235) + exposures_under(1765, Weather { elongation: 2.0 })
   unreadable = List.filled(1000, Unreadable { name: "lost", problem: "it's gone" })
   expect sections_of(cull.judge_night(exposures, usual_limits), unreadable)[2] == [
     "Kept 2,235 of 5,000 frames. 62h 05m 00s of 111h 06m 40s is usable (55%).",
@@ -148,13 +148,13 @@ fn summary_of(exposures: [Exposure], min_time: Duration) -> List<Text> {
 }
 
 test "so does the count of frames that were taken back" {
-  exposures = exposures_under(200) + exposures_under(1234, Sky { flux: 500.0 })
+  exposures = exposures_under(200) + exposures_under(1234, Weather { flux: 500.0 })
   expect summary_of(exposures, 100_000m)[1..]
     == ["Took back 34h 16m 40s (1,234 frames).", "Still 1626h 50m 00s short."]
 }
 
 test "short filters are listed in byte order, and a name can't add a line" {
-  exposures = ["é", "b", "a\nKept", "", "Z"].map(filter => exposure_under(Sky { filter }))
+  exposures = ["é", "b", "a\nKept", "", "Z"].map(filter => exposure_under(Weather { filter }))
   expect summary_of(exposures, 2m)[1..] == [
     "Still 20s short.",
     "Still 20s short in Z.",
@@ -167,5 +167,5 @@ test "short filters are listed in byte order, and a name can't add a line" {
 test "a filter that lacks a microsecond is short, and one with just enough isn't" {
   expect summary_of([Exposure { ..exposure_under(), duration: 1m - 1us }], 1m)[1..]
     == ["Still 0.000001s short."]
-  expect summary_of([exposure_under(Sky { seconds: 60 })], 1m).size == 1
+  expect summary_of([exposure_under(Weather { seconds: 60 })], 1m).size == 1
 }

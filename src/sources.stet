@@ -7,7 +7,7 @@ import math { pi }
 import ./canvas { Canvas }
 import ./fits { Level }
 import ./geometry { Point, Rect }
-import ./local_sky { Sky }
+import ./local_sky { LocalSky }
 import ./moments { Moments }
 import ./patch { Radius }
 import ./star
@@ -197,7 +197,7 @@ inline fn outshines(
 }
 
 // The sky around a source, from a patch that has this corner.
-data Skies { left: Int, top: Int, sky: Sky }
+data Skies { left: Int, top: Int, sky: LocalSky }
 
 // Near an edge, the patch is moved in until it fits.
 fn Skies.new(pixels: Canvas, at: Point, radius: Radius) -> Skies {
@@ -205,7 +205,7 @@ fn Skies.new(pixels: Canvas, at: Point, radius: Radius) -> Skies {
   left = (at.x - side / 2).clamp(area.left, area.right() - side)
   top = (at.y - side / 2).clamp(area.top, area.bottom() - side)
   square = pixels.crop(Rect { left, top, width: side, height: side })
-  Skies { left, top, sky: Sky.rough(square, side) }
+  Skies { left, top, sky: LocalSky.rough(square, side) }
 }
 
 inline fn Skies.at(self, x: Int, y: Int) -> Level { @sky.at(x - @left, y - @top) }

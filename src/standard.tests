@@ -1,13 +1,13 @@
-import ./nights { Sky, exposure_under, exposures_under }
+import ./nights { Weather, exposure_under, exposures_under }
 import ./star { Shape, Star }
 import ./starfield { Starfield }
 
-const hazy = Sky { flux: 500.0 }
+const hazy = Weather { flux: 500.0 }
 
 fn standard_of(exposures: [Exposure]) -> Standard { Standard(exposures, max_black: 0.1) }
 
 test "a mostly bad night is judged by its good part" {
-  bad = Sky { width: 5.0, flux: 500.0, noise: 30.0 }
+  bad = Weather { width: 5.0, flux: 500.0, noise: 30.0 }
   standard = standard_of(exposures_under(17, bad) + exposures_under(4))
   expect standard.width == 2.0
   expect standard.transparency(exposure_under(bad)) == 0.5
@@ -15,7 +15,7 @@ test "a mostly bad night is judged by its good part" {
 }
 
 test "one freak frame doesn't set the standard" {
-  freak = Sky { width: 1.0, flux: 9000.0, noise: 1.0 }
+  freak = Weather { width: 1.0, flux: 9000.0, noise: 1.0 }
   standard = standard_of(exposures_under(20) + exposures_under(1, freak))
   expect standard.width == 2.0
   expect standard.transparency(exposure_under()) == 1.0
@@ -26,34 +26,34 @@ test "the best is the edge of the best tenth, in width, light and noise" {
   // Of 101 frames that each differ by a step, that's the eleventh best.
   standard = standard_of(List.filled_by(101, i => {
     step = F64(i * 37 % 101)
-    exposure_under(Sky { width: 2.0 + step, flux: 1010.0 - step, noise: 10.0 + step })
+    exposure_under(Weather { width: 2.0 + step, flux: 1010.0 - step, noise: 10.0 + step })
   }))
 
   expect standard.width == 12.0
-  expect standard.transparency(exposure_under(Sky { flux: 1000.0 })) == 1.0
-  expect standard.noise_ratio(exposure_under(Sky { noise: 20.0 })) == 1.0
+  expect standard.transparency(exposure_under(Weather { flux: 1000.0 })) == 1.0
+  expect standard.noise_ratio(exposure_under(Weather { noise: 20.0 })) == 1.0
 }
 
 test "so is the best noise of a night with no clear frame" {
-  night = List.filled_by(101, i => exposure_under(Sky { flux: 0.0, noise: 10.0 + F64(i) }))
+  night = List.filled_by(101, i => exposure_under(Weather { flux: 0.0, noise: 10.0 + F64(i) }))
   expect standard_of(night).noise_ratio(night[10]) == 1.0
 }
 
 test "a short exposure isn't hazy or quiet" {
-  short = exposure_under(Sky { seconds: 25 })
+  short = exposure_under(Weather { seconds: 25 })
   standard = standard_of(exposures_under(5) + [short])
   expect standard.transparency(short) == 1.0
   expect standard.noise_ratio(short) == 1.0
 }
 
 test "dark cloud doesn't make the clear sky look noisy" {
-  cloud = Sky { flux: each(0.0, 300.0, 790.0), noise: 4.0 }
+  cloud = Weather { flux: each(0.0, 300.0, 790.0), noise: 4.0 }
   expect standard_of(exposures_under(5) + exposures_under(5, cloud)).noise_ratio(exposure_under())
     == 1.0
 }
 
 test "a frame with four fifths of the light shows what noise is normal" {
-  thin = Sky { flux: 800.0, noise: 5.0 }
+  thin = Weather { flux: 800.0, noise: 5.0 }
   expect standard_of(exposures_under(5) + exposures_under(5, thin)).noise_ratio(exposure_under())
     == 2.0
 }
@@ -72,29 +72,29 @@ test "transparency is that of the middle star, and a saturated or missing one ha
 }
 
 test "stars that saturate in clear air still show haze" {
-  clear = exposure_under(Sky { saturated: 4 })
+  clear = exposure_under(Weather { saturated: 4 })
   standard = standard_of(List.filled(5, clear) + exposures_under(5, hazy))
   expect standard.transparency(exposure_under(hazy)) == 0.5
   expect standard.transparency(clear) is none
 }
 
 test "a night with no stars has no standard width" {
-  expect standard_of(exposures_under(3, Sky { flux: 0.0 })).width is none
+  expect standard_of(exposures_under(3, Weather { flux: 0.0 })).width is none
 }
 
 test "a black frame has no say in the best noise, clear night or not" {
-  (flux, black) = (each(0.0, 500.0, 1000.0), Sky { width: 1.0, noise: 0.3, black_pixels: 11 })
-  standard = standard_of(exposures_under(2, Sky { flux }) + exposures_under(2, black))
-  expect standard.noise_ratio(exposure_under(Sky { flux })) == 1.0
+  (flux, black) = (each(0.0, 500.0, 1000.0), Weather { width: 1.0, noise: 0.3, black_pixels: 11 })
+  standard = standard_of(exposures_under(2, Weather { flux }) + exposures_under(2, black))
+  expect standard.noise_ratio(exposure_under(Weather { flux })) == 1.0
   expect standard.noise_ratio(exposure_under(black)) is none
 }
 
 test "nor in the best width or light, unless only black frames have a width" {
-  black = exposures_under(2, Sky { width: 1.0, flux: 2000.0, black_pixels: 11 })
-  beside_sound = standard_of(black + exposures_under(1, Sky { black_pixels: 10 }))
+  black = exposures_under(2, Weather { width: 1.0, flux: 2000.0, black_pixels: 11 })
+  beside_sound = standard_of(black + exposures_under(1, Weather { black_pixels: 10 }))
   expect beside_sound.width == 2.0 and beside_sound.transparency(black[0]) == 2.0
 
-  beside_cloud = standard_of(black + exposures_under(each(0, 2), Sky { flux: 0.0 }))
+  beside_cloud = standard_of(black + exposures_under(each(0, 2), Weather { flux: 0.0 }))
   expect beside_cloud.width == 1.0 and beside_cloud.transparency(black[0]) == 1.0
 }
 
@@ -106,8 +106,8 @@ data Shot { length: Length, noise: u8, is_hazy: Bool, is_black: Bool }
 
 test "a frame's noise is compared with just the frames near its length" (shots: List<Shot>) {
   // Over half of the night is clear frames of another length, which show what's hazy.
-  exposures = exposures_under(shots.size + 1, Sky { seconds: 86_400 }) + shots.map(shot => {
-    exposure_under(Sky {
+  exposures = exposures_under(shots.size + 1, Weather { seconds: 86_400 }) + shots.map(shot => {
+    exposure_under(Weather {
       seconds: lengths[shot.length],
       noise: 1.0 + F64(shot.noise),
       flux: if shot.is_hazy { 500.0 } else { 1000.0 },

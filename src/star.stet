@@ -2,6 +2,7 @@
 import ./fits { Level }
 import ./moments { Light }
 import ./patch { Patch }
+import ./rounding { rounded }
 
 // A star's light, in ADU.
 pub type Flux = F64 where it > 0.0
@@ -73,15 +74,15 @@ fn shape_in(square: Patch, noise: F64) -> Shape? {
   light = square.light(noise)
   smooth = patch.smoothed(light, side)
   top = patch.brightest(smooth, side, smooth.size / 2, square.radius)
-  floor = i32(whole(floor_share * peak(smooth, side, top)))
+  floor = i32(rounded(floor_share * peak(smooth, side, top)))
   if F64(floor) <= min_floor(noise) { return none }
 
   ellipse = moments.above(smooth, side, square.radius, floor).ellipse()
   length = fwhm(ellipse.major)
 
-  (x, y) = (whole(ellipse.x), whole(ellipse.y))
+  (x, y) = (rounded(ellipse.x), rounded(ellipse.y))
   room = square.radius - max(x.abs(), y.abs())
-  reach = min(whole(flux_reach * length), room)
+  reach = min(rounded(flux_reach * length), room)
   flux = patch.sum_around(light, side, light.size / 2 + y * side + x, reach)
   if flux <= 0 { return none }
 
@@ -108,8 +109,4 @@ fn peak_gain(before: Light, top: Light, after: Light) -> F64 {
 fn fwhm(variance_above_floor: F64) -> F64 {
   variance = variance_above_floor / variance_share - patch.smoothing_variance
   fwhm_per_sigma * max(variance, pixel_variance).sqrt()
-}
-
-pub fn whole(measurement: F64) -> Int {
-  measurement.round().to_int() else panic("what's measured in a patch is finite")
 }

@@ -1,14 +1,14 @@
 import ./exposure { Exposure }
-import ./nights { Sky, exposure_under, usual_limits }
+import ./nights { Weather, exposure_under, usual_limits }
 
-const good = Sky { seconds: 60 }
-const windy = Sky { seconds: 60, elongation: 2.0 }
-const windy_haze = Sky { ..windy, flux: 100.0 }
+const good = Weather { seconds: 60 }
+const windy = Weather { seconds: 60, elongation: 2.0 }
+const windy_haze = Weather { ..windy, flux: 100.0 }
 
 // Takes each frame's starting minute, and returns each spell's condition, minutes and frames.
-fn spells(shots: [(Int, Sky)]) -> List<(Condition, Int, Int, Int)> {
-  exposures = shots.map(((minute, sky)) => {
-    Exposure { ..exposure_under(sky), start: Moment.epoch() + 1m * minute }
+fn spells(shots: [(Int, Weather)]) -> List<(Condition, Int, Int, Int)> {
+  exposures = shots.map(((minute, weather)) => {
+    Exposure { ..exposure_under(weather), start: Moment.epoch() + 1m * minute }
   })
 
   spells_of(cull.judge_night(exposures, usual_limits)).map(spell => {
@@ -26,6 +26,6 @@ test "a long pause ends a spell" {
 }
 
 test "frames may overlap, and there may be none" {
-  expect spells([(0, Sky { seconds: 600 }), (0, good)]) == [(:usable, 0, 10, 2)]
+  expect spells([(0, Weather { seconds: 600 }), (0, good)]) == [(:usable, 0, 10, 2)]
   expect spells([]) == []
 }
