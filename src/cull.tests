@@ -147,7 +147,7 @@ fn extreme_exposure() -> Exposure {
     ..exposure_under(),
     duration: each(1us, 24h),
     noise: each(0.28, 65_535.0),
-    stars: Starfield([Star.measured(Shape { x: 0.0, y: 0.0, width, length: width, flux })]),
+    stars: Starfield([Star.measured(Shape { x: 0.0, y: 0.0, width, length: width, flux }); 3]),
   }
 }
 

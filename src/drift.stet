@@ -138,7 +138,9 @@ pub fn Tracker.follow<E>(
 }
 
 // Two votes aren't enough, since any pair of stars matches itself upside down.
-fn Tracker.needed(self) -> Int { max(@guide_count.ceil_div(2), min(@guide_count, 3)) }
+const min_votes = 3
+
+fn Tracker.needed(self) -> Int { max(@guide_count.ceil_div(2), min_votes) }
 
 // A mark may be this many pixels off its star.
 const mark_error = 3

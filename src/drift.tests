@@ -97,10 +97,9 @@ test "finds any drift within the search, however the sky slopes" (
   }
 }
 
-test "needs three stars, or all of fewer" {
+test "the field is only followed by three stars or more" {
   expect follow_in(picture_of(marked[..each(0, 1, 2)])) is none
   expect_found(picture_of(marked[..3]), marked)
-  expect follow_in(picture_of(marked[..1]), marked[..1]) is not none
 }
 
 test "doesn't look further than it's told to" {
@@ -121,7 +120,7 @@ test "matches the plain version among chance matches" (seed: u32) {
     if rng.chance(share) { pixel += u16(rng.below(160)) }
   }
 
-  marks = List.filled_by(1 + rng.below(15), _ => {
+  marks = List.filled_by(3 + rng.below(13), _ => {
     Point { x: rng.below(picture.width + 5), y: rng.below(picture.height + 5) }
   })
 

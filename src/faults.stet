@@ -104,13 +104,17 @@ pub spec fn is_true_of(fault: Fault, scores: Scores, limits: Limits) -> Bool {
     :overexposed => scores.is_overexposed
     :no_marks => scores.stars is none and scores.marked == 0
     :few_stars(found, marked) => {
-      scores.stars is none and found == seen and marked == scores.marked and seen < min(marked, 3)
+      scores.stars is none
+        and found == seen
+        and marked == scores.marked
+        and seen < 3
+        and marked != 0
     }
     :saturated_stars(count, marked) => {
       scores.stars is none
         and count == scores.saturated
         and marked == scores.marked
-        and seen >= min(marked, 3)
+        and seen >= 3
         and marked != 0
     }
     :poor_focus(width, limit) => {
@@ -210,7 +214,7 @@ fn why_too_few_stars(scores: Scores) -> Fault {
   if scores.marked == 0 { return :no_marks }
 
   found = scores.measured + scores.saturated
-  if found >= sharpness.stars_needed(scores.marked) {
+  if found >= sharpness.stars_needed {
     :saturated_stars(scores.saturated, scores.marked)
   } else {
     :few_stars(found, scores.marked)

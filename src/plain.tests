@@ -61,7 +61,7 @@ pub fn follow(
     marks.map(mark => Point { x: picture.width - 1 - mark.x, y: picture.height - 1 - mark.y })
 
   guides = min(marks.size, 12)
-  needed = max(guides.ceil_div(2), min(guides, 3))
+  needed = max(guides.ceil_div(2), 3)
   var most = needed - 1, places: List<Point>? = none
   for apart in [6, 12, 24, 48, 96, 192] {
     upright = best_match(picture, marks, max(search, 4), noise, apart)
@@ -276,7 +276,7 @@ pub fn are_commonplace(
   saturation: u16,
 ) -> Bool {
   shapes = stars.filter_map(one => if one is :measured(shape) { shape } else { none })
-  if shapes.size >= max(min(stars.size, 3), 1) {
+  if shapes.size >= 3 {
     width = shapes.map(shape => shape.width).sorted_by(one => one)[shapes.size / 2]
     ratio = shapes.map(shape => shape.length / shape.width).sorted_by(one => one)[shapes.size / 2]
     if ratio <= 1.3 and width * ((100.0 * ratio).ceil() / 100.0) <= F64(radius) { return false }

@@ -10,7 +10,7 @@ pub fn Sharpness.length(self) -> F64 { @width * @elongation }
 pub fn Sharpness.score(self) -> F64 { 100.0 / (@width * @length()) }
 
 // With three stars, the median can ignore one.
-pub fn stars_needed(marked: Int) -> Int { min(marked, 3) }
+pub const stars_needed = 3
 
 // `stars` has one for each mark. Returns none if too few of them were measured.
 pub fn of(stars: [Star]) -> Sharpness? {
@@ -20,7 +20,7 @@ pub fn of(stars: [Star]) -> Sharpness? {
   claim if result is some(frame) { are_most_within(stars, frame.elongation) }
 
   shapes = shapes_of(stars)
-  if shapes.size < stars_needed(stars.size) { return none }
+  if shapes.size < stars_needed { return none }
   summary = try summarize(shapes)
   proof counts_agree(stars, summary.elongation)
   summary
@@ -31,10 +31,8 @@ proof fn counts_agree(stars: [Star], limit: F64) {
     == stars.count(star => star is :measured(shape) and shape.length / shape.width > limit)
 }
 
-// Whether under three stars were measured, or not all of them if fewer are marked.
-pub spec fn are_too_few(stars: [Star]) -> Bool {
-  stars.count(star => star is :measured(_)) < max(min(stars.size, 3), 1)
-}
+// Whether under three stars were measured.
+pub spec fn are_too_few(stars: [Star]) -> Bool { stars.count(star => star is :measured(_)) < 3 }
 
 // Whether fewer than half of the measured stars are more elongated than `limit`.
 pub spec fn are_most_within(stars: [Star], limit: F64) -> Bool {

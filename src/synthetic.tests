@@ -236,7 +236,7 @@ pub fn any_scene(seed: Int) -> Scene {
   (dx, dy) = (rng.below(2 * search + 3) - search - 1, rng.below(2 * search + 3) - search - 1)
   (is_flipped, share_seen) = (rng.chance(0.5), one_of(edit rng, [1.0, 1.0, 0.8, 0.5, 0.0]))
   (length, angle) = (one_of(edit rng, [2.5, 2.5, 4.0, 9.0]), 3.0 * rng.float())
-  marked = one_of(edit rng, [1, 2, 3, 5, 14])
+  marked = one_of(edit rng, [3, 4, 5, 6, 14])
   (jump, second_share) = (5.0 + 30.0 * rng.float(), one_of(edit rng, [0.0, 0.0, 0.13, 0.6]))
   var marks = List<Point>()
   for i in 0..marked + rng.below(6) {
