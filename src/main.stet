@@ -98,11 +98,8 @@ fn read_marks(file: cli.File) -> marks.Marks {
   marked
 }
 
-// No frame is measured by one or two different marks.
-claim before exposure.examine(_, points, _, _) {
-  (points.size == 0 or points.size >= 3)
-    and every mark in points { points.count(other => other == mark) == 1 }
-}
+// A frame is measured by three marks or more, all over 6 pixels apart, or else by none.
+claim before exposure.examine(_, points, _, _) { marks.are_none_or_enough(points) }
 
 // No file is ever changed.
 claim never uses files except [files.read]

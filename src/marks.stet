@@ -26,9 +26,7 @@ pub type Marks { usual: List<Point> = [], sections: Map<Text, List<Point>> = Map
   claim every _, points in @sections { are_none_or_enough(points) }
 
 pub spec fn are_none_or_enough(points: [Point]) -> Bool {
-  (points.size == 0 or points.size >= 3)
-    and are_apart(points)
-    and every mark in points { points.count(other => other == mark) == 1 }
+  (points.size == 0 or points.size >= 3) and are_apart(points)
 }
 
 // Whether each is over 6 pixels from all of the others.
@@ -64,11 +62,16 @@ pub fn parse(text: Str) -> Marks {
     content = line.cut('#').0
     if content.is_blank() { continue }
     mark = parse_point(content) else fail Mistake.invalid_line(index + 1)
-    if not points.any(earlier => is_same_star(earlier, mark)) { points.push(mark) }
+    push_if_new(edit points, mark)
   }
 
   marks.add(section, points)
   marks
+}
+
+// Adds a mark, unless its star already has one.
+pub fn push_if_new(edit points: List<Point>, mark: Point) {
+  if not points.any(earlier => is_same_star(earlier, mark)) { points.push(mark) }
 }
 
 // Marks that are at most this many pixels apart are on the same star.
@@ -85,7 +88,6 @@ fn is_same_star(a: Point, b: Point) -> Bool {
 
 fn Marks.add(edit self, section: Text?, take points: List<Point>) {
   proved require are_apart(points)
-  proved require every mark in points { points.count(other => other == mark) == 1 }
 
   if section is some(name) and @sections.has(name) { fail Mistake.repeated_section(name) }
   if 0 < points.size < min_marks { fail Mistake.too_few(section) }

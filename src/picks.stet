@@ -70,14 +70,18 @@ pub fn of(frame: FrameFile, found: Census, settings: Settings, most: Count) -> L
   }
 }
 
+// Fit stars are over twice the radius apart, so the rule for near marks drops none of them.
 fn marks_of(fit: [Fit]) -> List<Point> {
-  claim result.size <= fit.size
+  claim result.size <= fit.size and marks.are_apart(result)
   claim every mark in result {
-    result.count(other => other == mark) == 1 and any one in fit { one.mark == mark }
+    any one in fit { one.mark == mark }
   }
 
   var points = List<Point>()
-  for one in fit.sorted_by(one => (one.mark.y, one.mark.x)) { points.push_unique(one.mark) }
+  for one in fit.sorted_by(one => (one.mark.y, one.mark.x)) {
+    marks.push_if_new(edit points, one.mark)
+  }
+
   points
 }
 
