@@ -1,7 +1,7 @@
 // Pixels that can be looked up by their place in the frame. It holds either a part of the frame, or
 // the latest rows of one that's being read.
 import ./fits { Level }
-import ./geometry { Rect }
+import ./rect { Rect }
 import ./rows { Rows, level_at }
 
 // `starts` says where each row of the area is in `pixels`, which may be a ring.

@@ -1,6 +1,6 @@
 // The light in each cell of a part of a frame, and which of those cells vote for being a star.
 import ./fits { Level }
-import ./geometry { Rect }
+import ./rect { Rect }
 
 // `sums` has the cells of `part`, and those within twice `apart` of it, row by row.
 pub type Cells { part: Rect, apart: Int, sums: List<i32> }

@@ -4,8 +4,9 @@ import ./exposure { Settings }
 import ./fitness { Rules }
 import ./fits
 import ./frame_file { FrameFile }
-import ./geometry { Point, square_around }
 import ./patch
+import ./point { Point }
+import ./rect { square_around }
 import ./roof
 import ./rows { Rows }
 import ./sky_noise

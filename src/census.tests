@@ -1,7 +1,7 @@
 import random
 import system { FakeDisk }
-import ./geometry { Rect }
 import ./plain
+import ./rect { Rect }
 import ./synthetic { Picture, Spot }
 
 with Fs, Disk, FileInfo, FileControl = FakeDisk.new()

@@ -4,8 +4,9 @@
 // lies anywhere around the marks, where real stars line up with them. But marks may be rough, so
 // stars that don't line up are still believed unless they're commonplace, or far too dim.
 import ./exposure { Exposure }
-import ./geometry { Point, Rect, square_around }
 import ./patch { Radius }
+import ./point { Point }
+import ./rect { Rect, square_around }
 import ./sharpness
 import ./standard { Standard }
 import ./star { Shape, Star }

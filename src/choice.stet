@@ -5,10 +5,10 @@ import system
 import ./census { Census }
 import ./exposure { Settings }
 import ./frame_file
-import ./geometry { Point }
 import ./marks { min_marks }
 import ./night
 import ./picks
+import ./point { Point }
 import ./rows
 
 pub data Request { settings: Settings, max_black: F64, max_stars: picks.Count }

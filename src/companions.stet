@@ -3,9 +3,10 @@
 // An image is a peak of the smoothed light, with all that's joined to it above half of its height.
 // None of that may be brighter, so a whole trail or a blurred ring is one image.
 import ./fits { Level }
-import ./geometry { Point, Rect }
 import ./moments { Light }
 import ./patch { Radius }
+import ./point { Point }
+import ./rect { Rect }
 import ./relief
 import ./rounding { rounded }
 import ./star

@@ -1,8 +1,9 @@
 // Keeps the pixels around the places where the stars are thought to be, as a frame's rows pass.
 // Reading them again would take a call for each row of each star.
 import ./drift { Drift, Side }
-import ./geometry { Point, Rect, square_around }
 import ./image
+import ./point { Point }
+import ./rect { Rect, square_around }
 import ./rows { Rows }
 
 // A guess may be this many pixels off, and its cutouts still hold the stars. Among many stars, the

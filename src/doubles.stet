@@ -3,8 +3,9 @@
 import ./companions { Offset }
 import ./drift { Drift, Side }
 import ./fits { Level }
-import ./geometry { Point, Rect, square_around }
 import ./patch { Radius }
+import ./point { Point }
+import ./rect { Rect, square_around }
 import ./rounding { rounded }
 
 // Distances are rounded to whole pixels before they're compared with this or with the radius.

@@ -12,9 +12,10 @@
 import ./backdrop { Backdrop }
 import ./cells
 import ./fits { Level }
-import ./geometry { Point, Rect, square_around }
 import ./hunch { Hunch }
 import ./patch { Radius }
+import ./point { Point }
+import ./rect { Rect, square_around }
 import ./rows { Rows }
 import ./sketch { Grid, Sketch, block_side }
 

@@ -5,10 +5,11 @@ import ./doubles
 import ./drift
 import ./fits { Level }
 import ./frame_file { FrameFile }
-import ./geometry { Point, Rect, square_around }
 import ./image
 import ./marks { Marks }
 import ./patch { Patch, Radius }
+import ./point { Point }
+import ./rect { Rect, square_around }
 import ./roof { Tiles }
 import ./rounding { rounded }
 import ./rows { Rows }

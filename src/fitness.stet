@@ -1,7 +1,7 @@
 // Decides which of a frame's sources are stars, and which of those may be fit to mark.
 import ./fits { Level }
-import ./geometry { Rect }
 import ./patch { Radius }
+import ./rect { Rect }
 import ./sources { Source }
 
 // A frame shows a star whose peak is this many standard deviations above the sky.

@@ -1,5 +1,5 @@
 import random
-import ./geometry { Point }
+import ./point { Point }
 
 const frame = Rect { left: 0, top: 0, width: 200, height: 95 }
 

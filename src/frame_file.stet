@@ -2,8 +2,8 @@
 import io
 import ./cutouts { Cutouts }
 import ./fits
-import ./geometry { Rect }
 import ./image
+import ./rect { Rect }
 import ./rows { Rows }
 
 pub type FrameFile { file: io.File, pixels_at: Size, pub readonly header: fits.Header }

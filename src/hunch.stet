@@ -2,7 +2,7 @@
 // pass. A wrong guess only costs time, since what wasn't cut out is read again from the file.
 import ./drift { Drift, Search, Side }
 import ./fits { Level }
-import ./geometry { Point }
+import ./point { Point }
 import ./sketch { Grid, block_side }
 
 // Each block of shifts, on each side, scores a point for each doubling of the light that it would

@@ -1,6 +1,6 @@
 // What a frame's bytes mean, in the plainest terms. Only claims use this, and the code that they
 // judge mustn't share any of it.
-import ./geometry { Rect }
+import ./rect { Rect }
 
 // A pixel is a big-endian signed number, and its level is 32,768 more.
 pub spec fn level(bytes: [u8], pixel: Int) -> Int {

@@ -3,7 +3,7 @@
 must not panic
 
 import system
-import ./geometry { Point }
+import ./point { Point }
 
 // Any star would match a lone mark, and any pair matches itself upside down.
 pub const min_marks = 3

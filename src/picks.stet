@@ -5,10 +5,11 @@ import ./doubles
 import ./exposure { Settings }
 import ./fitness
 import ./frame_file { FrameFile }
-import ./geometry { Point, square_around }
 import ./glow
 import ./marks { min_marks }
 import ./patch { Patch }
+import ./point { Point }
+import ./rect { square_around }
 import ./rows
 import ./sources { Source }
 

@@ -1,8 +1,8 @@
 // Measures a picture in the plain way, with all of it in memory and one pixel at a time. The
 // program has to give exactly these answers, so this must never call the code that it checks.
 import math { pi }
-import ./geometry { Point }
 import ./moments { Ellipse, Moments }
+import ./point { Point }
 import ./star { Shape, Star }
 import ./synthetic { Picture }
 

@@ -4,8 +4,8 @@
 // beside a nebula, but that has stars in it.
 import ./cells
 import ./fits { Level }
-import ./geometry { Rect }
 import ./ranks
+import ./rect { Rect }
 import ./rows { Rows, level_at }
 import ./sky_noise { row_spacing, run_pixels }
 

@@ -4,7 +4,7 @@
 // A cell is 2 by 2 pixels, so that it has every color. It's named by its upper left pixel.
 import ./backdrop { Backdrop }
 import ./fits { Level }
-import ./geometry { Rect }
+import ./rect { Rect }
 import ./rows { Rows, level_at }
 import ./sky_plane { SkyPlane }
 

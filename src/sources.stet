@@ -6,10 +6,11 @@ import masks
 import math { pi }
 import ./canvas { Canvas }
 import ./fits { Level }
-import ./geometry { Point, Rect }
 import ./local_sky { LocalSky }
 import ./moments { Moments }
 import ./patch { Radius }
+import ./point { Point }
+import ./rect { Rect }
 import ./star
 
 // `at` is its brightest pixel, which has this `level` and this `sky` under it. `width` is the FWHM

@@ -1,6 +1,6 @@
 import random
-import ./geometry { Point }
 import ./plain
+import ./point { Point }
 import ./synthetic { Picture, Spot }
 
 const noise = 10.0

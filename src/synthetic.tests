@@ -1,7 +1,7 @@
 // Makes pictures of stars, and FITS files of them, for the tests.
 import math { tau }
 import random
-import ./geometry { Point }
+import ./point { Point }
 import ./rows { Rows }
 
 pub const usual_cards: List<Text> = [

@@ -1,7 +1,5 @@
-// Places and rectangles in a frame.
-
-// A pixel's column and row, counted from 0.
-pub data Point { x: Int, y: Int }
+// A rectangle of pixels.
+import ./point { Point }
 
 pub data Rect { left: Int, top: Int, width: Int, height: Int }
 
