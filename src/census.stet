@@ -1,5 +1,6 @@
 // Counts the stars that a frame shows, in one sweep of its file.
 import ./canvas
+import ./clipping { Clipping }
 import ./exposure { Settings }
 import ./fitness { Rules }
 import ./fits
@@ -21,8 +22,7 @@ pub data Census {
   hopefuls: List<Source>,
   rules: Rules,
   noise: F64,
-  saturated_pixels: Int,
-  black_pixels: Int,
+  clipping: Clipping,
 }
 
 // `band_bytes` is about how much to read at a time, and changes no answer.
@@ -52,16 +52,8 @@ pub fn of(frame: FrameFile, settings: Settings, band_bytes: Int) -> Census {
     hopefuls: rules.hopefuls(shown),
     rules,
     noise,
-    saturated_pixels: survey.saturated(),
-    black_pixels: survey.black(),
+    clipping: survey.clipping(),
   }
-}
-
-pub data Clipping { pixels: Int, saturated: Int, black: Int }
-
-pub fn Census.clipping(self) -> Clipping {
-  pixels = @rules.frame.width * @rules.frame.height
-  Clipping { pixels, saturated: @saturated_pixels, black: @black_pixels }
 }
 
 // Counts the pixels of one row in every `spacing`, without looking for stars.
@@ -69,8 +61,7 @@ pub fn clipping_of(frame: FrameFile, settings: Settings, spacing: Int) -> Clippi
   header = frame.header
   var survey = Survey(header.zero, settings.saturation, header.saturation)
   for y in 0..header.height by spacing { survey.add(frame.read_row(y)) }
-  pixels = header.width * header.height.ceil_div(spacing)
-  Clipping { pixels, saturated: survey.saturated(), black: survey.black() }
+  survey.clipping()
 }
 
 // Even in a very crowded field, half of this many have no neighbor in common by chance.

@@ -71,7 +71,10 @@ fn expect_whole_answers(picture: Picture, radius: Int, band_bytes: Int) {
     hopefuls: rules.hopefuls(shown),
     rules,
     noise,
-    saturated_pixels: picture.pixels.count(pixel => pixel >= rules.saturation),
-    black_pixels: plain.black_pixels_of(picture, 0),
+    clipping: Clipping {
+      pixels: picture.pixels.size,
+      saturated: picture.pixels.count(pixel => pixel >= rules.saturation),
+      black: plain.black_pixels_of(picture, 0),
+    },
   }
 }

@@ -118,22 +118,18 @@ const glance_spacing = 63
 
 fn look_at(file: cli.File, request: Request) -> Look {
   frame = frame_file.open(file.path())
+  (settings, max_black) = (request.settings, request.max_black)
 
   // A clipped sky reads as having no noise, and then takes seconds to search. A few rows show
   // whether it's worth ruling that out first.
-  if request.rules_out(census.clipping_of(frame, request.settings, glance_spacing))
-      and request.rules_out(census.clipping_of(frame, request.settings, 1)) {
+  if census.clipping_of(frame, settings, glance_spacing).is_clipped(max_black)
+      and census.clipping_of(frame, settings, 1).is_clipped(max_black) {
     return :hopeless
   }
 
-  found = census.of(frame, request.settings, rows.usual_band_bytes)
-  if request.rules_out(found.clipping()) or found.hopefuls.size < min_marks { return :hopeless }
+  found = census.of(frame, settings, rows.usual_band_bytes)
+  if found.clipping.is_clipped(max_black) or found.hopefuls.size < min_marks { return :hopeless }
   :promising(found)
-}
-
-fn Request.rules_out(self, found: census.Clipping) -> Bool {
-  F64(found.black) / F64(found.pixels) > @max_black
-    or exposure.is_too_saturated(found.saturated, found.pixels)
 }
 
 fn section(filter: Str, picked: Map<Text, Pick>) -> Text {

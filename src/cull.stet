@@ -1,4 +1,5 @@
 // Chooses which of a night's frames to stack, and how much each should count.
+import ./clipping { is_over_a_tenth_saturated, share_at_zero }
 import ./exposure { Exposure }
 import ./faults { Fault, Limits, Scores, Stars }
 import ./sharpness
@@ -81,7 +82,7 @@ pub fn judge_night(exposures: [Exposure], limits: Limits, min_time: Duration = 0
   claim every frame in result {
     if frame.verdict is :kept(_, _) {
       frame.exposure.jump is none
-        and 10 * frame.exposure.saturated_pixels <= frame.exposure.pixels
+        and not is_over_a_tenth_saturated(frame.exposure.clipping)
         and frame.exposure.stars.sharpness is some(shape)
         and shape.length() <= F64(limits.radius)
     }
@@ -100,14 +101,14 @@ pub fn judge_night(exposures: [Exposure], limits: Limits, min_time: Duration = 0
 
   // One that's over a tenth saturated has just that fault.
   claim every frame in result {
-    if 10 * frame.exposure.saturated_pixels > frame.exposure.pixels {
+    if is_over_a_tenth_saturated(frame.exposure.clipping) {
       frame.verdict.faults() is [:overexposed]
     }
   }
 
   // None of any other's faults is left out.
   claim every frame in result {
-    frame.scores.is_overexposed
+    is_over_a_tenth_saturated(frame.scores.clipping)
       or faults.are_all_listed(frame.verdict.faults(), frame.scores, limits)
   }
 
@@ -137,15 +138,14 @@ pub fn judge_night(exposures: [Exposure], limits: Limits, min_time: Duration = 0
 
   // No kept frame has too many black pixels.
   claim every frame in result {
-    if frame.verdict is :kept(_, _) {
-      F64(frame.exposure.black_pixels) / F64(frame.exposure.pixels) <= limits.max_black
-    }
+    if frame.verdict is :kept(_, _) { share_at_zero(frame.exposure.clipping) <= limits.max_black }
   }
 
   // A frame's noise is compared with the best exactly when it's neither black nor overexposed.
   claim every frame in result {
     (frame.scores.noise_ratio is not none)
-      == (frame.scores.black_share <= limits.max_black and not frame.scores.is_overexposed)
+      == (share_at_zero(frame.scores.clipping) <= limits.max_black
+        and not is_over_a_tenth_saturated(frame.scores.clipping))
   }
 
   // A kept frame's weight is above 0 and at most 1, and some kept frame through its filter has 1.
@@ -218,7 +218,8 @@ fn score_night(exposures: [Exposure], max_black: F64) -> List<Scores> {
   claim every i in 0..result.size { are_scores_of(result[i], exposures[i]) }
   claim every scores in result {
     (scores.noise_ratio is not none)
-      == (scores.black_share <= max_black and not scores.is_overexposed)
+      == (share_at_zero(scores.clipping) <= max_black
+        and not is_over_a_tenth_saturated(scores.clipping))
   }
 
   var standards = Map<Text, Standard>()
@@ -240,8 +241,7 @@ spec fn are_scores_of(scores: Scores, exposure: Exposure) -> Bool {
     and scores.marked == stars.size
     and scores.measured == stars.count(star => star is :measured(_))
     and scores.saturated == stars.count(star => star is :saturated(_))
-    and identical(scores.black_share, F64(exposure.black_pixels) / F64(exposure.pixels))
-    and scores.is_overexposed == (10 * exposure.saturated_pixels > exposure.pixels)
+    and scores.clipping == exposure.clipping
 }
 
 // Returns the worth of each filter's best kept frame.
@@ -286,8 +286,7 @@ fn score(exposure: Exposure, standard: Standard) -> Scores {
     measured: exposure.stars.measured(),
     saturated: exposure.stars.saturated(),
     noise_ratio: standard.noise_ratio(exposure),
-    black_share: exposure.black_share(),
-    is_overexposed: exposure.is_overexposed(),
+    clipping: exposure.clipping,
   }
 }
 

@@ -39,7 +39,7 @@ test "a night of nothing but trails keeps nothing" {
 }
 
 test "a frame that's over a tenth saturated is overexposed" {
-  washed_out = Exposure { ..exposure_under(), saturated_pixels: each(11, 51, 100) }
+  washed_out = exposure_under(Weather { saturated_pixels: each(11, 51, 100) })
   expect judge_night([washed_out], usual_limits)[0].verdict == :rejected([:overexposed])
 }
 
@@ -83,7 +83,7 @@ test "a black frame's noise changes no verdict or weight" (draws: List<(Draw, u1
   exposures = draws.map(((draw, _)) => exposure_from(draw))
   changed = draws.map(((draw, noise)) => {
     exposure = exposure_from(draw)
-    if exposure.black_pixels > 10 {
+    if exposure.clipping.black > 10 {
       Exposure { ..exposure, noise: 0.3 + F64(noise) }
     } else {
       exposure
@@ -97,9 +97,9 @@ test "a black frame's noise changes no verdict or weight" (draws: List<(Draw, u1
 test "beside a sound frame, a black frame's stars change no other verdict" (draws: List<Draw>) {
   exposures = [exposure_under(), exposure_under(Weather { filter: "R" })]
     + draws.map(draw => exposure_from(draw))
-  sound = exposures.filter(exposure => exposure.black_pixels <= 10)
+  sound = exposures.filter(exposure => exposure.clipping.black <= 10)
   expect judge_night(exposures, usual_limits)
-      .filter(frame => frame.exposure.black_pixels <= 10)
+      .filter(frame => frame.exposure.clipping.black <= 10)
       .map(frame => (frame.scores, frame.verdict))
     == judge_night(sound, usual_limits).map(frame => (frame.scores, frame.verdict))
 }
@@ -108,13 +108,15 @@ test "frames that are over a tenth saturated change nothing for the others" (see
   var rng = random.new(seed), exposures = any_night(seed)
   (share, min_time) = (rng.float(), nights.any_min_time(seed))
   for edit exposure in exposures {
-    tenth = exposure.pixels / 10
+    tenth = exposure.clipping.pixels / 10
     if rng.chance(share) {
-      exposure.saturated_pixels = [tenth, tenth + 1, 4 * tenth, exposure.pixels][rng.below(4)]
+      exposure.clipping.saturated =
+        [tenth, tenth + 1, 4 * tenth, exposure.clipping.pixels][rng.below(4)]
     }
   }
 
-  others = exposures.filter(exposure => 10 * exposure.saturated_pixels <= exposure.pixels)
+  others =
+    exposures.filter(exposure => 10 * exposure.clipping.saturated <= exposure.clipping.pixels)
   expect judge_night(exposures, usual_limits, min_time)
       .filter(frame => frame.verdict != :rejected([:overexposed]))
       .map(frame => (frame.scores, frame.verdict))
@@ -127,7 +129,7 @@ test "a black frame whose stars no other frame found has no transparency" {
   lost = List.filled(3, Star.missing)
   exposures = [
     Exposure { ..exposure_under(), stars: Starfield(found + lost) },
-    Exposure { ..exposure_under(), stars: Starfield(lost + found), black_pixels: 50 },
+    Exposure { ..exposure_under(Weather { black_pixels: 50 }), stars: Starfield(lost + found) },
   ]
 
   night = judge_night(exposures, usual_limits)
@@ -192,8 +194,8 @@ test "a frame that's no use stays rejected, and a worse one is taken in its plac
     exposure_under(Weather { flux: 0.0 }),
     exposure_under(Weather { saturated: 2 }),
     Exposure { ..exposure_under(), jump: 20 },
-    Exposure { ..exposure_under(), saturated_pixels: 11 },
-    Exposure { ..exposure_under(), saturated_pixels: 51 },
+    exposure_under(Weather { saturated_pixels: 11 }),
+    exposure_under(Weather { saturated_pixels: 51 }),
     exposure_under(Weather { elongation: 1.31 }),
     exposure_under(Weather { ..hazy, elongation: 1.31 }),
     exposure_under(Weather { black_pixels: 11 }),

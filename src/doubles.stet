@@ -1,5 +1,6 @@
 // Tells whether the mount jumped during an exposure. That gives every star a second image at the
 // same offset, where real neighbors lie at differing ones.
+import ./clipping { Clipping }
 import ./companions { Offset }
 import ./drift { Drift, Side }
 import ./fits { Level }
@@ -105,9 +106,13 @@ fn share_an_offset(stars: [Map<Point, Int>]) -> Bool {
   })
 }
 
-// Clipping a tenth of the sky hardly lowers its noise, but clipping much more does.
-pub fn true_noise(noise: F64, black_pixels: Int, frame: Rect) -> F64? {
-  if black_pixels > frame.width * frame.height / 10 { none } else { noise }
+// Clipping this much of the sky at 0 hardly lowers its noise, but clipping much more does. That's a
+// fact about noise, so it isn't --max-black, and doesn't move with it.
+const harmless_black_percent = 10
+
+// Returns none if black pixels hide the noise.
+pub fn trusted_noise(noise: F64, clipping: Clipping) -> F64? {
+  if 100 * clipping.black > harmless_black_percent * clipping.pixels { none } else { noise }
 }
 
 fn votes_around<E>(

@@ -30,7 +30,7 @@ fn frame_row(frame: Judged) -> List<Text> {
   claim headings[12] == "stars" and result[12] == "{frame.scores.measured}"
   claim headings[13] == "saturated_stars" and result[13] == "{frame.scores.saturated}"
   claim headings[14] == "pixel_sum" and result[14] == "{frame.exposure.pixel_sum}"
-  claim headings[15] == "saturated_pixels" and result[15] == "{frame.exposure.saturated_pixels}"
+  claim headings[15] == "saturated_pixels" and result[15] == "{frame.exposure.clipping.saturated}"
 
   (exposure, stars) = (frame.exposure, frame.scores.stars)
   [
@@ -49,7 +49,7 @@ fn frame_row(frame: Judged) -> List<Text> {
     "{frame.scores.measured}",
     "{frame.scores.saturated}",
     "{exposure.pixel_sum}",
-    "{exposure.saturated_pixels}",
+    "{exposure.clipping.saturated}",
   ]
 }
 

@@ -23,7 +23,7 @@ test "each column has the frame's own figure" (seed: u32) {
     expect cells["stars"].to_int() == exposure.stars.measured()
     expect cells["saturated_stars"].to_int() == exposure.stars.saturated()
     expect cells["pixel_sum"].to_int() == exposure.pixel_sum
-    expect cells["saturated_pixels"].to_int() == exposure.saturated_pixels
+    expect cells["saturated_pixels"].to_int() == exposure.clipping.saturated
     expect is_within(cells["noise"], 0.0005, exposure.noise)
     expect is_within(cells["width"], 0.0005, shape?.width)
     expect is_within(cells["elongation"], 0.0, shape?.elongation)

@@ -1,5 +1,6 @@
 // Measures one exposure: its sky, and each of its marked stars.
 import ./chance
+import ./clipping { Clipping }
 import ./cutouts { Cutouts }
 import ./doubles
 import ./drift
@@ -29,22 +30,13 @@ pub data Exposure {
   // The sum and the noise are in ADU.
   pixel_sum: Int,
   noise: F64,
-  pixels: Int,
-  saturated_pixels: Int,
-  black_pixels: Int,
+  clipping: Clipping,
   stars: Starfield,
   // Whether they lie just as their marks do, which chance matches don't.
   is_lined_up: Bool,
   // How many pixels apart the stars' two images are, if they're doubled.
   jump: Int?,
 }
-
-pub fn Exposure.black_share(self) -> F64 { F64(@black_pixels) / F64(@pixels) }
-
-pub fn Exposure.is_overexposed(self) -> Bool { is_too_saturated(@saturated_pixels, @pixels) }
-
-// With over a tenth of its pixels saturated, a frame's sky is clipped, and it's no use.
-pub fn is_too_saturated(saturated: Int, pixels: Int) -> Bool { 10 * saturated > pixels }
 
 pub fn measure(path: Path, name: Str, marked: Marks, settings: Settings) -> Exposure {
   // If nothing changes the file meanwhile, its totals and its stars come from its own pixels.
@@ -73,9 +65,7 @@ pub fn measure(path: Path, name: Str, marked: Marks, settings: Settings) -> Expo
     filter: header.filter,
     pixel_sum: found.pixel_sum,
     noise: found.noise,
-    pixels: header.width * header.height,
-    saturated_pixels: found.saturated_pixels,
-    black_pixels: found.black_pixels,
+    clipping: found.clipping,
     stars: Starfield(found.stars),
     is_lined_up: found.is_lined_up,
     jump: found.jump,
@@ -92,8 +82,7 @@ pub fn measure(path: Path, name: Str, marked: Marks, settings: Settings) -> Expo
 pub data Findings {
   pixel_sum: Int,
   noise: F64,
-  saturated_pixels: Int,
-  black_pixels: Int,
+  clipping: Clipping,
   stars: List<Star>,
   is_lined_up: Bool,
   jump: Int?,
@@ -104,9 +93,7 @@ pub data Findings {
 pub fn examine(frame: FrameFile, points: [Point], settings: Settings, band_bytes: Int) -> Findings {
   claim every contents: List<u8> {
     if succeeds and frame.holds(contents) {
-      are_totals_of(
-        frame, contents, settings, result.pixel_sum, result.saturated_pixels, result.black_pixels,
-      )
+      are_totals_of(frame, contents, settings, result.pixel_sum, result.clipping)
     }
   }
 
@@ -152,7 +139,7 @@ pub fn examine(frame: FrameFile, points: [Point], settings: Settings, band_bytes
   }
 
   // An overexposed frame has no open sky.
-  is_overexposed = is_too_saturated(survey.saturated(), header.width * header.height)
+  is_overexposed = survey.clipping().is_overexposed()
   open_noise = if is_overexposed { none } else { tiles.open_noise(part => frame.read_part(part)) }
   noise = open_noise
     else gaps.noise()
@@ -196,19 +183,11 @@ pub fn examine(frame: FrameFile, points: [Point], settings: Settings, band_bytes
     (stars, centers) = (List.filled(points.size, Star.missing), [])
   }
 
-  true_noise = doubles.true_noise(noise, survey.black(), bounds)
-  jump = doubles.jump(centers, bounds, settings.radius, true_noise, part => frame.read(part, wide))
+  trusted = doubles.trusted_noise(noise, survey.clipping())
+  jump = doubles.jump(centers, bounds, settings.radius, trusted, part => frame.read(part, wide))
 
   pixel_sum = survey.sum - header.width * header.height * Int(header.zero)
-  Findings {
-    pixel_sum,
-    noise,
-    saturated_pixels: survey.saturated(),
-    black_pixels: survey.black(),
-    stars,
-    is_lined_up,
-    jump,
-  }
+  Findings { pixel_sum, noise, clipping: survey.clipping(), stars, is_lined_up, jump }
 }
 
 // Returns the center of the patch that a star is measured in, if its mark hasn't moved. It's none
@@ -273,11 +252,7 @@ spec fn is_exposure_of(
   opaque
 
   (exposure.start, exposure.duration) == (frame.header.start, frame.header.exposure)
-    and exposure.pixels == frame.header.width * frame.header.height
-    and are_totals_of(
-      frame, contents, settings, exposure.pixel_sum, exposure.saturated_pixels,
-      exposure.black_pixels,
-    )
+    and are_totals_of(frame, contents, settings, exposure.pixel_sum, exposure.clipping)
     and every one in exposure.stars.stars {
       is_star_of(frame, contents, settings, exposure.noise, one)
     }
@@ -289,14 +264,15 @@ spec fn are_totals_of(
   contents: [u8],
   settings: Settings,
   sum: Int,
-  saturated: Int,
-  black: Int,
+  clipping: Clipping,
 ) -> Bool {
   levels = image.levels(frame.pixel_bytes(contents))
   levels.size == frame.header.width * frame.header.height
     and sum == levels.sum() - levels.size * frame.header.zero
-    and saturated == levels.count(level => level >= saturation_of(frame, contents, settings))
-    and black == image.black_pixels(levels, frame.header.zero)
+    and clipping.pixels == levels.size
+    and clipping.saturated
+      == levels.count(level => level >= saturation_of(frame, contents, settings))
+    and clipping.black == image.black_pixels(levels, frame.header.zero)
 }
 
 // Whether a star is missing, or is what some square of the file's own pixels shows at the frame's

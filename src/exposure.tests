@@ -65,7 +65,7 @@ test "finds where a camera clips" {
   picture = clipped_field(ceiling)
   exposure = measure_file(picture.file())
   expect kinds(exposure) == "mmsm"
-  expect exposure.saturated_pixels == picture.pixels.count(pixel => pixel >= min(ceiling, 65_000))
+  expect exposure.clipping.saturated == picture.pixels.count(pixel => pixel >= min(ceiling, 65_000))
 }
 
 type Ceiling = u16 where it >= 4000
@@ -86,7 +86,7 @@ test "wherever a camera clips, a clipped star has no shape and the others do" (
   }
 
   exposure = measure_file(picture.file(cards))
-  expect kinds(exposure) == "mmsm" and exposure.saturated_pixels >= clipped
+  expect kinds(exposure) == "mmsm" and exposure.clipping.saturated >= clipped
 }
 
 test "the brightest star isn't saturated if nothing clips" (flux: u16) {
@@ -102,9 +102,9 @@ test "unless it peaks just where a 12-bit camera would clip" {
 fn expect_unclipped(picture: Picture) {
   exposure = measure_file(picture.file())
   if picture.pixels.max() is some(4095 | 16_383) {
-    expect kinds(exposure) == "smmm" and exposure.saturated_pixels == 1
+    expect kinds(exposure) == "smmm" and exposure.clipping.saturated == 1
   } else {
-    expect kinds(exposure) == "mmmm" and exposure.saturated_pixels == 0
+    expect kinds(exposure) == "mmmm" and exposure.clipping.saturated == 0
   }
 }
 
@@ -154,8 +154,8 @@ fn plain_findings(scene: synthetic.Scene, seed: Int) -> Findings? {
   exposure = examine(frame_file.open("a.fits"), scene.marks, settings, band_bytes: seed % 7 * 2000)
   expect exposure.noise == noise
   expect exposure.pixel_sum == picture.pixels.sum(pixel => Int(pixel) - zero)
-  expect exposure.saturated_pixels == picture.pixels.count(pixel => pixel >= level)
-  expect exposure.black_pixels == plain.black_pixels_of(picture, zero)
+  expect exposure.clipping.saturated == picture.pixels.count(pixel => pixel >= level)
+  expect exposure.clipping.black == plain.black_pixels_of(picture, zero)
 
   var stars = List.filled(scene.marks.size, Star.missing), centers = List<Point>()
   var moves = List<(Shape, Point)>()

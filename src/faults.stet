@@ -1,4 +1,5 @@
 // Decides what's wrong with a frame. A frame with no fault is kept.
+import ./clipping { Clipping, is_over_a_tenth_saturated, share_at_zero }
 import ./figures { apart_from }
 import ./patch { Radius }
 import ./sharpness { Sharpness }
@@ -31,8 +32,7 @@ pub data Scores {
   measured: Int,
   saturated: Int,
   noise_ratio: F64?,
-  black_share: F64,
-  is_overexposed: Bool,
+  clipping: Clipping,
 }
 
 pub type Fault =
@@ -52,9 +52,9 @@ pub type Fault =
 pub fn find(scores: Scores, limits: Limits) -> List<Fault> {
   claim result.is_empty() == is_within(scores, limits)
   claim every fault in result { is_true_of(fault, scores, limits) }
-  claim scores.is_overexposed or are_all_listed(result, scores, limits)
+  claim is_over_a_tenth_saturated(scores.clipping) or are_all_listed(result, scores, limits)
 
-  if scores.is_overexposed { return [:overexposed] }
+  if scores.clipping.is_overexposed() { return [:overexposed] }
 
   var faults: List<Fault> = match scores.stars {
     some(stars) => star_faults(stars, limits)
@@ -65,8 +65,8 @@ pub fn find(scores: Scores, limits: Limits) -> List<Fault> {
     faults.push(:bright_sky(ratio, limits.max_noise))
   }
 
-  if not (scores.black_share <= limits.max_black) {
-    faults.push(:black_pixels(scores.black_share, limits.max_black))
+  if scores.clipping.is_too_black(limits.max_black) {
+    faults.push(:black_pixels(scores.clipping.black_share(), limits.max_black))
   }
 
   faults
@@ -77,10 +77,9 @@ pub fn find(scores: Scores, limits: Limits) -> List<Fault> {
 pub fn may_be_kept(scores: Scores, limits: Limits) -> Bool {
   scores.stars is some(stars)
     and stars.jump is none
-    and not scores.is_overexposed
+    and not scores.clipping.is_clipped(limits.max_black)
     and stars.sharpness.elongation <= limits.max_elongation
     and stars.sharpness.length() <= F64(limits.radius)
-    and scores.black_share <= limits.max_black
 }
 
 pub spec fn is_within(scores: Scores, limits: Limits) -> Bool {
@@ -92,8 +91,8 @@ pub spec fn is_within(scores: Scores, limits: Limits) -> Bool {
     and stars.jump is none
     and (if stars.transparency is some(share) { share >= limits.min_transparency } else { true })
     and (if scores.noise_ratio is some(ratio) { ratio <= limits.max_noise } else { true })
-    and scores.black_share <= limits.max_black
-    and not scores.is_overexposed
+    and share_at_zero(scores.clipping) <= limits.max_black
+    and not is_over_a_tenth_saturated(scores.clipping)
 }
 
 // Whether a fault quotes the frame's own figure and the user's own limit, and the figure is past
@@ -101,7 +100,7 @@ pub spec fn is_within(scores: Scores, limits: Limits) -> Bool {
 pub spec fn is_true_of(fault: Fault, scores: Scores, limits: Limits) -> Bool {
   seen = scores.measured + scores.saturated
   match fault {
-    :overexposed => scores.is_overexposed
+    :overexposed => is_over_a_tenth_saturated(scores.clipping)
     :no_marks => scores.stars is none and scores.marked == 0
     :few_stars(found, marked) => {
       scores.stars is none
@@ -148,7 +147,8 @@ pub spec fn is_true_of(fault: Fault, scores: Scores, limits: Limits) -> Bool {
         and not (ratio <= limit)
     }
     :black_pixels(share, limit) => {
-      identical((share, limit), (scores.black_share, limits.max_black)) and not (share <= limit)
+      identical((share, limit), (share_at_zero(scores.clipping), limits.max_black))
+        and not (share <= limit)
     }
   }
 }
@@ -157,7 +157,7 @@ pub spec fn is_true_of(fault: Fault, scores: Scores, limits: Limits) -> Bool {
 // show haze.
 pub spec fn are_all_listed(found: [Fault], scores: Scores, limits: Limits) -> Bool {
   is_noisy = scores.noise_ratio is some(ratio) and ratio > limits.max_noise
-  is_black = scores.black_share > limits.max_black
+  is_black = share_at_zero(scores.clipping) > limits.max_black
   if is_noisy and not found.any(fault => fault is :bright_sky(_, _)) { return false }
   if is_black and not found.any(fault => fault is :black_pixels(_, _)) { return false }
 

@@ -1,5 +1,9 @@
 import ./nights { usual_limits }
 
+const washed_out = Clipping { pixels: 100, saturated: 11, black: 0 }
+
+fn percent_black(black: Int) -> Clipping { Clipping { pixels: 100, saturated: 0, black } }
+
 fn scores_of(
   width: F64 = 2.0,
   elongation: F64 = 1.0,
@@ -17,8 +21,7 @@ fn scores_of(
     measured: 8,
     saturated: 0,
     noise_ratio: 1.0,
-    black_share: 0.0,
-    is_overexposed: false,
+    clipping: percent_black(0),
   }
 }
 
@@ -27,7 +30,11 @@ fn reasons(scores: Scores, limits: Limits = usual_limits) -> Text {
 }
 
 test "a frame that's exactly at every limit is kept" {
-  expect reasons(Scores { ..scores_of(3.0, 1.3, 0.7), noise_ratio: 1.5, black_share: 0.1 }) == ""
+  expect reasons(Scores {
+    ..scores_of(3.0, 1.3, 0.7),
+    noise_ratio: 1.5,
+    clipping: percent_black(10),
+  }) == ""
 }
 
 test "tells poor focus, trailing, haze and a bright sky apart" {
@@ -90,7 +97,7 @@ test "doubled stars come after trailing, and aren't also called hazy" {
 }
 
 test "black pixels come last" {
-  black = Scores { ..scores_of(transparency: 0.5), noise_ratio: none, black_share: 0.62 }
+  black = Scores { ..scores_of(transparency: 0.5), noise_ratio: none, clipping: percent_black(62) }
   expect reasons(black) == "haze (transparency 0.50 < 0.7); black pixels (share 0.62 > 0.1)"
   expect reasons(Scores { ..black, stars: none, measured: 0 })
     == "cloud or lost stars (found 0 of 8); black pixels (share 0.62 > 0.1)"
@@ -113,15 +120,15 @@ test "says why there were too few stars" {
   expect reasons(Scores { ..blank, saturated: 1 }) == "cloud or lost stars (found 2 of 8)"
   expect reasons(Scores { ..blank, saturated: 7 })
     == "saturated stars (7 of 8, so mark fainter ones)"
-  expect reasons(Scores { ..blank, is_overexposed: true })
+  expect reasons(Scores { ..blank, clipping: washed_out })
     == "bright sky (over a tenth of the pixels are saturated)"
 }
 
 test "a frame with no marks lacks stars, in place of cloud" {
   unmarked = Scores { ..scores_of(), stars: none, marked: 0, measured: 0 }
   expect reasons(unmarked) == "lack of stars (none chosen or marked)"
-  expect reasons(Scores { ..unmarked, noise_ratio: none, black_share: 0.62 })
+  expect reasons(Scores { ..unmarked, noise_ratio: none, clipping: percent_black(62) })
     == "lack of stars (none chosen or marked); black pixels (share 0.62 > 0.1)"
-  expect reasons(Scores { ..unmarked, is_overexposed: true })
+  expect reasons(Scores { ..unmarked, clipping: washed_out })
     == "bright sky (over a tenth of the pixels are saturated)"
 }

@@ -1,5 +1,6 @@
 // Makes measured exposures for the tests, without any pixels.
 import random
+import ./clipping { Clipping }
 import ./exposure { Exposure }
 import ./faults { Limits }
 import ./star { Shape, Star }
@@ -15,6 +16,7 @@ pub data Weather {
   seconds: Int = 100,
   filter: Text = "",
   saturated: Int = 0,
+  saturated_pixels: Int = 0,
   black_pixels: Int = 0,
 }
 
@@ -39,9 +41,11 @@ pub fn exposure_under(weather: Weather = Weather {}) -> Exposure {
     filter: weather.filter,
     pixel_sum: 0,
     noise: weather.noise * (F64(weather.seconds) / 100.0).sqrt(),
-    pixels: 100,
-    saturated_pixels: 0,
-    black_pixels: weather.black_pixels,
+    clipping: Clipping {
+      pixels: 100,
+      saturated: weather.saturated_pixels,
+      black: weather.black_pixels,
+    },
     stars: Starfield(stars),
     is_lined_up: true,
     jump: none,
@@ -86,10 +90,12 @@ pub fn any_night(seed: Int) -> List<Exposure> {
       name: "frame{i}",
       start,
       pixel_sum: rng.between(-1 << 45, 1 << 45),
-      pixels: 1 << 33,
       jump: if rng.chance(0.1) { rng.between(17, 50) } else { none },
-      saturated_pixels: rng.below(if rng.chance(0.1) { 1 << 33 } else { 1 << 17 }),
-      black_pixels: rng.below(if rng.chance(0.1) { 1 << 33 } else { 1 << 17 }),
+      clipping: Clipping {
+        pixels: 1 << 33,
+        saturated: rng.below(if rng.chance(0.1) { 1 << 33 } else { 1 << 17 }),
+        black: rng.below(if rng.chance(0.1) { 1 << 33 } else { 1 << 17 }),
+      },
     })
   }
 

@@ -109,12 +109,12 @@ fn has_faint_neighbor(frame: FrameFile, found: Census, own: Source) -> Bool {
 
 fn is_split(frame: FrameFile, found: Census) -> Bool {
   (bounds, radius) = (frame.bounds(), found.rules.radius)
-  noise = doubles.true_noise(found.noise, found.black_pixels, bounds)
+  noise = doubles.trusted_noise(found.noise, found.clipping)
   doubles.are_split(found.sample, bounds, radius, noise, part => frame.read_part(part))
 }
 
 fn is_doubled(frame: FrameFile, found: Census, fit: [Fit]) -> Bool {
-  noise = doubles.true_noise(found.noise, found.black_pixels, frame.bounds())
+  noise = doubles.trusted_noise(found.noise, found.clipping)
   centers = fit.map(one => one.center)
   doubles.are_doubled(
     centers,

@@ -1,5 +1,6 @@
 // What the night could do at its best, through one filter. Each frame is compared with that.
 import sorted
+import ./clipping { is_over_a_tenth_saturated, share_at_zero }
 import ./exposure { Exposure }
 
 // "At its best" is the edge of the best tenth, so that one freak frame doesn't set the standard.
@@ -38,24 +39,22 @@ pub fn Standard.new(exposures: [Exposure], max_black: F64) -> Standard {
 fn standard_setters(exposures: [Exposure], max_black: F64) -> List<Int> {
   claim every i in 0..exposures.size {
     result.has(i)
-      == (10 * exposures[i].saturated_pixels <= exposures[i].pixels
-        and (exposures[i].black_share() <= max_black or every other in exposures {
+      == (not is_over_a_tenth_saturated(exposures[i].clipping)
+        and (share_at_zero(exposures[i].clipping) <= max_black or every other in exposures {
           other.stars.sharpness is none
-            or not (other.black_share() <= max_black)
-            or 10 * other.saturated_pixels > other.pixels
+            or not (share_at_zero(other.clipping) <= max_black)
+            or is_over_a_tenth_saturated(other.clipping)
         }))
   }
 
-  has_sound_width =
-    exposures.any(one => not is_clipped(one, max_black) and one.stars.sharpness is not none)
-  List.filled_by(exposures.size, i => i).filter(i => {
-    not exposures[i].is_overexposed()
-      and (exposures[i].black_share() <= max_black or not has_sound_width)
+  has_sound_width = exposures.any(one => {
+    not one.clipping.is_clipped(max_black) and one.stars.sharpness is not none
   })
-}
 
-pub fn is_clipped(exposure: Exposure, max_black: F64) -> Bool {
-  exposure.is_overexposed() or not (exposure.black_share() <= max_black)
+  List.filled_by(exposures.size, i => i).filter(i => {
+    counts = exposures[i].clipping
+    if has_sound_width { not counts.is_clipped(max_black) } else { not counts.is_overexposed() }
+  })
 }
 
 // The share of their best light that the frame's measured stars have. It's none if there are none,
@@ -105,8 +104,8 @@ fn noises_of(exposures: [Exposure], flux_rates: [F64?], max_black: F64) -> List<
   // Each is that of a frame that's within the limits of black and of saturated pixels.
   claim every noise in result {
     any exposure in exposures {
-      F64(exposure.black_pixels) / F64(exposure.pixels) <= max_black
-        and 10 * exposure.saturated_pixels <= exposure.pixels
+      share_at_zero(exposure.clipping) <= max_black
+        and not is_over_a_tenth_saturated(exposure.clipping)
         and noise.length == exposure.duration.micros()
         and identical(noise.rate, exposure.noise / exposure.duration.float_seconds().sqrt())
     }
@@ -146,7 +145,7 @@ fn best_rate(fellows: [Noise]) -> F64 {
 // The sky's noise grows with the square root of the time. A sky that's clipped at either end hides
 // its noise.
 fn noise_rate_of(exposure: Exposure, max_black: F64) -> F64? {
-  if is_clipped(exposure, max_black) { return none }
+  if exposure.clipping.is_clipped(max_black) { return none }
   exposure.noise / exposure.duration.float_seconds().sqrt()
 }
 

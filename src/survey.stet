@@ -1,6 +1,7 @@
 // One vector pass over all of a frame's pixels, for their sum and how many are saturated or black.
 part proofs/survey
 
+import ./clipping { Clipping }
 import ./fits { Level, Zero }
 import ./image
 import ./rows { level_at }
@@ -28,10 +29,12 @@ pub type Survey {
   darkest: Level = 65_535,
   // How many pixels are at 0 ADU, if none is lower.
   at_zero: Int = 0,
+  pixels: Int = 0,
   pub readonly sum: Int = 0,
   // Every pixel that has been added.
   pub readonly levels: ProofOnly<List<Int>> = proof_only([]),
 }
+  claim @pixels == @levels.size
   claim @sum == @levels.sum()
   claim @at_top == @levels.count(level => level >= min(@brightest, @limit))
   claim @limit == image.limit(@zero, @given, @stated)
@@ -58,14 +61,18 @@ pub fn Survey.saturation(self) -> Level {
   if @given is none and is_clipped { min(@brightest, @limit) } else { @limit }
 }
 
-pub fn Survey.saturated(self) -> Int {
+pub fn Survey.clipping(self) -> Clipping {
+  Clipping { pixels: @pixels, saturated: @saturated(), black: @black() }
+}
+
+fn Survey.saturated(self) -> Int {
   claim result == @levels.count(level => level >= image.saturation(@levels, @zero, @given, @stated))
 
   if @brightest >= @saturation() { @at_top } else { 0 }
 }
 
 // If signed pixels go below 0, nothing was clipped there.
-pub fn Survey.black(self) -> Int {
+fn Survey.black(self) -> Int {
   claim result == image.black_pixels(@levels, @zero)
 
   if @darkest < @zero { 0 } else { @at_zero }
@@ -99,6 +106,7 @@ inline fn Survey.add_block(edit self, block: [u8]) {
   claim @zero == old @zero and @given == old @given and @stated == old @stated
 
   (sum, darkest, brightest) = sum_and_extremes(block)
+  @pixels += block.size / 2
   @sum += sum
   if brightest > @brightest {
     // A new top is above all of the earlier pixels.
