@@ -3,15 +3,14 @@ import ./canvas
 import ./clipping { Clipping }
 import ./exposure { Settings }
 import ./fitness { Rules }
-import ./fits
 import ./frame_file { FrameFile }
 import ./patch
 import ./point { Point }
 import ./rect { square_around }
 import ./roof
 import ./rows { Rows }
-import ./sky_noise
 import ./sources { Finder, Source }
+import ./stats { Stats }
 import ./survey { Survey }
 
 // `hopefuls` are the stars that may be fit, from the one that's highest above its sky down.
@@ -21,8 +20,7 @@ pub data Census {
   sample: List<Point>,
   hopefuls: List<Source>,
   rules: Rules,
-  noise: F64,
-  clipping: Clipping,
+  stats: Stats,
 }
 
 // `band_bytes` is about how much to read at a time, and changes no answer.
@@ -30,9 +28,7 @@ pub fn of(frame: FrameFile, settings: Settings, band_bytes: Int) -> Census {
   (header, bounds) = (frame.header, frame.bounds())
 
   // The noise says what to look for, so its few rows are read first.
-  noise = roof.tiles_of(bounds, y => frame.read_row(y)).open_noise(part => frame.read_part(part))
-    else sky_noise.from_all_gaps(header.height, y => frame.read_row(y))
-    else fail fits.Problem.too_small
+  noise = stats.noise_of(frame, roof.tiles_of(bounds, y => frame.read_row(y)), none)
 
   var survey = Survey(header.zero, settings.saturation, header.saturation)
   var finder = Finder(bounds, settings.radius, noise, fitness.least_shown(noise))
@@ -51,8 +47,7 @@ pub fn of(frame: FrameFile, settings: Settings, band_bytes: Int) -> Census {
     sample: sample_of(shown, rules),
     hopefuls: rules.hopefuls(shown),
     rules,
-    noise,
-    clipping: survey.clipping(),
+    stats: Stats(survey, noise),
   }
 }
 

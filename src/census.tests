@@ -1,5 +1,6 @@
 import random
 import system { FakeDisk }
+import ./fits
 import ./plain
 import ./rect { Rect }
 import ./synthetic { Picture, Spot }
@@ -65,16 +66,17 @@ fn expect_whole_answers(picture: Picture, radius: Int, band_bytes: Int) {
   shown =
     sources.find(canvas.of(area, picture.pixels), area, radius, noise, fitness.least_shown(noise))
   rules = Rules(shown, area, radius, plain.saturation_of(picture, 0, none))
+  counts = Clipping {
+    pixels: picture.pixels.size,
+    saturated: picture.pixels.count(pixel => pixel >= rules.saturation),
+    black: plain.black_pixels_of(picture, 0),
+  }
+
   expect census_of(picture, radius, band_bytes) == Census {
     shown: shown.count(source => rules.is_star(source)),
     sample: sample_of(shown, rules),
     hopefuls: rules.hopefuls(shown),
     rules,
-    noise,
-    clipping: Clipping {
-      pixels: picture.pixels.size,
-      saturated: picture.pixels.count(pixel => pixel >= rules.saturation),
-      black: plain.black_pixels_of(picture, 0),
-    },
+    stats: Stats { pixel_sum: picture.pixels.sum(pixel => Int(pixel)), noise, clipping: counts },
   }
 }

@@ -104,7 +104,7 @@ pub fn without_dim_matches(
   var standards = Map<Text, Standard>()
   for filter, members in exposures.group_by(one => one.filter) {
     // Chance matches may be most of the night.
-    sure = members.filter(one => one.is_lined_up and not one.clipping.is_clipped(max_black))
+    sure = members.filter(one => one.is_lined_up and not one.stats.clipping.is_clipped(max_black))
     standards[filter] = Standard(if sure.is_empty() { members } else { sure }, max_black)
   }
 

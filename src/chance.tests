@@ -38,12 +38,12 @@ test "a frame that's over a tenth saturated loses no other its stars" (seed: u32
   for edit frame in night {
     frame.is_lined_up = rng.chance(0.2)
     frame.duration = [1s, 45s, 120s][rng.below(3)]
-    frame.clipping.saturated = frame.clipping.pixels / 10 + rng.below(2)
+    frame.stats.clipping.saturated = frame.stats.clipping.pixels / 10 + rng.below(2)
   }
 
-  others = night.filter(frame => 10 * frame.clipping.saturated <= frame.clipping.pixels)
+  others = night.filter(frame => 10 * frame.stats.clipping.saturated <= frame.stats.clipping.pixels)
   expect without_dim_matches(night, 16, 0.1)
-      .filter(frame => 10 * frame.clipping.saturated <= frame.clipping.pixels)
+      .filter(frame => 10 * frame.stats.clipping.saturated <= frame.stats.clipping.pixels)
       .map(frame => frame.stars.measured())
     == without_dim_matches(others, 16, 0.1).map(frame => frame.stars.measured())
 }

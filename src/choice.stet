@@ -128,7 +128,10 @@ fn look_at(file: cli.File, request: Request) -> Look {
   }
 
   found = census.of(frame, settings, rows.usual_band_bytes)
-  if found.clipping.is_clipped(max_black) or found.hopefuls.size < min_marks { return :hopeless }
+  if found.stats.clipping.is_clipped(max_black) or found.hopefuls.size < min_marks {
+    return :hopeless
+  }
+
   :promising(found)
 }
 

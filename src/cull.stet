@@ -82,7 +82,7 @@ pub fn judge_night(exposures: [Exposure], limits: Limits, min_time: Duration = 0
   claim every frame in result {
     if frame.verdict is :kept(_, _) {
       frame.exposure.jump is none
-        and not is_over_a_tenth_saturated(frame.exposure.clipping)
+        and not is_over_a_tenth_saturated(frame.exposure.stats.clipping)
         and frame.exposure.stars.sharpness is some(shape)
         and shape.length() <= F64(limits.radius)
     }
@@ -101,7 +101,7 @@ pub fn judge_night(exposures: [Exposure], limits: Limits, min_time: Duration = 0
 
   // One that's over a tenth saturated has just that fault.
   claim every frame in result {
-    if is_over_a_tenth_saturated(frame.exposure.clipping) {
+    if is_over_a_tenth_saturated(frame.exposure.stats.clipping) {
       frame.verdict.faults() is [:overexposed]
     }
   }
@@ -138,7 +138,9 @@ pub fn judge_night(exposures: [Exposure], limits: Limits, min_time: Duration = 0
 
   // No kept frame has too many black pixels.
   claim every frame in result {
-    if frame.verdict is :kept(_, _) { share_at_zero(frame.exposure.clipping) <= limits.max_black }
+    if frame.verdict is :kept(_, _) {
+      share_at_zero(frame.exposure.stats.clipping) <= limits.max_black
+    }
   }
 
   // A frame's noise is compared with the best exactly when it's neither black nor overexposed.
@@ -241,7 +243,7 @@ spec fn are_scores_of(scores: Scores, exposure: Exposure) -> Bool {
     and scores.marked == stars.size
     and scores.measured == stars.count(star => star is :measured(_))
     and scores.saturated == stars.count(star => star is :saturated(_))
-    and scores.clipping == exposure.clipping
+    and scores.clipping == exposure.stats.clipping
 }
 
 // Returns the worth of each filter's best kept frame.
@@ -286,7 +288,7 @@ fn score(exposure: Exposure, standard: Standard) -> Scores {
     measured: exposure.stars.measured(),
     saturated: exposure.stars.saturated(),
     noise_ratio: standard.noise_ratio(exposure),
-    clipping: exposure.clipping,
+    clipping: exposure.stats.clipping,
   }
 }
 
@@ -295,6 +297,6 @@ fn score(exposure: Exposure, standard: Standard) -> Scores {
 fn worth(exposure: Exposure, scores: Scores) -> Worth {
   stars = scores.stars else panic("a kept frame has stars")
   transparency = stars.transparency else panic("a kept frame has a say in the best light")
-  signal_to_noise = transparency * exposure.duration.float_seconds() / exposure.noise
+  signal_to_noise = transparency * exposure.duration.float_seconds() / exposure.stats.noise
   signal_to_noise * signal_to_noise * stars.sharpness.score()
 }

@@ -2,6 +2,7 @@ import random
 import ./nights { Weather, any_night, exposure_under, exposures_under, usual_limits }
 import ./star { Shape, Star }
 import ./starfield { Starfield }
+import ./stats { Stats }
 
 // Judges these frames along with ten good ones, and returns each one's weight or first fault.
 fn outcomes(weathers: [Weather], min_time: Duration = 0s) -> List<Text> {
@@ -82,12 +83,9 @@ test "weights are above 0 and reach 1, and the frames' order changes nothing" (d
 test "a black frame's noise changes no verdict or weight" (draws: List<(Draw, u16)>) {
   exposures = draws.map(((draw, _)) => exposure_from(draw))
   changed = draws.map(((draw, noise)) => {
-    exposure = exposure_from(draw)
-    if exposure.clipping.black > 10 {
-      Exposure { ..exposure, noise: 0.3 + F64(noise) }
-    } else {
-      exposure
-    }
+    var exposure = exposure_from(draw)
+    if exposure.stats.clipping.black > 10 { exposure.stats.noise = 0.3 + F64(noise) }
+    exposure
   })
 
   expect judge_night(changed, usual_limits).map(frame => frame.verdict)
@@ -97,9 +95,9 @@ test "a black frame's noise changes no verdict or weight" (draws: List<(Draw, u1
 test "beside a sound frame, a black frame's stars change no other verdict" (draws: List<Draw>) {
   exposures = [exposure_under(), exposure_under(Weather { filter: "R" })]
     + draws.map(draw => exposure_from(draw))
-  sound = exposures.filter(exposure => exposure.clipping.black <= 10)
+  sound = exposures.filter(exposure => exposure.stats.clipping.black <= 10)
   expect judge_night(exposures, usual_limits)
-      .filter(frame => frame.exposure.clipping.black <= 10)
+      .filter(frame => frame.exposure.stats.clipping.black <= 10)
       .map(frame => (frame.scores, frame.verdict))
     == judge_night(sound, usual_limits).map(frame => (frame.scores, frame.verdict))
 }
@@ -108,15 +106,16 @@ test "frames that are over a tenth saturated change nothing for the others" (see
   var rng = random.new(seed), exposures = any_night(seed)
   (share, min_time) = (rng.float(), nights.any_min_time(seed))
   for edit exposure in exposures {
-    tenth = exposure.clipping.pixels / 10
+    tenth = exposure.stats.clipping.pixels / 10
     if rng.chance(share) {
-      exposure.clipping.saturated =
-        [tenth, tenth + 1, 4 * tenth, exposure.clipping.pixels][rng.below(4)]
+      exposure.stats.clipping.saturated =
+        [tenth, tenth + 1, 4 * tenth, exposure.stats.clipping.pixels][rng.below(4)]
     }
   }
 
-  others =
-    exposures.filter(exposure => 10 * exposure.clipping.saturated <= exposure.clipping.pixels)
+  others = exposures.filter(
+    exposure => 10 * exposure.stats.clipping.saturated <= exposure.stats.clipping.pixels
+  )
   expect judge_night(exposures, usual_limits, min_time)
       .filter(frame => frame.verdict != :rejected([:overexposed]))
       .map(frame => (frame.scores, frame.verdict))
@@ -148,7 +147,7 @@ fn extreme_exposure() -> Exposure {
   Exposure {
     ..exposure_under(),
     duration: each(1us, 24h),
-    noise: each(0.28, 65_535.0),
+    stats: Stats { ..exposure_under().stats, noise: each(0.28, 65_535.0) },
     stars: Starfield([Star.measured(Shape { x: 0.0, y: 0.0, width, length: width, flux }); 3]),
   }
 }

@@ -29,8 +29,9 @@ fn frame_row(frame: Judged) -> List<Text> {
   claim headings[3] == "reason" and (result[3] == "") == (frame.verdict is :kept(_, _))
   claim headings[12] == "stars" and result[12] == "{frame.scores.measured}"
   claim headings[13] == "saturated_stars" and result[13] == "{frame.scores.saturated}"
-  claim headings[14] == "pixel_sum" and result[14] == "{frame.exposure.pixel_sum}"
-  claim headings[15] == "saturated_pixels" and result[15] == "{frame.exposure.clipping.saturated}"
+  claim headings[14] == "pixel_sum" and result[14] == "{frame.exposure.stats.pixel_sum}"
+  claim headings[15] == "saturated_pixels"
+    and result[15] == "{frame.exposure.stats.clipping.saturated}"
 
   (exposure, stars) = (frame.exposure, frame.scores.stars)
   [
@@ -45,11 +46,11 @@ fn frame_row(frame: Judged) -> List<Text> {
     cell(stars?.sharpness.elongation, 2),
     cell(stars.map(found => found.sharpness.score()), 3),
     cell(stars?.transparency, 3),
-    exposure.noise.to_fixed(3),
+    exposure.stats.noise.to_fixed(3),
     "{frame.scores.measured}",
     "{frame.scores.saturated}",
-    "{exposure.pixel_sum}",
-    "{exposure.clipping.saturated}",
+    "{exposure.stats.pixel_sum}",
+    "{exposure.stats.clipping.saturated}",
   ]
 }
 

@@ -22,9 +22,9 @@ test "each column has the frame's own figure" (seed: u32) {
     expect cells["seconds"].to_int() == exposure.duration.seconds()
     expect cells["stars"].to_int() == exposure.stars.measured()
     expect cells["saturated_stars"].to_int() == exposure.stars.saturated()
-    expect cells["pixel_sum"].to_int() == exposure.pixel_sum
-    expect cells["saturated_pixels"].to_int() == exposure.clipping.saturated
-    expect is_within(cells["noise"], 0.0005, exposure.noise)
+    expect cells["pixel_sum"].to_int() == exposure.stats.pixel_sum
+    expect cells["saturated_pixels"].to_int() == exposure.stats.clipping.saturated
+    expect is_within(cells["noise"], 0.0005, exposure.stats.noise)
     expect is_within(cells["width"], 0.0005, shape?.width)
     expect is_within(cells["elongation"], 0.0, shape?.elongation)
     expect is_within(cells["sharpness"], 0.0005, shape.map(found => found.score()))

@@ -1,6 +1,5 @@
 // Measures one exposure: its sky, and each of its marked stars.
 import ./chance
-import ./clipping { Clipping }
 import ./cutouts { Cutouts }
 import ./doubles
 import ./drift
@@ -17,6 +16,7 @@ import ./rows { Rows }
 import ./sky_noise { Gaps }
 import ./star { Shape, Star }
 import ./starfield { Starfield }
+import ./stats { Stats }
 import ./survey { Survey }
 
 // `saturation` is in ADU, and overrides whatever a frame says.
@@ -27,10 +27,7 @@ pub data Exposure {
   start: Moment,
   duration: Duration,
   filter: Text,
-  // The sum and the noise are in ADU.
-  pixel_sum: Int,
-  noise: F64,
-  clipping: Clipping,
+  stats: Stats,
   stars: Starfield,
   // Whether they lie just as their marks do, which chance matches don't.
   is_lined_up: Bool,
@@ -63,9 +60,7 @@ pub fn measure(path: Path, name: Str, marked: Marks, settings: Settings) -> Expo
     start: header.start,
     duration: header.exposure,
     filter: header.filter,
-    pixel_sum: found.pixel_sum,
-    noise: found.noise,
-    clipping: found.clipping,
+    stats: found.stats,
     stars: Starfield(found.stars),
     is_lined_up: found.is_lined_up,
     jump: found.jump,
@@ -79,27 +74,20 @@ pub fn measure(path: Path, name: Str, marked: Marks, settings: Settings) -> Expo
 }
 
 // `stars` has one for each mark, in the marks' order.
-pub data Findings {
-  pixel_sum: Int,
-  noise: F64,
-  clipping: Clipping,
-  stars: List<Star>,
-  is_lined_up: Bool,
-  jump: Int?,
-}
+pub data Findings { stats: Stats, stars: List<Star>, is_lined_up: Bool, jump: Int? }
 
 // Reading the file takes most of the time, so all that's needed is taken from one sweep of it.
 // `band_bytes` is about how much to read at a time, and changes no answer.
 pub fn examine(frame: FrameFile, points: [Point], settings: Settings, band_bytes: Int) -> Findings {
   claim every contents: List<u8> {
-    if succeeds and frame.holds(contents) {
-      are_totals_of(frame, contents, settings, result.pixel_sum, result.clipping)
-    }
+    if succeeds and frame.holds(contents) { are_totals_of(frame, contents, settings, result.stats) }
   }
 
   claim every contents: List<u8> {
     if succeeds and frame.holds(contents) {
-      every one in result.stars { is_star_of(frame, contents, settings, result.noise, one) }
+      every one in result.stars {
+        is_star_of(frame, contents, settings, result.stats.noise, one)
+      }
     }
   }
 
@@ -140,11 +128,7 @@ pub fn examine(frame: FrameFile, points: [Point], settings: Settings, band_bytes
 
   // An overexposed frame has no open sky.
   is_overexposed = survey.clipping().is_overexposed()
-  open_noise = if is_overexposed { none } else { tiles.open_noise(part => frame.read_part(part)) }
-  noise = open_noise
-    else gaps.noise()
-    else sky_noise.from_all_gaps(header.height, y => frame.read_row(y))
-    else fail fits.Problem.too_small
+  noise = stats.noise_of(frame, if is_overexposed { none } else { tiles }, gaps)
 
   followed = tracker.follow(noise, settings.radius, part => {
     if kept.best_for(part) is none { frame.read(part, wide) } else { frame.read(part, kept) }
@@ -186,8 +170,7 @@ pub fn examine(frame: FrameFile, points: [Point], settings: Settings, band_bytes
   trusted = doubles.trusted_noise(noise, survey.clipping())
   jump = doubles.jump(centers, bounds, settings.radius, trusted, part => frame.read(part, wide))
 
-  pixel_sum = survey.sum - header.width * header.height * Int(header.zero)
-  Findings { pixel_sum, noise, clipping: survey.clipping(), stars, is_lined_up, jump }
+  Findings { stats: Stats(survey, noise), stars, is_lined_up, jump }
 }
 
 // Returns the center of the patch that a star is measured in, if its mark hasn't moved. It's none
@@ -252,27 +235,21 @@ spec fn is_exposure_of(
   opaque
 
   (exposure.start, exposure.duration) == (frame.header.start, frame.header.exposure)
-    and are_totals_of(frame, contents, settings, exposure.pixel_sum, exposure.clipping)
+    and are_totals_of(frame, contents, settings, exposure.stats)
     and every one in exposure.stars.stars {
-      is_star_of(frame, contents, settings, exposure.noise, one)
+      is_star_of(frame, contents, settings, exposure.stats.noise, one)
     }
 }
 
 // Whether these are the sum of the file's pixels, in ADU, and how many are saturated and black.
-spec fn are_totals_of(
-  frame: FrameFile,
-  contents: [u8],
-  settings: Settings,
-  sum: Int,
-  clipping: Clipping,
-) -> Bool {
+spec fn are_totals_of(frame: FrameFile, contents: [u8], settings: Settings, found: Stats) -> Bool {
   levels = image.levels(frame.pixel_bytes(contents))
   levels.size == frame.header.width * frame.header.height
-    and sum == levels.sum() - levels.size * frame.header.zero
-    and clipping.pixels == levels.size
-    and clipping.saturated
+    and found.pixel_sum == levels.sum() - levels.size * frame.header.zero
+    and found.clipping.pixels == levels.size
+    and found.clipping.saturated
       == levels.count(level => level >= saturation_of(frame, contents, settings))
-    and clipping.black == image.black_pixels(levels, frame.header.zero)
+    and found.clipping.black == image.black_pixels(levels, frame.header.zero)
 }
 
 // Whether a star is missing, or is what some square of the file's own pixels shows at the frame's

@@ -39,8 +39,8 @@ fn clipped_field(ceiling: u16) -> Picture {
 test "measures the sky and the stars of a frame that has drifted" {
   picture = field(View { shift: 7.0 })
   exposure = measure_file(picture.file())
-  expect exposure.pixel_sum == picture.pixels.sum(pixel => Int(pixel))
-  expect (exposure.noise - 10.0).abs() < 1.0
+  expect exposure.stats.pixel_sum == picture.pixels.sum(pixel => Int(pixel))
+  expect (exposure.stats.noise - 10.0).abs() < 1.0
   expect kinds(exposure) == "mmmm"
   expect exposure.stars.all(one => one is :measured(shape) and (shape.width - 3.0).abs() < 0.1)
 }
@@ -65,7 +65,8 @@ test "finds where a camera clips" {
   picture = clipped_field(ceiling)
   exposure = measure_file(picture.file())
   expect kinds(exposure) == "mmsm"
-  expect exposure.clipping.saturated == picture.pixels.count(pixel => pixel >= min(ceiling, 65_000))
+  expect exposure.stats.clipping.saturated
+    == picture.pixels.count(pixel => pixel >= min(ceiling, 65_000))
 }
 
 type Ceiling = u16 where it >= 4000
@@ -86,7 +87,7 @@ test "wherever a camera clips, a clipped star has no shape and the others do" (
   }
 
   exposure = measure_file(picture.file(cards))
-  expect kinds(exposure) == "mmsm" and exposure.clipping.saturated >= clipped
+  expect kinds(exposure) == "mmsm" and exposure.stats.clipping.saturated >= clipped
 }
 
 test "the brightest star isn't saturated if nothing clips" (flux: u16) {
@@ -102,9 +103,9 @@ test "unless it peaks just where a 12-bit camera would clip" {
 fn expect_unclipped(picture: Picture) {
   exposure = measure_file(picture.file())
   if picture.pixels.max() is some(4095 | 16_383) {
-    expect kinds(exposure) == "smmm" and exposure.clipping.saturated == 1
+    expect kinds(exposure) == "smmm" and exposure.stats.clipping.saturated == 1
   } else {
-    expect kinds(exposure) == "mmmm" and exposure.clipping.saturated == 0
+    expect kinds(exposure) == "mmmm" and exposure.stats.clipping.saturated == 0
   }
 }
 
@@ -119,7 +120,7 @@ test "signed pixels are counted in their own ADU" {
   picture = clipped_field(32_767)
   signed = Picture { ..picture, pixels: picture.pixels.map(pixel => pixel + 32_768) }
   exposure = measure_file(signed.file(["BZERO   = 0"]), each(none, some(u16(60_000))))
-  expect exposure.pixel_sum == picture.pixels.sum(pixel => Int(pixel))
+  expect exposure.stats.pixel_sum == picture.pixels.sum(pixel => Int(pixel))
   expect kinds(exposure) == "mmsm"
 }
 
@@ -152,10 +153,10 @@ fn plain_findings(scene: synthetic.Scene, seed: Int) -> Findings? {
   zero: u16 = if is_signed { 32_768 } else { 0 }
   level = plain.saturation_of(picture, zero, saturation)
   exposure = examine(frame_file.open("a.fits"), scene.marks, settings, band_bytes: seed % 7 * 2000)
-  expect exposure.noise == noise
-  expect exposure.pixel_sum == picture.pixels.sum(pixel => Int(pixel) - zero)
-  expect exposure.clipping.saturated == picture.pixels.count(pixel => pixel >= level)
-  expect exposure.clipping.black == plain.black_pixels_of(picture, zero)
+  expect exposure.stats.noise == noise
+  expect exposure.stats.pixel_sum == picture.pixels.sum(pixel => Int(pixel) - zero)
+  expect exposure.stats.clipping.saturated == picture.pixels.count(pixel => pixel >= level)
+  expect exposure.stats.clipping.black == plain.black_pixels_of(picture, zero)
 
   var stars = List.filled(scene.marks.size, Star.missing), centers = List<Point>()
   var moves = List<(Shape, Point)>()
@@ -246,9 +247,9 @@ fn starlit(edit rng: random.Rng) -> Picture {
 
 // The choice of stars has to read the same noise as the report.
 fn noise_in(picture: Picture) -> F64 {
-  noise = measure_file(picture.file()).noise
+  noise = measure_file(picture.file()).stats.noise
   settings = Settings { radius: 10, search: 15, saturation: none }
-  expect census.of(frame_file.open("a.fits"), settings, 0).noise == noise
+  expect census.of(frame_file.open("a.fits"), settings, 0).stats.noise == noise
   noise
 }
 

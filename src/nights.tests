@@ -5,6 +5,7 @@ import ./exposure { Exposure }
 import ./faults { Limits }
 import ./star { Shape, Star }
 import ./starfield { Starfield }
+import ./stats { Stats }
 
 // `flux` is that of each star in a second, and `noise` is that of a 100-second exposure. Of
 // the four stars, `saturated` are saturated. A frame has 100 pixels.
@@ -39,12 +40,14 @@ pub fn exposure_under(weather: Weather = Weather {}) -> Exposure {
     start: Moment.epoch(),
     duration: Duration.from_seconds(weather.seconds),
     filter: weather.filter,
-    pixel_sum: 0,
-    noise: weather.noise * (F64(weather.seconds) / 100.0).sqrt(),
-    clipping: Clipping {
-      pixels: 100,
-      saturated: weather.saturated_pixels,
-      black: weather.black_pixels,
+    stats: Stats {
+      pixel_sum: 0,
+      noise: weather.noise * (F64(weather.seconds) / 100.0).sqrt(),
+      clipping: Clipping {
+        pixels: 100,
+        saturated: weather.saturated_pixels,
+        black: weather.black_pixels,
+      },
     },
     stars: Starfield(stars),
     is_lined_up: true,
@@ -85,18 +88,16 @@ pub fn any_night(seed: Int) -> List<Exposure> {
     }
 
     start += [0s, 2m, 16m, 1h][rng.below(4)]
-    night.push(Exposure {
-      ..exposure_under(weather),
-      name: "frame{i}",
-      start,
-      pixel_sum: rng.between(-1 << 45, 1 << 45),
-      jump: if rng.chance(0.1) { rng.between(17, 50) } else { none },
-      clipping: Clipping {
-        pixels: 1 << 33,
-        saturated: rng.below(if rng.chance(0.1) { 1 << 33 } else { 1 << 17 }),
-        black: rng.below(if rng.chance(0.1) { 1 << 33 } else { 1 << 17 }),
-      },
-    })
+    var frame = Exposure { ..exposure_under(weather), name: "frame{i}", start }
+    frame.stats.pixel_sum = rng.between(-1 << 45, 1 << 45)
+    if rng.chance(0.1) { frame.jump = rng.between(17, 50) }
+    frame.stats.clipping = Clipping {
+      pixels: 1 << 33,
+      saturated: rng.below(if rng.chance(0.1) { 1 << 33 } else { 1 << 17 }),
+      black: rng.below(if rng.chance(0.1) { 1 << 33 } else { 1 << 17 }),
+    }
+
+    night.push(frame)
   }
 
   night

@@ -48,7 +48,7 @@ pub fn of(frame: FrameFile, found: Census, settings: Settings, most: Count) -> L
     while fit.size < max(most, usual_count) and found.hopefuls.get(next) is some(own) {
       next += 1
       center = exposure.center_if_measured(
-        frame, own.at, settings, found.noise, found.rules.saturation,
+        frame, own.at, settings, found.stats.noise, found.rules.saturation,
       ) else continue
       if is_on_uneven_glow(frame, found, own, center) { continue }
       if not has_faint_neighbor(frame, found, own) { fit.push(Fit { mark: own.at, center }) }
@@ -89,18 +89,18 @@ fn marks_of(fit: [Fit]) -> List<Point> {
 fn is_on_uneven_glow(frame: FrameFile, found: Census, own: Source, center: Point) -> Bool {
   radius = found.rules.radius
   pixels = frame.read_part(square_around(center, radius + patch.border))
-  glow.is_too_uneven(Patch { radius, pixels }, own, found.noise)
+  glow.is_too_uneven(Patch { radius, pixels }, own, found.stats.noise)
 }
 
 // A star that's too faint to be shown may still be over an eighth as high as this one.
 fn has_faint_neighbor(frame: FrameFile, found: Census, own: Source) -> Bool {
   (least, radius) = (fitness.least_rival(own), found.rules.radius)
-  if least >= fitness.least_shown(found.noise) { return false }
+  if least >= fitness.least_shown(found.stats.noise) { return false }
 
   window = square_around(own.at, 2 * radius + sources.reach(radius)).overlap(frame.bounds())
     else panic("the star is in the frame")
   pixels = canvas.of(window, frame.read_part(window))
-  near = sources.find(pixels, square_around(own.at, 2 * radius), radius, found.noise, least)
+  near = sources.find(pixels, square_around(own.at, 2 * radius), radius, found.stats.noise, least)
 
   // Once fainter pixels count, the star's own peak may be one of another color.
   itself = square_around(own.at, 2)
@@ -109,12 +109,12 @@ fn has_faint_neighbor(frame: FrameFile, found: Census, own: Source) -> Bool {
 
 fn is_split(frame: FrameFile, found: Census) -> Bool {
   (bounds, radius) = (frame.bounds(), found.rules.radius)
-  noise = doubles.trusted_noise(found.noise, found.clipping)
+  noise = doubles.trusted_noise(found.stats.noise, found.stats.clipping)
   doubles.are_split(found.sample, bounds, radius, noise, part => frame.read_part(part))
 }
 
 fn is_doubled(frame: FrameFile, found: Census, fit: [Fit]) -> Bool {
-  noise = doubles.trusted_noise(found.noise, found.clipping)
+  noise = doubles.trusted_noise(found.stats.noise, found.stats.clipping)
   centers = fit.map(one => one.center)
   doubles.are_doubled(
     centers,

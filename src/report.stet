@@ -44,7 +44,7 @@ fn frame_row(frame: Judged) -> List<Text> {
     figure(stars?.sharpness.elongation, 2),
     figure(stars.map(found => found.sharpness.score()), 1),
     figure(stars?.transparency, 2),
-    frame.exposure.noise.to_fixed(1),
+    frame.exposure.stats.noise.to_fixed(1),
     frame.verdict.weight().map(weight => figures.apart_from(weight, 0.0, 2)) else "-",
     match frame.verdict {
       :kept(_, []) => "keep"

@@ -62,7 +62,7 @@ test "each frame's line has its own figures and verdict" (seed: u32) {
     expect is_within(elongation, 0.0, shape?.elongation)
     expect is_within(sharpness, 0.05, shape.map(found => found.score()))
     expect is_within(transparency, 0.005, frame.scores.stars?.transparency)
-    expect is_within(noise, 0.05, exposure.noise)
+    expect is_within(noise, 0.05, exposure.stats.noise)
     expect is_within(weight, 0.005, frame.verdict.weight()) and weight.to_float() != 0.0
     expect verdict == match usual[i].verdict {
       :kept(_, _) => "keep"

@@ -39,20 +39,20 @@ pub fn Standard.new(exposures: [Exposure], max_black: F64) -> Standard {
 fn standard_setters(exposures: [Exposure], max_black: F64) -> List<Int> {
   claim every i in 0..exposures.size {
     result.has(i)
-      == (not is_over_a_tenth_saturated(exposures[i].clipping)
-        and (share_at_zero(exposures[i].clipping) <= max_black or every other in exposures {
+      == (not is_over_a_tenth_saturated(exposures[i].stats.clipping)
+        and (share_at_zero(exposures[i].stats.clipping) <= max_black or every other in exposures {
           other.stars.sharpness is none
-            or not (share_at_zero(other.clipping) <= max_black)
-            or is_over_a_tenth_saturated(other.clipping)
+            or not (share_at_zero(other.stats.clipping) <= max_black)
+            or is_over_a_tenth_saturated(other.stats.clipping)
         }))
   }
 
   has_sound_width = exposures.any(one => {
-    not one.clipping.is_clipped(max_black) and one.stars.sharpness is not none
+    not one.stats.clipping.is_clipped(max_black) and one.stars.sharpness is not none
   })
 
   List.filled_by(exposures.size, i => i).filter(i => {
-    counts = exposures[i].clipping
+    counts = exposures[i].stats.clipping
     if has_sound_width { not counts.is_clipped(max_black) } else { not counts.is_overexposed() }
   })
 }
@@ -104,10 +104,10 @@ fn noises_of(exposures: [Exposure], flux_rates: [F64?], max_black: F64) -> List<
   // Each is that of a frame that's within the limits of black and of saturated pixels.
   claim every noise in result {
     any exposure in exposures {
-      share_at_zero(exposure.clipping) <= max_black
-        and not is_over_a_tenth_saturated(exposure.clipping)
+      share_at_zero(exposure.stats.clipping) <= max_black
+        and not is_over_a_tenth_saturated(exposure.stats.clipping)
         and noise.length == exposure.duration.micros()
-        and identical(noise.rate, exposure.noise / exposure.duration.float_seconds().sqrt())
+        and identical(noise.rate, exposure.stats.noise / exposure.duration.float_seconds().sqrt())
     }
   }
 
@@ -145,8 +145,8 @@ fn best_rate(fellows: [Noise]) -> F64 {
 // The sky's noise grows with the square root of the time. A sky that's clipped at either end hides
 // its noise.
 fn noise_rate_of(exposure: Exposure, max_black: F64) -> F64? {
-  if exposure.clipping.is_clipped(max_black) { return none }
-  exposure.noise / exposure.duration.float_seconds().sqrt()
+  if exposure.stats.clipping.is_clipped(max_black) { return none }
+  exposure.stats.noise / exposure.duration.float_seconds().sqrt()
 }
 
 fn quantile(values: [F64], share: F64) -> F64? { (try sorted.quantiles(values, [share]))[0] }
