@@ -4,7 +4,7 @@
 // None of that may be brighter, so a whole trail or a blurred ring is one image.
 import ./fits { Level }
 import ./moments { Light }
-import ./patch { Radius }
+import ./patch
 import ./point { Point }
 import ./rect { Rect }
 import ./relief
@@ -20,29 +20,33 @@ const noise_rank = 20
 
 pub data Offset { x: F64, y: F64 }
 
-// `pixels` are those of `window`, which holds the patch that was measured around `center`. Returns
-// how far each other image is from the star. If the patch has several, each is taken for the star.
+// `pixels` are those of `window`, which holds the patch around `center`. Returns how far each other
+// image is from the star. Each image within `own_reach` of the center is taken for the star.
 // `noise` is none if the sky is clipped. On glow, an image may be listed twice.
 pub fn offsets(
   pixels: [Level],
   window: Rect,
   center: Point,
-  radius: Radius,
+  own_reach: Int,
   noise: F64?,
 ) -> List<Offset> {
   (width, at) = (window.width, Point { x: center.x - window.left, y: center.y - window.top })
   light = patch.smoothed(patch.light_of(pixels, width, noise else 0.0), width)
-  floor = floor_for(light, width, at, radius, noise)
-  found = offsets_over(floor, light, width, at, radius)
+  floor = floor_for(light, width, at, own_reach, noise)
+  found = offsets_over(floor, light, width, at, own_reach)
 
   // What looks like glow may be large stars, so taking it out only adds to what was found.
   flat = relief.flattened(light, width, rounded(floor / 2.0)) else return found
-  found + offsets_over(floor_for(flat, width, at, radius, noise), flat, width, at, radius)
+  found + offsets_over(floor_for(flat, width, at, own_reach, noise), flat, width, at, own_reach)
 }
 
 // Returns the height that an image has to pass, around the star at `center` of the window.
-fn floor_for(light: [Light], width: Int, center: Point, radius: Radius, noise: F64?) -> F64 {
-  top = star.peak(light, width, patch.brightest(light, width, center.y * width + center.x, radius))
+fn floor_for(light: [Light], width: Int, center: Point, own_reach: Int, noise: F64?) -> F64 {
+  top = star.peak(
+    light,
+    width,
+    patch.brightest(light, width, center.y * width + center.x, own_reach),
+  )
   max(min_share * top, noise.map(known => star.min_floor(known)) else clutter(light, width))
 }
 
@@ -51,7 +55,7 @@ fn offsets_over(
   light: [Light],
   width: Int,
   center: Point,
-  radius: Radius,
+  own_reach: Int,
 ) -> List<Offset> {
   Point { x, y } = center
   peaks = peaks_over(floor, light, width)
@@ -60,7 +64,7 @@ fn offsets_over(
   images = images_of(peaks, light, width)
   var found = List<Offset>()
   for i, own in images {
-    if max((rounded(own.x) - x).abs(), (rounded(own.y) - y).abs()) > radius { continue }
+    if max((rounded(own.x) - x).abs(), (rounded(own.y) - y).abs()) > own_reach { continue }
     for j, other in images {
       if j != i {
         found.push(Offset { x: other.x - own.x, y: other.y - own.y })

@@ -1,6 +1,5 @@
 // Tells whether the mount jumped during an exposure. That gives every star a second image at the
 // same offset, where real neighbors lie at differing ones.
-import ./clipping { Clipping }
 import ./companions { Offset }
 import ./drift { Drift, Side }
 import ./fits { Level }
@@ -8,6 +7,7 @@ import ./patch { Radius }
 import ./point { Point }
 import ./rect { Rect, square_around }
 import ./rounding { rounded }
+import ./stats { Stats }
 
 // Distances are rounded to whole pixels before they're compared with this or with the radius.
 const max_jump = 50
@@ -31,26 +31,51 @@ pub fn watched(by_row: [Point], guess: Drift?, radius: Radius) -> [Point] {
   if guess?.side == Side.flipped { by_row.first_items(count) } else { by_row.last_items(count) }
 }
 
-// Returns how many pixels apart the images are, if the stars are doubled. `centers` has that of
-// each measured star's patch, and `read` returns a part of the frame, row by row. `noise` is none
-// if the sky is clipped.
-pub fn jump<E>(
-  centers: [Point],
-  frame: Rect,
-  radius: Radius,
-  noise: F64?,
+// Where to look for second images. An image within `own_reach` of a star's place may be the star
+// itself, and another counts if it's over `nearest` from that, and at most `farthest`.
+pub type Span { own_reach: Int, nearest: Int, farthest: Int }
+
+// The jumps that a star's shape can't show, for stars that are given by their patches' centers.
+pub fn long_jumps(radius: Radius) -> Span {
+  Span { own_reach: radius, nearest: radius, farthest: max_jump }
+}
+
+// A star's own image is centered this near its brightest pixel.
+const peak_error = 4
+
+// The jumps of up to twice the radius, for stars that are given by their peaks. Such a jump makes
+// each star its own neighbor, so it can't be seen among those that are fit.
+pub fn short_jumps(radius: Radius) -> Span {
+  Span { own_reach: peak_error, nearest: 0, farthest: min(2 * radius + tolerance, max_jump) }
+}
+
+// Looks for a jump in one frame. `noise` is none if black pixels hide it. In each method, `read`
+// returns a part of the frame, row by row.
+pub type JumpFinder { frame: Rect, noise: F64?, span: Span }
+
+// Clipping this much of the sky at 0 hardly lowers its noise, but clipping much more does. That's a
+// fact about noise, so it isn't --max-black, and doesn't move with it.
+const harmless_black_percent = 10
+
+pub fn JumpFinder.new(frame: Rect, stats: Stats, span: Span) -> JumpFinder {
+  is_noise_hidden = 100 * stats.clipping.black > harmless_black_percent * stats.clipping.pixels
+  JumpFinder { frame, noise: if is_noise_hidden { none } else { stats.noise }, span }
+}
+
+// Returns how many pixels apart the images are, if the marked stars that were measured are doubled.
+pub fn JumpFinder.jump_for_report<E>(
+  self,
+  stars: [Point],
   read: fn(Rect) -> List<Level> fails E,
 ) -> Int? {
-  if radius >= max_jump { return none }
-
   // Each offset lists the distance of the image that each star has there.
   var votes = Map<Point, List<Int>>(), most = 0
-  needed = max(centers.size / 2 + 1, min_stars)
-  for done, center in centers.sorted_by(center => -center.y) {
+  needed = max(stars.size / 2 + 1, min_stars)
+  for done, star in stars.sorted_by(star => -star.y) {
     // In a sound frame, this comes after about half of the stars.
-    if most + centers.size - done < needed { return none }
+    if most + stars.size - done < needed { return none }
 
-    for offset, distance in votes_around(center, frame, radius, noise, read) {
+    for offset, distance in @votes_around(star, read) {
       edit distances = votes.get_or_insert(offset, [])
       distances.push(distance)
       most = max(most, distances.size)
@@ -61,94 +86,51 @@ pub fn jump<E>(
   votes.values().filter(list => list.size == most).map(list => list.sorted()[most / 2]).min()
 }
 
-// The same test, for stars that nobody has looked over. Both images of a star may be among them,
-// and would vote for opposite offsets. So one that only has the opposite offset isn't counted.
-pub fn are_doubled<E>(
-  centers: [Point],
-  frame: Rect,
-  radius: Radius,
-  noise: F64?,
+// The same test while stars are being chosen. Both images of a star may then be among `stars`, and
+// would vote for opposite offsets. So one that only has the opposite offset isn't counted.
+pub fn JumpFinder.is_doubled_for_choice<E>(
+  self,
+  stars: [Point],
   read: fn(Rect) -> List<Level> fails E,
 ) -> Bool {
-  if radius >= max_jump { return false }
-
-  share_an_offset(centers.map(center => votes_around(center, frame, radius, noise, read)))
-}
-
-// A star's own image is centered this near its brightest pixel.
-const own_reach = 4
-
-// Whether the stars that have these `peaks` are split by a jump of up to twice the radius. That
-// makes each of them its own neighbor, so it can't be seen among stars that are fit.
-pub fn are_split<E>(
-  peaks: [Point],
-  frame: Rect,
-  radius: Radius,
-  noise: F64?,
-  read: fn(Rect) -> List<Level> fails E,
-) -> Bool {
-  farthest = min(2 * radius + tolerance, max_jump)
-  share_an_offset(peaks.map(peak => {
-    votes_of(images_around(peak, frame, own_reach, noise, read), 0, farthest)
-  }))
-}
-
-fn share_an_offset(stars: [Map<Point, Int>]) -> Bool {
+  ballots = stars.map(star => @votes_around(star, read))
   var counts = Map<Point, Int>()
-  for votes in stars {
+  for votes in ballots {
     for offset, _ in votes { counts.increment(offset) }
   }
 
   counts.any((offset, count) => {
     opposite = Point { x: -offset.x, y: -offset.y }
     count >= min_stars
-      and 2 * count > stars.count(votes => votes.has(offset) or not votes.has(opposite))
+      and 2 * count > ballots.count(votes => votes.has(offset) or not votes.has(opposite))
   })
 }
 
-// Clipping this much of the sky at 0 hardly lowers its noise, but clipping much more does. That's a
-// fact about noise, so it isn't --max-black, and doesn't move with it.
-const harmless_black_percent = 10
-
-// Returns none if black pixels hide the noise.
-pub fn trusted_noise(noise: F64, clipping: Clipping) -> F64? {
-  if 100 * clipping.black > harmless_black_percent * clipping.pixels { none } else { noise }
-}
-
-fn votes_around<E>(
-  center: Point,
-  frame: Rect,
-  radius: Radius,
-  noise: F64?,
+// Returns each whole offset that one star's images may be at, with the nearest one's distance.
+fn JumpFinder.votes_around<E>(
+  self,
+  star: Point,
   read: fn(Rect) -> List<Level> fails E,
 ) -> Map<Point, Int> {
-  votes_of(images_around(center, frame, radius, noise, read), radius, max_jump)
+  // A large radius leaves no long jump to look for.
+  if @span.nearest >= @span.farthest { return Map() }
+
+  window = square_around(star, reach).overlap(@frame) else panic("its patch is in the frame")
+  @span.votes_of(companions.offsets(read(window), window, star, @span.own_reach, @noise))
 }
 
-fn images_around<E>(
-  center: Point,
-  frame: Rect,
-  radius: Radius,
-  noise: F64?,
-  read: fn(Rect) -> List<Level> fails E,
-) -> List<Offset> {
-  window = square_around(center, reach).overlap(frame) else panic("its patch is in the frame")
-  companions.offsets(read(window), window, center, radius, noise)
-}
-
-// Returns each whole offset that one star's images may be at, with the nearest one's distance.
-fn votes_of(images: [Offset], beyond: Int, farthest: Int) -> Map<Point, Int> {
+fn Span.votes_of(self, images: [Offset]) -> Map<Point, Int> {
   var votes = Map<Point, Int>()
   for image in images {
     distance = rounded(image.x.hypot(image.y))
-    if not (beyond < distance <= farthest) { continue }
+    if not (@nearest < distance <= @farthest) { continue }
 
     for y in -tolerance..=tolerance {
       for x in -tolerance..=tolerance {
         if x * x + y * y > tolerance * tolerance { continue }
         offset = Point { x: rounded(image.x) + x, y: rounded(image.y) + y }
-        edit nearest = votes.get_or_insert(offset, distance)
-        nearest = min(nearest, distance)
+        edit least = votes.get_or_insert(offset, distance)
+        least = min(least, distance)
       }
     }
   }

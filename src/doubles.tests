@@ -1,15 +1,18 @@
 import random
-import ./canvas
+import ./clipping { Clipping }
 import ./plain
 import ./synthetic { Picture, Spot }
 
-fn jump_in(picture: Picture, centers: [Point], radius: Radius, noise: F64?) -> Int? {
-  frame = Rect { left: 0, top: 0, width: picture.width, height: picture.height }
-  jump(centers, frame, radius, noise, part => {
-    List.filled_by(part.width * part.height, i => {
-      u16(picture.at(part.left + i % part.width, part.top + i / part.width))
-    })
-  })
+// The sky's noise is 10.
+fn finder_in(picture: Picture, radius: Radius) -> JumpFinder {
+  black = plain.black_pixels_of(picture, 0)
+  counts = Clipping { pixels: picture.pixels.size, saturated: 0, black }
+  found = Stats { pixel_sum: 0, noise: 10.0, clipping: counts }
+  JumpFinder(picture.bounds(), found, long_jumps(radius))
+}
+
+fn jump_in(picture: Picture, centers: [Point], radius: Radius) -> Int? {
+  finder_in(picture, radius).jump_for_report(centers, part => picture.crop(part))
 }
 
 // Draws a row of stars, each with its own second images, and looks for a jump with a radius of 16.
@@ -25,7 +28,7 @@ fn jump_among(images: [List<(Int, Int)>]) -> Int? {
     centers.push(Point { x: 120 * i + 60, y: 60 })
   }
 
-  jump_in(picture, centers, 16, 10.0)
+  jump_in(picture, centers, 16)
 }
 
 fn stars_with(count: Int, offsets: [(Int, Int)]) -> List<List<(Int, Int)>> {
@@ -95,8 +98,7 @@ test "matches the plain version in a crowded field" (seed: u32) {
     for edit pixel in picture.pixels { pixel = pixel.saturating_sub(1005) }
   }
 
-  expect jump_in(picture, centers, radius, if is_clipped { none } else { some(10.0) })
-    == plain.jump_of(picture, centers, radius, 10.0, 0)
+  expect jump_in(picture, centers, radius) == plain.jump_of(picture, centers, radius, 10.0, 0)
 }
 
 // Of five stars that are far apart, the first few have a second image. Some of those are marked.
@@ -111,7 +113,13 @@ test "second images that were taken for stars don't hide a jump" {
     if i < seconds { centers.push(Point { x: 60, y: 40 + 115 * i }) }
   }
 
-  frame = Rect { left: 0, top: 0, width: 90, height: 560 }
-  pixels = canvas.of(frame, picture.pixels)
-  expect are_doubled(centers, frame, 8, 10.0, part => pixels.crop(part)) == (doubled >= 3)
+  expect finder_in(picture, 8).is_doubled_for_choice(centers, part => picture.crop(part))
+    == (doubled >= 3)
+}
+
+test "over a tenth of the pixels have to be black to hide the noise" {
+  var picture = synthetic.flat(10, 10, 1000)
+  black = each(10, 11)
+  picture.pixels[..black].fill(0)
+  expect (finder_in(picture, 8).noise is none) == (black == 11)
 }

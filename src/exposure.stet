@@ -167,8 +167,8 @@ pub fn examine(frame: FrameFile, points: [Point], settings: Settings, band_bytes
     (stars, centers) = (List.filled(points.size, Star.missing), [])
   }
 
-  trusted = doubles.trusted_noise(noise, survey.clipping())
-  jump = doubles.jump(centers, bounds, settings.radius, trusted, part => frame.read(part, wide))
+  finder = doubles.JumpFinder(bounds, Stats(survey, noise), doubles.long_jumps(settings.radius))
+  jump = finder.jump_for_report(centers, part => frame.read(part, wide))
 
   Findings { stats: Stats(survey, noise), stars, is_lined_up, jump }
 }

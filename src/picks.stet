@@ -1,7 +1,7 @@
 // Picks the stars to mark from one frame, whose census has been taken.
 import ./canvas
 import ./census { Census }
-import ./doubles
+import ./doubles { JumpFinder }
 import ./exposure { Settings }
 import ./fitness
 import ./frame_file { FrameFile }
@@ -37,7 +37,7 @@ pub fn of(frame: FrameFile, found: Census, settings: Settings, most: Count) -> L
       and every star in trial.stars { star is :measured(_) }
   }
 
-  if is_split(frame, found) { return none }
+  if is_doubled(frame, found, doubles.short_jumps(settings.radius), found.sample) { return none }
 
   var fit = List<Fit>(), next = 0
   loop {
@@ -55,9 +55,10 @@ pub fn of(frame: FrameFile, found: Census, settings: Settings, most: Count) -> L
     }
 
     points = marks_of(fit.first_items(most))
-    if points.size < min_marks or is_doubled(frame, found, fit.first_items(usual_count)) {
-      return none
-    }
+    if points.size < min_marks { return none }
+
+    centers = fit.first_items(usual_count).map(one => one.center)
+    if is_doubled(frame, found, doubles.long_jumps(settings.radius), centers) { return none }
 
     // Following the marks can move them by a pixel or so, which may lose a star that only just fit.
     trial = exposure.examine(frame, points, settings, rows.usual_band_bytes)
@@ -107,20 +108,7 @@ fn has_faint_neighbor(frame: FrameFile, found: Census, own: Source) -> Bool {
   near.any(other => not itself.has(other.at) and found.rules.is_crowded_by(own, other))
 }
 
-fn is_split(frame: FrameFile, found: Census) -> Bool {
-  (bounds, radius) = (frame.bounds(), found.rules.radius)
-  noise = doubles.trusted_noise(found.stats.noise, found.stats.clipping)
-  doubles.are_split(found.sample, bounds, radius, noise, part => frame.read_part(part))
-}
-
-fn is_doubled(frame: FrameFile, found: Census, fit: [Fit]) -> Bool {
-  noise = doubles.trusted_noise(found.stats.noise, found.stats.clipping)
-  centers = fit.map(one => one.center)
-  doubles.are_doubled(
-    centers,
-    frame.bounds(),
-    found.rules.radius,
-    noise,
-    part => frame.read_part(part),
-  )
+fn is_doubled(frame: FrameFile, found: Census, span: doubles.Span, stars: [Point]) -> Bool {
+  finder = JumpFinder(frame.bounds(), found.stats, span)
+  finder.is_doubled_for_choice(stars, part => frame.read_part(part))
 }

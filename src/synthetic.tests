@@ -2,6 +2,7 @@
 import math { tau }
 import random
 import ./point { Point }
+import ./rect { Rect }
 import ./rows { Rows }
 
 pub const usual_cards: List<Text> = [
@@ -47,6 +48,16 @@ pub fn Picture.sweep(self, band_bytes: Int, visit: fn(Rows)) {
 }
 
 pub fn Picture.at(self, x: Int, y: Int) -> Int { @pixels[y * @width + x] }
+
+pub fn Picture.bounds(self) -> Rect { Rect { left: 0, top: 0, width: @width, height: @height } }
+
+// Returns the pixels of a part of it, row by row, as its file would.
+pub fn Picture.crop(self, part: Rect) -> List<u16> {
+  expect @bounds().contains(part)
+  List.filled_by(part.width * part.height, i => {
+    u16(@at(part.left + i % part.width, part.top + i / part.width))
+  })
+}
 
 // What a sensor records for this much light.
 pub fn exposed(light: F64) -> u16 { u16(light.round().to_int_clamped(0, 65535)) }
