@@ -1,14 +1,13 @@
 // Counts the stars that a frame shows, in one sweep of its file.
 import ./canvas
 import ./clipping { Clipping }
-import ./exposure { Settings }
 import ./fitness { Rules }
 import ./frame_file { FrameFile }
 import ./patch
 import ./point { Point }
-import ./rect { square_around }
 import ./roof
 import ./rows { Rows }
+import ./settings { Settings }
 import ./sources { Finder, Source }
 import ./stats { Stats }
 import ./survey { Survey }
@@ -67,7 +66,7 @@ fn sample_of(shown: [Source], rules: Rules) -> List<Point> {
   stars = shown.filter(source => {
     rules.is_star(source)
       and source.level < rules.saturation
-      and rules.frame.contains(square_around(source.at, rules.radius + patch.border))
+      and rules.frame.contains(patch.area_around(source.at, rules.radius))
   })
 
   size = min(stars.size, sample_size)

@@ -4,26 +4,31 @@
 // lies anywhere around the marks, where real stars line up with them. But marks may be rough, so
 // stars that don't line up are still believed unless they're commonplace, or far too dim.
 import ./exposure { Exposure }
+import ./gauge { Sighting }
 import ./patch { Radius }
 import ./point { Point }
-import ./rect { Rect, square_around }
+import ./rect { Rect }
 import ./sharpness
 import ./standard { Standard }
-import ./star { Shape, Star }
+import ./star { Star }
 import ./starfield { Starfield }
 
 // Whether three quarters of the measured stars lie just as their marks do, to within a pixel, or a
-// sixteenth of a long trail. Each of the `shapes` has its offset from its mark's place.
-pub fn are_lined_up(shapes: [Shape], radius: Radius) -> Bool {
-  if shapes.size < 3 { return false }
+// sixteenth of a long trail.
+pub fn are_lined_up(seen: [Sighting], radius: Radius) -> Bool {
+  offsets = seen.filter_map(one => one.offset())
+  if offsets.size < 3 { return false }
 
   // Light that fills its patch is centered in it, wherever that is.
-  (x, y) = (median(shapes.map(shape => shape.x)), median(shapes.map(shape => shape.y)))
-  in_line = shapes.count(one => {
-    one.width <= F64(radius) and (one.x - x).hypot(one.y - y) <= max(1.0, one.length / 16.0)
+  (x, y) = (median(offsets.map(offset => offset.x)), median(offsets.map(offset => offset.y)))
+  in_line = seen.count(one => {
+    one.star is :measured(shape)
+      and shape.width <= F64(radius)
+      and one.offset() is some(own)
+      and (own.x - x).hypot(own.y - y) <= max(1.0, shape.length / 16.0)
   })
 
-  4 * in_line >= 3 * shapes.size
+  4 * in_line >= 3 * offsets.size
 }
 
 fn median(values: [F64]) -> F64 { values.sorted_by(value => value)[values.size / 2] }
@@ -35,15 +40,14 @@ const max_round = 1.3
 const max_beside = 64
 
 // Whether something half as bright as the middle star is found beside the marks at least half as
-// often as on them. `stars` has one for each of the marks' `places`, and `measure_at` looks for
-// another.
+// often as on them. `seen` has one for each mark, and `measure_at` looks for another.
 pub fn are_commonplace<E>(
-  stars: [Star],
-  places: [Point],
+  seen: [Sighting],
   frame: Rect,
   radius: Radius,
   measure_at: fn(Point) -> Star fails E,
 ) -> Bool {
+  (stars, places) = (seen.map(one => one.star), seen.map(one => one.place))
   if sharpness.of(stars) is some(shape)
       and shape.elongation <= max_round
       and shape.length() <= F64(radius) {
@@ -70,7 +74,7 @@ fn places_beside(places: [Point], frame: Rect, radius: Radius) -> List<Point> {
       // Each mark starts another way, so that a trail or a second image meets few of these.
       (x, y) = directions[(i + round) % directions.size]
       other = Point { x: place.x + 3 * radius * x, y: place.y + 3 * radius * y }
-      square = square_around(other, radius + patch.border)
+      square = patch.area_around(other, radius)
       if frame.contains(square) and not places.any(mark => square.has(mark)) { beside.push(other) }
       if beside.size == max_beside { return beside }
     }
@@ -82,7 +86,7 @@ fn places_beside(places: [Point], frame: Rect, radius: Radius) -> List<Point> {
 const directions = [(1, 0), (1, 1), (0, 1), (-1, 1), (-1, 0), (-1, -1), (0, -1), (1, -1)]
 
 fn has_patch(frame: Rect, center: Point, radius: Radius) -> Bool {
-  frame.contains(square_around(center, radius + patch.border))
+  frame.contains(patch.area_around(center, radius))
 }
 
 // Returns the exposures, less any stars that are too dim to be the marked ones.

@@ -1,5 +1,6 @@
 import random
 import ./nights { Weather, any_night, exposure_under, exposures_under }
+import ./star { Shape }
 
 // A frame whose four stars don't line up, and have these shares of their usual light.
 fn astray(shares: [F64], width: F64 = 2.0, length: F64 = 2.0) -> Exposure {

@@ -3,13 +3,13 @@ import cli
 import cores
 import system
 import ./census { Census }
-import ./exposure { Settings }
 import ./frame_file
 import ./marks { min_marks }
 import ./night
 import ./picks
 import ./point { Point }
 import ./rows
+import ./settings { Settings }
 
 pub data Request { settings: Settings, max_black: F64, max_stars: picks.Count }
 

@@ -5,7 +5,7 @@
 import ./fits { Level }
 import ./moments { Light }
 import ./patch
-import ./point { Point }
+import ./point { Offset, Point }
 import ./rect { Rect }
 import ./relief
 import ./rounding { rounded }
@@ -17,8 +17,6 @@ const min_share = 0.125
 // Where the noise isn't known, the peak of this rank is taken to be noise, and an image has to be
 // twice as high.
 const noise_rank = 20
-
-pub data Offset { x: F64, y: F64 }
 
 // `pixels` are those of `window`, which holds the patch around `center`. Returns how far each other
 // image is from the star. Each image within `own_reach` of the center is taken for the star.

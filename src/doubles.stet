@@ -1,10 +1,10 @@
 // Tells whether the mount jumped during an exposure. That gives every star a second image at the
 // same offset, where real neighbors lie at differing ones.
-import ./companions { Offset }
+import ./companions
 import ./drift { Drift, Side }
 import ./fits { Level }
 import ./patch { Radius }
-import ./point { Point }
+import ./point { Offset, Point }
 import ./rect { Rect, square_around }
 import ./rounding { rounded }
 import ./stats { Stats }

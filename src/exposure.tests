@@ -1,8 +1,10 @@
 import random
 import system { FakeDisk }
 import ./census
+import ./fits
 import ./plain
 import ./rounding { rounded }
+import ./star { Shape }
 import ./synthetic { Picture, Spot, View, field }
 
 with Fs, Disk, FileInfo, FileControl = FakeDisk.new()

@@ -13,6 +13,7 @@ import ./night
 import ./patch
 import ./picks
 import ./report
+import ./settings { Settings }
 
 type Frames = List<cli.File> where it.size > 0
 type Adu = u16 where it > 0, "has to be from 1 to 65535"
@@ -70,8 +71,8 @@ fn Options.limits(self) -> faults.Limits {
 
 fn Options.least_time(self) -> Duration { 1m * (@min_time else 0) }
 
-fn Options.settings(self) -> exposure.Settings {
-  exposure.Settings { radius: @radius, search: @search, saturation: @saturation }
+fn Options.settings(self) -> Settings {
+  Settings { radius: @radius, search: @search, saturation: @saturation }
 }
 
 fn Options.choose(self) -> choice.Choice {

@@ -3,9 +3,10 @@ import cli
 import cores
 import io
 import ./chance
-import ./exposure { Exposure, Settings }
+import ./exposure { Exposure }
 import ./fits
 import ./marks { Marks }
+import ./settings { Settings }
 
 pub data Unreadable { name: Text, problem: Text }
 

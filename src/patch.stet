@@ -1,8 +1,10 @@
 // The square of pixels around a star, and the steps that leave only the star's own light in it.
 import cpu/simd512
-import ./local_sky { Excess, LocalSky }
 import ./fits { Level }
+import ./local_sky { Excess, LocalSky }
 import ./moments { Light }
+import ./point { Point }
+import ./rect { Rect, square_around }
 
 // How far from its center a star is measured. Below 4, not even a sharp star fits.
 pub type Radius = Int where 4 <= it <= 255, "has to be from 4 to 255"
@@ -11,6 +13,8 @@ pub type Radius = Int where 4 <= it <= 255, "has to be from 4 to 255"
 pub const border = 4
 
 pub fn side_for(radius: Radius) -> Int { 2 * (radius + border) + 1 }
+
+pub fn area_around(center: Point, radius: Radius) -> Rect { square_around(center, radius + border) }
 
 pub data Patch { radius: Radius, pixels: List<Level> }
   where pixels.size == side_for(radius) * side_for(radius)

@@ -1,25 +1,25 @@
 // Picks the stars to mark from one frame, whose census has been taken.
 import ./canvas
 import ./census { Census }
+import ./cutouts
 import ./doubles { JumpFinder }
-import ./exposure { Settings }
+import ./exposure
 import ./fitness
 import ./frame_file { FrameFile }
+import ./gauge { Gauge, Sighting }
 import ./glow
 import ./marks { min_marks }
 import ./patch { Patch }
 import ./point { Point }
 import ./rect { square_around }
 import ./rows
+import ./settings { Settings }
 import ./sources { Source }
 
 pub type Count = Int where 3 <= it <= 200, "has to be from 3 to 200"
 
 // This many are looked at for a jump, however many are marked.
 pub const usual_count = 30
-
-// A star is marked at its brightest pixel, and may be measured around another.
-data Fit { mark: Point, center: Point }
 
 // Returns the marks of the highest fit stars, by y and then x. It's none if there are too few, or
 // if the frame is doubled.
@@ -39,19 +39,22 @@ pub fn of(frame: FrameFile, found: Census, settings: Settings, most: Count) -> L
 
   if is_doubled(frame, found, doubles.short_jumps(settings.radius), found.sample) { return none }
 
-  var fit = List<Fit>(), next = 0
+  // A star is marked at its brightest pixel, and may be measured around another.
+  gauge = Gauge { frame, settings, noise: found.stats.noise, saturation: found.rules.saturation }
+  var fit = List<Sighting>(), next = 0
   loop {
     invariant every one in fit {
-      any own in found.hopefuls { own.at == one.mark }
+      any own in found.hopefuls { own.at == one.place }
     }
 
     while fit.size < max(most, usual_count) and found.hopefuls.get(next) is some(own) {
       next += 1
-      center = exposure.center_if_measured(
-        frame, own.at, settings, found.stats.noise, found.rules.saturation,
-      ) else continue
-      if is_on_uneven_glow(frame, found, own, center) { continue }
-      if not has_faint_neighbor(frame, found, own) { fit.push(Fit { mark: own.at, center }) }
+      seen = gauge.sight(own.at, cutouts.empty(frame.bounds()))
+      if seen.star is :measured(_)
+          and not is_on_uneven_glow(frame, found, own, seen.center)
+          and not has_faint_neighbor(frame, found, own) {
+        fit.push(seen)
+      }
     }
 
     points = marks_of(fit.first_items(most))
@@ -67,21 +70,21 @@ pub fn of(frame: FrameFile, found: Census, settings: Settings, most: Count) -> L
     }
 
     for i, mark in points {
-      if trial.stars[i] is not :measured(_) { fit.retain(one => one.mark != mark) }
+      if trial.stars[i] is not :measured(_) { fit.retain(one => one.place != mark) }
     }
   }
 }
 
 // Fit stars are over twice the radius apart, so the rule for near marks drops none of them.
-fn marks_of(fit: [Fit]) -> List<Point> {
+fn marks_of(fit: [Sighting]) -> List<Point> {
   claim result.size <= fit.size and marks.are_apart(result)
   claim every mark in result {
-    any one in fit { one.mark == mark }
+    any one in fit { one.place == mark }
   }
 
   var points = List<Point>()
-  for one in fit.sorted_by(one => (one.mark.y, one.mark.x)) {
-    marks.push_if_new(edit points, one.mark)
+  for one in fit.sorted_by(one => (one.place.y, one.place.x)) {
+    marks.push_if_new(edit points, one.place)
   }
 
   points
@@ -89,7 +92,7 @@ fn marks_of(fit: [Fit]) -> List<Point> {
 
 fn is_on_uneven_glow(frame: FrameFile, found: Census, own: Source, center: Point) -> Bool {
   radius = found.rules.radius
-  pixels = frame.read_part(square_around(center, radius + patch.border))
+  pixels = frame.read_part(patch.area_around(center, radius))
   glow.is_too_uneven(Patch { radius, pixels }, own, found.stats.noise)
 }
 
