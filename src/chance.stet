@@ -99,8 +99,10 @@ pub fn without_dim_matches(
   claim result.size == exposures.size
   claim every i in 0..result.size {
     identical(result[i], exposures[i])
-      or (not exposures[i].is_lined_up
-        and identical(result[i], Exposure { ..exposures[i], stars: result[i].stars, jump: none })
+      or (not exposures[i].stars.is_lined_up
+        and identical(result[i], Exposure { ..exposures[i], stars: result[i].stars })
+        and result[i].stars.jump is none
+        and not result[i].stars.is_lined_up
         and result[i].stars.stars.size == exposures[i].stars.stars.size
         and every one in result[i].stars.stars { one is :missing })
   }
@@ -108,14 +110,15 @@ pub fn without_dim_matches(
   var standards = Map<Text, Standard>()
   for filter, members in exposures.group_by(one => one.filter) {
     // Chance matches may be most of the night.
-    sure = members.filter(one => one.is_lined_up and not one.stats.clipping.is_clipped(max_black))
+    sure =
+      members.filter(one => one.stars.is_lined_up and not one.stats.clipping.is_clipped(max_black))
     standards[filter] = Standard(if sure.is_empty() { members } else { sure }, max_black)
   }
 
   exposures.map(one => {
-    if one.is_lined_up or not is_too_dim(one, standards[one.filter], radius) { return one }
+    if one.stars.is_lined_up or not is_too_dim(one, standards[one.filter], radius) { return one }
 
-    Exposure { ..one, stars: Starfield(List.filled(one.stars.marked(), Star.missing)), jump: none }
+    Exposure { ..one, stars: Starfield(starfield.lost(one.stars.marked())) }
   })
 }
 
@@ -142,10 +145,10 @@ fn is_too_dim(frame: Exposure, best: Standard, radius: Radius) -> Bool {
 fn is_spilled(frame: Exposure, radius: Radius) -> Bool {
   shape = frame.stars.sharpness else return false
   if shape.elongation <= max_round {
-    return frame.jump is not none or shape.length() > F64(radius)
+    return frame.stars.jump is not none or shape.length() > F64(radius)
   }
 
-  frame.jump is none
+  frame.stars.jump is none
     and shape.length() > 1.5 * F64(radius)
     and 3 * frame.stars.measured() > 2 * frame.stars.marked()
 }

@@ -1,12 +1,12 @@
 import random
-import ./nights { Weather, any_night, exposure_under, exposures_under }
+import ./nights { Weather, any_night, exposure_under, exposures_under, field_of }
 import ./star { Shape }
 
 // A frame whose four stars don't line up, and have these shares of their usual light.
-fn astray(shares: [F64], width: F64 = 2.0, length: F64 = 2.0) -> Exposure {
+fn astray(shares: [F64], width: F64 = 2.0, length: F64 = 2.0, jump: Int? = none) -> Exposure {
   stars =
     shares.map(share => Star.measured(Shape { x: 0.0, y: 0.0, width, length, flux: 1e5 * share }))
-  Exposure { ..exposure_under(), stars: Starfield(stars), is_lined_up: false }
+  Exposure { ..exposure_under(), stars: field_of(stars, is_lined_up: false, jump: jump) }
 }
 
 fn is_lost(frame: Exposure) -> Bool {
@@ -24,7 +24,7 @@ test "uneven light has to be nearly whole" {
 
 test "doubled, very soft and very long stars may have less" {
   light = each(0.03, 0.05)
-  expect is_lost(Exposure { ..astray([light; 4]), jump: 20 }) == (light < 0.04)
+  expect is_lost(astray([light; 4], jump: 20)) == (light < 0.04)
   expect is_lost(astray([light; 4], 17.0, 17.0)) == (light < 0.04)
   expect is_lost(astray([light; 4], 2.0, 25.0)) == (light < 0.04)
 }
@@ -37,7 +37,7 @@ test "one frame with the stars is enough, however many are without them" {
 test "a frame that's over a tenth saturated loses no other its stars" (seed: u32) {
   var rng = random.new(seed), night = any_night(seed)
   for edit frame in night {
-    frame.is_lined_up = rng.chance(0.2)
+    frame.stars.is_lined_up = rng.chance(0.2)
     frame.duration = [1s, 45s, 120s][rng.below(3)]
     frame.stats.clipping.saturated = frame.stats.clipping.pixels / 10 + rng.below(2)
   }

@@ -81,7 +81,7 @@ pub fn judge_night(exposures: [Exposure], limits: Limits, min_time: Duration = 0
   // that are too long to show their elongation.
   claim every frame in result {
     if frame.verdict is :kept(_, _) {
-      frame.exposure.jump is none
+      frame.exposure.stars.jump is none
         and not is_over_a_tenth_saturated(frame.exposure.stats.clipping)
         and frame.exposure.stars.sharpness is some(shape)
         and shape.length() <= F64(limits.radius)
@@ -238,7 +238,7 @@ fn score_night(exposures: [Exposure], max_black: F64) -> List<Scores> {
 spec fn are_scores_of(scores: Scores, exposure: Exposure) -> Bool {
   stars = exposure.stars.stars
   identical(scores.stars?.sharpness, exposure.stars.sharpness)
-    and (if scores.stars is some(seen) { seen.jump == exposure.jump } else { true })
+    and (if scores.stars is some(seen) { seen.jump == exposure.stars.jump } else { true })
     and (scores.stars is none) == sharpness.are_too_few(stars)
     and scores.marked == stars.size
     and scores.measured == stars.count(star => star is :measured(_))
@@ -282,7 +282,7 @@ fn score(exposure: Exposure, standard: Standard) -> Scores {
       transparency: standard.transparency(exposure),
       // If only overexposed frames have a width, each is its own standard.
       standard_width: standard.width else shape.width,
-      jump: exposure.jump,
+      jump: exposure.stars.jump,
     }),
     marked: exposure.stars.marked(),
     measured: exposure.stars.measured(),

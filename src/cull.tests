@@ -1,7 +1,6 @@
 import random
-import ./nights { Weather, any_night, exposure_under, exposures_under, usual_limits }
+import ./nights { Weather, any_night, exposure_under, exposures_under, field_of, usual_limits }
 import ./star { Shape, Star }
-import ./starfield { Starfield }
 import ./stats { Stats }
 
 // Judges these frames along with ten good ones, and returns each one's weight or first fault.
@@ -127,8 +126,8 @@ test "a black frame whose stars no other frame found has no transparency" {
     List.filled(3, Star.measured(Shape { x: 0.0, y: 0.0, width: 2.0, length: 2.0, flux: 9.0 }))
   lost = List.filled(3, Star.missing)
   exposures = [
-    Exposure { ..exposure_under(), stars: Starfield(found + lost) },
-    Exposure { ..exposure_under(Weather { black_pixels: 50 }), stars: Starfield(lost + found) },
+    Exposure { ..exposure_under(), stars: field_of(found + lost) },
+    Exposure { ..exposure_under(Weather { black_pixels: 50 }), stars: field_of(lost + found) },
   ]
 
   night = judge_night(exposures, usual_limits)
@@ -148,7 +147,7 @@ fn extreme_exposure() -> Exposure {
     ..exposure_under(),
     duration: each(1us, 24h),
     stats: Stats { ..exposure_under().stats, noise: each(0.28, 65_535.0) },
-    stars: Starfield([Star.measured(Shape { x: 0.0, y: 0.0, width, length: width, flux }); 3]),
+    stars: field_of([Star.measured(Shape { x: 0.0, y: 0.0, width, length: width, flux }); 3]),
   }
 }
 
@@ -192,7 +191,7 @@ test "a frame that's no use stays rejected, and a worse one is taken in its plac
   spoiled = each(
     exposure_under(Weather { flux: 0.0 }),
     exposure_under(Weather { saturated: 2 }),
-    Exposure { ..exposure_under(), jump: 20 },
+    exposure_under(Weather { jump: 20 }),
     exposure_under(Weather { saturated_pixels: 11 }),
     exposure_under(Weather { saturated_pixels: 51 }),
     exposure_under(Weather { elongation: 1.31 }),

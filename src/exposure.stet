@@ -1,23 +1,16 @@
 // Measures one exposure: its sky, and each of its marked stars.
 import ./chance
-import ./cutouts { Cutouts }
-import ./doubles
-import ./drift
+import ./doubles { JumpFinder }
 import ./frame_file { FrameFile }
 import ./gauge { Gauge }
-import ./image
 import ./marks { Marks }
 import ./own_pixels { are_totals_of, is_star_of }
-import ./patch
 import ./point { Point }
-import ./roof { Tiles }
-import ./rows { Rows }
+import ./rows
 import ./settings { Settings }
-import ./sky_noise { Gaps }
-import ./star { Star }
-import ./starfield { Starfield }
+import ./starfield { MarkedStars, Starfield }
 import ./stats { Stats }
-import ./survey { Survey }
+import ./sweep { Sweep }
 
 pub data Exposure {
   name: Text,
@@ -26,10 +19,6 @@ pub data Exposure {
   filter: Text,
   stats: Stats,
   stars: Starfield,
-  // Whether they lie just as their marks do, which chance matches don't.
-  is_lined_up: Bool,
-  // How many pixels apart the stars' two images are, if they're doubled.
-  jump: Int?,
 }
 
 pub fn measure(path: Path, name: Str, marked: Marks, settings: Settings) -> Exposure {
@@ -59,8 +48,6 @@ pub fn measure(path: Path, name: Str, marked: Marks, settings: Settings) -> Expo
     filter: header.filter,
     stats: found.stats,
     stars: Starfield(found.stars),
-    is_lined_up: found.is_lined_up,
-    jump: found.jump,
   }
 
   prove every contents: List<u8> {
@@ -70,10 +57,9 @@ pub fn measure(path: Path, name: Str, marked: Marks, settings: Settings) -> Expo
   exposure
 }
 
-// `stars` has one for each mark, in the marks' order.
-pub data Findings { stats: Stats, stars: List<Star>, is_lined_up: Bool, jump: Int? }
+// What a frame's pixels show, before its stars are cut down to a Starfield.
+pub data Findings { stats: Stats, stars: MarkedStars }
 
-// Reading the file takes most of the time, so all that's needed is taken from one sweep of it.
 // `band_bytes` is about how much to read at a time, and changes no answer.
 pub fn examine(frame: FrameFile, points: [Point], settings: Settings, band_bytes: Int) -> Findings {
   claim every contents: List<u8> {
@@ -82,77 +68,38 @@ pub fn examine(frame: FrameFile, points: [Point], settings: Settings, band_bytes
 
   claim every contents: List<u8> {
     if succeeds and frame.holds(contents) {
-      every one in result.stars {
+      every one in result.stars.by_mark {
         is_star_of(frame, contents, settings, result.stats.noise, one)
       }
     }
   }
 
-  claim if succeeds { result.stars.size == points.size }
+  claim if succeeds { result.stars.by_mark.size == points.size }
 
-  (header, bounds) = (frame.header, frame.bounds())
-  var survey = Survey(header.zero, settings.saturation, header.saturation), gaps = Gaps()
-  var tracker = drift.Tracker(points, bounds, settings.search), tiles = Tiles(bounds)
-  var kept = Cutouts(bounds, settings.radius + patch.border, points.size)
-  by_row = points.sorted_by(mark => mark.y)
-  var wide = Cutouts(bounds, doubles.reach, points.size, room: 2 * cutouts.max_bytes)
-  var latest = Rows(header.width, header.height, band_bytes)
-  loop {
-    invariant latest.is_intact() and latest.width == header.width and latest.height == header.height
-    invariant latest.seen.size == 2 * header.width * latest.bottom
-    invariant kept.seen == latest.seen and kept.frame == bounds
-    invariant wide.seen == latest.seen and wide.frame == bounds
-    invariant survey.levels == image.levels(latest.seen)
-    invariant every contents: List<u8> {
-      if frame.holds(contents) { latest.seen.is_prefix_of(frame.pixel_bytes(contents)) }
-    }
+  swept = sweep.of(frame, points, settings, band_bytes)
+  stars = find_stars(frame, swept, points, settings) else starfield.lost(points.size)
+  Findings { stats: swept.stats, stars }
+}
 
-    spec before = latest.seen
-    if not frame.read_band(edit latest) { break }
-    proof image.levels_join(before, latest.band())
-    survey.add(latest.band())
-    gaps.add(latest)
-    tiles.add(latest)
-    tracker.add(latest)
-    guess = tracker.hunch.drift
-    kept.add(latest, points, guess)
-    wide.add(latest, doubles.watched(by_row, guess, settings.radius), guess)
-  }
+// Returns none if the field can't be followed, or if what's at the marks is there by chance.
+fn find_stars(frame: FrameFile, swept: Sweep, points: [Point], settings: Settings) -> MarkedStars? {
+  proved require swept.patches.frame == frame.bounds(), swept.windows.frame == frame.bounds()
 
-  prove every contents: List<u8> {
-    if frame.holds(contents) { latest.seen == frame.pixel_bytes(contents) }
-  }
+  (bounds, radius) = (frame.bounds(), settings.radius)
+  moved = try swept.follow(frame, radius)
+  gauge = Gauge { frame, settings, noise: swept.stats.noise, saturation: swept.saturation }
+  seen = points.map(mark => gauge.sight(moved.place(mark, bounds), swept.patches))
 
-  // An overexposed frame has no open sky.
-  is_overexposed = survey.clipping().is_overexposed()
-  noise = stats.noise_of(frame, if is_overexposed { none } else { tiles }, gaps)
-
-  followed = tracker.follow(noise, settings.radius, part => {
-    if kept.best_for(part) is none { frame.read(part, wide) } else { frame.read(part, kept) }
-  })
-
-  lost = Findings {
-    stats: Stats(survey, noise),
-    stars: List.filled(points.size, Star.missing),
-    is_lined_up: false,
-    jump: none,
-  }
-
-  moved = followed else return lost
-  gauge = Gauge { frame, settings, noise, saturation: survey.saturation() }
-  seen = points.map(mark => gauge.sight(moved.place(mark, bounds), kept))
-  is_lined_up = chance.are_lined_up(seen, settings.radius)
+  is_lined_up = chance.are_lined_up(seen, radius)
   if not is_lined_up
-      and chance.are_commonplace(seen, bounds, settings.radius, at => gauge.star_around(at, wide)) {
-    return lost
+      and chance.are_commonplace(seen, bounds, radius, at => gauge.star_around(at, swept.windows)) {
+    return none
   }
 
-  stars = seen.map(one => one.star)
   centers = seen.filter_map(one => if one.star is :measured(_) { one.center } else { none })
-  finder = doubles.JumpFinder(bounds, Stats(survey, noise), doubles.long_jumps(settings.radius))
-  jump = finder.jump_for_report(centers, part => frame.read(part, wide))
-
-  Findings { stats: Stats(survey, noise), stars, is_lined_up, jump }
+  finder = JumpFinder(bounds, swept.stats, doubles.long_jumps(radius))
+  jump = finder.jump_for_report(centers, part => frame.read(part, swept.windows))
+  MarkedStars { by_mark: seen.map(one => one.star), is_lined_up, jump }
 }
 
 spec fn is_exposure_of(

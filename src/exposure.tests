@@ -4,7 +4,7 @@ import ./census
 import ./fits
 import ./plain
 import ./rounding { rounded }
-import ./star { Shape }
+import ./star { Shape, Star }
 import ./synthetic { Picture, Spot, View, field }
 
 with Fs, Disk, FileInfo, FileControl = FakeDisk.new()
@@ -21,7 +21,7 @@ fn measure_file(file: [u8], saturation: u16? = none) -> Findings {
 }
 
 fn kinds(exposure: Findings) -> Text {
-  letters = exposure.stars.map(one => match one {
+  letters = exposure.stars.by_mark.map(one => match one {
     :measured(_) => "m"
     :saturated(_) => "s"
     :missing => "-"
@@ -44,7 +44,9 @@ test "measures the sky and the stars of a frame that has drifted" {
   expect exposure.stats.pixel_sum == picture.pixels.sum(pixel => Int(pixel))
   expect (exposure.stats.noise - 10.0).abs() < 1.0
   expect kinds(exposure) == "mmmm"
-  expect exposure.stars.all(one => one is :measured(shape) and (shape.width - 3.0).abs() < 0.1)
+  expect exposure.stars.by_mark.all(
+    one => one is :measured(shape) and (shape.width - 3.0).abs() < 0.1
+  )
 }
 
 test "a star at the frame's edge is missing, and so is every star under cloud" {
@@ -58,7 +60,7 @@ test "a star that's off its mark is measured whole" {
     picture.add_star(Spot { x, y, flux: 100_000.0, width: 3.0, length: 6.0 })
   }
 
-  expect measure_file(picture.file()).stars[2] is :measured(shape)
+  expect measure_file(picture.file()).stars.by_mark[2] is :measured(shape)
     and (shape.length - 6.0).abs() < 0.1
 }
 
@@ -177,9 +179,9 @@ fn plain_findings(scene: synthetic.Scene, seed: Int) -> Findings? {
     centers.clear()
   }
 
-  expect exposure.is_lined_up == is_lined_up
-  expect exposure.stars == stars
-  expect exposure.jump == plain.jump_of(picture, centers, scene.radius, noise, zero)
+  expect exposure.stars.is_lined_up == is_lined_up
+  expect exposure.stars.by_mark == stars
+  expect exposure.stars.jump == plain.jump_of(picture, centers, scene.radius, noise, zero)
   exposure
 }
 
@@ -212,7 +214,7 @@ test "so does a crowd, whether the marked stars stand out of it or not" (seed: u
 
 test "a dense crowd without them has no stars, with no other frame to go by" {
   found = plain_findings(crowd(each(0..10), 500, 0.0, 8), 1) else panic("it has three rows")
-  expect kinds(found) == "-".repeat(12) and found.jump is none
+  expect kinds(found) == "-".repeat(12) and found.stars.jump is none
 }
 
 test "a clear frame is read just once" {

@@ -4,7 +4,7 @@ import ./clipping { Clipping }
 import ./exposure { Exposure }
 import ./faults { Limits }
 import ./star { Shape, Star }
-import ./starfield { Starfield }
+import ./starfield { MarkedStars, Starfield }
 import ./stats { Stats }
 
 // `flux` is that of each star in a second, and `noise` is that of a 100-second exposure. Of
@@ -17,6 +17,7 @@ pub data Weather {
   seconds: Int = 100,
   filter: Text = "",
   saturated: Int = 0,
+  jump: Int? = none,
   saturated_pixels: Int = 0,
   black_pixels: Int = 0,
 }
@@ -30,6 +31,10 @@ fn star_under(weather: Weather) -> Star {
     length: weather.width * weather.elongation,
     flux: weather.flux * F64(weather.seconds),
   })
+}
+
+pub fn field_of(stars: [Star], is_lined_up: Bool = true, jump: Int? = none) -> Starfield {
+  Starfield(MarkedStars { by_mark: stars, is_lined_up, jump })
 }
 
 pub fn exposure_under(weather: Weather = Weather {}) -> Exposure {
@@ -49,9 +54,7 @@ pub fn exposure_under(weather: Weather = Weather {}) -> Exposure {
         black: weather.black_pixels,
       },
     },
-    stars: Starfield(stars),
-    is_lined_up: true,
-    jump: none,
+    stars: field_of(stars, jump: weather.jump),
   }
 }
 
@@ -90,7 +93,7 @@ pub fn any_night(seed: Int) -> List<Exposure> {
     start += [0s, 2m, 16m, 1h][rng.below(4)]
     var frame = Exposure { ..exposure_under(weather), name: "frame{i}", start }
     frame.stats.pixel_sum = rng.between(-1 << 45, 1 << 45)
-    if rng.chance(0.1) { frame.jump = rng.between(17, 50) }
+    if rng.chance(0.1) { frame.stars.jump = rng.between(17, 50) }
     frame.stats.clipping = Clipping {
       pixels: 1 << 33,
       saturated: rng.below(if rng.chance(0.1) { 1 << 33 } else { 1 << 17 }),

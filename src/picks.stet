@@ -33,8 +33,8 @@ pub fn of(frame: FrameFile, found: Census, settings: Settings, most: Count) -> L
   // With just these marks, each of the frame's stars was measured, and they weren't doubled.
   claim if succeeds and result is some(points) {
     last exposure.examine(points: points) returned trial
-      and trial.jump is none
-      and every star in trial.stars { star is :measured(_) }
+      and trial.stars.jump is none
+      and every star in trial.stars.by_mark { star is :measured(_) }
   }
 
   if is_doubled(frame, found, doubles.short_jumps(settings.radius), found.sample) { return none }
@@ -65,12 +65,12 @@ pub fn of(frame: FrameFile, found: Census, settings: Settings, most: Count) -> L
 
     // Following the marks can move them by a pixel or so, which may lose a star that only just fit.
     trial = exposure.examine(frame, points, settings, rows.usual_band_bytes)
-    if trial.stars.all(star => star is :measured(_)) {
-      return if trial.jump is none { points } else { none }
+    if trial.stars.by_mark.all(star => star is :measured(_)) {
+      return if trial.stars.jump is none { points } else { none }
     }
 
     for i, mark in points {
-      if trial.stars[i] is not :measured(_) { fit.retain(one => one.place != mark) }
+      if trial.stars.by_mark[i] is not :measured(_) { fit.retain(one => one.place != mark) }
     }
   }
 }

@@ -1,6 +1,5 @@
-import ./nights { Weather, exposure_under, exposures_under }
+import ./nights { Weather, exposure_under, exposures_under, field_of }
 import ./star { Shape, Star }
-import ./starfield { Starfield }
 
 const hazy = Weather { flux: 500.0 }
 
@@ -65,7 +64,7 @@ test "transparency is that of the middle star, and a saturated or missing one ha
 
   patchy = Exposure {
     ..exposure_under(),
-    stars: Starfield(stars + [each(Star.missing, Star.saturated(1.0))]),
+    stars: field_of(stars + [each(Star.missing, Star.saturated(1.0))]),
   }
 
   expect standard_of(exposures_under(10) + [patchy]).transparency(patchy) == 0.6
