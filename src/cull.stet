@@ -214,7 +214,6 @@ fn candidate(exposure: Exposure, scores: Scores, limits: Limits) -> Candidate {
   }
 }
 
-// Filters pass different amounts of light, so frames are only compared within one.
 fn score_night(exposures: [Exposure], max_black: F64) -> List<Scores> {
   claim result.size == exposures.size
   claim every i in 0..result.size { are_scores_of(result[i], exposures[i]) }
@@ -224,13 +223,7 @@ fn score_night(exposures: [Exposure], max_black: F64) -> List<Scores> {
         and not is_over_a_tenth_saturated(scores.clipping))
   }
 
-  var standards = Map<Text, Standard>()
-  for filter, members in exposures.group_by(exposure => exposure.filter) {
-    invariant every _, standard in standards { identical(standard.max_black, max_black) }
-
-    standards[filter] = Standard(members, max_black)
-  }
-
+  standards = standard.by_filter(exposures, max_black)
   exposures.map(exposure => score(exposure, standards[exposure.filter]))
 }
 

@@ -4,6 +4,7 @@ import io
 import system
 import ./choice
 import ./cull
+import ./dim_matches
 import ./drift
 import ./export
 import ./exposure
@@ -108,9 +109,14 @@ claim never uses files except [files.read]
 // Exits with 1 if a frame was unreadable, with 2 for a mistake in the options or the marks, and
 // with 3 if the output was lost.
 fn main() -> u8 {
-  // The frames that are judged are those that were measured, and the limits are the user's.
+  // The frames that are judged are those that were measured, less their dim matches, and the limits
+  // are the user's.
+  claim before dim_matches.remove(exposures, _, _) {
+    last night.measure returned measured and identical(exposures, measured.exposures)
+  }
+
   claim before cull.judge_night(exposures, limits, min_time) {
-    (last night.measure returned measured and identical(exposures, measured.exposures))
+    (last dim_matches.remove returned believed and identical(exposures, believed))
       and any cli.read<Options>(_, _, _, _, _) returned options {
         limits.max_elongation == options.max_elongation
           and limits.max_blur == options.max_blur
@@ -121,6 +127,13 @@ fn main() -> u8 {
           and limits.radius == options.radius
           and min_time.micros() == 60_000_000 * (options.min_time else 0)
       }
+  }
+
+  // They're in the order that they were taken.
+  claim before cull.judge_night(exposures, _, _) {
+    every j in 0..exposures.size {
+      every i in 0..j { exposures[i].start <= exposures[j].start }
+    }
   }
 
   options = cli.read<Options>("skycull") catch e { return cli.report(e) }
@@ -138,8 +151,9 @@ fn main() -> u8 {
   }
 
   distinct = night.without_repeats(options.frames)
-  measured = night.measure(distinct, marked, options.settings(), options.max_black)
-  frames = cull.judge_night(measured.exposures, options.limits(), options.least_time())
+  measured = night.measure(distinct, marked, options.settings())
+  believed = dim_matches.remove(measured.exposures, options.radius, options.max_black)
+  frames = cull.judge_night(believed, options.limits(), options.least_time())
   output = if options.csv {
     // A script has to get each file's own name, even one that isn't UTF-8.
     system.raw_name_bytes(export.csv_text(frames, measured.unreadable))

@@ -2,7 +2,6 @@
 import cli
 import cores
 import io
-import ./chance
 import ./exposure { Exposure }
 import ./fits
 import ./marks { Marks }
@@ -18,7 +17,7 @@ pub data Night { exposures: List<Exposure>, unreadable: List<Unreadable> }
 type Reading = measured(Exposure) | unreadable(Unreadable)
 
 // A file that can't be read doesn't stop the others.
-pub fn measure(files: [cli.File], marked: Marks, settings: Settings, max_black: F64) -> Night {
+pub fn measure(files: [cli.File], marked: Marks, settings: Settings) -> Night {
   claim result.exposures.size + result.unreadable.size == files.size
   claim every j in 0..result.exposures.size {
     every i in 0..j { result.exposures[i].start <= result.exposures[j].start }
@@ -32,7 +31,6 @@ pub fn measure(files: [cli.File], marked: Marks, settings: Settings, max_black: 
     }
   }
 
-  night.exposures = chance.without_dim_matches(night.exposures, settings.radius, max_black)
   night.exposures.sort_by(exposure => exposure.start)
   night
 }

@@ -20,7 +20,21 @@ pub type Standard {
   noise_rates: Map<Int, F64>,
 }
 
-pub fn Standard.new(exposures: [Exposure], max_black: F64) -> Standard {
+// Filters pass different amounts of light, so frames are only compared within one.
+pub fn by_filter(exposures: [Exposure], max_black: F64) -> Map<Text, Standard> {
+  claim every _, best in result { identical(best.max_black, max_black) }
+
+  var standards = Map<Text, Standard>()
+  for filter, members in exposures.group_by(exposure => exposure.filter) {
+    invariant every _, best in standards { identical(best.max_black, max_black) }
+
+    standards[filter] = Standard(members, max_black)
+  }
+
+  standards
+}
+
+fn Standard.new(exposures: [Exposure], max_black: F64) -> Standard {
   require exposures.size > 0
 
   setters = standard_setters(exposures, max_black)

@@ -1,6 +1,6 @@
 import random
 import ./nights { Weather, any_night, exposure_under, exposures_under, field_of }
-import ./star { Shape }
+import ./star { Shape, Star }
 
 // A frame whose four stars don't line up, and have these shares of their usual light.
 fn astray(shares: [F64], width: F64 = 2.0, length: F64 = 2.0, jump: Int? = none) -> Exposure {
@@ -10,7 +10,7 @@ fn astray(shares: [F64], width: F64 = 2.0, length: F64 = 2.0, jump: Int? = none)
 }
 
 fn is_lost(frame: Exposure) -> Bool {
-  without_dim_matches([frame] + exposures_under(3), 16, 0.1)[0].stars.measured() == 0
+  remove([frame] + exposures_under(3), 16, 0.1)[0].stars.measured() == 0
 }
 
 test "stars that line up are believed however dim, and others down to a fifth of their light" {
@@ -30,7 +30,7 @@ test "doubled, very soft and very long stars may have less" {
 }
 
 test "one frame with the stars is enough, however many are without them" {
-  night = without_dim_matches(List.filled(30, astray([0.1; 4])) + exposures_under(1), 16, 0.1)
+  night = remove(List.filled(30, astray([0.1; 4])) + exposures_under(1), 16, 0.1)
   expect night.map(frame => frame.stars.measured()) == List.filled(30, 0) + [4]
 }
 
@@ -43,8 +43,8 @@ test "a frame that's over a tenth saturated loses no other its stars" (seed: u32
   }
 
   others = night.filter(frame => 10 * frame.stats.clipping.saturated <= frame.stats.clipping.pixels)
-  expect without_dim_matches(night, 16, 0.1)
+  expect remove(night, 16, 0.1)
       .filter(frame => 10 * frame.stats.clipping.saturated <= frame.stats.clipping.pixels)
       .map(frame => frame.stars.measured())
-    == without_dim_matches(others, 16, 0.1).map(frame => frame.stars.measured())
+    == remove(others, 16, 0.1).map(frame => frame.stars.measured())
 }
