@@ -2,12 +2,12 @@
 //
 // A roof is a level floor that's darker and quieter than the rest of the frame. So is the plain sky
 // beside a nebula, but that has stars in it.
-import ./cells
 import ./fits { Level }
 import ./ranks
 import ./rect { Rect }
 import ./rows { Rows, level_at }
 import ./sky_noise { row_spacing, run_pixels }
+import ./star_probe { reach }
 
 // A tile is known by the gaps of one run at its upper left corner, and by the sky's `level` there.
 data Tile { left: Int, top: Int, level: u32, gaps: [u16; run_pixels] }
@@ -58,72 +58,82 @@ simd fn Tiles.add_row(edit self, top: Int, upper: [u8], lower: [u8]) {
   }
 }
 
-// A roof that's any noisier than this share of the sky changes no weight by a tenth.
-const quiet_share = 0.9
-
 // Returns none if no part of the frame is blocked. `read` returns a part of it, row by row.
 pub fn Tiles.open_noise<E>(self, read: fn(Rect) -> List<Level> fails E) -> F64? {
   step = try step_in(@list)
-  (noise, shade_noise) = (noise_of(step.open), noise_of(step.shaded))
-
-  // With few tiles, two noises may differ by this share by chance. What's noisier than the step is
-  // high isn't sky, but the rims of stars.
-  chance = 0.75 * (1.0 / F64(step.shaded.size) + 1.0 / F64(step.open.size)).sqrt()
-  if shade_noise * (1.0 + chance) >= quiet_share * noise or noise > step.height { return none }
-
-  // A shaded tile may reach into the open, so its star has to be in the shade itself. A few bright
-  // ones may show through a blurred edge.
-  top = step.top_of_shade + lit_sigmas * shade_noise
-  in_shade =
-    @count_stars(step.shaded, enough_pixels / (@tile_width * row_spacing), noise, top, read)
-  if in_shade.starry == 0 { return noise }
-
-  // A roof has under a quarter of the open sky's stars. If so, this many tiles will show enough.
-  enough_tiles = enough_stars * in_shade.seen / (4 * in_shade.starry)
-  in_open = @count_stars(step.open, enough_tiles, noise, F64.infinity(), read)
-  if 4 * in_shade.starry * in_open.seen <= in_open.starry * in_shade.seen { noise } else { none }
+  if step.has_quiet_shade() and @has_starless_shade(step, read) { step.open.noise } else { none }
 }
 
-// A step in the sky's level. The tiles that are neither shaded nor open are on its blurred edge.
-data Step { shaded: List<Tile>, open: List<Tile>, top_of_shade: F64, height: F64 }
+// A step in the sky's level. The tiles that are neither in its shade nor in the open are on its
+// blurred edge.
+data Step { shade: Area, open: Area, top_of_shade: F64, height: F64 }
+data Area { tiles: List<Tile>, noise: F64 }
 
-// A tile is lit if it's this many of the floor's standard deviations above it, and by more than
-// rounding.
-const lit_sigmas = 1.5
-const min_margin = 3.0
+fn Area.new(take tiles: List<Tile>) -> Area { Area { noise: noise_of(tiles), tiles } }
 
 // With fewer tiles than these, some stars could pass for a step.
 const min_tiles = 16
 const min_shaded = 3
 const min_open = 6
 
+// The floor is the darkest tile in this many, and at least one in this many has to be open.
+const floor_one_in = 16
+const open_one_in = 8
+
+// A tile is lit if it's this many of the floor's standard deviations above it, and by more than
+// rounding.
+const lit_sigmas = 1.5
+const min_margin = 3.0
+
+// A tile is shaded up to the first of these shares of the step's height, and open above the second.
+// It's on the step's top if it's also under the third.
+const shaded_to = 1.0 / 16.0
+const open_from = 0.8
+const top_to = 1.2
+
+// Of the tiles that aren't open, at least one in this many has to be shaded. Vignetting has a level
+// top too, but its dark corners are nearly all edge.
+const shaded_one_in = 4
+
 fn step_in(tiles: [Tile]) -> Step? {
   if tiles.size < min_tiles { return none }
 
-  // The floor is the darkest sixteenth of the frame.
-  darkest = ranks.nth(tiles.map(tile => tile.level), tiles.size / 16)
+  darkest = ranks.nth(tiles.map(tile => tile.level), tiles.size / floor_one_in)
   bottom = tiles.filter(tile => tile.level <= darkest)
   (floor, margin) = (median_level(bottom), max(lit_sigmas * noise_of(bottom), min_margin))
   lit = tiles.filter(tile => tile.above(floor) > margin)
-  enough = max(tiles.size / 8, min_open)
+  enough = max(tiles.size / open_one_in, min_open)
   if lit.size < enough { return none }
 
-  // A step has a level top, or else a sheer foot. A slope or a hill of glow has neither.
+  // A slope or a hill of glow has neither of these.
   height = median_level(lit) - floor
-  on_top = lit.count(tile => 0.8 * height < tile.above(floor) < 1.2 * height)
-  at_foot = lit.count(tile => tile.above(floor) < margin + height / 8.0)
-  is_sheer = at_foot + 3 <= lit.size / 12  // A few tiles can miss the foot by chance.
-  if 2 * on_top < lit.size and not is_sheer { return none }
+  if not (has_level_top(lit, floor, height) or has_sheer_foot(lit, floor, margin, height)) {
+    return none
+  }
 
-  shade = max(margin, height / 16.0)
+  shade = max(margin, shaded_to * height)
   shaded = tiles.filter(tile => tile.above(floor) <= shade)
-  open = lit.filter(tile => tile.above(floor) > 0.8 * height)
+  open = lit.filter(tile => tile.above(floor) > open_from * height)
   if shaded.size < min_shaded or open.size < enough { return none }
+  if shaded_one_in * shaded.size < tiles.size - open.size { return none }
 
-  // Vignetting has a level top too, but its dark corners are nearly all edge.
-  if 4 * shaded.size < tiles.size - open.size { return none }
+  Step { shade: Area(shaded), open: Area(open), top_of_shade: floor + shade, height }
+}
 
-  Step { shaded, open, top_of_shade: floor + shade, height }
+// Whether half of the lit tiles are on the top.
+fn has_level_top(lit: [Tile], floor: F64, height: F64) -> Bool {
+  2 * lit.count(tile => open_from * height < tile.above(floor) < top_to * height) >= lit.size
+}
+
+// The foot is this share of the height, from where tiles are lit. It's sheer if it has at most one
+// lit tile in this many, counting a few that may have missed it by chance.
+const foot_share = 1.0 / 8.0
+const foot_one_in = 12
+const missed_by_chance = 3
+
+fn has_sheer_foot(lit: [Tile], floor: F64, margin: F64, height: F64) -> Bool {
+  at_foot = lit.count(tile => tile.above(floor) < margin + foot_share * height)
+  at_foot + missed_by_chance <= lit.size / foot_one_in
 }
 
 inline fn Tile.above(self, floor: F64) -> F64 { F64(@level) - floor }
@@ -136,11 +146,40 @@ fn noise_of(tiles: [Tile]) -> F64 {
   sky_noise.of_gaps(gaps) else panic("there's a tile")
 }
 
+// A roof that's any noisier than this share of the sky changes no weight by a tenth.
+const quiet_share = 0.9
+
+// The noise of one tile may be off by this share by chance, and that of many by less.
+const tile_error = 0.75
+
+// What's noisier than the step is high isn't open sky, but the rims of stars.
+fn Step.has_quiet_shade(self) -> Bool {
+  error = tile_error * (1.0 / F64(@shade.tiles.size) + 1.0 / F64(@open.tiles.size)).sqrt()
+  @shade.noise * (1.0 + error) < quiet_share * @open.noise and @open.noise <= @height
+}
+
 // Looking for stars takes another read, so it stops at this many of them, or of pixels.
 const enough_stars = 16
 const enough_pixels = 1_000_000
 
-// So that those are from all over the frame, it takes one row of tiles in this many at a time.
+// The open sky's stars are at least this many times as dense as a roof's. A few bright ones may
+// show through a blurred edge.
+const star_ratio = 4
+
+fn Tiles.has_starless_shade<E>(self, step: Step, read: fn(Rect) -> List<Level> fails E) -> Bool {
+  // A shaded tile may reach into the open, so its star has to be in the shade itself.
+  (noise, max_sky) = (step.open.noise, step.top_of_shade + lit_sigmas * step.shade.noise)
+  shaded_tiles = enough_pixels / (@tile_width * row_spacing)
+  in_shade = @count_stars(step.shade.tiles, shaded_tiles, noise, max_sky, read)
+  if in_shade.starry == 0 { return true }
+
+  // If it's a roof, this many tiles will show enough stars.
+  open_tiles = enough_stars * in_shade.seen / (star_ratio * in_shade.starry)
+  in_open = @count_stars(step.open.tiles, open_tiles, noise, F64.infinity(), read)
+  star_ratio * in_shade.starry * in_open.seen <= in_open.starry * in_shade.seen
+}
+
+// To see all over the frame, a count takes one row of tiles in this many at a time.
 const stride = 8
 
 data Count { seen: Int, starry: Int }
@@ -167,7 +206,7 @@ fn Tiles.count_stars<E>(
     starry += row.count(tile => {
       (left, top) = (tile.left - window.left, tile.top - window.top)
       part = Rect { left, top, width: @tile_width, height: row_spacing }
-      has_star(pixels, window.width, part, noise, max_sky)
+      star_probe.has_star(pixels, window.width, part, noise, max_sky)
     })
 
     seen += row.size
@@ -175,67 +214,4 @@ fn Tiles.count_stars<E>(
   }
 
   Count { seen, starry }
-}
-
-// A pixel is compared with those that are this far away and twice as far, which have its color.
-const apart = 6
-const reach = 2 * apart + 1
-
-const star_sigmas = 4.0
-
-// A star is a pixel that rises above any glow, along with the four beside it. Hot pixels and their
-// clumps are too small for that. `pixels` is a window that's `width` wide, with `part` in it.
-simd fn has_star(pixels: [Level], width: Int, part: Rect, noise: F64, max_sky: F64) -> Bool {
-  height = pixels.size / width
-  inner = Rect { left: reach, top: reach, width: width - 2 * reach, height: height - 2 * reach }
-  area = part.overlap(inner) else return false
-  least = (star_sigmas * noise).ceil().to_int() else panic("16-bit pixels have finite noise")
-  for y in area.top..area.bottom() {
-    start = y * width + area.left
-    if highest_bump(pixels, width, start, area.width) <= least { continue }
-
-    for at in start..start + area.width {
-      if [0, -1, 1, -width, width].all(step => rise(pixels, width, at + step) > least)
-          and sky_around(pixels, width, at) < max_sky {
-        return true
-      }
-    }
-  }
-
-  false
-}
-
-// None of the `size` pixels from `start` on rises by more than this. Most rows are all sky.
-inline fn highest_bump(pixels: [Level], width: Int, start: Int, size: Int) -> u16 {
-  (own, down) = (pixels[start..][..size], apart * width)
-  (a, b) = (pixels[start - apart..][..size], pixels[start + apart..][..size])
-  (c, d) = (pixels[start - down..][..size], pixels[start + down..][..size])
-  var most: u16 = 0
-  for x in 0..size {
-    most = max(most, own[x].saturating_sub(min(min(a[x], b[x]), min(c[x], d[x]))))
-  }
-
-  most
-}
-
-inline fn rise(pixels: [Level], width: Int, at: Int) -> i32 {
-  i32(pixels[at]) - min(glow_at(pixels, at, apart), glow_at(pixels, at, apart * width))
-}
-
-inline fn glow_at(pixels: [Level], at: Int, step: Int) -> i32 {
-  cells.glow_between(
-    pixels[at - 2 * step],
-    pixels[at - step],
-    pixels[at + step],
-    pixels[at + 2 * step],
-  )
-}
-
-// The median of a cell on each side.
-fn sky_around(pixels: [Level], width: Int, at: Int) -> F64 {
-  sums = [-1, 1, -width, width].map(side => {
-    u32([0, 1, width, width + 1].sum(step => Int(pixels[at + 2 * apart * side + step])))
-  })
-
-  F64(ranks.median(sums)) / 4.0
 }
