@@ -168,7 +168,7 @@ pub fn judge_night(exposures: [Exposure], limits: Limits, min_time: Duration = 0
   top_up.take_back(edit candidates, min_time.micros())
 
   best = best_by_filter(candidates)
-  List.filled_by(exposures.size, i => {
+  judged = List.filled_by(exposures.size, i => {
     found = faults.find(scores[i], limits)
     verdict: Verdict = match candidates[i].kept_worth() {
       some(own) => :kept(weight_of(own, best[exposures[i].filter]), found)
@@ -177,6 +177,13 @@ pub fn judge_night(exposures: [Exposure], limits: Limits, min_time: Duration = 0
 
     Judged { exposure: exposures[i], scores: scores[i], verdict }
   })
+
+  // Without this step, the claims about time take a long search.
+  prove every filter: Text {
+    kept_time(judged, filter) == top_up.kept_time(candidates, filter)
+  }
+
+  judged
 }
 
 spec fn sound_time(frames: [Judged], filter: Str, limits: Limits) -> Int {

@@ -4,7 +4,7 @@ import ./doubles { JumpFinder }
 import ./frame_file { FrameFile }
 import ./gauge { Gauge }
 import ./marks { Marks }
-import ./own_pixels { are_totals_of, is_star_of }
+import ./own_pixels { are_totals_of, is_star_of, saturation_of }
 import ./point { Point }
 import ./rows
 import ./settings { Settings }
@@ -84,6 +84,18 @@ pub fn examine(frame: FrameFile, points: [Point], settings: Settings, band_bytes
 // Returns none if the field can't be followed, or if what's at the marks is there by chance.
 fn find_stars(frame: FrameFile, swept: Sweep, points: [Point], settings: Settings) -> MarkedStars? {
   proved require swept.patches.frame == frame.bounds(), swept.windows.frame == frame.bounds()
+  claim if succeeds and result is some(found) { found.by_mark.size == points.size }
+  claim every contents: List<u8> {
+    if succeeds
+        and result is some(found)
+        and frame.holds(contents)
+        and swept.patches.seen == frame.pixel_bytes(contents)
+        and swept.saturation == saturation_of(frame, contents, settings) {
+      every one in found.by_mark {
+        is_star_of(frame, contents, settings, swept.stats.noise, one)
+      }
+    }
+  }
 
   (bounds, radius) = (frame.bounds(), settings.radius)
   moved = try swept.follow(frame, radius)
