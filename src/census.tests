@@ -2,7 +2,6 @@ import random
 import system { FakeDisk }
 import ./fits
 import ./plain
-import ./rect { Rect }
 import ./synthetic { Picture, Spot }
 
 with Fs, Disk, FileInfo, FileControl = FakeDisk.new()
@@ -13,9 +12,8 @@ fn census_of(picture: Picture, radius: Int, band_bytes: Int = 0) -> Census {
 }
 
 test "counts every star that's shown, fit or not, and nothing else" {
-  var picture = synthetic.sky(120, 400, 10.0)
   star = Spot { x: 60.0, y: 0.0, flux: 50_000.0, width: 3.0, length: 3.0 }
-  for spot in [
+  var picture = synthetic.sky(120, 400, 10.0).with_stars([
     Spot { ..star, y: 5.0 },
     Spot { ..star, y: 60.0, flux: 2000.0 },
     Spot { ..star, y: 120.0, flux: 4000.0 },
@@ -23,9 +21,7 @@ test "counts every star that's shown, fit or not, and nothing else" {
     Spot { ..star, y: 260.0, flux: 3e5, width: 10.0, length: 14.0 },
     Spot { ..star, y: 330.0 },
     Spot { ..star, y: 395.0 },
-  ] {
-    picture.add_star(spot)
-  }
+  ])
 
   picture.pixels[150 * 120 + 30] = 30_000
   found = census_of(picture, 16, each(0, 20_000, 200_000))
@@ -61,7 +57,7 @@ test "whatever the frame is like" (seed: u32) {
 }
 
 fn expect_whole_answers(picture: Picture, radius: Int, band_bytes: Int) {
-  area = Rect { left: 0, top: 0, width: picture.width, height: picture.height }
+  area = picture.bounds()
   noise = plain.noise_of(picture) else panic("it has three rows")
   shown =
     sources.find(canvas.of(area, picture.pixels), area, radius, noise, fitness.least_shown(noise))

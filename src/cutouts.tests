@@ -4,7 +4,7 @@ import ./synthetic
 fn expect_true_cutouts(seed: u32) {
   var rng = random.new(seed), guess: Drift? = none
   picture = synthetic.sky(1 + rng.below(60), 1 + rng.below(90), 900.0)
-  frame = Rect { left: 0, top: 0, width: picture.width, height: picture.height }
+  frame = picture.bounds()
   marks = List.filled_by(rng.below(9), _ => Point { x: rng.below(70), y: rng.below(100) })
   var kept = Cutouts(frame, rng.below(12), marks.size)
   picture.sweep(rng.below(5000), latest => {
@@ -31,9 +31,9 @@ test "a cutout has the frame's own pixels, however the guess wanders" (seed: u32
 test "a cutout that ends above an earlier one can be found" { expect_true_cutouts(1057) }
 
 test "large stars don't take more than their room" {
-  frame = Rect { left: 0, top: 0, width: 300, height: 300 }
+  picture = synthetic.flat(300, 300, 0)
   marks = List.filled_by(30, i => Point { x: 140 + i, y: 150 })
-  var kept = Cutouts(frame, 259, marks.size)
-  synthetic.flat(300, 300, 0).sweep(0, latest => kept.add(latest, marks, Drift { side: :upright }))
+  var kept = Cutouts(picture.bounds(), 259, marks.size)
+  picture.sweep(0, latest => kept.add(latest, marks, Drift { side: :upright }))
   expect max_bytes / 2 < kept.finished.sum(cutout => cutout.bytes.size) <= max_bytes
 }

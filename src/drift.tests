@@ -9,27 +9,19 @@ const marked = [
   Point { x: 25, y: 60 },
 ]
 
-fn picture_of(places: [Point]) -> Picture {
-  var picture = synthetic.sky(100, 80, 10.0)
-  for place in places { picture.add_star(star_at(place, 20_000.0)) }
-  picture
-}
+const empty_sky = synthetic.sky(100, 80, 10.0)
 
 fn star_at(place: Point, flux: F64) -> Spot {
   Spot { x: F64(place.x), y: F64(place.y), flux, width: 3.0, length: 3.0 }
 }
 
+fn stars_at(places: [Point]) -> List<Spot> { places.map(place => star_at(place, 20_000.0)) }
+
 fn follow_in(picture: Picture, marks: [Point] = marked, search: Search = 26) -> List<Point>? {
-  frame = Rect { left: 0, top: 0, width: picture.width, height: picture.height }
+  frame = picture.bounds()
   var tracker = Tracker(marks, frame, search)
   picture.sweep(0, latest => tracker.add(latest))
-  found = try tracker.follow(10.0, 16, part => {
-    expect frame.contains(part)
-    List.filled_by(part.width * part.height, i => {
-      u16(picture.at(part.left + i % part.width, part.top + i / part.width))
-    })
-  })
-
+  found = try tracker.follow(10.0, 16, part => picture.crop(part))
   marks.map(mark => found.place(mark, frame))
 }
 
@@ -46,23 +38,23 @@ fn moved(x: Int, y: Int) -> List<Point> {
 
 test "follows a drift, even one that takes a star out of the frame" {
   places = moved(each(0, 9, -18), each(0, 13, -20))
-  expect_found(picture_of(places), places)
+  expect_found(empty_sky.with_stars(stars_at(places)), places)
 }
 
 // Only the shifts that reach that star's rim get every vote, and they reach the others' rims too.
 test "a star whose rim is just in the frame still leads to the others" {
   places = moved(each(0, 9, -18), -18)
-  expect_found(picture_of(places), places, error: 3)
+  expect_found(empty_sky.with_stars(stars_at(places)), places, error: 3)
 }
 
 test "follows a meridian flip" {
   places = moved(5, -3).map(place => Point { x: 99 - place.x, y: 79 - place.y })
-  expect_found(picture_of(places), places)
+  expect_found(empty_sky.with_stars(stars_at(places)), places)
 }
 
 test "isn't drawn to a brighter neighbor or a hot pixel" {
   places = moved(8, 8)
-  var picture = picture_of(places)
+  var picture = empty_sky.with_stars(stars_at(places))
   picture.add_star(star_at(marked[0], 500_000.0))
   picture.pixels[marked[1].y * 100 + marked[1].x] = 65_535
   expect_found(picture, places)
@@ -98,12 +90,12 @@ test "finds any drift within the search, however the sky slopes" (
 }
 
 test "the field is only followed by three stars or more" {
-  expect follow_in(picture_of(marked[..each(0, 1, 2)])) is none
-  expect_found(picture_of(marked[..3]), marked)
+  expect follow_in(empty_sky.with_stars(stars_at(marked[..each(0, 1, 2)]))) is none
+  expect_found(empty_sky.with_stars(stars_at(marked[..3])), marked)
 }
 
 test "doesn't look further than it's told to" {
-  expect follow_in(picture_of(moved(10, 0)), search: each(0, 3)) is none
+  expect follow_in(empty_sky.with_stars(stars_at(moved(10, 0))), search: each(0, 3)) is none
 }
 
 test "marks anywhere read only the frame" (places: List<(u8, u8)>, search: u8) {

@@ -196,10 +196,9 @@ test "so does each of a fixed set of frames" {
 
 // The marks are in a crowd of faint stars, with this share of their own stars' usual light.
 fn crowd(seed: Int, count: Int, light: F64, radius: Int) -> synthetic.Scene {
-  var rng = random.new(seed), picture = synthetic.sky(240, 200, 10.0, seed)
-  stars = synthetic.any_dozen(edit rng)
-  for one in stars { picture.add_star(one.moved(0.0, 0.0, light)) }
-  for one in synthetic.faint_stars(count, edit rng) { picture.add_star(one) }
+  var rng = random.new(seed)
+  stars = synthetic.any_dozen(edit rng).map(one => one.moved(0.0, 0.0, light))
+  picture = synthetic.sky_for_dozen(seed).with_stars(stars + synthetic.faint_stars(count, edit rng))
   points = stars.map(one => Point { x: rounded(one.x), y: rounded(one.y) })
   synthetic.Scene { picture, marks: points, radius, search: 20 }
 }

@@ -1253,12 +1253,6 @@ test "nor does one with three hot clumps that every frame has" with scenarios {
   )
 }
 
-fn sky_with(stars: [Spot], seed: Int) -> Picture {
-  var picture = synthetic.sky(240, 200, 10.0, seed)
-  for star in stars { picture.add_star(star) }
-  picture
-}
-
 // The second images may be too faint to be shown, and the specks may be in the clear frame too.
 test "whatever its jump and its specks, a frame is judged by a clear frame's stars" (seed: u32)
     with scenarios {
@@ -1272,7 +1266,8 @@ test "whatever its jump and its specks, a frame is judged by a clear frame's sta
   images = stars.map(star => star.moved(0.0, 0.0, 1.0 - share))
     + stars.map(star => star.moved(distance, angle, share))
 
-  var clear = sky_with(stars, seed), jump = sky_with(images, Int(seed) + 1)
+  var clear = synthetic.sky_for_dozen(seed).with_stars(stars)
+  var jump = synthetic.sky_for_dozen(Int(seed) + 1).with_stars(images)
   is_hot = rng.chance(0.5)
   for (x, y) in [(70, 125), (118, 72), (30, 60), (172, 135), (170, 28)][..3 + rng.below(3)] {
     jump.add_speck(x, y)
@@ -1376,10 +1371,8 @@ test "whatever a frame has in place of the marked stars, it's lost and changes n
   var rng = random.new(seed)
   stars = synthetic.any_dozen(edit rng).map(star => star.moved(0.0, 0.0, 2.0))
   kind = rng.below(3)
-  var lost = sky_with(
-    synthetic.faint_stars(if kind == 0 { 100 + rng.below(400) } else { 0 }, edit rng),
-    seed,
-  )
+  others = synthetic.faint_stars(if kind == 0 { 100 + rng.below(400) } else { 0 }, edit rng)
+  var lost = synthetic.sky_for_dozen(seed).with_stars(others)
   (warm_share, offset) = (0.005 + 0.02 * rng.float(), u16(1000 + rng.below(12)))
   for edit pixel in lost.pixels {
     if kind == 1 and rng.chance(warm_share) { pixel += u16(500 + rng.below(2500)) }
@@ -1389,7 +1382,7 @@ test "whatever a frame has in place of the marked stars, it's lost and changes n
   options = "--stars stars --radius {[6, 10, 16][rng.below(3)]} --search 30"
   with_tool(() => {
     write_file("stars", marks_for(stars, rng.below(3), edit rng))
-    write_file("clear", sky_with(stars, seed).file())
+    write_file("clear", synthetic.sky_for_dozen(seed).with_stars(stars).file())
     write_file("lost", lost.file())
     result = run_command("{options} clear lost")
     expect line_for("lost", result).contains("  cloud or lost stars (found 0 of 12)")
@@ -1419,8 +1412,8 @@ test "a frame that shows them keeps its reason, however dim and roughly marked" 
 
   with_tool(() => {
     write_file("stars", marks_for(stars, rng.below(3), edit rng))
-    write_file("clear", sky_with(all, seed).file())
-    write_file("spoiled", sky_with(spoiled, seed).file())
+    write_file("clear", synthetic.sky_for_dozen(seed).with_stars(all).file())
+    write_file("spoiled", synthetic.sky_for_dozen(seed).with_stars(spoiled).file())
     result = run_command("--stars stars --radius {[8, 12][rng.below(2)]} --search 8 clear spoiled")
     expect line_for("clear", result).ends_with("keep")
     expect line_for("spoiled", result)

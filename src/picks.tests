@@ -18,22 +18,17 @@ fn star(x: Int, y: Int, height: F64 = 5000.0, width: F64 = 3.0) -> Spot {
 }
 
 const three: List<(Int, Int)> = [(30, 25), (120, 32), (41, 90)]
-
-fn three_and(others: [Spot]) -> Picture {
-  var picture = synthetic.sky(160, 120, 10.0)
-  for spot in three.map(((x, y)) => star(x, y)) + others { picture.add_star(spot) }
-  picture
-}
+const three_stars = synthetic.sky(160, 120, 10.0).with_stars(three.map(((x, y)) => star(x, y)))
 
 test "a neighbor that's too faint to be shown still makes a star unfit" {
   own = star(100, 95, 1000.0)
-  expect picks_in(three_and([own, star(112, 90, 170.0)])) == three
-  expect picks_in(three_and([own, star(112, 90, 80.0)])) == three + [(100, 95)]
-  expect picks_in(three_and([own, star(116, 90, 170.0)])) == three + [(100, 95)]
+  expect picks_in(three_stars.with_stars([own, star(112, 90, 170.0)])) == three
+  expect picks_in(three_stars.with_stars([own, star(112, 90, 80.0)])) == three + [(100, 95)]
+  expect picks_in(three_stars.with_stars([own, star(116, 90, 170.0)])) == three + [(100, 95)]
 }
 
 test "a hot pixel beside a star only matters if it's saturated" {
-  var picture = three_and([star(100, 95)])
+  var picture = three_stars.with_stars([star(100, 95)])
   picture.pixels[95 * 160 + 112] = 60_000
   expect picks_in(picture) == three + [(100, 95)]
   picture.pixels[95 * 160 + 112] = 65_535
@@ -41,8 +36,8 @@ test "a hot pixel beside a star only matters if it's saturated" {
 }
 
 test "a star whose patch leaves the frame isn't fit, and two aren't enough" {
-  expect picks_in(three_and([]), radius: 21) == three
-  expect picks_in(three_and([]), radius: 22) is none
+  expect picks_in(three_stars, radius: 21) == three
+  expect picks_in(three_stars, radius: 22) is none
 }
 
 test "a star that the following of the marks would lose isn't picked" {
@@ -61,7 +56,7 @@ test "a star that the following of the marks would lose isn't picked" {
 test "a doubled frame won't do, however its light is split and however few stars are wanted" {
   share = each(0.2, 1.0, 3.0)
   seconds = three.map(((x, y)) => star(x + 19, y + 7, 5000.0 * share))
-  expect picks_in(three_and(seconds), most: each(3, 30)) is none
+  expect picks_in(three_stars.with_stars(seconds), most: each(3, 30)) is none
 }
 
 test "pairs that differ, or that are only half of the stars, aren't a jump" {
@@ -71,8 +66,8 @@ test "pairs that differ, or that are only half of the stars, aren't a jump" {
     pairs.append([star(x, y), star(x + offsets[i].0, y + offsets[i].1, 2000.0)])
   }
 
-  expect picks_in(three_and(pairs)) == three
-  more = picks_in(three_and(pairs + [star(22, 57), star(33, 57, 2000.0)]))
+  expect picks_in(three_stars.with_stars(pairs)) == three
+  more = picks_in(three_stars.with_stars(pairs + [star(22, 57), star(33, 57, 2000.0)]))
   expect if offsets[1] == offsets[0] { more is none } else { more == three }
 }
 

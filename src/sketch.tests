@@ -14,7 +14,7 @@ test "no cell is brighter than its block's peak allows, and the sky is the plain
   // The window always has the frame's first cell.
   span = 1 + 2 * rng.below(45)
   window = Rect { left: -rng.below(span), top: -rng.below(span), width: span, height: span }
-  frame = Rect { left: 0, top: 0, width: picture.width, height: picture.height }
+  frame = picture.bounds()
   var drawn = of(window, frame) else panic("it has a cell")
   picture.sweep(rng.below(5000), latest => drawn.add(latest, (_, _) => {}))
 
@@ -31,9 +31,9 @@ test "no cell is brighter than its block's peak allows, and the sky is the plain
 }
 
 test "a block counts as bright if its cells are just over the threshold" {
-  frame = Rect { left: 0, top: 0, width: 9, height: 9 }
-  var drawn = of(Rect { ..frame, width: 5, height: 5 }, frame) else panic("it has a cell")
   var picture = synthetic.flat(9, 9, 100)
+  frame = picture.bounds()
+  var drawn = of(Rect { ..frame, width: 5, height: 5 }, frame) else panic("it has a cell")
   for y in 2..4 { picture.pixels[9 * y + 2..][..2].fill(200) }
   picture.sweep(0, latest => drawn.add(latest, (_, _) => {}))
   var counts = List.filled(Grid(5).size(), u8(0))

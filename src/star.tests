@@ -9,11 +9,7 @@ fn spot(width: F64, length: F64, flux: F64 = 100_000.0) -> Spot {
   Spot { x: 20.0, y: 20.0, flux, width, length }
 }
 
-fn picture_of(spots: [Spot]) -> Picture {
-  var picture = synthetic.sky(41, 41, noise)
-  for one in spots { picture.add_star(one) }
-  picture
-}
+const empty_sky = synthetic.sky(41, 41, noise)
 
 fn star_in(picture: Picture, saturation: Level = 65_000) -> Star {
   measure(Patch { radius: 16, pixels: picture.pixels }, noise, saturation)
@@ -37,7 +33,7 @@ test "finds a star's place, width, length and flux, at any angle and any place i
   (width, length) = each((2.0, 2.0), (3.0, 3.0), (3.0, 3.9), (2.5, 8.0), (8.0, 8.0))
   (x, y) = each((0.0, 0.0), (0.5, 0.5), (-2.3, 1.5))
   drawn = Spot { ..spot(width, length), x: 20.0 + x, y: 20.0 + y, angle: each(0.0, 0.8, 2.0) }
-  shape = shape_of(picture_of([drawn]))
+  shape = shape_of(empty_sky.with_stars([drawn]))
   expect (shape.x - x).abs() < 0.05 and (shape.y - y).abs() < 0.05
   expect is_near_fwhm(shape.width, width)
   expect is_near_fwhm(shape.length, length)
@@ -46,17 +42,18 @@ test "finds a star's place, width, length and flux, at any angle and any place i
 }
 
 test "a dim star is as wide as a bright one" {
-  shape = shape_of(picture_of([spot(3.0, 3.0, flux: each(4000.0, 400_000.0))]))
+  shape = shape_of(empty_sky.with_stars([spot(3.0, 3.0, flux: each(4000.0, 400_000.0))]))
   expect is_near(shape.width, 3.0, 0.05) and is_near(shape.length, 3.0, 0.05)
 }
 
 test "a star that jumped in the wind is elongated" {
   first = Spot { ..spot(3.0, 3.0), x: 16.0 }
-  expect shape_of(picture_of([first, Spot { ..first, x: 24.0 }])).elongation() > 3.0
+  expect shape_of(empty_sky.with_stars([first, Spot { ..first, x: 24.0 }])).elongation() > 3.0
 }
 
 test "a hot pixel changes nothing, and isn't a star" {
-  var picture = picture_of([spot(3.0, 3.0, flux: 20_000.0)]), empty = picture_of([])
+  var picture = empty_sky.with_stars([spot(3.0, 3.0, flux: 20_000.0)])
+  var empty = empty_sky.with_stars([])
   expected = shape_of(picture)
   picture.pixels[8 * 41 + 30] = 50_000
   empty.pixels[20 * 41 + 20] = 50_000
@@ -65,7 +62,7 @@ test "a hot pixel changes nothing, and isn't a star" {
 }
 
 test "a color sensor's pattern doesn't change a star's shape" {
-  var picture = picture_of([Spot { ..spot(3.5, 3.5), x: 20.3 }])
+  var picture = empty_sky.with_stars([Spot { ..spot(3.5, 3.5), x: 20.3 }])
   gains = each([1.0, 0.7, 0.7, 0.3], [1.0, 0.02, 0.02, 0.02])
   for i, edit pixel in picture.pixels {
     pixel = synthetic.exposed(F64(pixel) * gains[i / 41 % 2 * 2 + i % 41 % 2])
@@ -76,14 +73,14 @@ test "a color sensor's pattern doesn't change a star's shape" {
 }
 
 test "one pixel at the saturation level is enough" {
-  picture = picture_of([spot(3.0, 3.0)])
+  picture = empty_sky.with_stars([spot(3.0, 3.0)])
   peak = picture.pixels.max() else panic("it has pixels")
   expect star_in(picture, peak) is :saturated(_)
   expect star_in(picture, peak + 1) is :measured(_)
 }
 
 test "a star that's lost in the noise is missing" {
-  expect star_in(picture_of([spot(3.0, 3.0, flux: each(0.0, 800.0))])) is :missing
+  expect star_in(empty_sky.with_stars([spot(3.0, 3.0, flux: each(0.0, 800.0))])) is :missing
 }
 
 type SmallRadius = Int where 4 <= it <= 12
@@ -149,7 +146,8 @@ test "in noise, one slope of whole levels is exactly like another" (
 // The gentlest of these slopes are lost in the noise. One level in each pixel is 0.2% of the flux.
 test "and a star on any slope reads as it does on a level sky" (seed: u32) {
   var rng = random.new(seed)
-  level = picture_of([Spot { ..spot(3.0, 3.0 + 2.0 * rng.float()), angle: 3.2 * rng.float() }])
+  level =
+    empty_sky.with_stars([Spot { ..spot(3.0, 3.0 + 2.0 * rng.float()), angle: 3.2 * rng.float() }])
   sloping = level.tilted(edit rng, [0.1, 0.5, 5.0, 400.0][rng.below(4)], step: 0.001)
   (expected, found) = (shape_of(level), shape_of(sloping))
   expect (found.width - expected.width).abs() < 0.005
@@ -158,7 +156,7 @@ test "and a star on any slope reads as it does on a level sky" (seed: u32) {
 }
 
 test "light on one side of the border doesn't tilt the sky under a star" {
-  var picture = picture_of([spot(3.0, 3.0, flux: 5000.0)])
+  var picture = empty_sky.with_stars([spot(3.0, 3.0, flux: 5000.0)])
   expected = shape_of(picture)
   for y in 0..41 {
     picture.add_star(Spot { x: 41.0, y: F64(y), flux: 3000.0, width: 2.0, length: 2.0 })

@@ -89,6 +89,11 @@ pub fn Picture.add_star(edit self, spot: Spot) {
   }
 }
 
+pub fn Picture.with_stars(take self, spots: [Spot]) -> Picture {
+  for spot in spots { @add_star(spot) }
+  self
+}
+
 // A cosmic ray or a clump of hot pixels, which is too wide to be told from a star.
 pub fn Picture.add_speck(edit self, x: Int, y: Int) {
   for (step, light) in [(0, 4000), (1, 2400), (@width, 2000), (@width + 1, 1200)] {
@@ -97,7 +102,9 @@ pub fn Picture.add_speck(edit self, x: Int, y: Int) {
   }
 }
 
-// Twelve round stars for a frame of 240 by 200 pixels. They're too irregular to look doubled.
+pub fn sky_for_dozen(seed: Int) -> Picture { sky(240, 200, 10.0, seed) }
+
+// Twelve round stars for that sky. They're too irregular to look doubled.
 pub fn any_dozen(edit rng: random.Rng, width: F64 = 3.0) -> List<Spot> {
   places: List<(Int, Int)> = [
     (34, 32),
@@ -122,7 +129,7 @@ pub fn any_dozen(edit rng: random.Rng, width: F64 = 3.0) -> List<Spot> {
   })
 }
 
-// These are for the same frame, and have about a thirtieth of the light of those.
+// These are for the same sky, and have about a thirtieth of the light of those.
 pub fn faint_stars(count: Int, edit rng: random.Rng) -> List<Spot> {
   List.filled_by(count, _ => {
     (x, y, flux) = (240.0 * rng.float(), 200.0 * rng.float(), 1000.0 + 2000.0 * rng.float())

@@ -165,13 +165,18 @@ def star_stamp(weather, rng):
     return sorted(((x, y, light / total) for x, y, light in stamp), key=lambda pixel: -pixel[2])
 
 
-def write_night(folder, camera, weathers):
-    """Writes the marks and then each frame, and yields each frame's path and pixels."""
+def write_night(folder, camera, weathers, spoil=None):
+    """Writes the marks and then each frame, and yields each frame's path and pixels.
+
+    `spoil` gets each frame's index and pixels first, and may change them.
+    """
     os.makedirs(folder, exist_ok=True)
     with open(f"{folder}/stars.txt", "w") as file:
         file.write(camera.marks())
     for index, weather in enumerate(weathers):
         path, pixels = f"{folder}/{index + 1:03}.fits", camera.expose(weather)
+        if spoil:
+            spoil(index, pixels)
         with open(path, "wb") as file:
             file.write(camera.fits(pixels, index))
         yield path, pixels

@@ -11,22 +11,14 @@ LOST = "cloud or lost stars (found 0 of "
 rng = random.Random(1)
 
 
-def write_night(weathers, change, camera=None):
-    """Returns the frames' paths. `change` gets each frame's index and pixels."""
+def spoiled_paths(weathers, spoil, camera=None):
     camera = camera or sky.Camera(WIDTH, HEIGHT)
-    with open("stars.txt", "w") as file:
-        file.write(camera.marks())
-    for index, weather in enumerate(weathers):
-        pixels = camera.expose(weather)
-        change(index, pixels)
-        with open(f"{index}.fits", "wb") as file:
-            file.write(camera.fits(pixels, index))
-    return [f"{index}.fits" for index in range(len(weathers))]
+    return [path for path, _ in sky.write_night(".", camera, weathers, spoil)]
 
 
-def check(weathers, change):
+def check(weathers, spoil):
     """Returns the rows of a run with the true marks, and of one without any."""
-    paths = write_night(weathers, change)
+    paths = spoiled_paths(weathers, spoil)
     runs = sky.cull(".", paths), sky.cull_unmarked(paths)
     for rows in runs:
         sky.check_verdicts(rows, weathers)
@@ -69,7 +61,7 @@ def warm_up(_, pixels):
 
 
 weathers = [Weather()] * 8 + [Weather(LOST, transparency=0)] * 2
-paths = write_night(weathers, warm_up)
+paths = spoiled_paths(weathers, warm_up)
 sky.check_verdicts(sky.cull(".", paths), weathers)
 
 # Warm pixels can make faint chosen stars read as trailed, but the cloudy frames change nothing.
@@ -86,5 +78,5 @@ def move(index, pixels):
 
 
 weathers = clear + [Weather(LOST)] * 4
-paths = write_night(weathers, move, sky.Camera(1600, 1200, grid=(6, 5), others=6000))
+paths = spoiled_paths(weathers, move, sky.Camera(1600, 1200, grid=(6, 5), others=6000))
 sky.check_verdicts(sky.cull(".", paths), weathers)
