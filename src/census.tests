@@ -46,7 +46,7 @@ test "a sweep finds just what a look at the whole frame does" (seed: u32) {
   expect_whole_answers(picture, 4 + rng.below(20), rng.below(3) * 9000)
 }
 
-test "whatever the frame is like" (seed: u32) {
+test "a sweep of any kind of frame finds what a look at all of it does" (seed: u32) {
   set_time_limit(120s)
   scene = synthetic.any_scene(seed)
   if scene.picture.height < 3 {

@@ -65,7 +65,7 @@ test "no even slope hides an image or moves one" (seed: u32) {
 }
 
 // The glow may be higher than the star, but it's smooth where the star is measured.
-test "nor does broad glow, however it bends" (seed: u32) {
+test "no broad glow hides an image or moves one, however it bends" (seed: u32) {
   var rng = random.new(seed)
   faint = Spot { ..own, flux: 20_000.0 }
   var picture =

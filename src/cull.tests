@@ -164,7 +164,7 @@ test "the most unlike frames still have weights" {
   expect night.all(frame => frame.verdict is :kept(weight, _) and 0.0 < weight <= 1.0)
 }
 
-test "so do they when they're taken back" {
+test "the most unlike frames still have weights when they're taken back" {
   exposures = List.filled(20, extreme_exposure()) + [extreme_exposure()]
   night = judge_night(exposures, Limits { ..usual_limits, radius: 255 }, 1000h)
   expect night.all(frame => frame.verdict is :kept(weight, _) and 0.0 < weight <= 1.0)
@@ -207,7 +207,7 @@ test "a frame that's no use stays rejected, and a worse one is taken in its plac
   expect night[0].verdict == judge_night(exposures, usual_limits)[0].verdict
 }
 
-test "one that's exactly at the limits that still hold is taken back" {
+test "a frame that's exactly at the limits that still hold is taken back" {
   weathers = [Weather { flux: 500.0, elongation: 1.3, black_pixels: 10 }, Weather { width: 16.0 }]
   expect outcomes(weathers, 1h) == ["0.19", "0.02"]
 }

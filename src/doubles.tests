@@ -35,14 +35,14 @@ fn stars_with(count: Int, offsets: [(Int, Int)]) -> List<List<(Int, Int)>> {
   List.filled(count, copy offsets)
 }
 
-test "it takes more than half of the stars and at least three, whichever they are" {
+test "a jump takes more than half of the stars and at least three, whichever they are" {
   (doubled, single, expected) =
     each((2, 0, none), (2, 1, none), (3, 2, some(22)), (3, 3, none), (4, 3, some(22)), (4, 4, none))
   (a, b) = (stars_with(doubled, [(22, 0)]), stars_with(single, []))
   expect jump_among(a + b) == expected and jump_among(b + a) == expected
 }
 
-test "the offset is the same, give or take 2 pixels" {
+test "a jump's offset is the same for each star, give or take 2 pixels" {
   expect jump_among([[(20, 0)], [(24, 0)], [(22, 2)]]) == 22
   expect jump_among([[(20, 0)], [(25, 0)], [(22, 0)]]) is none
   expect jump_among([[(22, 0)], [(22, 0)], [each((-22, 0), (0, 22))]]) is none
@@ -52,7 +52,7 @@ test "one star's many neighbors count once" {
   expect jump_among([[(30, 0), (34, 0)], [(32, 0)], []]) is none
 }
 
-test "the image is beyond the radius, and at most 50 pixels away" {
+test "a second image is beyond the radius, and at most 50 pixels away" {
   (offset, expected) = each(
     ((16, 0), none),
     ((0, -17), some(17)),

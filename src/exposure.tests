@@ -97,7 +97,7 @@ test "the brightest star isn't saturated if nothing clips" (flux: u16) {
   expect_unclipped(field(View { flux: 15_000.0 + 8.0 * F64(flux) }))
 }
 
-test "unless it peaks just where a 12-bit camera would clip" {
+test "the brightest star is saturated if it peaks just where a 12-bit camera would clip" {
   picture = field(View { flux: 31_568.0 })
   expect picture.pixels.max() == 4095
   expect_unclipped(picture)
@@ -189,7 +189,7 @@ test "a generated frame measures exactly as in the plain version" (seed: u32) {
   expect_plain_answers(seed)
 }
 
-test "so does each of a fixed set of frames" {
+test "each of a fixed set of frames measures exactly as in the plain version" {
   set_time_limit(120s)
   expect_plain_answers(each(0..150))
 }
@@ -203,14 +203,14 @@ fn crowd(seed: Int, count: Int, light: F64, radius: Int) -> synthetic.Scene {
   synthetic.Scene { picture, marks: points, radius, search: 20 }
 }
 
-test "so does a crowd, whether the marked stars stand out of it or not" (seed: u32) {
+test "a crowd measures as in the plain version, however bright the marked stars" (seed: u32) {
   set_time_limit(120s)
   var rng = random.new(seed)
   light = [0.0, 0.03, 0.1, 1.0][rng.below(4)]
   _ = plain_findings(crowd(seed, 100 + rng.below(500), light, 4 + rng.below(9)), seed)
 }
 
-test "a dense crowd without them has no stars, with no other frame to go by" {
+test "a dense crowd without the marked stars is lost, with no other frame to go by" {
   found = plain_findings(crowd(each(0..10), 500, 0.0, 8), 1) else panic("it has three rows")
   expect kinds(found) == "-".repeat(12) and found.stars.jump is none
 }

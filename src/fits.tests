@@ -14,7 +14,7 @@ fn header_with(cards: [Text]) -> Header {
   parse(header_bytes(usual_cards + size + cards))
 }
 
-test "a camera's header" {
+test "reads a camera's header" {
   header = header_with(["FILTER  = 'Ha 7nm  ' / name", "SATURATE= 16383.", "COMMENT it's clear"])
   expect (header.width, header.height, header.zero) == (640, 480, 0)
   expect header.start == time.parse("2027-01-06T21:00:00Z")
@@ -23,7 +23,7 @@ test "a camera's header" {
   expect header.saturation == 16383
 }
 
-test "other ways to write a header" {
+test "reads other ways to write a header" {
   expect header_with(["BZERO   = 0"]).zero == 32768
   expect header_with(["BZERO   = 3.2768D4"]).zero == 0
   expect header_with(["NAXIS   = 3", "NAXIS3  = 1"]).width == 640

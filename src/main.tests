@@ -320,7 +320,7 @@ test "a frame whose sky is clipped at 0 is rejected, and the others are kept" wi
   )
 }
 
-test "with --max-black 1, its noise counts like any other" with scenarios {
+test "with --max-black 1, a clipped sky's noise counts like any other" with scenarios {
   expect_report(
     clipped_night,
     "--radius 6 --search 4 --max-black 1 a.fits b.fits clipped.fits",
@@ -386,7 +386,7 @@ test "a frame with exactly a tenth of its pixels black is kept" with scenarios {
   )
 }
 
-test "the limit of black pixels is a share" with scenarios {
+test "--max-black is a share, from 0 to 1" with scenarios {
   with_tool(() => {
     result = skycull("--max-black {each("1.5", "-0.1")} a.fits")
     expect result.exit_code == 2 and result.stdout == "" and result.stderr.contains("from 0 to 1")
@@ -564,7 +564,7 @@ test "a section of two marks is refused" with scenarios {
   })
 }
 
-test "so is a repeated section" with scenarios {
+test "a list of marks with a repeated section is refused" with scenarios {
   expect_run([("twice", "[Ha]\n[L]\n[Ha]\n".bytes)], "--stars twice a", CommandResult {
     exit_code: 2,
     stderr: "skycull: twice: [Ha] has two sections\n",
@@ -640,7 +640,7 @@ test "each filter gets its own stars, or none" with scenarios {
   })
 }
 
-test "and is judged by them" with scenarios {
+test "without marks, each filter is judged by the stars that were chosen for it" with scenarios {
   expect_run(filters_night, filters_frames, CommandResult { stdout: filters_report })
 }
 
@@ -712,7 +712,7 @@ test "tries 30 frames of a filter, and the rest only if none of those will do" w
   })
 }
 
-test "a frame past --max-black won't do, and one that's just at it will" with scenarios {
+test "a frame can give the stars if it's at --max-black, and not if it's past it" with scenarios {
   var picture = field()
   picture.pixels.grow_by(20 * picture.width, 0)
   picture.height += 20
@@ -724,7 +724,7 @@ test "a frame past --max-black won't do, and one that's just at it will" with sc
   })
 }
 
-test "nor will one that's over a tenth saturated, and one that's just a tenth will" with scenarios {
+test "a frame can give the stars if it's a tenth saturated, and not if it's more" with scenarios {
   var picture = field()
   picture.pixels.append(synthetic.sky(100, 20, 10.0).pixels)
   picture.height += 20
@@ -842,7 +842,7 @@ fn expect_kept_alone(files: [(Str, [u8])], arguments: Str, line: Str, from: Str,
   })
 }
 
-test "so do chosen stars on a slope" with scenarios {
+test "stars that are chosen on a slope read as on a level sky" with scenarios {
   line = "slope.fits  21:01:05    6/6   2.98   1.01   11.2    1.00    9.4    1.00  keep"
   expect_kept_alone(sloping_night, "{small} slope.fits", line, "21:01:05", "21:02:05")
 }
@@ -1092,7 +1092,7 @@ test "a long frame that's taken back outweighs a sound one" with scenarios {
   )
 }
 
-test "the least time is a whole number of minutes, from 1 to 100000" with scenarios {
+test "--min-time is a whole number of minutes, from 1 to 100000" with scenarios {
   with_tool(() => {
     write_frame("a", 0)
     for minutes in ["0", "-1", "100001"] {
@@ -1108,7 +1108,7 @@ test "the least time is a whole number of minutes, from 1 to 100000" with scenar
   })
 }
 
-test "the list of stars ignores it" with scenarios {
+test "--min-time doesn't change the list of stars" with scenarios {
   with_tool(() => {
     write_sky("a", 0, 0)
     expect run_command("--list-stars {small} --min-time 9 a")
@@ -1226,7 +1226,7 @@ test "a jump with three cosmic rays doesn't give the stars" with scenarios {
 
 const clumps_night = embed "cases/clumps/"
 
-test "nor does one with three hot clumps that every frame has" with scenarios {
+test "a jump doesn't give the stars, though every frame has three hot clumps" with scenarios {
   expect_run(
     clumps_night,
     "--max-stars 12 --radius 8 --search 4 a.fits b.fits jump.fits trail.fits cloud.fits",
@@ -1330,7 +1330,7 @@ test "warm pixels and a clipped sky's bumps aren't the marked stars" with scenar
 
 const rich_night = embed "cases/rich/"
 
-test "nor are a rich field's other stars, when the frame has moved too far" with scenarios {
+test "a rich field that has moved past the search is lost" with scenarios {
   expect_report(
     rich_night,
     "--radius 6 --search 8 a.fits haze.fits far.fits",
@@ -1390,7 +1390,7 @@ test "whatever a frame has in place of the marked stars, it's lost and changes n
   })
 }
 
-test "a frame that shows them keeps its reason, however dim and roughly marked" (seed: u32)
+test "a frame that shows the stars keeps its reason, however dim and roughly marked" (seed: u32)
     with scenarios {
   set_time_limit(120s)
   var rng = random.new(seed)

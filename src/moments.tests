@@ -18,7 +18,7 @@ fn plain_above(light: [Light], side: Int, reach: Int, floor: Int) -> Moments {
 
 type Small = Int where 0 <= it <= 20
 
-test "matches the plain version" (reach: Small, margin: Small, floor: u16, seed: u32) {
+test "the moments match the plain version's" (reach: Small, margin: Small, floor: u16, seed: u32) {
   side = 2 * (reach + margin) + 1
   var rng = random.new(seed)
   light = List.filled_by(side * side, _ => i32(rng.between(-1 << 20, 1 << 20)))

@@ -113,6 +113,6 @@ test "a median matches a sort's" (first: u32, others: List<u32>) {
   expect nth(values, first % values.size) == values.sorted()[first % values.size]
 }
 
-test "so does the median of a few" (values: [i32; 8]) {
+test "the median of a few matches a sort's" (values: [i32; 8]) {
   expect median_of_few(values) == values.sorted()[4]
 }

@@ -147,7 +147,7 @@ fn summary_of(exposures: [Exposure], min_time: Duration) -> List<Text> {
   sections_of(cull.judge_night(exposures, usual_limits, min_time), [], min_time)[2]
 }
 
-test "so does the count of frames that were taken back" {
+test "the count of frames that were taken back has its comma" {
   exposures = exposures_under(200) + exposures_under(1234, Weather { flux: 500.0 })
   expect summary_of(exposures, 100_000m)[1..]
     == ["Took back 34h 16m 40s (1,234 frames).", "Still 1626h 50m 00s short."]

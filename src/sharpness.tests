@@ -7,7 +7,7 @@ test "one odd star doesn't spoil a frame" {
     == Sharpness { width: 2.5, elongation: 1.2 }
 }
 
-test "half of the stars do" {
+test "a frame is elongated if half of its stars are" {
   expect of([seen(2.0, 4.0), seen(2.0, 2.0), seen(2.0, 4.0), seen(2.0, 2.0)])?.elongation == 2.0
 }
 

@@ -20,7 +20,12 @@ type Width = Int where 1 <= it <= 300
 type Height = Int where 1 <= it <= 70
 type Bits = Int where 0 <= it <= 16
 
-test "matches the plain version" (width: Width, height: Height, bits: [Bits; 3], seed: u32) {
+test "the noise matches the plain version's" (
+  width: Width,
+  height: Height,
+  bits: [Bits; 3],
+  seed: u32,
+) {
   var rng = random.new(seed), picture = synthetic.flat(width, height, 0)
   for i, edit pixel in picture.pixels {
     pixel = u16(rng.below(1 << if rng.chance(0.02) { 16 } else { bits[i / width / 32] }))

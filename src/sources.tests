@@ -68,7 +68,7 @@ test "hot pixels and a bad column aren't sources, and don't hide one" {
   expect places_in(picture) == [(60, 45)]
 }
 
-test "nor are a sloping sky, a color sensor's pattern or a blank border" {
+test "a sloping sky, a color sensor's pattern and a blank border aren't sources" {
   var picture = empty_sky.with_stars([own])
   for i, edit pixel in picture.pixels { pixel += u16(3 * (i / 150) + 600 * (i % 2)) }
   picture.pixels[..12 * 150].fill(0)

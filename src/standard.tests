@@ -33,7 +33,7 @@ test "the best is the edge of the best tenth, in width, light and noise" {
   expect standard.noise_ratio(exposure_under(Weather { noise: 20.0 })) == 1.0
 }
 
-test "so is the best noise of a night with no clear frame" {
+test "with no clear frame, the best noise is the edge of the best tenth of all" {
   night = List.filled_by(101, i => exposure_under(Weather { flux: 0.0, noise: 10.0 + F64(i) }))
   expect standard_of(night).noise_ratio(night[10]) == 1.0
 }
@@ -88,7 +88,7 @@ test "a black frame has no say in the best noise, clear night or not" {
   expect standard.noise_ratio(exposure_under(black)) is none
 }
 
-test "nor in the best width or light, unless only black frames have a width" {
+test "a black frame has no say in the best width or light, unless only black ones have a width" {
   black = exposures_under(2, Weather { width: 1.0, flux: 2000.0, black_pixels: 11 })
   beside_sound = standard_of(black + exposures_under(1, Weather { black_pixels: 10 }))
   expect beside_sound.width == 2.0 and beside_sound.transparency(black[0]) == 2.0

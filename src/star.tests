@@ -144,7 +144,7 @@ test "in noise, one slope of whole levels is exactly like another" (
 }
 
 // The gentlest of these slopes are lost in the noise. One level in each pixel is 0.2% of the flux.
-test "and a star on any slope reads as it does on a level sky" (seed: u32) {
+test "a star on any slope reads as it does on a level sky" (seed: u32) {
   var rng = random.new(seed)
   level =
     empty_sky.with_stars([Spot { ..spot(3.0, 3.0 + 2.0 * rng.float()), angle: 3.2 * rng.float() }])
@@ -188,6 +188,6 @@ test "any pixels measure as in the plain version" (
   expect_plain_answer(radius, levels, spread, seed)
 }
 
-test "so do the widest patch and the widest range of levels" {
+test "the widest patch and the widest range of levels measure as in the plain version" {
   expect_plain_answer(255, each([0, 0, 65_535], [65_535, 65_535, 0]), 9, 1)
 }

@@ -18,7 +18,12 @@ fn expect_plain_answers(picture: Picture, zero: Zero, given: u16?, band_bytes: I
 type Width = Int where 1 <= it <= 300
 type Height = Int where 1 <= it <= 70
 
-test "matches the plain version" (width: Width, height: Height, saturation: Level, seed: u32) {
+test "the totals match the plain version's" (
+  width: Width,
+  height: Height,
+  saturation: Level,
+  seed: u32,
+) {
   var rng = random.new(seed)
   edges: List<u16> = [0, 255, 256, 32767, 32768, 65535, saturation, saturation -% 1]
   var picture = synthetic.flat(width, height, 0)

@@ -52,7 +52,7 @@ type Step = Int where 0 <= it <= 3
 type Least = Int where 0 <= it <= 20
 data Draw { filter: Step, length: Step, worth: Step, is_sound: Bool }
 
-test "matches the plain version" (draws: List<Draw>, least: Least) {
+test "takes back the frames that the plain version does" (draws: List<Draw>, least: Least) {
   frames = draws.map(draw => Candidate {
     filter: ["", "", "Ha", "L"][draw.filter],
     micros: 1 + draw.length,
