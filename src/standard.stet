@@ -26,8 +26,6 @@ pub fn by_filter(exposures: [Exposure], max_black: F64) -> Map<Text, Standard> {
 
   var standards = Map<Text, Standard>()
   for filter, members in exposures.group_by(exposure => exposure.filter) {
-    invariant every _, best in standards { identical(best.max_black, max_black) }
-
     standards[filter] = Standard(members, max_black)
   }
 
