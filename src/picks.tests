@@ -5,9 +5,14 @@ import ./synthetic { Picture, Spot }
 
 with Fs, Disk, FileInfo, FileControl = FakeDisk.new()
 
-fn picks_in(picture: Picture, radius: Int = 8, most: Count = 30) -> List<(Int, Int)>? {
+fn picks_in(
+  picture: Picture,
+  radius: Int = 8,
+  most: Count = 30,
+  saturation: u16? = none,
+) -> List<(Int, Int)>? {
   Fs.files["a.fits"] = picture.file()
-  (frame, settings) = (frame_file.open("a.fits"), Settings { radius, search: 8, saturation: none })
+  (frame, settings) = (frame_file.open("a.fits"), Settings { radius, search: 8, saturation })
   points = try of(frame, census.of(frame, settings, 0), settings, most)
   points.map(mark => (mark.x, mark.y))
 }
@@ -154,8 +159,9 @@ fn winged(x: F64, y: F64, width: F64) -> F64 {
   (1.0 + 1.278 * (x * x + y * y) / (width * width)).pow(-2.5)
 }
 
-test "a slope, wings, a trail and faint neighbors aren't uneven glow" (seed: u32) {
-  set_time_limit(120s)
+// Draws the three stars on a slope, and one with wings at (210, 75). It also returns a radius, and
+// the length of that star's trail.
+fn any_winged_star(seed: Int) -> (Picture, Int, F64) {
   var rng = random.new(seed), picture = synthetic.sky(260, 150, 10.0, seed)
   radius = [6, 10, 16][rng.below(3)]
   (width, height) = (2.0 + 2.0 * rng.float(), [450.0, 2000.0, 20_000.0][rng.below(3)])
@@ -175,6 +181,26 @@ test "a slope, wings, a trail and faint neighbors aren't uneven glow" (seed: u32
   // The noise is read down the columns, so the slope is across them.
   slope = 40.0 * rng.float()
   picture.add_glow((x, _) => slope * x)
-  expect picks_in(picture, radius) is some(picked)
+  (picture, radius, trail)
+}
+
+// The top of the slope may outshine the stars, so the saturation level is given.
+fn expect_winged_star_picked(seed: Int) {
+  (picture, radius, trail) = any_winged_star(seed)
+  expect picks_in(picture, radius, saturation: 65_000) is some(picked)
     and picked.any(((x, y)) => F64(x - 210).hypot(F64(y - 75)) <= trail / 2.0 + 2.0)
+}
+
+test "a slope, wings, a trail and faint neighbors aren't uneven glow" (seed: u32) {
+  set_time_limit(120s)
+  expect_winged_star_picked(seed)
+}
+
+// README.md gives this as a limit.
+test "five pixels of sky that tie for brightest pass for saturation, unless its level is given" {
+  (picture, radius, _) = any_winged_star(46)
+  top = picture.pixels.max() else panic("it has pixels")
+  expect top < 11_000 and picture.pixels.count(pixel => pixel == top) == 5
+  expect picks_in(picture, radius) is none
+  expect_winged_star_picked(46)
 }
