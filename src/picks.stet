@@ -37,6 +37,9 @@ pub fn of(frame: FrameFile, found: Census, settings: Settings, most: Count) -> L
       and every star in trial.stars.by_mark { star is :measured(_) }
   }
 
+  // The file is opened again for this, and may have been replaced meanwhile.
+  if frame.bounds() != found.rules.frame { return none }
+
   if is_doubled(frame, found, doubles.short_jumps(settings.radius), found.sample) { return none }
 
   // A star is marked at its brightest pixel, and may be measured around another.

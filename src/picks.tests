@@ -76,6 +76,14 @@ test "pairs that differ, or that are only half of the stars, aren't a jump" {
   expect if offsets[1] == offsets[0] { more is none } else { more == three }
 }
 
+test "a frame won't do if it has changed size since its census" {
+  settings = Settings { radius: 8, search: 8, saturation: none }
+  Fs.files["a.fits"] = three_stars.file()
+  found = census.of(frame_file.open("a.fits"), settings, 0)
+  Fs.files["a.fits"] = three_stars.file([each("NAXIS1  = 50", "NAXIS2  = 80")])
+  expect of(frame_file.open("a.fits"), found, settings, 30) is none
+}
+
 test "trailed stars are fit" {
   var picture = synthetic.sky(200, 160, 10.0)
   length = each(5.0, 12.0, 40.0)
